@@ -1,0 +1,1 @@
+// Moves invented students through a curriculum, and reports what delays their graduation.
