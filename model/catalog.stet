@@ -1,0 +1,104 @@
+// The courses, classes and degrees of a scenario, once its names have been resolved.
+
+// Each of these is a position in one of the Catalog's lists.
+pub type CourseId = Size
+pub type SectionId = Size
+pub type DegreeId = Size
+pub type MajorId = Size
+pub type Season = Size
+
+pub data Catalog {
+  seasons: List<Text>,
+  majors: List<Text>,
+  courses: List<Course>,
+  sections: List<Section>,
+  degrees: List<Degree>,
+}
+
+pub data Course {
+  name: Text,
+  credits: u16,
+  // A student needs one course from each of these groups.
+  prerequisites: List<List<CourseId>>,
+  pass_rate: F64,
+  sections: List<SectionId>,
+}
+
+// One class of a course, which runs every year in its season.
+pub data Section {
+  name: Text,
+  course: CourseId,
+  season: Season,
+  capacity: Size,
+  meetings: List<Meeting>,
+}
+
+// The times are minutes since the start of the week. The class is over at `end`.
+pub data Meeting { start: Int, end: Int } where start < end
+
+// What a major requires, from one catalog year until a later catalog replaces it.
+pub data Degree { major: MajorId, year: Int, requirements: List<Requirement> }
+
+// A student has to pass enough of these courses to reach both minimums.
+pub data Requirement { courses: List<CourseId>, min_courses: Size, min_credits: Size }
+  // They're in order, so none is listed, or counted, twice.
+  where every i in 1..courses.size { courses[i - 1] < courses[i] }
+
+pub spec fn Section.meets_at(self, minute: Int) -> Bool {
+  any meeting in @meetings { meeting.start <= minute < meeting.end }
+}
+
+pub spec fn meet_together(a: Section, b: Section) -> Bool {
+  any minute: Int { a.meets_at(minute) and b.meets_at(minute) }
+}
+
+pub fn Section.clashes_with(self, other: Section) -> Bool {
+  claim result == meet_together(self, other)
+
+  for mine in @meetings {
+    for theirs in other.meetings {
+      if mine.start < theirs.end and theirs.start < mine.end {
+        spec first = max(mine.start, theirs.start)
+        prove @meets_at(first) and other.meets_at(first)
+        return true
+      }
+    }
+  }
+
+  false
+}
+
+// Whether this is the degree that its major holds a student of that catalog year to.
+pub spec fn Catalog.is_in_force(self, id: Int, year: Int) -> Bool {
+  0 <= id < @degrees.size and @degrees[id].year <= year and every other in @degrees {
+    not (other.major == @degrees[id].major and @degrees[id].year < other.year <= year)
+  }
+}
+
+// Returns none if the major's first catalog is later than that year.
+pub fn Catalog.degree_for(self, major: MajorId, year: Int) -> DegreeId? {
+  claim if result is some(id) { @is_in_force(id, year) and @degrees[id].major == major }
+  claim (result is not none)
+    == @degrees.any(degree => degree.major == major and degree.year <= year)
+
+  var latest: DegreeId? = none
+  for id, degree in @degrees {
+    invariant match latest {
+      some(best) => best < id
+        and @degrees[best].major == major
+        and @degrees[best].year <= year
+        and every k in 0..id {
+          not (@degrees[k].major == major and @degrees[best].year < @degrees[k].year <= year)
+        }
+      none => every k in 0..id {
+        not (@degrees[k].major == major and @degrees[k].year <= year)
+      }
+    }
+
+    if degree.major != major or degree.year > year { continue }
+    if latest is some(best) and @degrees[best].year >= degree.year { continue }
+    latest = id
+  }
+
+  latest
+}
