@@ -1,0 +1,192 @@
+// Checks a scenario's courses and degrees, and turns their names into positions.
+
+import ./catalog { Catalog, Course, CourseId, Degree, Meeting, Requirement, Section }
+import ./scenario { Scenario }
+
+// A scenario that can't be simulated. `place` says which part of it is wrong.
+pub data Invalid { place: Text, reason: Text }
+
+pub Invalid is Shown {
+  fn text(self) -> Text { "{@place}: {@reason}" }
+}
+
+// The positions of one kind of thing, by name.
+pub type Names { kind: Text, positions: Map<Text, Size> }
+
+pub fn Names.of(kind: Str, names: [Text]) -> Names {
+  var positions = Map<Text, Size>()
+  for position, name in names {
+    if positions.has(name) {
+      fail Invalid { place: "{kind} {name}", reason: "is listed twice" }
+    }
+
+    positions[name] = position
+  }
+
+  Names { kind, positions }
+}
+
+pub fn Names.find(self, name: Str, place: Str) -> Size {
+  @positions.get(name) else fail Invalid { place, reason: "there is no {@kind} {name}" }
+}
+
+// In the result, each course comes after enough other courses to meet its prerequisites.
+pub fn read_catalog(input: Scenario) -> Catalog {
+  seasons = Names.of("season", input.seasons)
+  ordered = prerequisites_first(input.courses)
+  course_names = Names.of("course", ordered.map(course => course.id))
+
+  var courses = List<Course>(), sections = List<Section>()
+  for id, course in ordered {
+    place = "course {course.id}"
+    first = sections.size
+    _ = Names.of("{course.id} section", course.sections.map(section => section.id))
+    for section in course.sections {
+      section_place = "{course.id} section {section.id}"
+      sections.push(Section {
+        name: section.id,
+        course: id,
+        season: seasons.find(section.season, section_place),
+        capacity: section.capacity,
+        meetings: section.meetings.flat_map(meeting => read_meeting(meeting, section_place)),
+      })
+    }
+
+    courses.push(Course {
+      name: course.id,
+      credits: course.credits,
+      prerequisites: course.prerequisites.map(group => {
+        group.map(name => course_names.find(name, place))
+      }),
+      pass_rate: course.pass_rate,
+      sections: List.filled_by(course.sections.size, at => first + at),
+    })
+  }
+
+  _ = Names.of("degree", input.degrees.map(degree => "{degree.major} {degree.catalog_year}"))
+  majors = Set.of(input.degrees.map(degree => degree.major)).keys()
+  major_names = Names.of("major", majors)
+  degrees = input.degrees.map(degree => {
+    place = "degree {degree.major} {degree.catalog_year}"
+    Degree {
+      major: major_names.find(degree.major, place),
+      year: degree.catalog_year,
+      requirements: read_requirements(degree, courses, course_names, place),
+    }
+  })
+
+  Catalog { seasons: input.seasons, majors, courses, sections, degrees }
+}
+
+// Puts each course after all that it names as prerequisites. Where alternatives form a circle, as
+// when either of two courses can lead to the other, one of them goes first.
+fn prerequisites_first(courses: [scenario.Course]) -> List<scenario.Course> {
+  names = Names.of("course", courses.map(course => course.id))
+  groups = courses.map(course => {
+    place = "course {course.id}"
+    if course.prerequisites.any(group => group.is_empty()) {
+      fail Invalid { place, reason: "has an empty group of prerequisites" }
+    }
+
+    course.prerequisites.map(group => group.map(name => names.find(name, place)))
+  })
+
+  var ordered = List<scenario.Course>(), is_placed = List.filled(courses.size, false)
+  var waiting = List.filled_by(courses.size, at => at)
+  while waiting.first() is some(first) {
+    decreases waiting.size
+
+    next = waiting.find_where(at => groups[at].all(group => group.all(id => is_placed[id])))
+      else waiting.find_where(at => groups[at].all(group => group.any(id => is_placed[id])))
+      else fail Invalid {
+        place: "course {courses[first].id}",
+        reason: "can never be taken, since its prerequisites lead to a circle",
+      }
+
+    at = waiting.remove(next)
+    is_placed[at] = true
+    ordered.push(courses[at])
+  }
+
+  ordered
+}
+
+const minutes_per_day = 24 * 60
+
+fn read_meeting(meeting: scenario.Meeting, place: Str) -> List<Meeting> {
+  start = read_time(meeting.start, place)
+  end = read_time(meeting.end, place)
+  if end <= start {
+    fail Invalid { place, reason: "a meeting has to end after it starts" }
+  }
+
+  if meeting.days.is_empty() { fail Invalid { place, reason: "a meeting needs a day" } }
+
+  meeting.days.map(day => {
+    midnight = Int(day) * minutes_per_day
+    Meeting { start: midnight + start, end: midnight + end }
+  })
+}
+
+fn read_time(text: Str, place: Str) -> Int {
+  parse_time(text) else fail Invalid { place, reason: "\"{text}\" isn't a time such as 13:30" }
+}
+
+// Returns the minutes since midnight, up to 24:00.
+fn parse_time(text: Str) -> Int? {
+  (before, rest) = text.cut(':')
+  after = try rest
+  if before.size > 2 or after.size != 2 { return none }
+  hours = Int(try before.to_u64())
+  minutes = Int(try after.to_u64())
+  total = hours * 60 + minutes
+  if minutes < 60 and total <= minutes_per_day { total } else { none }
+}
+
+// The degree's total becomes one more requirement, which any course counts toward.
+fn read_requirements(
+  degree: scenario.Degree,
+  courses: [Course],
+  names: Names,
+  place: Str,
+) -> List<Requirement> {
+  var requirements = List<Requirement>()
+  for at, requirement in degree.requirements {
+    requirement_place = "{place}, requirement {at + 1}"
+    requirements.push(read_requirement(requirement, courses, names, requirement_place))
+  }
+
+  if degree.total_credits > 0 {
+    all = courses.map(course => course.name)
+    total = scenario.Requirement { courses: all, min_credits: degree.total_credits }
+    requirements.push(read_requirement(total, courses, names, place))
+  }
+
+  if requirements.is_empty() { fail Invalid { place, reason: "requires nothing" } }
+  requirements
+}
+
+fn read_requirement(
+  input: scenario.Requirement,
+  courses: [Course],
+  names: Names,
+  place: Str,
+) -> Requirement {
+  var ids: List<CourseId> = input.courses.map(name => names.find(name, place))
+  ids.sort()
+  ids.dedup()
+
+  credits = ids.sum(id => Int(courses[id].credits))
+  if ids.is_empty() { fail Invalid { place, reason: "has no courses" } }
+  if input.min_courses > ids.size {
+    fail Invalid { place, reason: "needs {input.min_courses} courses, but has only {ids.size}" }
+  }
+
+  if input.min_credits > credits {
+    fail Invalid { place, reason: "needs {input.min_credits} credits, but has only {credits}" }
+  }
+
+  needs_all = input.min_courses == 0 and input.min_credits == 0
+  min_courses: Size = if needs_all { ids.size } else { input.min_courses }
+  Requirement { courses: ids, min_courses, min_credits: input.min_credits }
+}
