@@ -1,0 +1,144 @@
+// Fits a student's courses into sections that have seats and don't clash.
+
+import ./catalog { Catalog, CourseId, Season, SectionId }
+import ./obstacle { Obstacle }
+import ./transcript { Term, Transcript, go_together, is_legal_schedule }
+
+// The seats that are left in each section, during one term's registration.
+pub type Seats { pub readonly season: Season, pub readonly left: List<Size> }
+
+// A section has no seats outside its season.
+pub spec fn seats_offered(catalog: Catalog, season: Int, id: Int) -> Int {
+  if 0 <= id < catalog.sections.size and catalog.sections[id].season == season {
+    catalog.sections[id].capacity
+  } else {
+    0
+  }
+}
+
+pub fn Seats.new(catalog: Catalog, season: Season) -> Seats {
+  claim result.left.size == catalog.sections.size
+  claim every id, left in result.left { left == seats_offered(catalog, season, id) }
+
+  left =
+    catalog.sections.map(section => if section.season == season { section.capacity } else { 0 })
+  Seats { season, left }
+}
+
+pub spec fn Seats.are_free(self, sections: [SectionId]) -> Bool {
+  every id in sections { id < @left.size and @left[id] > 0 }
+}
+
+pub fn Seats.occupy(edit self, sections: [SectionId]) {
+  claim @left.size == old @left.size
+  claim every id, left in @left { left == (old @left)[id] - sections.count_of(id) }
+
+  for at, section in sections {
+    invariant @left.size == old @left.size
+    invariant every id, left in @left { left == (old @left)[id] - sections[..at].count_of(id) }
+
+    @left[section] -= 1
+  }
+}
+
+// The sections that one student has picked for a term.
+pub type Timetable { pub readonly sections: List<SectionId> }
+
+pub fn Timetable.new() -> Timetable { Timetable { sections: [] } }
+
+pub spec fn Timetable.can_be_booked(self, catalog: Catalog, past: [Term], seats: Seats) -> Bool {
+  is_legal_schedule(catalog, past, @sections) and seats.are_free(@sections)
+}
+
+// Adds a course that the student is eligible for, or returns what's in the way. To make room, it
+// may move one of their other courses to another section.
+pub fn Timetable.add(
+  edit self,
+  catalog: Catalog,
+  student: Transcript,
+  seats: Seats,
+  course: CourseId,
+) -> Obstacle? {
+  proved require student.follows_rules(catalog) and @can_be_booked(catalog, student.terms, seats)
+  claim @can_be_booked(catalog, student.terms, seats)
+
+  if @add_to_free_hours(catalog, student, seats, course) { return none }
+  for section in catalog.courses[course].sections {
+    if seats.left[section] == 0 { continue }
+    other = @conflict(catalog, section) else continue
+    var trial = self
+    trial.sections.retain(id => catalog.sections[id].course != other)
+    if trial.add_section(catalog, student, seats, section)
+        and trial.add_to_free_hours(catalog, student, seats, other) {
+      self = trial
+      return none
+    }
+  }
+
+  @obstacle_to(catalog, seats, course)
+}
+
+fn Timetable.add_to_free_hours(
+  edit self,
+  catalog: Catalog,
+  student: Transcript,
+  seats: Seats,
+  course: CourseId,
+) -> Bool {
+  proved require student.follows_rules(catalog) and @can_be_booked(catalog, student.terms, seats)
+  claim @can_be_booked(catalog, student.terms, seats)
+  claim result or @sections == old @sections
+
+  for section in catalog.courses[course].sections {
+    invariant @sections == old @sections
+
+    if @add_section(catalog, student, seats, section) { return true }
+  }
+
+  false
+}
+
+// This is the only way into a timetable.
+fn Timetable.add_section(
+  edit self,
+  catalog: Catalog,
+  student: Transcript,
+  seats: Seats,
+  section: SectionId,
+) -> Bool {
+  proved require student.follows_rules(catalog) and @can_be_booked(catalog, student.terms, seats)
+  claim @can_be_booked(catalog, student.terms, seats)
+  claim @sections == if result { old @sections + [section] } else { old @sections }
+
+  if seats.left[section] == 0 or @conflict(catalog, section) is not none { return false }
+  if not student.is_eligible(catalog, catalog.sections[section].course) { return false }
+  @sections.push(section)
+  true
+}
+
+// Returns the first course in the timetable that rules this section out.
+fn Timetable.conflict(self, catalog: Catalog, section: SectionId) -> CourseId? {
+  claim (result is none) == every id in @sections { go_together(catalog, id, section) }
+
+  wanted = catalog.sections[section]
+  for id in @sections {
+    held = catalog.sections[id]
+    if held.course == wanted.course or held.clashes_with(wanted) { return held.course }
+  }
+
+  none
+}
+
+// A clash is blamed only if a section with a seat clashes, and no full one would have fitted.
+fn Timetable.obstacle_to(self, catalog: Catalog, seats: Seats, course: CourseId) -> Obstacle {
+  season = seats.season
+  offered = catalog.courses[course].sections.filter(id => catalog.sections[id].season == season)
+  if offered.is_empty() { return :not_offered(course, season) }
+  if offered.any(id => seats.left[id] == 0 and @conflict(catalog, id) is none) {
+    return :full(course, season)
+  }
+
+  open = offered.first_where(id => seats.left[id] > 0) else return :full(course, season)
+  other = @conflict(catalog, open) else panic("the student is eligible for the course")
+  :clash(course, other, season)
+}

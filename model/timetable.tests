@@ -1,0 +1,55 @@
+import ./load
+import ./samples { all_of, college, course, section }
+import ./scenario
+
+const fall = 0
+
+// Adds each course in turn in the fall, and returns the sections and the obstacles.
+fn register(courses: [scenario.Course]) -> (List<Text>, List<Obstacle>) {
+  offered = load.read_catalog(college(courses, [all_of("A")]))
+  student = Transcript.start(offered, 0, 2026) else panic("art has a catalog")
+  seats = Seats(offered, fall)
+  var timetable = Timetable(), obstacles = List<Obstacle>()
+  for id in 0..courses.size {
+    if timetable.add(offered, student, seats, id) is some(found) { obstacles.push(found) }
+  }
+
+  names = timetable.sections.map(id => {
+    "{courses[offered.sections[id].course].id} {offered.sections[id].name}"
+  })
+
+  (names.sorted(), obstacles)
+}
+
+fn at(id: Str, hours: [Int]) -> scenario.Course {
+  course(id, "", hours.map(hour => section("fall", hour)))
+}
+
+test "a course goes in its first section that fits" {
+  expect register([at("A", [9]), at("B", [9, 10, 11])]) == (["A fall 9", "B fall 10"], [])
+}
+
+test "another course moves to make room" {
+  expect register([at("A", [9, 10]), at("B", [9])]) == (["A fall 10", "B fall 9"], [])
+}
+
+test "a clash names the course that's in the way, and changes nothing" {
+  expect register([at("A", [9, 10]), at("B", [10]), at("C", [10])])
+    == (["A fall 9", "B fall 10"], [:clash(2, 1, fall)])
+}
+
+test "a course may be full or out of season" {
+  courses = [course("A", "", [section("spring")]), course("B", "", [section("fall", capacity: 0)])]
+  expect register(courses) == ([], [:not_offered(0, fall), :full(1, fall)])
+}
+
+test "a course counts as full if its only section that fits is" {
+  sections = [section("fall", 9), section("fall", 10, capacity: 0)]
+  expect register([at("A", [9]), course("B", "", sections)]) == (["A fall 9"], [:full(1, fall)])
+}
+
+test "each student takes one seat" {
+  var seats = Seats(load.read_catalog(college([course("A")], [all_of("A")])), fall)
+  seats.occupy([0])
+  expect seats.left == [98, 0]
+}
