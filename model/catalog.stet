@@ -68,6 +68,16 @@ pub fn Section.clashes_with(self, other: Section) -> Bool {
   false
 }
 
+// The number of seasons in which a course is offered.
+pub fn Catalog.season_count(self, course: CourseId) -> Int {
+  var count = 0
+  for season in 0..@seasons.size {
+    if @courses[course].sections.any(id => @sections[id].season == season) { count += 1 }
+  }
+
+  count
+}
+
 // Whether this is the degree that its major holds a student of that catalog year to.
 pub spec fn Catalog.is_in_force(self, id: Int, year: Int) -> Bool {
   0 <= id < @degrees.size and @degrees[id].year <= year and every other in @degrees {

@@ -163,6 +163,9 @@ fn read_requirements(
   }
 
   if requirements.is_empty() { fail Invalid { place, reason: "requires nothing" } }
+
+  // Students plan in this order, so that a narrow choice can count toward a wide one.
+  requirements.sort_by(requirement => requirement.courses.size)
   requirements
 }
 

@@ -1,5 +1,9 @@
 // Short ways to write a scenario in a test.
 
+import ./catalog { Catalog }
+import ./luck { Luck }
+import ./student { Student }
+import ./transcript { Transcript }
 import ./scenario { Cohort, Course, Degree, Meeting, Requirement, Scenario, Section }
 
 // A section that meets on Mondays for an hour, or at no set time.
@@ -44,4 +48,9 @@ pub fn cohort(planned_terms: u16, size: u32 = 1) -> Cohort {
 pub fn college(courses: [Course], requirements: [Requirement], cohorts: [Cohort] = []) -> Scenario {
   degree = Degree { major: "art", catalog_year: 2026, requirements }
   Scenario { seasons: ["fall", "spring"], courses, degrees: [degree], cohorts }
+}
+
+pub fn art_student(offered: Catalog, number: Size = 0) -> Student {
+  transcript = Transcript.start(offered, 0, 2026) else panic("art has a catalog")
+  Student { transcript, luck: Luck(0, "new", number), max_credits: 6 }
 }

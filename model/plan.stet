@@ -1,0 +1,173 @@
+// Works out which courses a student still means to take, and which of them matter most.
+
+import ./catalog { Catalog, CourseId, Requirement }
+import ./student { Student }
+
+pub data Step {
+  course: CourseId,
+  // The number of courses in the longest chain of the plan that starts with this one.
+  chain: Int = 1,
+  // The number of the plan's courses that are waiting directly for this one.
+  unlocks: Int = 0,
+  is_elective: Bool,
+}
+
+// Enough courses to finish a degree, with the most urgent first.
+pub data Plan { steps: List<Step> }
+
+// The plan includes the `enrolled` courses. Where there's a choice, it avoids a course that
+// `is_blocked` this term.
+pub fn Plan.new(
+  catalog: Catalog,
+  student: Student,
+  enrolled: [CourseId],
+  is_blocked: fn(CourseId) -> Bool,
+) -> Plan {
+  var draft = Draft {
+    efforts: efforts(catalog, student, is_blocked),
+    is_covered: List.filled_by(catalog.courses.size, id => student.transcript.has_passed(id)),
+  }
+
+  // What's compulsory goes in first, so that it can count toward the choices.
+  requirements = catalog.degrees[student.transcript.degree].requirements
+  for requirement in requirements {
+    if requirement.min_courses < requirement.courses.size { continue }
+    for id in requirement.courses { draft.add(id, is_elective: false) }
+  }
+
+  for id in enrolled { draft.add(id, is_elective: true) }
+  draft.add_prerequisites(catalog, student)
+  for requirement in requirements { draft.add_electives(catalog, student, requirement) }
+
+  Plan { steps: draft.ranked(catalog) }
+}
+
+// A term's wait is less effort than one more course, so nobody takes a longer route to avoid it.
+const waiting_effort = 1
+const course_effort = 2
+const impossible_effort = 1 << 32
+
+// For each course, how hard it is for the student to get through it from here.
+fn efforts(catalog: Catalog, student: Student, is_blocked: fn(CourseId) -> Bool) -> List<Int> {
+  var efforts = List<Int>()
+  for id, course in catalog.courses {
+    if student.transcript.has_passed(id) {
+      efforts.push(0)
+      continue
+    }
+
+    var before = 0
+    for group in course.prerequisites {
+      if group.any(option => student.transcript.has_passed(option)) { continue }
+      before = max(before, efforts[easiest(group, id, efforts)])
+    }
+
+    has_seats = course.sections.any(section => catalog.sections[section].capacity > 0)
+    wait = if not has_seats or course.credits > student.max_credits {
+      impossible_effort
+    } else if before == 0 and is_blocked(id) {
+      waiting_effort
+    } else {
+      0
+    }
+
+    // A student repeats a course once without looking for another.
+    attempts = max(1, student.times_failed(id))
+    efforts.push(before + wait + attempts * course_effort)
+  }
+
+  efforts
+}
+
+// Only options that come before the course are planned, which keeps a plan free of circles.
+fn easiest(group: [CourseId], course: CourseId, efforts: [Int]) -> CourseId {
+  best = group.min_by(option => if option < course { efforts[option] } else { Int.max_value() })
+  best else panic("a group has a course that comes before the one that needs it")
+}
+
+type Draft {
+  efforts: List<Int>,
+  // For each course, whether it's passed or planned.
+  is_covered: List<Bool>,
+  steps: Map<CourseId, Step> = Map(),
+  // Planned courses whose prerequisites haven't been planned yet.
+  pending: List<CourseId> = [],
+  // A planned prerequisite, and the course that's waiting for it.
+  links: List<(CourseId, CourseId)> = [],
+}
+
+fn Draft.add(edit self, course: CourseId, is_elective: Bool) {
+  if @is_covered[course] { return }
+  @is_covered[course] = true
+  @steps[course] = Step { course, is_elective }
+  @pending.push(course)
+}
+
+fn Draft.add_prerequisites(edit self, catalog: Catalog, student: Student) {
+  while @pending.pop() is some(course) {
+    for group in catalog.courses[course].prerequisites {
+      if group.any(option => student.transcript.has_passed(option)) { continue }
+      planned = group.filter(option => option < course and @is_covered[option])
+      option = easiest(if planned.is_empty() { group } else { planned }, course, @efforts)
+      @add(option, @steps[course].is_elective)
+      @links.push((option, course))
+    }
+  }
+}
+
+type Elective { effort: Int, taste_rank: u64, course: CourseId }
+
+// Plans the easiest of a requirement's courses until it would be met.
+fn Draft.add_electives(edit self, catalog: Catalog, student: Student, requirement: Requirement) {
+  var (courses_short, credits_short) = @shortfall(catalog, requirement)
+  if courses_short <= 0 and credits_short <= 0 { return }
+
+  var electives = requirement.courses.filter(id => not @is_covered[id]).map(course => {
+    taste_rank = student.luck.taste_rank(catalog.courses[course])
+    Elective { effort: @efforts[course], taste_rank, course }
+  })
+
+  while courses_short > 0 or credits_short > 0 {
+    decreases electives.size
+
+    best = electives.find_min_by(elective => (elective.effort, elective.taste_rank))
+      else panic("a requirement has enough courses to meet it")
+    course = electives.swap_remove(best).course
+    if courses_short <= 0 and catalog.courses[course].credits == 0 { continue }
+
+    @add(course, is_elective: true)
+    @add_prerequisites(catalog, student)
+    (courses_short, credits_short) = @shortfall(catalog, requirement)
+  }
+}
+
+// The courses and the credits that a requirement would still lack after the plan so far.
+fn Draft.shortfall(self, catalog: Catalog, requirement: Requirement) -> (Int, Int) {
+  var courses: Int = requirement.min_courses, credits: Int = requirement.min_credits
+  for id in requirement.courses {
+    if not @is_covered[id] { continue }
+    courses -= 1
+    credits -= catalog.courses[id].credits
+  }
+
+  (courses, credits)
+}
+
+fn Draft.ranked(edit self, catalog: Catalog) -> List<Step> {
+  // Later courses go first, so that a chain's length is final before it's passed down.
+  @links.sort_by_int(((_, course)) => -course)
+  for (prerequisite, course) in @links {
+    chain = @steps[course].chain + 1
+    edit step = @steps[prerequisite]
+    step.chain = max(step.chain, chain)
+    step.unlocks += 1
+  }
+
+  // Among equals, a course that's offered in fewer seasons can't wait as well.
+  var steps = @steps.values()
+  steps.sort_by(step => {
+    (-step.chain, -step.unlocks, step.is_elective, catalog.season_count(step.course))
+  })
+
+  steps
+}

@@ -1,0 +1,68 @@
+import ./load
+import ./samples { all_of, art_student, college, course, names, one_of, section }
+import ./scenario
+
+fn plan_for(
+  courses: [scenario.Course],
+  requirements: [scenario.Requirement],
+  blocked: Str = "",
+  failed: Str = "",
+  number: Size = 0,
+) -> Text {
+  offered = load.read_catalog(college(courses, requirements))
+  var planner = art_student(offered, number)
+  planner.failures =
+    names(failed).filter_map(name => offered.courses.find_where(c => c.name == name))
+  plan = Plan(offered, planner, [], id => offered.courses[id].name == blocked)
+  plan.steps.map(step => offered.courses[step.course].name).join(" ")
+}
+
+test "the start of the longest chain comes first, with prerequisites that no requirement names" {
+  courses = [course("A"), course("B"), course("C", "B"), course("D", "C"), course("unneeded")]
+  expect plan_for(courses, [all_of("A D")]) == "B C A D"
+}
+
+test "between equal chains, the course that unlocks more comes first" {
+  courses = [course("A"), course("B"), course("C", "A"), course("D", "B"), course("E", "B")]
+  expect plan_for(courses, [all_of("A B C D E")]) == "B A C D E"
+}
+
+test "then a required course, and then one that's seldom offered" {
+  courses = [course("A", "", [section("fall")]), course("B"), course("C", "", [section("fall")])]
+  expect plan_for(courses, [one_of("A"), all_of("B C")]) == "A C B"
+  expect plan_for(courses + [course("D", "A")], [one_of("A D"), all_of("B C")]) == "C B A"
+}
+
+test "a required course stands in for a choice" {
+  courses = [course("A"), course("B"), course("C", "A|B")]
+  expect plan_for(courses, [one_of("A B"), all_of("C"), all_of("B")]) == "B C"
+}
+
+test "electives differ from one student to another" {
+  plans = List.filled_by(
+    20,
+    number => plan_for([course("A"), course("B")], [one_of("A B")], number: number),
+  )
+  expect Set.of(plans) == Set.of(names("A B"))
+}
+
+test "an elective is avoided if it's blocked or was failed twice" {
+  number = each(0..5)
+  courses = [course("A"), course("B")]
+  expect plan_for(courses, [one_of("A B")], blocked: "A", number: number) == "B"
+  expect plan_for(courses, [one_of("A B")], failed: "B B", number: number) == "A"
+  expect plan_for(courses, [one_of("A B")], failed: "A", number: number)
+    == plan_for(courses, [one_of("A B")], number: number)
+}
+
+test "a longer route is taken only if the short one is never open" {
+  others = [course("B"), course("C", "B")]
+  expect plan_for(others + [course("A")], [one_of("A C")], blocked: "A") == "A"
+  expect plan_for(others + [course("A", "", [])], [one_of("A C")]) == "B C"
+}
+
+test "a course without credits doesn't help toward a number of credits" {
+  courses = [scenario.Course { ..course("A"), credits: 0 }, course("B")]
+  three_credits = scenario.Requirement { courses: ["A", "B"], min_credits: 3 }
+  expect plan_for(courses, [three_credits], number: each(0..5)) == "B"
+}
