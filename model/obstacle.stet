@@ -5,3 +5,4 @@ pub type Obstacle =
   | not_offered(course: CourseId, season: Season)
   | full(course: CourseId, season: Season)
   | clash(course: CourseId, other: CourseId, season: Season)
+  | credit_limit

@@ -46,6 +46,10 @@ pub type Timetable { pub readonly sections: List<SectionId> }
 
 pub fn Timetable.new() -> Timetable { Timetable { sections: [] } }
 
+pub fn Timetable.courses(self, catalog: Catalog) -> List<CourseId> {
+  @sections.map(id => catalog.sections[id].course)
+}
+
 pub spec fn Timetable.can_be_booked(self, catalog: Catalog, past: [Term], seats: Seats) -> Bool {
   is_legal_schedule(catalog, past, @sections) and seats.are_free(@sections)
 }

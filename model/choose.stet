@@ -1,0 +1,52 @@
+// One student's turn at registration.
+
+import ./catalog { Catalog, CourseId }
+import ./obstacle { Obstacle }
+import ./plan { Plan }
+import ./student { Student }
+import ./timetable { Seats, Timetable }
+
+pub data Choice {
+  timetable: Timetable,
+  plan: Plan,
+  // Why the student didn't get each of the other courses that they tried for.
+  refusals: Map<CourseId, Obstacle>,
+}
+
+// The student goes down their plan and takes what they can. If a course is refused, they plan
+// again, since another elective may do instead.
+pub fn choose_classes(catalog: Catalog, student: Student, seats: Seats) -> Choice {
+  proved require student.transcript.follows_rules(catalog)
+  claim result.timetable.can_be_booked(catalog, student.transcript.terms, seats)
+
+  var timetable = Timetable(), refusals = Map<CourseId, Obstacle>(), room = student.max_credits
+  loop {
+    invariant timetable.can_be_booked(catalog, student.transcript.terms, seats)
+
+    enrolled = timetable.courses(catalog)
+    plan = Plan(catalog, student, enrolled, id => {
+      course = catalog.courses[id]
+      course.credits > room or refusals.has(id) or course.sections.all(it => seats.left[it] == 0)
+    })
+
+    refused_before = refusals.size
+    for step in plan.steps {
+      invariant timetable.can_be_booked(catalog, student.transcript.terms, seats)
+
+      id = step.course
+      if enrolled.has(id) or refusals.has(id) { continue }
+      if not student.transcript.is_eligible(catalog, id) { continue }
+
+      credits = catalog.courses[id].credits
+      if credits > room {
+        refusals[id] = :credit_limit
+      } else if timetable.add(catalog, student.transcript, seats, id) is some(obstacle) {
+        refusals[id] = obstacle
+      } else {
+        room -= credits
+      }
+    }
+
+    if room == 0 or refusals.size == refused_before { return Choice { timetable, plan, refusals } }
+  }
+}

@@ -1,0 +1,48 @@
+import ./load
+import ./samples { all_of, art_student, college, course, one_of, section }
+import ./scenario
+
+const fall = 0
+
+// The student has room for six credits.
+fn choice_in_fall(
+  courses: [scenario.Course],
+  requirements: [scenario.Requirement],
+  number: Size = 0,
+) -> (Text, List<Obstacle>) {
+  offered = load.read_catalog(college(courses, requirements))
+  choice = choose_classes(offered, art_student(offered, number), Seats(offered, fall))
+  names = choice.timetable.courses(offered).map(id => offered.courses[id].name)
+  (names.sorted().join(" "), choice.refusals.values())
+}
+
+test "a student takes what unlocks most, up to their limit" {
+  courses = [course("A"), course("B"), course("C"), course("D", "C")]
+  expect choice_in_fall(courses, [all_of("A B C D")]) == ("A C", [:credit_limit])
+}
+
+test "a course isn't taken alongside its prerequisite" {
+  expect choice_in_fall([course("A"), course("B", "A")], [all_of("B")]) == ("A", [])
+}
+
+test "a student takes no more electives than they need" {
+  (names, _) = choice_in_fall([course("A"), course("B")], [one_of("A B")])
+  expect names == "A" or names == "B"
+}
+
+test "a required course that isn't offered leaves room for the next" {
+  courses = [course("A", "", [section("spring")]), course("B"), course("C")]
+  expect choice_in_fall(courses, [all_of("A B C")]) == ("B C", [:not_offered(0, fall)])
+}
+
+test "another elective replaces one that clashes, is full or doesn't fit" {
+  blocked = each(
+    course("B", "", [section("fall", 9)]),
+    course("B", "", [section("fall", capacity: 0), section("spring")]),
+    scenario.Course { ..course("B"), credits: 4 },
+  )
+
+  courses = [course("A", "", [section("fall", 9)]), blocked, course("C")]
+  (names, _) = choice_in_fall(courses, [all_of("A"), one_of("B C")], each(0..6))
+  expect names == "A C"
+}
