@@ -19,7 +19,8 @@ pub fn choose_classes(catalog: Catalog, student: Student, seats: Seats) -> Choic
   proved require student.transcript.follows_rules(catalog)
   claim result.timetable.can_be_booked(catalog, student.transcript.terms, seats)
 
-  var timetable = Timetable(), refusals = Map<CourseId, Obstacle>(), room = student.max_credits
+  var timetable = Timetable(), refusals = Map<CourseId, Obstacle>()
+  var room = Int(student.cohort.max_credits)
   loop {
     invariant timetable.can_be_booked(catalog, student.transcript.terms, seats)
 

@@ -23,6 +23,12 @@ pub fn Luck.passes(self, course: Course, earlier_attempts: Size) -> Bool {
   source.chance(course.pass_rate)
 }
 
+// Among students of equal standing, the lowest number registers first.
+pub fn Luck.lottery_number(self, term: Int) -> u64 {
+  var source = @draws("registration lottery", term)
+  source.next()
+}
+
 // Of two electives that are otherwise as good, the student prefers the one with the lower rank.
 pub fn Luck.taste_rank(self, course: Course) -> u64 {
   var source = @draws(course.name, -1)

@@ -63,7 +63,7 @@ fn efforts(catalog: Catalog, student: Student, is_blocked: fn(CourseId) -> Bool)
     }
 
     has_seats = course.sections.any(section => catalog.sections[section].capacity > 0)
-    wait = if not has_seats or course.credits > student.max_credits {
+    wait = if not has_seats or course.credits > student.cohort.max_credits {
       impossible_effort
     } else if before == 0 and is_blocked(id) {
       waiting_effort

@@ -52,5 +52,5 @@ pub fn college(courses: [Course], requirements: [Requirement], cohorts: [Cohort]
 
 pub fn art_student(offered: Catalog, number: Size = 0) -> Student {
   transcript = Transcript.start(offered, 0, 2026) else panic("art has a catalog")
-  Student { transcript, luck: Luck(0, "new", number), max_credits: 6 }
+  Student { cohort: Frozen.of(cohort(4)), first_term: 0, transcript, luck: Luck(0, "new", number) }
 }

@@ -1,0 +1,170 @@
+// Runs every student through every term.
+
+import ./catalog { Catalog }
+import ./choose { choose_classes }
+import ./load { Invalid, Names }
+import ./luck { Luck }
+import ./scenario { Scenario }
+import ./student { Student }
+import ./timetable { Seats, seats_offered }
+import ./transcript { Transcript }
+
+spec fn is_in_order(catalog: Catalog, student: Student) -> Bool {
+  student.transcript.follows_rules(catalog)
+    and student.transcript.catalog_year == student.cohort.year
+}
+
+spec fn class_size(students: [Student], term: Int, section: Int) -> Int {
+  students.count(student => student.sits_in(term, section))
+}
+
+// Whether every class of that term has a seat for each of its students.
+spec fn has_seats_for_all(catalog: Catalog, students: [Student], term: Int) -> Bool {
+  catalog.seasons.size > 0 and every section in 0..catalog.sections.size {
+    class_size(students, term, section)
+      <= seats_offered(catalog, term % catalog.seasons.size, section)
+  }
+}
+
+// Returns the scenario's students, cohort by cohort, once they have all graduated or left.
+pub fn run(catalog: Catalog, input: Scenario) -> List<Student> {
+  claim if succeeds {
+    every student in result { is_in_order(catalog, student) and student.has_left() }
+  }
+
+  claim if succeeds and not result.is_empty() {
+    every term: Int { has_seats_for_all(catalog, result, term) }
+  }
+
+  var students = admit(catalog, input)
+  var term = students.map(student => student.first_term).min() else return students
+  prove every any_term: Int, section: Int { class_size(students, any_term, section) == 0 }
+  while not students.all(student => student.has_left()) {
+    invariant every student in students {
+      is_in_order(catalog, student) and is_before(student, term)
+    }
+
+    invariant every any_term: Int { has_seats_for_all(catalog, students, any_term) }
+
+    hold_term(catalog, edit students, term)
+    term += 1
+  }
+
+  students
+}
+
+fn admit(catalog: Catalog, input: Scenario) -> List<Student> {
+  claim if succeeds {
+    every student in result {
+      is_in_order(catalog, student) and student.transcript.terms.is_empty()
+    }
+  }
+
+  claim if succeeds { catalog.seasons.size > 0 }
+
+  if catalog.seasons.is_empty() { fail Invalid { place: "seasons", reason: "there are none" } }
+  seasons = Names.of("season", catalog.seasons)
+  majors = Names.of("major", catalog.majors)
+  _ = Names.of("cohort", input.cohorts.map(cohort => cohort.name))
+
+  var students = List<Student>()
+  for cohort in input.cohorts {
+    place = "cohort {cohort.name}"
+    if cohort.max_terms < cohort.planned_terms {
+      fail Invalid { place, reason: "max_terms is less than planned_terms" }
+    }
+
+    first_term = Int(cohort.year) * catalog.seasons.size + seasons.find(cohort.season, place)
+    transcript = Transcript.start(catalog, majors.find(cohort.major, place), cohort.year)
+      else fail Invalid { place, reason: "{cohort.major} has no catalog for {cohort.year}" }
+
+    shared_cohort = Frozen.of(cohort)
+    for number in 0..Int(cohort.size) {
+      luck = Luck(input.seed, cohort.name, number)
+      students.push(Student { cohort: shared_cohort, first_term, transcript, luck })
+    }
+  }
+
+  students
+}
+
+// Whether the student has attended nothing from that term on.
+spec fn is_before(student: Student, term: Int) -> Bool {
+  terms = student.transcript.terms
+  terms.is_empty() or student.first_term + terms.size <= term
+}
+
+// A student's grades don't affect anyone else's term, so each student's whole term is played out
+// when it's their turn to register.
+fn hold_term(catalog: Catalog, edit students: List<Student>, term: Int) {
+  proved require every student in students {
+    is_in_order(catalog, student) and is_before(student, term)
+  }
+
+  claim every student in students {
+    is_in_order(catalog, student) and is_before(student, term + 1)
+  }
+
+  claim has_seats_for_all(catalog, students, term)
+  claim every other: Int, section: Int {
+    other == term
+      or class_size(students, other, section) == class_size(old students, other, section)
+  }
+
+  var seats = Seats(catalog, term % catalog.seasons.size)
+  for at in registration_order(catalog, students, term) {
+    invariant every student in students {
+      is_in_order(catalog, student) and is_before(student, term + 1)
+    }
+
+    invariant seats.left.size == catalog.sections.size
+    invariant every section, left in seats.left {
+      class_size(students, term, section) + left
+        <= seats_offered(catalog, term % catalog.seasons.size, section)
+    }
+
+    invariant every other: Int, section: Int {
+      other == term
+        or class_size(students, other, section) == class_size(old students, other, section)
+    }
+
+    if students[at].registers_in(term) { attend(catalog, edit students[at], edit seats, term) }
+  }
+}
+
+// The positions of the students who register this term: by priority, then by most credits, and then
+// by lottery.
+fn registration_order(catalog: Catalog, students: [Student], term: Int) -> List<Size> {
+  proved require every student in students { is_in_order(catalog, student) }
+
+  var queue = List<(Int, Int, u64, Size)>()
+  for at, student in students {
+    if not student.registers_in(term) { continue }
+    credits = student.transcript.credits(catalog)
+    queue.push((-Int(student.cohort.priority), -credits, student.luck.lottery_number(term), at))
+  }
+
+  queue.sort()
+  queue.map(place => place.3)
+}
+
+fn attend(catalog: Catalog, edit student: Student, edit seats: Seats, term: Int) {
+  proved require is_in_order(catalog, student) and student.registers_in(term)
+  claim is_in_order(catalog, student) and is_before(student, term + 1)
+  claim seats.left.size == (old seats).left.size
+  claim every section, left in seats.left {
+    left + Int(student.sits_in(term, section)) <= (old seats).left[section]
+  }
+
+  claim every other: Int, section: Int {
+    other == term or student.sits_in(other, section) == (old student).sits_in(other, section)
+  }
+
+  choice = choose_classes(catalog, student, seats)
+  seats.occupy(choice.timetable.sections)
+
+  courses = choice.timetable.courses(catalog)
+  passed = courses.filter(id => student.luck.passes(catalog.courses[id], student.times_failed(id)))
+  student.failures.extend(courses.filter(id => not passed.has(id)))
+  student.transcript.add_term(catalog, choice.timetable.sections, passed, none)
+}

@@ -1,0 +1,84 @@
+import ./samples { all_of, cohort, college, course, section }
+
+// Each student's courses, with a slash after each term, and a star if they didn't graduate.
+fn histories(input: Scenario) -> List<Text> {
+  offered = load.read_catalog(input)
+  run(offered, input).map(each => {
+    terms = each.transcript.terms.map(term => {
+      term.sections.map(id => offered.courses[offered.sections[id].course].name).join(" ") + "/"
+    })
+
+    terms.join("") + if each.transcript.is_graduated { "" } else { "*" }
+  })
+}
+
+fn one_seat(id: Str, after: Str = "") -> scenario.Course {
+  course(id, after, [section("fall", capacity: 1), section("spring", capacity: 1)])
+}
+
+test "a student follows a chain, and waits for its seasons" {
+  courses = [
+    course("A", "", [section("spring")]),
+    course("B", "A", [section("spring")]),
+    course("C"),
+  ]
+  expect histories(college(courses, [all_of("B C")], [cohort(4)])) == ["C/A//B/"]
+}
+
+test "students who share one seat take turns" {
+  found = histories(college([one_seat("A")], [all_of("A")], [cohort(4, size: 3)]))
+  expect found.sorted() == ["//A/", "/A/", "A/"]
+}
+
+test "a higher priority registers first" {
+  honors = scenario.Cohort { ..cohort(4), name: "honors", priority: 1 }
+  var input = college([one_seat("A")], [all_of("A")], [cohort(4), honors])
+  input.seed = u64(each(0..8))
+  expect histories(input) == ["/A/", "A/"]
+}
+
+test "then the student with more credits" {
+  later = scenario.Cohort { ..cohort(4), name: "later", season: "spring" }
+  courses = [course("A"), course("B", "", [section("spring", capacity: 1)])]
+  var input = college(courses, [all_of("A B")], [later, cohort(4)])
+  input.seed = u64(each(0..8))
+  expect histories(input) == ["A//B/", "A/B/"]
+}
+
+test "a student who never passes repeats the course until their time is up" {
+  hopeless = scenario.Course { ..course("A"), pass_rate: 0.0 }
+  expect histories(college([hopeless], [all_of("A")], [cohort(4)])) == ["A/A/A/A/A/A/A/A/*"]
+}
+
+test "cohorts on campus together follow their own catalogs" {
+  next_year = scenario.Cohort { ..cohort(4), name: "next", year: 2027 }
+  courses = [course("A"), course("B", "A"), course("C", "B"), course("D")]
+  var input = college(courses, [all_of("C")], [cohort(4), next_year])
+  input.degrees.push(scenario.Degree {
+    major: "art",
+    catalog_year: 2027,
+    requirements: [all_of("D")],
+  })
+
+  expect histories(input) == ["A/B/C/", "D/"]
+}
+
+test "a scenario may have no students" {
+  expect histories(college([course("A")], [all_of("A")], [cohort(4, size: 0)])).is_empty()
+}
+
+test "a bad cohort is refused" {
+  (bad, reason) = each(
+    (scenario.Cohort { ..cohort(4), major: "law" }, "there is no major law"),
+    (scenario.Cohort { ..cohort(4), season: "winter" }, "there is no season winter"),
+    (scenario.Cohort { ..cohort(4), year: 2025 }, "art has no catalog for 2025"),
+    (cohort(9), "max_terms is less than planned_terms"),
+  )
+
+  _ = histories(college([course("A")], [all_of("A")], [bad])) catch e {
+    expect "{e}" == "cohort new: {reason}"
+    return
+  }
+
+  panic("the cohort was accepted")
+}
