@@ -1,1 +1,22 @@
 // Moves invented students through a curriculum, and reports what delays their graduation.
+
+import json
+import ./model/campus
+import ./model/load { Invalid }
+import ./model/report { Report }
+import ./model/scenario { Scenario }
+
+pub fn simulate_scenario(input: Scenario) -> Report fails Invalid {
+  catalog = load.read_catalog(input)
+  Report(catalog, input.cohorts, campus.run(catalog, input))
+}
+
+// Why a scenario was refused, for a person to read.
+pub data Refusal { message: Text }
+
+// Takes a Scenario and returns a Report, both as JSON.
+export fn simulate_json(source: [u8]) -> Text fails Refusal {
+  json.encode(simulate_scenario(json.decode_strict<Scenario>(source))) catch e {
+    fail Refusal { message: "{e}" }
+  }
+}

@@ -68,6 +68,8 @@ pub fn Section.clashes_with(self, other: Section) -> Bool {
   false
 }
 
+pub fn Catalog.major_name(self, degree: DegreeId) -> Str { @majors[@degrees[degree].major] }
+
 // The number of seasons in which a course is offered.
 pub fn Catalog.season_count(self, course: CourseId) -> Int {
   var count = 0
