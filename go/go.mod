@@ -1,0 +1,3 @@
+module curriculum
+
+go 1.24
