@@ -1,0 +1,119 @@
+// Checks reports against the rules in NOTES.md as a registrar would, from the names in the scenario
+// and the report. It shares no code with the library, so it also covers reading and reporting.
+
+import ./colleges { random_college }
+import /curriculum { simulate_scenario }
+import /model/report { ClassRecord, StudentRecord }
+import /model/scenario { Course, Scenario, Section }
+
+fn course_named(input: Scenario, name: Str) -> Course {
+  input.courses.first_where(course => course.id == name) else panic("no such course")
+}
+
+fn section_of(input: Scenario, class: ClassRecord) -> Section {
+  sections = course_named(input, class.course).sections
+  sections.first_where(section => section.id == class.section) else panic("no such section")
+}
+
+// The times all have two-digit hours, so they can be compared as text.
+fn overlap(a: Section, b: Section) -> Bool {
+  a.meetings.any(x => b.meetings.any(y => {
+    x.days.any(day => y.days.has(day)) and not (x.end <= y.start or y.end <= x.start)
+  }))
+}
+
+fn passed_in_first(student: StudentRecord, terms: Int) -> Set<Text> {
+  classes = student.terms[..terms].flat_map(term => term.classes)
+  Set.of(classes.filter(class => class.passed).map(class => class.course))
+}
+
+fn credits_of(input: Scenario, names: [Text]) -> Int {
+  input.courses.filter(course => names.has(course.id)).sum(course => Int(course.credits))
+}
+
+fn has_prerequisites(course: Course, passed: Set<Text>) -> Bool {
+  course.prerequisites.all(group => group.any(name => passed.has(name)))
+}
+
+fn finishes(input: Scenario, major: Str, year: Int, passed: Set<Text>) -> Bool {
+  published = input.degrees.filter(degree => degree.major == major and degree.catalog_year <= year)
+  degree = published.max_by(it => it.catalog_year) else panic("the major has no catalog")
+  credits_of(input, passed.keys()) >= degree.total_credits and degree.requirements.all(needed => {
+    done = needed.courses.filter(name => passed.has(name))
+    if needed.min_courses == 0 and needed.min_credits == 0 {
+      done == needed.courses
+    } else {
+      done.size >= needed.min_courses and credits_of(input, done) >= needed.min_credits
+    }
+  })
+}
+
+test "nobody enrolls without prerequisites, in clashing classes or out of season" (seed: u64) {
+  input = random_college(seed)
+  for student in simulate_scenario(input).students {
+    for at, term in student.terms {
+      passed = passed_in_first(student, at)
+      for i, class in term.classes {
+        section = section_of(input, class)
+        expect has_prerequisites(course_named(input, class.course), passed)
+        expect section.season == term.season and not passed.has(class.course)
+        expect term.classes[..i].all(other => {
+          other.course != class.course and not overlap(section, section_of(input, other))
+        })
+      }
+    }
+  }
+}
+
+test "no class has more students than seats" (seed: u64) {
+  input = random_college(seed)
+  var sizes = Map<(Int, Text, Text), Int>()
+  for student in simulate_scenario(input).students {
+    for term in student.terms {
+      for class in term.classes {
+        key = (term.year, class.course, class.section)
+        sizes.increment(key)
+        expect sizes[key] <= section_of(input, class).capacity
+      }
+    }
+  }
+}
+
+test "credits count once, and graduation comes as soon as it's earned" (seed: u64) {
+  input = random_college(seed)
+  students = simulate_scenario(input).students
+  for cohort in input.cohorts {
+    members = students.filter(student => student.cohort == cohort.name)
+    expect members.size == cohort.size
+    for student in members {
+      count = student.terms.size
+      expect student.catalog_year == cohort.year and student.terms[0].major == cohort.major
+      expect student.terms[0].year == cohort.year and student.terms[0].season == cohort.season
+      expect count == cohort.max_terms or (student.graduated and count < cohort.max_terms)
+      expect student.credits == credits_of(input, passed_in_first(student, count).keys())
+      for at, term in student.terms {
+        expect credits_of(input, term.classes.map(class => class.course)) <= cohort.max_credits
+        passed = passed_in_first(student, at + 1)
+        is_last = at == count - 1
+        expect finishes(input, term.major, cohort.year, passed) == (is_last and student.graduated)
+      }
+    }
+  }
+}
+
+test "with nothing in their way, students take a class every term and graduate" (seed: u64) {
+  var input = random_college(seed)
+  for edit course in input.courses {
+    course.pass_rate = 1.0
+    course.sections = input.seasons.map(season => Section { id: season, season, capacity: 99 })
+  }
+
+  for edit cohort in input.cohorts {
+    cohort.max_credits = max(cohort.max_credits, 4)
+    cohort.max_terms = 12
+  }
+
+  for student in simulate_scenario(input).students {
+    expect student.graduated and student.terms.all(term => not term.classes.is_empty())
+  }
+}

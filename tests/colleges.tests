@@ -1,0 +1,95 @@
+// Makes up small, crowded colleges.
+
+import random { Rng }
+import /model/scenario { Cohort, Course, Degree, Meeting, Requirement, Scenario, Section }
+
+pub fn random_college(seed: u64) -> Scenario {
+  var rng = random.new(seed)
+  var seasons: List<Text> = ["fall", "spring", "summer"]
+  seasons.truncate(rng.between(1, 3))
+  names = List.filled_by(rng.between(2, 12), at => "C{at}")
+
+  var courses = List<Course>()
+  for at, name in names {
+    courses.push(random_course(edit rng, name, names[..at], seasons))
+  }
+
+  courses[0].credits = 3
+
+  // Any other course is a fair alternative, even one that leads back to this one.
+  for edit course in courses {
+    for edit group in course.prerequisites {
+      if rng.chance(0.2) { group.push(pick(edit rng, names)) }
+    }
+  }
+
+  rng.shuffle(edit courses)
+
+  var degrees = List<Degree>()
+  for (major, year) in [("art", 2027), ("art", 2020), ("law", 2026), ("law", 2028)] {
+    degrees.push(random_degree(edit rng, major, u16(year), courses))
+  }
+
+  var cohorts = List<Cohort>()
+  for at in 0..rng.between(1, 4) {
+    cohorts.push(Cohort {
+      name: "cohort {at}",
+      size: u32(rng.between(1, 8)),
+      major: pick(edit rng, ["art", "law"]),
+      year: u16(rng.between(2026, 2028)),
+      season: pick(edit rng, seasons),
+      max_credits: u16(rng.between(3, 12)),
+      planned_terms: u16(rng.between(1, 5)),
+      max_terms: u16(rng.between(5, 14)),
+      priority: i32(rng.between(-1, 1)),
+    })
+  }
+
+  Scenario { seasons, courses, degrees, cohorts, seed }
+}
+
+fn pick(edit rng: Rng, names: [Text]) -> Text { names[rng.below(names.size)] }
+
+fn random_course(edit rng: Rng, id: Str, earlier: [Text], seasons: [Text]) -> Course {
+  var course = Course { id, credits: u16(rng.below(5)), pass_rate: min(1.0, 0.5 + rng.float()) }
+  for _ in 0..min(earlier.size, rng.below(3)) {
+    course.prerequisites.push(rng.sample(earlier, rng.between(1, 2)))
+  }
+
+  for at in 0..if rng.chance(0.05) { 0 } else { rng.between(1, 4) } {
+    var section = Section {
+      id: "{at}",
+      season: pick(edit rng, seasons),
+      capacity: u32(rng.below(7)),
+    }
+
+    for _ in 0..rng.below(3) {
+      hour = rng.between(10, 12)
+      section.meetings.push(Meeting {
+        days: rng.sample([scenario.Day.mon, :tue, :sun], rng.between(1, 2)),
+        start: "{hour}:00",
+        end: "{hour + 1}:{pick(edit rng, ["00", "01"])}",
+      })
+    }
+
+    course.sections.push(section)
+  }
+
+  course
+}
+
+fn random_degree(edit rng: Rng, major: Str, catalog_year: u16, courses: [Course]) -> Degree {
+  total_credits = u32(rng.below(courses.sum(course => Int(course.credits)) + 1))
+  var degree = Degree { major, catalog_year, total_credits }
+  for _ in 0..rng.between(1, 3) {
+    listed = rng.sample(courses, rng.between(1, 5))
+    credits = listed.sum(course => Int(course.credits))
+    degree.requirements.push(Requirement {
+      courses: listed.map(course => course.id),
+      min_courses: u32(if rng.chance(0.5) { 0 } else { rng.between(1, listed.size) }),
+      min_credits: u32(if rng.chance(0.6) { 0 } else { rng.between(0, credits) }),
+    })
+  }
+
+  degree
+}
