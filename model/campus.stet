@@ -4,6 +4,7 @@ import ./catalog { Catalog }
 import ./choose { choose_classes }
 import ./load { Invalid, Names }
 import ./luck { Luck }
+import ./plan { Plan }
 import ./scenario { Scenario }
 import ./student { Student }
 import ./timetable { Seats, seats_offered }
@@ -12,6 +13,13 @@ import ./transcript { Transcript }
 spec fn is_in_order(catalog: Catalog, student: Student) -> Bool {
   student.transcript.follows_rules(catalog)
     and student.transcript.catalog_year == student.cohort.year
+    and (not student.has_left() or is_explained(student))
+}
+
+// Whether each term that the student attended beyond their planned ones has one obstacle.
+spec fn is_explained(student: Student) -> Bool {
+  terms = student.transcript.terms.size
+  student.delays.extra_terms.size == max(0, terms - student.cohort.planned_terms)
 }
 
 spec fn class_size(students: [Student], term: Int, section: Int) -> Int {
@@ -160,6 +168,10 @@ fn attend(catalog: Catalog, edit student: Student, edit seats: Seats, term: Int)
     other == term or student.sits_in(other, section) == (old student).sits_in(other, section)
   }
 
+  if student.transcript.terms.is_empty() {
+    student.delays.start(student.cohort, outlook(catalog, student))
+  }
+
   choice = choose_classes(catalog, student, seats)
   seats.occupy(choice.timetable.sections)
 
@@ -167,4 +179,18 @@ fn attend(catalog: Catalog, edit student: Student, edit seats: Seats, term: Int)
   passed = courses.filter(id => student.luck.passes(catalog.courses[id], student.times_failed(id)))
   student.failures.extend(courses.filter(id => not passed.has(id)))
   student.transcript.add_term(catalog, choice.timetable.sections, passed, none)
+
+  terms = student.transcript.terms.size
+  student.delays.note_setbacks(catalog, terms, choice, passed)
+  student.delays.update(student.cohort, terms, terms_left(catalog, student))
+}
+
+// The student's plan between terms, when no course is blocked.
+fn outlook(catalog: Catalog, student: Student) -> Plan { Plan(catalog, student, [], _ => false) }
+
+fn terms_left(catalog: Catalog, student: Student) -> Int {
+  claim result >= 0 and (result == 0 or not student.transcript.is_graduated)
+
+  if student.transcript.is_graduated { return 0 }
+  outlook(catalog, student).terms_needed(student.cohort.max_credits)
 }

@@ -11,6 +11,8 @@ pub data Choice {
   plan: Plan,
   // Why the student didn't get each of the other courses that they tried for.
   refusals: Map<CourseId, Obstacle>,
+  // The credits that the student would still have had room for.
+  room: Int,
 }
 
 // The student goes down their plan and takes what they can. If a course is refused, they plan
@@ -48,6 +50,8 @@ pub fn choose_classes(catalog: Catalog, student: Student, seats: Seats) -> Choic
       }
     }
 
-    if room == 0 or refusals.size == refused_before { return Choice { timetable, plan, refusals } }
+    if room == 0 or refusals.size == refused_before {
+      return Choice { timetable, plan, refusals, room }
+    }
   }
 }

@@ -6,14 +6,26 @@ import ./student { Student }
 pub data Step {
   course: CourseId,
   // The number of courses in the longest chain of the plan that starts with this one.
-  chain: Int = 1,
+  chain: Size = 1,
   // The number of the plan's courses that are waiting directly for this one.
   unlocks: Int = 0,
   is_elective: Bool,
 }
 
 // Enough courses to finish a degree, with the most urgent first.
-pub data Plan { steps: List<Step> }
+pub data Plan {
+  steps: List<Step>,
+  // The credits that are still needed. The last elective may be worth more than is needed of it.
+  credits: Int,
+}
+
+// The fewest terms that the plan could take, if each course were passed at the first chance.
+pub fn Plan.terms_needed(self, max_credits: Int) -> Int {
+  longest_chain = if @steps.first() is some(first) { first.chain } else { 0 }
+  max(longest_chain, @terms_of_credits(max_credits))
+}
+
+pub fn Plan.terms_of_credits(self, max_credits: Int) -> Int { @credits.ceil_div(max_credits) }
 
 // The plan includes the `enrolled` courses. Where there's a choice, it avoids a course that
 // `is_blocked` this term.
@@ -39,7 +51,9 @@ pub fn Plan.new(
   draft.add_prerequisites(catalog, student)
   for requirement in requirements { draft.add_electives(catalog, student, requirement) }
 
-  Plan { steps: draft.ranked(catalog) }
+  steps = draft.ranked(catalog)
+  credits = steps.sum(step => Int(catalog.courses[step.course].credits))
+  Plan { steps, credits: credits - draft.spare_credits }
 }
 
 // A term's wait is less effort than one more course, so nobody takes a longer route to avoid it.
@@ -94,6 +108,8 @@ type Draft {
   pending: List<CourseId> = [],
   // A planned prerequisite, and the course that's waiting for it.
   links: List<(CourseId, CourseId)> = [],
+  // How far the latest electives that were planned for their credits went past what was needed.
+  spare_credits: Int = 0,
 }
 
 fn Draft.add(edit self, course: CourseId, is_elective: Bool) {
@@ -121,6 +137,7 @@ type Elective { effort: Int, taste_rank: u64, course: CourseId }
 fn Draft.add_electives(edit self, catalog: Catalog, student: Student, requirement: Requirement) {
   var (courses_short, credits_short) = @shortfall(catalog, requirement)
   if courses_short <= 0 and credits_short <= 0 { return }
+  is_for_credits = courses_short <= 0
 
   var electives = requirement.courses.filter(id => not @is_covered[id]).map(course => {
     taste_rank = student.luck.taste_rank(catalog.courses[course])
@@ -139,6 +156,8 @@ fn Draft.add_electives(edit self, catalog: Catalog, student: Student, requiremen
     @add_prerequisites(catalog, student)
     (courses_short, credits_short) = @shortfall(catalog, requirement)
   }
+
+  if is_for_credits { @spare_credits = -credits_short }
 }
 
 // The courses and the credits that a requirement would still lack after the plan so far.

@@ -1,4 +1,5 @@
 import ./catalog { CourseId }
+import ./delays { Delays }
 import ./luck { Luck }
 import ./scenario { Cohort }
 import ./transcript { Transcript }
@@ -12,6 +13,7 @@ pub data Student {
   luck: Luck,
   // A course is here once for each time that they failed it.
   failures: List<CourseId> = [],
+  delays: Delays = Delays(),
 }
 
 pub fn Student.times_failed(self, course: CourseId) -> Size { @failures.count(id => id == course) }

@@ -1,0 +1,78 @@
+import ./campus
+import ./load
+import ./samples { all_of, cohort, college, course, section }
+import ./scenario { Course, Scenario }
+
+const fall = 0
+const spring = 1
+
+fn delays_in(input: Scenario) -> List<List<(Int, Obstacle)>> {
+  campus.run(load.read_catalog(input), input).map(each => {
+    each.delays.extra_terms.map(delay => (Int(delay.term), delay.obstacle))
+  })
+}
+
+// Each student takes six credits a term.
+fn delays_of(
+  courses: [Course],
+  required: Str,
+  planned_terms: u16,
+  size: u32 = 1,
+) -> List<List<(Int, Obstacle)>> {
+  delays_in(college(courses, [all_of(required)], [cohort(planned_terms, size)]))
+}
+
+test "failing a spring-only course costs a year, one term for the grade and one for the wait" {
+  risky = Course { ..course("B", "A", [section("spring")]), pass_rate: 0.5 }
+  found = delays_of([course("A"), risky], "B", 2, size: 40)
+  expect found.has([]) and found.has([(2, :failed(1)), (3, :not_offered(1, fall))])
+  expect found.all(delays => delays.size % 2 == 0)
+}
+
+test "a wait that there was time for isn't blamed" {
+  courses = [course("A", "", [section("spring")]), course("B"), course("C", "B")]
+  expect delays_of(courses, "A C", 2) == [[]]
+}
+
+test "a full class is blamed for each term that it keeps a student out" {
+  one_seat = course("A", "", [section("fall", capacity: 1), section("spring", capacity: 1)])
+  expect delays_of([one_seat], "A", 1, size: 3).sorted_by(delays => delays.size)
+    == [[], [(1, :full(0, fall))], [(1, :full(0, fall)), (2, :full(0, spring))]]
+}
+
+test "a clash is blamed" {
+  at_nine = [section("fall", 9), section("spring", 9)]
+  courses = [course("A", "", at_nine), course("B", "", at_nine)]
+  expect delays_of(courses, "A B", 1) == [[(1, :clash(1, 0, fall))]]
+}
+
+test "of two courses that are missed, the one that starts the long chain is blamed" {
+  in_spring = [section("spring")]
+  courses = [course("A", "", in_spring), course("B", "", in_spring), course("C", "B")]
+  expect delays_of(courses, "A C", 2) == [[(1, :not_offered(1, fall))]]
+}
+
+test "a degree that's too long from the start is blamed on its credits or its chain" {
+  expect delays_of([course("A"), course("B"), course("C")], "A B C", 1) == [[(0, :credit_limit)]]
+  expect delays_of([course("A"), course("B", "A"), course("C", "B")], "C", 1)
+    == [[(0, :credit_limit), (0, :prerequisites(0))]]
+}
+
+test "a term that's left short by a bottleneck is blamed on the prerequisite" {
+  courses = [course("A"), course("B", "A"), course("C", "A"), course("D", "A")]
+  expect delays_of(courses, "B C D", 2) == [[(1, :prerequisites(0))]]
+}
+
+test "credits that were lost early are blamed when they run short later" {
+  in_spring = [section("spring")]
+  others = ["D", "E", "F"].map(id => course(id, "A"))
+  courses = [course("A"), course("B", "", in_spring), course("C", "", in_spring)] + others
+  var input = college(courses, [all_of("A B C D E F")], [cohort(3)])
+  input.cohorts[0].max_credits = 8
+  expect delays_in(input) == [[(1, :not_offered(1, fall))]]
+}
+
+test "a student who never finishes has an obstacle for each extra term that they attend" {
+  expect delays_of([course("A", "", [])], "A", 6)
+    == [[(6, :not_offered(0, spring)), (7, :not_offered(0, fall))]]
+}
