@@ -53,6 +53,8 @@ func TestReportReachesGo(t *testing.T) {
 	expectEqual(t, report.Cohorts, []CohortSummary{
 		{Name: "new", Size: 40, Graduated: 40, OnTime: 0, GraduationTimes: []GraduationTime{{Terms: 3, Students: 40}}},
 	})
+	wait := Obstacle{Cause: NotOffered, Course: "Étude", Season: "fall"}
+	expectEqual(t, report.Obstacles, []ObstacleTotal{{Obstacle: wait, ExtraTerms: 40, Students: 40}})
 	expectEqual(t, report.Students[39], Student{
 		Cohort: "new", CatalogYear: 2026, Major: "music", Graduated: true, Credits: 7,
 		Terms: []Term{
@@ -60,6 +62,7 @@ func TestReportReachesGo(t *testing.T) {
 			{Year: 2026, Season: "spring", Major: "music", Classes: []Class{{"Étude", "S1", true}}},
 			{Year: 2027, Season: "fall", Major: "music", Classes: []Class{{"Recital", "F1", true}}},
 		},
+		ExtraTerms: []ExtraTerm{{LostInTerm: 1, Obstacle: wait}},
 	})
 }
 

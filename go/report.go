@@ -1,8 +1,12 @@
 package curriculum
 
+import "fmt"
+
 // Report is the outcome of a simulation.
 type Report struct {
 	Cohorts []CohortSummary `json:"cohorts"`
+	// The obstacle with the most extra terms comes first.
+	Obstacles []ObstacleTotal `json:"obstacles"`
 	// Every invented student, cohort by cohort.
 	Students []Student `json:"students"`
 }
@@ -33,6 +37,8 @@ type Student struct {
 	Graduated bool   `json:"graduated"`
 	Credits   int    `json:"credits"`
 	Terms     []Term `json:"terms"`
+	// One for each term that they attended beyond their cohort's PlannedTerms.
+	ExtraTerms []ExtraTerm `json:"extra_terms"`
 }
 
 // Term is one term of a student's record.
@@ -49,4 +55,57 @@ type Class struct {
 	Course  string `json:"course"`
 	Section string `json:"section"`
 	Passed  bool   `json:"passed"`
+}
+
+// ExtraTerm says why a student needed one more term.
+type ExtraTerm struct {
+	// The student's term in which they met the obstacle, counting from 1. It's 0 if the degree
+	// was too long from the start.
+	LostInTerm int      `json:"lost_in_term"`
+	Obstacle   Obstacle `json:"obstacle"`
+}
+
+// ObstacleTotal counts the extra terms that were put down to an obstacle, and who had them.
+type ObstacleTotal struct {
+	Obstacle   Obstacle `json:"obstacle"`
+	ExtraTerms int      `json:"extra_terms"`
+	Students   int      `json:"students"`
+}
+
+// Obstacle is something that held a student back. Its Cause says which other fields are set.
+type Obstacle struct {
+	Cause       Cause  `json:"cause"`
+	Course      string `json:"course,omitempty"`
+	Season      string `json:"season,omitempty"`
+	OtherCourse string `json:"other_course,omitempty"`
+}
+
+// Cause is a kind of obstacle.
+type Cause string
+
+const (
+	NotOffered    Cause = "not_offered"   // Course has no section in Season.
+	Full          Cause = "full"          // Course had no seat that the student could use in Season.
+	Clash         Cause = "clash"         // Course met at the same time as OtherCourse in Season.
+	Failed        Cause = "failed"        // The student failed Course.
+	Prerequisites Cause = "prerequisites" // Other courses were waiting on a chain that starts with Course.
+	CreditLimit   Cause = "credit_limit"  // The courses didn't fit in the student's MaxCredits.
+)
+
+func (o Obstacle) String() string {
+	switch o.Cause {
+	case NotOffered:
+		return fmt.Sprintf("%s isn't offered in %s", o.Course, o.Season)
+	case Full:
+		return fmt.Sprintf("%s is full in %s", o.Course, o.Season)
+	case Clash:
+		return fmt.Sprintf("%s clashes with %s in %s", o.Course, o.OtherCourse, o.Season)
+	case Failed:
+		return "failed " + o.Course
+	case Prerequisites:
+		return "a chain of prerequisites from " + o.Course
+	case CreditLimit:
+		return "the limit on a term's credits"
+	}
+	return string(o.Cause)
 }

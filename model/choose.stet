@@ -2,15 +2,17 @@
 
 import ./catalog { Catalog, CourseId }
 import ./obstacle { Obstacle }
-import ./plan { Plan }
+import ./plan { Plan, Step }
 import ./student { Student }
 import ./timetable { Seats, Timetable }
+
+pub data Refusal { step: Step, obstacle: Obstacle }
 
 pub data Choice {
   timetable: Timetable,
   plan: Plan,
   // Why the student didn't get each of the other courses that they tried for.
-  refusals: Map<CourseId, Obstacle>,
+  refusals: Map<CourseId, Refusal>,
   // The credits that the student would still have had room for.
   room: Int,
 }
@@ -21,13 +23,15 @@ pub fn choose_classes(catalog: Catalog, student: Student, seats: Seats) -> Choic
   proved require student.transcript.follows_rules(catalog)
   claim result.timetable.can_be_booked(catalog, student.transcript.terms, seats)
 
-  var timetable = Timetable(), refusals = Map<CourseId, Obstacle>()
+  var timetable = Timetable(), refusals = Map<CourseId, Refusal>()
   var room = Int(student.cohort.max_credits)
   loop {
     invariant timetable.can_be_booked(catalog, student.transcript.terms, seats)
 
     enrolled = timetable.courses(catalog)
     plan = Plan(catalog, student, enrolled, id => {
+      // They start with the plan that they had, so that every change to it has a refusal behind it.
+      if refusals.is_empty() { return false }
       course = catalog.courses[id]
       course.credits > room or refusals.has(id) or course.sections.all(it => seats.left[it] == 0)
     })
@@ -42,9 +46,9 @@ pub fn choose_classes(catalog: Catalog, student: Student, seats: Seats) -> Choic
 
       credits = catalog.courses[id].credits
       if credits > room {
-        refusals[id] = :credit_limit
+        refusals[id] = Refusal { step, obstacle: :credit_limit }
       } else if timetable.add(catalog, student.transcript, seats, id) is some(obstacle) {
-        refusals[id] = obstacle
+        refusals[id] = Refusal { step, obstacle }
       } else {
         room -= credits
       }

@@ -13,7 +13,7 @@ fn choice_in_fall(
   offered = load.read_catalog(college(courses, requirements))
   choice = choose_classes(offered, art_student(offered, number), Seats(offered, fall))
   names = choice.timetable.courses(offered).map(id => offered.courses[id].name)
-  (names.sorted().join(" "), choice.refusals.values())
+  (names.sorted().join(" "), choice.refusals.map((_, refusal) => refusal.obstacle))
 }
 
 test "a student takes what unlocks most, up to their limit" {

@@ -5,7 +5,7 @@
 // term is put down to one obstacle. If they catch up, the latest extra term is taken back.
 
 import ./catalog { Catalog, CourseId }
-import ./choose { Choice }
+import ./choose { Choice, Refusal }
 import ./obstacle { Obstacle }
 import ./plan { Plan }
 import ./scenario { Cohort }
@@ -16,6 +16,8 @@ pub data Delay { term: Size, obstacle: Obstacle }
 pub type Delays {
   // One for each extra term in the latest forecast.
   pub readonly extra_terms: List<Delay> = [],
+  // The terms still to come in that forecast.
+  terms_left: Int = 0,
   // What has gone wrong so far, but hasn't been blamed for a term.
   setbacks: List<Setback> = [],
 }
@@ -33,22 +35,12 @@ pub fn Delays.new() -> Delays { Delays {} }
 
 // Takes the forecast before the student's first term.
 pub fn Delays.start(edit self, cohort: Cohort, plan: Plan) {
-  @blame(cohort, plan.terms_of_credits(cohort.max_credits), Delay {
-    term: 0,
-    obstacle: :credit_limit,
-  })
+  @terms_left = plan.terms_needed(cohort.max_credits)
+  for_credits = extra_term_count(cohort, plan.terms_of_credits(cohort.max_credits))
+  @extra_terms.grow_to(for_credits, Delay { term: 0, obstacle: :credit_limit })
 
-  if plan.steps.first() is some(first) {
-    delay = Delay { term: 0, obstacle: :prerequisites(first.course) }
-    @blame(cohort, plan.terms_needed(cohort.max_credits), delay)
-  }
-}
-
-// Takes a new forecast, and puts any new extra terms down to this delay.
-fn Delays.blame(edit self, cohort: Cohort, forecast: Int, delay: Delay) {
-  count = extra_term_count(cohort, forecast)
-  @extra_terms.truncate(count)
-  @extra_terms.grow_to(count, delay)
+  chain = Delay { term: 0, obstacle: :prerequisites(plan.steps[0].course) }
+  @extra_terms.grow_to(extra_term_count(cohort, @terms_left), chain)
 }
 
 // Notes what went wrong in a term.
@@ -67,7 +59,7 @@ pub fn Delays.note_setbacks(
       if passed.has(step.course) { continue }
       delay = Delay { term, obstacle: :failed(step.course) }
       @setbacks.push(Setback { delay, chain: step.chain, credits })
-    } else if choice.refusals.get(step.course) is some(obstacle) {
+    } else if choice.refusals.get(step.course) is some(Refusal { obstacle, .. }) {
       // A refusal wastes nothing if other courses filled its place.
       wasted = if credits <= room { credits } else { 0 }
       room -= wasted
@@ -81,8 +73,16 @@ pub fn Delays.note_setbacks(
     }
   }
 
-  if min(room, waiting_credits) > 0 {
-    delay = Delay { term, obstacle: :prerequisites(choice.plan.steps[0].course) }
+  // An elective that was replaced is to blame if its replacement takes longer.
+  for id, refusal in choice.refusals {
+    if choice.plan.steps.any(step => step.course == id) { continue }
+    delay = Delay { term, obstacle: refusal.obstacle }
+    @setbacks.push(Setback { delay, chain: refusal.step.chain, credits: 0 })
+  }
+
+  first = choice.plan.steps[0]
+  if first.chain > 1 {
+    delay = Delay { term, obstacle: :prerequisites(first.course) }
     @setbacks.push(Setback { delay, chain: 0, credits: min(room, waiting_credits) })
   }
 }
@@ -92,31 +92,32 @@ pub fn Delays.update(edit self, cohort: Cohort, term: Size, terms_left: Int) {
   claim @extra_terms.size == extra_term_count(cohort, term + terms_left)
 
   count = extra_term_count(cohort, term + terms_left)
-  @extra_terms.truncate(count)
-  while @extra_terms.size < count {
-    decreases count - @extra_terms.size
-
-    @extra_terms.push(@take_culprit(term, terms_left))
+  if count > @extra_terms.size {
+    @extra_terms.grow_to(count, @take_culprit(term))
+  } else {
+    @extra_terms.truncate(count)
   }
+
+  @terms_left = terms_left
 
   // From now on, a setback only matters for the credits that it wasted.
   @setbacks.retain(setback => setback.credits > 0)
 }
 
-// The culprit is what held up a chain that now fills all of the terms that are left. Failing that,
-// the student is short of credits, so it's the setback that wasted most, and the latest of those.
-fn Delays.take_culprit(edit self, term: Size, terms_left: Int) -> Delay {
-  at = @setbacks.find_where(setback => {
+// The culprit is what held up a chain that had no term to spare. Failing that, the student is short
+// of credits, so it's the setback that wasted most, and the latest of those. If none wasted any,
+// their courses may just not have packed into their load.
+fn Delays.take_culprit(edit self, term: Size) -> Delay {
+  critical = @setbacks.find_where(setback => {
     setback.delay.term == term
-      and setback.chain >= terms_left
+      and setback.chain >= @terms_left
       and setback.delay.obstacle is not :credit_limit
   })
 
-  if at is some(critical) { return @setbacks.remove(critical).delay }
-  if @setbacks.find_max_by(setback => (setback.credits, setback.delay.term)) is some(largest)
-      and @setbacks[largest].credits > 0 {
-    return @setbacks.remove(largest).delay
-  }
+  largest = @setbacks.find_max_by(setback => {
+    (setback.credits, setback.delay.term, setback.delay.obstacle is :credit_limit)
+  })
 
-  Delay { term, obstacle: :credit_limit }
+  at = critical else largest else panic("a term that leaves the plan unfinished has a setback")
+  @setbacks.remove(at).delay
 }

@@ -1,6 +1,6 @@
 import ./campus
 import ./load
-import ./samples { all_of, cohort, college, course, section }
+import ./samples { all_of, cohort, college, course, one_of, section }
 import ./scenario { Course, Scenario }
 
 const fall = 0
@@ -70,6 +70,13 @@ test "credits that were lost early are blamed when they run short later" {
   var input = college(courses, [all_of("A B C D E F")], [cohort(3)])
   input.cohorts[0].max_credits = 8
   expect delays_in(input) == [[(1, :not_offered(1, fall))]]
+}
+
+test "giving up on a course for a longer route is blamed on failing it" {
+  hopeless = Course { ..course("A"), pass_rate: 0.0 }
+  courses = [hopeless, course("B"), course("C", "B"), course("D", "C")]
+  found = delays_in(college(courses, [one_of("A D")], [cohort(1)]))[0]
+  expect found.size >= 4 and found.all(delay => delay.1 == :failed(0))
 }
 
 test "a student who never finishes has an obstacle for each extra term that they attend" {

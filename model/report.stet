@@ -2,10 +2,16 @@
 
 import json { Json }
 import ./catalog { Catalog }
+import ./obstacle { Obstacle }
 import ./scenario { Cohort }
 import ./student { Student }
 
-pub data Report { cohorts: List<CohortSummary>, students: List<StudentRecord> }
+pub data Report {
+  cohorts: List<CohortSummary>,
+  // The one with the most extra terms comes first.
+  obstacles: List<ObstacleTotal>,
+  students: List<StudentRecord>,
+}
 
 pub Report is Json
 
@@ -20,6 +26,21 @@ pub data CohortSummary {
 
 pub data GraduationTime { terms: Size, students: Size }
 
+pub data ObstacleTotal { obstacle: NamedObstacle, extra_terms: Size, students: Size }
+
+pub type Cause = not_offered | full | clash | failed | prerequisites | credit_limit
+
+pub data NamedObstacle {
+  cause: Cause,
+  course: Text? = none,
+  season: Text? = none,
+  // The course that it clashed with.
+  other_course: Text? = none,
+}
+
+// `lost_in_term` counts from 1, and is 0 if the degree was too long from the start.
+pub data ExtraTerm { lost_in_term: Size, obstacle: NamedObstacle }
+
 pub data StudentRecord {
   cohort: Text,
   catalog_year: Int,
@@ -28,6 +49,7 @@ pub data StudentRecord {
   graduated: Bool,
   credits: Int,
   terms: List<TermRecord>,
+  extra_terms: List<ExtraTerm>,
 }
 
 // `year` is the academic year, so a spring has the same one as the fall before it.
@@ -40,7 +62,48 @@ pub fn Report.new(catalog: Catalog, cohorts: [Cohort], students: [Student]) -> R
 
   var records = List<StudentRecord>()
   for student in students { records.push(student_record(catalog, student)) }
-  Report { cohorts: cohorts.map(cohort => summarize(cohort, students)), students: records }
+  Report {
+    cohorts: cohorts.map(cohort => summarize(cohort, students)),
+    obstacles: total_obstacles(catalog, students),
+    students: records,
+  }
+}
+
+fn total_obstacles(catalog: Catalog, students: [Student]) -> List<ObstacleTotal> {
+  var terms = Map<Obstacle, Int>(), delayed = Map<Obstacle, Int>()
+  for student in students {
+    obstacles = student.delays.extra_terms.map(delay => delay.obstacle)
+    for obstacle in obstacles { terms.increment(obstacle) }
+    for obstacle in Set.of(obstacles) { delayed.increment(obstacle) }
+  }
+
+  totals = terms.map((obstacle, extra_terms) => {
+    ObstacleTotal { obstacle: named(catalog, obstacle), extra_terms, students: delayed[obstacle] }
+  })
+
+  totals.sorted_by(total => -total.extra_terms)
+}
+
+fn named(catalog: Catalog, obstacle: Obstacle) -> NamedObstacle {
+  courses = catalog.courses
+  seasons = catalog.seasons
+  match obstacle {
+    :not_offered(id, season) => {
+      NamedObstacle { cause: :not_offered, course: courses[id].name, season: seasons[season] }
+    }
+    :full(id, season) => {
+      NamedObstacle { cause: :full, course: courses[id].name, season: seasons[season] }
+    }
+    :clash(id, other, season) => NamedObstacle {
+      cause: :clash,
+      course: courses[id].name,
+      season: seasons[season],
+      other_course: courses[other].name,
+    }
+    :failed(id) => NamedObstacle { cause: :failed, course: courses[id].name }
+    :prerequisites(id) => NamedObstacle { cause: :prerequisites, course: courses[id].name }
+    :credit_limit => NamedObstacle { cause: :credit_limit }
+  }
 }
 
 fn summarize(cohort: Cohort, students: [Student]) -> CohortSummary {
@@ -71,6 +134,9 @@ fn student_record(catalog: Catalog, student: Student) -> StudentRecord {
     graduated: transcript.is_graduated,
     credits: transcript.credits(catalog),
     terms: List.filled_by(transcript.terms.size, at => term_record(catalog, student, at)),
+    extra_terms: student.delays.extra_terms.map(delay => {
+      ExtraTerm { lost_in_term: delay.term, obstacle: named(catalog, delay.obstacle) }
+    }),
   }
 }
 

@@ -3,8 +3,8 @@
 
 import ./colleges { random_college }
 import /curriculum { simulate_scenario }
-import /model/report { ClassRecord, StudentRecord }
-import /model/scenario { Course, Scenario, Section }
+import /model/report { ClassRecord, ExtraTerm, Report, StudentRecord }
+import /model/scenario { Cohort, Course, Scenario, Section }
 
 fn course_named(input: Scenario, name: Str) -> Course {
   input.courses.first_where(course => course.id == name) else panic("no such course")
@@ -98,6 +98,85 @@ test "credits count once, and graduation comes as soon as it's earned" (seed: u6
         expect finishes(input, term.major, cohort.year, passed) == (is_last and student.graduated)
       }
     }
+  }
+}
+
+fn class_size(written: Report, year: Int, course: Str, section: Str) -> Int {
+  written.students.count(student => student.terms.any(term => {
+    term.year == year and term.classes.any(it => it.course == course and it.section == section)
+  }))
+}
+
+fn was_really_met(
+  input: Scenario,
+  written: Report,
+  cohort: Cohort,
+  student: StudentRecord,
+  extra: ExtraTerm,
+) -> Bool {
+  obstacle = extra.obstacle
+  if extra.lost_in_term == 0 { return obstacle.cause is :credit_limit | :prerequisites }
+
+  term = student.terms[extra.lost_in_term - 1]
+  passed = passed_in_first(student, extra.lost_in_term - 1)
+  taken = term.classes.map(class => class.course)
+  if obstacle.cause is :credit_limit {
+    room = cohort.max_credits - credits_of(input, taken)
+    return input.courses.any(
+      it => it.credits > room and not passed.has(it.id) and not taken.has(it.id)
+    )
+  }
+
+  course = course_named(input, obstacle.course else return false)
+  if passed.has(course.id) or not has_prerequisites(course, passed) { return false }
+
+  sections = course.sections.filter(section => section.season == term.season)
+  was_refused = obstacle.season == term.season and not taken.has(course.id)
+  match obstacle.cause {
+    :not_offered => was_refused and sections.is_empty()
+    :full => was_refused and sections.any(section => {
+      class_size(written, term.year, course.id, section.id) == section.capacity
+    })
+    :clash => was_refused and term.classes.any(class => {
+      others = course_named(input, class.course).sections
+      obstacle.other_course == class.course and others.any(a => sections.any(b => overlap(a, b)))
+    })
+    :failed => term.classes.any(class => class.course == course.id and not class.passed)
+    :prerequisites => input.courses.any(it => it.prerequisites.any(group => group.has(course.id)))
+    :credit_limit => false
+  }
+}
+
+fn check_extra_terms(seed: u64) {
+  input = random_college(seed)
+  written = simulate_scenario(input)
+  for cohort in input.cohorts {
+    for student in written.students.filter(it => it.cohort == cohort.name) {
+      expect student.extra_terms.size == max(0, student.terms.size - cohort.planned_terms)
+      for extra in student.extra_terms {
+        expect was_really_met(input, written, cohort, student, extra)
+      }
+    }
+  }
+}
+
+test "each extra term has one obstacle, which that student really met" (seed: u64) {
+  check_extra_terms(seed)
+}
+
+test "a change of plan isn't blamed on the credit limit" {
+  check_extra_terms(each(392, 6790, 65091, 84047, 334130, 436718, 14741213617660415563))
+}
+
+test "the obstacles' totals add up, and come in order" (seed: u64) {
+  written = simulate_scenario(random_college(seed))
+  totals = written.obstacles.map(total => Int(total.extra_terms))
+  expect totals.sum() == written.students.sum(student => student.extra_terms.size)
+  expect totals.reversed().is_sorted()
+  for total in written.obstacles {
+    counts =
+      written.students.map(it => it.extra_terms.count(extra => extra.obstacle == total.obstacle))
+    expect total.extra_terms == counts.sum() and total.students == counts.count(count => count > 0)
   }
 }
 
