@@ -66,6 +66,19 @@ func TestReportReachesGo(t *testing.T) {
 	})
 }
 
+func TestMajorChangeReachesGo(t *testing.T) {
+	scenario := springOnly()
+	scenario.Degrees = append(scenario.Degrees, Degree{Major: "undeclared", CatalogYear: 2020, TotalCredits: 3})
+	scenario.Cohorts[0].Major = "undeclared"
+	scenario.MajorChanges = []MajorChange{
+		{From: "undeclared", To: "music", Rate: 1, WithinTerms: 1},
+		{From: "music", To: "undeclared", Rate: 1, OnlyAfterFailing: true},
+	}
+	student := simulate(t, scenario).Students[0]
+	expectEqual(t, []string{student.Terms[0].Major, student.Major}, []string{"undeclared", "music"})
+	expectEqual(t, student.ExtraTerms, []ExtraTerm{{LostInTerm: 1, Obstacle: Obstacle{Cause: ChangedMajor, Major: "music"}}})
+}
+
 func TestInvalidScenarios(t *testing.T) {
 	for want, spoil := range map[string]func(*Scenario){
 		"course Recital: there is no course Scales": func(s *Scenario) { s.Courses[1].Prerequisites[0][0] = "Scales" },

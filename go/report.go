@@ -78,6 +78,7 @@ type Obstacle struct {
 	Course      string `json:"course,omitempty"`
 	Season      string `json:"season,omitempty"`
 	OtherCourse string `json:"other_course,omitempty"`
+	Major       string `json:"major,omitempty"`
 }
 
 // Cause is a kind of obstacle.
@@ -90,6 +91,7 @@ const (
 	Failed        Cause = "failed"        // The student failed Course.
 	Prerequisites Cause = "prerequisites" // Other courses were waiting on a chain that starts with Course.
 	CreditLimit   Cause = "credit_limit"  // The courses didn't fit in the student's MaxCredits.
+	ChangedMajor  Cause = "major_change"  // The student moved to Major.
 )
 
 func (o Obstacle) String() string {
@@ -106,6 +108,8 @@ func (o Obstacle) String() string {
 		return "a chain of prerequisites from " + o.Course
 	case CreditLimit:
 		return "the limit on a term's credits"
+	case ChangedMajor:
+		return "changed major to " + o.Major
 	}
 	return string(o.Cause)
 }

@@ -8,6 +8,8 @@ type Scenario struct {
 	Courses []Course `json:"courses,omitempty"`
 	Degrees []Degree `json:"degrees,omitempty"`
 	Cohorts []Cohort `json:"cohorts,omitempty"`
+	// They're tried in order at the end of each term, and the first that comes up is made.
+	MajorChanges []MajorChange `json:"major_changes,omitempty"`
 	// Another seed invents other students.
 	Seed uint64 `json:"seed,omitempty"`
 	// A call that needs more bytes than this returns an error. 0 means DefaultMemoryLimit.
@@ -77,4 +79,17 @@ type Cohort struct {
 	MaxTerms uint16 `json:"max_terms"`
 	// A higher priority registers first.
 	Priority int32 `json:"priority,omitempty"`
+}
+
+// MajorChange is the chance that a student in one major moves to another, at the end of a term.
+// They keep their catalog year and the courses that they've passed.
+type MajorChange struct {
+	From string `json:"from"`
+	To   string `json:"to"`
+	// From 0 to 1.
+	Rate float64 `json:"rate"`
+	// If this is set, the change applies only to a term in which the student failed a course.
+	OnlyAfterFailing bool `json:"only_after_failing,omitempty"`
+	// If this isn't 0, the change applies only to this many of a student's first terms.
+	WithinTerms uint16 `json:"within_terms,omitempty"`
 }

@@ -178,9 +178,15 @@ fn attend(catalog: Catalog, edit student: Student, edit seats: Seats, term: Int)
   courses = choice.timetable.courses(catalog)
   passed = courses.filter(id => student.luck.passes(catalog.courses[id], student.times_failed(id)))
   student.failures.extend(courses.filter(id => not passed.has(id)))
-  student.transcript.add_term(catalog, choice.timetable.sections, passed, none)
+  degree = student.transcript.degree
+  new_major = student.wanted_major(catalog, has_failed: passed.size < courses.size)
+  student.transcript.add_term(catalog, choice.timetable.sections, passed, new_major)
 
   terms = student.transcript.terms.size
+  if student.transcript.degree != degree {
+    student.delays.note_major_change(terms, catalog.degrees[student.transcript.degree].major)
+  }
+
   student.delays.note_setbacks(catalog, terms, choice, passed)
   student.delays.update(student.cohort, terms, terms_left(catalog, student))
 }

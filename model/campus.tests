@@ -63,6 +63,48 @@ test "cohorts on campus together follow their own catalogs" {
   expect histories(input) == ["A/B/C/", "D/"]
 }
 
+// Art needs A, B and C in turn. Law needs D.
+fn with_change(change: scenario.MajorChange, law_since: u16 = 2026) -> Scenario {
+  courses = [course("A"), course("B", "A"), course("C", "B"), course("D")]
+  var input = college(courses, [all_of("C")], [cohort(4)])
+  input.degrees.push(scenario.Degree {
+    major: "law",
+    catalog_year: law_since,
+    requirements: [all_of("D")],
+  })
+
+  input.major_changes.push(change)
+  input
+}
+
+const to_law = scenario.MajorChange { from: "art", to: "law", rate: 1.0 }
+
+test "a student who changes major follows the new one, if it's in their catalog" {
+  expect histories(with_change(to_law)) == ["A/D/"]
+  expect histories(with_change(to_law, law_since: 2027)) == ["A/B/C/"]
+}
+
+test "a change may need a failed course, or be only for the first terms" {
+  var input = with_change(scenario.MajorChange { ..to_law, only_after_failing: true })
+  expect histories(input) == ["A/B/C/"]
+  input.courses[1].pass_rate = 0.0
+  input.major_changes[0].within_terms = 2
+  expect histories(input) == ["A/B/D/"]
+  input.major_changes[0].within_terms = 1
+  expect histories(input) == ["A/B/B/B/B/B/B/B/*"]
+}
+
+test "a change is made about as often as its rate says" {
+  var input = with_change(scenario.MajorChange { ..to_law, rate: 0.25, within_terms: 1 })
+  input.cohorts[0].size = 80
+  expect 10 <= histories(input).count(history => history == "A/D/") <= 30
+}
+
+test "a change needs two majors" {
+  to = each("art", "music")
+  expect histories(with_change(scenario.MajorChange { ..to_law, to })) fails Invalid { .. }
+}
+
 test "a scenario may have no students" {
   expect histories(college([course("A")], [all_of("A")], [cohort(4, size: 0)])).is_empty()
 }

@@ -13,6 +13,7 @@ pub data Catalog {
   courses: List<Course>,
   sections: List<Section>,
   degrees: List<Degree>,
+  major_changes: List<MajorChange> = [],
 }
 
 pub data Course {
@@ -43,6 +44,14 @@ pub data Degree { major: MajorId, year: Int, requirements: List<Requirement> }
 pub data Requirement { courses: List<CourseId>, min_courses: Size, min_credits: Size }
   // They're in order, so none is listed, or counted, twice.
   where every i in 1..courses.size { courses[i - 1] < courses[i] }
+
+pub data MajorChange {
+  from: MajorId,
+  to: MajorId,
+  rate: F64,
+  only_after_failing: Bool,
+  within_terms: Int?,
+}
 
 pub spec fn Section.meets_at(self, minute: Int) -> Bool {
   any meeting in @meetings { meeting.start <= minute < meeting.end }

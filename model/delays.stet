@@ -4,7 +4,7 @@
 // nothing else goes wrong. Each time that it slips further past their planned terms, the new extra
 // term is put down to one obstacle. If they catch up, the latest extra term is taken back.
 
-import ./catalog { Catalog, CourseId }
+import ./catalog { Catalog, CourseId, MajorId }
 import ./choose { Choice, Refusal }
 import ./obstacle { Obstacle }
 import ./plan { Plan }
@@ -41,6 +41,12 @@ pub fn Delays.start(edit self, cohort: Cohort, plan: Plan) {
 
   chain = Delay { term: 0, obstacle: :prerequisites(plan.steps[0].course) }
   @extra_terms.grow_to(extra_term_count(cohort, @terms_left), chain)
+}
+
+// A change of major holds up the whole plan, so it's blamed ahead of the term's other setbacks.
+pub fn Delays.note_major_change(edit self, term: Size, major: MajorId) {
+  delay = Delay { term, obstacle: :major_change(major) }
+  @setbacks.insert(0, Setback { delay, chain: @terms_left, credits: 0 })
 }
 
 // Notes what went wrong in a term.

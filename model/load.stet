@@ -1,6 +1,6 @@
 // Checks a scenario's courses and degrees, and turns their names into positions.
 
-import ./catalog { Catalog, Course, CourseId, Degree, Meeting, Requirement, Section }
+import ./catalog { Catalog, Course, CourseId, Degree, MajorChange, Meeting, Requirement, Section }
 import ./scenario { Scenario }
 
 // A scenario that can't be simulated. `place` says which part of it is wrong.
@@ -75,7 +75,20 @@ pub fn read_catalog(input: Scenario) -> Catalog {
     }
   })
 
-  Catalog { seasons: input.seasons, majors, courses, sections, degrees }
+  major_changes = input.major_changes.map(change => read_major_change(change, major_names))
+  Catalog { seasons: input.seasons, majors, courses, sections, degrees, major_changes }
+}
+
+fn read_major_change(change: scenario.MajorChange, majors: Names) -> MajorChange {
+  place = "change from {change.from} to {change.to}"
+  if change.from == change.to { fail Invalid { place, reason: "the majors are the same" } }
+  MajorChange {
+    from: majors.find(change.from, place),
+    to: majors.find(change.to, place),
+    rate: change.rate,
+    only_after_failing: change.only_after_failing,
+    within_terms: change.within_terms.map(terms => Int(terms)),
+  }
 }
 
 // Puts each course after all that it names as prerequisites. Where alternatives form a circle, as

@@ -23,6 +23,12 @@ pub fn Luck.passes(self, course: Course, earlier_attempts: Size) -> Bool {
   source.chance(course.pass_rate)
 }
 
+// `rule` is the position of the change among the scenario's.
+pub fn Luck.changes_major(self, rule: Size, rate: F64, term: Size) -> Bool {
+  var source = @draws("major change {rule}", term)
+  source.chance(rate)
+}
+
 // Among students of equal standing, the lowest number registers first.
 pub fn Luck.lottery_number(self, term: Int) -> u64 {
   var source = @draws("registration lottery", term)

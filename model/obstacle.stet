@@ -1,4 +1,4 @@
-import ./catalog { CourseId, Season }
+import ./catalog { CourseId, MajorId, Season }
 
 // What can hold a student back.
 pub type Obstacle =
@@ -9,3 +9,4 @@ pub type Obstacle =
   // The rest of the plan was waiting on a chain of prerequisites, which starts with this course.
   | prerequisites(course: CourseId)
   | credit_limit
+  | major_change(to: MajorId)

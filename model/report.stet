@@ -28,7 +28,7 @@ pub data GraduationTime { terms: Size, students: Size }
 
 pub data ObstacleTotal { obstacle: NamedObstacle, extra_terms: Size, students: Size }
 
-pub type Cause = not_offered | full | clash | failed | prerequisites | credit_limit
+pub type Cause = not_offered | full | clash | failed | prerequisites | credit_limit | major_change
 
 pub data NamedObstacle {
   cause: Cause,
@@ -36,6 +36,8 @@ pub data NamedObstacle {
   season: Text? = none,
   // The course that it clashed with.
   other_course: Text? = none,
+  // The major that the student moved to.
+  major: Text? = none,
 }
 
 // `lost_in_term` counts from 1, and is 0 if the degree was too long from the start.
@@ -103,6 +105,7 @@ fn named(catalog: Catalog, obstacle: Obstacle) -> NamedObstacle {
     :failed(id) => NamedObstacle { cause: :failed, course: courses[id].name }
     :prerequisites(id) => NamedObstacle { cause: :prerequisites, course: courses[id].name }
     :credit_limit => NamedObstacle { cause: :credit_limit }
+    :major_change(to) => NamedObstacle { cause: :major_change, major: catalog.majors[to] }
   }
 }
 

@@ -9,6 +9,7 @@ pub data Scenario {
   courses: List<Course> = [],
   degrees: List<Degree> = [],
   cohorts: List<Cohort> = [],
+  major_changes: List<MajorChange> = [],
   seed: u64 = 0,
 }
 
@@ -60,4 +61,15 @@ pub data Cohort {
   max_terms: Positive,
   // A higher priority registers first.
   priority: i32 = 0,
+}
+
+// The chance that a student in one major moves to another, at the end of each term.
+pub data MajorChange {
+  from: Text,
+  to: Text,
+  rate: Rate,
+  // If this is set, it applies only to a term in which the student failed a course.
+  only_after_failing: Bool = false,
+  // If this is set, it applies only to this many of a student's first terms.
+  within_terms: Positive? = none,
 }

@@ -1,4 +1,4 @@
-import ./catalog { CourseId }
+import ./catalog { Catalog, CourseId, MajorId }
 import ./delays { Delays }
 import ./luck { Luck }
 import ./scenario { Cohort }
@@ -17,6 +17,20 @@ pub data Student {
 }
 
 pub fn Student.times_failed(self, course: CourseId) -> Size { @failures.count(id => id == course) }
+
+// The major that the student would like to move to, at the end of the term that they're in.
+pub fn Student.wanted_major(self, catalog: Catalog, has_failed: Bool) -> MajorId? {
+  term = @transcript.terms.size + 1
+  for rule, change in catalog.major_changes {
+    if change.from != catalog.degrees[@transcript.degree].major { continue }
+    if change.only_after_failing and not has_failed { continue }
+    if change.within_terms is some(last) and term > last { continue }
+    if catalog.degree_for(change.to, @transcript.catalog_year) is none { continue }
+    if @luck.changes_major(rule, change.rate, term) { return change.to }
+  }
+
+  none
+}
 
 pub fn Student.has_left(self) -> Bool {
   @transcript.is_graduated or @transcript.terms.size >= @cohort.max_terms

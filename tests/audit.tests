@@ -1,10 +1,18 @@
 // Checks reports against the rules in NOTES.md as a registrar would, from the names in the scenario
 // and the report. It shares no code with the library, so it also covers reading and reporting.
 
-import ./colleges { random_college }
+import ./colleges { random_college, with_major_changes }
 import /curriculum { simulate_scenario }
 import /model/report { ClassRecord, ExtraTerm, Report, StudentRecord }
 import /model/scenario { Cohort, Course, Scenario, Section }
+
+fn either_college(seed: u64) -> Scenario {
+  each(random_college(seed), with_major_changes(random_college(seed)))
+}
+
+fn major_after(student: StudentRecord, terms: Int) -> Text {
+  if terms < student.terms.size { student.terms[terms].major } else { student.major }
+}
 
 fn course_named(input: Scenario, name: Str) -> Course {
   input.courses.first_where(course => course.id == name) else panic("no such course")
@@ -49,7 +57,7 @@ fn finishes(input: Scenario, major: Str, year: Int, passed: Set<Text>) -> Bool {
 }
 
 test "nobody enrolls without prerequisites, in clashing classes or out of season" (seed: u64) {
-  input = random_college(seed)
+  input = either_college(seed)
   for student in simulate_scenario(input).students {
     for at, term in student.terms {
       passed = passed_in_first(student, at)
@@ -66,7 +74,7 @@ test "nobody enrolls without prerequisites, in clashing classes or out of season
 }
 
 test "no class has more students than seats" (seed: u64) {
-  input = random_college(seed)
+  input = either_college(seed)
   var sizes = Map<(Int, Text, Text), Int>()
   for student in simulate_scenario(input).students {
     for term in student.terms {
@@ -80,7 +88,7 @@ test "no class has more students than seats" (seed: u64) {
 }
 
 test "credits count once, and graduation comes as soon as it's earned" (seed: u64) {
-  input = random_college(seed)
+  input = either_college(seed)
   students = simulate_scenario(input).students
   for cohort in input.cohorts {
     members = students.filter(student => student.cohort == cohort.name)
@@ -95,7 +103,9 @@ test "credits count once, and graduation comes as soon as it's earned" (seed: u6
         expect credits_of(input, term.classes.map(class => class.course)) <= cohort.max_credits
         passed = passed_in_first(student, at + 1)
         is_last = at == count - 1
-        expect finishes(input, term.major, cohort.year, passed) == (is_last and student.graduated)
+        major = major_after(student, at + 1)
+        expect finishes(input, major, cohort.year, passed) == (is_last and student.graduated)
+        expect major == term.major or not finishes(input, term.major, cohort.year, passed)
       }
     }
   }
@@ -120,6 +130,11 @@ fn was_really_met(
   term = student.terms[extra.lost_in_term - 1]
   passed = passed_in_first(student, extra.lost_in_term - 1)
   taken = term.classes.map(class => class.course)
+  if obstacle.cause is :major_change {
+    major = major_after(student, extra.lost_in_term)
+    return obstacle.major == major and major != term.major
+  }
+
   if obstacle.cause is :credit_limit {
     room = cohort.max_credits - credits_of(input, taken)
     return input.courses.any(
@@ -143,12 +158,12 @@ fn was_really_met(
     })
     :failed => term.classes.any(class => class.course == course.id and not class.passed)
     :prerequisites => input.courses.any(it => it.prerequisites.any(group => group.has(course.id)))
-    :credit_limit => false
+    :credit_limit | :major_change => false
   }
 }
 
 fn check_extra_terms(seed: u64) {
-  input = random_college(seed)
+  input = either_college(seed)
   written = simulate_scenario(input)
   for cohort in input.cohorts {
     for student in written.students.filter(it => it.cohort == cohort.name) {
@@ -169,7 +184,7 @@ test "a change of plan isn't blamed on the credit limit" {
 }
 
 test "the obstacles' totals add up, and come in order" (seed: u64) {
-  written = simulate_scenario(random_college(seed))
+  written = simulate_scenario(either_college(seed))
   totals = written.obstacles.map(total => Int(total.extra_terms))
   expect totals.sum() == written.students.sum(student => student.extra_terms.size)
   expect totals.reversed().is_sorted()

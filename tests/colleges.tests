@@ -1,7 +1,9 @@
 // Makes up small, crowded colleges.
 
 import random { Rng }
-import /model/scenario { Cohort, Course, Degree, Meeting, Requirement, Scenario, Section }
+import /model/scenario {
+  Cohort, Course, Degree, MajorChange, Meeting, Requirement, Scenario, Section,
+}
 
 pub fn random_college(seed: u64) -> Scenario {
   var rng = random.new(seed)
@@ -46,6 +48,16 @@ pub fn random_college(seed: u64) -> Scenario {
   }
 
   Scenario { seasons, courses, degrees, cohorts, seed }
+}
+
+// The same college, where some students change major.
+pub fn with_major_changes(input: Scenario) -> Scenario {
+  major_changes: List<MajorChange> = [
+    MajorChange { from: "art", to: "law", rate: 0.3, only_after_failing: true },
+    MajorChange { from: "law", to: "art", rate: 0.1, within_terms: 4 },
+  ]
+
+  Scenario { ..input, major_changes }
 }
 
 fn pick(edit rng: Rng, names: [Text]) -> Text { names[rng.below(names.size)] }
