@@ -39,6 +39,17 @@ func Simulate(scenario Scenario) (Report, error) {
 	return report, err
 }
 
+// RankFixes measures which scheduling decisions delay graduation most. It takes up to count of the
+// decisions that turned students away, and for each runs the same students again with that one
+// reversed. So it takes about count+1 times as long as Simulate.
+func RankFixes(scenario Scenario, count uint32) (Ranking, error) {
+	var ranking Ranking
+	err := call(scenario, &ranking, func(heap *C.curriculum_Heap, in C.curriculum_Bytes, out *outcome) status {
+		return C.curriculum_try_rank_fixes_json(heap, in, C.uint32_t(count), out)
+	})
+	return ranking, err
+}
+
 type (
 	outcome = C.curriculum_TextOrRefusal
 	status  = C.curriculum_TryStatus

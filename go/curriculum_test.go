@@ -66,6 +66,23 @@ func TestReportReachesGo(t *testing.T) {
 	})
 }
 
+func TestRankingReachesGo(t *testing.T) {
+	scenario := springOnly()
+	scenario.Cohorts[0].MaxTerms = 2
+	ranking, err := RankFixes(scenario, 0)
+	expectEqual(t, err, nil)
+	expectEqual(t, ranking, Ranking{Fixes: []Fix{}, Untried: 1})
+
+	scenario.Cohorts[0].PlannedTerms = 1
+	ranking, _ = RankFixes(scenario, 5)
+	expectEqual(t, ranking.Fixes[0].MoreGraduated, 40)
+
+	ranking, _ = RankFixes(springOnly(), 5)
+	expectEqual(t, ranking, Ranking{ExtraTerms: 40, Fixes: []Fix{
+		{Remedy: Offer, Course: "Étude", Season: "fall", ExtraTermsSaved: 40, MoreOnTime: 40, PeakEnrollment: 40},
+	}})
+}
+
 func TestMajorChangeReachesGo(t *testing.T) {
 	scenario := springOnly()
 	scenario.Degrees = append(scenario.Degrees, Degree{Major: "undeclared", CatalogYear: 2020, TotalCredits: 3})

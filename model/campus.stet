@@ -174,6 +174,9 @@ fn attend(catalog: Catalog, edit student: Student, edit seats: Seats, term: Int)
 
   choice = choose_classes(catalog, student, seats)
   seats.occupy(choice.timetable.sections)
+  for _, refusal in choice.refusals {
+    if refusal.obstacle is not :credit_limit { student.refusals.push(refusal.obstacle) }
+  }
 
   courses = choice.timetable.courses(catalog)
   passed = courses.filter(id => student.luck.passes(catalog.courses[id], student.times_failed(id)))

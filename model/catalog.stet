@@ -79,6 +79,10 @@ pub fn Section.clashes_with(self, other: Section) -> Bool {
 
 pub fn Catalog.major_name(self, degree: DegreeId) -> Str { @majors[@degrees[degree].major] }
 
+pub fn Catalog.sections_in(self, course: CourseId, season: Season) -> List<SectionId> {
+  @courses[course].sections.filter(id => @sections[id].season == season)
+}
+
 // The number of seasons in which a course is offered.
 pub fn Catalog.season_count(self, course: CourseId) -> Int {
   var count = 0

@@ -119,7 +119,7 @@ fn summarize(cohort: Cohort, students: [Student]) -> CohortSummary {
     name: cohort.name,
     size: cohort.size,
     graduated: times.size,
-    on_time: times.count(terms => terms <= cohort.planned_terms),
+    on_time: students.count(student => student.cohort.name == cohort.name and student.is_on_time()),
     graduation_times: Set.of(times).keys().sorted().map(terms => {
       GraduationTime { terms, students: times.count(time => time == terms) }
     }),

@@ -1,6 +1,7 @@
 import ./catalog { Catalog, CourseId, MajorId }
 import ./delays { Delays }
 import ./luck { Luck }
+import ./obstacle { Obstacle }
 import ./scenario { Cohort }
 import ./transcript { Transcript }
 
@@ -13,6 +14,8 @@ pub data Student {
   luck: Luck,
   // A course is here once for each time that they failed it.
   failures: List<CourseId> = [],
+  // What kept them out of a course, each time that something did.
+  refusals: List<Obstacle> = [],
   delays: Delays = Delays(),
 }
 
@@ -34,6 +37,10 @@ pub fn Student.wanted_major(self, catalog: Catalog, has_failed: Bool) -> MajorId
 
 pub fn Student.has_left(self) -> Bool {
   @transcript.is_graduated or @transcript.terms.size >= @cohort.max_terms
+}
+
+pub fn Student.is_on_time(self) -> Bool {
+  @transcript.is_graduated and @transcript.terms.size <= @cohort.planned_terms
 }
 
 pub fn Student.registers_in(self, term: Int) -> Bool {

@@ -136,7 +136,7 @@ fn Timetable.conflict(self, catalog: Catalog, section: SectionId) -> CourseId? {
 // A clash is blamed only if a section with a seat clashes, and no full one would have fitted.
 fn Timetable.obstacle_to(self, catalog: Catalog, seats: Seats, course: CourseId) -> Obstacle {
   season = seats.season
-  offered = catalog.courses[course].sections.filter(id => catalog.sections[id].season == season)
+  offered = catalog.sections_in(course, season)
   if offered.is_empty() { return :not_offered(course, season) }
   if offered.any(id => seats.left[id] == 0 and @conflict(catalog, id) is none) {
     return :full(course, season)

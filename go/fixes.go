@@ -1,0 +1,47 @@
+package curriculum
+
+import "fmt"
+
+// Ranking says what each of a number of scheduling decisions costs.
+type Ranking struct {
+	// The extra terms of all the students, with the schedule as it is.
+	ExtraTerms int `json:"extra_terms"`
+	// The fix that saves the most extra terms comes first.
+	Fixes []Fix `json:"fixes"`
+	// The number of other fixes that a higher count would have tried.
+	Untried int `json:"untried"`
+}
+
+// Fix is one change to the schedule, and the difference that it made by itself. A difference is
+// negative if the change made things worse.
+type Fix struct {
+	Remedy          Remedy `json:"remedy"`
+	Course          string `json:"course"`
+	Season          string `json:"season"`
+	ExtraTermsSaved int    `json:"extra_terms_saved"`
+	MoreOnTime      int    `json:"more_on_time"`
+	MoreGraduated   int    `json:"more_graduated"`
+	// With the fix, the most students who took the course in that season of any one year.
+	PeakEnrollment int `json:"peak_enrollment"`
+}
+
+// Remedy is a kind of change to one course in one season.
+type Remedy string
+
+const (
+	Offer    Remedy = "offer"     // Repeat the classes of the nearest earlier season that has any.
+	AddSeats Remedy = "add_seats" // Give its classes seats for everyone.
+	Move     Remedy = "move"      // Move its classes to hours when nothing else meets.
+)
+
+func (f Fix) String() string {
+	switch f.Remedy {
+	case Offer:
+		return fmt.Sprintf("offer %s in %s", f.Course, f.Season)
+	case AddSeats:
+		return fmt.Sprintf("add seats to %s in %s", f.Course, f.Season)
+	case Move:
+		return fmt.Sprintf("move %s to a free hour in %s", f.Course, f.Season)
+	}
+	return string(f.Remedy)
+}

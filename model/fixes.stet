@@ -1,0 +1,140 @@
+// Measures what a scheduling decision costs, by running the same students again without it.
+
+import json { Json }
+import ./campus
+import ./catalog { Catalog, CourseId, Season, Section }
+import ./obstacle { Obstacle }
+import ./scenario { Scenario }
+import ./student { Student }
+
+pub type Remedy = offer | add_seats | move
+
+type Fix { remedy: Remedy, course: CourseId, season: Season }
+
+pub data Ranking {
+  // The extra terms of all the students, with the schedule as it is.
+  extra_terms: Int,
+  // The one that saves most comes first.
+  fixes: List<FixResult>,
+  // The number of other fixes that could have been tried.
+  untried: Size,
+}
+
+pub Ranking is Json
+
+// Each difference is from the schedule as it is, and is negative if the fix made things worse.
+pub data FixResult {
+  remedy: Remedy,
+  course: Text,
+  season: Text,
+  extra_terms_saved: Int,
+  more_on_time: Int,
+  more_graduated: Int,
+  // With the fix, the most students who took the course in that season of any one year.
+  peak_enrollment: Int,
+}
+
+// Tries the `count` most promising fixes, each by itself.
+pub fn rank(catalog: Catalog, input: Scenario, count: Size) -> Ranking {
+  students = campus.run(catalog, input)
+  before = Outcome.of(students)
+  everyone = students.size
+  candidates = candidates_for(students)
+
+  var fixes = candidates.first_items(count).map(fix => {
+    fixed = fix.applied_to(catalog, everyone)
+    rerun = campus.run(fixed, input)
+    after = Outcome.of(rerun)
+    FixResult {
+      remedy: fix.remedy,
+      course: catalog.courses[fix.course].name,
+      season: catalog.seasons[fix.season],
+      extra_terms_saved: before.extra_terms - after.extra_terms,
+      more_on_time: after.on_time - before.on_time,
+      more_graduated: after.graduated - before.graduated,
+      peak_enrollment: fix.peak_enrollment(fixed, rerun),
+    }
+  })
+
+  fixes.sort_by(fix => (-fix.extra_terms_saved, -fix.more_graduated, -fix.more_on_time))
+  Ranking { extra_terms: before.extra_terms, untried: candidates.size - fixes.size, fixes }
+}
+
+type Outcome { extra_terms: Int, on_time: Int, graduated: Int }
+
+fn Outcome.of(students: [Student]) -> Outcome {
+  Outcome {
+    extra_terms: students.sum(student => student.delays.extra_terms.size),
+    on_time: students.count(student => student.is_on_time()),
+    graduated: students.count(student => student.transcript.is_graduated),
+  }
+}
+
+fn fix_for(obstacle: Obstacle) -> Fix? {
+  match obstacle {
+    :not_offered(course, season) => Fix { remedy: :offer, course, season }
+    :full(course, season) => Fix { remedy: :add_seats, course, season }
+    :clash(course, _, season) => Fix { remedy: :move, course, season }
+    :failed(_) | :prerequisites(_) | :credit_limit | :major_change(_) => none
+  }
+}
+
+type Evidence { extra_terms: Int = 0, refusals: Int = 0 }
+
+// A decision that was never blamed may still have used up the time that students had to spare, so
+// any that turned a student away is a candidate. Those with the most blame come first.
+fn candidates_for(students: [Student]) -> List<Fix> {
+  var evidence = Map<Fix, Evidence>()
+  for student in students {
+    for obstacle in student.refusals {
+      evidence.get_or_insert(fix_for(obstacle) else continue, Evidence {}).refusals += 1
+    }
+
+    for delay in student.delays.extra_terms {
+      evidence.get_or_insert(fix_for(delay.obstacle) else continue, Evidence {}).extra_terms += 1
+    }
+  }
+
+  evidence.keys().sorted_by(fix => (-evidence[fix].extra_terms, -evidence[fix].refusals))
+}
+
+fn Fix.applied_to(self, catalog: Catalog, everyone: Size) -> Catalog {
+  var fixed = catalog
+  in_season = catalog.sections_in(@course, @season)
+  match @remedy {
+    :add_seats => for id in in_season { fixed.sections[id].capacity = everyone }
+    :move => for id in in_season { fixed.sections[id].meetings.clear() }
+    :offer => for section in @new_sections(catalog, everyone) {
+      fixed.courses[@course].sections.push(fixed.sections.size)
+      fixed.sections.push(section)
+    }
+  }
+
+  fixed
+}
+
+// Repeats the classes of the nearest earlier season that has any. A course with none at all gets
+// one that has no set time, and seats for everyone.
+fn Fix.new_sections(self, catalog: Catalog, everyone: Size) -> List<Section> {
+  for back in 1..catalog.seasons.size {
+    earlier = catalog.sections_in(@course, (@season - back).floor_mod(catalog.seasons.size))
+    if earlier.is_empty() { continue }
+    return earlier.map(id => Section { ..catalog.sections[id], season: @season })
+  }
+
+  [Section { name: "new", course: @course, season: @season, capacity: everyone, meetings: [] }]
+}
+
+fn Fix.peak_enrollment(self, fixed: Catalog, students: [Student]) -> Int {
+  sections = fixed.sections_in(@course, @season)
+  var enrollments = Map<Int, Int>(), peak = 0
+  for student in students {
+    for at, term in student.transcript.terms {
+      if not term.sections.any(id => sections.has(id)) { continue }
+      enrollments.increment(student.first_term + at)
+      peak = max(peak, enrollments[student.first_term + at])
+    }
+  }
+
+  peak
+}
