@@ -32,3 +32,8 @@ export fn rank_fixes_json(source: [u8], count: u32) -> Text fails Refusal {
     fail Refusal { message: "{e}" }
   }
 }
+
+// Takes a Scenario as JSON, and returns it with every field written out.
+export fn parse_scenario_json(source: [u8]) -> Text fails Refusal {
+  json.encode(json.decode_strict<Scenario>(source)) catch e { fail Refusal { message: "{e}" } }
+}

@@ -29,11 +29,21 @@ type InvalidError struct{ Message string }
 
 func (e *InvalidError) Error() string { return "invalid scenario: " + e.Message }
 
+// ParseScenario reads a scenario from JSON. Unlike json.Unmarshal, it refuses an unknown field or a
+// missing one, so a pass_rate that was left out isn't taken for 0.
+func ParseScenario(source []byte) (Scenario, error) {
+	var scenario Scenario
+	err := call(source, DefaultMemoryLimit, &scenario, func(heap *C.curriculum_Heap, in C.curriculum_Bytes, out *outcome) status {
+		return C.curriculum_try_parse_scenario_json(heap, in, out)
+	})
+	return scenario, err
+}
+
 // Simulate runs every cohort until its students have graduated or left. The same scenario always
 // gives the same report. A scenario that makes no sense gives an *InvalidError.
 func Simulate(scenario Scenario) (Report, error) {
 	var report Report
-	err := call(scenario, &report, func(heap *C.curriculum_Heap, in C.curriculum_Bytes, out *outcome) status {
+	err := run(scenario, &report, func(heap *C.curriculum_Heap, in C.curriculum_Bytes, out *outcome) status {
 		return C.curriculum_try_simulate_json(heap, in, out)
 	})
 	return report, err
@@ -44,7 +54,7 @@ func Simulate(scenario Scenario) (Report, error) {
 // reversed. So it takes about count+1 times as long as Simulate.
 func RankFixes(scenario Scenario, count uint32) (Ranking, error) {
 	var ranking Ranking
-	err := call(scenario, &ranking, func(heap *C.curriculum_Heap, in C.curriculum_Bytes, out *outcome) status {
+	err := run(scenario, &ranking, func(heap *C.curriculum_Heap, in C.curriculum_Bytes, out *outcome) status {
 		return C.curriculum_try_rank_fixes_json(heap, in, C.uint32_t(count), out)
 	})
 	return ranking, err
@@ -53,15 +63,19 @@ func RankFixes(scenario Scenario, count uint32) (Ranking, error) {
 type (
 	outcome = C.curriculum_TextOrRefusal
 	status  = C.curriculum_TryStatus
+	export  = func(*C.curriculum_Heap, C.curriculum_Bytes, *outcome) status
 )
 
-// call passes a scenario to one of the library's exports, and decodes its result into answer.
-func call(scenario Scenario, answer any, export func(*C.curriculum_Heap, C.curriculum_Bytes, *outcome) status) error {
+func run(scenario Scenario, answer any, function export) error {
 	source, err := json.Marshal(scenario)
 	if err != nil {
 		return &InvalidError{err.Error()}
 	}
+	return call(source, cmp.Or(scenario.MemoryLimit, DefaultMemoryLimit), answer, function)
+}
 
+// call passes JSON to one of the library's exports, and decodes its result into answer.
+func call(source []byte, limit uint64, answer any, function export) error {
 	// The reason that a call stopped belongs to its thread.
 	runtime.LockOSThread()
 	defer runtime.UnlockOSThread()
@@ -70,12 +84,11 @@ func call(scenario Scenario, answer any, export func(*C.curriculum_Heap, C.curri
 	heap := (*C.curriculum_Heap)(C.calloc(1, C.sizeof_curriculum_Heap))
 	defer C.free(unsafe.Pointer(heap))
 	defer C.curriculum_free_heap(heap)
-	limit := cmp.Or(scenario.MemoryLimit, DefaultMemoryLimit)
 	heap.limit = C.size_t(limit)
 
 	in := C.curriculum_Bytes{data: (*C.uint8_t)(unsafe.SliceData(source)), size: C.size_t(len(source))}
 	var out outcome
-	if export(heap, in, &out) != C.curriculum_RETURNED {
+	if function(heap, in, &out) != C.curriculum_RETURNED {
 		return fmt.Errorf("the simulation stopped, with a MemoryLimit of %d bytes: %s", limit, C.GoString(C.curriculum_stopped()))
 	}
 
