@@ -45,6 +45,10 @@ pub data Requirement { courses: List<CourseId>, min_courses: Size, min_credits: 
   // They're in order, so none is listed, or counted, twice.
   where every i in 1..courses.size { courses[i - 1] < courses[i] }
 
+pub fn Requirement.lists(self, course: CourseId) -> Bool {
+  @courses.get(@courses.partition_point(id => id < course)) == course
+}
+
 pub data MajorChange {
   from: MajorId,
   to: MajorId,

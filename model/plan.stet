@@ -1,6 +1,6 @@
 // Works out which courses a student still means to take, and which of them matter most.
 
-import ./catalog { Catalog, CourseId, Requirement }
+import ./catalog { Catalog, Course, CourseId, Requirement }
 import ./student { Student }
 
 pub data Step {
@@ -48,7 +48,7 @@ pub fn Plan.new(
   }
 
   for id in enrolled { draft.add(id, is_elective: true) }
-  draft.add_prerequisites(catalog, student)
+  _ = draft.add_prerequisites(catalog, student)
   for requirement in requirements { draft.add_electives(catalog, student, requirement) }
 
   steps = draft.ranked(catalog)
@@ -119,8 +119,11 @@ fn Draft.add(edit self, course: CourseId, is_elective: Bool) {
   @pending.push(course)
 }
 
-fn Draft.add_prerequisites(edit self, catalog: Catalog, student: Student) {
+// Returns the courses that were pending, along with the prerequisites that it planned for them.
+fn Draft.add_prerequisites(edit self, catalog: Catalog, student: Student) -> List<CourseId> {
+  var finished = List<CourseId>()
   while @pending.pop() is some(course) {
+    finished.push(course)
     for group in catalog.courses[course].prerequisites {
       if group.any(option => student.transcript.has_passed(option)) { continue }
       planned = group.filter(option => option < course and @is_covered[option])
@@ -129,48 +132,58 @@ fn Draft.add_prerequisites(edit self, catalog: Catalog, student: Student) {
       @links.push((option, course))
     }
   }
+
+  finished
 }
 
 type Elective { effort: Int, taste_rank: u64, course: CourseId }
 
+fn is_preferred(a: Elective, b: Elective) -> Bool {
+  (a.effort, a.taste_rank) < (b.effort, b.taste_rank)
+}
+
 // Plans the easiest of a requirement's courses until it would be met.
 fn Draft.add_electives(edit self, catalog: Catalog, student: Student, requirement: Requirement) {
-  var (courses_short, credits_short) = @shortfall(catalog, requirement)
-  if courses_short <= 0 and credits_short <= 0 { return }
-  is_for_credits = courses_short <= 0
+  var short = Shortfall { courses: requirement.min_courses, credits: requirement.min_credits }
+  for id in requirement.courses {
+    if @is_covered[id] { short.count(catalog.courses[id]) }
+  }
 
-  var electives = requirement.courses.filter(id => not @is_covered[id]).map(course => {
+  if short.is_made_up() { return }
+  is_for_credits = short.courses <= 0
+
+  options = requirement.courses.filter_map(course => {
+    if @is_covered[course] { return none }
     taste_rank = student.luck.taste_rank(catalog.courses[course])
     Elective { effort: @efforts[course], taste_rank, course }
   })
 
-  while courses_short > 0 or credits_short > 0 {
+  var electives = Heap.of(options, is_preferred)
+  while not short.is_made_up() {
     decreases electives.size
 
-    best = electives.find_min_by(elective => (elective.effort, elective.taste_rank))
-      else panic("a requirement has enough courses to meet it")
-    course = electives.swap_remove(best).course
-    if courses_short <= 0 and catalog.courses[course].credits == 0 { continue }
+    best = electives.pop(is_preferred) else panic("a requirement has enough courses to meet it")
+    if short.courses <= 0 and catalog.courses[best.course].credits == 0 { continue }
 
-    @add(course, is_elective: true)
-    @add_prerequisites(catalog, student)
-    (courses_short, credits_short) = @shortfall(catalog, requirement)
+    // The elective's prerequisites may count toward the requirement too.
+    @add(best.course, is_elective: true)
+    for id in @add_prerequisites(catalog, student) {
+      if requirement.lists(id) { short.count(catalog.courses[id]) }
+    }
   }
 
-  if is_for_credits { @spare_credits = -credits_short }
+  if is_for_credits { @spare_credits = -short.credits }
 }
 
-// The courses and the credits that a requirement would still lack after the plan so far.
-fn Draft.shortfall(self, catalog: Catalog, requirement: Requirement) -> (Int, Int) {
-  var courses: Int = requirement.min_courses, credits: Int = requirement.min_credits
-  for id in requirement.courses {
-    if not @is_covered[id] { continue }
-    courses -= 1
-    credits -= catalog.courses[id].credits
-  }
+// What a requirement would still lack after the plan so far.
+type Shortfall { courses: Int, credits: Int }
 
-  (courses, credits)
+fn Shortfall.count(edit self, course: Course) {
+  @courses -= 1
+  @credits -= course.credits
 }
+
+fn Shortfall.is_made_up(self) -> Bool { @courses <= 0 and @credits <= 0 }
 
 fn Draft.ranked(edit self, catalog: Catalog) -> List<Step> {
   // Later courses go first, so that a chain's length is final before it's passed down.

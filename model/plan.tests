@@ -38,6 +38,12 @@ test "a required course stands in for a choice" {
   expect plan_for(courses, [one_of("A B"), all_of("C"), all_of("B")]) == "B C"
 }
 
+test "an elective's prerequisite counts toward the same requirement" {
+  courses = [course("A"), course("B", "A"), course("C", "B")]
+  two = scenario.Requirement { courses: ["B", "C"], min_credits: 6 }
+  expect plan_for(courses, [two], number: each(0..5)) == "A B C"
+}
+
 test "electives differ from one student to another" {
   plans = List.filled_by(
     20,
