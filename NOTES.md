@@ -15,3 +15,32 @@ SPEC.md is silent on these. Each has the answer that the library gives today.
 5. A student graduates in the first term when every requirement of their own catalog year is met, and not before.
 6. Each extra term has one obstacle, which that student really met.
 7. The same scenario always gives the same report.
+
+## Other rules
+Scenarios
+- Credits are whole numbers, and a course is simply passed or failed, at the same rate on each attempt.
+- Only the scenario's cohorts take seats. To see a steady state, give several years of cohorts.
+- A course may have no sections, as a retired one has. Prerequisites that nobody could ever meet, and a requirement with too few courses or credits to meet it, are refused.
+- A course that a requirement lists twice counts once.
+
+Choosing courses
+- A student plans just enough to graduate, including prerequisites that no requirement names.
+- They try first for the course that starts the longest chain. Ties go to the one that directly unlocks more, then to a required one, and then to the one that's offered in fewer seasons.
+- Among electives they take the one with the shortest chain of prerequisites left, and then follow their own random taste. Any course may fill out a degree's total credits.
+- If an elective is refused, they take another that's as easy to reach, but don't take a longer route unless it can never be had. They repeat a failed elective once before they look elsewhere.
+- They take the first section that has a seat and fits, and will move one other class to make room. They don't search further, so a clash may have had a way around it.
+
+Terms
+- Students register by their cohort's priority, then by most credits earned, and then by a lottery that's drawn each term. Each registers for all of their classes at once.
+- A term in which a student gets no classes still counts. Nobody takes leave, or drops out before `max_terms`.
+- A student who leaves without graduating has extra terms only up to `max_terms`.
+- A student can't change to a major that has no catalog for their year.
+
+Obstacles
+- A term is lost when the student's best case, which is the longer of their longest chain and their credits at a full load, slips further past their planned terms. If they catch up, the latest lost term is taken back.
+- The blame goes to a change of major in that term, or else to what held up a chain that had no term to spare, or else to the setback so far that wasted most credits.
+- A course counts as full, and not as a clash, if a full section would have fitted.
+
+Fixes
+- Any decision that turned a student away may be tried. Those blamed for most extra terms go first, and then those with most refusals.
+- Offering a course in a new season repeats its seats and times, so it adds seats to the year. A course with no sections gets one with no set time and seats for everyone.

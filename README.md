@@ -41,3 +41,74 @@ move Circuits to a free hour in spring  3                          +3       47
 move Circuits to a free hour in fall    0                          +2       27
 and 37 not tried
 ```
+
+## Call it from Go
+Build the library as above, and then point your module at the folder go/:
+
+```sh
+go mod edit -require curriculum@v0.0.0 -replace curriculum=PATH/TO/go
+```
+
+```go
+package main
+
+import (
+	"fmt"
+	"log"
+
+	"curriculum"
+)
+
+func main() {
+	scenario := curriculum.Scenario{
+		Seasons: []string{"fall", "spring"},
+		Courses: []curriculum.Course{{
+			ID: "Statics", Credits: 3, PassRate: 0.8,
+			Sections: []curriculum.Section{{ID: "1", Season: "spring", Capacity: 40}},
+		}},
+		Degrees: []curriculum.Degree{{
+			Major: "engineering", CatalogYear: 2026,
+			Requirements: []curriculum.Requirement{{Courses: []string{"Statics"}}},
+		}},
+		Cohorts: []curriculum.Cohort{{
+			Name: "new", Size: 30, Major: "engineering", Year: 2026, Season: "fall",
+			MaxCredits: 15, PlannedTerms: 2, MaxTerms: 8,
+		}},
+	}
+
+	report, err := curriculum.Simulate(scenario)
+	if err != nil {
+		log.Fatal(err)
+	}
+	for _, student := range report.Students {
+		for _, extra := range student.ExtraTerms {
+			fmt.Printf("lost in term %d: %v\n", extra.LostInTerm, extra.Obstacle)
+		}
+	}
+
+	ranking, err := curriculum.RankFixes(scenario, 3)
+	if err != nil {
+		log.Fatal(err)
+	}
+	for _, fix := range ranking.Fixes {
+		fmt.Printf("%v: saves %d terms\n", fix, fix.ExtraTermsSaved)
+	}
+}
+```
+
+- `Simulate` gives graduation times, each student's record, and one obstacle for each extra term. That's the obstacle that tipped the student over, though earlier ones may have used up their spare time.
+- `RankFixes` measures what a scheduling decision costs, by running the same students again with it reversed. Savings don't add up, since each fix is tried alone, and a small one may be noise, so try another `Seed`. Added seats are unlimited and draw students who want electives too, so read that saving beside its `PeakEnrollment`.
+- `ParseScenario` reads a scenario from JSON, such as [the sample](go/cmd/planner/college.json).
+
+[go/scenario.go](go/scenario.go) describes the input, which has no place for a real student's record. [NOTES.md](NOTES.md) says how the students behave. A run of 20,000 students through 1,000 courses takes about 11 seconds and 400 MB, and each fix is one more run.
+
+## What's proved, and what's tested
+These are proved of every simulated student's record, in each run that returns:
+- Nobody enrolls in a course without having passed its prerequisites in an earlier term.
+- Nobody is in two classes that share a minute.
+- No class has more students than seats, or any outside its season.
+- Nobody takes a course that they've passed, and their credits count each passed course once.
+- A student graduates in exactly the first term when they meet every requirement that's in force for their catalog year. A change of major never takes a finished degree away.
+- A student has as many obstacles as extra terms.
+
+The proofs start from the catalog that was read, and end before the report is written. Reading a scenario, writing a report and the Go package are only tested, mostly by an independent audit of the reports for random colleges. So are which courses students choose, the limit on a term's credits, the order of registration, the rates of passing and changing major, which obstacle is blamed, the ranking of fixes, and that a run repeats exactly. Indexes and arithmetic are checked at run time, and a fault there ends the call with an error.
