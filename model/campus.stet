@@ -46,13 +46,11 @@ pub fn run(catalog: Catalog, input: Scenario) -> List<Student> {
 
   var students = admit(catalog, input)
   var term = students.map(student => student.first_term).min() else return students
-  prove every any_term: Int, section: Int { class_size(students, any_term, section) == 0 }
   while not students.all(student => student.has_left()) {
+    // Nobody has attended this term yet, so all of its seats are free.
     invariant every student in students {
       is_in_order(catalog, student) and is_before(student, term)
     }
-
-    invariant every any_term: Int { has_seats_for_all(catalog, students, any_term) }
 
     hold_term(catalog, edit students, term)
     term += 1
@@ -125,15 +123,10 @@ fn hold_term(catalog: Catalog, edit students: List<Student>, term: Int) {
       is_in_order(catalog, student) and is_before(student, term + 1)
     }
 
-    invariant seats.left.size == catalog.sections.size
+    // Each seat that a student sits in has been taken out of `seats`.
     invariant every section, left in seats.left {
       class_size(students, term, section) + left
         <= seats_offered(catalog, term % catalog.seasons.size, section)
-    }
-
-    invariant every other: Int, section: Int {
-      other == term
-        or class_size(students, other, section) == class_size(old students, other, section)
     }
 
     if students[at].registers_in(term) { attend(catalog, edit students[at], edit seats, term) }

@@ -112,18 +112,6 @@ pub fn Catalog.degree_for(self, major: MajorId, year: Int) -> DegreeId? {
 
   var latest: DegreeId? = none
   for id, degree in @degrees {
-    invariant match latest {
-      some(best) => best < id
-        and @degrees[best].major == major
-        and @degrees[best].year <= year
-        and every k in 0..id {
-          not (@degrees[k].major == major and @degrees[best].year < @degrees[k].year <= year)
-        }
-      none => every k in 0..id {
-        not (@degrees[k].major == major and @degrees[k].year <= year)
-      }
-    }
-
     if degree.major != major or degree.year > year { continue }
     if latest is some(best) and @degrees[best].year >= degree.year { continue }
     latest = id

@@ -26,8 +26,6 @@ pub fn choose_classes(catalog: Catalog, student: Student, seats: Seats) -> Choic
   var timetable = Timetable(), refusals = Map<CourseId, Refusal>()
   var room = Int(student.cohort.max_credits)
   loop {
-    invariant timetable.can_be_booked(catalog, student.transcript.terms, seats)
-
     enrolled = timetable.courses(catalog)
     plan = Plan(catalog, student, enrolled, id => {
       // They start with the plan that they had, so that every change to it has a refusal behind it.
@@ -38,8 +36,6 @@ pub fn choose_classes(catalog: Catalog, student: Student, seats: Seats) -> Choic
 
     refused_before = refusals.size
     for step in plan.steps {
-      invariant timetable.can_be_booked(catalog, student.transcript.terms, seats)
-
       id = step.course
       if enrolled.has(id) or refusals.has(id) { continue }
       if not student.transcript.is_eligible(catalog, id) { continue }

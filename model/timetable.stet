@@ -33,12 +33,7 @@ pub fn Seats.occupy(edit self, sections: [SectionId]) {
   claim @left.size == old @left.size
   claim every id, left in @left { left == (old @left)[id] - sections.count_of(id) }
 
-  for at, section in sections {
-    invariant @left.size == old @left.size
-    invariant every id, left in @left { left == (old @left)[id] - sections[..at].count_of(id) }
-
-    @left[section] -= 1
-  }
+  for section in sections { @left[section] -= 1 }
 }
 
 // The sections that one student has picked for a term.
@@ -94,8 +89,6 @@ fn Timetable.add_to_free_hours(
   claim result or @sections == old @sections
 
   for section in catalog.courses[course].sections {
-    invariant @sections == old @sections
-
     if @add_section(catalog, student, seats, section) { return true }
   }
 

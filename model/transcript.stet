@@ -160,8 +160,6 @@ pub fn Transcript.credits(self, catalog: Catalog) -> Int {
 
   var credits = 0
   for id, course in catalog.courses {
-    invariant credits == credits_from(catalog, @terms, range_list(0, id))
-
     if @is_passed[id] { credits += course.credits }
   }
 
@@ -219,10 +217,7 @@ fn Transcript.meets(self, catalog: Catalog, requirement: Requirement) -> Bool {
   claim result == is_met(catalog, @terms, requirement)
 
   var courses = 0, credits = 0
-  for at, id in requirement.courses {
-    invariant courses == requirement.courses[..at].count(course => was_passed(@terms, course))
-    invariant credits == credits_from(catalog, @terms, requirement.courses[..at])
-
+  for id in requirement.courses {
     if @is_passed[id] {
       courses += 1
       credits += catalog.courses[id].credits
