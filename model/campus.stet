@@ -36,6 +36,7 @@ spec fn has_seats_for_all(catalog: Catalog, students: [Student], term: Int) -> B
 
 // Returns the scenario's students, cohort by cohort, once they have all graduated or left.
 pub fn run(catalog: Catalog, input: Scenario) -> List<Student> {
+  claim if succeeds { result.size == input.cohorts.sum(cohort => Int(cohort.size)) }
   claim if succeeds {
     every student in result { is_in_order(catalog, student) and student.has_left() }
   }
@@ -60,6 +61,7 @@ pub fn run(catalog: Catalog, input: Scenario) -> List<Student> {
 }
 
 fn admit(catalog: Catalog, input: Scenario) -> List<Student> {
+  claim if succeeds { result.size == input.cohorts.sum(cohort => Int(cohort.size)) }
   claim if succeeds {
     every student in result {
       is_in_order(catalog, student) and student.transcript.terms.is_empty()
@@ -111,6 +113,7 @@ fn hold_term(catalog: Catalog, edit students: List<Student>, term: Int) {
     is_in_order(catalog, student) and is_before(student, term + 1)
   }
 
+  claim students.size == old students.size
   claim has_seats_for_all(catalog, students, term)
   claim every other: Int, section: Int {
     other == term
