@@ -1,0 +1,92 @@
+// Small colleges in which it's easy to take a course for nothing.
+
+import /curriculum { rank_fixes, simulate_scenario }
+import /model/report { StudentRecord }
+import /model/samples { all_of, cohort, college, course, names, one_of, section }
+import /model/scenario { Cohort, Course, Degree, Requirement, Scenario }
+
+// A course with a seat for everyone.
+fn open(id: Str, credits: u16 = 3, after: Str = "") -> Course {
+  sections = [section("fall", capacity: 1000), section("spring", capacity: 1000)]
+  Course { ..course(id, after, sections), credits }
+}
+
+fn credits_from(min_credits: u32, courses: Str) -> Requirement {
+  Requirement { courses: names(courses), min_credits }
+}
+
+fn hundred_students(
+  seed: u64,
+  courses: [Course],
+  requirements: [Requirement],
+  planned_terms: u16 = 1,
+  max_credits: u16 = 15,
+) -> Scenario {
+  entering = Cohort { ..cohort(planned_terms, size: 100), max_credits }
+  Scenario { ..college(courses, requirements, [entering]), seed }
+}
+
+// A student's courses, with a slash between terms.
+fn history(student: StudentRecord) -> Text {
+  student.terms.map(term => term.classes.map(class => class.course).sorted().join(" ")).join("/")
+}
+
+// The different histories that the students have. They all have to graduate on time.
+fn histories(input: Scenario) -> List<Text> {
+  students = simulate_scenario(input).students
+  expect students.count(student => not student.graduated or student.extra_terms.size > 0) == 0
+  Set.of(students.map(history)).keys().sorted()
+}
+
+fn certificate(seed: u64) -> Scenario {
+  core = [open("Core1"), open("Core2", after: "Core1")]
+  electives = [open("E1"), open("E2"), open("E3"), open("E4"), open("S1", 1), open("S2", 1)]
+  requirements = [all_of("Core1 Core2"), credits_from(6, "E1 E2 E3 E4 S1 S2")]
+  hundred_students(seed, core[..] + electives, requirements, planned_terms: 2, max_credits: 6)
+}
+
+test "nobody takes a seminar that their other electives make up for" (seed: u64) {
+  input = certificate(seed)
+  expect histories(input).all(taken => not taken.contains("S"))
+  expect simulate_scenario(input).students.all(it => it.terms.size == 2 and it.credits == 12)
+}
+
+test "a seminar's seats are left for those who need it" (seed: u64) {
+  var input = certificate(seed)
+  for edit class in input.courses[6].sections { class.capacity = 10 }
+  input.degrees.push(Degree { major: "law", catalog_year: 2026, requirements: [all_of("S1")] })
+  other = Cohort { ..cohort(1, size: 10), name: "other", major: "law", max_credits: 15 }
+  input.cohorts.push(Cohort { ..other, priority: -1 })
+
+  expect histories(input).filter(taken => taken.contains("S")) == ["S1"]
+  expect simulate_scenario(input).students[100..].all(student => history(student) == "S1")
+  expect rank_fixes(input, 10).fixes.all(fix => fix.remedy is not :add_seats)
+}
+
+test "a total of credits isn't padded" (seed: u64) {
+  var input = hundred_students(seed, [open("A", 1), open("B", 4), open("C", 4), open("D", 4)], [])
+  input.degrees[0].total_credits = 6
+  expect histories(input) == ["B C", "B D", "C D"]
+}
+
+test "an elective's prerequisite stands in for an earlier choice" (seed: u64) {
+  courses = [open("A"), open("B"), open("C", after: "B"), open("D", after: "B")]
+  input = hundred_students(seed, courses, [one_of("A B"), one_of("C D")], planned_terms: 2)
+  expect histories(input) == ["B/C", "B/D"]
+}
+
+test "an elective that meets two requirements stands in for an earlier choice" (seed: u64) {
+  input = hundred_students(seed, [open("A"), open("B"), open("C")], [one_of("A B"), one_of("B C")])
+  expect histories(input) == ["A C", "B"]
+}
+
+test "a small course is taken if the credits need it" (seed: u64) {
+  input = hundred_students(seed, [open("A", 1), open("B"), open("C")], [credits_from(7, "A B C")])
+  expect histories(input) == ["A B C"]
+}
+
+test "a small course is taken if another course needs it" (seed: u64) {
+  courses = [open("A", 1), open("B"), open("C", after: "A")]
+  input = hundred_students(seed, courses, [credits_from(6, "A B C")], planned_terms: 2)
+  expect histories(input) == ["A B/C"]
+}
