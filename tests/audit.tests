@@ -39,11 +39,11 @@ fn credits_of(input: Scenario, names: [Text]) -> Int {
   input.courses.filter(course => names.has(course.id)).sum(course => Int(course.credits))
 }
 
-fn has_prerequisites(course: Course, passed: Set<Text>) -> Bool {
+pub fn has_prerequisites(course: Course, passed: Set<Text>) -> Bool {
   course.prerequisites.all(group => group.any(name => passed.has(name)))
 }
 
-fn finishes(input: Scenario, major: Str, year: Int, passed: Set<Text>) -> Bool {
+pub fn finishes(input: Scenario, major: Str, year: Int, passed: Set<Text>) -> Bool {
   published = input.degrees.filter(degree => degree.major == major and degree.catalog_year <= year)
   degree = published.max_by(it => it.catalog_year) else panic("the major has no catalog")
   credits_of(input, passed.keys()) >= degree.total_credits and degree.requirements.all(needed => {

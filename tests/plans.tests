@@ -1,0 +1,65 @@
+// Checks the plans that students make in random colleges, by trying to do without each course.
+
+import ./audit { finishes, has_prerequisites }
+import ./colleges { random_college }
+import /model/catalog { Catalog, CourseId }
+import /model/choose { Choice, choose_classes }
+import /model/load
+import /model/samples { art_student }
+import /model/scenario { Scenario }
+import /model/timetable { Seats }
+
+// Whether a student could take all of these courses, in some order, and graduate by them.
+fn is_enough(input: Scenario, major: Str, year: Int, courses: Set<Text>) -> Bool {
+  var passed = Set<Text>()
+  for _ in 0..courses.size {
+    next = input.courses.first_where(course => {
+      courses.has(course.id) and not passed.has(course.id) and has_prerequisites(course, passed)
+    }) else return false
+
+    passed.add(next.id)
+  }
+
+  finishes(input, major, year, passed)
+}
+
+fn names_of(offered: Catalog, courses: [CourseId]) -> List<Text> {
+  courses.map(id => offered.courses[id].name)
+}
+
+// One art student's turn at registration, and the courses that they had passed by then.
+type Turn { passed: List<CourseId>, choice: Choice }
+
+fn turns_in(input: Scenario, offered: Catalog, number: Size) -> List<Turn> {
+  var student = art_student(offered, number), turns = List<Turn>(), so_far = List<CourseId>()
+  student.cohort = Frozen.of(input.cohorts[0])
+  while not student.has_left() {
+    choice = choose_classes(offered, student, Seats(offered, turns.size % offered.seasons.size))
+    turns.push(Turn { passed: so_far, choice })
+
+    taken = choice.timetable.courses(offered)
+    passed = taken.filter(id => student.luck.passes(offered.courses[id], student.times_failed(id)))
+    student.failures.extend(taken.filter(id => not passed.has(id)))
+    student.transcript.add_term(offered, choice.timetable.sections, passed, none)
+    so_far.extend(passed)
+  }
+
+  turns
+}
+
+fn check_plans(seed: u64) {
+  input = random_college(seed)
+  offered = load.read_catalog(input)
+  for turn in turns_in(input, offered, each(0..4)) {
+    planned = names_of(offered, turn.choice.plan.steps.map(step => step.course))
+    whole = Set.of(names_of(offered, turn.passed) + planned)
+    expect is_enough(input, "art", 2026, whole)
+
+    spare = planned.filter(name => is_enough(input, "art", 2026, whole.filter(it => it != name)))
+    expect spare == []
+  }
+}
+
+test "a plan is enough to graduate, and wouldn't be without any one of its courses" (seed: u64) {
+  check_plans(seed)
+}
