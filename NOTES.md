@@ -25,6 +25,8 @@ Scenarios
 
 Choosing courses
 - A student plans just enough to graduate, including prerequisites that no requirement names.
+- Nobody plans a spare course: one that they could graduate without, by what they've passed and the rest of their plan, and that no other planned course depends on for a prerequisite. A plan may go over a minimum of credits if no course could be left out.
+- Where either of two courses could go, but not both, they keep the one that they'd prefer as an elective.
 - They try first for the course that starts the longest chain. Ties go to the one that directly unlocks more, then to a required one, and then to the one that's offered in fewer seasons.
 - Among electives they take the one with the shortest chain of prerequisites left, and then follow their own random taste. Any course may fill out a degree's total credits.
 - If an elective is refused, they take another that's as easy to reach, but don't take a longer route unless it can never be had. They repeat a failed elective once before they look elsewhere.

@@ -21,7 +21,7 @@ engineering 2027  70        22       0           22 in 4, 22 in 5, 15 in 6, 5 in
 business 2027     50        16       0           16 in 4, 11 in 5, 22 in 6, 1 in 8
 
 Obstacle                         Extra terms  Students
-Finance isn't offered in spring  52           51
+Finance isn't offered in spring  51           50
 Statics isn't offered in fall    37           28
 changed major to business        36           20
 failed Accounting I              27           23
@@ -31,14 +31,14 @@ failed Statics                   13           10
 failed Calculus I                11           11
 failed Physics I                 10           10
 failed Calculus II               9            7
-and 20 more
+and 21 more
 
 Fix                                     Saves, of 281 extra terms  On time  Peak enrollment
-offer Finance in spring                 58                         +5       25
-offer Statics in fall                   28                         +8       27
+offer Finance in spring                 57                         +5       24
+offer Statics in fall                   28                         +8       26
 add seats to Business Plan in spring    5                          +5       57
-move Circuits to a free hour in spring  3                          +3       47
-move Circuits to a free hour in fall    0                          +2       27
+move Circuits to a free hour in spring  3                          +3       46
+move Circuits to a free hour in fall    -1                         +2       26
 and 37 not tried
 ```
 
@@ -98,6 +98,7 @@ func main() {
 
 - `Simulate` gives graduation times, each student's record, and one obstacle for each extra term. That's the obstacle that tipped the student over, though earlier ones may have used up their spare time.
 - `RankFixes` measures what a scheduling decision costs, by running the same students again with it reversed. Savings don't add up, since each fix is tried alone, and a small one may be noise, so try another `Seed`. Added seats are unlimited and draw students who want electives too, so read that saving beside its `PeakEnrollment`.
+- A student plans no course that they could do without, but doesn't search for the shortest way to graduate. So their plan may be longer than the best one.
 - `ParseScenario` reads a scenario from JSON, such as [the sample](go/cmd/planner/college.json).
 
 [go/scenario.go](go/scenario.go) describes the input, which has no place for a real student's record. [NOTES.md](NOTES.md) says how the students behave. A run of 20,000 students through 1,000 courses takes about 11 seconds and 400 MB, and each fix is one more run.

@@ -1,6 +1,7 @@
 // Works out which courses a student still means to take, and which of them matter most.
 
 import ./catalog { Catalog, Course, CourseId, Requirement }
+import ./spare { covered_courses, in_order_of_taking, spare_courses }
 import ./student { Student }
 
 pub data Step {
@@ -12,7 +13,7 @@ pub data Step {
   is_elective: Bool,
 }
 
-// Enough courses to finish a degree, with the most urgent first.
+// Enough courses to finish a degree and none to spare, with the most urgent first.
 pub data Plan {
   steps: List<Step>,
   // The credits that are still needed. The last elective may be worth more than is needed of it.
@@ -27,8 +28,8 @@ pub fn Plan.terms_needed(self, max_credits: Int) -> Int {
 
 pub fn Plan.terms_of_credits(self, max_credits: Int) -> Int { @credits.ceil_div(max_credits) }
 
-// The plan includes the `enrolled` courses. Where there's a choice, it avoids a course that
-// `is_blocked` this term.
+// The plan includes the `enrolled` courses, unless it could do without them. Where there's a
+// choice, it avoids a course that `is_blocked` this term.
 pub fn Plan.new(
   catalog: Catalog,
   student: Student,
@@ -49,11 +50,22 @@ pub fn Plan.new(
 
   for id in enrolled { draft.add(id, is_elective: true) }
   _ = draft.add_prerequisites(catalog, student)
-  for requirement in requirements { draft.add_electives(catalog, student, requirement) }
+  for at, requirement in requirements {
+    if draft.add_electives(catalog, student, requirement) is some(credits) {
+      draft.excess = Excess { credits, requirement: at }
+    }
+  }
+
+  // So far, each course has been planned after prerequisites that come before it in the catalog.
+  draft.links.sort_by_int(((_, course)) => -course)
+
+  // A course that they already have a seat in is no wait, however little room they have left.
+  for id in enrolled { draft.efforts[id] = own_effort(student, id) }
+  draft.drop_spare_courses(catalog, student, requirements)
 
   steps = draft.ranked(catalog)
   credits = steps.sum(step => Int(catalog.courses[step.course].credits))
-  Plan { steps, credits: credits - draft.spare_credits }
+  Plan { steps, credits: credits - draft.excess.credits }
 }
 
 // A term's wait is less effort than one more course, so nobody takes a longer route to avoid it.
@@ -85,12 +97,15 @@ fn efforts(catalog: Catalog, student: Student, is_blocked: fn(CourseId) -> Bool)
       0
     }
 
-    // A student repeats a course once without looking for another.
-    attempts = max(1, student.times_failed(id))
-    efforts.push(before + wait + attempts * course_effort)
+    efforts.push(before + wait + own_effort(student, id))
   }
 
   efforts
+}
+
+// A student repeats a course once without looking for another.
+fn own_effort(student: Student, course: CourseId) -> Int {
+  max(1, student.times_failed(course)) * course_effort
 }
 
 // Only options that come before the course are planned, which keeps a plan free of circles.
@@ -108,9 +123,12 @@ type Draft {
   pending: List<CourseId> = [],
   // A planned prerequisite, and the course that's waiting for it.
   links: List<(CourseId, CourseId)> = [],
-  // How far the latest electives that were planned for their credits went past what was needed.
-  spare_credits: Int = 0,
+  excess: Excess = Excess {},
 }
+
+// How far the latest electives that were planned for their credits went past what was needed, and
+// the position of the requirement that they were for.
+type Excess { credits: Int = 0, requirement: Size = 0 }
 
 fn Draft.add(edit self, course: CourseId, is_elective: Bool) {
   if @is_covered[course] { return }
@@ -138,24 +156,34 @@ fn Draft.add_prerequisites(edit self, catalog: Catalog, student: Student) -> Lis
 
 type Elective { effort: Int, taste_rank: u64, course: CourseId }
 
-fn is_preferred(a: Elective, b: Elective) -> Bool {
-  (a.effort, a.taste_rank) < (b.effort, b.taste_rank)
+// A student prefers the elective with the lower rank.
+fn Elective.rank(self) -> (Int, u64) { (@effort, @taste_rank) }
+
+fn is_preferred(a: Elective, b: Elective) -> Bool { a.rank() < b.rank() }
+
+fn Draft.elective(self, catalog: Catalog, student: Student, course: CourseId) -> Elective {
+  taste_rank = student.luck.taste_rank(catalog.courses[course])
+  Elective { effort: @efforts[course], taste_rank, course }
 }
 
-// Plans the easiest of a requirement's courses until it would be met.
-fn Draft.add_electives(edit self, catalog: Catalog, student: Student, requirement: Requirement) {
+// Plans the easiest of a requirement's courses until it would be met. If they were planned just for
+// their credits, it returns how many more those are than were needed.
+fn Draft.add_electives(
+  edit self,
+  catalog: Catalog,
+  student: Student,
+  requirement: Requirement,
+) -> Int? {
   var short = Shortfall { courses: requirement.min_courses, credits: requirement.min_credits }
   for id in requirement.courses {
     if @is_covered[id] { short.count(catalog.courses[id]) }
   }
 
-  if short.is_made_up() { return }
+  if short.is_made_up() { return none }
   is_for_credits = short.courses <= 0
 
   options = requirement.courses.filter_map(course => {
-    if @is_covered[course] { return none }
-    taste_rank = student.luck.taste_rank(catalog.courses[course])
-    Elective { effort: @efforts[course], taste_rank, course }
+    if @is_covered[course] { none } else { @elective(catalog, student, course) }
   })
 
   var electives = Heap.of(options, is_preferred)
@@ -172,7 +200,7 @@ fn Draft.add_electives(edit self, catalog: Catalog, student: Student, requiremen
     }
   }
 
-  if is_for_credits { @spare_credits = -short.credits }
+  if is_for_credits { -short.credits } else { none }
 }
 
 // What a requirement would still lack after the plan so far.
@@ -185,9 +213,51 @@ fn Shortfall.count(edit self, course: Course) {
 
 fn Shortfall.is_made_up(self) -> Bool { @courses <= 0 and @credits <= 0 }
 
+// A later choice can make an earlier one needless. Spare courses go one at a time, the least
+// preferred first, since dropping one may make another needed, or leave its prerequisites spare.
+fn Draft.drop_spare_courses(
+  edit self,
+  catalog: Catalog,
+  student: Student,
+  requirements: [Requirement],
+) {
+  planned = @steps.size
+  loop {
+    decreases @steps.size
+
+    spare = spare_courses(catalog, requirements, @is_covered).filter(id => @steps.has(id))
+    options = spare.map(id => @elective(catalog, student, id))
+    worst = options.max_by(option => option.rank()) else break
+    @is_covered[worst.course] = false
+    @steps.retain((id, _) => id != worst.course)
+    if requirements[@excess.requirement].lists(worst.course) {
+      @excess.credits = max(0, @excess.credits - catalog.courses[worst.course].credits)
+    }
+  }
+
+  if @steps.size < planned { @relink(catalog, student) }
+}
+
+// Works out afresh which of the planned courses each one is waiting for.
+fn Draft.relink(edit self, catalog: Catalog, student: Student) {
+  @links.clear()
+  var earlier = in_order_of_taking(catalog, covered_courses(@is_covered))
+  for course in reverse earlier.keys() {
+    earlier.swap_remove(course)
+    if not @steps.has(course) { continue }
+    for group in catalog.courses[course].prerequisites {
+      if group.any(option => student.transcript.has_passed(option)) { continue }
+      option = group.filter(id => earlier.has(id)).min_by(id => @efforts[id])
+        else panic("a plan has the prerequisites of its courses")
+      if not @steps[course].is_elective { @steps[option].is_elective = false }
+      @links.push((option, course))
+    }
+  }
+}
+
+// The links of later courses have to be first, so that a chain's length is final before it's passed
+// down.
 fn Draft.ranked(edit self, catalog: Catalog) -> List<Step> {
-  // Later courses go first, so that a chain's length is final before it's passed down.
-  @links.sort_by_int(((_, course)) => -course)
   for (prerequisite, course) in @links {
     chain = @steps[course].chain + 1
     edit step = @steps[prerequisite]

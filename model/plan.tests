@@ -72,3 +72,37 @@ test "a course without credits doesn't help toward a number of credits" {
   three_credits = scenario.Requirement { courses: ["A", "B"], min_credits: 3 }
   expect plan_for(courses, [three_credits], number: each(0..5)) == "B"
 }
+
+fn worth(credits: u16, id: Str) -> scenario.Course { scenario.Course { ..course(id), credits } }
+
+test "of two courses that could go but not both, the preferred one is kept" {
+  number = each(0..20)
+  courses = [worth(1, "A"), worth(1, "B"), course("C")]
+  four = scenario.Requirement { courses: ["A", "B", "C"], min_credits: 4 }
+  favorite = plan_for(courses, [one_of("A B")], number: number)
+  expect names(plan_for(courses, [four], number: number)).sorted() == [favorite, "C"]
+  expect plan_for(courses, [four], failed: "A A C C C", number: number) == "B C"
+}
+
+test "a spare course's prerequisites go with it" {
+  courses = [course("A"), course("B", "A"), course("C"), course("D", "C"), course("E", "D")]
+  expect plan_for(courses, [one_of("B D"), one_of("E")], number: each(0..8)) == "C D E"
+}
+
+test "an elective stands in for a prerequisite, and takes over its place in the chain" {
+  courses = [course("A"), course("B"), course("C", "A|B"), course("D"), course("E", "", [])]
+  expect plan_for(courses, [all_of("C D"), one_of("B E")]) == "B C D"
+}
+
+test "where two courses can lead to each other, one way in is kept" {
+  courses = [course("A"), course("B"), course("X", "A|Y"), course("Y", "B|X")]
+  expect plan_for(courses, [all_of("X Y")]) == "A X Y"
+  expect plan_for(courses, [all_of("B X Y")]) == "B Y X"
+}
+
+test "the credits that are still needed don't change when a spare course is dropped" {
+  courses = [worth(1, "A"), worth(4, "B"), worth(4, "C")]
+  six = scenario.Requirement { courses: ["A", "B", "C"], min_credits: 6 }
+  offered = load.read_catalog(college(courses, [six]))
+  expect Plan(offered, art_student(offered, each(0..8)), [], _ => false).credits == 6
+}
