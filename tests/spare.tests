@@ -80,6 +80,13 @@ test "an elective that meets two requirements stands in for an earlier choice" (
   expect histories(input) == ["A C", "B"]
 }
 
+test "a course is given up when the replacement for another makes it spare" (seed: u64) {
+  courses = [open("A", 1), open("B", 2), open("C"), open("D")]
+  var input = hundred_students(seed, courses, [credits_from(6, "A B C D")])
+  input.courses[1].sections[0].capacity = 0
+  expect histories(input) == ["C D"]
+}
+
 test "a small course is taken if the credits need it" (seed: u64) {
   input = hundred_students(seed, [open("A", 1), open("B"), open("C")], [credits_from(7, "A B C")])
   expect histories(input) == ["A B C"]
