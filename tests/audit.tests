@@ -1,13 +1,14 @@
 // Checks reports against the rules in NOTES.md as a registrar would, from the names in the scenario
 // and the report. It shares no code with the library, so it also covers reading and reporting.
 
-import ./colleges { random_college, with_major_changes }
+import ./colleges { random_college, with_major_changes, with_more_choice }
 import /curriculum { rank_fixes, simulate_scenario }
 import /model/report { ClassRecord, ExtraTerm, Report, StudentRecord }
 import /model/scenario { Cohort, Course, Scenario, Section }
 
-fn either_college(seed: u64) -> Scenario {
-  each(random_college(seed), with_major_changes(random_college(seed)))
+fn any_college(seed: u64) -> Scenario {
+  input = random_college(seed)
+  each(input, with_major_changes(input), with_major_changes(with_more_choice(input)))
 }
 
 fn major_after(student: StudentRecord, terms: Int) -> Text {
@@ -57,7 +58,7 @@ pub fn finishes(input: Scenario, major: Str, year: Int, passed: Set<Text>) -> Bo
 }
 
 test "nobody enrolls without prerequisites, in clashing classes or out of season" (seed: u64) {
-  input = either_college(seed)
+  input = any_college(seed)
   for student in simulate_scenario(input).students {
     for at, term in student.terms {
       passed = passed_in_first(student, at)
@@ -74,7 +75,7 @@ test "nobody enrolls without prerequisites, in clashing classes or out of season
 }
 
 test "no class has more students than seats" (seed: u64) {
-  input = either_college(seed)
+  input = any_college(seed)
   var sizes = Map<(Int, Text, Text), Int>()
   for student in simulate_scenario(input).students {
     for term in student.terms {
@@ -88,7 +89,7 @@ test "no class has more students than seats" (seed: u64) {
 }
 
 test "credits count once, and graduation comes as soon as it's earned" (seed: u64) {
-  input = either_college(seed)
+  input = any_college(seed)
   students = simulate_scenario(input).students
   for cohort in input.cohorts {
     members = students.filter(student => student.cohort == cohort.name)
@@ -163,7 +164,7 @@ fn was_really_met(
 }
 
 fn check_extra_terms(seed: u64) {
-  input = either_college(seed)
+  input = any_college(seed)
   written = simulate_scenario(input)
   for cohort in input.cohorts {
     for student in written.students.filter(it => it.cohort == cohort.name) {
@@ -184,7 +185,7 @@ test "a change of plan isn't blamed on the credit limit" {
 }
 
 test "the obstacles' totals add up, and come in order" (seed: u64) {
-  written = simulate_scenario(either_college(seed))
+  written = simulate_scenario(any_college(seed))
   totals = written.obstacles.map(total => Int(total.extra_terms))
   expect totals.sum() == written.students.sum(student => student.extra_terms.size)
   expect totals.reversed().is_sorted()

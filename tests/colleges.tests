@@ -60,6 +60,29 @@ pub fn with_major_changes(input: Scenario) -> Scenario {
   Scenario { ..input, major_changes }
 }
 
+// The same college, where students have more ways to graduate, and more often have to replace one.
+pub fn with_more_choice(input: Scenario) -> Scenario {
+  var rng = random.stream(input.seed, 1), changed = copy input
+  for edit course in changed.courses {
+    if rng.chance(0.6) { course.prerequisites.clear() }
+  }
+
+  for edit degree in changed.degrees {
+    degree.total_credits /= 2
+    for edit requirement in degree.requirements {
+      listed = rng.sample(input.courses, rng.between(3, 8))
+      credits = listed.sum(course => Int(course.credits))
+      requirement = Requirement {
+        courses: listed.map(course => course.id),
+        min_courses: u32(rng.between(0, 1)),
+        min_credits: u32(rng.between(0, credits * 2 / 3)),
+      }
+    }
+  }
+
+  changed
+}
+
 fn pick(edit rng: Rng, names: [Text]) -> Text { names[rng.below(names.size)] }
 
 fn random_course(edit rng: Rng, id: Str, earlier: [Text], seasons: [Text]) -> Course {

@@ -1,10 +1,11 @@
 // Checks the plans that students make in random colleges, by trying to do without each course.
 
 import ./audit { finishes, has_prerequisites }
-import ./colleges { random_college }
+import ./colleges { random_college, with_more_choice }
 import /model/catalog { Catalog, CourseId }
 import /model/choose { Choice, choose_classes }
 import /model/load
+import /model/obstacle { Obstacle }
 import /model/samples { art_student }
 import /model/scenario { Scenario }
 import /model/timetable { Seats }
@@ -48,7 +49,7 @@ fn turns_in(input: Scenario, offered: Catalog, number: Size) -> List<Turn> {
 }
 
 fn check_plans(seed: u64) {
-  input = random_college(seed)
+  input = each(random_college(seed), with_more_choice(random_college(seed)))
   offered = load.read_catalog(input)
   for turn in turns_in(input, offered, each(0..4)) {
     planned = names_of(offered, turn.choice.plan.steps.map(step => step.course))
@@ -62,4 +63,42 @@ fn check_plans(seed: u64) {
 
 test "a plan is enough to graduate, and wouldn't be without any one of its courses" (seed: u64) {
   check_plans(seed)
+}
+
+// Whether what turned the student away from this course is still in their way.
+fn is_in_the_way(offered: Catalog, choice: Choice, course: CourseId, obstacle: Obstacle) -> Bool {
+  match obstacle {
+    :credit_limit => offered.courses[course].credits > choice.room
+    :clash(_, other, _) => choice.timetable.courses(offered).has(other)
+    else => true
+  }
+}
+
+fn check_timetables(seed: u64) {
+  input = each(random_college(seed), with_more_choice(random_college(seed)))
+  offered = load.read_catalog(input)
+  for turn in turns_in(input, offered, each(0..4)) {
+    choice = turn.choice
+    planned = choice.plan.steps.map(step => step.course)
+    enrolled = choice.timetable.courses(offered)
+    expect enrolled.filter(id => not planned.has(id)) == []
+
+    credits = enrolled.sum(id => Int(offered.courses[id].credits))
+    expect choice.room == input.cohorts[0].max_credits - credits
+    for id, refusal in choice.refusals {
+      expect not enrolled.has(id) and is_in_the_way(offered, choice, id, refusal.obstacle)
+    }
+
+    passed = Set.of(names_of(offered, turn.passed))
+    for course in input.courses {
+      id = planned.first_where(it => offered.courses[it].name == course.id) else continue
+      expect enrolled.has(id) or choice.refusals.has(id) or not has_prerequisites(course, passed)
+    }
+  }
+}
+
+test "a student enrolls in just those of their plan's courses that nothing keeps them from" (
+  seed: u64,
+) {
+  check_timetables(seed)
 }
