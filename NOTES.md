@@ -15,6 +15,7 @@ SPEC.md is silent on these. Each has the answer that the library gives today.
 5. A student graduates in the first term when every requirement of their own catalog year is met, and not before.
 6. Each extra term has one obstacle, which that student really met.
 7. The same scenario always gives the same report.
+8. Nobody enrolls in a course that their own plan could do without.
 
 ## Other rules
 Scenarios
@@ -30,6 +31,7 @@ Choosing courses
 - They try first for the course that starts the longest chain. Ties go to the one that directly unlocks more, then to a required one, and then to the one that's offered in fewer seasons.
 - Among electives they take the one with the shortest chain of prerequisites left, and then follow their own random taste. Any course may fill out a degree's total credits.
 - If an elective is refused, they take another that's as easy to reach, but don't take a longer route unless it can never be had. They repeat a failed elective once before they look elsewhere.
+- If a replacement makes one of their classes spare, they give it up, and try again for what it kept them from. A clash with a class that they gave up isn't an obstacle.
 - They take the first section that has a seat and fits, and will move one other class to make room. They don't search further, so a clash may have had a way around it.
 
 Terms

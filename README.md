@@ -31,7 +31,7 @@ failed Statics                   13           10
 failed Calculus I                11           11
 failed Physics I                 10           10
 failed Calculus II               9            7
-and 21 more
+and 22 more
 
 Fix                                     Saves, of 281 extra terms  On time  Peak enrollment
 offer Finance in spring                 57                         +5       24

@@ -46,3 +46,19 @@ test "another elective replaces one that clashes, is full or doesn't fit" {
   (names, _) = choice_in_fall(courses, [all_of("A"), one_of("B C")], each(0..6))
   expect names == "A C"
 }
+
+test "the hour and the credits of a class that's given up are free for another" {
+  // Some start with A, B, C and E. Then B is refused, and D replaces both it and A.
+  courses = [
+    scenario.Course { ..course("A", "", [section("fall", 9)]), credits: 1 },
+    scenario.Course { ..course("B", "", [section("spring")]), credits: 1 },
+    scenario.Course { ..course("C"), credits: 2 },
+    scenario.Course { ..course("D"), credits: 2 },
+    scenario.Course { ..course("E", "", [section("fall", 9)]), credits: 2 },
+  ]
+
+  retired = ["F", "G", "H"].map(id => course(id, "", []))
+  four = scenario.Requirement { courses: ["A", "B", "C", "D"], min_credits: 4 }
+  (names, obstacles) = choice_in_fall(courses[..] + retired, [four, one_of("E F G H")], each(0..40))
+  expect names == "C D E" and obstacles.all(obstacle => obstacle == :not_offered(1, fall))
+}

@@ -81,7 +81,7 @@ pub fn Delays.note_setbacks(
 
   // An elective that was replaced is to blame if its replacement takes longer.
   for id, refusal in choice.refusals {
-    if choice.plan.steps.any(step => step.course == id) { continue }
+    if choice.plan.has(id) { continue }
     delay = Delay { term, obstacle: refusal.obstacle }
     @setbacks.push(Setback { delay, chain: refusal.step.chain, credits: 0 })
   }

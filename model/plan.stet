@@ -20,6 +20,8 @@ pub data Plan {
   credits: Int,
 }
 
+pub fn Plan.has(self, course: CourseId) -> Bool { @steps.any(step => step.course == course) }
+
 // The fewest terms that the plan could take, if each course were passed at the first chance.
 pub fn Plan.terms_needed(self, max_credits: Int) -> Int {
   longest_chain = if @steps.first() is some(first) { first.chain } else { 0 }

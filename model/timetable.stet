@@ -66,7 +66,7 @@ pub fn Timetable.add(
     if seats.left[section] == 0 { continue }
     other = @conflict(catalog, section) else continue
     var trial = self
-    trial.sections.retain(id => catalog.sections[id].course != other)
+    trial.remove(catalog, other)
     if trial.add_section(catalog, student, seats, section)
         and trial.add_to_free_hours(catalog, student, seats, other) {
       self = trial
@@ -75,6 +75,10 @@ pub fn Timetable.add(
   }
 
   @obstacle_to(catalog, seats, course)
+}
+
+pub fn Timetable.remove(edit self, catalog: Catalog, course: CourseId) {
+  @sections.retain(id => catalog.sections[id].course != course)
 }
 
 fn Timetable.add_to_free_hours(

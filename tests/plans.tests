@@ -102,3 +102,5 @@ test "a student enrolls in just those of their plan's courses that nothing keeps
 ) {
   check_timetables(seed)
 }
+
+test "a class that a replacement made spare isn't kept" { check_timetables(245761) }
