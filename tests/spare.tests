@@ -87,6 +87,13 @@ test "a course is given up when the replacement for another makes it spare" (see
   expect histories(input) == ["C D"]
 }
 
+test "a passed course isn't wasted by a change of mind" (seed: u64) {
+  courses = [open("P"), open("A"), open("B"), open("C", after: "P")]
+  requirements = [all_of("P"), one_of("A C"), one_of("B C")]
+  input = hundred_students(seed, courses, requirements, planned_terms: 2, max_credits: 6)
+  expect histories(input) == ["A P/B"]
+}
+
 test "a small course is taken if the credits need it" (seed: u64) {
   input = hundred_students(seed, [open("A", 1), open("B"), open("C")], [credits_from(7, "A B C")])
   expect histories(input) == ["A B C"]
