@@ -222,8 +222,9 @@ test "a fix saves what making that change to the scenario would" (seed: u64) {
   }
 }
 
-test "with nothing in their way, students take a class every term and graduate" (seed: u64) {
-  var input = random_college(seed)
+// The same college, where every course is always open and nobody fails.
+pub fn with_nothing_in_the_way(college: Scenario) -> Scenario {
+  var input = copy college
   for edit course in input.courses {
     course.pass_rate = 1.0
     course.sections = input.seasons.map(season => Section { id: season, season, capacity: 99 })
@@ -234,7 +235,11 @@ test "with nothing in their way, students take a class every term and graduate" 
     cohort.max_terms = 12
   }
 
-  for student in simulate_scenario(input).students {
+  input
+}
+
+test "with nothing in their way, students take a class every term and graduate" (seed: u64) {
+  for student in simulate_scenario(with_nothing_in_the_way(random_college(seed))).students {
     expect student.graduated and student.terms.all(term => not term.classes.is_empty())
   }
 }

@@ -1,7 +1,8 @@
 // Checks the plans that students make in random colleges, by trying to do without each course.
 
-import ./audit { finishes, has_prerequisites }
+import ./audit { finishes, has_prerequisites, with_nothing_in_the_way }
 import ./colleges { random_college, with_more_choice }
+import /curriculum { simulate_scenario }
 import /model/catalog { Catalog, CourseId }
 import /model/choose { Choice, choose_classes }
 import /model/load
@@ -104,3 +105,20 @@ test "a student enrolls in just those of their plan's courses that nothing keeps
 }
 
 test "a class that a replacement made spare isn't kept" { check_timetables(245761) }
+
+fn check_records(seed: u64) {
+  input =
+    with_nothing_in_the_way(each(random_college(seed), with_more_choice(random_college(seed))))
+  for student in simulate_scenario(input).students {
+    taken = Set.of(student.terms.flat_map(term => term.classes.map(class => class.course)))
+    unneeded = taken.keys().filter(name => {
+      is_enough(input, student.major, student.catalog_year, taken.filter(it => it != name))
+    })
+
+    expect student.graduated and unneeded == []
+  }
+}
+
+test "with nothing in their way, nobody graduates with a course that they didn't need" (seed: u64) {
+  check_records(seed)
+}
