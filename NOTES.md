@@ -32,6 +32,7 @@ Choosing courses
 - Among electives they take the one with the shortest chain of prerequisites left, and then follow their own random taste. Any course may fill out a degree's total credits.
 - If an elective is refused, they take another that's as easy to reach, but don't take a longer route unless it can never be had. They repeat a failed elective once before they look elsewhere.
 - If a replacement makes one of their classes spare, they give it up, and try again for what it kept them from. A clash with a class that they gave up isn't an obstacle.
+- They plan afresh each term, but keep to their old plan if the new one would make a course that they've passed unneeded. They only waste one after failing a course, changing major, or finding a course full, clashing or not offered.
 - They take the first section that has a seat and fits, and will move one other class to make room. They don't search further, so a clash may have had a way around it.
 
 Terms

@@ -4,7 +4,7 @@ import ./catalog { Catalog }
 import ./choose { choose_classes }
 import ./load { Invalid, Names }
 import ./luck { Luck }
-import ./plan { Plan }
+import ./plan { outlook }
 import ./scenario { Scenario }
 import ./student { Student }
 import ./timetable { Seats, seats_offered }
@@ -165,7 +165,8 @@ fn attend(catalog: Catalog, edit student: Student, edit seats: Seats, term: Int)
   }
 
   if student.transcript.terms.is_empty() {
-    student.delays.start(student.cohort, outlook(catalog, student))
+    student.plan = outlook(catalog, student)
+    student.delays.start(student.cohort, student.plan)
   }
 
   choice = choose_classes(catalog, student, seats)
@@ -178,24 +179,27 @@ fn attend(catalog: Catalog, edit student: Student, edit seats: Seats, term: Int)
   passed = courses.filter(id => student.luck.passes(catalog.courses[id], student.times_failed(id)))
   student.failures.extend(courses.filter(id => not passed.has(id)))
   degree = student.transcript.degree
-  new_major = student.wanted_major(catalog, has_failed: passed.size < courses.size)
+  has_failed = passed.size < courses.size
+  new_major = student.wanted_major(catalog, has_failed)
   student.transcript.add_term(catalog, choice.timetable.sections, passed, new_major)
 
   terms = student.transcript.terms.size
-  if student.transcript.degree != degree {
+  has_changed_major = student.transcript.degree != degree
+  if has_changed_major {
     student.delays.note_major_change(terms, catalog.degrees[student.transcript.degree].major)
   }
 
+  if not student.transcript.is_graduated {
+    student.plan = choice.plan.after_term(catalog, student, has_failed or has_changed_major)
+  }
+
   student.delays.note_setbacks(catalog, terms, choice, passed)
-  student.delays.update(student.cohort, terms, terms_left(catalog, student))
+  student.delays.update(student.cohort, terms, terms_left(student))
 }
 
-// The student's plan between terms, when no course is blocked.
-fn outlook(catalog: Catalog, student: Student) -> Plan { Plan(catalog, student, [], _ => false) }
-
-fn terms_left(catalog: Catalog, student: Student) -> Int {
+fn terms_left(student: Student) -> Int {
   claim result >= 0 and (result == 0 or not student.transcript.is_graduated)
 
   if student.transcript.is_graduated { return 0 }
-  outlook(catalog, student).terms_needed(student.cohort.max_credits)
+  student.plan.terms_needed(student.cohort.max_credits)
 }

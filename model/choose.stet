@@ -23,59 +23,73 @@ pub fn choose_classes(catalog: Catalog, student: Student, seats: Seats) -> Choic
   proved require student.transcript.follows_rules(catalog)
   claim result.timetable.can_be_booked(catalog, student.transcript.terms, seats)
 
-  var timetable = Timetable(), refusals = Map<CourseId, Refusal>()
-  var room = Int(student.cohort.max_credits)
+  // They start with the plan that they had, so that every change to it has a refusal behind it.
+  room = Int(student.cohort.max_credits)
+  var choice = Choice { timetable: Timetable(), plan: student.plan, refusals: Map(), room }
 
   // A refusal can be lifted and a class taken back. These only grow, which is why the loop ends.
-  var ever_refused = Set<CourseId>(), ever_dropped = Set<CourseId>()
+  var ever_refused = Set<CourseId>(), ever_dropped = Set<CourseId>(), changes = 0
   loop {
-    changes_before = ever_refused.size + ever_dropped.size
-    plan = Plan(catalog, student, timetable.courses(catalog), id => {
-      // They start with the plan that they had, so that every change to it has a refusal behind it.
-      if ever_refused.is_empty() { return false }
-      course = catalog.courses[id]
-      course.credits > room or refusals.has(id) or course.sections.all(it => seats.left[it] == 0)
-    })
+    choice.enroll(catalog, student, seats, try_again: not ever_dropped.is_empty())
+    for id, _ in choice.refusals { ever_refused.add(id) }
+    if choice.room == 0 or ever_refused.size + ever_dropped.size == changes { return choice }
 
-    for id in timetable.courses(catalog) {
-      if plan.has(id) { continue }
-      timetable.remove(catalog, id)
-      room += catalog.courses[id].credits
-      ever_dropped.add(id)
-    }
+    changes = ever_refused.size + ever_dropped.size
+    choice.plan_again(catalog, student, seats)
+    ever_dropped.extend(choice.drop_spare_classes(catalog))
+  }
+}
 
-    enrolled = timetable.courses(catalog)
-    refusals.retain((id, refusal) => match refusal.obstacle {
-      :credit_limit => catalog.courses[id].credits > room
-      :clash(_, other, _) => enrolled.has(other)
-      else => true
-    })
+// Tries for each of the plan's courses that the student is eligible for. One that was refused is
+// only worth trying again once they've given up a class.
+fn Choice.enroll(edit self, catalog: Catalog, student: Student, seats: Seats, try_again: Bool) {
+  proved require student.transcript.follows_rules(catalog)
+  proved require @timetable.can_be_booked(catalog, student.transcript.terms, seats)
+  claim @timetable.can_be_booked(catalog, student.transcript.terms, seats)
 
-    for step in plan.steps {
-      id = step.course
-      if enrolled.has(id) or not student.transcript.is_eligible(catalog, id) { continue }
+  enrolled = @timetable.courses(catalog)
+  for step in @plan.steps {
+    id = step.course
+    if enrolled.has(id) or (@refusals.has(id) and not try_again) { continue }
+    if not student.transcript.is_eligible(catalog, id) { continue }
 
-      // A course is only worth another try once they've given up a class.
-      if refusals.has(id) and ever_dropped.is_empty() { continue }
-
-      credits = catalog.courses[id].credits
-      found: Obstacle? = if credits > room {
-        :credit_limit
-      } else {
-        timetable.add(catalog, student.transcript, seats, id)
-      }
-
-      if found is some(obstacle) {
-        if not refusals.has(id) { refusals[id] = Refusal { step, obstacle } }
-        ever_refused.add(id)
-      } else {
-        room -= credits
-        refusals.swap_remove(id)
-      }
-    }
-
-    if room == 0 or ever_refused.size + ever_dropped.size == changes_before {
-      return Choice { timetable, plan, refusals, room }
+    credits = catalog.courses[id].credits
+    if credits > @room {
+      _ = @refusals.get_or_insert(id, Refusal { step, obstacle: :credit_limit })
+    } else if @timetable.add(catalog, student.transcript, seats, id) is some(obstacle) {
+      _ = @refusals.get_or_insert(id, Refusal { step, obstacle })
+    } else {
+      @room -= credits
+      @refusals.swap_remove(id)
     }
   }
+}
+
+fn Choice.plan_again(edit self, catalog: Catalog, student: Student, seats: Seats) {
+  revised = Plan(catalog, student, @timetable.courses(catalog), id => {
+    course = catalog.courses[id]
+    course.credits > @room or @refusals.has(id) or course.sections.all(it => seats.left[it] == 0)
+  })
+
+  // Merely having a full load is no reason to waste a course that they've passed.
+  had_setback = @refusals.any((_, refusal) => refusal.obstacle is not :credit_limit)
+  if had_setback or not revised.wastes_more_than(@plan) { @plan = revised }
+}
+
+// Gives up the classes that aren't in the plan, and forgets the refusals that they caused. Returns
+// their courses.
+fn Choice.drop_spare_classes(edit self, catalog: Catalog) -> List<CourseId> {
+  spare = @timetable.courses(catalog).filter(id => not @plan.has(id))
+  for id in spare {
+    @timetable.remove(catalog, id)
+    @room += catalog.courses[id].credits
+  }
+
+  @refusals.retain((id, refusal) => match refusal.obstacle {
+    :credit_limit => catalog.courses[id].credits > @room
+    :clash(_, other, _) => not spare.has(other)
+    else => true
+  })
+
+  spare
 }

@@ -18,9 +18,16 @@ pub data Plan {
   steps: List<Step>,
   // The credits that are still needed. The last elective may be worth more than is needed of it.
   credits: Int,
+  // The courses that the student has passed, but could graduate without by this plan.
+  wasted: List<CourseId> = [],
 }
 
 pub fn Plan.has(self, course: CourseId) -> Bool { @steps.any(step => step.course == course) }
+
+// Whether moving to this plan would waste a passed course that the `current` one has a use for.
+pub fn Plan.wastes_more_than(self, current: Plan) -> Bool {
+  @wasted.any(id => not current.wasted.has(id))
+}
 
 // The fewest terms that the plan could take, if each course were passed at the first chance.
 pub fn Plan.terms_needed(self, max_credits: Int) -> Int {
@@ -30,6 +37,23 @@ pub fn Plan.terms_needed(self, max_credits: Int) -> Int {
 
 pub fn Plan.terms_of_credits(self, max_credits: Int) -> Int { @credits.ceil_div(max_credits) }
 
+// The plan that a student would make from nothing between terms, when no course is blocked.
+pub fn outlook(catalog: Catalog, student: Student) -> Plan {
+  Plan(catalog, student, [], _ => false)
+}
+
+// The student's next plan, once the term that they registered for by this one is on their record.
+// They choose afresh, but without a setback they won't waste a course that they've passed.
+pub fn Plan.after_term(self, catalog: Catalog, student: Student, had_setback: Bool) -> Plan {
+  fresh = outlook(catalog, student)
+  if had_setback or not fresh.wastes_more_than(self) { return fresh }
+
+  var draft = Draft(catalog, student, _ => false)
+  for step in @steps { draft.add(step.course, step.is_elective) }
+  draft.relink(catalog, student)
+  draft.finish(catalog, @wasted)
+}
+
 // The plan includes the `enrolled` courses, unless it could do without them. Where there's a
 // choice, it avoids a course that `is_blocked` this term.
 pub fn Plan.new(
@@ -38,10 +62,7 @@ pub fn Plan.new(
   enrolled: [CourseId],
   is_blocked: fn(CourseId) -> Bool,
 ) -> Plan {
-  var draft = Draft {
-    efforts: efforts(catalog, student, is_blocked),
-    is_covered: List.filled_by(catalog.courses.size, id => student.transcript.has_passed(id)),
-  }
+  var draft = Draft(catalog, student, is_blocked)
 
   // What's compulsory goes in first, so that it can count toward the choices.
   requirements = catalog.degrees[student.transcript.degree].requirements
@@ -63,11 +84,8 @@ pub fn Plan.new(
 
   // A course that they already have a seat in is no wait, however little room they have left.
   for id in enrolled { draft.efforts[id] = own_effort(student, id) }
-  draft.drop_spare_courses(catalog, student, requirements)
-
-  steps = draft.ranked(catalog)
-  credits = steps.sum(step => Int(catalog.courses[step.course].credits))
-  Plan { steps, credits: credits - draft.excess.credits }
+  wasted = draft.drop_spare_courses(catalog, student, requirements)
+  draft.finish(catalog, wasted)
 }
 
 // A term's wait is less effort than one more course, so nobody takes a longer route to avoid it.
@@ -131,6 +149,19 @@ type Draft {
 // How far the latest electives that were planned for their credits went past what was needed, and
 // the position of the requirement that they were for.
 type Excess { credits: Int = 0, requirement: Size = 0 }
+
+fn Draft.new(catalog: Catalog, student: Student, is_blocked: fn(CourseId) -> Bool) -> Draft {
+  Draft {
+    efforts: efforts(catalog, student, is_blocked),
+    is_covered: List.filled_by(catalog.courses.size, id => student.transcript.has_passed(id)),
+  }
+}
+
+fn Draft.finish(edit self, catalog: Catalog, wasted: [CourseId]) -> Plan {
+  steps = @ranked(catalog)
+  credits = steps.sum(step => Int(catalog.courses[step.course].credits))
+  Plan { steps, credits: credits - @excess.credits, wasted }
+}
 
 fn Draft.add(edit self, course: CourseId, is_elective: Bool) {
   if @is_covered[course] { return }
@@ -217,27 +248,31 @@ fn Shortfall.is_made_up(self) -> Bool { @courses <= 0 and @credits <= 0 }
 
 // A later choice can make an earlier one needless. Spare courses go one at a time, the least
 // preferred first, since dropping one may make another needed, or leave its prerequisites spare.
+// Returns the spare courses that are left, which are ones that the student has already passed.
 fn Draft.drop_spare_courses(
   edit self,
   catalog: Catalog,
   student: Student,
   requirements: [Requirement],
-) {
+) -> List<CourseId> {
   planned = @steps.size
+  var spare = spare_courses(catalog, requirements, @is_covered)
   loop {
     decreases @steps.size
 
-    spare = spare_courses(catalog, requirements, @is_covered).filter(id => @steps.has(id))
-    options = spare.map(id => @elective(catalog, student, id))
+    options = spare.filter(id => @steps.has(id)).map(id => @elective(catalog, student, id))
     worst = options.max_by(option => option.rank()) else break
     @is_covered[worst.course] = false
     @steps.retain((id, _) => id != worst.course)
     if requirements[@excess.requirement].lists(worst.course) {
       @excess.credits = max(0, @excess.credits - catalog.courses[worst.course].credits)
     }
+
+    spare = spare_courses(catalog, requirements, @is_covered)
   }
 
   if @steps.size < planned { @relink(catalog, student) }
+  spare
 }
 
 // Works out afresh which of the planned courses each one is waiting for.

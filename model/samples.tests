@@ -2,6 +2,7 @@
 
 import ./catalog { Catalog }
 import ./luck { Luck }
+import ./plan { outlook }
 import ./student { Student }
 import ./transcript { Transcript }
 import ./scenario { Cohort, Course, Degree, Meeting, Requirement, Scenario, Section }
@@ -52,5 +53,7 @@ pub fn college(courses: [Course], requirements: [Requirement], cohorts: [Cohort]
 
 pub fn art_student(offered: Catalog, number: Size = 0) -> Student {
   transcript = Transcript.start(offered, 0, 2026) else panic("art has a catalog")
-  Student { cohort: Frozen.of(cohort(4)), first_term: 0, transcript, luck: Luck(0, "new", number) }
+  luck = Luck(0, "new", number)
+  student = Student { cohort: Frozen.of(cohort(4)), first_term: 0, transcript, luck }
+  Student { ..student, plan: outlook(offered, student) }
 }

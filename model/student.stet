@@ -2,6 +2,7 @@ import ./catalog { Catalog, CourseId, MajorId }
 import ./delays { Delays }
 import ./luck { Luck }
 import ./obstacle { Obstacle }
+import ./plan { Plan }
 import ./scenario { Cohort }
 import ./transcript { Transcript }
 
@@ -12,6 +13,8 @@ pub data Student {
   first_term: Int,
   transcript: Transcript,
   luck: Luck,
+  // What they'll start their next registration with. They make the first as they enter.
+  plan: Plan = Plan { steps: [], credits: 0 },
   // A course is here once for each time that they failed it.
   failures: List<CourseId> = [],
   // What kept them out of a course, each time that something did.

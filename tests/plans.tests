@@ -7,6 +7,7 @@ import /model/catalog { Catalog, CourseId }
 import /model/choose { Choice, choose_classes }
 import /model/load
 import /model/obstacle { Obstacle }
+import /model/plan { outlook }
 import /model/samples { art_student }
 import /model/scenario { Scenario }
 import /model/timetable { Seats }
@@ -35,6 +36,7 @@ type Turn { passed: List<CourseId>, choice: Choice }
 fn turns_in(input: Scenario, offered: Catalog, number: Size) -> List<Turn> {
   var student = art_student(offered, number), turns = List<Turn>(), so_far = List<CourseId>()
   student.cohort = Frozen.of(input.cohorts[0])
+  student.plan = outlook(offered, student)
   while not student.has_left() {
     choice = choose_classes(offered, student, Seats(offered, turns.size % offered.seasons.size))
     turns.push(Turn { passed: so_far, choice })
@@ -43,6 +45,7 @@ fn turns_in(input: Scenario, offered: Catalog, number: Size) -> List<Turn> {
     passed = taken.filter(id => student.luck.passes(offered.courses[id], student.times_failed(id)))
     student.failures.extend(taken.filter(id => not passed.has(id)))
     student.transcript.add_term(offered, choice.timetable.sections, passed, none)
+    student.plan = choice.plan.after_term(offered, student, passed.size < taken.size)
     so_far.extend(passed)
   }
 
@@ -122,3 +125,5 @@ fn check_records(seed: u64) {
 test "with nothing in their way, nobody graduates with a course that they didn't need" (seed: u64) {
   check_records(seed)
 }
+
+test "planning afresh doesn't waste a passed course" { check_records(12) }
