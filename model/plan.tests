@@ -84,6 +84,17 @@ test "of two courses that could go but not both, the preferred one is kept" {
   expect plan_for(courses, [four], failed: "A A C C C", number: number) == "B C"
 }
 
+test "a student's preference between two of their classes doesn't depend on their room" {
+  number = each(0..8)
+  courses = [worth(1, "A"), worth(1, "B"), course("C")]
+  four = scenario.Requirement { courses: ["A", "B", "C"], min_credits: 4 }
+  favorite = plan_for(courses, [one_of("A B")], number: number)
+  offered = load.read_catalog(college(courses, [four]))
+  student = art_student(offered, number)
+  plan = Plan(offered, student, [0, 1], id => offered.courses[id].name == favorite)
+  expect plan.steps.map(step => offered.courses[step.course].name) == [favorite, "C"]
+}
+
 test "a spare course's prerequisites go with it" {
   courses = [course("A"), course("B", "A"), course("C"), course("D", "C"), course("E", "D")]
   expect plan_for(courses, [one_of("B D"), one_of("E")], number: each(0..8)) == "C D E"

@@ -127,3 +127,5 @@ test "with nothing in their way, nobody graduates with a course that they didn't
 }
 
 test "planning afresh doesn't waste a passed course" { check_records(12) }
+
+test "a full load is no reason to waste a passed course" { check_records(9980720328602858585) }

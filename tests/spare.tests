@@ -87,11 +87,22 @@ test "a course is given up when the replacement for another makes it spare" (see
   expect histories(input) == ["C D"]
 }
 
-test "a passed course isn't wasted by a change of mind" (seed: u64) {
-  courses = [open("P"), open("A"), open("B"), open("C", after: "P")]
+// Everyone starts with P and A. After that C is as easy to reach as B, and would do A's job too.
+fn with_shortcut(seed: u64, b: Course, planned_terms: u16) -> Scenario {
+  courses = [open("P"), open("A"), b, open("C", after: "P")]
   requirements = [all_of("P"), one_of("A C"), one_of("B C")]
-  input = hundred_students(seed, courses, requirements, planned_terms: 2, max_credits: 6)
-  expect histories(input) == ["A P/B"]
+  hundred_students(seed, courses, requirements, planned_terms, max_credits: 6)
+}
+
+test "a passed course isn't wasted by a change of mind" (seed: u64) {
+  expect histories(with_shortcut(seed, open("B"), 2)) == ["A P/B"]
+}
+
+test "a passed course may be wasted to get around a setback" (seed: u64) {
+  full_in_spring = course("B", "", [section("fall"), section("spring", capacity: 0)])
+  expect histories(with_shortcut(seed, full_in_spring, 2)) == ["A P/C"]
+  expect histories(with_shortcut(seed, Course { ..open("B"), pass_rate: 0.0 }, 4))
+    == ["A P/B/B/C", "A P/B/C"]
 }
 
 test "a small course is taken if the credits need it" (seed: u64) {
