@@ -1,11 +1,7 @@
 # Notes
 
 ## Open questions
-SPEC.md is silent on these. Each has the answer that the library gives today.
-- Does a student who changes major move to a newer catalog? No. They keep the year in which they entered.
-- What if a major has no catalog for a student's year? The latest earlier one is still in force.
-- May one course count toward two requirements? Yes. Its credits still count once toward the degree's total.
-- May a course be taken in the same term as its prerequisite? No. There are no corequisites.
+- With no setback, may a student move to a plan that's shorter, but leaves a course that they've passed unneeded? Today they may not.
 
 ## Rules that must always hold
 1. Nobody enrolls in a course before they have passed its prerequisites.
@@ -23,6 +19,9 @@ Scenarios
 - Only the scenario's cohorts take seats. To see a steady state, give several years of cohorts.
 - A course may have no sections, as a retired one has. Prerequisites that nobody could ever meet, and a requirement with too few courses or credits to meet it, are refused.
 - A course that a requirement lists twice counts once.
+- One course may count toward two requirements. Its credits still count once toward the degree's total.
+- If a major has no catalog for a student's year, the latest earlier one is still in force.
+- There are no corequisites, so a course can't be taken in the same term as its prerequisite.
 
 Choosing courses
 - A student plans just enough to graduate, including prerequisites that no requirement names.
@@ -39,6 +38,7 @@ Terms
 - Students register by their cohort's priority, then by most credits earned, and then by a lottery that's drawn each term. Each registers for all of their classes at once.
 - A term in which a student gets no classes still counts. Nobody takes leave, or drops out before `max_terms`.
 - A student who leaves without graduating has extra terms only up to `max_terms`.
+- A student who changes major keeps the catalog year in which they entered.
 - A student can't change to a major that has no catalog for their year.
 
 Obstacles

@@ -113,4 +113,4 @@ These are proved of every simulated student's record, in each run that returns:
 - The run has as many students as the cohorts do, and follows each until they graduate or reach their last allowed term.
 - A student has as many obstacles as extra terms.
 
-The proofs start from the catalog that was read, and end before the report is written. Reading a scenario, writing a report and the Go package are only tested, mostly by an independent audit of the reports for random colleges. So are which courses students choose, the limit on a term's credits, the order of registration, the rates of passing and changing major, which obstacle is blamed, the ranking of fixes, and that a run repeats exactly. Indexes and arithmetic are checked at run time, and a fault there ends the call with an error.
+The proofs start from the catalog that was read, and end before the report is written. Reading a scenario, writing a report and the Go package are only tested, mostly by an independent audit of the reports for random colleges. So are which courses students choose, that none of those is spare, the limit on a term's credits, the order of registration, the rates of passing and changing major, which obstacle is blamed, the ranking of fixes, and that a run repeats exactly. Indexes and arithmetic are checked at run time, and a fault there ends the call with an error.
