@@ -3,7 +3,9 @@
 
 import ./colleges { random_college, with_major_changes, with_more_choice }
 import /curriculum { rank_fixes, simulate_scenario }
-import /model/report { ClassRecord, ExtraTerm, Report, StudentRecord }
+import /model/report {
+  ClassRecord, CohortSummary, ExtraTerm, GraduationTime, Report, StudentRecord,
+}
 import /model/scenario { Cohort, Course, Scenario, Section }
 
 fn any_college(seed: u64) -> Scenario {
@@ -108,6 +110,49 @@ test "credits count once, and graduation comes as soon as it's earned" (seed: u6
         expect finishes(input, major, cohort.year, passed) == (is_last and student.graduated)
         expect major == term.major or not finishes(input, term.major, cohort.year, passed)
       }
+    }
+  }
+}
+
+test "a student's terms follow each other through the seasons and the years" (seed: u64) {
+  input = any_college(seed)
+  students = simulate_scenario(input).students
+  for cohort in input.cohorts {
+    calendar = List
+      .filled_by(cohort.max_terms + 1, at => cohort.year + at)
+      .flat_map(year => { input.seasons.map(season => (year, season)) })
+
+    first = input.seasons.find(cohort.season) else panic("no such season")
+    for student in students.filter(it => it.cohort == cohort.name) {
+      dates = student.terms.map(term => (term.year, term.season))
+      expect dates == calendar[first..first + dates.size]
+    }
+  }
+}
+
+fn is_on_time(student: StudentRecord) -> Bool {
+  student.graduated and student.extra_terms.is_empty()
+}
+
+test "each cohort's summary agrees with its students' records" (seed: u64) {
+  input = any_college(seed)
+  written = simulate_scenario(input)
+  expect written.cohorts.size == input.cohorts.size
+  expect written.students.map(student => student.cohort)
+    == input.cohorts.flat_map(cohort => List.filled(cohort.size, cohort.name))
+
+  for at, cohort in input.cohorts {
+    graduates = written.students.filter(it => it.cohort == cohort.name and it.graduated)
+    times = List.filled_by(cohort.max_terms + 1, terms => {
+      GraduationTime { terms, students: graduates.count(student => student.terms.size == terms) }
+    })
+
+    expect written.cohorts[at] == CohortSummary {
+      name: cohort.name,
+      size: cohort.size,
+      graduated: graduates.size,
+      on_time: graduates.count(is_on_time),
+      graduation_times: times.filter(time => time.students > 0),
     }
   }
 }
