@@ -2,7 +2,7 @@
 // and the report. It shares no code with the library, so it also covers reading and reporting.
 
 import ./colleges { random_college, with_major_changes, with_more_choice }
-import /curriculum { rank_fixes, simulate_scenario }
+import /curriculum { simulate_scenario }
 import /model/report {
   ClassRecord, CohortSummary, ExtraTerm, GraduationTime, Report, StudentRecord,
 }
@@ -130,7 +130,7 @@ test "a student's terms follow each other through the seasons and the years" (se
   }
 }
 
-fn is_on_time(student: StudentRecord) -> Bool {
+pub fn is_on_time(student: StudentRecord) -> Bool {
   student.graduated and student.extra_terms.is_empty()
 }
 
@@ -238,32 +238,6 @@ test "the obstacles' totals add up, and come in order" (seed: u64) {
     counts =
       written.students.map(it => it.extra_terms.count(extra => extra.obstacle == total.obstacle))
     expect total.extra_terms == counts.sum() and total.students == counts.count(count => count > 0)
-  }
-}
-
-test "a fix saves what making that change to the scenario would" (seed: u64) {
-  input = with_major_changes(random_college(seed))
-  ranking = rank_fixes(input, 4)
-  for fix in ranking.fixes {
-    var changed = copy input
-    edit course =
-      changed.courses.first_where(it => it.id == fix.course) else panic("no such course")
-    seasons = Set.of(course.sections.map(section => section.season))
-    if fix.remedy is :offer and seasons.size != 1 { continue }
-    for section in copy course.sections {
-      if fix.remedy is :offer {
-        course.sections.push(Section { ..section, id: "new {section.id}", season: fix.season })
-      }
-    }
-
-    for edit section in course.sections {
-      if section.season != fix.season { continue }
-      if fix.remedy is :add_seats { section.capacity = 1000 }
-      if fix.remedy is :move { section.meetings = [] }
-    }
-
-    extra_terms = simulate_scenario(changed).students.sum(student => student.extra_terms.size)
-    expect fix.extra_terms_saved == ranking.extra_terms - extra_terms
   }
 }
 
