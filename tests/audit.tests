@@ -2,6 +2,7 @@
 // and the report. It shares no code with the library, so it also covers reading and reporting.
 
 import ./colleges { random_college, with_major_changes, with_more_choice }
+import ./routes { Route, courses_named, includes, plans_after, routes_to }
 import /curriculum { simulate_scenario }
 import /model/report {
   ClassRecord, CohortSummary, ExtraTerm, GraduationTime, Report, StudentRecord,
@@ -153,6 +154,28 @@ test "each cohort's summary agrees with its students' records" (seed: u64) {
       graduated: graduates.size,
       on_time: graduates.count(is_on_time),
       graduation_times: times.filter(time => time.students > 0),
+    }
+  }
+}
+
+// The routes to each major, for the students of one cohort.
+fn routes_for(input: Scenario, cohort: Cohort) -> Map<Text, List<Route>> {
+  majors = Set.of(input.degrees.map(degree => degree.major)).keys()
+  Map.of(majors, major => (major, routes_to(input, major, cohort.year)))
+}
+
+// A report doesn't show a student's plan, so this asks whether any plan could account for a term.
+test "in a crowd, each term's classes are part of a plan that has no spare course" (seed: u64) {
+  input = any_college(seed)
+  students = simulate_scenario(input).students
+  for cohort in input.cohorts {
+    routes = routes_for(input, cohort)
+    for student in students.filter(it => it.cohort == cohort.name) {
+      for at, term in student.terms {
+        passed = courses_named(input, passed_in_first(student, at).keys())
+        taken = courses_named(input, term.classes.map(class => class.course))
+        expect plans_after(routes[term.major], passed).any(plan => includes(plan, taken))
+      }
     }
   }
 }
