@@ -9,7 +9,7 @@ import /model/report {
 }
 import /model/scenario { Cohort, Course, Scenario, Section }
 
-fn any_college(seed: u64) -> Scenario {
+pub fn any_college(seed: u64) -> Scenario {
   input = random_college(seed)
   each(input, with_major_changes(input), with_major_changes(with_more_choice(input)))
 }

@@ -1,8 +1,9 @@
 // Checks the plans that students make in random colleges, by trying to do without each course.
 
-import ./audit { finishes, has_prerequisites, with_nothing_in_the_way }
+import ./audit { any_college, finishes, has_prerequisites, with_nothing_in_the_way }
 import ./colleges { random_college, with_more_choice }
 import /curriculum { simulate_scenario }
+import /model/campus { Turn, watch_run }
 import /model/catalog { Catalog, CourseId }
 import /model/choose { Choice, choose_classes }
 import /model/load
@@ -30,43 +31,46 @@ fn names_of(offered: Catalog, courses: [CourseId]) -> List<Text> {
   courses.map(id => offered.courses[id].name)
 }
 
-// One art student's turn at registration, and the courses that they had passed by then.
-type Turn { passed: List<CourseId>, choice: Choice }
+fn passed_before(offered: Catalog, turn: Turn) -> List<Text> {
+  names_of(offered, turn.student.transcript.terms.flat_map(term => term.passed))
+}
 
-fn turns_in(input: Scenario, offered: Catalog, number: Size) -> List<Turn> {
-  var student = art_student(offered, number), turns = List<Turn>(), so_far = List<CourseId>()
+// The turns of an art student who has the college to themselves.
+fn turns_alone(input: Scenario, offered: Catalog, number: Size) -> List<Turn> {
+  var student = art_student(offered, number), turns = List<Turn>()
   student.cohort = Frozen.of(input.cohorts[0])
   student.plan = outlook(offered, student)
   while not student.has_left() {
     choice = choose_classes(offered, student, Seats(offered, turns.size % offered.seasons.size))
-    turns.push(Turn { passed: so_far, choice })
+    turns.push(Turn { student, choice })
 
     taken = choice.timetable.courses(offered)
     passed = taken.filter(id => student.luck.passes(offered.courses[id], student.times_failed(id)))
     student.failures.extend(taken.filter(id => not passed.has(id)))
     student.transcript.add_term(offered, choice.timetable.sections, passed, none)
     student.plan = choice.plan.after_term(offered, student, passed.size < taken.size)
-    so_far.extend(passed)
   }
 
   turns
 }
 
-fn check_plans(seed: u64) {
-  input = each(random_college(seed), with_more_choice(random_college(seed)))
-  offered = load.read_catalog(input)
-  for turn in turns_in(input, offered, each(0..4)) {
+fn check_plans(input: Scenario, offered: Catalog, turns: [Turn]) {
+  for turn in turns {
+    major = offered.major_name(turn.student.transcript.degree)
+    year = turn.student.transcript.catalog_year
     planned = names_of(offered, turn.choice.plan.steps.map(step => step.course))
-    whole = Set.of(names_of(offered, turn.passed) + planned)
-    expect is_enough(input, "art", 2026, whole)
+    whole = Set.of(passed_before(offered, turn) + planned)
+    expect is_enough(input, major, year, whole)
 
-    spare = planned.filter(name => is_enough(input, "art", 2026, whole.filter(it => it != name)))
+    spare = planned.filter(name => is_enough(input, major, year, whole.filter(it => it != name)))
     expect spare == []
   }
 }
 
 test "a plan is enough to graduate, and wouldn't be without any one of its courses" (seed: u64) {
-  check_plans(seed)
+  input = each(random_college(seed), with_more_choice(random_college(seed)))
+  offered = load.read_catalog(input)
+  check_plans(input, offered, turns_alone(input, offered, each(0..4)))
 }
 
 // Whether what turned the student away from this course is still in their way.
@@ -78,22 +82,20 @@ fn is_in_the_way(offered: Catalog, choice: Choice, course: CourseId, obstacle: O
   }
 }
 
-fn check_timetables(seed: u64) {
-  input = each(random_college(seed), with_more_choice(random_college(seed)))
-  offered = load.read_catalog(input)
-  for turn in turns_in(input, offered, each(0..4)) {
+fn check_timetables(input: Scenario, offered: Catalog, turns: [Turn]) {
+  for turn in turns {
     choice = turn.choice
     planned = choice.plan.steps.map(step => step.course)
     enrolled = choice.timetable.courses(offered)
     expect enrolled.filter(id => not planned.has(id)) == []
 
     credits = enrolled.sum(id => Int(offered.courses[id].credits))
-    expect choice.room == input.cohorts[0].max_credits - credits
+    expect choice.room == turn.student.cohort.max_credits - credits
     for id, refusal in choice.refusals {
       expect not enrolled.has(id) and is_in_the_way(offered, choice, id, refusal.obstacle)
     }
 
-    passed = Set.of(names_of(offered, turn.passed))
+    passed = Set.of(passed_before(offered, turn))
     for course in input.courses {
       id = planned.first_where(it => offered.courses[it].name == course.id) else continue
       expect enrolled.has(id) or choice.refusals.has(id) or not has_prerequisites(course, passed)
@@ -101,13 +103,30 @@ fn check_timetables(seed: u64) {
   }
 }
 
+fn check_timetables_alone(seed: u64) {
+  input = each(random_college(seed), with_more_choice(random_college(seed)))
+  offered = load.read_catalog(input)
+  check_timetables(input, offered, turns_alone(input, offered, each(0..4)))
+}
+
 test "a student enrolls in just those of their plan's courses that nothing keeps them from" (
   seed: u64,
 ) {
-  check_timetables(seed)
+  check_timetables_alone(seed)
 }
 
-test "a class that a replacement made spare isn't kept" { check_timetables(245761) }
+test "a class that a replacement made spare isn't kept" { check_timetables_alone(245761) }
+
+test "plans and timetables are as sound for those who compete for seats and change major" (
+  seed: u64,
+) {
+  input = any_college(seed)
+  offered = load.read_catalog(input)
+  for turns in watch_run(offered, input) {
+    check_plans(input, offered, turns)
+    check_timetables(input, offered, turns)
+  }
+}
 
 fn check_records(seed: u64) {
   input =
