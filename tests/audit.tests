@@ -4,9 +4,7 @@
 import ./colleges { random_college, with_major_changes, with_more_choice }
 import ./routes { Route, courses_named, includes, plans_after, routes_to }
 import /curriculum { simulate_scenario }
-import /model/report {
-  ClassRecord, CohortSummary, ExtraTerm, GraduationTime, Report, StudentRecord,
-}
+import /model/report { ClassRecord, CohortSummary, GraduationTime, StudentRecord }
 import /model/scenario { Cohort, Course, Scenario, Section }
 
 pub fn any_college(seed: u64) -> Scenario {
@@ -14,11 +12,11 @@ pub fn any_college(seed: u64) -> Scenario {
   each(input, with_major_changes(input), with_major_changes(with_more_choice(input)))
 }
 
-fn major_after(student: StudentRecord, terms: Int) -> Text {
+pub fn major_after(student: StudentRecord, terms: Int) -> Text {
   if terms < student.terms.size { student.terms[terms].major } else { student.major }
 }
 
-fn course_named(input: Scenario, name: Str) -> Course {
+pub fn course_named(input: Scenario, name: Str) -> Course {
   input.courses.first_where(course => course.id == name) else panic("no such course")
 }
 
@@ -28,18 +26,18 @@ fn section_of(input: Scenario, class: ClassRecord) -> Section {
 }
 
 // The times all have two-digit hours, so they can be compared as text.
-fn overlap(a: Section, b: Section) -> Bool {
+pub fn overlap(a: Section, b: Section) -> Bool {
   a.meetings.any(x => b.meetings.any(y => {
     x.days.any(day => y.days.has(day)) and not (x.end <= y.start or y.end <= x.start)
   }))
 }
 
-fn passed_in_first(student: StudentRecord, terms: Int) -> Set<Text> {
+pub fn passed_in_first(student: StudentRecord, terms: Int) -> Set<Text> {
   classes = student.terms[..terms].flat_map(term => term.classes)
   Set.of(classes.filter(class => class.passed).map(class => class.course))
 }
 
-fn credits_of(input: Scenario, names: [Text]) -> Int {
+pub fn credits_of(input: Scenario, names: [Text]) -> Int {
   input.courses.filter(course => names.has(course.id)).sum(course => Int(course.credits))
 }
 
@@ -159,7 +157,7 @@ test "each cohort's summary agrees with its students' records" (seed: u64) {
 }
 
 // The routes to each major, for the students of one cohort.
-fn routes_for(input: Scenario, cohort: Cohort) -> Map<Text, List<Route>> {
+pub fn routes_for(input: Scenario, cohort: Cohort) -> Map<Text, List<Route>> {
   majors = Set.of(input.degrees.map(degree => degree.major)).keys()
   Map.of(majors, major => (major, routes_to(input, major, cohort.year)))
 }
@@ -178,78 +176,6 @@ test "in a crowd, each term's classes are part of a plan that has no spare cours
       }
     }
   }
-}
-
-fn class_size(written: Report, year: Int, course: Str, section: Str) -> Int {
-  written.students.count(student => student.terms.any(term => {
-    term.year == year and term.classes.any(it => it.course == course and it.section == section)
-  }))
-}
-
-fn was_really_met(
-  input: Scenario,
-  written: Report,
-  cohort: Cohort,
-  student: StudentRecord,
-  extra: ExtraTerm,
-) -> Bool {
-  obstacle = extra.obstacle
-  if extra.lost_in_term == 0 { return obstacle.cause is :credit_limit | :prerequisites }
-
-  term = student.terms[extra.lost_in_term - 1]
-  passed = passed_in_first(student, extra.lost_in_term - 1)
-  taken = term.classes.map(class => class.course)
-  if obstacle.cause is :major_change {
-    major = major_after(student, extra.lost_in_term)
-    return obstacle.major == major and major != term.major
-  }
-
-  if obstacle.cause is :credit_limit {
-    room = cohort.max_credits - credits_of(input, taken)
-    return input.courses.any(
-      it => it.credits > room and not passed.has(it.id) and not taken.has(it.id)
-    )
-  }
-
-  course = course_named(input, obstacle.course else return false)
-  if passed.has(course.id) or not has_prerequisites(course, passed) { return false }
-
-  sections = course.sections.filter(section => section.season == term.season)
-  was_refused = obstacle.season == term.season and not taken.has(course.id)
-  match obstacle.cause {
-    :not_offered => was_refused and sections.is_empty()
-    :full => was_refused and sections.any(section => {
-      class_size(written, term.year, course.id, section.id) == section.capacity
-    })
-    :clash => was_refused and term.classes.any(class => {
-      others = course_named(input, class.course).sections
-      obstacle.other_course == class.course and others.any(a => sections.any(b => overlap(a, b)))
-    })
-    :failed => term.classes.any(class => class.course == course.id and not class.passed)
-    :prerequisites => input.courses.any(it => it.prerequisites.any(group => group.has(course.id)))
-    :credit_limit | :major_change => false
-  }
-}
-
-fn check_extra_terms(seed: u64) {
-  input = any_college(seed)
-  written = simulate_scenario(input)
-  for cohort in input.cohorts {
-    for student in written.students.filter(it => it.cohort == cohort.name) {
-      expect student.extra_terms.size == max(0, student.terms.size - cohort.planned_terms)
-      for extra in student.extra_terms {
-        expect was_really_met(input, written, cohort, student, extra)
-      }
-    }
-  }
-}
-
-test "each extra term has one obstacle, which that student really met" (seed: u64) {
-  check_extra_terms(seed)
-}
-
-test "a change of plan isn't blamed on the credit limit" {
-  check_extra_terms(each(392, 6790, 65091, 84047, 334130, 436718, 14741213617660415563))
 }
 
 test "the obstacles' totals add up, and come in order" (seed: u64) {

@@ -27,7 +27,7 @@ fn is_enough(input: Scenario, major: Str, year: Int, courses: Set<Text>) -> Bool
   finishes(input, major, year, passed)
 }
 
-fn names_of(offered: Catalog, courses: [CourseId]) -> List<Text> {
+pub fn names_of(offered: Catalog, courses: [CourseId]) -> List<Text> {
   courses.map(id => offered.courses[id].name)
 }
 

@@ -1,0 +1,187 @@
+// Checks that each extra term's obstacle is one that its student really met. The evidence is the
+// scenario, the report and the courses that the student was planning at the time.
+
+import ./audit {
+  any_college, course_named, credits_of, has_prerequisites, major_after, overlap, passed_in_first,
+  routes_for,
+}
+import ./plans { names_of }
+import ./routes { Route, courses_named, includes, plans_after }
+import /curriculum { simulate_scenario }
+import /model/campus { Turn, watch_run }
+import /model/catalog { Catalog }
+import /model/load
+import /model/report { NamedObstacle, Report, StudentRecord, TermRecord }
+import /model/scenario { Cohort, Course, Scenario, Section }
+
+// The courses that a student meant to take, in one term.
+type Plans {
+  // As they came to register, and once they had.
+  before: List<Text>,
+  after: List<Text>,
+  // Those that they tried for in between, if a plan with no spare course could have had them.
+  substitutes: List<Text>,
+}
+
+type Case { cohort: Cohort, student: StudentRecord, plans: List<Plans> }
+
+fn cohort_of(input: Scenario, student: StudentRecord) -> Cohort {
+  input.cohorts.first_where(cohort => cohort.name == student.cohort) else panic("no such cohort")
+}
+
+// The longest chain that starts with this course, where each of the others is waiting for the last.
+fn chain_from(input: Scenario, first: Str, others: [Text], passed: Set<Text>) -> Int {
+  rest = others.filter(name => name != first)
+  waiting = rest.filter(name => course_named(input, name).prerequisites.any(group => {
+    group.has(first) and not group.any(option => passed.has(option))
+  }))
+
+  1 + (waiting.map(next => chain_from(input, next, rest, passed)).max() else 0)
+}
+
+// Whether this obstacle kept the student's first plan from fitting in that many terms.
+fn was_too_long(input: Scenario, case: Case, obstacle: NamedObstacle, terms: Int) -> Bool {
+  plan = case.plans[0].before
+  if obstacle.cause is :credit_limit {
+    return credits_of(input, plan) > terms * case.cohort.max_credits
+  }
+
+  first = obstacle.course else return false
+  obstacle.cause is :prerequisites
+    and plan.has(first)
+    and course_named(input, first).prerequisites.is_empty()
+    and chain_from(input, first, plan, Set()) > terms
+}
+
+// A student's place in the order of registration for their term at that position, but for the
+// lottery. The highest goes first.
+fn standing(input: Scenario, student: StudentRecord, at: Int) -> (Int, Int) {
+  (cohort_of(input, student).priority, credits_of(input, passed_in_first(student, at).keys()))
+}
+
+// The standing of each student who had a seat in that class.
+fn seat_holders(
+  input: Scenario,
+  written: Report,
+  year: Int,
+  course: Str,
+  section: Str,
+) -> List<(Int, Int)> {
+  written.students.filter_map(student => {
+    at = try student.terms.find_where(term => {
+      term.year == year and term.classes.any(it => it.course == course and it.section == section)
+    })
+
+    standing(input, student, at)
+  })
+}
+
+fn sections_in(course: Course, term: TermRecord) -> List<Section> {
+  course.sections.filter(section => section.season == term.season)
+}
+
+// Whether the student met this obstacle in their term at that position.
+fn was_met(input: Scenario, written: Report, case: Case, obstacle: NamedObstacle, at: Int) -> Bool {
+  term = case.student.terms[at]
+  if obstacle.cause is :major_change {
+    major = major_after(case.student, at + 1)
+    return obstacle.major == major and major != term.major
+  }
+
+  plans = case.plans[at]
+  passed = passed_in_first(case.student, at)
+  taken = term.classes.map(class => class.course)
+  room = case.cohort.max_credits - credits_of(input, taken)
+  wanted = plans.before + plans.after + plans.substitutes
+  missed = wanted.map(name => course_named(input, name)).filter(course => {
+    has_prerequisites(course, passed) and not taken.has(course.id)
+  })
+
+  if obstacle.cause is :credit_limit { return missed.any(course => course.credits > room) }
+
+  course = course_named(input, obstacle.course else return false)
+  if passed.has(course.id) or not has_prerequisites(course, passed) { return false }
+
+  sections = sections_in(course, term)
+  was_refused = obstacle.season == term.season and missed.any(it => it.id == course.id)
+  match obstacle.cause {
+    :not_offered => was_refused and sections.is_empty()
+    :full => was_refused and sections.any(section => {
+      holders = seat_holders(input, written, term.year, course.id, section.id)
+      holders.size == section.capacity
+        and holders.all(holder => holder >= standing(input, case.student, at))
+    })
+    :clash => was_refused and taken.any(name => {
+      others = sections_in(course_named(input, name), term)
+      obstacle.other_course == name and others.any(a => sections.any(b => overlap(a, b)))
+    })
+    :failed => term.classes.any(class => class.course == course.id and not class.passed)
+    :prerequisites => {
+      left = plans.after.filter(name => not taken.has(name)).map(name => course_named(input, name))
+      waiting = left.filter(it => not has_prerequisites(it, passed))
+      plans.after.has(course.id)
+        and chain_from(input, course.id, plans.after, passed) > 1
+        and (waiting.any(it => it.credits <= room) or waiting.size == left.size)
+    }
+    :credit_limit | :major_change => false
+  }
+}
+
+fn plans_of(input: Scenario, offered: Catalog, turn: Turn, routes: [Route]) -> Plans {
+  passed = names_of(offered, turn.student.transcript.terms.flat_map(term => term.passed))
+  possible = plans_after(routes, courses_named(input, passed))
+  Plans {
+    before: names_of(offered, turn.student.plan.steps.map(step => step.course)),
+    after: names_of(offered, turn.choice.plan.steps.map(step => step.course)),
+    substitutes: names_of(offered, turn.choice.refusals.keys()).filter(name => {
+      course = courses_named(input, [name])
+      possible.any(plan => includes(plan, course))
+    }),
+  }
+}
+
+fn cases_in(input: Scenario, written: Report) -> List<Case> {
+  offered = load.read_catalog(input)
+  routes = Map.of(input.cohorts, cohort => (cohort.name, routes_for(input, cohort)))
+  var cases = List<Case>()
+  for number, turns in watch_run(offered, input) {
+    student = written.students[number]
+    plans = List.filled_by(turns.size, at => {
+      plans_of(input, offered, turns[at], routes[student.cohort][student.terms[at].major])
+    })
+
+    cases.push(Case { cohort: cohort_of(input, student), student, plans })
+  }
+
+  cases
+}
+
+fn check_extra_terms(seed: u64) {
+  input = any_college(seed)
+  written = simulate_scenario(input)
+  for case in cases_in(input, written) {
+    planned_terms = case.cohort.planned_terms
+    expect case.student.extra_terms.size == max(0, case.student.terms.size - planned_terms)
+    for earlier, extra in case.student.extra_terms {
+      if extra.lost_in_term == 0 {
+        expect was_too_long(input, case, extra.obstacle, planned_terms + earlier)
+      } else {
+        expect was_met(input, written, case, extra.obstacle, extra.lost_in_term - 1)
+      }
+    }
+  }
+}
+
+test "each extra term has one obstacle, which that student really met" (seed: u64) {
+  check_extra_terms(seed)
+}
+
+test "a change of plan isn't blamed on the credit limit" {
+  check_extra_terms(each(392, 6790, 65091, 84047, 334130, 436718, 14741213617660415563))
+}
+
+test "a substitute that was refused too may be blamed" { check_extra_terms(each(907, 1578, 2388)) }
+
+test "a chain may be blamed when the courses that wait for it wouldn't have fitted" {
+  check_extra_terms(each(41, 528, 2319))
+}
