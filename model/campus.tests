@@ -50,6 +50,24 @@ test "a student who never passes repeats the course until their time is up" {
   expect histories(college([hopeless], [all_of("A")], [cohort(4)])) == ["A/A/A/A/A/A/A/A/*"]
 }
 
+test "where two courses can lead to each other, a student goes in by the way that's open" {
+  closed = each(
+    course("A", "", []),
+    course("A", "", [section("fall", capacity: 0)]),
+    scenario.Course { ..course("A"), credits: 7 },
+  )
+
+  var courses: List<scenario.Course> = [closed, course("B"), course("X", "A|Y"), course("Y", "B|X")]
+  if each(false, true) { courses.reverse() }
+  expect histories(college(courses, [all_of("X")], [cohort(4)])) == ["B/Y/X/"]
+}
+
+test "a student who keeps failing one way into a circle tries the other" {
+  hopeless = scenario.Course { ..course("A"), pass_rate: 0.0 }
+  courses = [hopeless, course("B"), course("X", "A|Y"), course("Y", "B|X")]
+  expect histories(college(courses, [all_of("X")], [cohort(4)])) == ["A/A/A/B/Y/X/"]
+}
+
 test "cohorts on campus together follow their own catalogs" {
   next_year = scenario.Cohort { ..cohort(4), name: "next", year: 2027 }
   courses = [course("A"), course("B", "A"), course("C", "B"), course("D")]

@@ -14,6 +14,9 @@ pub data Catalog {
   sections: List<Section>,
   degrees: List<Degree>,
   major_changes: List<MajorChange> = [],
+  // Each course before this one comes after all that it names as prerequisites. The rest are in a
+  // circle of alternatives, or follow from one.
+  circles_start: CourseId = 0,
 }
 
 pub data Course {

@@ -76,7 +76,25 @@ pub fn read_catalog(input: Scenario) -> Catalog {
   })
 
   major_changes = input.major_changes.map(change => read_major_change(change, major_names))
-  Catalog { seasons: input.seasons, majors, courses, sections, degrees, major_changes }
+  circles_start = first_in_circle(courses) else courses.size
+  Catalog {
+    seasons: input.seasons,
+    majors,
+    courses,
+    sections,
+    degrees,
+    major_changes,
+    circles_start,
+  }
+}
+
+// The first course that names itself, or a later one, as a prerequisite.
+fn first_in_circle(courses: [Course]) -> CourseId? {
+  for id, course in courses {
+    if course.prerequisites.any(group => group.any(option => option >= id)) { return id }
+  }
+
+  none
 }
 
 fn read_major_change(change: scenario.MajorChange, majors: Names) -> MajorChange {

@@ -79,8 +79,9 @@ pub fn Plan.new(
     }
   }
 
-  // So far, each course has been planned after prerequisites that come before it in the catalog.
-  draft.links.sort_by_int(((_, course)) => -course)
+  // So far, each course has been planned after prerequisites that have an earlier place.
+  draft.links.sort_by(((_, course)) => place_of(catalog, draft.efforts, course))
+  draft.links.reverse()
 
   // A course that they already have a seat in is no wait, however little room they have left.
   for id in enrolled { draft.efforts[id] = own_effort(student, id) }
@@ -95,32 +96,46 @@ const impossible_effort = 1 << 32
 
 // For each course, how hard it is for the student to get through it from here.
 fn efforts(catalog: Catalog, student: Student, is_blocked: fn(CourseId) -> Bool) -> List<Int> {
-  var efforts = List<Int>()
-  for id, course in catalog.courses {
-    if student.transcript.has_passed(id) {
-      efforts.push(0)
-      continue
+  var efforts = List.filled(catalog.courses.size, Int.max_value()), first = 0
+  loop {
+    var is_settled = true
+    for id in first..efforts.size {
+      effort = effort_of(catalog, student, id, efforts, is_blocked)
+      if effort < efforts[id] { is_settled = false }
+      efforts[id] = effort
     }
 
-    var before = 0
-    for group in course.prerequisites {
-      if group.any(option => student.transcript.has_passed(option)) { continue }
-      before = max(before, efforts[easiest(group, id, efforts)])
-    }
+    if is_settled { return efforts }
 
-    has_seats = course.sections.any(section => catalog.sections[section].capacity > 0)
-    wait = if not has_seats or course.credits > student.cohort.max_credits {
-      impossible_effort
-    } else if before == 0 and is_blocked(id) {
-      waiting_effort
-    } else {
-      0
-    }
+    // In a circle, the easiest way to a course may be through one that's later in the catalog.
+    first = catalog.circles_start
+  }
+}
 
-    efforts.push(before + wait + own_effort(student, id))
+// Each group of prerequisites needs to have one option whose effort is already known.
+fn effort_of(
+  catalog: Catalog,
+  student: Student,
+  id: CourseId,
+  efforts: [Int],
+  is_blocked: fn(CourseId) -> Bool,
+) -> Int {
+  if student.transcript.has_passed(id) { return 0 }
+
+  course = catalog.courses[id]
+  var before = 0
+  for group in course.prerequisites { before = max(before, efforts[easiest(group, efforts)]) }
+
+  has_seats = course.sections.any(section => catalog.sections[section].capacity > 0)
+  wait = if not has_seats or course.credits > student.cohort.max_credits {
+    impossible_effort
+  } else if before == 0 and is_blocked(id) {
+    waiting_effort
+  } else {
+    0
   }
 
-  efforts
+  before + wait + own_effort(student, id)
 }
 
 // A student repeats a course once without looking for another.
@@ -128,10 +143,14 @@ fn own_effort(student: Student, course: CourseId) -> Int {
   max(1, student.times_failed(course)) * course_effort
 }
 
-// Only options that come before the course are planned, which keeps a plan free of circles.
-fn easiest(group: [CourseId], course: CourseId, efforts: [Int]) -> CourseId {
-  best = group.min_by(option => if option < course { efforts[option] } else { Int.max_value() })
-  best else panic("a group has a course that comes before the one that needs it")
+fn easiest(group: [CourseId], efforts: [Int]) -> CourseId {
+  group.min_by(option => efforts[option]) else panic("a group of prerequisites isn't empty")
+}
+
+// A course only waits for one with an earlier place, which keeps a plan free of circles. The
+// easiest of a group always has one, since it takes less effort than the course that needs it.
+fn place_of(catalog: Catalog, efforts: [Int], course: CourseId) -> (Int, Int) {
+  (if course < catalog.circles_start { 0 } else { efforts[course] }, course)
 }
 
 type Draft {
@@ -177,8 +196,12 @@ fn Draft.add_prerequisites(edit self, catalog: Catalog, student: Student) -> Lis
     finished.push(course)
     for group in catalog.courses[course].prerequisites {
       if group.any(option => student.transcript.has_passed(option)) { continue }
-      planned = group.filter(option => option < course and @is_covered[option])
-      option = easiest(if planned.is_empty() { group } else { planned }, course, @efforts)
+      planned = group.filter(option => {
+        @is_covered[option]
+          and place_of(catalog, @efforts, option) < place_of(catalog, @efforts, course)
+      })
+
+      option = easiest(if planned.is_empty() { group } else { planned }, @efforts)
       @add(option, @steps[course].is_elective)
       @links.push((option, course))
     }

@@ -1,7 +1,7 @@
 // Checks reports against the rules in NOTES.md as a registrar would, from the names in the scenario
 // and the report. It shares no code with the library, so it also covers reading and reporting.
 
-import ./colleges { random_college, with_major_changes, with_more_choice }
+import ./colleges { random_college, with_major_changes, with_more_choice, with_more_circles }
 import ./routes { Route, courses_named, includes, plans_after, routes_to }
 import /curriculum { simulate_scenario }
 import /model/report { ClassRecord, CohortSummary, GraduationTime, StudentRecord }
@@ -9,7 +9,12 @@ import /model/scenario { Cohort, Course, Scenario, Section }
 
 pub fn any_college(seed: u64) -> Scenario {
   input = random_college(seed)
-  each(input, with_major_changes(input), with_major_changes(with_more_choice(input)))
+  each(
+    input,
+    with_major_changes(input),
+    with_major_changes(with_more_choice(input)),
+    with_major_changes(with_more_circles(input)),
+  )
 }
 
 pub fn major_after(student: StudentRecord, terms: Int) -> Text {

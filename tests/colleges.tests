@@ -83,6 +83,20 @@ pub fn with_more_choice(input: Scenario) -> Scenario {
   changed
 }
 
+// The same college, where most prerequisites have another choice, which may lead round in a circle.
+pub fn with_more_circles(college: Scenario) -> Scenario {
+  var rng = random.stream(college.seed, 3), input = copy college
+  for edit course in input.courses {
+    for edit group in course.prerequisites {
+      if rng.chance(0.7) {
+        group.push(college.courses[rng.below(college.courses.size)].id)
+      }
+    }
+  }
+
+  input
+}
+
 fn pick(edit rng: Rng, names: [Text]) -> Text { names[rng.below(names.size)] }
 
 fn random_course(edit rng: Rng, id: Str, earlier: [Text], seasons: [Text]) -> Course {
