@@ -5,16 +5,32 @@ import ./choose { choose_classes }
 import ./load { Invalid, Names }
 import ./luck { Luck }
 import ./plan { outlook }
-import ./scenario { Scenario }
+import ./scenario { Cohort, Scenario }
 import ./student { Student }
 import ./timetable { Seats, seats_offered }
 import ./transcript { Transcript }
 
 spec fn is_in_order(catalog: Catalog, student: Student) -> Bool {
   student.transcript.follows_rules(catalog)
-    and student.transcript.catalog_year == student.cohort.year
+    and entered_with_cohort(catalog, student)
     and (not student.has_left() or is_explained(student))
 }
+
+// Whether the student's record starts in their cohort's year, season and major.
+spec fn entered_with_cohort(catalog: Catalog, student: Student) -> Bool {
+  season = student.first_term - student.cohort.year * catalog.seasons.size
+  degree = catalog.degrees.get(student.transcript.first_degree()) else return false
+  student.transcript.catalog_year == student.cohort.year
+    and catalog.seasons.get(season) == student.cohort.season
+    and catalog.majors.get(degree.major) == student.cohort.major
+}
+
+// Each cohort, once for each of its students.
+spec fn roll(cohorts: [Cohort]) -> [Cohort] {
+  cohorts.flat_map(cohort => range_list(0, cohort.size).map(_ => cohort))
+}
+
+spec fn cohorts_of(students: [Student]) -> [Cohort] { students.map(student => student.cohort) }
 
 // Whether each term that the student attended beyond their planned ones has one obstacle.
 spec fn is_explained(student: Student) -> Bool {
@@ -37,6 +53,7 @@ spec fn has_seats_for_all(catalog: Catalog, students: [Student], term: Int) -> B
 // Returns the scenario's students, cohort by cohort, once they have all graduated or left.
 pub fn run(catalog: Catalog, input: Scenario) -> List<Student> {
   claim if succeeds { result.size == input.cohorts.sum(cohort => Int(cohort.size)) }
+  claim if succeeds { cohorts_of(result) == roll(input.cohorts) }
   claim if succeeds {
     every student in result { is_in_order(catalog, student) and student.has_left() }
   }
@@ -62,6 +79,7 @@ pub fn run(catalog: Catalog, input: Scenario) -> List<Student> {
 
 fn admit(catalog: Catalog, input: Scenario) -> List<Student> {
   claim if succeeds { result.size == input.cohorts.sum(cohort => Int(cohort.size)) }
+  claim if succeeds { cohorts_of(result) == roll(input.cohorts) }
   claim if succeeds {
     every student in result {
       is_in_order(catalog, student) and student.transcript.terms.is_empty()
@@ -76,7 +94,12 @@ fn admit(catalog: Catalog, input: Scenario) -> List<Student> {
   _ = Names.of("cohort", input.cohorts.map(cohort => cohort.name))
 
   var students = List<Student>()
-  for cohort in input.cohorts {
+  for at, cohort in input.cohorts {
+    invariant cohorts_of(students) == roll(input.cohorts[..at])
+    invariant every student in students {
+      is_in_order(catalog, student) and student.transcript.terms.is_empty()
+    }
+
     place = "cohort {cohort.name}"
     if cohort.max_terms < cohort.planned_terms {
       fail Invalid { place, reason: "max_terms is less than planned_terms" }
@@ -88,6 +111,12 @@ fn admit(catalog: Catalog, input: Scenario) -> List<Student> {
 
     shared_cohort = Frozen.of(cohort)
     for number in 0..Int(cohort.size) {
+      invariant cohorts_of(students)
+        == roll(input.cohorts[..at]) + range_list(0, number).map(_ => cohort)
+      invariant every student in students {
+        is_in_order(catalog, student) and student.transcript.terms.is_empty()
+      }
+
       luck = Luck(input.seed, cohort.name, number)
       students.push(Student { cohort: shared_cohort, first_term, transcript, luck })
     }
@@ -114,6 +143,7 @@ fn hold_term(catalog: Catalog, edit students: List<Student>, term: Int) {
   }
 
   claim students.size == old students.size
+  claim cohorts_of(students) == cohorts_of(old students)
   claim has_seats_for_all(catalog, students, term)
   claim every other: Int, section: Int {
     other == term
@@ -155,6 +185,7 @@ fn registration_order(catalog: Catalog, students: [Student], term: Int) -> List<
 fn attend(catalog: Catalog, edit student: Student, edit seats: Seats, term: Int) {
   proved require is_in_order(catalog, student) and student.registers_in(term)
   claim is_in_order(catalog, student) and is_before(student, term + 1)
+  claim student.cohort == (old student).cohort
   claim seats.left.size == (old seats).left.size
   claim every section, left in seats.left {
     left + Int(student.sits_in(term, section)) <= (old seats).left[section]

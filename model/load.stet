@@ -13,7 +13,13 @@ pub Invalid is Shown {
 // The positions of one kind of thing, by name.
 pub type Names { kind: Text, positions: Map<Text, Size> }
 
+pub spec fn Names.are_from(self, names: [Text]) -> Bool {
+  every name, position in @positions { position < names.size and names[position] == name }
+}
+
 pub fn Names.of(kind: Str, names: [Text]) -> Names {
+  claim if succeeds { result.are_from(names) }
+
   var positions = Map<Text, Size>()
   for position, name in names {
     if positions.has(name) {

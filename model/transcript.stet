@@ -117,6 +117,10 @@ pub spec fn Transcript.follows_rules(self, catalog: Catalog) -> Bool {
     }
 }
 
+pub spec fn Transcript.first_degree(self) -> DegreeId {
+  if @terms.is_empty() { @degree } else { @terms[0].degree }
+}
+
 // Returns none if the major has no catalog for that year.
 pub fn Transcript.start(catalog: Catalog, major: MajorId, catalog_year: Int) -> Transcript? {
   claim if result is some(started) {
