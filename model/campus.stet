@@ -13,6 +13,7 @@ import ./transcript { Transcript }
 spec fn is_in_order(catalog: Catalog, student: Student) -> Bool {
   student.transcript.follows_rules(catalog)
     and entered_with_cohort(catalog, student)
+    and keeps_to_credit_limit(catalog, student)
     and (not student.has_left() or is_explained(student))
 }
 
@@ -23,6 +24,12 @@ spec fn entered_with_cohort(catalog: Catalog, student: Student) -> Bool {
   student.transcript.catalog_year == student.cohort.year
     and catalog.seasons.get(season) == student.cohort.season
     and catalog.majors.get(degree.major) == student.cohort.major
+}
+
+spec fn keeps_to_credit_limit(catalog: Catalog, student: Student) -> Bool {
+  every term in student.transcript.terms {
+    catalog.load_of(term.sections) <= student.cohort.max_credits
+  }
 }
 
 // Each cohort, once for each of its students.

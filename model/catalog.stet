@@ -18,6 +18,10 @@ pub data Catalog {
   // circle of alternatives, or follow from one.
   circles_start: CourseId = 0,
 }
+  // A course lists only its own sections.
+  where every id, course in courses {
+    every section in course.sections { section < sections.size and sections[section].course == id }
+  }
 
 pub data Course {
   name: Text,
@@ -82,6 +86,18 @@ pub fn Section.clashes_with(self, other: Section) -> Bool {
   }
 
   false
+}
+
+// The credits of one class's course.
+pub spec fn Catalog.credits_of(self, section: Int) -> Int {
+  class = @sections.get(section) else return 0
+  course = @courses.get(class.course) else return 0
+  Int(course.credits)
+}
+
+// The credits that these classes add up to.
+pub spec fn Catalog.load_of(self, sections: [SectionId]) -> Int {
+  sections.sum(section => @credits_of(section))
 }
 
 pub fn Catalog.major_name(self, degree: DegreeId) -> Str { @majors[@degrees[degree].major] }

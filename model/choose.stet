@@ -17,11 +17,17 @@ pub data Choice {
   room: Int,
 }
 
+// Whether `room` is what the student's classes leave of their limit, which they haven't gone over.
+spec fn Choice.is_within(self, catalog: Catalog, max_credits: Int) -> Bool {
+  0 <= @room and catalog.load_of(@timetable.sections) + @room == max_credits
+}
+
 // The student goes down their plan and takes what they can. If a course is refused, they plan
 // again, since another elective may do instead, and give up any class that this makes spare.
 pub fn choose_classes(catalog: Catalog, student: Student, seats: Seats) -> Choice {
   proved require student.transcript.follows_rules(catalog)
   claim result.timetable.can_be_booked(catalog, student.transcript.terms, seats)
+  claim catalog.load_of(result.timetable.sections) <= student.cohort.max_credits
 
   // They start with the plan that they had, so that every change to it has a refusal behind it.
   room = Int(student.cohort.max_credits)
@@ -30,6 +36,9 @@ pub fn choose_classes(catalog: Catalog, student: Student, seats: Seats) -> Choic
   // A refusal can be lifted and a class taken back. These only grow, which is why the loop ends.
   var ever_refused = Set<CourseId>(), ever_dropped = Set<CourseId>(), changes = 0
   loop {
+    invariant choice.timetable.can_be_booked(catalog, student.transcript.terms, seats)
+    invariant choice.is_within(catalog, student.cohort.max_credits)
+
     choice.enroll(catalog, student, seats, try_again: not ever_dropped.is_empty())
     for id, _ in choice.refusals { ever_refused.add(id) }
     if choice.room == 0 or ever_refused.size + ever_dropped.size == changes { return choice }
@@ -45,7 +54,9 @@ pub fn choose_classes(catalog: Catalog, student: Student, seats: Seats) -> Choic
 fn Choice.enroll(edit self, catalog: Catalog, student: Student, seats: Seats, try_again: Bool) {
   proved require student.transcript.follows_rules(catalog)
   proved require @timetable.can_be_booked(catalog, student.transcript.terms, seats)
+  proved require @is_within(catalog, student.cohort.max_credits)
   claim @timetable.can_be_booked(catalog, student.transcript.terms, seats)
+  claim @is_within(catalog, student.cohort.max_credits)
 
   enrolled = @timetable.courses(catalog)
   for step in @plan.steps {
@@ -79,11 +90,19 @@ fn Choice.plan_again(edit self, catalog: Catalog, student: Student, seats: Seats
 // Gives up the classes that aren't in the plan, and forgets the refusals that they caused. Returns
 // their courses.
 fn Choice.drop_spare_classes(edit self, catalog: Catalog) -> List<CourseId> {
+  claim @room >= old @room
+  claim catalog.load_of(@timetable.sections) + @room
+    == catalog.load_of(old @timetable.sections) + old @room
+
   spare = @timetable.courses(catalog).filter(id => not @plan.has(id))
+  held = @timetable.credits(catalog)
   for id in spare {
+    invariant catalog.load_of(@timetable.sections) <= held
+
     @timetable.remove(catalog, id)
-    @room += catalog.courses[id].credits
   }
+
+  @room += held - @timetable.credits(catalog)
 
   @refusals.retain((id, refusal) => match refusal.obstacle {
     :credit_limit => catalog.courses[id].credits > @room

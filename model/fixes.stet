@@ -99,18 +99,18 @@ fn candidates_for(students: [Student]) -> List<Fix> {
 }
 
 fn Fix.applied_to(self, catalog: Catalog, everyone: Size) -> Catalog {
-  var fixed = catalog
+  var courses = catalog.courses, sections = catalog.sections
   in_season = catalog.sections_in(@course, @season)
   match @remedy {
-    :add_seats => for id in in_season { fixed.sections[id].capacity = everyone }
-    :move => for id in in_season { fixed.sections[id].meetings.clear() }
+    :add_seats => for id in in_season { sections[id].capacity = everyone }
+    :move => for id in in_season { sections[id].meetings.clear() }
     :offer => for section in @new_sections(catalog, everyone) {
-      fixed.courses[@course].sections.push(fixed.sections.size)
-      fixed.sections.push(section)
+      courses[@course].sections.push(sections.size)
+      sections.push(section)
     }
   }
 
-  fixed
+  Catalog { ..catalog, courses, sections }
 }
 
 // Repeats the classes of the nearest earlier season that has any. A course with none at all gets

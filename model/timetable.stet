@@ -45,6 +45,12 @@ pub fn Timetable.courses(self, catalog: Catalog) -> List<CourseId> {
   @sections.map(id => catalog.sections[id].course)
 }
 
+pub fn Timetable.credits(self, catalog: Catalog) -> Int {
+  claim result == catalog.load_of(@sections)
+
+  @sections.sum(id => Int(catalog.courses[catalog.sections[id].course].credits))
+}
+
 pub spec fn Timetable.can_be_booked(self, catalog: Catalog, past: [Term], seats: Seats) -> Bool {
   is_legal_schedule(catalog, past, @sections) and seats.are_free(@sections)
 }
@@ -60,6 +66,10 @@ pub fn Timetable.add(
 ) -> Obstacle? {
   proved require student.follows_rules(catalog) and @can_be_booked(catalog, student.terms, seats)
   claim @can_be_booked(catalog, student.terms, seats)
+  claim result is none or @sections == old @sections
+  claim if result is none {
+    catalog.load_of(@sections) == catalog.load_of(old @sections) + catalog.courses[course].credits
+  }
 
   if @add_to_free_hours(catalog, student, seats, course) { return none }
   for section in catalog.courses[course].sections {
@@ -67,6 +77,11 @@ pub fn Timetable.add(
     other = @conflict(catalog, section) else continue
     var trial = self
     trial.remove(catalog, other)
+    prove catalog.load_of(trial.sections)
+        == catalog.load_of(@sections) - catalog.courses[other].credits by {
+      load_without(catalog, @sections, other)
+    }
+
     if trial.add_section(catalog, student, seats, section)
         and trial.add_to_free_hours(catalog, student, seats, other) {
       self = trial
@@ -77,7 +92,23 @@ pub fn Timetable.add(
   @obstacle_to(catalog, seats, course)
 }
 
+// Giving up a course frees its credits once, since no two of the sections are of the same course.
+proof fn load_without(catalog: Catalog, sections: [SectionId], course: CourseId) {
+  require course < catalog.courses.size
+  require every i, id in sections {
+    id < catalog.sections.size and every j in 0..i { go_together(catalog, sections[j], id) }
+  }
+
+  spec is_held = any id in sections { catalog.sections[id].course == course }
+  claim catalog.load_of(sections.filter(id => catalog.sections[id].course != course))
+    == catalog.load_of(sections) - if is_held { Int(catalog.courses[course].credits) } else { 0 }
+
+  if sections.size > 0 { load_without(catalog, sections[..sections.size - 1], course) }
+}
+
 pub fn Timetable.remove(edit self, catalog: Catalog, course: CourseId) {
+  claim catalog.load_of(@sections) <= catalog.load_of(old @sections)
+
   @sections.retain(id => catalog.sections[id].course != course)
 }
 
@@ -91,6 +122,9 @@ fn Timetable.add_to_free_hours(
   proved require student.follows_rules(catalog) and @can_be_booked(catalog, student.terms, seats)
   claim @can_be_booked(catalog, student.terms, seats)
   claim result or @sections == old @sections
+  claim if result {
+    catalog.load_of(@sections) == catalog.load_of(old @sections) + catalog.courses[course].credits
+  }
 
   for section in catalog.courses[course].sections {
     if @add_section(catalog, student, seats, section) { return true }
