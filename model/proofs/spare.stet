@@ -1,0 +1,65 @@
+// Why `spare_courses` misses no spare course.
+
+part of spare
+
+// Whether none of the courses that are marked as needed is spare.
+spec fn are_needed(
+  catalog: Catalog,
+  requirements: [Requirement],
+  is_covered: [Bool],
+  is_needed: [Bool],
+) -> Bool {
+  is_needed.size == is_covered.size and every id, is_marked in is_needed {
+    not (is_marked and is_spare(catalog, requirements, is_covered, id))
+  }
+}
+
+// Leaving a course out takes it, and its credits, from each requirement that lists it.
+proof fn one_fewer(catalog: Catalog, is_covered: [Bool], courses: [CourseId], course: CourseId) {
+  require covers(is_covered, course), course < catalog.courses.size
+
+  spec others = is_covered.with_item_at(course, false)
+  spec times = courses.count_of(course)
+  claim courses.count(id => covers(others, id))
+    == courses.count(id => covers(is_covered, id)) - times
+  claim credits_covered(catalog, others, courses)
+    <= credits_covered(catalog, is_covered, courses)
+      - if times > 0 { Int(catalog.courses[course].credits) } else { 0 }
+
+  if courses.size > 0 {
+    one_fewer(catalog, is_covered, courses[..courses.size - 1], course)
+  }
+}
+
+// A course can't be taken without the only one of a group of its prerequisites that's covered.
+proof fn only_way_in(
+  catalog: Catalog,
+  is_covered: [Bool],
+  course: CourseId,
+  group: List<CourseId>,
+  option: CourseId,
+) {
+  require covers(is_covered, course), course < catalog.courses.size
+  require catalog.courses[course].prerequisites.has(group), group.has(option), option != course
+  require group.count(id => covers(is_covered, id)) <= 1
+  claim if covers(is_covered, option) {
+    not has_route(catalog, is_covered.with_item_at(option, false))
+  }
+}
+
+// Once no more of the courses can be taken, no other order would have got any further.
+proof fn route_is_taken(
+  catalog: Catalog,
+  order: [CourseId],
+  courses: [CourseId],
+  taken: Set<CourseId>,
+) {
+  require every id in courses { taken.has(id) or not is_open_to(catalog, taken, id) }
+  claim if is_route(catalog, order) and every id in order { courses.has(id) } {
+    every id in order { taken.has(id) }
+  }
+
+  if order.size > 0 {
+    route_is_taken(catalog, order[..order.size - 1], courses, taken)
+  }
+}
