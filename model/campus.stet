@@ -1,19 +1,21 @@
 // Runs every student through every term.
 
-import ./catalog { Catalog }
+import ./catalog { Catalog, CourseId }
 import ./choose { choose_classes }
 import ./load { Invalid, Names }
 import ./luck { Luck }
-import ./plan { outlook }
+import ./plan { is_just_enough, outlook }
 import ./scenario { Cohort, Scenario }
 import ./student { Student }
 import ./timetable { Seats, seats_offered }
-import ./transcript { Transcript }
+import ./transcript { Term, Transcript }
 
 spec fn is_in_order(catalog: Catalog, student: Student) -> Bool {
   student.transcript.follows_rules(catalog)
     and entered_with_cohort(catalog, student)
     and keeps_to_credit_limit(catalog, student)
+    and takes_no_spare_course(catalog, student.transcript.terms)
+    and has_plan(catalog, student)
     and (not student.has_left() or is_explained(student))
 }
 
@@ -30,6 +32,25 @@ spec fn keeps_to_credit_limit(catalog: Catalog, student: Student) -> Bool {
   every term in student.transcript.terms {
     catalog.load_of(term.sections) <= student.cohort.max_credits
   }
+}
+
+// Whether each term's classes were part of a plan that was just enough for the degree of the time.
+spec fn takes_no_spare_course(catalog: Catalog, terms: [Term]) -> Bool {
+  every at, term in terms { is_planned(catalog, terms[..at], term) }
+}
+
+spec fn is_planned(catalog: Catalog, past: [Term], term: Term) -> Bool {
+  any planned: List<CourseId> {
+    is_just_enough(catalog, term.degree, past, planned)
+      and catalog.are_classes_of(term.sections, planned)
+  }
+}
+
+// A student has a plan from their first term until they graduate.
+spec fn has_plan(catalog: Catalog, student: Student) -> Bool {
+  student.transcript.terms.is_empty()
+    or student.transcript.is_graduated
+    or student.plan.suits(catalog, student.transcript)
 }
 
 // Each cohort, once for each of its students.

@@ -100,6 +100,11 @@ pub spec fn Catalog.load_of(self, sections: [SectionId]) -> Int {
   sections.sum(section => @credits_of(section))
 }
 
+// Whether each of these sections is a class of one of these courses.
+pub spec fn Catalog.are_classes_of(self, sections: [SectionId], courses: [CourseId]) -> Bool {
+  every id in sections { id < @sections.size and courses.has(@sections[id].course) }
+}
+
 pub fn Catalog.major_name(self, degree: DegreeId) -> Str { @majors[@degrees[degree].major] }
 
 pub fn Catalog.sections_in(self, course: CourseId, season: Season) -> List<SectionId> {

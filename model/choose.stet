@@ -22,10 +22,16 @@ spec fn Choice.is_within(self, catalog: Catalog, max_credits: Int) -> Bool {
   0 <= @room and catalog.load_of(@timetable.sections) + @room == max_credits
 }
 
+pub spec fn Choice.keeps_to_plan(self, catalog: Catalog) -> Bool {
+  catalog.are_classes_of(@timetable.sections, @plan.courses())
+}
+
 // The student goes down their plan and takes what they can. If a course is refused, they plan
 // again, since another elective may do instead, and give up any class that this makes spare.
 pub fn choose_classes(catalog: Catalog, student: Student, seats: Seats) -> Choice {
   proved require student.transcript.follows_rules(catalog)
+  proved require student.plan.suits(catalog, student.transcript)
+  claim result.plan.suits(catalog, student.transcript) and result.keeps_to_plan(catalog)
   claim result.timetable.can_be_booked(catalog, student.transcript.terms, seats)
   claim catalog.load_of(result.timetable.sections) <= student.cohort.max_credits
 
@@ -38,6 +44,7 @@ pub fn choose_classes(catalog: Catalog, student: Student, seats: Seats) -> Choic
   loop {
     invariant choice.timetable.can_be_booked(catalog, student.transcript.terms, seats)
     invariant choice.is_within(catalog, student.cohort.max_credits)
+    invariant choice.plan.suits(catalog, student.transcript) and choice.keeps_to_plan(catalog)
 
     choice.enroll(catalog, student, seats, try_again: not ever_dropped.is_empty())
     for id, _ in choice.refusals { ever_refused.add(id) }
@@ -54,9 +61,9 @@ pub fn choose_classes(catalog: Catalog, student: Student, seats: Seats) -> Choic
 fn Choice.enroll(edit self, catalog: Catalog, student: Student, seats: Seats, try_again: Bool) {
   proved require student.transcript.follows_rules(catalog)
   proved require @timetable.can_be_booked(catalog, student.transcript.terms, seats)
-  proved require @is_within(catalog, student.cohort.max_credits)
+  proved require @is_within(catalog, student.cohort.max_credits) and @keeps_to_plan(catalog)
   claim @timetable.can_be_booked(catalog, student.transcript.terms, seats)
-  claim @is_within(catalog, student.cohort.max_credits)
+  claim @is_within(catalog, student.cohort.max_credits) and @keeps_to_plan(catalog)
 
   enrolled = @timetable.courses(catalog)
   for step in @plan.steps {
@@ -77,6 +84,10 @@ fn Choice.enroll(edit self, catalog: Catalog, student: Student, seats: Seats, tr
 }
 
 fn Choice.plan_again(edit self, catalog: Catalog, student: Student, seats: Seats) {
+  proved require student.transcript.follows_rules(catalog)
+  proved require @plan.suits(catalog, student.transcript)
+  claim @plan.suits(catalog, student.transcript)
+
   revised = Plan(catalog, student, @timetable.courses(catalog), id => {
     course = catalog.courses[id]
     course.credits > @room or @refusals.has(id) or course.sections.all(it => seats.left[it] == 0)
@@ -90,14 +101,16 @@ fn Choice.plan_again(edit self, catalog: Catalog, student: Student, seats: Seats
 // Gives up the classes that aren't in the plan, and forgets the refusals that they caused. Returns
 // their courses.
 fn Choice.drop_spare_classes(edit self, catalog: Catalog) -> List<CourseId> {
+  claim @keeps_to_plan(catalog)
   claim @room >= old @room
   claim catalog.load_of(@timetable.sections) + @room
     == catalog.load_of(old @timetable.sections) + old @room
 
   spare = @timetable.courses(catalog).filter(id => not @plan.has(id))
   held = @timetable.credits(catalog)
-  for id in spare {
+  for at, id in spare {
     invariant catalog.load_of(@timetable.sections) <= held
+    invariant catalog.are_classes_of(@timetable.sections, @plan.courses() + spare[at..])
 
     @timetable.remove(catalog, id)
   }

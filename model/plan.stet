@@ -1,8 +1,11 @@
 // Works out which courses a student still means to take, and which of them matter most.
 
 import ./catalog { Catalog, Course, CourseId, Requirement }
-import ./spare { covered_courses, in_order_of_taking, spare_courses }
+import ./spare {
+  covered_courses, could_graduate, in_order_of_taking, is_enough, is_spare, spare_courses,
+}
 import ./student { Student }
+import ./transcript { Term, Transcript, was_passed }
 
 pub data Step {
   course: CourseId,
@@ -22,7 +25,38 @@ pub data Plan {
   wasted: List<CourseId> = [],
 }
 
-pub fn Plan.has(self, course: CourseId) -> Bool { @steps.any(step => step.course == course) }
+// For each course, whether it's passed or planned.
+pub spec fn coverage(catalog: Catalog, past: [Term], planned: [CourseId]) -> [Bool] {
+  range_list(0, catalog.courses.size).map(id => was_passed(past, id) or planned.has(id))
+}
+
+// Whether a student with these terms behind them could earn the degree by the planned courses, and
+// couldn't if any one of those were left out.
+pub spec fn is_just_enough(
+  catalog: Catalog,
+  degree: Int,
+  past: [Term],
+  planned: [CourseId],
+) -> Bool {
+  opaque
+  if not 0 <= degree < catalog.degrees.size { return false }
+  requirements = catalog.degrees[degree].requirements
+  is_covered = coverage(catalog, past, planned)
+  is_enough(catalog, requirements, is_covered)
+    and every course in planned { not is_spare(catalog, requirements, is_covered, course) }
+}
+
+pub spec fn Plan.courses(self) -> [CourseId] { @steps.map(step => step.course) }
+
+pub spec fn Plan.suits(self, catalog: Catalog, transcript: Transcript) -> Bool {
+  is_just_enough(catalog, transcript.degree, transcript.terms, @courses())
+}
+
+pub fn Plan.has(self, course: CourseId) -> Bool {
+  claim result == @courses().has(course)
+
+  @steps.any(step => step.course == course)
+}
 
 // Whether moving to this plan would waste a passed course that the `current` one has a use for.
 pub fn Plan.wastes_more_than(self, current: Plan) -> Bool {
@@ -39,19 +73,39 @@ pub fn Plan.terms_of_credits(self, max_credits: Int) -> Int { @credits.ceil_div(
 
 // The plan that a student would make from nothing between terms, when no course is blocked.
 pub fn outlook(catalog: Catalog, student: Student) -> Plan {
+  proved require student.transcript.follows_rules(catalog)
+  claim result.suits(catalog, student.transcript)
+
   Plan(catalog, student, [], _ => false)
 }
 
 // The student's next plan, once the term that they registered for by this one is on their record.
 // They choose afresh, but without a setback they won't waste a course that they've passed.
 pub fn Plan.after_term(self, catalog: Catalog, student: Student, had_setback: Bool) -> Plan {
+  proved require student.transcript.follows_rules(catalog)
+  proved require had_setback or @suits(catalog, student.transcript)
+  claim result.suits(catalog, student.transcript)
+
   fresh = outlook(catalog, student)
   if had_setback or not fresh.wastes_more_than(self) { return fresh }
 
   var draft = Draft(catalog, student, _ => false)
-  for step in @steps { draft.add(step.course, step.is_elective) }
+  for at, step in @steps {
+    invariant draft.is_in_step(catalog, student.transcript)
+    invariant every id, is_in in draft.is_covered {
+      is_in == (was_passed(student.transcript.terms, id) or @courses()[..at].has(id))
+    }
+
+    draft.add(step.course, step.is_elective)
+  }
+
+  prove draft.is_covered == coverage(catalog, student.transcript.terms, @courses())
   draft.relink(catalog, student)
-  draft.finish(catalog, @wasted)
+  prove draft.has_none_to_spare(catalog, student.transcript) by {
+    unfold is_just_enough(catalog, student.transcript.degree, student.transcript.terms, @courses())
+  }
+
+  draft.finish(catalog, student, @wasted)
 }
 
 // The plan includes the `enrolled` courses, unless it could do without them. Where there's a
@@ -62,6 +116,9 @@ pub fn Plan.new(
   enrolled: [CourseId],
   is_blocked: fn(CourseId) -> Bool,
 ) -> Plan {
+  proved require student.transcript.follows_rules(catalog)
+  claim result.suits(catalog, student.transcript)
+
   var draft = Draft(catalog, student, is_blocked)
 
   // What's compulsory goes in first, so that it can count toward the choices.
@@ -86,7 +143,13 @@ pub fn Plan.new(
   // A course that they already have a seat in is no wait, however little room they have left.
   for id in enrolled { draft.efforts[id] = own_effort(student, id) }
   wasted = draft.drop_spare_courses(catalog, student, requirements)
-  draft.finish(catalog, wasted)
+
+  // That the steps above plan enough isn't proved, so it's checked.
+  if not could_graduate(catalog, requirements, draft.is_covered) {
+    panic("a plan is enough to graduate")
+  }
+
+  draft.finish(catalog, student, wasted)
 }
 
 // A term's wait is less effort than one more course, so nobody takes a longer route to avoid it.
@@ -169,15 +232,40 @@ type Draft {
 // the position of the requirement that they were for.
 type Excess { credits: Int = 0, requirement: Size = 0 }
 
+// Whether `is_covered` agrees with the transcript and the steps, of which none is already passed.
+spec fn Draft.is_in_step(self, catalog: Catalog, transcript: Transcript) -> Bool {
+  @is_covered.size == catalog.courses.size
+    and (every id, is_in in @is_covered {
+      is_in == (was_passed(transcript.terms, id) or @steps.has(id))
+    })
+    and every id, step in @steps {
+      step.course == id and id < catalog.courses.size and not was_passed(transcript.terms, id)
+    }
+}
+
+spec fn Draft.has_none_to_spare(self, catalog: Catalog, transcript: Transcript) -> Bool {
+  degree = catalog.degrees.get(transcript.degree) else return false
+  is_enough(catalog, degree.requirements, @is_covered)
+    and every id, _ in @steps { not is_spare(catalog, degree.requirements, @is_covered, id) }
+}
+
 fn Draft.new(catalog: Catalog, student: Student, is_blocked: fn(CourseId) -> Bool) -> Draft {
+  proved require student.transcript.follows_rules(catalog)
+  claim result.is_in_step(catalog, student.transcript) and result.steps.is_empty()
+
   Draft {
     efforts: efforts(catalog, student, is_blocked),
     is_covered: List.filled_by(catalog.courses.size, id => student.transcript.has_passed(id)),
   }
 }
 
-fn Draft.finish(edit self, catalog: Catalog, wasted: [CourseId]) -> Plan {
+fn Draft.finish(edit self, catalog: Catalog, student: Student, wasted: [CourseId]) -> Plan {
+  proved require @is_in_step(catalog, student.transcript)
+    and @has_none_to_spare(catalog, student.transcript)
+  claim result.suits(catalog, student.transcript)
+
   steps = @ranked(catalog)
+  prove coverage(catalog, student.transcript.terms, steps.map(step => step.course)) == @is_covered
   credits = steps.sum(step => Int(catalog.courses[step.course].credits))
   Plan { steps, credits: credits - @excess.credits, wasted }
 }
@@ -191,6 +279,9 @@ fn Draft.add(edit self, course: CourseId, is_elective: Bool) {
 
 // Returns the courses that were pending, along with the prerequisites that it planned for them.
 fn Draft.add_prerequisites(edit self, catalog: Catalog, student: Student) -> List<CourseId> {
+  proved require @is_in_step(catalog, student.transcript)
+  claim @is_in_step(catalog, student.transcript)
+
   var finished = List<CourseId>()
   while @pending.pop() is some(course) {
     finished.push(course)
@@ -230,6 +321,9 @@ fn Draft.add_electives(
   student: Student,
   requirement: Requirement,
 ) -> Int? {
+  proved require @is_in_step(catalog, student.transcript)
+  claim @is_in_step(catalog, student.transcript)
+
   var short = Shortfall { courses: requirement.min_courses, credits: requirement.min_credits }
   for id in requirement.courses {
     if @is_covered[id] { short.count(catalog.courses[id]) }
@@ -278,10 +372,18 @@ fn Draft.drop_spare_courses(
   student: Student,
   requirements: [Requirement],
 ) -> List<CourseId> {
+  proved require @is_in_step(catalog, student.transcript)
+  claim @is_in_step(catalog, student.transcript)
+  claim every id, _ in @steps { not is_spare(catalog, requirements, @is_covered, id) }
+
   planned = @steps.size
   var spare = spare_courses(catalog, requirements, @is_covered)
   loop {
     decreases @steps.size
+    invariant @is_in_step(catalog, student.transcript)
+    invariant every id in 0..@is_covered.size {
+      if is_spare(catalog, requirements, @is_covered, id) { spare.has(id) }
+    }
 
     options = spare.filter(id => @steps.has(id)).map(id => @elective(catalog, student, id))
     worst = options.max_by(option => option.rank()) else break
@@ -300,6 +402,9 @@ fn Draft.drop_spare_courses(
 
 // Works out afresh which of the planned courses each one is waiting for.
 fn Draft.relink(edit self, catalog: Catalog, student: Student) {
+  proved require @is_in_step(catalog, student.transcript)
+  claim @is_in_step(catalog, student.transcript)
+
   @links.clear()
   var earlier = in_order_of_taking(catalog, covered_courses(@is_covered))
   for course in reverse earlier.keys() {
@@ -318,6 +423,12 @@ fn Draft.relink(edit self, catalog: Catalog, student: Student) {
 // The links of later courses have to be first, so that a chain's length is final before it's passed
 // down.
 fn Draft.ranked(edit self, catalog: Catalog) -> List<Step> {
+  proved require every id, step in @steps { step.course == id }
+  claim every step in result { (old @steps).has(step.course) }
+  claim every id, _ in old @steps {
+    any step in result { step.course == id }
+  }
+
   for (prerequisite, course) in @links {
     chain = @steps[course].chain + 1
     edit step = @steps[prerequisite]

@@ -136,6 +136,17 @@ fn counted_toward(
   (counted, credits)
 }
 
+pub fn could_graduate(catalog: Catalog, requirements: [Requirement], is_covered: [Bool]) -> Bool {
+  claim result == is_enough(catalog, requirements, is_covered)
+
+  for requirement in requirements {
+    (counted, credits) = counted_toward(catalog, is_covered, requirement)
+    if counted.size < requirement.min_courses or credits < requirement.min_credits { return false }
+  }
+
+  can_take_all(catalog, is_covered)
+}
+
 fn can_take_all_but(catalog: Catalog, is_covered: [Bool], course: CourseId) -> Bool {
   claim course < is_covered.size
     and result == has_route(catalog, is_covered.with_item_at(course, false))

@@ -51,6 +51,12 @@ pub fn Timetable.credits(self, catalog: Catalog) -> Int {
   @sections.sum(id => Int(catalog.courses[catalog.sections[id].course].credits))
 }
 
+pub spec fn Timetable.holds(self, catalog: Catalog, course: Int) -> Bool {
+  any id in @sections {
+    id < catalog.sections.size and catalog.sections[id].course == course
+  }
+}
+
 pub spec fn Timetable.can_be_booked(self, catalog: Catalog, past: [Term], seats: Seats) -> Bool {
   is_legal_schedule(catalog, past, @sections) and seats.are_free(@sections)
 }
@@ -67,6 +73,10 @@ pub fn Timetable.add(
   proved require student.follows_rules(catalog) and @can_be_booked(catalog, student.terms, seats)
   claim @can_be_booked(catalog, student.terms, seats)
   claim result is none or @sections == old @sections
+  claim every id in @sections {
+    catalog.sections[id].course == course or (old self).holds(catalog, catalog.sections[id].course)
+  }
+
   claim if result is none {
     catalog.load_of(@sections) == catalog.load_of(old @sections) + catalog.courses[course].credits
   }
@@ -108,6 +118,9 @@ proof fn load_without(catalog: Catalog, sections: [SectionId], course: CourseId)
 
 pub fn Timetable.remove(edit self, catalog: Catalog, course: CourseId) {
   claim catalog.load_of(@sections) <= catalog.load_of(old @sections)
+  claim every id in @sections {
+    (old @sections).has(id) and id < catalog.sections.size and catalog.sections[id].course != course
+  }
 
   @sections.retain(id => catalog.sections[id].course != course)
 }
@@ -122,6 +135,10 @@ fn Timetable.add_to_free_hours(
   proved require student.follows_rules(catalog) and @can_be_booked(catalog, student.terms, seats)
   claim @can_be_booked(catalog, student.terms, seats)
   claim result or @sections == old @sections
+  claim every id in @sections {
+    (old @sections).has(id) or catalog.sections[id].course == course
+  }
+
   claim if result {
     catalog.load_of(@sections) == catalog.load_of(old @sections) + catalog.courses[course].credits
   }
@@ -154,6 +171,7 @@ fn Timetable.add_section(
 // Returns the first course in the timetable that rules this section out.
 fn Timetable.conflict(self, catalog: Catalog, section: SectionId) -> CourseId? {
   claim (result is none) == every id in @sections { go_together(catalog, id, section) }
+  claim if result is some(course) { @holds(catalog, course) }
 
   wanted = catalog.sections[section]
   for id in @sections {
