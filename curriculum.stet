@@ -7,12 +7,12 @@ import ./model/load { Invalid }
 import ./model/report { Report }
 import ./model/scenario { Scenario }
 
-pub fn simulate_scenario(input: Scenario) -> Report fails Invalid {
+pub fn simulate_scenario(input: Scenario) -> Report fails Invalid uses nothing {
   catalog = load.read_catalog(input)
   Report(catalog, input.cohorts, campus.run(catalog, input))
 }
 
-pub fn rank_fixes(input: Scenario, count: Size) -> Ranking fails Invalid {
+pub fn rank_fixes(input: Scenario, count: Size) -> Ranking fails Invalid uses nothing {
   fixes.rank(load.read_catalog(input), input, count)
 }
 
