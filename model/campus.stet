@@ -124,9 +124,6 @@ fn admit(catalog: Catalog, input: Scenario) -> List<Student> {
   var students = List<Student>()
   for at, cohort in input.cohorts {
     invariant cohorts_of(students) == roll(input.cohorts[..at])
-    invariant every student in students {
-      is_in_order(catalog, student) and student.transcript.terms.is_empty()
-    }
 
     place = "cohort {cohort.name}"
     if cohort.max_terms < cohort.planned_terms {

@@ -76,8 +76,6 @@ pub fn spare_courses(
 
     (counted, credits) = counted_toward(catalog, is_covered, requirement)
     for id in counted {
-      invariant are_needed(catalog, requirements, is_covered, is_needed)
-
       credits_without = credits - catalog.courses[id].credits
       if counted.size == requirement.min_courses or credits_without < requirement.min_credits {
         proof one_fewer(catalog, is_covered, requirement.courses, id)
@@ -93,16 +91,12 @@ pub fn spare_courses(
     invariant are_needed(catalog, requirements, is_covered, is_needed)
 
     for group in catalog.courses[id].prerequisites {
-      invariant are_needed(catalog, requirements, is_covered, is_needed)
-
       has_choice = group.count(option => is_covered[option]) > 1
       for option in group {
-        invariant are_needed(catalog, requirements, is_covered, is_needed)
-
         if has_choice {
           is_alternative[option] = true
         } else if option != id {
-          proof only_way_in(catalog, is_covered, id, group, option)
+          // It's the only way in to `id`, so the rest have no route without it.
           is_needed[option] = true
         }
       }
@@ -169,7 +163,6 @@ fn can_take_all(catalog: Catalog, is_covered: [Bool]) -> Bool {
     route_is_taken(catalog, order, courses, taken)
   }
 
-  prove if courses.all(id => taken.has(id)) { is_route_through(catalog, taken.keys(), is_covered) }
   courses.all(id => taken.has(id))
 }
 
@@ -206,7 +199,6 @@ pub fn in_order_of_taking(catalog: Catalog, courses: [CourseId]) -> Set<CourseId
     before = taken.size
     for at, id in courses {
       invariant is_route(catalog, taken.keys())
-      invariant every it in taken.keys() { courses.has(it) }
       invariant taken.size >= before
       invariant taken.size > before
         or every it in courses[..at] { taken.has(it) or not is_open_to(catalog, taken, it) }

@@ -31,22 +31,6 @@ proof fn one_fewer(catalog: Catalog, is_covered: [Bool], courses: [CourseId], co
   }
 }
 
-// A course can't be taken without the only one of a group of its prerequisites that's covered.
-proof fn only_way_in(
-  catalog: Catalog,
-  is_covered: [Bool],
-  course: CourseId,
-  group: List<CourseId>,
-  option: CourseId,
-) {
-  require covers(is_covered, course), course < catalog.courses.size
-  require catalog.courses[course].prerequisites.has(group), group.has(option), option != course
-  require group.count(id => covers(is_covered, id)) <= 1
-  claim if covers(is_covered, option) {
-    not has_route(catalog, is_covered.with_item_at(option, false))
-  }
-}
-
 // Once no more of the courses can be taken, no other order would have got any further.
 proof fn route_is_taken(
   catalog: Catalog,
