@@ -101,6 +101,7 @@ fn Choice.plan_again(edit self, catalog: Catalog, student: Student, seats: Seats
 // Gives up the classes that aren't in the plan, and forgets the refusals that they caused. Returns
 // their courses.
 fn Choice.drop_spare_classes(edit self, catalog: Catalog) -> List<CourseId> {
+  claim @timetable.fits_wherever(catalog, old @timetable)
   claim @keeps_to_plan(catalog)
   claim @room >= old @room
   claim catalog.load_of(@timetable.sections) + @room
@@ -109,6 +110,7 @@ fn Choice.drop_spare_classes(edit self, catalog: Catalog) -> List<CourseId> {
   spare = @timetable.courses(catalog).filter(id => not @plan.has(id))
   held = @timetable.credits(catalog)
   for at, id in spare {
+    invariant @timetable.fits_wherever(catalog, old @timetable)
     invariant catalog.load_of(@timetable.sections) <= held
     invariant catalog.are_classes_of(@timetable.sections, @plan.courses() + spare[at..])
 

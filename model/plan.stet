@@ -46,6 +46,15 @@ pub spec fn is_just_enough(
     and every course in planned { not is_spare(catalog, requirements, is_covered, course) }
 }
 
+// A plan is still just enough after a term in which only its own courses were passed.
+pub proof fn outlasts_term(catalog: Catalog, past: [Term], term: Term, planned: [CourseId]) {
+  require is_just_enough(catalog, term.degree, past, planned)
+  require every course in term.passed { planned.has(course) }
+  claim is_just_enough(catalog, term.degree, past + [term], planned)
+
+  prove coverage(catalog, past + [term], planned) == coverage(catalog, past, planned)
+}
+
 pub spec fn Plan.courses(self) -> [CourseId] { @steps.map(step => step.course) }
 
 pub spec fn Plan.suits(self, catalog: Catalog, transcript: Transcript) -> Bool {

@@ -61,6 +61,13 @@ pub spec fn Timetable.can_be_booked(self, catalog: Catalog, past: [Term], seats:
   is_legal_schedule(catalog, past, @sections) and seats.are_free(@sections)
 }
 
+// Whether this could be booked for any student and seats that the other could.
+pub spec fn Timetable.fits_wherever(self, catalog: Catalog, other: Timetable) -> Bool {
+  every past: List<Term>, seats: Seats {
+    not other.can_be_booked(catalog, past, seats) or @can_be_booked(catalog, past, seats)
+  }
+}
+
 // Adds a course that the student is eligible for, or returns what's in the way. To make room, it
 // may move one of their other courses to another section.
 pub fn Timetable.add(
@@ -117,6 +124,7 @@ proof fn load_without(catalog: Catalog, sections: [SectionId], course: CourseId)
 }
 
 pub fn Timetable.remove(edit self, catalog: Catalog, course: CourseId) {
+  claim @fits_wherever(catalog, old self)
   claim catalog.load_of(@sections) <= catalog.load_of(old @sections)
   claim every id in @sections {
     (old @sections).has(id) and id < catalog.sections.size and catalog.sections[id].course != course
