@@ -2,6 +2,7 @@
 
 ## Open questions
 - With no setback, may a student move to a plan that's shorter, but leaves a course that they've passed unneeded? Today they may not.
+- If all of a student's other courses are waiting for a prerequisite, but none would have fitted in that term's credits anyway, is the chain or the credit limit to blame? Today it's the chain, though removing the prerequisite might save nothing.
 
 ## Rules that must always hold
 1. Nobody enrolls in a course before they have passed its prerequisites.
@@ -12,6 +13,7 @@
 6. Each extra term has one obstacle, which that student really met.
 7. The same scenario always gives the same report.
 8. Nobody enrolls in a course that their own plan could do without.
+9. Nobody takes more credits in a term than their cohort's limit.
 
 ## Other rules
 Scenarios
@@ -30,6 +32,8 @@ Choosing courses
 - They try first for the course that starts the longest chain. Ties go to the one that directly unlocks more, then to a required one, and then to the one that's offered in fewer seasons.
 - Among electives they take the one with the shortest chain of prerequisites left, and then follow their own random taste. Any course may fill out a degree's total credits.
 - If an elective is refused, they take another that's as easy to reach, but don't take a longer route unless it can never be had. They repeat a failed elective once before they look elsewhere.
+- They plan around a course that has no sections, no seats or too many credits for them, if there's any way to graduate without it.
+- Where alternative prerequisites form a circle, they take the easiest way into it, whatever order the courses are listed in.
 - If a replacement makes one of their classes spare, they give it up, and try again for what it kept them from. A clash with a class that they gave up isn't an obstacle.
 - They plan afresh each term, but keep to their old plan if the new one would make a course that they've passed unneeded. They only waste one after failing a course, changing major, or finding a course full, clashing or not offered.
 - They take the first section that has a seat and fits, and will move one other class to make room. They don't search further, so a clash may have had a way around it.

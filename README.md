@@ -108,9 +108,21 @@ These are proved of every simulated student's record, in each run that returns:
 - Nobody enrolls in a course without having passed its prerequisites in an earlier term.
 - Nobody is in two classes that share a minute.
 - No class has more students than seats, or any outside its season.
+- Nobody takes more credits in a term than their cohort's limit.
 - Nobody takes a course that they've passed, and their credits count each passed course once.
+- Each term's classes are part of a plan from which no one course could be left out and still leave enough for the student's degree at the time. That the plan itself is enough is checked each time that one is made.
 - A student graduates in exactly the first term when they meet every requirement that's in force for their catalog year. A change of major never takes a finished degree away.
-- The run has as many students as the cohorts do, and follows each until they graduate or reach their last allowed term.
+- The run has just the students of the scenario's cohorts. Each starts in their cohort's year, season and major, and is followed until they graduate or reach their last allowed term.
 - A student has as many obstacles as extra terms.
 
-The proofs start from the catalog that was read, and end before the report is written. Reading a scenario, writing a report and the Go package are only tested, mostly by an independent audit of the reports for random colleges. So are which courses students choose, that none of those is spare, the limit on a term's credits, the order of registration, the rates of passing and changing major, which obstacle is blamed, the ranking of fixes, and that a run repeats exactly. Indexes and arithmetic are checked at run time, and a fault there ends the call with an error.
+The proofs start from the catalog that was read, and end before the report is written. They'd also hold if nobody were ever given a class. The compiler sees to it that a run uses no clock, file or outside source of chance.
+
+These are only tested, mostly over small random colleges:
+- Reading a scenario and writing a report, with its dates and summaries. An audit that shares no code with the library checks the rules above again, from the names in the report.
+- That a student takes each planned course that they can, and graduates if there's a way around the courses that are closed to them. A search of every set of courses says whether there is.
+- That each obstacle is one that its student really met, given what they were planning. Which of several gets the blame is tested by examples.
+- A fix's figures, against a run of the scenario with that change made, and that the most blamed decisions are tried first.
+- Which courses students prefer, when they may waste one that they've passed, the order of registration, and the rates of passing and changing major.
+- The Go package, and that a run repeats exactly.
+
+These are checked at run time, and a fault in one ends the call with an error: indexes, arithmetic, that each new plan is enough to graduate, and that the catalog's courses list only their own sections.
