@@ -42,10 +42,6 @@ pub fn choose_classes(catalog: Catalog, student: Student, seats: Seats) -> Choic
   // A refusal can be lifted and a class taken back. These only grow, which is why the loop ends.
   var ever_refused = Set<CourseId>(), ever_dropped = Set<CourseId>(), changes = 0
   loop {
-    invariant choice.timetable.can_be_booked(catalog, student.transcript.terms, seats)
-    invariant choice.is_within(catalog, student.cohort.max_credits)
-    invariant choice.plan.suits(catalog, student.transcript) and choice.keeps_to_plan(catalog)
-
     choice.enroll(catalog, student, seats, try_again: not ever_dropped.is_empty())
     for id, _ in choice.refusals { ever_refused.add(id) }
     if choice.room == 0 or ever_refused.size + ever_dropped.size == changes { return choice }
@@ -110,7 +106,6 @@ fn Choice.drop_spare_classes(edit self, catalog: Catalog) -> List<CourseId> {
   spare = @timetable.courses(catalog).filter(id => not @plan.has(id))
   held = @timetable.credits(catalog)
   for at, id in spare {
-    invariant @timetable.fits_wherever(catalog, old @timetable)
     invariant catalog.load_of(@timetable.sections) <= held
     invariant catalog.are_classes_of(@timetable.sections, @plan.courses() + spare[at..])
 

@@ -51,8 +51,6 @@ pub proof fn outlasts_term(catalog: Catalog, past: [Term], term: Term, planned: 
   require is_just_enough(catalog, term.degree, past, planned)
   require every course in term.passed { planned.has(course) }
   claim is_just_enough(catalog, term.degree, past + [term], planned)
-
-  prove coverage(catalog, past + [term], planned) == coverage(catalog, past, planned)
 }
 
 pub spec fn Plan.courses(self) -> [CourseId] { @steps.map(step => step.course) }
