@@ -1,8 +1,10 @@
 // Checks what happens when a student is refused a course that another would do as well as.
 
+import ./audit { credits_of, has_prerequisites, passed_in_first }
+import ./colleges { random_college }
 import /curriculum { rank_fixes, simulate_scenario }
 import /model/samples { all_of, cohort, college, course, one_of, section }
-import /model/scenario { Course, Scenario }
+import /model/scenario { Course, Degree, Requirement, Scenario }
 
 fn check_nobody_is_late(input: Scenario) {
   written = simulate_scenario(input)
@@ -35,4 +37,55 @@ test "a full load doesn't stop a student from replacing an elective that has no 
   check_nobody_is_late(
     college(courses, [all_of("A B"), one_of("Swim Yoga")], [cohort(1, size: 10)])
   )
+}
+
+fn pair_of(name: Str) -> List<Text> { ["{name}", "{name} twin"] }
+
+fn original_of(name: Str) -> Text { name.trim_suffix(" twin") }
+
+// A crowded college, where a student needs each course or its twin, and has no other choice. A twin
+// is always open, and nobody fails it. So no scheduling decision has to hold anyone up.
+fn college_with_twins(seed: u64) -> Scenario {
+  var input = random_college(seed)
+  requirements = input.courses.map(it => Requirement { courses: pair_of(it.id), min_courses: 1 })
+  input.degrees = ["art", "law"].map(major => Degree { major, catalog_year: 2026, requirements })
+  for edit course in input.courses {
+    course.prerequisites = course.prerequisites.map(group => pair_of(group[0]))
+  }
+
+  sections = input.seasons.map(season => section(season))
+  input.courses += input.courses.map(it => {
+    Course { ..it, id: pair_of(it.id)[1], pass_rate: 1.0, sections }
+  })
+
+  for edit cohort in input.cohorts { cohort.max_credits = max(cohort.max_credits, 4) }
+  input
+}
+
+// The number of courses in the longest chain that starts with this one.
+fn chain_from(input: Scenario, name: Str) -> Int {
+  next = input.courses.filter(it => {
+    it.id == original_of(it.id) and it.prerequisites.any(group => group.has(name))
+  })
+
+  1 + (next.map(it => chain_from(input, it.id)).max() else 0)
+}
+
+test "where a twin is open, a student waits only for classes that are as urgent" (seed: u64) {
+  input = college_with_twins(seed)
+  chains = Map.of(input.courses, it => (it.id, chain_from(input, it.id)))
+  for student in simulate_scenario(input).students {
+    cohort = input.cohorts.first_where(it => it.name == student.cohort) else panic("no such cohort")
+    for at, term in student.terms {
+      passed = passed_in_first(student, at)
+      taken = term.classes.map(class => class.course)
+      for course in input.courses {
+        is_covered = pair_of(original_of(course.id)).any(it => passed.has(it) or taken.has(it))
+        if is_covered or not has_prerequisites(course, passed) { continue }
+
+        urgent = taken.filter(name => chains[name] >= chains[course.id])
+        expect credits_of(input, urgent) + course.credits > cohort.max_credits
+      }
+    }
+  }
 }
