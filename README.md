@@ -15,30 +15,30 @@ The sample is a two-year college with two majors:
 
 ```text
 Cohort            Students  On time  Unfinished  Graduates by terms taken
-engineering 2026  70        28       0           28 in 4, 24 in 5, 12 in 6, 1 in 7, 4 in 8, 1 in 9
-business 2026     50        19       0           19 in 4, 7 in 5, 23 in 6, 1 in 7
-engineering 2027  70        23       0           23 in 4, 22 in 5, 14 in 6, 5 in 7, 4 in 8, 2 in 9
-business 2027     50        16       0           16 in 4, 11 in 5, 22 in 6, 1 in 8
+engineering 2026  70        32       0           32 in 4, 21 in 5, 12 in 6, 2 in 7, 2 in 8, 1 in 9
+business 2026     50        18       0           18 in 4, 10 in 5, 21 in 6, 1 in 8
+engineering 2027  70        24       0           24 in 4, 20 in 5, 14 in 6, 4 in 7, 6 in 8, 2 in 9
+business 2027     50        18       0           18 in 4, 10 in 5, 21 in 6, 1 in 8
 
 Obstacle                         Extra terms  Students
-Finance isn't offered in spring  52           51
-Statics isn't offered in fall    37           28
-changed major to business        36           20
-failed Accounting I              26           22
+Finance isn't offered in spring  50           48
+changed major to business        37           19
+Statics isn't offered in fall    36           28
+failed Accounting I              25           21
 failed Finance                   15           15
 failed Accounting II             14           14
-failed Statics                   13           10
+failed Statics                   12           9
 failed Calculus I                11           11
-failed Physics I                 10           10
-failed Calculus II               9            7
-and 20 more
+failed Physics I                 9            9
+failed Dynamics                  8            8
+and 19 more
 
-Fix                                     Saves, of 278 extra terms  On time  Peak enrollment
-offer Finance in spring                 56                         +5       25
-offer Statics in fall                   28                         +8       27
-add seats to Business Plan in spring    5                          +5       57
-move Circuits to a free hour in spring  3                          +3       46
-move Circuits to a free hour in fall    -1                         +2       26
+Fix                                     Saves, of 270 extra terms  On time  Peak enrollment
+offer Finance in spring                 55                         +4       22
+offer Statics in fall                   26                         +6       20
+add seats to Business Plan in spring    4                          +4       56
+move Circuits to a free hour in spring  3                          +3       48
+move Circuits to a free hour in fall    -3                         +0       27
 and 35 not tried
 ```
 

@@ -42,9 +42,12 @@ pub fn choose_classes(catalog: Catalog, student: Student, seats: Seats) -> Choic
   // A refusal can be lifted and a class taken back. These only grow, which is why the loop ends.
   var ever_refused = Set<CourseId>(), ever_dropped = Set<CourseId>(), changes = 0
   loop {
-    choice.enroll(catalog, student, seats, try_again: not ever_dropped.is_empty())
+    choice.enroll(catalog, student, seats, ever_refused, try_again: not ever_dropped.is_empty())
     for id, _ in choice.refusals { ever_refused.add(id) }
-    if choice.room == 0 or ever_refused.size + ever_dropped.size == changes { return choice }
+    if ever_refused.size + ever_dropped.size == changes { return choice }
+
+    // Even a full load has room for a course that has no credits.
+    if catalog.courses.all(course => course.credits > choice.room) { return choice }
 
     changes = ever_refused.size + ever_dropped.size
     choice.plan_again(catalog, student, seats)
@@ -53,8 +56,16 @@ pub fn choose_classes(catalog: Catalog, student: Student, seats: Seats) -> Choic
 }
 
 // Tries for each of the plan's courses that the student is eligible for. One that was refused is
-// only worth trying again once they've given up a class.
-fn Choice.enroll(edit self, catalog: Catalog, student: Student, seats: Seats, try_again: Bool) {
+// only worth trying again once they've given up a class. After a refusal that they haven't yet
+// `planned_around`, they stop short of the next class, which could crowd out a substitute.
+fn Choice.enroll(
+  edit self,
+  catalog: Catalog,
+  student: Student,
+  seats: Seats,
+  planned_around: Set<CourseId>,
+  try_again: Bool,
+) {
   proved require student.transcript.follows_rules(catalog)
   proved require @timetable.can_be_booked(catalog, student.transcript.terms, seats)
   proved require @is_within(catalog, student.cohort.max_credits) and @keeps_to_plan(catalog)
@@ -70,9 +81,16 @@ fn Choice.enroll(edit self, catalog: Catalog, student: Student, seats: Seats, tr
     credits = catalog.courses[id].credits
     if credits > @room {
       _ = @refusals.get_or_insert(id, Refusal { step, obstacle: :credit_limit })
-    } else if @timetable.add(catalog, student.transcript, seats, id) is some(obstacle) {
+      continue
+    }
+
+    var trial = @timetable
+    if trial.add(catalog, student.transcript, seats, id) is some(obstacle) {
       _ = @refusals.get_or_insert(id, Refusal { step, obstacle })
+    } else if @refusals.any((course, _) => not planned_around.has(course)) {
+      return
     } else {
+      @timetable = trial
       @room -= credits
       @refusals.swap_remove(id)
     }
