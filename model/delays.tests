@@ -83,3 +83,24 @@ test "a student who never finishes has an obstacle for each extra term that they
   expect delays_of([course("A", "", [])], "A", 6)
     == [[(6, :not_offered(0, spring)), (7, :not_offered(0, fall))]]
 }
+
+// X needs A or B, and A runs only in spring. Everyone takes B, but they all fail R.
+test "a course that was replaced at no cost isn't blamed for a failure" {
+  hopeless = Course { ..course("R"), pass_rate: 0.0 }
+  courses = [hopeless, course("A", "", [section("spring")]), course("B"), course("X", "A|B")]
+  in_spring = course("S", "", [section("spring")])
+  expect delays_of(courses[..] + [in_spring], "R S X", 2)[0][0] == (1, :failed(0))
+}
+
+// Here A and B are both required, and the seminar keeps students planning once they have B and R.
+test "a course doesn't hold up a chain that another class has opened" {
+  hopeless = Course { ..course("R"), pass_rate: 0.0 }
+  courses = [hopeless, course("A", "", [section("spring")]), course("B"), course("S")]
+  small = [Course { ..course("X", "A|B"), credits: 2 }, Course { ..course("Seminar"), credits: 1 }]
+  var input = college(courses[..] + small, [all_of("R A B S X")], [cohort(2)])
+  input.cohorts[0].max_credits = 8
+  expect delays_in(input)[0][0] == (1, :failed(0))
+
+  input.courses[0].pass_rate = 1.0
+  expect delays_in(input) == [[]]
+}
