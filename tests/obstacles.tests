@@ -21,6 +21,10 @@ type Plans {
   after: List<Text>,
   // Those that they tried for in between, if a plan with no spare course could have had them.
   substitutes: List<Text>,
+  // The fewest terms that they could have needed as they came to register.
+  terms_left: Int,
+  // Whether the longest chain had grown by the time that they had registered.
+  has_longer_chain: Bool,
 }
 
 type Case { cohort: Cohort, student: StudentRecord, plans: List<Plans> }
@@ -137,6 +141,8 @@ fn plans_of(input: Scenario, offered: Catalog, turn: Turn, routes: [Route]) -> P
       course = courses_named(input, [name])
       possible.any(plan => includes(plan, course))
     }),
+    terms_left: turn.student.plan.terms_needed(turn.student.cohort.max_credits),
+    has_longer_chain: turn.choice.plan.steps[0].chain > turn.student.plan.steps[0].chain,
   }
 }
 
@@ -184,4 +190,44 @@ test "a substitute that was refused too may be blamed" { check_extra_terms(each(
 
 test "a chain may be blamed when the courses that wait for it wouldn't have fitted" {
   check_extra_terms(each(41, 528, 2319))
+}
+
+// Whether being refused this course, in their term at that position, cost the student anything.
+fn was_costly(input: Scenario, case: Case, name: Str, at: Int) -> Bool {
+  plans = case.plans[at]
+  if not plans.after.has(name) {
+    return plans.has_longer_chain
+      or credits_of(input, plans.after) > credits_of(input, plans.before)
+  }
+
+  taken = case.student.terms[at].classes.map(class => class.course)
+  if credits_of(input, taken + ["{name}"]) <= case.cohort.max_credits { return true }
+
+  // Its place was filled, so it can only have held up a chain.
+  next = case.plans[at + 1].before
+  planned = if next.has(name) { next } else { plans.after }
+  passed = passed_in_first(case.student, if next.has(name) { at + 1 } else { at })
+  chain_from(input, name, planned, passed) >= plans.terms_left
+}
+
+fn check_blame_for_failures(seed: u64) {
+  input = any_college(seed)
+  for case in cases_in(input, simulate_scenario(input)) {
+    for extra in case.student.extra_terms {
+      if extra.obstacle.cause is not (:not_offered | :full | :clash) { continue }
+      at = extra.lost_in_term - 1
+      failed = case.student.terms[at].classes.filter(class => not class.passed)
+      if credits_of(input, failed.map(class => class.course)) == 0 { continue }
+
+      expect was_costly(input, case, extra.obstacle.course else panic("it names a course"), at)
+    }
+  }
+}
+
+test "a refusal that cost nothing doesn't take the blame for a failed course" (seed: u64) {
+  check_blame_for_failures(seed)
+}
+
+test "nor does it where prerequisites form a circle" {
+  check_blame_for_failures(15903685687468072942)
 }

@@ -89,3 +89,13 @@ test "where a twin is open, a student waits only for classes that are as urgent"
     }
   }
 }
+
+test "a course isn't blamed if its twin was taken in its place" (seed: u64) {
+  for student in simulate_scenario(college_with_twins(seed)).students {
+    refusals = student.extra_terms.filter(it => it.obstacle.cause is :not_offered | :full | :clash)
+    expect refusals.all(extra => {
+      taken = student.terms[extra.lost_in_term - 1].classes
+      taken.all(class => original_of(class.course) != extra.obstacle.course)
+    })
+  }
+}
