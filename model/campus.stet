@@ -245,6 +245,7 @@ fn attend(catalog: Catalog, edit student: Student, edit seats: Seats, term: Int)
     student.delays.note_major_change(terms, catalog.degrees[student.transcript.degree].major)
   }
 
+  old_plan = student.plan
   if not student.transcript.is_graduated {
     // Unless they changed major, the plan that they registered by would still do.
     proof outlasts_term(
@@ -256,7 +257,7 @@ fn attend(catalog: Catalog, edit student: Student, edit seats: Seats, term: Int)
     student.plan = choice.plan.after_term(catalog, student, has_failed or has_changed_major)
   }
 
-  student.delays.note_setbacks(catalog, terms, choice, passed)
+  student.delays.note_setbacks(catalog, terms, choice, passed, old_plan, student.plan)
   student.delays.update(student.cohort, terms, terms_left(student))
 }
 

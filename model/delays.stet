@@ -49,13 +49,15 @@ pub fn Delays.note_major_change(edit self, term: Size, major: MajorId) {
   @setbacks.insert(0, Setback { delay, chain: @terms_left, credits: 0 })
 }
 
-// Notes what went wrong in a term.
+// Notes what went wrong in a term. The student's plan was `before` as it began, and is `after` now.
 pub fn Delays.note_setbacks(
   edit self,
   catalog: Catalog,
   term: Size,
   choice: Choice,
   passed: [CourseId],
+  before: Plan,
+  after: Plan,
 ) {
   enrolled = choice.timetable.courses(catalog)
   var room = choice.room, waiting_credits = 0
@@ -69,21 +71,22 @@ pub fn Delays.note_setbacks(
       // A refusal wastes nothing if other courses filled its place.
       wasted = if credits <= room { credits } else { 0 }
       room -= wasted
-      @setbacks.push(Setback {
-        delay: Delay { term, obstacle },
-        chain: step.chain,
-        credits: wasted,
-      })
+
+      // Another of the term's classes may have opened the way to the rest of its chain.
+      chain = min(step.chain, after.chain_from(step.course) else step.chain)
+      @setbacks.push(Setback { delay: Delay { term, obstacle }, chain, credits: wasted })
     } else if credits <= choice.room {
       waiting_credits += credits
     }
   }
 
   // An elective that was replaced is to blame if its replacement takes longer.
-  for id, refusal in choice.refusals {
-    if choice.plan.has(id) { continue }
-    delay = Delay { term, obstacle: refusal.obstacle }
-    @setbacks.push(Setback { delay, chain: refusal.step.chain, credits: 0 })
+  if choice.plan.is_longer_than(catalog, before) {
+    for id, refusal in choice.refusals {
+      if choice.plan.has(id) { continue }
+      delay = Delay { term, obstacle: refusal.obstacle }
+      @setbacks.push(Setback { delay, chain: refusal.step.chain, credits: 0 })
+    }
   }
 
   first = choice.plan.steps[0]

@@ -72,8 +72,24 @@ pub fn Plan.wastes_more_than(self, current: Plan) -> Bool {
 
 // The fewest terms that the plan could take, if each course were passed at the first chance.
 pub fn Plan.terms_needed(self, max_credits: Int) -> Int {
-  longest_chain = if @steps.first() is some(first) { first.chain } else { 0 }
-  max(longest_chain, @terms_of_credits(max_credits))
+  max(@longest_chain(), @terms_of_credits(max_credits))
+}
+
+fn Plan.longest_chain(self) -> Size { @steps.first()?.chain else 0 }
+
+// Returns none if the course isn't planned.
+pub fn Plan.chain_from(self, course: CourseId) -> Size? {
+  @steps.first_where(step => step.course == course)?.chain
+}
+
+// Each course counts in full here, since all of its credits have to fit in a term.
+pub fn Plan.is_longer_than(self, catalog: Catalog, other: Plan) -> Bool {
+  @longest_chain() > other.longest_chain()
+    or credits_of(catalog, @steps) > credits_of(catalog, other.steps)
+}
+
+fn credits_of(catalog: Catalog, steps: [Step]) -> Int {
+  steps.sum(step => Int(catalog.courses[step.course].credits))
 }
 
 pub fn Plan.terms_of_credits(self, max_credits: Int) -> Int { @credits.ceil_div(max_credits) }
@@ -273,8 +289,8 @@ fn Draft.finish(edit self, catalog: Catalog, student: Student, wasted: [CourseId
 
   steps = @ranked(catalog)
   prove coverage(catalog, student.transcript.terms, steps.map(step => step.course)) == @is_covered
-  credits = steps.sum(step => Int(catalog.courses[step.course].credits))
-  Plan { steps, credits: credits - @excess.credits, wasted }
+  credits = credits_of(catalog, steps) - @excess.credits
+  Plan { steps, credits, wasted }
 }
 
 fn Draft.add(edit self, course: CourseId, is_elective: Bool) {
