@@ -1,7 +1,7 @@
 import ./campus
 import ./load
 import ./samples { all_of, cohort, college, course, one_of, section }
-import ./scenario { Course, Scenario }
+import ./scenario { Course, Degree, MajorChange, Scenario }
 
 const fall = 0
 const spring = 1
@@ -103,4 +103,16 @@ test "a course doesn't hold up a chain that another class has opened" {
 
   input.courses[0].pass_rate = 1.0
   expect delays_in(input) == [[]]
+}
+
+// Law's three courses take three terms, since no two fit together. Its own students have time.
+test "a change of major is blamed when the credits that it wasted run short later" {
+  in_law = ["C", "D", "E"].map(id => Course { ..course(id), credits: 4 })
+  var input = college([course("A"), course("B", "A")][..] + in_law, [all_of("B")], [cohort(3)])
+  input.degrees.push(Degree { major: "law", catalog_year: 2026, requirements: [all_of("C D E")] })
+  input.cohorts.push(Cohort { ..cohort(3), name: "law", major: "law" })
+  expect delays_in(input) == [[], []]
+
+  input.major_changes.push(MajorChange { from: "art", to: "law", rate: 1.0 })
+  expect delays_in(input) == [[(1, :major_change(1))], []]
 }
