@@ -3,16 +3,17 @@
 
 import ./audit {
   any_college, course_named, credits_of, has_prerequisites, major_after, overlap, passed_in_first,
-  routes_for,
+  routes_for, with_nothing_in_the_way,
 }
 import ./plans { names_of }
 import ./routes { Route, courses_named, includes, plans_after }
 import /curriculum { simulate_scenario }
 import /model/campus { Turn, watch_run }
 import /model/catalog { Catalog }
+import /model/delays { Delay }
 import /model/load
 import /model/report { NamedObstacle, Report, StudentRecord, TermRecord }
-import /model/scenario { Cohort, Course, Scenario, Section }
+import /model/scenario { Cohort, Course, MajorChange, Scenario, Section }
 
 // The courses that a student meant to take, in one term.
 type Plans {
@@ -230,4 +231,41 @@ test "a refusal that cost nothing doesn't take the blame for a failed course" (s
 
 test "nor does it where prerequisites form a circle" {
   check_blame_for_failures(15903685687468072942)
+}
+
+// What went wrong in this turn and left the student with more credits to earn, as of the next turn.
+fn credit_setbacks(offered: Catalog, turn: Turn, next: Turn) -> List<Delay> {
+  record = next.student.transcript
+  term = record.terms.size
+  passed = record.terms[term - 1].passed
+  var setbacks = turn.choice.timetable.courses(offered).filter_map(id => {
+    is_lost = not passed.has(id) and offered.courses[id].credits > 0
+    if is_lost { Delay { term, obstacle: :failed(id) } } else { none }
+  })
+
+  left = max(0, turn.choice.plan.credits - passed.sum(id => Int(offered.courses[id].credits)))
+  if record.degree != turn.student.transcript.degree and next.student.plan.credits > left {
+    setbacks.push(Delay { term, obstacle: :major_change(offered.degrees[record.degree].major) })
+  }
+
+  setbacks
+}
+
+test "the credit limit is only blamed once each setback that cost credits has been" (seed: u64) {
+  var input = any_college(seed)
+  for edit change in input.major_changes {
+    change = MajorChange { from: change.from, to: change.to, rate: 0.5, within_terms: 2 }
+  }
+
+  if each(false, true) { input = with_nothing_in_the_way(input) }
+  offered = load.read_catalog(input)
+  for turns in watch_run(offered, input) {
+    var unblamed = List<Delay>()
+    for term in 1..turns.size {
+      blamed = turns[term].student.delays.extra_terms
+      unblamed += credit_setbacks(offered, turns[term - 1], turns[term])
+      unblamed.retain(setback => not blamed.has(setback))
+      expect unblamed == [] or not blamed.has(Delay { term, obstacle: :credit_limit })
+    }
+  }
 }
