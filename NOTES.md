@@ -47,7 +47,7 @@ Terms
 
 Obstacles
 - A term is lost when the student's best case, which is the longer of their longest chain and their credits at a full load, slips further past their planned terms. If they catch up, the latest lost term is taken back.
-- The blame goes to a change of major in that term, or else to what held up a chain that had no term to spare, or else to the setback so far that wasted most credits.
+- The blame goes to a change of major in that term, or else to what held up a chain that had no term to spare, or else to the setback so far that wasted most credits. An earlier change of major wasted the credits that it added to those still needed.
 - A course that was replaced is only blamed if the plan got longer, in its credits or its longest chain.
 - A course counts as full, and not as a clash, if a full section would have fitted.
 

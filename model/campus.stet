@@ -241,10 +241,6 @@ fn attend(catalog: Catalog, edit student: Student, edit seats: Seats, term: Int)
 
   terms = student.transcript.terms.size
   has_changed_major = student.transcript.degree != degree
-  if has_changed_major {
-    student.delays.note_major_change(terms, catalog.degrees[student.transcript.degree].major)
-  }
-
   old_plan = student.plan
   if not student.transcript.is_graduated {
     // Unless they changed major, the plan that they registered by would still do.
@@ -255,6 +251,12 @@ fn attend(catalog: Catalog, edit student: Student, edit seats: Seats, term: Int)
       choice.plan.courses(),
     )
     student.plan = choice.plan.after_term(catalog, student, has_failed or has_changed_major)
+  }
+
+  if has_changed_major {
+    major = catalog.degrees[student.transcript.degree].major
+    added_credits = student.plan.credits - choice.plan.credits_after(catalog, passed)
+    student.delays.note_major_change(terms, major, added_credits)
   }
 
   student.delays.note_setbacks(catalog, terms, choice, passed, old_plan, student.plan)

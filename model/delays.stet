@@ -22,8 +22,8 @@ pub type Delays {
   setbacks: List<Setback> = [],
 }
 
-// `chain` is the length of the chain of courses that was held up, and `credits` is how much of the
-// term's load was wasted.
+// `chain` is the length of the chain of courses that was held up, and `credits` is how many more it
+// left for later terms.
 type Setback { delay: Delay, chain: Int, credits: Int }
 
 // The forecast stops at the student's last allowed term, since they attend none after it.
@@ -43,10 +43,11 @@ pub fn Delays.start(edit self, cohort: Cohort, plan: Plan) {
   @extra_terms.grow_to(extra_term_count(cohort, @terms_left), chain)
 }
 
-// A change of major holds up the whole plan, so it's blamed ahead of the term's other setbacks.
-pub fn Delays.note_major_change(edit self, term: Size, major: MajorId) {
+// A change of major holds up the whole plan, so it's blamed ahead of the term's other setbacks. It
+// wastes the credits that it adds to those that the student had left to earn.
+pub fn Delays.note_major_change(edit self, term: Size, major: MajorId, added_credits: Int) {
   delay = Delay { term, obstacle: :major_change(major) }
-  @setbacks.insert(0, Setback { delay, chain: @terms_left, credits: 0 })
+  @setbacks.insert(0, Setback { delay, chain: @terms_left, credits: max(0, added_credits) })
 }
 
 // Notes what went wrong in a term. The student's plan was `before` as it began, and is `after` now.

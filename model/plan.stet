@@ -88,6 +88,11 @@ pub fn Plan.is_longer_than(self, catalog: Catalog, other: Plan) -> Bool {
     or credits_of(catalog, @steps) > credits_of(catalog, other.steps)
 }
 
+// The credits that would still be needed once these of the plan's courses were passed.
+pub fn Plan.credits_after(self, catalog: Catalog, passed: [CourseId]) -> Int {
+  max(0, @credits - passed.sum(id => Int(catalog.courses[id].credits)))
+}
+
 fn credits_of(catalog: Catalog, steps: [Step]) -> Int {
   steps.sum(step => Int(catalog.courses[step.course].credits))
 }
