@@ -62,3 +62,11 @@ test "the hour and the credits of a class that's given up are free for another" 
   (names, obstacles) = choice_in_fall(courses[..] + retired, [four, one_of("E F G H")], each(0..40))
   expect names == "C D E" and obstacles.all(obstacle => obstacle == :not_offered(1, fall))
 }
+
+// Each refusal takes a new plan, and each plan looks at the whole catalog.
+test "a student who has no free hour doesn't try for every elective" {
+  courses = List.filled_by(300, at => course("E{at}", "", [section("fall", 9)]))
+  two = scenario.Requirement { courses: courses.map(it => it.id), min_courses: 2 }
+  (names, obstacles) = choice_in_fall(courses, [two])
+  expect names.words().count() == 1 and obstacles.size < 30
+}
