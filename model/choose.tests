@@ -70,3 +70,28 @@ test "a student who has no free hour doesn't try for every elective" {
   (names, obstacles) = choice_in_fall(courses, [two])
   expect names.words().count() == 1 and obstacles.size < 30
 }
+
+// The required course may have to move from nine to ten, to make room for the one elective that
+// fits.
+test "in a catalog of any size, a few tries find the only elective that fits" (
+  size: u8,
+  number: u8,
+) {
+  all_morning = scenario.Section {
+    ..section("fall"),
+    meetings: [scenario.Meeting { days: [:mon], start: "9:00", end: "11:00" }],
+  }
+
+  closed = each(
+    course("", "", [all_morning]),
+    course("", "", [all_morning, section("fall", 11, capacity: 0)]),
+    course("", "", [section("spring")]),
+  )
+
+  fitting = course("Fits", "", [section("fall", each(9, 11))])
+  electives = List.filled_by(size, at => scenario.Course { ..closed, id: "E{at}" }) + [fitting]
+  required = course("A", "", [section("fall", 9), section("fall", 10)])
+  one = scenario.Requirement { courses: electives.map(it => it.id), min_courses: 1 }
+  (names, obstacles) = choice_in_fall(electives + [required], [all_of("A"), one], number)
+  expect names == "A Fits" and obstacles.size < 30
+}
