@@ -32,6 +32,7 @@ Choosing courses
 - They try first for the course that starts the longest chain. Ties go to the one that directly unlocks more, then to a required one, and then to the one that's offered in fewer seasons.
 - Among electives they take the one with the shortest chain of prerequisites left, and then follow their own random taste. Any course may fill out a degree's total credits.
 - If an elective or one choice of prerequisite is refused, they take another that's as easy to reach, before they go on to less urgent courses. They don't take a longer route unless it can never be had. They repeat a failed elective once before they look elsewhere.
+- Once they've given up on 16 refused courses in a term, they look only at those that fit their timetable. The rest don't count as having turned them away.
 - They plan around a course that has no sections, no seats or too many credits for them, if there's any way to graduate without it.
 - Where alternative prerequisites form a circle, they take the easiest way into it, whatever order the courses are listed in.
 - If a replacement makes one of their classes spare, they give it up, and try again for what it kept them from. A clash with a class that they gave up isn't an obstacle.

@@ -97,14 +97,27 @@ fn Choice.enroll(
   }
 }
 
+// Checking every course against a timetable is slow, and so is planning again for each of them. So
+// a student only checks them all once they've given up on this many.
+const blind_tries = 16
+
 fn Choice.plan_again(edit self, catalog: Catalog, student: Student, seats: Seats) {
   proved require student.transcript.follows_rules(catalog)
+  proved require @timetable.can_be_booked(catalog, student.transcript.terms, seats)
   proved require @plan.suits(catalog, student.transcript)
   claim @plan.suits(catalog, student.transcript)
 
-  revised = Plan(catalog, student, @timetable.courses(catalog), id => {
+  enrolled = @timetable.courses(catalog)
+  given_up =
+    @refusals.count((id, refusal) => refusal.obstacle is not :credit_limit and not @plan.has(id))
+  revised = Plan(catalog, student, enrolled, id => {
     course = catalog.courses[id]
-    course.credits > @room or @refusals.has(id) or course.sections.all(it => seats.left[it] == 0)
+    if course.credits > @room or @refusals.has(id) { return true }
+    if course.sections.all(it => seats.left[it] == 0) { return true }
+    if given_up < blind_tries or enrolled.has(id) { return false }
+
+    var trial = copy @timetable
+    trial.add(catalog, student.transcript, seats, id) is not none
   })
 
   // Merely having a full load is no reason to waste a course that they've passed.
