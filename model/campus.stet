@@ -16,6 +16,7 @@ spec fn is_in_order(catalog: Catalog, student: Student) -> Bool {
     and keeps_to_credit_limit(catalog, student)
     and takes_no_spare_course(catalog, student.transcript.terms)
     and has_plan(catalog, student)
+    and student.transcript.terms.size <= student.cohort.max_terms
     and (not student.has_left() or is_explained(student))
 }
 
@@ -53,6 +54,11 @@ spec fn has_plan(catalog: Catalog, student: Student) -> Bool {
     or student.plan.suits(catalog, student.transcript)
 }
 
+// This doesn't use `has_left`, so that a slip there can't change what's claimed.
+spec fn stayed_to_the_end(student: Student) -> Bool {
+  student.transcript.is_graduated or student.transcript.terms.size == student.cohort.max_terms
+}
+
 // Each cohort, once for each of its students.
 spec fn roll(cohorts: [Cohort]) -> [Cohort] {
   cohorts.flat_map(cohort => range_list(0, cohort.size).map(_ => cohort))
@@ -83,7 +89,9 @@ pub fn run(catalog: Catalog, input: Scenario) -> List<Student> {
   claim if succeeds { result.size == input.cohorts.sum(cohort => Int(cohort.size)) }
   claim if succeeds { cohorts_of(result) == roll(input.cohorts) }
   claim if succeeds {
-    every student in result { is_in_order(catalog, student) and student.has_left() }
+    every student in result {
+      is_in_order(catalog, student) and stayed_to_the_end(student) and is_explained(student)
+    }
   }
 
   claim if succeeds and not result.is_empty() {
