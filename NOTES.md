@@ -1,8 +1,12 @@
 # Notes
 
 ## Open questions
-- With no setback, may a student move to a plan that's shorter, but leaves a course that they've passed unneeded? Today they may not.
-- If all of a student's other courses are waiting for a prerequisite, but none would have fitted in that term's credits anyway, is the chain or the credit limit to blame? Today it's the chain, though removing the prerequisite might save nothing.
+- With no setback, may a student move to a plan that's shorter, but leaves a course that they've passed unneeded? Today they may not, even where it would save a term.
+- If all of a student's other courses are waiting for a prerequisite, but none would have fitted in that term's credits anyway, is the chain or the credit limit to blame? Today it's the chain, though removing the prerequisite might save nothing. In the same way, a refused course is blamed even if an equally urgent one took the only place that there was for either.
+- Should a student prefer an elective whose prerequisites they need anyway? Today only the length of its chain counts, and then taste. So some take a prerequisite that others avoid, and the extra term is put down to the credit limit in term 0.
+- Should a student search every arrangement of their sections before a clash is blamed? Today they move at most one class. In made-up colleges with up to three sections a season, 1 to 2% of the clashes that were blamed had a way around them.
+- Must a student repeat an elective that they've failed once? Today they may, but they choose afresh, and so may take another that they like better.
+- Is it enough that a student nearly always finds an open substitute? If replacing one course makes another class spare, their plans can go round in a circle, and they then stop with the latest. That left an open substitute untaken in 28 registrations, over 75,000 small, crowded colleges.
 
 ## Rules that must always hold
 1. Nobody enrolls in a course before they have passed its prerequisites.
@@ -21,6 +25,7 @@ Scenarios
 - Only the scenario's cohorts take seats. To see a steady state, give several years of cohorts.
 - A course may have no sections, as a retired one has. Prerequisites that nobody could ever meet, and a requirement with too few courses or credits to meet it, are refused.
 - A course that a requirement lists twice counts once.
+- Names have to be UTF-8. In a Go string that isn't, each bad byte becomes U+FFFD, in the report too.
 - One course may count toward two requirements. Its credits still count once toward the degree's total.
 - If a major has no catalog for a student's year, the latest earlier one is still in force.
 - There are no corequisites, so a course can't be taken in the same term as its prerequisite.
@@ -31,7 +36,8 @@ Choosing courses
 - Where either of two courses could go, but not both, they keep the one that they'd prefer as an elective.
 - They try first for the course that starts the longest chain. Ties go to the one that directly unlocks more, then to a required one, and then to the one that's offered in fewer seasons.
 - Among electives they take the one with the shortest chain of prerequisites left, and then follow their own random taste. Any course may fill out a degree's total credits.
-- If an elective or one choice of prerequisite is refused, they take another that's as easy to reach, before they go on to less urgent courses. They don't take a longer route unless it can never be had. They repeat a failed elective once before they look elsewhere.
+- If an elective or one choice of prerequisite is refused, they take another that's as easy to reach, before they go on to less urgent courses. They don't take a longer route unless it can never be had.
+- One failure doesn't put them off an elective. Each further one counts as one more course in its chain.
 - Once they've given up on 16 refused courses in a term, they look only at those that fit their timetable. The rest don't count as having turned them away.
 - They plan around a course that has no sections, no seats or too many credits for them, if there's any way to graduate without it.
 - Where alternative prerequisites form a circle, they take the easiest way into it, whatever order the courses are listed in.

@@ -120,9 +120,10 @@ The proofs start from the catalog that was read, and end before the report is wr
 These are only tested, mostly over small random colleges:
 - Reading a scenario and writing a report, with its dates and summaries. An audit that shares no code with the library checks the rules above again, from the names in the report.
 - That a student takes each planned course that they can, and graduates if there's a way around the courses that are closed to them. A search of every set of courses says whether there is.
-- That each obstacle is one that its student really met, given what they were planning. Which of several gets the blame is tested by examples.
+- That a student who's refused a course takes an open one that would do as well, ahead of less urgent classes. This is tested where each course has one exact substitute.
+- That each obstacle is one that its student really met, given what they were planning, and that a refusal that cost them nothing isn't blamed ahead of a failed course. Beyond that, which of several gets the blame is mostly tested by examples.
 - A fix's figures, against a run of the scenario with that change made, and that the most blamed decisions are tried first.
 - Which courses students prefer, when they may waste one that they've passed, the order of registration, and the rates of passing and changing major.
 - The Go package, and that a run repeats exactly.
 
-These are checked at run time, and a fault in one ends the call with an error: indexes, arithmetic, that each new plan is enough to graduate, and that the catalog's courses list only their own sections.
+These are checked at run time, and a fault in one ends the call with an error: indexes, arithmetic, that each new plan is enough to graduate, that no requirement counts a course twice, and that the catalog's courses list only their own sections.

@@ -59,8 +59,8 @@ type Class struct {
 
 // ExtraTerm says why a student needed one more term.
 type ExtraTerm struct {
-	// The student's term in which they met the obstacle, counting from 1. It's 0 if the degree
-	// was too long from the start.
+	// The student's term in which they met the obstacle, counting from 1. It's 0 if their first
+	// plan was already too long, though the degree may have a shorter one.
 	LostInTerm int      `json:"lost_in_term"`
 	Obstacle   Obstacle `json:"obstacle"`
 }

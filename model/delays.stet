@@ -10,7 +10,7 @@ import ./obstacle { Obstacle }
 import ./plan { Plan }
 import ./scenario { Cohort }
 
-// `term` counts the student's terms from 1. It's 0 if the degree was too long from the start.
+// `term` counts the student's terms from 1. It's 0 if their first plan was already too long.
 pub data Delay { term: Size, obstacle: Obstacle }
 
 pub type Delays {

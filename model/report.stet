@@ -40,7 +40,7 @@ pub data NamedObstacle {
   major: Text? = none,
 }
 
-// `lost_in_term` counts from 1, and is 0 if the degree was too long from the start.
+// `lost_in_term` counts from 1, and is 0 if the student's first plan was already too long.
 pub data ExtraTerm { lost_in_term: Size, obstacle: NamedObstacle }
 
 pub data StudentRecord {
