@@ -2,8 +2,8 @@
 
 import ./choose { Choice }
 
-// A student as they came to register, and what they chose.
-pub data Turn { student: Student, choice: Choice }
+// A student as they came to register, the seats that they found, and what they chose.
+pub data Turn { student: Student, seats: Seats, choice: Choice }
 
 // Each student's turns, in the order of `run`'s result.
 pub fn watch_run(catalog: Catalog, input: Scenario) -> List<List<Turn>> {
@@ -28,5 +28,5 @@ pub fn watch_run(catalog: Catalog, input: Scenario) -> List<List<Turn>> {
 fn next_turn(catalog: Catalog, before: Student, seats: Seats) -> Turn {
   var student = before
   if student.transcript.terms.is_empty() { student.plan = outlook(catalog, student) }
-  Turn { choice: choose_classes(catalog, student, seats), student }
+  Turn { choice: choose_classes(catalog, student, seats), student, seats }
 }

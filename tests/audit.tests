@@ -1,7 +1,9 @@
 // Checks reports against the rules in NOTES.md as a registrar would, from the names in the scenario
 // and the report. It shares no code with the library, so it also covers reading and reporting.
 
-import ./colleges { random_college, with_major_changes, with_more_choice, with_more_circles }
+import ./colleges {
+  random_college, with_busy_day, with_major_changes, with_more_choice, with_more_circles,
+}
 import ./routes { Route, courses_named, includes, plans_after, routes_to }
 import /curriculum { simulate_scenario }
 import /model/report { ClassRecord, CohortSummary, GraduationTime, StudentRecord }
@@ -14,6 +16,7 @@ pub fn any_college(seed: u64) -> Scenario {
     with_major_changes(input),
     with_major_changes(with_more_choice(input)),
     with_major_changes(with_more_circles(input)),
+    with_busy_day(with_more_choice(input), hours: 4),
   )
 }
 

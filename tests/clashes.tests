@@ -1,6 +1,12 @@
 // Checks that a clash only turns a student away if no choice of sections would cure it.
 
+import random
+import ./audit { any_college, course_named, overlap }
+import ./colleges { with_busy_day }
 import /curriculum { simulate_scenario }
+import /model/campus { Turn, watch_run }
+import /model/catalog { Catalog, CourseId }
+import /model/load
 import /model/samples { all_of, cohort, college, course }
 import /model/scenario { Cohort, Course, Meeting, Scenario, Section }
 
@@ -40,4 +46,46 @@ test "a class doesn't move to a section that has no seats" (seed: u64) {
     expect student.graduated and student.terms.size == 2
     expect student.extra_terms.map(extra => extra.obstacle.cause) == [:clash]
   }
+}
+
+// Whether each course has a section that overlaps none of the others, by trying every choice.
+fn has_timetable(courses: [List<Section>], chosen: [Section] = []) -> Bool {
+  next = courses.first() else return true
+  next.any(section => {
+    not chosen.any(it => overlap(it, section)) and has_timetable(courses[1..], chosen + [section])
+  })
+}
+
+fn open_sections(input: Scenario, offered: Catalog, turn: Turn, id: CourseId) -> List<Section> {
+  course = offered.courses[id]
+  open = course.sections.filter(it => turn.seats.left[it] > 0).map(it => offered.sections[it].name)
+  course_named(input, course.name).sections.filter(section => open.has(section.id))
+}
+
+fn check_clashes(input: Scenario) {
+  offered = load.read_catalog(input)
+  for turn in watch_run(offered, input).flat_map(turns => turns) {
+    held = turn.choice.timetable.courses(offered)
+    for id, refusal in turn.choice.refusals {
+      if refusal.obstacle is not :clash(..) or held.size >= 8 { continue }
+      expect not has_timetable(([id] + held).map(it => open_sections(input, offered, turn, it)))
+    }
+  }
+}
+
+// A program of up to ten required courses, which students try to take all at once.
+fn one_busy_term(seed: u64) -> Scenario {
+  var rng = random.stream(seed, 0)
+  courses = List.filled_by(rng.between(3, 10), at => course("C{at}"))
+  entering = Cohort { ..cohort(1, size: 6), max_credits: 30 }
+  required = all_of(courses.map(it => it.id).join(" "))
+  with_busy_day(Scenario { ..college(courses, [required], [entering]), seed }, hours: courses.size)
+}
+
+test "a student of up to eight classes is only refused if no timetable would fit" (seed: u64) {
+  check_clashes(one_busy_term(seed))
+}
+
+test "so is one who replaces courses and gives up classes" (seed: u64) {
+  check_clashes(any_college(seed))
 }

@@ -97,6 +97,26 @@ pub fn with_more_circles(college: Scenario) -> Scenario {
   input
 }
 
+// The same college, where each course has up to three sections a season, all in these few hours of
+// a Monday. Some run over into the next hour.
+pub fn with_busy_day(college: Scenario, hours: Int) -> Scenario {
+  var rng = random.stream(college.seed, 4), input = copy college
+  for edit course in input.courses {
+    course.sections.clear()
+    for season in college.seasons {
+      for at in 0..rng.between(1, 3) {
+        hour = 10 + rng.below(hours)
+        end = if rng.chance(0.1) { "{hour + 1}:15" } else { "{hour}:50" }
+        meetings: List<Meeting> = [Meeting { days: [:mon], start: "{hour}:00", end }]
+        capacity = u32(rng.below(9))
+        course.sections.push(Section { id: "{season} {at}", season, capacity, meetings })
+      }
+    }
+  }
+
+  input
+}
+
 fn pick(edit rng: Rng, names: [Text]) -> Text { names[rng.below(names.size)] }
 
 fn random_course(edit rng: Rng, id: Str, earlier: [Text], seasons: [Text]) -> Course {

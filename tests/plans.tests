@@ -41,8 +41,9 @@ fn turns_alone(input: Scenario, offered: Catalog, number: Size) -> List<Turn> {
   student.cohort = Frozen.of(input.cohorts[0])
   student.plan = outlook(offered, student)
   while not student.has_left() {
-    choice = choose_classes(offered, student, Seats(offered, turns.size % offered.seasons.size))
-    turns.push(Turn { student, choice })
+    seats = Seats(offered, turns.size % offered.seasons.size)
+    choice = choose_classes(offered, student, seats)
+    turns.push(Turn { student, seats, choice })
 
     taken = choice.timetable.courses(offered)
     passed = taken.filter(id => student.luck.passes(offered.courses[id], student.times_failed(id)))
