@@ -4,7 +4,6 @@
 - With no setback, may a student move to a plan that's shorter, but leaves a course that they've passed unneeded? Today they may not, even where it would save a term.
 - If all of a student's other courses are waiting for a prerequisite, but none would have fitted in that term's credits anyway, is the chain or the credit limit to blame? Today it's the chain, though removing the prerequisite might save nothing. In the same way, a refused course is blamed even if an equally urgent one took the only place that there was for either.
 - Should a student prefer an elective whose prerequisites they need anyway? Today only the length of its chain counts, and then taste. So some take a prerequisite that others avoid, and the extra term is put down to the credit limit in term 0.
-- Should a student search every arrangement of their sections before a clash is blamed? Today they move at most one class. In made-up colleges with up to three sections a season, 1 to 2% of the clashes that were blamed had a way around them.
 - Must a student repeat an elective that they've failed once? Today they may, but they choose afresh, and so may take another that they like better.
 - Is it enough that a student nearly always finds an open substitute? If replacing one course makes another class spare, their plans can go round in a circle, and they then stop with the latest. That left an open substitute untaken in 28 registrations, over 75,000 small, crowded colleges.
 
@@ -18,6 +17,7 @@
 7. The same scenario always gives the same report.
 8. Nobody enrolls in a course that their own plan could do without.
 9. Nobody takes more credits in a term than their cohort's limit.
+10. A student who'd have at most eight classes is never turned away for a clash that a change of sections would have cured.
 
 ## Other rules
 Scenarios
@@ -41,9 +41,9 @@ Choosing courses
 - Once they've given up on 16 refused courses in a term, they look only at those that fit their timetable. The rest don't count as having turned them away.
 - They plan around a course that has no sections, no seats or too many credits for them, if there's any way to graduate without it.
 - Where alternative prerequisites form a circle, they take the easiest way into it, whatever order the courses are listed in.
-- If a replacement makes one of their classes spare, they give it up, and try again for what it kept them from. A clash with a class that they gave up isn't an obstacle.
+- If a replacement makes one of their classes spare, they give it up, and try again for what it kept them from. A clash with a class that they gave up isn't an obstacle, and nor is one that giving it up has cured.
 - They plan afresh each term, but keep to their old plan if the new one would make a course that they've passed unneeded. They only waste one after failing a course, changing major, or finding a course full, clashing or not offered.
-- They take the first section that has a seat and fits, and will move one other class to make room. They don't search further, so a clash may have had a way around it.
+- They take the first section that has a seat and fits. If none does, they move one other class to make room, and failing that as many as it takes, among the sections that have a seat.
 
 Terms
 - Students register by their cohort's priority, then by most credits earned, and then by a lottery that's drawn each term. Each registers for all of their classes at once.
@@ -56,7 +56,7 @@ Obstacles
 - A term is lost when the student's best case, which is the longer of their longest chain and their credits at a full load, slips further past their planned terms. If they catch up, the latest lost term is taken back.
 - The blame goes to a change of major in that term, or else to what held up a chain that had no term to spare, or else to the setback so far that wasted most credits. An earlier change of major wasted the credits that it added to those still needed.
 - A course that was replaced is only blamed if the plan got longer, in its credits or its longest chain.
-- A course counts as full, and not as a clash, if a full section would have fitted.
+- A course counts as full, and not as a clash, if a full section would have fitted with no class moved.
 
 Fixes
 - Any decision that turned a student away may be tried. Those blamed for most extra terms go first, and then those with most refusals.

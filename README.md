@@ -99,6 +99,7 @@ func main() {
 - `Simulate` gives graduation times, each student's record, and one obstacle for each extra term. That's the obstacle that tipped the student over, though earlier ones may have used up their spare time.
 - `RankFixes` measures what a scheduling decision costs, by running the same students again with it reversed. Savings don't add up, since each fix is tried alone, and a small one may be noise, so try another `Seed`. Added seats are unlimited and draw students who want electives too, so read that saving beside its `PeakEnrollment`.
 - A student plans no course that they could do without, but doesn't search for the shortest way to graduate. So their plan may be longer than the best one.
+- A student moves as many classes as it takes to get around a clash. That search is exact if they'd end up with at most eight classes. With more, it tries every move of one class and then up to 1,000 sections, so it may miss a timetable.
 - `ParseScenario` reads a scenario from JSON, such as [the sample](go/cmd/planner/college.json).
 
 [go/scenario.go](go/scenario.go) describes the input, which has no place for a real student's record. [NOTES.md](NOTES.md) says how the students behave. A run of 20,000 students through 1,000 courses takes about 11 seconds and 400 MB, and each fix is one more run.
@@ -120,6 +121,7 @@ The proofs start from the catalog that was read, and end before the report is wr
 These are only tested, mostly over small random colleges:
 - Reading a scenario and writing a report, with its dates and summaries. An audit that shares no code with the library checks the rules above again, from the names in the report.
 - That a student takes each planned course that they can, and graduates if there's a way around the courses that are closed to them. A search of every set of courses says whether there is.
+- That a student of up to eight classes is only turned away for a clash if no choice of open sections would fit. A search of every choice says whether one would.
 - That a student who's refused a course takes an open one that would do as well, ahead of less urgent classes. This is tested where each course has one exact substitute.
 - That each obstacle is one that its student really met, given what they were planning, and that a refusal that cost them nothing isn't blamed ahead of a failed course. Beyond that, which of several gets the blame is mostly tested by examples.
 - A fix's figures, against a run of the scenario with that change made, and that the most blamed decisions are tried first.

@@ -1,6 +1,6 @@
 // One student's turn at registration.
 
-import ./catalog { Catalog, CourseId }
+import ./catalog { Catalog, CourseId, Meeting }
 import ./obstacle { Obstacle }
 import ./plan { Plan, Step }
 import ./student { Student }
@@ -51,7 +51,9 @@ pub fn choose_classes(catalog: Catalog, student: Student, seats: Seats) -> Choic
 
     changes = ever_refused.size + ever_dropped.size
     choice.plan_again(catalog, student, seats)
-    ever_dropped.extend(choice.drop_spare_classes(catalog))
+    dropped = choice.drop_spare_classes(catalog)
+    if not dropped.is_empty() { choice.forget_cured_clashes(catalog, student, seats) }
+    ever_dropped.extend(dropped)
   }
 }
 
@@ -110,19 +112,42 @@ fn Choice.plan_again(edit self, catalog: Catalog, student: Student, seats: Seats
   enrolled = @timetable.courses(catalog)
   given_up =
     @refusals.count((id, refusal) => refusal.obstacle is not :credit_limit and not @plan.has(id))
+  clashing = if given_up < blind_tries { Set() } else { @clashing_courses(catalog, student, seats) }
   revised = Plan(catalog, student, enrolled, id => {
     course = catalog.courses[id]
-    if course.credits > @room or @refusals.has(id) { return true }
-    if course.sections.all(it => seats.left[it] == 0) { return true }
-    if given_up < blind_tries or enrolled.has(id) { return false }
-
-    var trial = copy @timetable
-    trial.add(catalog, student.transcript, seats, id) is not none
+    if course.credits > @room or @refusals.has(id) or clashing.has(id) { return true }
+    course.sections.all(it => seats.left[it] == 0)
   })
 
   // Merely having a full load is no reason to waste a course that they've passed.
   had_setback = @refusals.any((_, refusal) => refusal.obstacle is not :credit_limit)
   if had_setback or not revised.wastes_more_than(@plan) { @plan = revised }
+}
+
+// The courses that the student is eligible for, but couldn't add to their timetable.
+fn Choice.clashing_courses(
+  self,
+  catalog: Catalog,
+  student: Student,
+  seats: Seats,
+) -> Set<CourseId> {
+  proved require student.transcript.follows_rules(catalog)
+  proved require @timetable.can_be_booked(catalog, student.transcript.terms, seats)
+
+  // In a large catalog, many courses are open at just the same times.
+  var fits_at = Map<List<List<Meeting>>, Bool>(), clashing = Set<CourseId>()
+  enrolled = @timetable.courses(catalog)
+  for id in 0..catalog.courses.size {
+    if enrolled.has(id) or not student.transcript.is_eligible(catalog, id) { continue }
+    times = seats.open_sections(catalog, id).map(it => catalog.sections[it].meetings)
+    fits = fits_at.get_or_insert_by(times, () => {
+      @timetable.could_add(catalog, student.transcript, seats, id)
+    })
+
+    if not fits { clashing.add(id) }
+  }
+
+  clashing
 }
 
 // Gives up the classes that aren't in the plan, and forgets the refusals that they caused. Returns
@@ -152,4 +177,15 @@ fn Choice.drop_spare_classes(edit self, catalog: Catalog) -> List<CourseId> {
   })
 
   spare
+}
+
+// A clash names one class, but giving up any other may have left an hour for that one to move to.
+fn Choice.forget_cured_clashes(edit self, catalog: Catalog, student: Student, seats: Seats) {
+  proved require student.transcript.follows_rules(catalog)
+  proved require @timetable.can_be_booked(catalog, student.transcript.terms, seats)
+
+  @refusals.retain((id, refusal) => {
+    refusal.obstacle is not :clash(..)
+      or not @timetable.could_add(catalog, student.transcript, seats, id)
+  })
 }

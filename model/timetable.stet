@@ -1,5 +1,6 @@
 // Fits a student's courses into sections that have seats and don't clash.
 
+import ./arrange { arrangement }
 import ./catalog { Catalog, CourseId, Season, SectionId }
 import ./obstacle { Obstacle }
 import ./transcript { Term, Transcript, go_together, is_legal_schedule }
@@ -27,6 +28,11 @@ pub fn Seats.new(catalog: Catalog, season: Season) -> Seats {
 
 pub spec fn Seats.are_free(self, sections: [SectionId]) -> Bool {
   every id in sections { id < @left.size and @left[id] > 0 }
+}
+
+// The course's sections that have a seat left.
+pub fn Seats.open_sections(self, catalog: Catalog, course: CourseId) -> List<SectionId> {
+  catalog.courses[course].sections.filter(id => @left[id] > 0)
 }
 
 pub fn Seats.occupy(edit self, sections: [SectionId]) {
@@ -69,7 +75,7 @@ pub spec fn Timetable.fits_wherever(self, catalog: Catalog, other: Timetable) ->
 }
 
 // Adds a course that the student is eligible for, or returns what's in the way. To make room, it
-// may move one of their other courses to another section.
+// moves just one of their other courses to another section if that will do, or else any number.
 pub fn Timetable.add(
   edit self,
   catalog: Catalog,
@@ -106,7 +112,75 @@ pub fn Timetable.add(
     }
   }
 
-  @obstacle_to(catalog, seats, course)
+  self = @rearranged_for(catalog, student, seats, course)
+    else return @obstacle_to(catalog, seats, course)
+  none
+}
+
+pub fn Timetable.could_add(
+  self,
+  catalog: Catalog,
+  student: Transcript,
+  seats: Seats,
+  course: CourseId,
+) -> Bool {
+  proved require student.follows_rules(catalog) and @can_be_booked(catalog, student.terms, seats)
+
+  var trial = copy self
+  trial.add(catalog, student, seats, course) is none
+}
+
+// The same courses and one more, in whichever sections have a seat and go together.
+fn Timetable.rearranged_for(
+  self,
+  catalog: Catalog,
+  student: Transcript,
+  seats: Seats,
+  course: CourseId,
+) -> Timetable? {
+  proved require student.follows_rules(catalog) and @can_be_booked(catalog, student.terms, seats)
+  claim if result is some(moved) { moved.can_be_booked(catalog, student.terms, seats) }
+  claim if result is some(moved) {
+    catalog.load_of(moved.sections) == catalog.load_of(@sections) + catalog.courses[course].credits
+  }
+
+  claim if result is some(moved) {
+    every id in moved.sections {
+      catalog.sections[id].course == course or @holds(catalog, catalog.sections[id].course)
+    }
+  }
+
+  if catalog.courses[course].sections.all(id => seats.left[id] == 0) { return none }
+
+  // A class stays where it is, if it can.
+  options = (@courses(catalog) + [course]).map(id => {
+    seats.open_sections(catalog, id).sorted_by(section => not @sections.has(section))
+  })
+
+  // The search only proposes, and each section comes in by the usual way.
+  found = try arrangement(catalog, options)
+  var moved = Timetable()
+  for at, held in @sections {
+    invariant moved.can_be_booked(catalog, student.terms, seats)
+    invariant catalog.load_of(moved.sections) == catalog.load_of(@sections[..at])
+    invariant every id in moved.sections { @holds(catalog, catalog.sections[id].course) }
+
+    section = section_of(catalog, found, catalog.sections[held].course)
+    if not moved.add_section(catalog, student, seats, section) { return none }
+  }
+
+  if moved.add_section(catalog, student, seats, section_of(catalog, found, course)) {
+    moved
+  } else {
+    none
+  }
+}
+
+fn section_of(catalog: Catalog, sections: [SectionId], course: CourseId) -> SectionId {
+  claim result < catalog.sections.size and catalog.sections[result].course == course
+
+  sections.first_where(id => catalog.sections[id].course == course)
+    else panic("an arrangement has a section of each course")
 }
 
 // Giving up a course frees its credits once, since no two of the sections are of the same course.

@@ -33,6 +33,19 @@ test "another course moves to make room" {
   expect register([at("A", [9, 10]), at("B", [9])]) == (["A fall 10", "B fall 9"], [])
 }
 
+test "every class moves if that's what it takes, and one that isn't in the way stays" {
+  count = each(2, 6, 12)
+  row = List.filled_by(count, hour => at("R{hour}", [hour, hour + 1]))
+  (names, obstacles) = register([at("B", [21, 22])] + row + [at("A", [0])])
+  moved = List.filled_by(count, hour => "R{hour} fall {hour + 1}")
+  expect obstacles == [] and names == (moved + ["A fall 0", "B fall 21"]).sorted()
+}
+
+test "one class moves in preference to two" {
+  courses = [at("A", [9, 10]), at("B", [10, 11]), at("C", [13, 14]), at("D", [9, 13])]
+  expect register(courses) == (["A fall 9", "B fall 10", "C fall 14", "D fall 13"], [])
+}
+
 test "a clash names the course that's in the way, and changes nothing" {
   expect register([at("A", [9, 10]), at("B", [10]), at("C", [10])])
     == (["A fall 9", "B fall 10"], [:clash(2, 1, fall)])
