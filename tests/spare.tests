@@ -6,16 +6,16 @@ import /model/samples { all_of, cohort, college, course, names, one_of, section 
 import /model/scenario { Cohort, Course, Degree, Requirement, Scenario }
 
 // A course with a seat for everyone.
-fn open(id: Str, credits: u16 = 3, after: Str = "") -> Course {
+pub fn open(id: Str, credits: u16 = 3, after: Str = "") -> Course {
   sections = [section("fall", capacity: 1000), section("spring", capacity: 1000)]
   Course { ..course(id, after, sections), credits }
 }
 
-fn credits_from(min_credits: u32, courses: Str) -> Requirement {
+pub fn credits_from(min_credits: u32, courses: Str) -> Requirement {
   Requirement { courses: names(courses), min_credits }
 }
 
-fn hundred_students(
+pub fn hundred_students(
   seed: u64,
   courses: [Course],
   requirements: [Requirement],
@@ -32,7 +32,7 @@ fn history(student: StudentRecord) -> Text {
 }
 
 // The different histories that the students have. They all have to graduate on time.
-fn histories(input: Scenario) -> List<Text> {
+pub fn histories(input: Scenario) -> List<Text> {
   students = simulate_scenario(input).students
   expect students.count(student => not student.graduated or student.extra_terms.size > 0) == 0
   Set.of(students.map(history)).keys().sorted()
