@@ -2,7 +2,7 @@
 // and the report. It shares no code with the library, so it also covers reading and reporting.
 
 import ./colleges {
-  random_college, with_busy_day, with_major_changes, with_more_choice, with_more_circles,
+  random_college, with_busy_day, with_core, with_major_changes, with_more_choice, with_more_circles,
 }
 import ./routes { Route, courses_named, includes, plans_after, routes_to }
 import /curriculum { simulate_scenario }
@@ -17,6 +17,7 @@ pub fn any_college(seed: u64) -> Scenario {
     with_major_changes(with_more_choice(input)),
     with_major_changes(with_more_circles(input)),
     with_busy_day(with_more_choice(input), hours: 4),
+    with_core(input),
   )
 }
 

@@ -97,6 +97,32 @@ pub fn with_more_circles(college: Scenario) -> Scenario {
   input
 }
 
+// The same college, where each degree has a compulsory core, and choices among the other courses.
+// Most courses have one prerequisite, which may or may not be in the core.
+pub fn with_core(college: Scenario) -> Scenario {
+  var rng = random.stream(college.seed, 5), input = copy college
+  names = college.courses.map(course => course.id)
+  for at, edit course in input.courses {
+    course.prerequisites.clear()
+    if at == 0 or rng.chance(0.2) { continue }
+    for _ in 0..if rng.chance(0.8) { 1 } else { 2 } {
+      course.prerequisites.push(rng.sample(names[..at], if rng.chance(0.75) { 1 } else { 2 }))
+    }
+  }
+
+  for edit degree in input.degrees {
+    degree.total_credits /= 4
+    degree.requirements = [Requirement { courses: rng.sample(names, rng.between(1, 3)) }]
+    for _ in 0..rng.between(1, 2) {
+      courses = rng.sample(names[names.size / 2..], rng.between(2, 4))
+      min_courses = u32(rng.between(1, max(1, courses.size / 2)))
+      degree.requirements.push(Requirement { courses, min_courses })
+    }
+  }
+
+  input
+}
+
 // The same college, where each course has up to three sections a season, all in these few hours of
 // a Monday. Some run over into the next hour.
 pub fn with_busy_day(college: Scenario, hours: Int) -> Scenario {

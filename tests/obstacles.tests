@@ -35,7 +35,7 @@ fn cohort_of(input: Scenario, student: StudentRecord) -> Cohort {
 }
 
 // The longest chain that starts with this course, where each of the others is waiting for the last.
-fn chain_from(input: Scenario, first: Str, others: [Text], passed: Set<Text>) -> Int {
+pub fn chain_from(input: Scenario, first: Str, others: [Text], passed: Set<Text>) -> Int {
   rest = others.filter(name => name != first)
   waiting = rest.filter(name => course_named(input, name).prerequisites.any(group => {
     group.has(first) and not group.any(option => passed.has(option))

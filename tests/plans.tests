@@ -14,7 +14,7 @@ import /model/scenario { Scenario }
 import /model/timetable { Seats }
 
 // Whether a student could take all of these courses, in some order, and graduate by them.
-fn is_enough(input: Scenario, major: Str, year: Int, courses: Set<Text>) -> Bool {
+pub fn is_enough(input: Scenario, major: Str, year: Int, courses: Set<Text>) -> Bool {
   var passed = Set<Text>()
   for _ in 0..courses.size {
     next = input.courses.first_where(course => {
@@ -31,7 +31,7 @@ pub fn names_of(offered: Catalog, courses: [CourseId]) -> List<Text> {
   courses.map(id => offered.courses[id].name)
 }
 
-fn passed_before(offered: Catalog, turn: Turn) -> List<Text> {
+pub fn passed_before(offered: Catalog, turn: Turn) -> List<Text> {
   names_of(offered, turn.student.transcript.terms.flat_map(term => term.passed))
 }
 

@@ -23,7 +23,7 @@ fn with_closed_courses(college: Scenario) -> Scenario {
   input
 }
 
-fn is_open(course: Course, cohort: Cohort) -> Bool {
+pub fn is_open(course: Course, cohort: Cohort) -> Bool {
   course.credits <= cohort.max_credits and course.sections.any(section => section.capacity > 0)
 }
 
