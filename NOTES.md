@@ -3,7 +3,6 @@
 ## Open questions
 - With no setback, may a student move to a plan that's shorter, but leaves a course that they've passed unneeded? Today they may not, even where it would save a term.
 - If all of a student's other courses are waiting for a prerequisite, but none would have fitted in that term's credits anyway, is the chain or the credit limit to blame? Today it's the chain, though removing the prerequisite might save nothing. In the same way, a refused course is blamed even if an equally urgent one took the only place that there was for either.
-- Should a student prefer an elective whose prerequisites they need anyway? Today only the length of its chain counts, and then taste. So some take a prerequisite that others avoid, and the extra term is put down to the credit limit in term 0.
 - Must a student repeat an elective that they've failed once? Today they may, but they choose afresh, and so may take another that they like better.
 - Is it enough that a student nearly always finds an open substitute? If replacing one course makes another class spare, their plans can go round in a circle, and they then stop with the latest. That left an open substitute untaken in 28 registrations, over 75,000 small, crowded colleges.
 
@@ -36,7 +35,10 @@ Choosing courses
 - Where either of two courses could go, but not both, they keep the one that they'd prefer as an elective.
 - They try first for the course that starts the longest chain. Ties go to the one that directly unlocks more, then to a required one, and then to the one that's offered in fewer seasons.
 - Among electives they take the one with the shortest chain of prerequisites left, and then follow their own random taste. Any course may fill out a degree's total credits.
-- If an elective or one choice of prerequisite is refused, they take another that's as easy to reach, before they go on to less urgent courses. They don't take a longer route unless it can never be had.
+- They don't plan a prerequisite just for an elective, or for one choice of prerequisite, if another would do whose own prerequisites they've passed or must take anyway, and their best case would be no longer by it. That other one mustn't be closed to them, or add a course that they've failed more than once to the route.
+- They must take a course anyway if a requirement can't be met without it, or if there's no open way around it to such a course.
+- A prerequisite that a requirement would then be short without, even the degree's total, isn't just for the elective.
+- If an elective or one choice of prerequisite is refused, they take another that's as easy to reach, before they go on to less urgent courses. A refusal doesn't send them by a longer route unless the course can never be had.
 - One failure doesn't put them off an elective. Each further one counts as one more course in its chain.
 - Once they've given up on 16 refused courses in a term, they look only at those that fit their timetable. The rest don't count as having turned them away.
 - They plan around a course that has no sections, no seats or too many credits for them, if there's any way to graduate without it.

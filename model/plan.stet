@@ -1,5 +1,7 @@
 // Works out which courses a student still means to take, and which of them matter most.
 
+part detours
+
 import ./catalog { Catalog, Course, CourseId, Requirement }
 import ./spare {
   covered_courses, could_graduate, in_order_of_taking, is_enough, is_spare, spare_courses,
@@ -97,6 +99,11 @@ fn credits_of(catalog: Catalog, steps: [Step]) -> Int {
   steps.sum(step => Int(catalog.courses[step.course].credits))
 }
 
+// The fewest terms that just these courses could take. As in `is_longer_than`, each counts in full.
+fn best_case(catalog: Catalog, steps: [Step], max_credits: Int) -> Int {
+  max(steps.first()?.chain else 0, credits_of(catalog, steps).ceil_div(max_credits))
+}
+
 pub fn Plan.terms_of_credits(self, max_credits: Int) -> Int { @credits.ceil_div(max_credits) }
 
 // The plan that a student would make from nothing between terms, when no course is blocked.
@@ -150,7 +157,7 @@ pub fn Plan.new(
   var draft = Draft(catalog, student, is_blocked)
 
   // What's compulsory goes in first, so that it can count toward the choices.
-  requirements = catalog.degrees[student.transcript.degree].requirements
+  requirements = requirements_of(catalog, student)
   for requirement in requirements {
     if requirement.min_courses < requirement.courses.size { continue }
     for id in requirement.courses { draft.add(id, is_elective: false) }
@@ -170,7 +177,13 @@ pub fn Plan.new(
 
   // A course that they already have a seat in is no wait, however little room they have left.
   for id in enrolled { draft.efforts[id] = own_effort(student, id) }
-  wasted = draft.drop_spare_courses(catalog, student, requirements)
+  var wasted = draft.drop_spare_courses(catalog, student, requirements)
+  while draft.without_a_detour(catalog, student) is some(shorter) {
+    decreases draft.steps.size
+
+    draft = shorter
+    wasted = draft.drop_spare_courses(catalog, student, requirements)
+  }
 
   // That the steps above plan enough isn't proved, so it's checked.
   if not could_graduate(catalog, requirements, draft.is_covered) {
@@ -178,6 +191,10 @@ pub fn Plan.new(
   }
 
   draft.finish(catalog, student, wasted)
+}
+
+fn requirements_of(catalog: Catalog, student: Student) -> [Requirement] {
+  catalog.degrees[student.transcript.degree].requirements
 }
 
 // A term's wait is less effort than one more course, so nobody takes a longer route to avoid it.
@@ -305,6 +322,17 @@ fn Draft.add(edit self, course: CourseId, is_elective: Bool) {
   @pending.push(course)
 }
 
+fn Draft.drop(edit self, catalog: Catalog, student: Student, course: CourseId) {
+  proved require @is_in_step(catalog, student.transcript) and @steps.has(course)
+  claim @is_in_step(catalog, student.transcript)
+
+  @is_covered[course] = false
+  @steps.retain((id, _) => id != course)
+  if requirements_of(catalog, student)[@excess.requirement].lists(course) {
+    @excess.credits = max(0, @excess.credits - catalog.courses[course].credits)
+  }
+}
+
 // Returns the courses that were pending, along with the prerequisites that it planned for them.
 fn Draft.add_prerequisites(edit self, catalog: Catalog, student: Student) -> List<CourseId> {
   proved require @is_in_step(catalog, student.transcript)
@@ -352,11 +380,7 @@ fn Draft.add_electives(
   proved require @is_in_step(catalog, student.transcript)
   claim @is_in_step(catalog, student.transcript)
 
-  var short = Shortfall { courses: requirement.min_courses, credits: requirement.min_credits }
-  for id in requirement.courses {
-    if @is_covered[id] { short.count(catalog.courses[id]) }
-  }
-
+  var short = @shortfall(catalog, requirement)
   if short.is_made_up() { return none }
   is_for_credits = short.courses <= 0
 
@@ -383,6 +407,20 @@ fn Draft.add_electives(
 
 // What a requirement would still lack after the plan so far.
 type Shortfall { courses: Int, credits: Int }
+
+fn Draft.shortfall(
+  self,
+  catalog: Catalog,
+  requirement: Requirement,
+  without: [CourseId] = [],
+) -> Shortfall {
+  var short = Shortfall { courses: requirement.min_courses, credits: requirement.min_credits }
+  for id in requirement.courses {
+    if @is_covered[id] and not without.has(id) { short.count(catalog.courses[id]) }
+  }
+
+  short
+}
 
 fn Shortfall.count(edit self, course: Course) {
   @courses -= 1
@@ -415,12 +453,7 @@ fn Draft.drop_spare_courses(
 
     options = spare.filter(id => @steps.has(id)).map(id => @elective(catalog, student, id))
     worst = options.max_by(option => option.rank()) else break
-    @is_covered[worst.course] = false
-    @steps.retain((id, _) => id != worst.course)
-    if requirements[@excess.requirement].lists(worst.course) {
-      @excess.credits = max(0, @excess.credits - catalog.courses[worst.course].credits)
-    }
-
+    @drop(catalog, student, worst.course)
     spare = spare_courses(catalog, requirements, @is_covered)
   }
 

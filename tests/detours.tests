@@ -1,16 +1,17 @@
 // Checks that nobody takes a prerequisite just for an elective, if another needs nothing extra.
 
-import ./audit { any_college, course_named, credits_of, has_prerequisites }
+import ./audit { any_college, course_named, credits_of, has_prerequisites, passed_in_first }
 import ./obstacles { chain_from }
 import ./plans { is_enough, names_of, passed_before }
 import ./retired { is_open }
-import ./spare { histories, hundred_students, open }
+import ./spare { credits_from, histories, hundred_students, open }
+import /curriculum { simulate_scenario }
 import /model/campus { Turn, watch_run }
 import /model/catalog { Catalog }
 import /model/load
 import /model/plan { outlook }
-import /model/samples { all_of, one_of }
-import /model/scenario { Cohort, Course, Scenario }
+import /model/samples { all_of, names, one_of }
+import /model/scenario { Cohort, Course, Requirement, Scenario }
 
 test "an elective whose prerequisite is compulsory is preferred" (seed: u64) {
   courses =
@@ -31,6 +32,87 @@ test "but not if it would need another term" (seed: u64) {
   courses = core[..] + [open("P", after: "A3"), open("B"), open("Q", after: "B")]
   input = hundred_students(seed, courses, [all_of("A3"), one_of("P Q")], 3, max_credits: 6)
   expect histories(input) == ["A1 B/A2 Q/A3"]
+}
+
+// The different sets of courses that students graduate with. Each word is a course, which may be
+// followed by its groups of prerequisites, as in "X:A,B|C".
+fn courses_taken(catalog: Str, requirements: [Requirement], max_credits: u16 = 3) -> List<Text> {
+  courses = catalog.words().map(word => {
+    (id, after) = word.cut(':')
+    open(id, after: (after else "").replace(",", " "))
+  })
+
+  passed_by_graduates(hundred_students(0, courses, requirements, 8, max_credits))
+}
+
+fn passed_by_graduates(input: Scenario) -> List<Text> {
+  students = simulate_scenario(input).students
+  expect students.all(student => student.graduated)
+  records = students.map(it => passed_in_first(it, it.terms.size).keys().sorted().join(" "))
+  Set.of(records).keys().sorted()
+}
+
+test "a course has to be taken anyway if the compulsory ones leave no way around it" {
+  p_or_q = [all_of("X"), one_of("P Q")]
+  expect courses_taken("A X:A P:A B Q:B", p_or_q) == ["A P X"]
+  expect courses_taken("A C:A D:A X:C|D P:A B Q:B", p_or_q) == ["A C P X"]
+  expect courses_taken("A C X:A|C P:A|C B Q:B", p_or_q) == ["A P X"]
+  expect courses_taken("A X P:A B Q:B", [credits_from(6, "A X"), one_of("P Q")]) == ["A P X"]
+}
+
+test "students follow their taste if each elective needs a course that they could avoid" {
+  expect courses_taken("A C X:A|C P:A B Q:B", [all_of("X"), one_of("P Q")], 9).has("A B Q X")
+}
+
+test "or if the prerequisite counts toward a requirement" {
+  requirements = [all_of("A"), one_of("P Q"), one_of("B Y Z")]
+  expect courses_taken("A P:A B Q:B Y Z", requirements).has("A B Q")
+}
+
+test "electives that share a prerequisite are replaced together" {
+  two = Requirement { courses: names("P1 P2 Q1 Q2"), min_courses: 2 }
+  catalog = each("A1 A2:A1 P1:A2 P2:A2 B Q1:B Q2:B", "A1 A2:A1 A3:A2 P1:A3 P2:A3 B Q1:B Q2:Q1")
+  core = if catalog.contains("A3") { "A1 A2 A3" } else { "A1 A2" }
+  expect courses_taken(catalog, [all_of(core), two]) == ["{core} P1 P2"]
+}
+
+test "a whole chain goes with its elective, and the first choice that's listed takes its place" {
+  catalog = "A1 A2:A1 A3:A2 P:A3 R:A3 B C:B Q:C X:Q|R|P"
+  expect courses_taken(catalog, [all_of("A3 X")]) == ["A1 A2 A3 R X"]
+}
+
+test "an elective with too many credits is passed over for the next that needs nothing extra" {
+  electives = [open("Big", 9, "A"), open("P", after: "A"), open("Q", 1, "B")]
+  courses = [open("A"), open("R", 9), open("B", 1)][..] + electives
+  input = hundred_students(0, courses, [all_of("A R"), one_of("Big P Q")], 8, max_credits: 10)
+  expect passed_by_graduates(input).filter(it => it.contains("Q")) == []
+}
+
+test "a closed course or repeated failures put a student off the route that needs nothing extra" {
+  p = open("P", after: "A")
+  off = each(
+    Course { ..p, sections: [] },
+    Course { ..p, credits: 7 },
+    Course { ..p, pass_rate: 0.0 },
+  )
+  courses = [open("A"), off, open("B"), open("Q", after: "B")]
+  input = hundred_students(0, courses, [all_of("A"), one_of("P Q")], 8, max_credits: 6)
+  expect passed_by_graduates(input) == ["A B Q"]
+}
+
+test "so do failures of the compulsory course, unless both routes go through it" {
+  (needs, takes_b) = each(("B", true), ("A B", false))
+  courses = [
+    Course { ..open("A"), pass_rate: 0.0 },
+    open("P", after: "A"),
+    open("B"),
+    open("Q", after: needs),
+  ]
+  input = hundred_students(0, courses, [all_of("A"), one_of("P Q")], 8, max_credits: 6)
+  for student in simulate_scenario(input).students {
+    expect not passed_in_first(student, 2).has("B")
+      and passed_in_first(student, 3).has("B") == takes_b
+  }
 }
 
 // The courses that the degree requires outright, and the prerequisites that they leave no choice

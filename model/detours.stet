@@ -1,0 +1,219 @@
+// Takes detours out of a plan. A detour is a prerequisite that's planned just for an elective, or
+// for one choice of prerequisite, where another would do that needs nothing extra.
+
+part of plan
+
+// The courses that a requirement can't be met without.
+fn compulsory_in(catalog: Catalog, requirement: Requirement) -> List<CourseId> {
+  if requirement.min_courses == requirement.courses.size { return requirement.courses }
+
+  credits = requirement.courses.sum(id => Int(catalog.courses[id].credits))
+  requirement.courses.filter(id => credits - catalog.courses[id].credits < requirement.min_credits)
+}
+
+// What a student has to take whatever they choose.
+type Core {
+  compulsory: Set<CourseId>,
+  // Those, and each course on any open route to them.
+  routes: Set<CourseId>,
+}
+
+fn Core.new(catalog: Catalog, requirements: [Requirement], efforts: [Int]) -> Core {
+  var compulsory = Set<CourseId>()
+  for requirement in requirements {
+    compulsory.extend(
+      compulsory_in(catalog, requirement).filter(id => efforts[id] < impossible_effort)
+    )
+  }
+
+  var routes = copy compulsory, pending = compulsory.keys()
+  while pending.pop() is some(course) {
+    for group in catalog.courses[course].prerequisites {
+      for option in group {
+        if efforts[option] < impossible_effort and routes.add(option) { pending.push(option) }
+      }
+    }
+  }
+
+  Core { compulsory, routes }
+}
+
+// Whether there's no way through the compulsory courses without one of these.
+fn Core.needs_one_of(self, catalog: Catalog, group: [CourseId]) -> Bool {
+  if group.any(id => @compulsory.has(id)) { return true }
+  if not group.any(id => @routes.has(id)) { return false }
+
+  others = @routes.keys().filter(id => not group.has(id)).sorted()
+  not in_order_of_taking(catalog, others).has_all(@compulsory)
+}
+
+// The same plan without one of its detours, if it has any that can go at no cost to its best case.
+fn Draft.without_a_detour(self, catalog: Catalog, student: Student) -> Draft? {
+  proved require @is_in_step(catalog, student.transcript)
+  claim if result is some(shorter) { shorter.is_in_step(catalog, student.transcript) }
+
+  if @links.is_empty() { return none }
+
+  core = Core(catalog, requirements_of(catalog, student), @efforts)
+  var extras = Set<CourseId>()
+  for (prerequisite, choice) in @links {
+    if core.compulsory.has(prerequisite) or extras.has(prerequisite) { continue }
+    if @stand_ins(catalog, student, core, choice).is_empty() { continue }
+    extras.add_all(@leading_to(prerequisite).difference(core.compulsory))
+  }
+
+  for extra in extras {
+    // Several choices may share it, and it only goes with the last of them.
+    var trial = copy self
+    for choice in reverse @following(extra) {
+      trial = trial.with_stand_in(catalog, student, core, choice, extra) else continue
+      if not trial.steps.has(extra) { return trial }
+    }
+  }
+
+  none
+}
+
+// The course, and the planned courses that it's waiting for, directly or not.
+fn Draft.leading_to(self, last: CourseId) -> Set<CourseId> {
+  var found = Set.of([last])
+  for (prerequisite, course) in @links {
+    if found.has(course) { found.add(prerequisite) }
+  }
+
+  found
+}
+
+// The planned courses that are waiting for this one, each after those that it waits for.
+fn Draft.following(self, first: CourseId) -> List<CourseId> {
+  var found = Set<CourseId>()
+  for (prerequisite, course) in reverse @links {
+    if prerequisite == first or found.has(prerequisite) { found.add(course) }
+  }
+
+  found.keys()
+}
+
+// The open courses that might do in place of a planned one, and whose prerequisites the student has
+// passed or must take anyway. The one that they'd prefer is first.
+fn Draft.stand_ins(
+  self,
+  catalog: Catalog,
+  student: Student,
+  core: Core,
+  choice: CourseId,
+) -> List<CourseId> {
+  if core.compulsory.has(choice) { return [] }
+
+  var options = @options_beside(catalog, student, choice).filter(id => {
+    if @is_covered[id] or @efforts[id] >= impossible_effort { return false }
+    catalog.courses[id].prerequisites.all(group => {
+      group.any(option => student.transcript.has_passed(option))
+        or (group.any(option => @is_covered[option]) and core.needs_one_of(catalog, group))
+    })
+  })
+
+  // Among prerequisites that are as easy, a student takes the first that's listed.
+  if @links.any(link => link.0 == choice) {
+    options.sort_by(id => @efforts[id])
+  } else {
+    options.sort_by(id => @elective(catalog, student, id).rank())
+  }
+
+  options
+}
+
+// The courses of a group of prerequisites, or else a requirement, that depends on this choice.
+fn Draft.options_beside(
+  self,
+  catalog: Catalog,
+  student: Student,
+  choice: CourseId,
+) -> List<CourseId> {
+  waiting = @links.filter(link => link.0 == choice).map(link => link.1)
+  groups =
+    waiting.flat_map(id => catalog.courses[id].prerequisites.filter(group => group.has(choice)))
+  if groups.first_where(group => group.all(id => id == choice or not @is_covered[id]))
+      is some(group) {
+    return group
+  }
+
+  for requirement in requirements_of(catalog, student) {
+    if not @shortfall(catalog, requirement, without: [choice]).is_made_up() {
+      return requirement.courses
+    }
+  }
+
+  // The group's other planned courses can only be reached through this one.
+  groups.flat_map(group => group)
+}
+
+// The plan with another course in place of `choice`, and a best case that's no longer. It leaves
+// out the `extra` prerequisite too, unless some other course is still waiting for that.
+fn Draft.with_stand_in(
+  self,
+  catalog: Catalog,
+  student: Student,
+  core: Core,
+  choice: CourseId,
+  extra: CourseId,
+) -> Draft? {
+  proved require @is_in_step(catalog, student.transcript)
+  claim if result is some(changed) { changed.is_in_step(catalog, student.transcript) }
+
+  step = try @steps.get(choice)
+  options = @stand_ins(catalog, student, core, choice)
+  if options.is_empty() { return none }
+
+  // A prerequisite that a requirement depends on isn't planned just for the choice.
+  requirements = requirements_of(catalog, student)
+  shortfalls = requirements.map(it => @shortfall(catalog, it, without: [choice, extra]))
+  terms = @best_case(catalog, student)
+  for other in options {
+    // An effort counts a chain and its failures. If this chain is too long, so are those that
+    // follow.
+    if @efforts[other] / course_effort - student.failures.size > terms { break }
+    if not makes_up(catalog, requirements, shortfalls, other) { continue }
+
+    var trial = copy self
+    trial.add(other, step.is_elective)
+    prove trial.is_in_step(catalog, student.transcript) and trial.steps.has(choice)
+    trial.drop(catalog, student, choice)
+    if not could_graduate(catalog, requirements, trial.is_covered) { continue }
+
+    // It goes first, since it may not be the only course that has become spare.
+    spare = spare_courses(catalog, requirements, trial.is_covered)
+    if trial.steps.has(extra) and spare.has(extra) { trial.drop(catalog, student, extra) }
+    _ = trial.drop_spare_courses(catalog, student, requirements)
+    trial.relink(catalog, student)
+
+    new_route = trial.leading_to(other).difference(@leading_to(choice))
+    is_put_off = new_route.any(id => own_effort(student, id) > course_effort)
+    if not is_put_off and trial.best_case(catalog, student) <= terms { return trial }
+  }
+
+  none
+}
+
+// Whether this one course would make up what each of the requirements lacks.
+fn makes_up(
+  catalog: Catalog,
+  requirements: [Requirement],
+  shortfalls: [Shortfall],
+  course: CourseId,
+) -> Bool {
+  for at, requirement in requirements {
+    var short = copy shortfalls[at]
+    if requirement.lists(course) { short.count(catalog.courses[course]) }
+    if not short.is_made_up() { return false }
+  }
+
+  true
+}
+
+fn Draft.best_case(self, catalog: Catalog, student: Student) -> Int {
+  proved require @is_in_step(catalog, student.transcript)
+
+  var draft = copy self
+  best_case(catalog, draft.ranked(catalog), student.cohort.max_credits)
+}
