@@ -98,6 +98,17 @@ test "a passed course isn't wasted by a change of mind" (seed: u64) {
   expect histories(with_shortcut(seed, open("B"), 2)) == ["A P/B"]
 }
 
+// Q looks the easier at first, but its four prerequisites need a fifth term.
+test "a passed course is wasted to save a term" (seed: u64) {
+  core = [open("A1"), open("A2", after: "A1"), open("A3", after: "A2"), open("A4", after: "A3")]
+  by_p = [open("F", after: "A2"), open("P", after: "F")]
+  by_q = names("B1 B2 B3 B4").map(id => open(id))
+    + [open("C", after: "B1 B2 B3 B4"), open("Q", after: "C")]
+  input =
+    hundred_students(seed, core[..] + by_p + by_q, [all_of("A4"), one_of("P Q")], 4, max_credits: 6)
+  expect histories(input).all(taken => taken.count("/") == 3 and taken.ends_with("/A3 F/A4 P"))
+}
+
 test "a passed course may be wasted to get around a setback" (seed: u64) {
   full_in_spring = course("B", "", [section("fall"), section("spring", capacity: 0)])
   expect histories(with_shortcut(seed, full_in_spring, 2)) == ["A P/C"]
