@@ -123,6 +123,30 @@ pub fn with_core(college: Scenario) -> Scenario {
   input
 }
 
+// The same college, where each degree also needs one of two new courses. One has many prerequisites
+// side by side, and the other has a chain, so either may be the quicker.
+pub fn with_wide_route(college: Scenario) -> Scenario {
+  var rng = random.stream(college.seed, 6), input = copy college
+  wide = List.filled_by(rng.between(2, 6), at => "W{at}")
+  deep = List.filled_by(rng.between(1, 3), at => "D{at}")
+  var added = wide.map(id => random_course(edit rng, id, [], college.seasons))
+  var last = pick(edit rng, college.courses.map(course => course.id))
+  for id in deep + ["Deep"] {
+    added.push(Course { ..random_course(edit rng, id, [], college.seasons), prerequisites: [[last]] })
+    last = id
+  }
+
+  prerequisites = wide.map(id => List.filled(1, id))
+  added.push(Course { ..random_course(edit rng, "Wide", [], college.seasons), prerequisites })
+  input.courses += added
+  for edit degree in input.degrees {
+    degree.total_credits = 0
+    degree.requirements.push(Requirement { courses: ["Wide", "Deep"], min_courses: 1 })
+  }
+
+  input
+}
+
 // The same college, where each course has up to three sections a season, all in these few hours of
 // a Monday. Some run over into the next hour.
 pub fn with_busy_day(college: Scenario, hours: Int) -> Scenario {

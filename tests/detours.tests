@@ -134,7 +134,7 @@ fn must_take(input: Scenario, major: Str, year: Int, passed: Set<Text>) -> Set<T
 }
 
 // No way of linking these courses to their prerequisites gives a longer best case than this.
-fn most_terms(input: Scenario, cohort: Cohort, planned: [Text], passed: Set<Text>) -> Int {
+pub fn most_terms(input: Scenario, cohort: Cohort, planned: [Text], passed: Set<Text>) -> Int {
   chain = planned.map(name => chain_from(input, name, planned, passed)).max() else 0
   max(chain, credits_of(input, planned).ceil_div(cohort.max_credits))
 }
