@@ -1,7 +1,6 @@
 # Notes
 
 ## Open questions
-- With no setback, may a student move to a plan that's shorter, but leaves a course that they've passed unneeded? Today they may not, even where it would save a term.
 - If all of a student's other courses are waiting for a prerequisite, but none would have fitted in that term's credits anyway, is the chain or the credit limit to blame? Today it's the chain, though removing the prerequisite might save nothing. In the same way, a refused course is blamed even if an equally urgent one took the only place that there was for either.
 - Must a student repeat an elective that they've failed once? Today they may, but they choose afresh, and so may take another that they like better.
 - Is it enough that a student nearly always finds an open substitute? If replacing one course makes another class spare, their plans can go round in a circle, and they then stop with the latest. That left an open substitute untaken in 28 registrations, over 75,000 small, crowded colleges.
@@ -44,7 +43,8 @@ Choosing courses
 - They plan around a course that has no sections, no seats or too many credits for them, if there's any way to graduate without it.
 - Where alternative prerequisites form a circle, they take the easiest way into it, whatever order the courses are listed in.
 - If a replacement makes one of their classes spare, they give it up, and try again for what it kept them from. A clash with a class that they gave up isn't an obstacle, and nor is one that giving it up has cured.
-- They plan afresh each term, but keep to their old plan if the new one would make a course that they've passed unneeded. They only waste one after failing a course, changing major, or finding a course full, clashing or not offered.
+- They plan afresh each term, but keep to their old plan if the new one would make a course that they've passed unneeded, unless its best case is fewer terms. That outranks doing without a prerequisite. Otherwise they only waste one after failing a course, changing major, or finding a course full, clashing or not offered.
+- When they compare the best cases of two plans, each course counts in full, even if only some of its credits are needed.
 - They take the first section that has a seat and fits. If none does, they move one other class to make room, and failing that as many as it takes, among the sections that have a seat.
 
 Terms

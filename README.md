@@ -126,7 +126,8 @@ These are only tested, mostly over small random colleges:
 - That a student who's refused a course takes an open one that would do as well, ahead of less urgent classes. This is tested where each course has one exact substitute.
 - That each obstacle is one that its student really met, given what they were planning, and that a refusal that cost them nothing isn't blamed ahead of a failed course. Beyond that, which of several gets the blame is mostly tested by examples.
 - A fix's figures, against a run of the scenario with that change made, and that the most blamed decisions are tried first.
-- Which courses students prefer, when they may waste one that they've passed, the order of registration, and the rates of passing and changing major.
+- That between terms, a student with no setback wastes a passed course just when their fresh plan is shorter for it.
+- Which courses students prefer, when else they may waste one, the order of registration, and the rates of passing and changing major.
 - The Go package, and that a run repeats exactly.
 
 These are checked at run time, and a fault in one ends the call with an error: indexes, arithmetic, that each new plan is enough to graduate, that no requirement counts a course twice, and that the catalog's courses list only their own sections.

@@ -115,7 +115,7 @@ pub fn outlook(catalog: Catalog, student: Student) -> Plan {
 }
 
 // The student's next plan, once the term that they registered for by this one is on their record.
-// They choose afresh, but without a setback they won't waste a course that they've passed.
+// They choose afresh, but without a setback they only waste a passed course to save a term.
 pub fn Plan.after_term(self, catalog: Catalog, student: Student, had_setback: Bool) -> Plan {
   proved require student.transcript.follows_rules(catalog)
   proved require had_setback or @suits(catalog, student.transcript)
@@ -140,7 +140,13 @@ pub fn Plan.after_term(self, catalog: Catalog, student: Student, had_setback: Bo
     unfold is_just_enough(catalog, student.transcript.degree, student.transcript.terms, @courses())
   }
 
-  draft.finish(catalog, student, @wasted)
+  kept = draft.finish(catalog, student, @wasted)
+  limit = student.cohort.max_credits
+  if best_case(catalog, fresh.steps, limit) < best_case(catalog, kept.steps, limit) {
+    fresh
+  } else {
+    kept
+  }
 }
 
 // The plan includes the `enrolled` courses, unless it could do without them. Where there's a

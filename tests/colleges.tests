@@ -132,7 +132,11 @@ pub fn with_wide_route(college: Scenario) -> Scenario {
   var added = wide.map(id => random_course(edit rng, id, [], college.seasons))
   var last = pick(edit rng, college.courses.map(course => course.id))
   for id in deep + ["Deep"] {
-    added.push(Course { ..random_course(edit rng, id, [], college.seasons), prerequisites: [[last]] })
+    added.push(Course {
+      ..random_course(edit rng, id, [], college.seasons),
+      prerequisites: [[last]],
+    })
+
     last = id
   }
 

@@ -2,6 +2,7 @@
 
 import ./audit { any_college, finishes, has_prerequisites, with_nothing_in_the_way }
 import ./colleges { random_college, with_more_choice }
+import ./waste { has_saved_a_term, has_wasted_more }
 import /curriculum { simulate_scenario }
 import /model/campus { Turn, watch_run }
 import /model/catalog { Catalog, CourseId }
@@ -129,23 +130,43 @@ test "plans and timetables are as sound for those who compete for seats and chan
   }
 }
 
+fn wasted_to_save_a_term(input: Scenario, offered: Catalog, turns: [Turn]) -> Bool {
+  for at in 1..turns.size {
+    if has_wasted_more(input, offered, turns[at - 1], turns[at])
+        and has_saved_a_term(input, offered, turns[at - 1], turns[at]) {
+      return true
+    }
+  }
+
+  false
+}
+
 fn check_records(seed: u64) {
   input =
     with_nothing_in_the_way(each(random_college(seed), with_more_choice(random_college(seed))))
-  for student in simulate_scenario(input).students {
+  offered = load.read_catalog(input)
+  turns = watch_run(offered, input)
+  for number, student in simulate_scenario(input).students {
+    expect student.graduated
+    if wasted_to_save_a_term(input, offered, turns[number]) { continue }
+
     taken = Set.of(student.terms.flat_map(term => term.classes.map(class => class.course)))
     unneeded = taken.keys().filter(name => {
       is_enough(input, student.major, student.catalog_year, taken.filter(it => it != name))
     })
 
-    expect student.graduated and unneeded == []
+    expect unneeded == []
   }
 }
 
-test "with nothing in their way, nobody graduates with a course that they didn't need" (seed: u64) {
+test "with nothing in their way, nobody graduates with a needless course, unless they saved a term" (
+  seed: u64,
+) {
   check_records(seed)
 }
 
 test "planning afresh doesn't waste a passed course" { check_records(12) }
 
 test "a full load is no reason to waste a passed course" { check_records(9980720328602858585) }
+
+test "a shorter plan is a reason to waste one" { check_records(361551100772796669) }

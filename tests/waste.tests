@@ -34,19 +34,32 @@ fn unneeded(input: Scenario, offered: Catalog, turn: Turn, planned: [Text]) -> S
   })
 }
 
+// What's left of the plan that the student registered by in their last turn.
+fn left_of_plan(offered: Catalog, last: Turn, turn: Turn) -> List<Text> {
+  passed = passed_before(offered, turn)
+  planned_in(offered, last.choice.plan).filter(name => not passed.has(name))
+}
+
+// Whether they came to this turn with a plan that wastes a course that their last one didn't.
+pub fn has_wasted_more(input: Scenario, offered: Catalog, last: Turn, turn: Turn) -> Bool {
+  wasted = unneeded(input, offered, turn, planned_in(offered, turn.student.plan))
+  not unneeded(input, offered, turn, left_of_plan(offered, last, turn)).has_all(wasted)
+}
+
+pub fn has_saved_a_term(input: Scenario, offered: Catalog, last: Turn, turn: Turn) -> Bool {
+  passed = Set.of(passed_before(offered, turn))
+  best_case(input, offered, turn, turn.student.plan)
+    < most_terms(input, turn.student.cohort, left_of_plan(offered, last, turn), passed)
+}
+
 fn check_change_of_plan(input: Scenario, offered: Catalog, last: Turn, turn: Turn) {
   term = turn.student.transcript.terms.last() else panic("it isn't their first turn")
   if term.passed.size < term.sections.size or term.next_degree != term.degree { return }
 
-  plan = turn.student.plan
-  terms = best_case(input, offered, turn, plan)
-  expect terms <= best_case(input, offered, turn, outlook(offered, turn.student))
-
-  passed = Set.of(passed_before(offered, turn))
-  kept = planned_in(offered, last.choice.plan).filter(name => not passed.has(name))
-  wasted = unneeded(input, offered, turn, planned_in(offered, plan))
-  expect unneeded(input, offered, turn, kept).has_all(wasted)
-    or terms < most_terms(input, turn.student.cohort, kept, passed)
+  expect best_case(input, offered, turn, turn.student.plan)
+    <= best_case(input, offered, turn, outlook(offered, turn.student))
+  expect has_saved_a_term(input, offered, last, turn)
+    or not has_wasted_more(input, offered, last, turn)
 }
 
 test "between terms, a passed course is wasted if and only if that saves a term" (seed: u64) {
