@@ -116,3 +116,26 @@ test "a change of major is blamed when the credits that it wasted run short late
   input.major_changes.push(MajorChange { from: "art", to: "law", rate: 1.0 })
   expect delays_in(input) == [[(1, :major_change(1))], []]
 }
+
+test "a chain isn't blamed if what waits for it wouldn't have fitted" (seed: u64) {
+  courses = [course("A"), course("B", "A"), course("C", "A")].map(it => Course { ..it, credits: 4 })
+  input = Scenario { ..college(courses, [all_of("A B C")], [cohort(2, size: 10)]), seed }
+  expect delays_in(input).all(delays => delays == [(1, :credit_limit)])
+}
+
+test "a refusal isn't blamed if classes that are as urgent left it no room" (seed: u64) {
+  first = [course("A", "", [section("spring")]), course("B"), course("C")]
+  second =
+    [course("X", "A"), course("Y", "B"), course("Z", "C")].map(it => Course { ..it, credits: 1 })
+  input = Scenario { ..college(first[..] + second, [all_of("X Y Z")], [cohort(2, size: 10)]), seed }
+  students = campus.run(load.read_catalog(input), input)
+  expect students.all(
+    it => it.transcript.terms.size == 3 and it.transcript.terms[0].passed.sorted() == [1, 2]
+  )
+  expect delays_in(input).all(delays => delays == [(1, :credit_limit)])
+}
+
+test "a refusal is blamed if less urgent classes took its room" {
+  courses = [course("A", "", [section("spring")]), course("X", "A"), course("B"), course("C")]
+  expect delays_of(courses, "X B C", 2) == [[(1, :not_offered(0, fall))]]
+}
