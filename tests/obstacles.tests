@@ -26,6 +26,8 @@ type Plans {
   terms_left: Int,
   // Whether the longest chain had grown by the time that they had registered.
   has_longer_chain: Bool,
+  // The length of the chain that each course starts, if it was planned in the end or refused.
+  chains: Map<Text, Int>,
 }
 
 type Case { cohort: Cohort, student: StudentRecord, plans: List<Plans> }
@@ -85,6 +87,13 @@ fn sections_in(course: Course, term: TermRecord) -> List<Section> {
   course.sections.filter(section => section.season == term.season)
 }
 
+// The courses that were left waiting for a prerequisite, in the student's term at that position.
+fn waiting_in(input: Scenario, case: Case, at: Int) -> List<Course> {
+  passed = passed_in_first(case.student, at)
+  planned = case.plans[at].after.map(name => course_named(input, name))
+  planned.filter(course => not has_prerequisites(course, passed))
+}
+
 // Whether the student met this obstacle in their term at that position.
 fn was_met(input: Scenario, written: Report, case: Case, obstacle: NamedObstacle, at: Int) -> Bool {
   term = case.student.terms[at]
@@ -102,7 +111,12 @@ fn was_met(input: Scenario, written: Report, case: Case, obstacle: NamedObstacle
     has_prerequisites(course, passed) and not taken.has(course.id)
   })
 
-  if obstacle.cause is :credit_limit { return missed.any(course => course.credits > room) }
+  waiting = waiting_in(input, case, at)
+  would_have_fitted = waiting.any(course => course.credits <= room)
+  if obstacle.cause is :credit_limit {
+    return missed.any(course => course.credits > room)
+      or (waiting.size > 0 and not would_have_fitted)
+  }
 
   course = course_named(input, obstacle.course else return false)
   if passed.has(course.id) or not has_prerequisites(course, passed) { return false }
@@ -121,13 +135,9 @@ fn was_met(input: Scenario, written: Report, case: Case, obstacle: NamedObstacle
       obstacle.other_course == name and others.any(a => sections.any(b => overlap(a, b)))
     })
     :failed => term.classes.any(class => class.course == course.id and not class.passed)
-    :prerequisites => {
-      left = plans.after.filter(name => not taken.has(name)).map(name => course_named(input, name))
-      waiting = left.filter(it => not has_prerequisites(it, passed))
-      plans.after.has(course.id)
-        and chain_from(input, course.id, plans.after, passed) > 1
-        and (waiting.any(it => it.credits <= room) or waiting.size == left.size)
-    }
+    :prerequisites => would_have_fitted
+      and plans.after.has(course.id)
+      and chain_from(input, course.id, plans.after, passed) > 1
     :credit_limit | :major_change => false
   }
 }
@@ -135,7 +145,9 @@ fn was_met(input: Scenario, written: Report, case: Case, obstacle: NamedObstacle
 fn plans_of(input: Scenario, offered: Catalog, turn: Turn, routes: [Route]) -> Plans {
   passed = names_of(offered, turn.student.transcript.terms.flat_map(term => term.passed))
   possible = plans_after(routes, courses_named(input, passed))
+  steps = turn.choice.refusals.map((_, refusal) => refusal.step) + turn.choice.plan.steps
   Plans {
+    chains: Map.of(steps, step => (offered.courses[step.course].name, Int(step.chain))),
     before: names_of(offered, turn.student.plan.steps.map(step => step.course)),
     after: names_of(offered, turn.choice.plan.steps.map(step => step.course)),
     substitutes: names_of(offered, turn.choice.refusals.keys()).filter(name => {
@@ -189,8 +201,22 @@ test "a change of plan isn't blamed on the credit limit" {
 
 test "a substitute that was refused too may be blamed" { check_extra_terms(each(907, 1578, 2388)) }
 
-test "a chain may be blamed when the courses that wait for it wouldn't have fitted" {
+test "the credit limit is blamed when the courses that wait for a chain wouldn't have fitted" {
   check_extra_terms(each(41, 528, 2319))
+}
+
+test "a refused course is only blamed if it would have fitted beside those as urgent" (seed: u64) {
+  input = any_college(seed)
+  for case in cases_in(input, simulate_scenario(input)) {
+    for extra in case.student.extra_terms {
+      if extra.obstacle.cause is not (:not_offered | :full | :clash) { continue }
+      refused = extra.obstacle.course else panic("it names a course")
+      chains = case.plans[extra.lost_in_term - 1].chains
+      taken = case.student.terms[extra.lost_in_term - 1].classes.map(class => class.course)
+      urgent = taken.filter(name => chains[name] >= chains[refused])
+      expect credits_of(input, urgent + [refused]) <= case.cohort.max_credits
+    }
+  }
 }
 
 // Whether being refused this course, in their term at that position, cost the student anything.
