@@ -1,7 +1,6 @@
 # Notes
 
 ## Open questions
-- If all of a student's other courses are waiting for a prerequisite, but none would have fitted in that term's credits anyway, is the chain or the credit limit to blame? Today it's the chain, though removing the prerequisite might save nothing. In the same way, a refused course is blamed even if an equally urgent one took the only place that there was for either.
 - Must a student repeat an elective that they've failed once? Today they may, but they choose afresh, and so may take another that they like better.
 - Is it enough that a student nearly always finds an open substitute? If replacing one course makes another class spare, their plans can go round in a circle, and they then stop with the latest. That left an open substitute untaken in 28 registrations, over 75,000 small, crowded colleges.
 
@@ -57,6 +56,8 @@ Terms
 Obstacles
 - A term is lost when the student's best case, which is the longer of their longest chain and their credits at a full load, slips further past their planned terms. If they catch up, the latest lost term is taken back.
 - The blame goes to a change of major in that term, or else to what held up a chain that had no term to spare, or else to the setback so far that wasted most credits. An earlier change of major wasted the credits that it added to those still needed.
+- A refused course counts as kept out by the credit limit if it wouldn't have fitted beside the student's classes that start a chain at least as long as its own. So do courses that wait for a prerequisite, if none of them would have fitted in the term's unused credits. A chain that was too long from the start is still blamed in term 0.
+- The credit limit is only blamed when nothing else held up a chain that had no term to spare, or wasted credits.
 - A course that was replaced is only blamed if the plan got longer, in its credits or its longest chain.
 - A course counts as full, and not as a clash, if a full section would have fitted with no class moved.
 

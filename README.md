@@ -124,7 +124,7 @@ These are only tested, mostly over small random colleges:
 - That a student of up to eight classes is only turned away for a clash if no choice of open sections would fit. A search of every choice says whether one would.
 - That a fresh plan has no prerequisite just for an elective, or a choice of prerequisite, where another needs nothing extra and takes no longer. Every other course is tried in its place.
 - That a student who's refused a course takes an open one that would do as well, ahead of less urgent classes. This is tested where each course has one exact substitute.
-- That each obstacle is one that its student really met, given what they were planning, and that a refusal that cost them nothing isn't blamed ahead of a failed course. Beyond that, which of several gets the blame is mostly tested by examples.
+- That each obstacle is one that its student really met, given what they were planning, and that a refusal that cost them nothing isn't blamed ahead of a failed course. Nor is a refusal or a chain blamed where the credit limit left no room for it. Beyond that, which of several gets the blame is mostly tested by examples.
 - A fix's figures, against a run of the scenario with that change made, and that the most blamed decisions are tried first.
 - That between terms, a student with no setback wastes a passed course just when their fresh plan is shorter for it.
 - Which courses students prefer, when else they may waste one, the order of registration, and the rates of passing and changing major.

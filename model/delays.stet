@@ -7,7 +7,7 @@
 import ./catalog { Catalog, CourseId, MajorId }
 import ./choose { Choice, Refusal }
 import ./obstacle { Obstacle }
-import ./plan { Plan }
+import ./plan { Plan, Step }
 import ./scenario { Cohort }
 
 // `term` counts the student's terms from 1. It's 0 if their first plan was already too long.
@@ -61,7 +61,7 @@ pub fn Delays.note_setbacks(
   after: Plan,
 ) {
   enrolled = choice.timetable.courses(catalog)
-  var room = choice.room, waiting_credits = 0
+  var room = choice.room, waiting_credits = 0, could_add_waiting = false
   for step in choice.plan.steps {
     credits = Int(catalog.courses[step.course].credits)
     if enrolled.has(step.course) {
@@ -75,8 +75,10 @@ pub fn Delays.note_setbacks(
 
       // Another of the term's classes may have opened the way to the rest of its chain.
       chain = min(step.chain, after.chain_from(step.course) else step.chain)
-      @setbacks.push(Setback { delay: Delay { term, obstacle }, chain, credits: wasted })
+      delay = Delay { term, obstacle: cause_of(catalog, choice, step, obstacle) }
+      @setbacks.push(Setback { delay, chain, credits: wasted })
     } else if credits <= choice.room {
+      could_add_waiting = true
       waiting_credits += credits
     }
   }
@@ -85,16 +87,35 @@ pub fn Delays.note_setbacks(
   if choice.plan.is_longer_than(catalog, before) {
     for id, refusal in choice.refusals {
       if choice.plan.has(id) { continue }
-      delay = Delay { term, obstacle: refusal.obstacle }
+      delay = Delay { term, obstacle: cause_of(catalog, choice, refusal.step, refusal.obstacle) }
       @setbacks.push(Setback { delay, chain: refusal.step.chain, credits: 0 })
     }
   }
 
   first = choice.plan.steps[0]
   if first.chain > 1 {
-    delay = Delay { term, obstacle: :prerequisites(first.course) }
-    @setbacks.push(Setback { delay, chain: 0, credits: min(room, waiting_credits) })
+    obstacle: Obstacle = if could_add_waiting {
+      :prerequisites(first.course)
+    } else {
+      :credit_limit
+    }
+
+    @setbacks.push(Setback {
+      delay: Delay { term, obstacle },
+      chain: 0,
+      credits: min(room, waiting_credits),
+    })
   }
+}
+
+// A refused course could only have had the unused credits, and those of less urgent classes. If
+// that's too few, the credit limit would have kept it out anyway.
+fn cause_of(catalog: Catalog, choice: Choice, refused: Step, obstacle: Obstacle) -> Obstacle {
+  enrolled = choice.timetable.courses(catalog)
+  less_urgent =
+    choice.plan.steps.filter(step => step.chain < refused.chain and enrolled.has(step.course))
+  room = choice.room + less_urgent.sum(step => Int(catalog.courses[step.course].credits))
+  if catalog.courses[refused.course].credits <= room { obstacle } else { :credit_limit }
 }
 
 // Takes the forecast at the end of a term, which is that the student needs `terms_left` more.
