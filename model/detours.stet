@@ -13,6 +13,8 @@ fn compulsory_in(catalog: Catalog, requirement: Requirement) -> List<CourseId> {
 
 // What a student has to take whatever they choose.
 type Core {
+  // The courses that a requirement can't do without, and prerequisites that they leave no choice
+  // of.
   compulsory: Set<CourseId>,
   // Those, and each course on any open route to them.
   routes: Set<CourseId>,
@@ -29,8 +31,11 @@ fn Core.new(catalog: Catalog, requirements: [Requirement], efforts: [Int]) -> Co
   var routes = copy compulsory, pending = compulsory.keys()
   while pending.pop() is some(course) {
     for group in catalog.courses[course].prerequisites {
+      is_forced = group.size == 1 and compulsory.has(course)
       for option in group {
-        if efforts[option] < impossible_effort and routes.add(option) { pending.push(option) }
+        if efforts[option] >= impossible_effort { continue }
+        if is_forced { compulsory.add(option) }
+        if routes.add(option) { pending.push(option) }
       }
     }
   }
@@ -58,7 +63,8 @@ fn Draft.without_a_detour(self, catalog: Catalog, student: Student) -> Draft? {
   var extras = Set<CourseId>()
   for (prerequisite, choice) in @links {
     if core.compulsory.has(prerequisite) or extras.has(prerequisite) { continue }
-    if @stand_ins(catalog, student, core, choice).is_empty() { continue }
+    options = @options_beside(catalog, student, choice)
+    if not options.any(id => @could_stand_in(catalog, student, core, id)) { continue }
     extras.add_all(@leading_to(prerequisite).difference(core.compulsory))
   }
 
@@ -94,33 +100,49 @@ fn Draft.following(self, first: CourseId) -> List<CourseId> {
   found.keys()
 }
 
-// The open courses that might do in place of a planned one, and whose prerequisites the student has
-// passed or must take anyway. The one that they'd prefer is first.
+// Whether the course is open and unplanned, with prerequisites that the student has passed or must
+// take anyway.
+fn Draft.could_stand_in(
+  self,
+  catalog: Catalog,
+  student: Student,
+  core: Core,
+  id: CourseId,
+) -> Bool {
+  if @is_covered[id] or @efforts[id] >= impossible_effort { return false }
+  catalog.courses[id].prerequisites.all(group => {
+    group.any(option => student.transcript.has_passed(option))
+      or (group.any(option => @is_covered[option]) and core.needs_one_of(catalog, group))
+  })
+}
+
+// The courses that could stand in for a planned one, as a heap with the preferred one first. Any
+// whose own chain is longer than `terms` is left out.
 fn Draft.stand_ins(
   self,
   catalog: Catalog,
   student: Student,
   core: Core,
   choice: CourseId,
-) -> List<CourseId> {
-  if core.compulsory.has(choice) { return [] }
-
-  var options = @options_beside(catalog, student, choice).filter(id => {
-    if @is_covered[id] or @efforts[id] >= impossible_effort { return false }
-    catalog.courses[id].prerequisites.all(group => {
-      group.any(option => student.transcript.has_passed(option))
-        or (group.any(option => @is_covered[option]) and core.needs_one_of(catalog, group))
-    })
+  terms: Int,
+) -> Heap<Elective> {
+  // An effort counts repeated failures as part of a chain, and a best case doesn't.
+  repeats = student.failures.count(
+    id => not student.transcript.has_passed(id) and is_put_off_by(student, id)
+  )
+  longest = terms + repeats
+  options = @options_beside(catalog, student, choice).filter(id => {
+    @efforts[id] / course_effort <= longest and @could_stand_in(catalog, student, core, id)
   })
 
   // Among prerequisites that are as easy, a student takes the first that's listed.
-  if @links.any(link => link.0 == choice) {
-    options.sort_by(id => @efforts[id])
-  } else {
-    options.sort_by(id => @elective(catalog, student, id).rank())
-  }
+  is_prerequisite = @links.any(link => link.0 == choice)
+  ranked = List.filled_by(options.size, at => {
+    elective = @elective(catalog, student, options[at])
+    if is_prerequisite { Elective { ..elective, taste_rank: u64(at) } } else { elective }
+  })
 
-  options
+  Heap.of(ranked, is_preferred)
 }
 
 // The courses of a group of prerequisites, or else a requirement, that depends on this choice.
@@ -162,17 +184,14 @@ fn Draft.with_stand_in(
   claim if result is some(changed) { changed.is_in_step(catalog, student.transcript) }
 
   step = try @steps.get(choice)
-  options = @stand_ins(catalog, student, core, choice)
+  terms = @best_case(catalog, student)
+  var options = @stand_ins(catalog, student, core, choice, terms)
   if options.is_empty() { return none }
 
   // A prerequisite that a requirement depends on isn't planned just for the choice.
   requirements = requirements_of(catalog, student)
   shortfalls = requirements.map(it => @shortfall(catalog, it, without: [choice, extra]))
-  terms = @best_case(catalog, student)
-  for other in options {
-    // An effort counts a chain and its failures. If this chain is too long, so are those that
-    // follow.
-    if @efforts[other] / course_effort - student.failures.size > terms { break }
+  while options.pop(is_preferred) is some(Elective { course: other, .. }) {
     if not makes_up(catalog, requirements, shortfalls, other) { continue }
 
     var trial = copy self
@@ -188,7 +207,7 @@ fn Draft.with_stand_in(
     trial.relink(catalog, student)
 
     new_route = trial.leading_to(other).difference(@leading_to(choice))
-    is_put_off = new_route.any(id => own_effort(student, id) > course_effort)
+    is_put_off = new_route.any(id => is_put_off_by(student, id))
     if not is_put_off and trial.best_case(catalog, student) <= terms { return trial }
   }
 
@@ -211,9 +230,12 @@ fn makes_up(
   true
 }
 
+fn is_put_off_by(student: Student, course: CourseId) -> Bool {
+  own_effort(student, course) > course_effort
+}
+
 fn Draft.best_case(self, catalog: Catalog, student: Student) -> Int {
   proved require @is_in_step(catalog, student.transcript)
 
-  var draft = copy self
-  best_case(catalog, draft.ranked(catalog), student.cohort.max_credits)
+  best_case(catalog, @linked_steps(), student.cohort.max_credits)
 }

@@ -101,7 +101,8 @@ fn credits_of(catalog: Catalog, steps: [Step]) -> Int {
 
 // The fewest terms that just these courses could take. As in `is_longer_than`, each counts in full.
 fn best_case(catalog: Catalog, steps: [Step], max_credits: Int) -> Int {
-  max(steps.first()?.chain else 0, credits_of(catalog, steps).ceil_div(max_credits))
+  chain = steps.map(step => step.chain).max() else 0
+  max(chain, credits_of(catalog, steps).ceil_div(max_credits))
 }
 
 pub fn Plan.terms_of_credits(self, max_credits: Int) -> Int { @credits.ceil_div(max_credits) }
@@ -310,7 +311,7 @@ fn Draft.new(catalog: Catalog, student: Student, is_blocked: fn(CourseId) -> Boo
   }
 }
 
-fn Draft.finish(edit self, catalog: Catalog, student: Student, wasted: [CourseId]) -> Plan {
+fn Draft.finish(self, catalog: Catalog, student: Student, wasted: [CourseId]) -> Plan {
   proved require @is_in_step(catalog, student.transcript)
     and @has_none_to_spare(catalog, student.transcript)
   claim result.suits(catalog, student.transcript)
@@ -487,24 +488,35 @@ fn Draft.relink(edit self, catalog: Catalog, student: Student) {
   }
 }
 
-// The links of later courses have to be first, so that a chain's length is final before it's passed
-// down.
-fn Draft.ranked(edit self, catalog: Catalog) -> List<Step> {
+// The steps, with their chains and what they unlock. The links of later courses have to be first,
+// so that a chain's length is final before it's passed down.
+fn Draft.linked_steps(self) -> List<Step> {
   proved require every id, step in @steps { step.course == id }
-  claim every step in result { (old @steps).has(step.course) }
-  claim every id, _ in old @steps {
+  claim every step in result { @steps.has(step.course) }
+  claim every id, _ in @steps {
     any step in result { step.course == id }
   }
 
+  var steps = copy @steps
   for (prerequisite, course) in @links {
-    chain = @steps[course].chain + 1
-    edit step = @steps[prerequisite]
+    chain = steps[course].chain + 1
+    edit step = steps[prerequisite]
     step.chain = max(step.chain, chain)
     step.unlocks += 1
   }
 
+  steps.values()
+}
+
+fn Draft.ranked(self, catalog: Catalog) -> List<Step> {
+  proved require every id, step in @steps { step.course == id }
+  claim every step in result { @steps.has(step.course) }
+  claim every id, _ in @steps {
+    any step in result { step.course == id }
+  }
+
   // Among equals, a course that's offered in fewer seasons can't wait as well.
-  var steps = @steps.values()
+  var steps = @linked_steps()
   steps.sort_by(step => {
     (-step.chain, -step.unlocks, step.is_elective, catalog.season_count(step.course))
   })
