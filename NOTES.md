@@ -1,8 +1,9 @@
 # Notes
 
 ## Open questions
-- Must a student repeat an elective that they've failed once? Today they may, but they choose afresh, and so may take another that they like better.
-- Is it enough that a student nearly always finds an open substitute? If replacing one course makes another class spare, their plans can go round in a circle, and they then stop with the latest. That left an open substitute untaken in 28 registrations, over 75,000 small, crowded colleges.
+- Should a refused course be measured against the class that replaced it? Today it is, like any class that's as urgent. So if the replacement fills the term and makes the plan longer, the credit limit is blamed, though opening the refused course would have saved the term.
+- Should a student think of seasons and seats before they pass up a prerequisite? A best case counts neither, so the elective that needs nothing extra may be one that they then wait for. In small colleges with scarce seats and seasons, about twice as many students finished later for it as sooner. With nothing in the way, five times as many finished sooner.
+- Is a prerequisite planned just for an elective if its credits are also needed for the degree's total? Today it isn't, since some other course would have to take its place, so those students follow their taste.
 
 ## Rules that must always hold
 1. Nobody enrolls in a course before they have passed its prerequisites.
@@ -35,9 +36,9 @@ Choosing courses
 - Among electives they take the one with the shortest chain of prerequisites left, and then follow their own random taste. Any course may fill out a degree's total credits.
 - They don't plan a prerequisite just for an elective, or for one choice of prerequisite, if another would do whose own prerequisites they've passed or must take anyway, and their best case would be no longer by it. That other one mustn't be closed to them, or add a course that they've failed more than once to the route.
 - They must take a course anyway if a requirement can't be met without it, or if there's no open way around it to such a course.
-- A prerequisite that a requirement would then be short without, even the degree's total, isn't just for the elective.
+- A prerequisite isn't just for an elective if a requirement would be short without it, even the degree's total.
 - If an elective or one choice of prerequisite is refused, they take another that's as easy to reach, before they go on to less urgent courses. A refusal doesn't send them by a longer route unless the course can never be had.
-- One failure doesn't put them off an elective. Each further one counts as one more course in its chain.
+- They needn't repeat an elective that they've failed, since they choose afresh. One failure doesn't put them off it, and each further one counts as one more course in its chain.
 - Once they've given up on 16 refused courses in a term, they look only at those that fit their timetable. The rest don't count as having turned them away.
 - They plan around a course that has no sections, no seats or too many credits for them, if there's any way to graduate without it.
 - Where alternative prerequisites form a circle, they take the easiest way into it, whatever order the courses are listed in.

@@ -99,7 +99,8 @@ func main() {
 - `Simulate` gives graduation times, each student's record, and one obstacle for each extra term. That's the obstacle that tipped the student over, though earlier ones may have used up their spare time.
 - `RankFixes` measures what a scheduling decision costs, by running the same students again with it reversed. Savings don't add up, since each fix is tried alone, and a small one may be noise, so try another `Seed`. Added seats are unlimited and draw students who want electives too, so read that saving beside its `PeakEnrollment`.
 - A student plans no course that they could do without, but doesn't search for the shortest way to graduate. So their plan may be longer than the best one.
-- A student moves as many classes as it takes to get around a clash. That search is exact if they'd end up with at most eight classes. With more, it tries every move of one class and then up to 1,000 sections, so it may miss a timetable.
+- A student who's refused a course nearly always finds an open substitute, but one is missed on rare occasions. That happens when replacing one course makes another class spare, and their plans go round in a circle.
+- A student moves as many classes as it takes to get around a clash. That search is exact if they'd end up with at most eight classes. With more, it tries every move of one class and then up to 1,000 sections, so it may miss a timetable. Eight classes that each have many overlapping sections, and don't quite fit, can take milliseconds for each student.
 - `ParseScenario` reads a scenario from JSON, such as [the sample](go/cmd/planner/college.json).
 
 [go/scenario.go](go/scenario.go) describes the input, which has no place for a real student's record. [NOTES.md](NOTES.md) says how the students behave. A run of 20,000 students through 1,000 courses takes about 11 seconds and 400 MB, and each fix is one more run.
