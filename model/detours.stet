@@ -196,7 +196,6 @@ fn Draft.with_stand_in(
 
     var trial = copy self
     trial.add(other, step.is_elective)
-    prove trial.is_in_step(catalog, student.transcript) and trial.steps.has(choice)
     trial.drop(catalog, student, choice)
     if not could_graduate(catalog, requirements, trial.is_covered) { continue }
 

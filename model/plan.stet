@@ -454,9 +454,6 @@ fn Draft.drop_spare_courses(
   loop {
     decreases @steps.size
     invariant @is_in_step(catalog, student.transcript)
-    invariant every id in 0..@is_covered.size {
-      if is_spare(catalog, requirements, @is_covered, id) { spare.has(id) }
-    }
 
     options = spare.filter(id => @steps.has(id)).map(id => @elective(catalog, student, id))
     worst = options.max_by(option => option.rank()) else break

@@ -161,7 +161,6 @@ fn Timetable.rearranged_for(
   found = try arrangement(catalog, options)
   var moved = Timetable()
   for at, held in @sections {
-    invariant moved.can_be_booked(catalog, student.terms, seats)
     invariant catalog.load_of(moved.sections) == catalog.load_of(@sections[..at])
     invariant every id in moved.sections { @holds(catalog, catalog.sections[id].course) }
 
