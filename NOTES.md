@@ -58,7 +58,7 @@ Obstacles
 - A term is lost when the student's best case, which is the longer of their longest chain and their credits at a full load, slips further past their planned terms. If they catch up, the latest lost term is taken back.
 - The blame goes to a change of major in that term, or else to what held up a chain that had no term to spare, or else to the setback so far that wasted most credits. An earlier change of major wasted the credits that it added to those still needed.
 - A refused course counts as kept out by the credit limit if it wouldn't have fitted beside the student's classes that start a chain at least as long as its own. So do courses that wait for a prerequisite, if none of them would have fitted in the term's unused credits. A chain that was too long from the start is still blamed in term 0.
-- The credit limit is only blamed when nothing else held up a chain that had no term to spare, or wasted credits.
+- After term 0, the credit limit is only blamed if no other setback held up a chain that had no term to spare, and each that wasted credits has been blamed already.
 - A course that was replaced is only blamed if the plan got longer, in its credits or its longest chain.
 - A course counts as full, and not as a clash, if a full section would have fitted with no class moved.
 

@@ -131,4 +131,4 @@ These are only tested, mostly over small random colleges:
 - Which courses students prefer, when else they may waste one, the order of registration, and the rates of passing and changing major.
 - The Go package, and that a run repeats exactly.
 
-These are checked at run time, and a fault in one ends the call with an error: indexes, arithmetic, that each new plan is enough to graduate, that no requirement counts a course twice, and that the catalog's courses list only their own sections.
+These are checked at run time, and a fault in one ends the call with an error: indexes, arithmetic, that each new plan is enough to graduate, that a rearranged timetable has a section of each course, that no requirement counts a course twice, and that the catalog's courses list only their own sections.

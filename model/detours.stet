@@ -13,8 +13,7 @@ fn compulsory_in(catalog: Catalog, requirement: Requirement) -> List<CourseId> {
 
 // What a student has to take whatever they choose.
 type Core {
-  // The courses that a requirement can't do without, and prerequisites that they leave no choice
-  // of.
+  // The courses that a requirement can't do without, and their sole prerequisites.
   compulsory: Set<CourseId>,
   // Those, and each course on any open route to them.
   routes: Set<CourseId>,
