@@ -1,9 +1,8 @@
 # Notes
 
 ## Open questions
-- Should a refused course be measured against the class that replaced it? Today it is, like any class that's as urgent. So if the replacement fills the term and makes the plan longer, the credit limit is blamed, though opening the refused course would have saved the term.
-- Should a student think of seasons and seats before they pass up a prerequisite? A best case counts neither, so the elective that needs nothing extra may be one that they then wait for. In small colleges with scarce seats and seasons, about twice as many students finished later for it as sooner. With nothing in the way, five times as many finished sooner.
-- Is a prerequisite planned just for an elective if its credits are also needed for the degree's total? Today it isn't, since some other course would have to take its place, so those students follow their taste.
+- Should courses that can only be taken together be closed to a student if they always clash? Today they aren't, since only credits and seasons close them. So a student who has a longer way to graduate keeps trying for them, and the clash is blamed.
+- Should a fix reach past a corequisite that needs no change? Today it doesn't. If Lab goes with Lec, which already runs in fall, then offering Lab in fall leaves Lec's own corequisites as they are.
 
 ## Rules that must always hold
 1. Nobody enrolls in a course before they have passed its prerequisites.
@@ -16,6 +15,7 @@
 8. Nobody enrolls in a course that their own plan could do without.
 9. Nobody takes more credits in a term than their cohort's limit.
 10. A student who'd have at most eight classes is never turned away for a clash that a change of sections would have cured.
+11. Nobody is in a class unless each group of its corequisites has a course that they passed earlier or are taking that term.
 
 ## Other rules
 Scenarios
@@ -26,23 +26,30 @@ Scenarios
 - Names have to be UTF-8. In a Go string that isn't, each bad byte becomes U+FFFD, in the report too.
 - One course may count toward two requirements. Its credits still count once toward the degree's total.
 - If a major has no catalog for a student's year, the latest earlier one is still in force.
-- There are no corequisites, so a course can't be taken in the same term as its prerequisite.
+- A course can't be taken in the same term as its prerequisite.
+- Corequisites bind only the course that lists them, but courses may list each other. An unknown name, an empty group, a course that lists itself, and a course that nobody could ever take, whatever the sections and credit limits, are refused.
+- Each class is passed or failed by itself. A failed corequisite takes no passed course away, and is repeated only if it's still needed.
 
 Choosing courses
-- A student plans just enough to graduate, including prerequisites that no requirement names.
-- Nobody plans a spare course: one that they could graduate without, by what they've passed and the rest of their plan, and that no other planned course depends on for a prerequisite. A plan may go over a minimum of credits if no course could be left out.
+- A student plans just enough to graduate, including prerequisites and corequisites that no requirement names.
+- Nobody plans a spare course: one that they could graduate without, by what they've passed and the rest of their plan, and that no other planned course depends on for a prerequisite or a corequisite. Courses that only each other depend on are spare together. A plan may go over a minimum of credits if no course could be left out.
 - Where either of two courses could go, but not both, they keep the one that they'd prefer as an elective.
 - They try first for the course that starts the longest chain. Ties go to the one that directly unlocks more, then to a required one, and then to the one that's offered in fewer seasons.
+- A corequisite adds no term to a chain, though its own prerequisites do. It's at least as urgent as the course that needs it. Otherwise students choose among corequisites, and avoid needless ones, as they do prerequisites.
 - Among electives they take the one with the shortest chain of prerequisites left, and then follow their own random taste. Any course may fill out a degree's total credits.
 - They don't plan a prerequisite just for an elective, or for one choice of prerequisite, if another would do whose own prerequisites they've passed or must take anyway, and their best case would be no longer by it. That other one mustn't be closed to them, or add a course that they've failed more than once to the route.
+- That best case counts neither seasons nor seats, so they may then have to wait for the one that needs nothing extra.
 - They must take a course anyway if a requirement can't be met without it, or if there's no open way around it to such a course.
-- A prerequisite isn't just for an elective if a requirement would be short without it, even the degree's total.
+- A prerequisite isn't just for an elective if a requirement would be short without it, even the degree's total. Those students follow their taste.
 - If an elective or one choice of prerequisite is refused, they take another that's as easy to reach, before they go on to less urgent courses. A refusal doesn't send them by a longer route unless the course can never be had.
+- A corequisite doesn't make a route longer, so they take an elective with its corequisite rather than wait for one that was refused.
 - They needn't repeat an elective that they've failed, since they choose afresh. One failure doesn't put them off it, and each further one counts as one more course in its chain.
 - Once they've given up on 16 refused courses in a term, they look only at those that fit their timetable. The rest don't count as having turned them away.
-- They plan around a course that has no sections, no seats or too many credits for them, if there's any way to graduate without it.
+- They plan around a course that has no sections, no seats or too many credits for them, if there's any way to graduate without it. So they do around courses that can only be taken together, if those exceed the credit limit or have seats in no common season.
 - Where alternative prerequisites form a circle, they take the easiest way into it, whatever order the courses are listed in.
-- If a replacement makes one of their classes spare, they give it up, and try again for what it kept them from. A clash with a class that they gave up isn't an obstacle, and nor is one that giving it up has cured.
+- A student gets a course along with the corequisites that it still needs, or holds no seat in it. A planned corequisite that can be taken alone is still taken when the course that needs it is refused.
+- If one choice of corequisite is refused, they take another that's as easy to reach, unless it would be spare. So they wait for the refused one if they must take it anyway (rule 8).
+- If a replacement makes one of their classes spare, they give it up, along with any that's left without its corequisite, and try again for what it kept them from. A clash with a class that they gave up isn't an obstacle, and nor is one that giving it up has cured.
 - They plan afresh each term, but keep to their old plan if the new one would make a course that they've passed unneeded, unless its best case is fewer terms. That outranks doing without a prerequisite. Otherwise they only waste one after failing a course, changing major, or finding a course full, clashing or not offered.
 - When they compare the best cases of two plans, each course counts in full, even if only some of its credits are needed.
 - They take the first section that has a seat and fits. If none does, they move one other class to make room, and failing that as many as it takes, among the sections that have a seat.
@@ -57,7 +64,11 @@ Terms
 Obstacles
 - A term is lost when the student's best case, which is the longer of their longest chain and their credits at a full load, slips further past their planned terms. If they catch up, the latest lost term is taken back.
 - The blame goes to a change of major in that term, or else to what held up a chain that had no term to spare, or else to the setback so far that wasted most credits. An earlier change of major wasted the credits that it added to those still needed.
-- A refused course counts as kept out by the credit limit if it wouldn't have fitted beside the student's classes that start a chain at least as long as its own. So do courses that wait for a prerequisite, if none of them would have fitted in the term's unused credits. A chain that was too long from the start is still blamed in term 0.
+- A refused course counts as kept out by the credit limit if it wouldn't have fitted beside the student's classes that start a chain at least as long as its own, apart from those that replaced it. So do courses that wait for a prerequisite, if none of them would have fitted in the term's unused credits. A chain that was too long from the start is still blamed in term 0.
+- A class replaced a refused course if it came into the plan afterward, and the student could have done without it if that course alone hadn't been refused.
+- A course is measured against the credit limit together with the corequisites that it still needs. Waiting for a corequisite's prerequisite is a chain.
+- If a course couldn't have been had even by itself, its own obstacle counts. Otherwise it's what kept its corequisite out, named for that course, or a clash between them. If it's a third class that leaves them no way to fit, the clash names that class.
+- A failed corequisite holds up no chain for a course that was passed, and isn't blamed at all if it's no longer needed.
 - After term 0, the credit limit is only blamed if no other setback held up a chain that had no term to spare, and each that wasted credits has been blamed already.
 - A course that was replaced is only blamed if the plan got longer, in its credits or its longest chain.
 - A course counts as full, and not as a clash, if a full section would have fitted with no class moved.
@@ -65,3 +76,6 @@ Obstacles
 Fixes
 - Any decision that turned a student away may be tried. Those blamed for most extra terms go first, and then those with most refusals.
 - Offering a course in a new season repeats its seats and times, so it adds seats to the year. A course with no sections gets one with no set time and seats for everyone.
+- A fix that offers a course also offers its corequisites that have no alternative and no section in that season, and theirs in turn. One that adds seats does likewise, for those that had a class with no seat left in that season of any year.
+- A fix lists those other courses in `with`, sorted by name, which is left out if there are none. Its peak enrollment is that of its own course.
+- Fixes that make the same changes are one, under whichever of their courses sorts first.
