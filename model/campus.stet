@@ -267,7 +267,7 @@ fn attend(catalog: Catalog, edit student: Student, edit seats: Seats, term: Int)
     student.delays.note_major_change(terms, major, added_credits)
   }
 
-  student.delays.note_setbacks(catalog, terms, choice, passed, old_plan, student.plan)
+  student.delays.note_setbacks(catalog, student.transcript, choice, old_plan, student.plan)
   student.delays.update(student.cohort, terms, terms_left(student))
 }
 

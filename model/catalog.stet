@@ -105,6 +105,10 @@ pub spec fn Catalog.are_classes_of(self, sections: [SectionId], courses: [Course
   every id in sections { id < @sections.size and courses.has(@sections[id].course) }
 }
 
+pub fn Catalog.credits_in(self, courses: [CourseId]) -> Int {
+  courses.sum(id => Int(@courses[id].credits))
+}
+
 pub fn Catalog.major_name(self, degree: DegreeId) -> Str { @majors[@degrees[degree].major] }
 
 pub fn Catalog.sections_in(self, course: CourseId, season: Season) -> List<SectionId> {

@@ -6,7 +6,12 @@ import ./plan { Plan, Step }
 import ./student { Student }
 import ./timetable { Seats, Timetable }
 
-pub data Refusal { step: Step, obstacle: Obstacle }
+pub data Refusal {
+  step: Step,
+  obstacle: Obstacle,
+  // If the course was replaced, the last plan that had it.
+  old_plan: List<CourseId> = [],
+}
 
 pub data Choice {
   timetable: Timetable,
@@ -121,7 +126,15 @@ fn Choice.plan_again(edit self, catalog: Catalog, student: Student, seats: Seats
 
   // Merely having a full load is no reason to waste a course that they've passed.
   had_setback = @refusals.any((_, refusal) => refusal.obstacle is not :credit_limit)
-  if had_setback or not revised.wastes_more_than(@plan) { @plan = revised }
+  if not had_setback and revised.wastes_more_than(@plan) { return }
+
+  for id, edit refusal in @refusals {
+    if @plan.has(id) and not revised.has(id) {
+      refusal.old_plan = @plan.steps.map(step => step.course)
+    }
+  }
+
+  @plan = revised
 }
 
 // The courses that the student is eligible for, but couldn't add to their timetable.

@@ -9,6 +9,8 @@ import ./choose { Choice, Refusal }
 import ./obstacle { Obstacle }
 import ./plan { Plan, Step }
 import ./scenario { Cohort }
+import ./spare { has_enough_among }
+import ./transcript { Transcript }
 
 // `term` counts the student's terms from 1. It's 0 if their first plan was already too long.
 pub data Delay { term: Size, obstacle: Obstacle }
@@ -50,16 +52,18 @@ pub fn Delays.note_major_change(edit self, term: Size, major: MajorId, added_cre
   @setbacks.insert(0, Setback { delay, chain: @terms_left, credits: max(0, added_credits) })
 }
 
-// Notes what went wrong in a term. The student's plan was `before` as it began, and is `after` now.
+// Notes what went wrong in the record's last term. The student's plan was `before` as it began, and
+// is `after` now.
 pub fn Delays.note_setbacks(
   edit self,
   catalog: Catalog,
-  term: Size,
+  record: Transcript,
   choice: Choice,
-  passed: [CourseId],
   before: Plan,
   after: Plan,
 ) {
+  term = record.terms.size
+  passed = record.terms[term - 1].passed
   enrolled = choice.timetable.courses(catalog)
   var room = choice.room, waiting_credits = 0, could_add_waiting = false
   for step in choice.plan.steps {
@@ -68,14 +72,14 @@ pub fn Delays.note_setbacks(
       if passed.has(step.course) { continue }
       delay = Delay { term, obstacle: :failed(step.course) }
       @setbacks.push(Setback { delay, chain: step.chain, credits })
-    } else if choice.refusals.get(step.course) is some(Refusal { obstacle, .. }) {
+    } else if choice.refusals.get(step.course) is some(refusal) {
       // A refusal wastes nothing if other courses filled its place.
       wasted = if credits <= room { credits } else { 0 }
       room -= wasted
 
       // Another of the term's classes may have opened the way to the rest of its chain.
       chain = min(step.chain, after.chain_from(step.course) else step.chain)
-      delay = Delay { term, obstacle: cause_of(catalog, choice, step, obstacle) }
+      delay = Delay { term, obstacle: cause_of(catalog, record, choice, step, refusal) }
       @setbacks.push(Setback { delay, chain, credits: wasted })
     } else if credits <= choice.room {
       could_add_waiting = true
@@ -87,7 +91,7 @@ pub fn Delays.note_setbacks(
   if choice.plan.is_longer_than(catalog, before) {
     for id, refusal in choice.refusals {
       if choice.plan.has(id) { continue }
-      delay = Delay { term, obstacle: cause_of(catalog, choice, refusal.step, refusal.obstacle) }
+      delay = Delay { term, obstacle: cause_of(catalog, record, choice, refusal.step, refusal) }
       @setbacks.push(Setback { delay, chain: refusal.step.chain, credits: 0 })
     }
   }
@@ -108,14 +112,58 @@ pub fn Delays.note_setbacks(
   }
 }
 
-// A refused course could only have had the unused credits, and those of less urgent classes. If
-// that's too few, the credit limit would have kept it out anyway.
-fn cause_of(catalog: Catalog, choice: Choice, refused: Step, obstacle: Obstacle) -> Obstacle {
+// A refused course could only have had the unused credits, and those of the classes that are less
+// urgent or replaced it. If that's too few, the credit limit would have kept it out anyway.
+fn cause_of(
+  catalog: Catalog,
+  record: Transcript,
+  choice: Choice,
+  refused: Step,
+  refusal: Refusal,
+) -> Obstacle {
   enrolled = choice.timetable.courses(catalog)
-  less_urgent =
-    choice.plan.steps.filter(step => step.chain < refused.chain and enrolled.has(step.course))
-  room = choice.room + less_urgent.sum(step => Int(catalog.courses[step.course].credits))
-  if catalog.courses[refused.course].credits <= room { obstacle } else { :credit_limit }
+  urgent = choice.plan.steps
+    .filter(step => step.chain >= refused.chain and enrolled.has(step.course))
+    .map(step => step.course)
+
+  limit = choice.room + catalog.credits_in(enrolled)
+  excess = catalog.credits_in(urgent) + catalog.courses[refused.course].credits - limit
+  if excess <= 0 { return refusal.obstacle }
+
+  freed = catalog.credits_in(replacements(catalog, record, choice, refusal, urgent))
+  if excess <= freed { refusal.obstacle } else { :credit_limit }
+}
+
+// Those of these classes that were planned after the refusal, and that the student could have done
+// without if that course alone had been open. The largest are tried first.
+fn replacements(
+  catalog: Catalog,
+  record: Transcript,
+  choice: Choice,
+  refusal: Refusal,
+  classes: [CourseId],
+) -> List<CourseId> {
+  if refusal.old_plan.is_empty() { return [] }
+
+  var is_covered = List.filled_by(catalog.courses.size, id => record.has_passed(id))
+  for step in choice.plan.steps { is_covered[step.course] = true }
+  for id in refusal.old_plan {
+    if id == refusal.step.course or not choice.refusals.has(id) { is_covered[id] = true }
+  }
+
+  requirements = catalog.degrees[record.terms[record.terms.size - 1].degree].requirements
+  var found = List<CourseId>()
+  for id in classes.sorted_by(it => -Int(catalog.courses[it].credits)) {
+    if refusal.old_plan.has(id) { continue }
+    is_covered[id] = false
+    if has_enough_among(catalog, requirements, is_covered) {
+      found.push(id)
+    } else {
+      is_covered[id] = true
+    }
+  }
+
+  found
 }
 
 // Takes the forecast at the end of a term, which is that the student needs `terms_left` more.

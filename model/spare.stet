@@ -141,6 +141,13 @@ pub fn could_graduate(catalog: Catalog, requirements: [Requirement], is_covered:
   can_take_all(catalog, is_covered)
 }
 
+// Whether a student could graduate by as many of the covered courses as they could take.
+pub fn has_enough_among(catalog: Catalog, requirements: [Requirement], is_covered: [Bool]) -> Bool {
+  var is_taken = List.filled(is_covered.size, false)
+  for id in in_order_of_taking(catalog, covered_courses(is_covered)) { is_taken[id] = true }
+  could_graduate(catalog, requirements, is_taken)
+}
+
 fn can_take_all_but(catalog: Catalog, is_covered: [Bool], course: CourseId) -> Bool {
   claim course < is_covered.size
     and result == has_route(catalog, is_covered.with_item_at(course, false))

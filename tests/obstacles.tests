@@ -6,13 +6,15 @@ import ./audit {
   routes_for, with_nothing_in_the_way,
 }
 import ./plans { names_of }
+import ./spare { credits_from, hundred_students, open }
 import ./routes { Route, courses_named, includes, plans_after }
-import /curriculum { simulate_scenario }
+import /curriculum { rank_fixes, simulate_scenario }
 import /model/campus { Turn, watch_run }
 import /model/catalog { Catalog }
 import /model/delays { Delay }
 import /model/load
 import /model/report { NamedObstacle, Report, StudentRecord, TermRecord }
+import /model/samples { one_of }
 import /model/scenario { Cohort, Course, MajorChange, Scenario, Section }
 
 // The courses that a student meant to take, in one term.
@@ -28,6 +30,8 @@ type Plans {
   has_longer_chain: Bool,
   // The length of the chain that each course starts, if it was planned in the end or refused.
   chains: Map<Text, Int>,
+  // For each course that was replaced, the last plan that had it.
+  old_plans: Map<Text, List<Text>>,
 }
 
 type Case { cohort: Cohort, student: StudentRecord, plans: List<Plans> }
@@ -148,6 +152,9 @@ fn plans_of(input: Scenario, offered: Catalog, turn: Turn, routes: [Route]) -> P
   steps = turn.choice.refusals.map((_, refusal) => refusal.step) + turn.choice.plan.steps
   Plans {
     chains: Map.of(steps, step => (offered.courses[step.course].name, Int(step.chain))),
+    old_plans: Map.of_pairs(turn.choice.refusals.map((id, refusal) => {
+      (offered.courses[id].name, names_of(offered, refusal.old_plan))
+    })),
     before: names_of(offered, turn.student.plan.steps.map(step => step.course)),
     after: names_of(offered, turn.choice.plan.steps.map(step => step.course)),
     substitutes: names_of(offered, turn.choice.refusals.keys()).filter(name => {
@@ -211,9 +218,14 @@ test "a refused course is only blamed if it would have fitted beside those as ur
     for extra in case.student.extra_terms {
       if extra.obstacle.cause is not (:not_offered | :full | :clash) { continue }
       refused = extra.obstacle.course else panic("it names a course")
-      chains = case.plans[extra.lost_in_term - 1].chains
+      plans = case.plans[extra.lost_in_term - 1]
       taken = case.student.terms[extra.lost_in_term - 1].classes.map(class => class.course)
-      urgent = taken.filter(name => chains[name] >= chains[refused])
+      urgent = taken.filter(name => {
+        could_be_replacement =
+          not plans.after.has(refused) and not plans.old_plans[refused].has(name)
+        plans.chains[name] >= plans.chains[refused] and not could_be_replacement
+      })
+
       expect credits_of(input, urgent + [refused]) <= case.cohort.max_credits
     }
   }
@@ -294,4 +306,36 @@ test "the credit limit is only blamed once each setback that cost credits has be
       expect unblamed == [] or not blamed.has(Delay { term, obstacle: :credit_limit })
     }
   }
+}
+
+pub fn in_spring(course: Course) -> Course { Course { ..course, sections: course.sections[1..] } }
+
+// How many extra terms each obstacle is blamed for, as in "60 full Lab fall".
+pub fn blame(input: Scenario) -> List<Text> {
+  simulate_scenario(input).obstacles.map(total => {
+    NamedObstacle { cause, course, other_course, season, .. } = total.obstacle
+    words = [course, other_course, season].filter_map(word => word)
+    "{total.extra_terms} {cause.name} {words.join(" ")}".trim()
+  })
+}
+
+test "a refused course isn't measured against the classes that replaced it" (seed: u64) {
+  courses = [in_spring(open("P", 4)), open("Q"), open("R")]
+  input = hundred_students(seed, courses, [credits_from(4, "P Q R")], max_credits: 4)
+  expect simulate_scenario(input).students.all(it => it.graduated and it.terms.size == 2)
+
+  fix = rank_fixes(input, 9).fixes[0]
+  saved = fix.extra_terms_saved
+  expect fix.course == "P" and 0 < saved < 100
+  expect Set.of(blame(input))
+    == Set.of(["{saved} not_offered P fall", "{100 - saved} credit_limit"])
+}
+
+// Those who try for P and Y end up with Q and Z. P wouldn't have fitted beside Z, nor Y beside Q.
+test "it's still measured against a class that replaced another course" (seed: u64) {
+  first = [in_spring(open("P", 4)), open("Q"), open("R")]
+  second = [in_spring(open("Y", 4)), open("Z")]
+  requirements = [credits_from(4, "P Q R"), one_of("Y Z")]
+  input = hundred_students(seed, first[..] + second, requirements, max_credits: 6)
+  expect blame(input).all(total => total.ends_with("credit_limit"))
 }
