@@ -24,7 +24,10 @@ type Course struct {
 	PassRate float64 `json:"pass_rate"`
 	// A student needs one course from each group: {{"A"}, {"B", "C"}} is A, and also B or C.
 	Prerequisites [][]string `json:"prerequisites,omitempty"`
-	Sections      []Section  `json:"sections,omitempty"`
+	// They need one from each of these groups too, either passed earlier or taken in the same term.
+	// That binds only this course, but two courses may list each other.
+	Corequisites [][]string `json:"corequisites,omitempty"`
+	Sections     []Section  `json:"sections,omitempty"`
 }
 
 // Section is one class of a course, which runs every year in its season.

@@ -14,8 +14,8 @@ pub data Catalog {
   sections: List<Section>,
   degrees: List<Degree>,
   major_changes: List<MajorChange> = [],
-  // Each course before this one comes after all that it names as prerequisites. The rest are in a
-  // circle of alternatives, or follow from one.
+  // Each course before this one comes after all that it names as prerequisites or corequisites. The
+  // rest are in a circle, or follow from one.
   circles_start: CourseId = 0,
 }
   // A course lists only its own sections.
@@ -28,6 +28,8 @@ pub data Course {
   credits: u16,
   // A student needs one course from each of these groups.
   prerequisites: List<List<CourseId>>,
+  // They need one from each of these too, either passed earlier or taken in the same term.
+  corequisites: List<List<CourseId>> = [],
   pass_rate: F64,
   sections: List<SectionId>,
 }

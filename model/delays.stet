@@ -145,18 +145,21 @@ fn replacements(
 ) -> List<CourseId> {
   if refusal.old_plan.is_empty() { return [] }
 
-  var is_covered = List.filled_by(catalog.courses.size, id => record.has_passed(id))
+  term = record.terms[record.terms.size - 1]
+  was_passed =
+    List.filled_by(catalog.courses.size, id => record.has_passed(id) and not term.passed.has(id))
+  var is_covered = copy was_passed
   for step in choice.plan.steps { is_covered[step.course] = true }
   for id in refusal.old_plan {
     if id == refusal.step.course or not choice.refusals.has(id) { is_covered[id] = true }
   }
 
-  requirements = catalog.degrees[record.terms[record.terms.size - 1].degree].requirements
+  requirements = catalog.degrees[term.degree].requirements
   var found = List<CourseId>()
   for id in classes.sorted_by(it => -Int(catalog.courses[it].credits)) {
     if refusal.old_plan.has(id) { continue }
     is_covered[id] = false
-    if has_enough_among(catalog, requirements, is_covered) {
+    if has_enough_among(catalog, requirements, was_passed, is_covered) {
       found.push(id)
     } else {
       is_covered[id] = true

@@ -43,12 +43,13 @@ fn Core.new(catalog: Catalog, requirements: [Requirement], efforts: [Int]) -> Co
 }
 
 // Whether there's no way through the compulsory courses without one of these.
-fn Core.needs_one_of(self, catalog: Catalog, group: [CourseId]) -> Bool {
+fn Core.needs_one_of(self, catalog: Catalog, is_passed: [Bool], group: [CourseId]) -> Bool {
   if group.any(id => @compulsory.has(id)) { return true }
   if not group.any(id => @routes.has(id)) { return false }
 
   others = @routes.keys().filter(id => not group.has(id)).sorted()
-  not in_order_of_taking(catalog, others).has_all(@compulsory)
+  taken = in_order_of_taking(catalog, is_passed, others)
+  not @compulsory.all(id => taken.has(id))
 }
 
 // The same plan without one of its detours, if it has any that can go at no cost to its best case.
@@ -111,7 +112,8 @@ fn Draft.could_stand_in(
   if @is_covered[id] or @efforts[id] >= impossible_effort { return false }
   catalog.courses[id].prerequisites.all(group => {
     group.any(option => student.transcript.has_passed(option))
-      or (group.any(option => @is_covered[option]) and core.needs_one_of(catalog, group))
+      or (group.any(option => @is_covered[option])
+        and core.needs_one_of(catalog, @is_passed, group))
   })
 }
 
@@ -196,10 +198,10 @@ fn Draft.with_stand_in(
     var trial = copy self
     trial.add(other, step.is_elective)
     trial.drop(catalog, student, choice)
-    if not could_graduate(catalog, requirements, trial.is_covered) { continue }
+    if not could_graduate(catalog, requirements, @is_passed, trial.is_covered) { continue }
 
     // It goes first, since it may not be the only course that has become spare.
-    spare = spare_courses(catalog, requirements, trial.is_covered)
+    spare = spare_courses(catalog, requirements, @is_passed, trial.is_covered)
     if trial.steps.has(extra) and spare.has(extra) { trial.drop(catalog, student, extra) }
     _ = trial.drop_spare_courses(catalog, student, requirements)
     trial.relink(catalog, student)

@@ -1,6 +1,7 @@
 // Checks a scenario's courses and degrees, and turns their names into positions.
 
 import ./catalog { Catalog, Course, CourseId, Degree, MajorChange, Meeting, Requirement, Section }
+import ./route { in_order_of_taking }
 import ./scenario { Scenario }
 
 // A scenario that can't be simulated. `place` says which part of it is wrong.
@@ -64,6 +65,7 @@ pub fn read_catalog(input: Scenario) -> Catalog {
       prerequisites: course.prerequisites.map(group => {
         group.map(name => course_names.find(name, place))
       }),
+      corequisites: read_corequisites(course, course_names),
       pass_rate: course.pass_rate,
       sections: List.filled_by(course.sections.size, at => first + at),
     })
@@ -83,7 +85,7 @@ pub fn read_catalog(input: Scenario) -> Catalog {
 
   major_changes = input.major_changes.map(change => read_major_change(change, major_names))
   circles_start = first_in_circle(courses) else courses.size
-  Catalog {
+  offered = Catalog {
     seasons: input.seasons,
     majors,
     courses,
@@ -92,12 +94,44 @@ pub fn read_catalog(input: Scenario) -> Catalog {
     major_changes,
     circles_start,
   }
+
+  refuse_dead_ends(offered)
+  offered
 }
 
-// The first course that names itself, or a later one, as a prerequisite.
+fn read_corequisites(course: scenario.Course, names: Names) -> List<List<CourseId>> {
+  place = "course {course.id}"
+  course.corequisites.map(group => {
+    if group.is_empty() {
+      fail Invalid { place, reason: "has an empty group of corequisites" }
+    }
+
+    if group.has(course.id) {
+      fail Invalid { place, reason: "lists itself as a corequisite" }
+    }
+
+    Set.of(group.map(name => names.find(name, place))).keys()
+  })
+}
+
+// Prerequisites that can be met by themselves may still form a circle with corequisites.
+fn refuse_dead_ends(offered: Catalog) fails Invalid {
+  count = offered.courses.size
+  taken = in_order_of_taking(offered, List.filled(count, false), List.filled_by(count, id => id))
+  for id, course in offered.courses {
+    if taken.has(id) { continue }
+    fail Invalid {
+      place: "course {course.name}",
+      reason: "can never be taken, since its corequisites and prerequisites lead to a circle",
+    }
+  }
+}
+
+// The first course that names itself, or a later one, as a prerequisite or a corequisite.
 fn first_in_circle(courses: [Course]) -> CourseId? {
   for id, course in courses {
-    if course.prerequisites.any(group => group.any(option => option >= id)) { return id }
+    groups = course.prerequisites + course.corequisites
+    if groups.any(group => group.any(option => option >= id)) { return id }
   }
 
   none
@@ -115,8 +149,8 @@ fn read_major_change(change: scenario.MajorChange, majors: Names) -> MajorChange
   }
 }
 
-// Puts each course after all that it names as prerequisites. Where alternatives form a circle, as
-// when either of two courses can lead to the other, one of them goes first.
+// Puts each course after all that it names as prerequisites or corequisites. Where those form a
+// circle, as when either of two courses can lead to the other, one of them goes first.
 fn prerequisites_first(courses: [scenario.Course]) -> List<scenario.Course> {
   names = Names.of("course", courses.map(course => course.id))
   groups = courses.map(course => {
@@ -128,12 +162,16 @@ fn prerequisites_first(courses: [scenario.Course]) -> List<scenario.Course> {
     course.prerequisites.map(group => group.map(name => names.find(name, place)))
   })
 
+  corequisites = courses.map(course => read_corequisites(course, names))
+  named = List.filled_by(courses.size, at => (groups[at] + corequisites[at]).flat_map(ids => ids))
+
   var ordered = List<scenario.Course>(), is_placed = List.filled(courses.size, false)
   var waiting = List.filled_by(courses.size, at => at)
   while waiting.first() is some(first) {
     decreases waiting.size
 
-    next = waiting.find_where(at => groups[at].all(group => group.all(id => is_placed[id])))
+    next = waiting.find_where(at => named[at].all(id => is_placed[id]))
+      else waiting.find_where(at => groups[at].all(group => group.all(id => is_placed[id])))
       else waiting.find_where(at => groups[at].all(group => group.any(id => is_placed[id])))
       else fail Invalid {
         place: "course {courses[first].id}",

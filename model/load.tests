@@ -1,4 +1,4 @@
-import ./samples { all_of, college, course, one_of, section }
+import ./samples { all_of, college, course, going_with, one_of, section }
 
 fn refusal(input: Scenario) -> Text {
   _ = read_catalog(input) catch e { return "{e}" }
@@ -57,6 +57,33 @@ test "a bad course is refused by name" {
     == "A section winter: there is no season winter"
   expect refusal_of([course("A", "", [section("fall"), section("fall")])])
     == "A section fall: is listed twice"
+}
+
+test "courses come after their corequisites, unless they list each other" {
+  lab = going_with(course("A"), "B")
+  expect order_of([lab, course("B")]) == "B A"
+  expect order_of([course("C", "A"), lab, going_with(course("B"), "A"), course("D")]) == "D A C B"
+}
+
+test "bad corequisites are refused by name" {
+  (listed, reason) = each(
+    ("Z", "there is no course Z"),
+    ("B |", "has an empty group of corequisites"),
+    ("B|A", "lists itself as a corequisite"),
+  )
+
+  expect refusal_of([course("B"), going_with(course("A"), listed)]) == "course A: {reason}"
+}
+
+test "a course is refused if it has to come before its own corequisite, however it's taken" {
+  physics = going_with(course("A"), "Calculus")
+  maths = [course("Calculus", "Algebra"), course("Algebra", "A")]
+  expect refusal_of([physics] + maths[..])
+    == "course A: can never be taken, since its corequisites and prerequisites lead to a circle"
+
+  partner = going_with(course("B"), "A")
+  expect refusal_of([going_with(physics, "Calculus|B"), partner] + maths[..]) == "accepted"
+  expect refusal_of([going_with(physics, "Calculus B"), partner] + maths[..]) != "accepted"
 }
 
 test "a degree that makes no sense is refused" {

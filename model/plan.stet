@@ -3,9 +3,8 @@
 part detours
 
 import ./catalog { Catalog, Course, CourseId, Requirement }
-import ./spare {
-  covered_courses, could_graduate, in_order_of_taking, is_enough, is_spare, spare_courses,
-}
+import ./route { in_order_of_taking }
+import ./spare { covered_courses, could_graduate, is_enough, is_spare, spare_courses }
 import ./student { Student }
 import ./transcript { Term, Transcript, was_passed }
 
@@ -43,9 +42,11 @@ pub spec fn is_just_enough(
   opaque
   if not 0 <= degree < catalog.degrees.size { return false }
   requirements = catalog.degrees[degree].requirements
+  is_passed = coverage(catalog, past, [])
   is_covered = coverage(catalog, past, planned)
-  is_enough(catalog, requirements, is_covered)
-    and every course in planned { not is_spare(catalog, requirements, is_covered, course) }
+  is_enough(catalog, requirements, is_passed, is_covered) and every course in planned {
+    not is_spare(catalog, requirements, is_passed, is_covered, course)
+  }
 }
 
 // A plan is still just enough after a term in which only its own courses were passed.
@@ -193,7 +194,7 @@ pub fn Plan.new(
   }
 
   // That the steps above plan enough isn't proved, so it's checked.
-  if not could_graduate(catalog, requirements, draft.is_covered) {
+  if not could_graduate(catalog, requirements, draft.is_passed, draft.is_covered) {
     panic("a plan is enough to graduate")
   }
 
@@ -270,6 +271,7 @@ fn place_of(catalog: Catalog, efforts: [Int], course: CourseId) -> (Int, Int) {
 
 type Draft {
   efforts: List<Int>,
+  is_passed: List<Bool>,
   // For each course, whether it's passed or planned.
   is_covered: List<Bool>,
   steps: Map<CourseId, Step> = Map(),
@@ -287,6 +289,7 @@ type Excess { credits: Int = 0, requirement: Size = 0 }
 // Whether `is_covered` agrees with the transcript and the steps, of which none is already passed.
 spec fn Draft.is_in_step(self, catalog: Catalog, transcript: Transcript) -> Bool {
   @is_covered.size == catalog.courses.size
+    and @is_passed == transcript.is_passed
     and (every id, is_in in @is_covered {
       is_in == (was_passed(transcript.terms, id) or @steps.has(id))
     })
@@ -297,8 +300,9 @@ spec fn Draft.is_in_step(self, catalog: Catalog, transcript: Transcript) -> Bool
 
 spec fn Draft.has_none_to_spare(self, catalog: Catalog, transcript: Transcript) -> Bool {
   degree = catalog.degrees.get(transcript.degree) else return false
-  is_enough(catalog, degree.requirements, @is_covered)
-    and every id, _ in @steps { not is_spare(catalog, degree.requirements, @is_covered, id) }
+  is_enough(catalog, degree.requirements, @is_passed, @is_covered) and every id, _ in @steps {
+    not is_spare(catalog, degree.requirements, @is_passed, @is_covered, id)
+  }
 }
 
 fn Draft.new(catalog: Catalog, student: Student, is_blocked: fn(CourseId) -> Bool) -> Draft {
@@ -307,7 +311,8 @@ fn Draft.new(catalog: Catalog, student: Student, is_blocked: fn(CourseId) -> Boo
 
   Draft {
     efforts: efforts(catalog, student, is_blocked),
-    is_covered: List.filled_by(catalog.courses.size, id => student.transcript.has_passed(id)),
+    is_passed: student.transcript.is_passed,
+    is_covered: student.transcript.is_passed,
   }
 }
 
@@ -447,10 +452,12 @@ fn Draft.drop_spare_courses(
 ) -> List<CourseId> {
   proved require @is_in_step(catalog, student.transcript)
   claim @is_in_step(catalog, student.transcript)
-  claim every id, _ in @steps { not is_spare(catalog, requirements, @is_covered, id) }
+  claim every id, _ in @steps {
+    not is_spare(catalog, requirements, @is_passed, @is_covered, id)
+  }
 
   planned = @steps.size
-  var spare = spare_courses(catalog, requirements, @is_covered)
+  var spare = spare_courses(catalog, requirements, @is_passed, @is_covered)
   loop {
     decreases @steps.size
     invariant @is_in_step(catalog, student.transcript)
@@ -458,7 +465,7 @@ fn Draft.drop_spare_courses(
     options = spare.filter(id => @steps.has(id)).map(id => @elective(catalog, student, id))
     worst = options.max_by(option => option.rank()) else break
     @drop(catalog, student, worst.course)
-    spare = spare_courses(catalog, requirements, @is_covered)
+    spare = spare_courses(catalog, requirements, @is_passed, @is_covered)
   }
 
   if @steps.size < planned { @relink(catalog, student) }
@@ -471,13 +478,14 @@ fn Draft.relink(edit self, catalog: Catalog, student: Student) {
   claim @is_in_step(catalog, student.transcript)
 
   @links.clear()
-  var earlier = in_order_of_taking(catalog, covered_courses(@is_covered))
-  for course in reverse earlier.keys() {
-    earlier.swap_remove(course)
+  stages = in_order_of_taking(catalog, @is_passed, covered_courses(@is_covered))
+  for course in reverse stages.keys() {
     if not @steps.has(course) { continue }
     for group in catalog.courses[course].prerequisites {
       if group.any(option => student.transcript.has_passed(option)) { continue }
-      option = group.filter(id => earlier.has(id)).min_by(id => @efforts[id])
+      option = group
+          .filter(id => stages.has(id) and stages[id] < stages[course])
+          .min_by(id => @efforts[id])
         else panic("a plan has the prerequisites of its courses")
       if not @steps[course].is_elective { @steps[option].is_elective = false }
       @links.push((option, course))

@@ -20,9 +20,15 @@ pub fn course(
   after: Str = "",
   sections: List<Section> = [section("fall"), section("spring")],
 ) -> Course {
-  prerequisites = after.words().map(group => names(group.replace("|", " ")))
-  Course { id, credits: 3, pass_rate: 1.0, prerequisites, sections }
+  Course { id, credits: 3, pass_rate: 1.0, prerequisites: groups(after), sections }
 }
+
+// The same course with these corequisites, which are written as its prerequisites are.
+pub fn going_with(alone: Course, corequisites: Str) -> Course {
+  Course { ..alone, corequisites: groups(corequisites) }
+}
+
+fn groups(text: Str) -> List<List<Text>> { text.words().map(it => names(it.replace("|", " "))) }
 
 pub fn names(text: Str) -> List<Text> { text.words().map(word => "{word}") }
 

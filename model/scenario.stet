@@ -24,6 +24,8 @@ pub data Course {
   pass_rate: Rate,
   // A student needs one course from each of these groups.
   prerequisites: List<List<Text>> = [],
+  // They need one from each of these too, either passed earlier or taken in the same term.
+  corequisites: List<List<Text>> = [],
   sections: List<Section> = [],
 }
 

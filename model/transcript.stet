@@ -16,7 +16,7 @@ pub type Transcript {
   pub readonly terms: List<Term>,
   pub readonly is_graduated: Bool,
   // For each course, whether one of the terms passed it.
-  is_passed: List<Bool>,
+  pub readonly is_passed: List<Bool>,
 }
 
 pub spec fn was_passed(terms: [Term], course: Int) -> Bool {

@@ -6,11 +6,12 @@ part of spare
 spec fn are_needed(
   catalog: Catalog,
   requirements: [Requirement],
+  is_passed: [Bool],
   is_covered: [Bool],
   is_needed: [Bool],
 ) -> Bool {
   is_needed.size == is_covered.size and every id, is_marked in is_needed {
-    not (is_marked and is_spare(catalog, requirements, is_covered, id))
+    not (is_marked and is_spare(catalog, requirements, is_passed, is_covered, id))
   }
 }
 
@@ -28,22 +29,5 @@ proof fn one_fewer(catalog: Catalog, is_covered: [Bool], courses: [CourseId], co
 
   if courses.size > 0 {
     one_fewer(catalog, is_covered, courses[..courses.size - 1], course)
-  }
-}
-
-// Once no more of the courses can be taken, no other order would have got any further.
-proof fn route_is_taken(
-  catalog: Catalog,
-  order: [CourseId],
-  courses: [CourseId],
-  taken: Set<CourseId>,
-) {
-  require every id in courses { taken.has(id) or not is_open_to(catalog, taken, id) }
-  claim if is_route(catalog, order) and every id in order { courses.has(id) } {
-    every id in order { taken.has(id) }
-  }
-
-  if order.size > 0 {
-    route_is_taken(catalog, order[..order.size - 1], courses, taken)
   }
 }
