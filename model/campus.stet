@@ -4,7 +4,7 @@ import ./catalog { Catalog, CourseId }
 import ./choose { choose_classes }
 import ./load { Invalid, Names }
 import ./luck { Luck }
-import ./plan { is_just_enough, outlasts_term, outlook }
+import ./plan { is_just_enough, outlook }
 import ./scenario { Cohort, Scenario }
 import ./student { Student }
 import ./timetable { Seats, seats_offered }
@@ -251,13 +251,6 @@ fn attend(catalog: Catalog, edit student: Student, edit seats: Seats, term: Int)
   has_changed_major = student.transcript.degree != degree
   old_plan = student.plan
   if not student.transcript.is_graduated {
-    // Unless they changed major, the plan that they registered by would still do.
-    proof outlasts_term(
-      catalog,
-      (old student).transcript.terms,
-      student.transcript.terms[terms - 1],
-      choice.plan.courses(),
-    )
     student.plan = choice.plan.after_term(catalog, student, has_failed or has_changed_major)
   }
 

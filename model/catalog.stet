@@ -17,6 +17,7 @@ pub data Catalog {
   // Each course before this one comes after all that it names as prerequisites or corequisites. The
   // rest are in a circle, or follow from one.
   circles_start: CourseId = 0,
+  clusters: List<Cluster> = [],
 }
   // A course lists only its own sections.
   where every id, course in courses {
@@ -30,8 +31,23 @@ pub data Course {
   prerequisites: List<List<CourseId>>,
   // They need one from each of these too, either passed earlier or taken in the same term.
   corequisites: List<List<CourseId>> = [],
+  // A position among the catalog's clusters.
+  cluster: Size? = none,
   pass_rate: F64,
   sections: List<SectionId>,
+}
+
+// Whether each group of the course's corequisites has one that the student `will_have`.
+pub fn Course.has_corequisites(self, will_have: fn(CourseId) -> Bool) -> Bool {
+  @corequisites.all(group => group.any(option => will_have(option)))
+}
+
+// Courses that each lead to all the others by their corequisites, as a lecture and a lab do if they
+// list each other. They're in order. Only within a cluster can courses have to share a term.
+pub data Cluster { courses: List<CourseId> }
+
+pub fn Catalog.share_cluster(self, a: CourseId, b: CourseId) -> Bool {
+  @courses[a].cluster is not none and @courses[a].cluster == @courses[b].cluster
 }
 
 // One class of a course, which runs every year in its season.

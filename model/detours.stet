@@ -61,7 +61,7 @@ fn Draft.without_a_detour(self, catalog: Catalog, student: Student) -> Draft? {
 
   core = Core(catalog, requirements_of(catalog, student), @efforts)
   var extras = Set<CourseId>()
-  for (prerequisite, choice) in @links {
+  for Link { course: choice, needed: prerequisite, .. } in @links {
     if core.compulsory.has(prerequisite) or extras.has(prerequisite) { continue }
     options = @options_beside(catalog, student, choice)
     if not options.any(id => @could_stand_in(catalog, student, core, id)) { continue }
@@ -83,8 +83,8 @@ fn Draft.without_a_detour(self, catalog: Catalog, student: Student) -> Draft? {
 // The course, and the planned courses that it's waiting for, directly or not.
 fn Draft.leading_to(self, last: CourseId) -> Set<CourseId> {
   var found = Set.of([last])
-  for (prerequisite, course) in @links {
-    if found.has(course) { found.add(prerequisite) }
+  for link in @links {
+    if found.has(link.course) { found.add(link.needed) }
   }
 
   found
@@ -93,8 +93,8 @@ fn Draft.leading_to(self, last: CourseId) -> Set<CourseId> {
 // The planned courses that are waiting for this one, each after those that it waits for.
 fn Draft.following(self, first: CourseId) -> List<CourseId> {
   var found = Set<CourseId>()
-  for (prerequisite, course) in reverse @links {
-    if prerequisite == first or found.has(prerequisite) { found.add(course) }
+  for link in reverse @links {
+    if link.needed == first or found.has(link.needed) { found.add(link.course) }
   }
 
   found.keys()
@@ -137,7 +137,7 @@ fn Draft.stand_ins(
   })
 
   // Among prerequisites that are as easy, a student takes the first that's listed.
-  is_prerequisite = @links.any(link => link.0 == choice)
+  is_prerequisite = @links.any(link => link.needed == choice)
   ranked = List.filled_by(options.size, at => {
     elective = @elective(catalog, student, options[at])
     if is_prerequisite { Elective { ..elective, taste_rank: u64(at) } } else { elective }
@@ -153,7 +153,7 @@ fn Draft.options_beside(
   student: Student,
   choice: CourseId,
 ) -> List<CourseId> {
-  waiting = @links.filter(link => link.0 == choice).map(link => link.1)
+  waiting = @links.filter(link => link.needed == choice).map(link => link.course)
   groups =
     waiting.flat_map(id => catalog.courses[id].prerequisites.filter(group => group.has(choice)))
   if groups.first_where(group => group.all(id => id == choice or not @is_covered[id]))

@@ -1,6 +1,9 @@
 // Checks a scenario's courses and degrees, and turns their names into positions.
 
-import ./catalog { Catalog, Course, CourseId, Degree, MajorChange, Meeting, Requirement, Section }
+import graph
+import ./catalog {
+  Catalog, Cluster, Course, CourseId, Degree, MajorChange, Meeting, Requirement, Section,
+}
 import ./route { in_order_of_taking }
 import ./scenario { Scenario }
 
@@ -85,6 +88,11 @@ pub fn read_catalog(input: Scenario) -> Catalog {
 
   major_changes = input.major_changes.map(change => read_major_change(change, major_names))
   circles_start = first_in_circle(courses) else courses.size
+  clusters = clusters_of(courses)
+  for at, cluster in clusters {
+    for id in cluster.courses { courses[id].cluster = at }
+  }
+
   offered = Catalog {
     seasons: input.seasons,
     majors,
@@ -93,6 +101,7 @@ pub fn read_catalog(input: Scenario) -> Catalog {
     degrees,
     major_changes,
     circles_start,
+    clusters,
   }
 
   refuse_dead_ends(offered)
@@ -112,6 +121,16 @@ fn read_corequisites(course: scenario.Course, names: Names) -> List<List<CourseI
 
     Set.of(group.map(name => names.find(name, place))).keys()
   })
+}
+
+fn clusters_of(courses: [Course]) -> List<Cluster> {
+  var edges = List<(CourseId, CourseId)>()
+  for id, course in courses {
+    for option in course.corequisites.flat_map(group => group) { edges.push((id, option)) }
+  }
+
+  components = graph.strongly_connected_components(edges.map(edge => edge.0), edges)
+  components.filter(ids => ids.size > 1).map(ids => Cluster { courses: ids.sorted() })
 }
 
 // Prerequisites that can be met by themselves may still form a circle with corequisites.

@@ -1,10 +1,13 @@
 // Works out which courses a student still means to take, and which of them matter most.
 
-part detours
+part corequisites, detours, efforts
 
-import ./catalog { Catalog, Course, CourseId, Requirement }
-import ./route { in_order_of_taking }
-import ./spare { covered_courses, could_graduate, is_enough, is_spare, spare_courses }
+import graph
+import ./catalog { Catalog, Cluster, Course, CourseId, Requirement }
+import ./route { Route, in_order_of_taking, keeping_corequisites }
+import ./spare {
+  covered_courses, could_graduate, has_enough_among, is_enough, is_spare, spare_courses,
+}
 import ./student { Student }
 import ./transcript { Term, Transcript, was_passed }
 
@@ -47,13 +50,6 @@ pub spec fn is_just_enough(
   is_enough(catalog, requirements, is_passed, is_covered) and every course in planned {
     not is_spare(catalog, requirements, is_passed, is_covered, course)
   }
-}
-
-// A plan is still just enough after a term in which only its own courses were passed.
-pub proof fn outlasts_term(catalog: Catalog, past: [Term], term: Term, planned: [CourseId]) {
-  require is_just_enough(catalog, term.degree, past, planned)
-  require every course in term.passed { planned.has(course) }
-  claim is_just_enough(catalog, term.degree, past + [term], planned)
 }
 
 pub spec fn Plan.courses(self) -> [CourseId] { @steps.map(step => step.course) }
@@ -120,27 +116,15 @@ pub fn outlook(catalog: Catalog, student: Student) -> Plan {
 // They choose afresh, but without a setback they only waste a passed course to save a term.
 pub fn Plan.after_term(self, catalog: Catalog, student: Student, had_setback: Bool) -> Plan {
   proved require student.transcript.follows_rules(catalog)
-  proved require had_setback or @suits(catalog, student.transcript)
   claim result.suits(catalog, student.transcript)
 
   fresh = outlook(catalog, student)
   if had_setback or not fresh.wastes_more_than(self) { return fresh }
 
   var draft = Draft(catalog, student, _ => false)
-  for at, step in @steps {
-    invariant draft.is_in_step(catalog, student.transcript)
-    invariant every id, is_in in draft.is_covered {
-      is_in == (was_passed(student.transcript.terms, id) or @courses()[..at].has(id))
-    }
-
-    draft.add(step.course, step.is_elective)
-  }
-
-  prove draft.is_covered == coverage(catalog, student.transcript.terms, @courses())
+  for step in @steps { draft.add(step.course, step.is_elective) }
+  _ = draft.drop_spare_courses(catalog, student, requirements_of(catalog, student))
   draft.relink(catalog, student)
-  prove draft.has_none_to_spare(catalog, student.transcript) by {
-    unfold is_just_enough(catalog, student.transcript.degree, student.transcript.terms, @courses())
-  }
 
   kept = draft.finish(catalog, student, @wasted)
   limit = student.cohort.max_credits
@@ -163,6 +147,7 @@ pub fn Plan.new(
   claim result.suits(catalog, student.transcript)
 
   var draft = Draft(catalog, student, is_blocked)
+  draft.enrolled = enrolled
 
   // What's compulsory goes in first, so that it can count toward the choices.
   requirements = requirements_of(catalog, student)
@@ -180,93 +165,24 @@ pub fn Plan.new(
   }
 
   // So far, each course has been planned after prerequisites that have an earlier place.
-  draft.links.sort_by(((_, course)) => place_of(catalog, draft.efforts, course))
+  draft.links.sort_by(link => place_of(catalog, draft.efforts, link.course))
   draft.links.reverse()
 
   // A course that they already have a seat in is no wait, however little room they have left.
   for id in enrolled { draft.efforts[id] = own_effort(student, id) }
-  var wasted = draft.drop_spare_courses(catalog, student, requirements)
+  var spare = draft.drop_spare_courses(catalog, student, requirements)
   while draft.without_a_detour(catalog, student) is some(shorter) {
     decreases draft.steps.size
 
     draft = shorter
-    wasted = draft.drop_spare_courses(catalog, student, requirements)
+    spare = draft.drop_spare_courses(catalog, student, requirements)
   }
 
-  // That the steps above plan enough isn't proved, so it's checked.
-  if not could_graduate(catalog, requirements, draft.is_passed, draft.is_covered) {
-    panic("a plan is enough to graduate")
-  }
-
-  draft.finish(catalog, student, wasted)
+  draft.finish(catalog, student, draft.wasted_among(catalog, student, spare))
 }
 
 fn requirements_of(catalog: Catalog, student: Student) -> [Requirement] {
   catalog.degrees[student.transcript.degree].requirements
-}
-
-// A term's wait is less effort than one more course, so nobody takes a longer route to avoid it.
-const waiting_effort = 1
-const course_effort = 2
-const impossible_effort = 1 << 32
-
-// For each course, how hard it is for the student to get through it from here.
-fn efforts(catalog: Catalog, student: Student, is_blocked: fn(CourseId) -> Bool) -> List<Int> {
-  var efforts = List.filled(catalog.courses.size, Int.max_value()), first = 0
-  loop {
-    var is_settled = true
-    for id in first..efforts.size {
-      effort = effort_of(catalog, student, id, efforts, is_blocked)
-      if effort < efforts[id] { is_settled = false }
-      efforts[id] = effort
-    }
-
-    if is_settled { return efforts }
-
-    // In a circle, the easiest way to a course may be through one that's later in the catalog.
-    first = catalog.circles_start
-  }
-}
-
-// Each group of prerequisites needs to have one option whose effort is already known.
-fn effort_of(
-  catalog: Catalog,
-  student: Student,
-  id: CourseId,
-  efforts: [Int],
-  is_blocked: fn(CourseId) -> Bool,
-) -> Int {
-  if student.transcript.has_passed(id) { return 0 }
-
-  course = catalog.courses[id]
-  var before = 0
-  for group in course.prerequisites { before = max(before, efforts[easiest(group, efforts)]) }
-
-  has_seats = course.sections.any(section => catalog.sections[section].capacity > 0)
-  wait = if not has_seats or course.credits > student.cohort.max_credits {
-    impossible_effort
-  } else if before == 0 and is_blocked(id) {
-    waiting_effort
-  } else {
-    0
-  }
-
-  before + wait + own_effort(student, id)
-}
-
-// A student repeats a course once without looking for another.
-fn own_effort(student: Student, course: CourseId) -> Int {
-  max(1, student.times_failed(course)) * course_effort
-}
-
-fn easiest(group: [CourseId], efforts: [Int]) -> CourseId {
-  group.min_by(option => efforts[option]) else panic("a group of prerequisites isn't empty")
-}
-
-// A course only waits for one with an earlier place, which keeps a plan free of circles. The
-// easiest of a group always has one, since it takes less effort than the course that needs it.
-fn place_of(catalog: Catalog, efforts: [Int], course: CourseId) -> (Int, Int) {
-  (if course < catalog.circles_start { 0 } else { efforts[course] }, course)
 }
 
 type Draft {
@@ -277,10 +193,14 @@ type Draft {
   steps: Map<CourseId, Step> = Map(),
   // Planned courses whose prerequisites haven't been planned yet.
   pending: List<CourseId> = [],
-  // A planned prerequisite, and the course that's waiting for it.
-  links: List<(CourseId, CourseId)> = [],
+  links: List<Link> = [],
+  // The student's classes this term, which have their corequisites.
+  enrolled: List<CourseId> = [],
   excess: Excess = Excess {},
 }
+
+// A planned course, and the planned prerequisite or corequisite that it has `needed`.
+type Link { course: CourseId, needed: CourseId, is_corequisite: Bool }
 
 // How far the latest electives that were planned for their credits went past what was needed, and
 // the position of the requirement that they were for.
@@ -300,7 +220,7 @@ spec fn Draft.is_in_step(self, catalog: Catalog, transcript: Transcript) -> Bool
 
 spec fn Draft.has_none_to_spare(self, catalog: Catalog, transcript: Transcript) -> Bool {
   degree = catalog.degrees.get(transcript.degree) else return false
-  is_enough(catalog, degree.requirements, @is_passed, @is_covered) and every id, _ in @steps {
+  every id, _ in @steps {
     not is_spare(catalog, degree.requirements, @is_passed, @is_covered, id)
   }
 }
@@ -320,6 +240,11 @@ fn Draft.finish(self, catalog: Catalog, student: Student, wasted: [CourseId]) ->
   proved require @is_in_step(catalog, student.transcript)
     and @has_none_to_spare(catalog, student.transcript)
   claim result.suits(catalog, student.transcript)
+
+  // That a draft has enough courses isn't proved, so it's checked.
+  if not could_graduate(catalog, requirements_of(catalog, student), @is_passed, @is_covered) {
+    panic("a plan is enough to graduate")
+  }
 
   steps = @ranked(catalog)
   prove coverage(catalog, student.transcript.terms, steps.map(step => step.course)) == @is_covered
@@ -345,7 +270,8 @@ fn Draft.drop(edit self, catalog: Catalog, student: Student, course: CourseId) {
   }
 }
 
-// Returns the courses that were pending, along with the prerequisites that it planned for them.
+// Returns the courses that were pending, along with the prerequisites and corequisites that it
+// planned for them.
 fn Draft.add_prerequisites(edit self, catalog: Catalog, student: Student) -> List<CourseId> {
   proved require @is_in_step(catalog, student.transcript)
   claim @is_in_step(catalog, student.transcript)
@@ -362,7 +288,12 @@ fn Draft.add_prerequisites(edit self, catalog: Catalog, student: Student) -> Lis
 
       option = easiest(if planned.is_empty() { group } else { planned }, @efforts)
       @add(option, @steps[course].is_elective)
-      @links.push((option, course))
+      @links.push(Link { course, needed: option, is_corequisite: false })
+    }
+
+    for option in @corequisites_for(catalog, course) {
+      @add(option, @steps[course].is_elective)
+      @links.push(Link { course, needed: option, is_corequisite: true })
     }
   }
 
@@ -462,9 +393,9 @@ fn Draft.drop_spare_courses(
     decreases @steps.size
     invariant @is_in_step(catalog, student.transcript)
 
-    options = spare.filter(id => @steps.has(id)).map(id => @elective(catalog, student, id))
-    worst = options.max_by(option => option.rank()) else break
-    @drop(catalog, student, worst.course)
+    options = spare.filter(id => @steps.has(id)) + @spare_in_clusters(catalog, requirements)
+    worst = options.max_by(id => @elective(catalog, student, id).rank()) else break
+    @drop_with_partners(catalog, student, worst)
     spare = spare_courses(catalog, requirements, @is_passed, @is_covered)
   }
 
@@ -482,19 +413,26 @@ fn Draft.relink(edit self, catalog: Catalog, student: Student) {
   for course in reverse stages.keys() {
     if not @steps.has(course) { continue }
     for group in catalog.courses[course].prerequisites {
-      if group.any(option => student.transcript.has_passed(option)) { continue }
-      option = group
-          .filter(id => stages.has(id) and stages[id] < stages[course])
-          .min_by(id => @efforts[id])
-        else panic("a plan has the prerequisites of its courses")
-      if not @steps[course].is_elective { @steps[option].is_elective = false }
-      @links.push((option, course))
+      @link(stages, course, group, is_corequisite: false)
+    }
+
+    for group in catalog.courses[course].corequisites {
+      @link(stages, course, group, is_corequisite: true)
     }
   }
 }
 
-// The steps, with their chains and what they unlock. The links of later courses have to be first,
-// so that a chain's length is final before it's passed down.
+// Links a course to the easiest of a group that comes in time, unless one has been passed.
+fn Draft.link(edit self, stages: Route, course: CourseId, group: [CourseId], is_corequisite: Bool) {
+  if group.any(id => @is_passed[id]) { return }
+  end = stages[course] + Int(is_corequisite)
+  needed = group.filter(id => stages.has(id) and stages[id] < end).min_by(id => @efforts[id])
+    else panic("a plan has the prerequisites and corequisites of its courses")
+  if not @steps[course].is_elective { @steps[needed].is_elective = false }
+  @links.push(Link { course, needed, is_corequisite })
+}
+
+// The steps, with their chains and what they unlock. A corequisite adds no term to a chain.
 fn Draft.linked_steps(self) -> List<Step> {
   proved require every id, step in @steps { step.course == id }
   claim every step in result { @steps.has(step.course) }
@@ -503,11 +441,21 @@ fn Draft.linked_steps(self) -> List<Step> {
   }
 
   var steps = copy @steps
-  for (prerequisite, course) in @links {
-    chain = steps[course].chain + 1
-    edit step = steps[prerequisite]
-    step.chain = max(step.chain, chain)
-    step.unlocks += 1
+  for link in @links {
+    if not link.is_corequisite { steps[link.needed].unlocks += 1 }
+  }
+
+  // The links of later courses are first, so one pass settles all but a cluster.
+  var is_settled = false
+  while not is_settled {
+    is_settled = true
+    for link in @links {
+      chain = steps[link.course].chain + Int(not link.is_corequisite)
+      edit step = steps[link.needed]
+      if chain <= step.chain { continue }
+      step.chain = chain
+      is_settled = false
+    }
   }
 
   steps.values()
@@ -525,6 +473,16 @@ fn Draft.ranked(self, catalog: Catalog) -> List<Step> {
   steps.sort_by(step => {
     (-step.chain, -step.unlocks, step.is_elective, catalog.season_count(step.course))
   })
+
+  // A corequisite that would come later moves up to just after the course that needs it.
+  if @links.any(link => link.is_corequisite) {
+    var places = Map<CourseId, Int>()
+    for at, step in steps {
+      for id in @going_with(step.course) { _ = places.get_or_insert(id, at) }
+    }
+
+    steps.sort_by(step => places[step.course])
+  }
 
   steps
 }

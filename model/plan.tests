@@ -1,5 +1,5 @@
 import ./load
-import ./samples { all_of, art_student, college, course, names, one_of, section }
+import ./samples { all_of, art_student, college, course, going_with, names, one_of, section }
 import ./scenario
 
 fn plan_for(
@@ -116,4 +116,41 @@ test "the credits that are still needed don't change when a spare course is drop
   six = scenario.Requirement { courses: ["A", "B", "C"], min_credits: 6 }
   offered = load.read_catalog(college(courses, [six]))
   expect Plan(offered, art_student(offered, each(0..8)), [], _ => false).credits == 6
+}
+
+test "a corequisite that no requirement names is planned, and its prerequisites are in the chain" {
+  courses = [course("A"), course("B", "A"), going_with(course("C"), "B"), course("D", "C")]
+  offered = load.read_catalog(college(courses, [all_of("D")]))
+  steps = art_student(offered).plan.steps
+  expect steps.map(step => "{offered.courses[step.course].name}{step.chain}").join(" ")
+    == "A3 C2 B2 D1"
+}
+
+test "a corequisite is as urgent as the course that needs it" {
+  lecture = each(course("Lec"), going_with(course("Lec"), "Lab"))
+  lab = going_with(course("Lab", "", [section("fall")]), "Lec")
+  expect plan_for([course("A"), lecture, lab], [all_of("A Lec Lab")]) == "Lab Lec A"
+}
+
+test "the easiest choice of corequisite is planned, unless another is required" {
+  courses = [course("A"), course("P", "A"), course("Q"), going_with(course("Lab"), "P|Q")]
+  expect plan_for(courses, [all_of("Lab")]) == "Lab Q"
+  expect plan_for(courses, [all_of("Lab P")]) == "A P Lab"
+}
+
+test "an elective is as hard to reach as its corequisite" {
+  lecture = each(course("Lec", "A"), going_with(course("Lec", "A"), "Lab"))
+  courses = [course("A"), lecture, going_with(course("Lab"), "Lec"), course("B")]
+  expect plan_for(courses, [one_of("Lab B")], number: each(0..8)) == "B"
+}
+
+test "courses that only need each other are spare together" {
+  pair = [going_with(course("Lec"), "Lab"), going_with(course("Lab"), "Lec")]
+  courses = pair[..] + [course("B"), course("C", "B"), course("D", "B")]
+  expect plan_for(courses, [one_of("Lec B"), one_of("C D")], number: each(0..8)).size == "B C".size
+}
+
+test "a course doesn't wait for one that goes with it" {
+  courses = [going_with(course("A"), "X"), course("B"), course("X", "A|B")]
+  expect plan_for(courses, [all_of("A X")]) == "B A X"
 }

@@ -51,7 +51,8 @@ fn has_prerequisites(catalog: Catalog, taken: Route, course: CourseId) -> Bool {
   catalog.courses[course].prerequisites.all(group => group.any(option => taken.has(option)))
 }
 
-// Of `first` and the corequisites that it leads to, all that could be taken together now.
+// Of `first` and the corequisites that it leads to, all that could be taken together now. None of
+// them is passed.
 fn next_stage(
   catalog: Catalog,
   is_passed: [Bool],
@@ -63,7 +64,7 @@ fn next_stage(
   while done < found.size {
     for group in catalog.courses[found[done]].corequisites {
       for id in group {
-        is_new = not taken.has(id) and not found.has(id)
+        is_new = not is_passed[id] and not taken.has(id) and not found.has(id)
         if is_new and courses.has(id) and has_prerequisites(catalog, taken, id) { found.push(id) }
       }
     }
@@ -71,15 +72,23 @@ fn next_stage(
     done += 1
   }
 
+  keeping_corequisites(catalog, found, id => taken.has(id))
+}
+
+// What's left of these courses once each has gone that lacks a corequisite, both among the rest and
+// among those that are `at_hand`.
+pub fn keeping_corequisites(
+  catalog: Catalog,
+  take courses: List<CourseId>,
+  at_hand: fn(CourseId) -> Bool,
+) -> List<CourseId> {
   loop {
-    decreases found.size
+    decreases courses.size
 
-    lacking = found.find_where(id => {
-      not is_passed[id] and not catalog.courses[id].corequisites.all(group => {
-        group.any(option => taken.has(option) or found.has(option))
-      })
-    }) else return found
+    lacking = courses.find_where(id => {
+      not catalog.courses[id].has_corequisites(it => at_hand(it) or courses.has(it))
+    }) else return courses
 
-    _ = found.remove(lacking)
+    _ = courses.remove(lacking)
   }
 }

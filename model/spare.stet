@@ -91,15 +91,12 @@ pub fn spare_courses(
     invariant are_needed(catalog, requirements, is_passed, is_covered, is_needed)
 
     for group in catalog.courses[id].prerequisites {
-      has_choice = group.count(option => is_covered[option]) > 1
-      for option in group {
-        if has_choice {
-          is_alternative[option] = true
-        } else if option != id {
-          // It's the only way in to `id`, so the rest have no route without it.
-          is_needed[option] = true
-        }
-      }
+      mark_options(is_covered, id, group, edit is_needed, edit is_alternative)
+    }
+
+    if is_passed[id] { continue }
+    for group in catalog.courses[id].corequisites {
+      mark_options(is_covered, id, group, edit is_needed, edit is_alternative)
     }
   }
 
@@ -109,6 +106,25 @@ pub fn spare_courses(
     if not is_alternative[id] { return true }
     can_take_all_but(catalog, is_passed, is_covered, id)
   })
+}
+
+// Marks the options in one of a covered course's groups. If only one is covered, it's the only way
+// in to that course, so the rest have no route without it.
+fn mark_options(
+  is_covered: [Bool],
+  course: CourseId,
+  group: [CourseId],
+  edit is_needed: List<Bool>,
+  edit is_alternative: List<Bool>,
+) {
+  has_choice = group.count(option => is_covered[option]) > 1
+  for option in group {
+    if has_choice {
+      is_alternative[option] = true
+    } else if option != course {
+      is_needed[option] = true
+    }
+  }
 }
 
 // The requirement's courses that are covered, and their credits.

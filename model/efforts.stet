@@ -1,0 +1,145 @@
+// Works out how hard each course is for a student to reach.
+
+part of plan
+
+// A term's wait is less effort than one more course, so nobody takes a longer route to avoid it.
+const waiting_effort = 1
+const course_effort = 2
+const impossible_effort = 1 << 32
+const unknown_effort = Int.max_value()
+
+// For each course, how hard it is for the student to get through it from here. That's at least as
+// hard as the easiest in each group of its corequisites.
+fn efforts(catalog: Catalog, student: Student, is_blocked: fn(CourseId) -> Bool) -> List<Int> {
+  var efforts = List.filled(catalog.courses.size, unknown_effort), first = 0
+  loop {
+    var is_settled = true
+    for id in first..efforts.size {
+      if catalog.courses[id].cluster is some(at) {
+        cluster = catalog.clusters[at]
+        if id != cluster.courses[0] { continue }
+        alone = cluster.courses.map(it => effort_alone(catalog, student, it, efforts, is_blocked))
+        if lower_efforts(catalog, cluster, alone, edit efforts) { is_settled = false }
+        continue
+      }
+
+      var effort = effort_alone(catalog, student, id, efforts, is_blocked)
+      if effort > 0 {
+        effort = max(effort, effort_to_meet(catalog.courses[id].corequisites, efforts))
+      }
+
+      if effort < efforts[id] { is_settled = false }
+      efforts[id] = effort
+    }
+
+    if is_settled { return efforts }
+
+    // In a circle, the easiest way to a course may be through one that's later in the catalog.
+    first = catalog.circles_start
+  }
+}
+
+// A course's effort if it had no corequisites.
+fn effort_alone(
+  catalog: Catalog,
+  student: Student,
+  id: CourseId,
+  efforts: [Int],
+  is_blocked: fn(CourseId) -> Bool,
+) -> Int {
+  if student.transcript.has_passed(id) { return 0 }
+
+  course = catalog.courses[id]
+  before = effort_to_meet(course.prerequisites, efforts)
+  if before == unknown_effort { return unknown_effort }
+
+  has_seats = course.sections.any(section => catalog.sections[section].capacity > 0)
+  wait = if not has_seats or course.credits > student.cohort.max_credits {
+    impossible_effort
+  } else if before == 0 and is_blocked(id) {
+    waiting_effort
+  } else {
+    0
+  }
+
+  before + wait + own_effort(student, id)
+}
+
+fn effort_to_meet(groups: [List<CourseId>], efforts: [Int]) -> Int {
+  var effort = 0
+  for group in groups { effort = max(effort, efforts[easiest(group, efforts)]) }
+  effort
+}
+
+// A cluster's courses can't wait for each other's efforts. So each gets the lowest level at which
+// it could be taken along with some of the others. Returns whether any effort went down.
+fn lower_efforts(
+  catalog: Catalog,
+  cluster: Cluster,
+  alone: [Int],
+  edit efforts: List<Int>,
+) -> Bool {
+  first = cluster.courses[0]
+  var levels = copy alone
+  for id in cluster.courses {
+    for group in catalog.courses[id].corequisites {
+      for option in group {
+        levels.push_unique(effort_beside(catalog, efforts, first, option))
+      }
+    }
+  }
+
+  var is_lower = false
+  for level in levels.sorted() {
+    var ready = List<CourseId>()
+    for at, id in cluster.courses {
+      if alone[at] <= level and efforts[id] > 0 { ready.push(id) }
+    }
+
+    // Those at level 0 have been passed, and need no corequisites.
+    if level > 0 {
+      ready = keeping_corequisites(
+        catalog,
+        ready,
+        it => effort_beside(catalog, efforts, first, it) <= level,
+      )
+    }
+
+    for id in ready {
+      if level >= efforts[id] { continue }
+      efforts[id] = level
+      is_lower = true
+    }
+  }
+
+  is_lower
+}
+
+// What a corequisite of this course costs, if it's left to find its own way. In the course's own
+// cluster, that means taking it a term ahead.
+fn effort_beside(catalog: Catalog, efforts: [Int], course: CourseId, option: CourseId) -> Int {
+  effort = efforts[option]
+  if effort < unknown_effort and catalog.share_cluster(course, option) {
+    effort + course_effort
+  } else {
+    effort
+  }
+}
+
+// A student repeats a course once without looking for another.
+fn own_effort(student: Student, course: CourseId) -> Int {
+  max(1, student.times_failed(course)) * course_effort
+}
+
+fn easiest(group: [CourseId], efforts: [Int]) -> CourseId {
+  group.min_by(option => efforts[option]) else panic("a group of courses isn't empty")
+}
+
+// A course only waits for one with an earlier place, and only goes with one whose place is no
+// later. So a plan has no circle but of corequisites. The easiest of a group always has such a
+// place.
+fn place_of(catalog: Catalog, efforts: [Int], course: CourseId) -> (Int, Int) {
+  if course < catalog.circles_start { return (0, course) }
+  has_corequisites = not catalog.courses[course].corequisites.is_empty()
+  (efforts[course], if has_corequisites { catalog.courses.size } else { course })
+}
