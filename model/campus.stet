@@ -4,6 +4,7 @@ import ./catalog { Catalog, CourseId }
 import ./choose { choose_classes }
 import ./load { Invalid, Names }
 import ./luck { Luck }
+import ./obstacle { Obstacle }
 import ./plan { is_just_enough, outlook }
 import ./scenario { Cohort, Scenario }
 import ./student { Student }
@@ -235,9 +236,14 @@ fn attend(catalog: Catalog, edit student: Student, edit seats: Seats, term: Int)
 
   choice = choose_classes(catalog, student, seats)
   seats.occupy(choice.timetable.sections)
+
+  // One obstacle may have kept out several courses that go together.
+  var obstacles = List<Obstacle>()
   for _, refusal in choice.refusals {
-    if refusal.obstacle is not :credit_limit { student.refusals.push(refusal.obstacle) }
+    if refusal.obstacle is not :credit_limit { obstacles.push_unique(refusal.obstacle) }
   }
+
+  student.refusals.append(obstacles)
 
   courses = choice.timetable.courses(catalog)
   passed = courses.filter(id => student.luck.passes(catalog.courses[id], student.times_failed(id)))

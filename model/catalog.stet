@@ -31,6 +31,8 @@ pub data Course {
   prerequisites: List<List<CourseId>>,
   // They need one from each of these too, either passed earlier or taken in the same term.
   corequisites: List<List<CourseId>> = [],
+  // Whether any course lists this one among its corequisites.
+  is_corequisite: Bool = false,
   // A position among the catalog's clusters.
   cluster: Size? = none,
   pass_rate: F64,

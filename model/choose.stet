@@ -3,14 +3,23 @@
 import ./catalog { Catalog, CourseId, Meeting }
 import ./obstacle { Obstacle }
 import ./plan { Plan, Step }
+import ./route { keeping_corequisites }
 import ./student { Student }
 import ./timetable { Seats, Timetable }
+import ./together { taken_together }
 
 pub data Refusal {
   step: Step,
   obstacle: Obstacle,
+  // The corequisites that the student tried for along with the course.
+  partners: List<CourseId> = [],
   // If the course was replaced, the last plan that had it.
   old_plan: List<CourseId> = [],
+}
+
+// The refused course, and those of its partners that aren't among these classes.
+pub fn Refusal.missed(self, enrolled: [CourseId]) -> List<CourseId> {
+  [@step.course] + @partners.filter(id => not enrolled.has(id))
 }
 
 pub data Choice {
@@ -56,15 +65,16 @@ pub fn choose_classes(catalog: Catalog, student: Student, seats: Seats) -> Choic
 
     changes = ever_refused.size + ever_dropped.size
     choice.plan_again(catalog, student, seats)
-    dropped = choice.drop_spare_classes(catalog)
+    dropped = choice.drop_spare_classes(catalog, student)
     if not dropped.is_empty() { choice.forget_cured_clashes(catalog, student, seats) }
     ever_dropped.extend(dropped)
   }
 }
 
-// Tries for each of the plan's courses that the student is eligible for. One that was refused is
-// only worth trying again once they've given up a class. After a refusal that they haven't yet
-// `planned_around`, they stop short of the next class, which could crowd out a substitute.
+// Tries for each of the plan's courses that the student is eligible for, along with its
+// corequisites. One that has none is only worth trying again once they've given up a class. After a
+// refusal that they haven't yet `planned_around`, they stop short of the next class, which could
+// crowd out a substitute.
 fn Choice.enroll(
   edit self,
   catalog: Catalog,
@@ -79,29 +89,98 @@ fn Choice.enroll(
   claim @timetable.can_be_booked(catalog, student.transcript.terms, seats)
   claim @is_within(catalog, student.cohort.max_credits) and @keeps_to_plan(catalog)
 
-  enrolled = @timetable.courses(catalog)
+  var enrolled = @timetable.courses(catalog)
   for step in @plan.steps {
     id = step.course
-    if enrolled.has(id) or (@refusals.has(id) and not try_again) { continue }
-    if not student.transcript.is_eligible(catalog, id) { continue }
-
-    credits = catalog.courses[id].credits
-    if credits > @room {
-      _ = @refusals.get_or_insert(id, Refusal { step, obstacle: :credit_limit })
+    is_settled = @refusals.has(id) and not try_again and catalog.courses[id].corequisites.is_empty()
+    if enrolled.has(id) or is_settled or not student.transcript.is_eligible(catalog, id) {
       continue
     }
 
+    courses = @planned_with(catalog, student, seats, id) else continue
+    credits = catalog.credits_in(courses)
     var trial = @timetable
-    if trial.add(catalog, student.transcript, seats, id) is some(obstacle) {
-      _ = @refusals.get_or_insert(id, Refusal { step, obstacle })
+    found: Obstacle? = if credits > @room {
+      :credit_limit
+    } else {
+      trial.add_together(catalog, student.transcript, seats, courses)
+    }
+
+    if found is some(obstacle) {
+      _ = @refusals.get_or_insert(id, Refusal { step, obstacle, partners: courses[1..] })
     } else if @refusals.any((course, _) => not planned_around.has(course)) {
       return
     } else {
       @timetable = trial
       @room -= credits
-      @refusals.swap_remove(id)
+      enrolled.extend(courses)
+      for course in courses { @refusals.swap_remove(course) }
     }
   }
+}
+
+// The course, and the planned corequisites that the student would take with it. Given a choice,
+// they take the most urgent that fit. Returns none if those are waiting for a prerequisite.
+fn Choice.planned_with(
+  self,
+  catalog: Catalog,
+  student: Student,
+  seats: Seats,
+  course: CourseId,
+) -> List<CourseId>? {
+  proved require student.transcript.follows_rules(catalog)
+  proved require @timetable.can_be_booked(catalog, student.transcript.terms, seats)
+
+  if catalog.courses[course].corequisites.is_empty() { return [course] }
+  @going_with(
+    catalog,
+    student,
+    course,
+    id => @plan.position_of(id),
+    courses => @has_room_for(catalog, student, seats, courses),
+  )
+    else @going_with(
+      catalog,
+      student,
+      course,
+      id => @plan.position_of(id),
+      courses => catalog.credits_in(courses) <= @room,
+    )
+    else @going_with(catalog, student, course, id => @plan.position_of(id), _ => true)
+}
+
+// The course, and corequisites that the student is eligible for and needs beside their classes.
+fn Choice.going_with(
+  self,
+  catalog: Catalog,
+  student: Student,
+  course: CourseId,
+  rank: fn(CourseId) -> Int?,
+  fit: fn([CourseId]) -> Bool,
+) -> List<CourseId>? {
+  proved require student.transcript.follows_rules(catalog)
+
+  taken_together(
+    catalog,
+    course,
+    id => student.transcript.has_passed(id) or @timetable.has(catalog, id),
+    id => if student.transcript.is_eligible(catalog, id) { rank(id) } else { none },
+    fit,
+  )
+}
+
+fn Choice.has_room_for(
+  self,
+  catalog: Catalog,
+  student: Student,
+  seats: Seats,
+  courses: [CourseId],
+) -> Bool {
+  proved require student.transcript.follows_rules(catalog)
+  proved require @timetable.can_be_booked(catalog, student.transcript.terms, seats)
+
+  catalog.credits_in(courses) <= @room
+    and @timetable.could_add(catalog, student.transcript, seats, courses)
 }
 
 // Checking every course against a timetable is slow, and so is planning again for each of them. So
@@ -120,8 +199,11 @@ fn Choice.plan_again(edit self, catalog: Catalog, student: Student, seats: Seats
   clashing = if given_up < blind_tries { Set() } else { @clashing_courses(catalog, student, seats) }
   revised = Plan(catalog, student, enrolled, id => {
     course = catalog.courses[id]
+    if course.is_corequisite and enrolled.has(id) { return false }
     if course.credits > @room or @refusals.has(id) or clashing.has(id) { return true }
-    course.sections.all(it => seats.left[it] == 0)
+    if course.sections.all(it => seats.left[it] == 0) { return true }
+    not course.corequisites.is_empty()
+      and @going_with(catalog, student, id, _ => 0, it => catalog.credits_in(it) <= @room) is none
   })
 
   // Merely having a full load is no reason to waste a course that they've passed.
@@ -152,9 +234,16 @@ fn Choice.clashing_courses(
   enrolled = @timetable.courses(catalog)
   for id in 0..catalog.courses.size {
     if enrolled.has(id) or not student.transcript.is_eligible(catalog, id) { continue }
+    if not catalog.courses[id].corequisites.is_empty() {
+      found =
+        @going_with(catalog, student, id, _ => 0, it => @has_room_for(catalog, student, seats, it))
+      if found is none { clashing.add(id) }
+      continue
+    }
+
     times = seats.open_sections(catalog, id).map(it => catalog.sections[it].meetings)
     fits = fits_at.get_or_insert_by(times, () => {
-      @timetable.could_add(catalog, student.transcript, seats, id)
+      @timetable.could_add(catalog, student.transcript, seats, [id])
     })
 
     if not fits { clashing.add(id) }
@@ -163,16 +252,22 @@ fn Choice.clashing_courses(
   clashing
 }
 
-// Gives up the classes that aren't in the plan, and forgets the refusals that they caused. Returns
-// their courses.
-fn Choice.drop_spare_classes(edit self, catalog: Catalog) -> List<CourseId> {
+// Gives up the classes that aren't in the plan, and any that this leaves without a corequisite, and
+// forgets the refusals that they caused. Returns their courses.
+fn Choice.drop_spare_classes(edit self, catalog: Catalog, student: Student) -> List<CourseId> {
   claim @timetable.fits_wherever(catalog, old @timetable)
   claim @keeps_to_plan(catalog)
   claim @room >= old @room
   claim catalog.load_of(@timetable.sections) + @room
     == catalog.load_of(old @timetable.sections) + old @room
 
-  spare = @timetable.courses(catalog).filter(id => not @plan.has(id))
+  enrolled = @timetable.courses(catalog)
+  kept = keeping_corequisites(
+    catalog,
+    enrolled.filter(id => @plan.has(id)),
+    id => student.transcript.has_passed(id),
+  )
+  spare = enrolled.filter(id => not kept.has(id))
   held = @timetable.credits(catalog)
   for at, id in spare {
     invariant catalog.load_of(@timetable.sections) <= held
@@ -183,8 +278,8 @@ fn Choice.drop_spare_classes(edit self, catalog: Catalog) -> List<CourseId> {
 
   @room += held - @timetable.credits(catalog)
 
-  @refusals.retain((id, refusal) => match refusal.obstacle {
-    :credit_limit => catalog.courses[id].credits > @room
+  @refusals.retain((_, refusal) => match refusal.obstacle {
+    :credit_limit => catalog.credits_in(refusal.missed(kept)) > @room
     :clash(_, other, _) => not spare.has(other)
     else => true
   })
@@ -197,8 +292,9 @@ fn Choice.forget_cured_clashes(edit self, catalog: Catalog, student: Student, se
   proved require student.transcript.follows_rules(catalog)
   proved require @timetable.can_be_booked(catalog, student.transcript.terms, seats)
 
-  @refusals.retain((id, refusal) => {
+  enrolled = @timetable.courses(catalog)
+  @refusals.retain((_, refusal) => {
     refusal.obstacle is not :clash(..)
-      or not @timetable.could_add(catalog, student.transcript, seats, id)
+      or not @timetable.could_add(catalog, student.transcript, seats, refusal.missed(enrolled))
   })
 }

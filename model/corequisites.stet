@@ -64,21 +64,17 @@ fn Draft.wasted_among(
   student: Student,
   spare: [CourseId],
 ) -> List<CourseId> {
-  var passed = List<CourseId>(), listed = List<CourseId>()
-  var is_excused = List.filled(catalog.courses.size, false)
+  if not spare.any(id => catalog.courses[id].is_corequisite) { return spare }
+
+  // A course stands by itself if it was passed and its corequisite was failed.
+  var passed = List<CourseId>(), stands_alone = List.filled(catalog.courses.size, false)
   for term in student.transcript.terms {
     passed.extend(term.passed)
     for id in term.passed {
-      for group in catalog.courses[id].corequisites { listed.extend(group) }
-
-      // It stands by itself if its corequisite was failed.
-      is_excused[id] = not catalog.courses[id].has_corequisites(it => passed.has(it))
+      stands_alone[id] = not catalog.courses[id].has_corequisites(it => passed.has(it))
     }
   }
 
   requirements = requirements_of(catalog, student)
-  spare.filter(id => {
-    not listed.has(id)
-      or has_enough_among(catalog, requirements, is_excused, @covered_without([id]))
-  })
+  spare.filter(id => has_enough_among(catalog, requirements, stands_alone, @covered_without([id])))
 }

@@ -88,6 +88,10 @@ pub fn read_catalog(input: Scenario) -> Catalog {
 
   major_changes = input.major_changes.map(change => read_major_change(change, major_names))
   circles_start = first_in_circle(courses) else courses.size
+  for id in courses.flat_map(course => course.corequisites.flat_map(group => group)) {
+    courses[id].is_corequisite = true
+  }
+
   clusters = clusters_of(courses)
   for at, cluster in clusters {
     for id in cluster.courses { courses[id].cluster = at }

@@ -64,6 +64,11 @@ pub fn Plan.has(self, course: CourseId) -> Bool {
   @steps.any(step => step.course == course)
 }
 
+// How many courses are more urgent. Returns none if the course isn't planned.
+pub fn Plan.position_of(self, course: CourseId) -> Int? {
+  @steps.find_where(step => step.course == course)
+}
+
 // Whether moving to this plan would waste a passed course that the `current` one has a use for.
 pub fn Plan.wastes_more_than(self, current: Plan) -> Bool {
   @wasted.any(id => not current.wasted.has(id))

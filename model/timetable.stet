@@ -51,6 +51,10 @@ pub fn Timetable.courses(self, catalog: Catalog) -> List<CourseId> {
   @sections.map(id => catalog.sections[id].course)
 }
 
+pub fn Timetable.has(self, catalog: Catalog, course: CourseId) -> Bool {
+  @sections.any(id => catalog.sections[id].course == course)
+}
+
 pub fn Timetable.credits(self, catalog: Catalog) -> Int {
   claim result == catalog.load_of(@sections)
 
@@ -117,17 +121,80 @@ pub fn Timetable.add(
   none
 }
 
+// Adds a course and the corequisites that follow it in the list, or else none of them. Then it
+// returns the first obstacle that one of them would meet by itself, or else what keeps them apart.
+pub fn Timetable.add_together(
+  edit self,
+  catalog: Catalog,
+  student: Transcript,
+  seats: Seats,
+  courses: [CourseId],
+) -> Obstacle? {
+  proved require student.follows_rules(catalog) and @can_be_booked(catalog, student.terms, seats)
+  claim @can_be_booked(catalog, student.terms, seats)
+
+  var trial = self
+  obstacle = trial.add_last_first(catalog, student, seats, courses) else {
+    self = trial
+    return none
+  }
+
+  if courses.size == 1 { return obstacle }
+  for id in courses {
+    if @obstacle_to_all(catalog, student, seats, [id]) is some(own) { return own }
+  }
+
+  // Whichever of a cluster was tried for, one that has a full section that would fit counts as
+  // full.
+  for id in courses[1..].filter(it => catalog.share_cluster(it, courses[0])) {
+    found = @obstacle_to_all(catalog, student, seats, [id] + courses.filter(it => it != id))
+    if found is some(:full(..)) and obstacle is not :full(..) { return found }
+  }
+
+  obstacle
+}
+
+// Stops at the first obstacle.
+fn Timetable.add_last_first(
+  edit self,
+  catalog: Catalog,
+  student: Transcript,
+  seats: Seats,
+  courses: [CourseId],
+) -> Obstacle? {
+  proved require student.follows_rules(catalog) and @can_be_booked(catalog, student.terms, seats)
+  claim @can_be_booked(catalog, student.terms, seats)
+
+  for id in reverse courses {
+    if @add(catalog, student, seats, id) is some(obstacle) { return obstacle }
+  }
+
+  none
+}
+
+fn Timetable.obstacle_to_all(
+  self,
+  catalog: Catalog,
+  student: Transcript,
+  seats: Seats,
+  courses: [CourseId],
+) -> Obstacle? {
+  proved require student.follows_rules(catalog) and @can_be_booked(catalog, student.terms, seats)
+
+  var trial = copy self
+  trial.add_last_first(catalog, student, seats, courses)
+}
+
 pub fn Timetable.could_add(
   self,
   catalog: Catalog,
   student: Transcript,
   seats: Seats,
-  course: CourseId,
+  courses: [CourseId],
 ) -> Bool {
   proved require student.follows_rules(catalog) and @can_be_booked(catalog, student.terms, seats)
 
-  var trial = copy self
-  trial.add(catalog, student, seats, course) is none
+  @obstacle_to_all(catalog, student, seats, courses) is none
 }
 
 // The same courses and one more, in whichever sections have a seat and go together.

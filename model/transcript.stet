@@ -49,6 +49,20 @@ pub spec fn is_legal_schedule(catalog: Catalog, past: [Term], sections: [Section
   }
 }
 
+// Whether each group of each class's corequisites has a course that was passed in one of the past
+// terms, or is another of these classes.
+pub spec fn have_corequisites(catalog: Catalog, past: [Term], sections: [SectionId]) -> Bool {
+  every id in sections {
+    id < catalog.sections.size
+      and catalog.sections[id].course < catalog.courses.size
+      and every group in catalog.courses[catalog.sections[id].course].corequisites {
+        any option in group {
+          was_passed(past, option) or are_taught_in(catalog, [option], sections)
+        }
+      }
+  }
+}
+
 pub spec fn are_taught_in(catalog: Catalog, courses: [CourseId], sections: [SectionId]) -> Bool {
   every course in courses {
     any section in sections {
@@ -88,6 +102,7 @@ pub spec fn is_legal_term(
   graduates: Bool,
 ) -> Bool {
   is_legal_schedule(catalog, past, term.sections)
+    and have_corequisites(catalog, past, term.sections)
     and are_taught_in(catalog, term.passed, term.sections)
     and catalog.is_in_force(term.degree, year)
     and catalog.is_in_force(term.next_degree, year)
@@ -181,6 +196,7 @@ pub fn Transcript.add_term(
 ) {
   proved require @follows_rules(catalog) and not @is_graduated
   proved require is_legal_schedule(catalog, @terms, sections)
+  proved require have_corequisites(catalog, @terms, sections)
   proved require are_taught_in(catalog, passed, sections)
   claim @follows_rules(catalog) and @catalog_year == old @catalog_year
   claim @terms

@@ -11,7 +11,7 @@ import /model/samples { all_of, cohort, college, course }
 import /model/scenario { Cohort, Course, Meeting, Scenario, Section }
 
 // A course with a section of 50 minutes at each of these hours on Monday, in each season.
-fn on_monday(id: Str, hours: [Int]) -> Course {
+pub fn on_monday(id: Str, hours: [Int]) -> Course {
   var sections = List<Section>()
   for season in ["fall", "spring"] {
     for hour in hours {

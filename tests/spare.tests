@@ -27,7 +27,7 @@ pub fn hundred_students(
 }
 
 // A student's courses, with a slash between terms.
-fn history(student: StudentRecord) -> Text {
+pub fn history(student: StudentRecord) -> Text {
   student.terms.map(term => term.classes.map(class => class.course).sorted().join(" ")).join("/")
 }
 

@@ -1,0 +1,115 @@
+// Small colleges with courses that are taken together.
+
+import ./clashes { on_monday }
+import ./obstacles { blame, in_spring }
+import ./spare { histories, history, hundred_students, open }
+import /curriculum { simulate_scenario }
+import /model/load
+import /model/samples { all_of, going_with }
+import /model/scenario { Course, Scenario }
+
+pub fn lab(corequisites: Str = "Lec") -> Course { going_with(open("Lab", 1), corequisites) }
+
+// A lecture that can't be taken without its lab.
+pub fn bound_lecture() -> Course { going_with(open("Lec"), "Lab") }
+
+pub fn with_fall_seats(course: Course, seats: u32) -> Course {
+  var changed = copy course
+  for edit class in changed.sections {
+    if class.season == "fall" { class.capacity = seats }
+  }
+
+  changed
+}
+
+fn meeting_at(course: Course, hours: [Int]) -> Course {
+  Course { ..course, sections: on_monday(course.id, hours).sections }
+}
+
+// How many students have each history, as in "60 Lec/Lab". They all have to graduate.
+pub fn tally(input: Scenario) -> List<Text> {
+  students = simulate_scenario(input).students
+  expect students.all(student => student.graduated)
+  found = students.map(history)
+  Set.of(found).keys().sorted().map(taken => "{found.count(it => it == taken)} {taken}")
+}
+
+fn in_either_order(courses: [Course]) -> List<Course> { each(copy courses, courses.reversed()) }
+
+test "a lab is taken with its lecture, which isn't repeated unless it's needed" (seed: u64) {
+  (pass_rate, credits) = each((1.0, 7), (0.0, 4))
+  courses =
+    in_either_order([Course { ..open("Lec"), pass_rate }, lab(), open("Next", after: "Lab")])
+  input = hundred_students(seed, courses, [all_of("Lab Next")], planned_terms: 2)
+  expect histories(input) == ["Lab Lec/Next"]
+  expect simulate_scenario(input).students.all(student => student.credits == credits)
+}
+
+test "those who are refused a lab still take its lecture, if they can alone" (seed: u64) {
+  (lecture, late) = each((open("Lec"), "60 Lec/Lab"), (bound_lecture(), "60 /Lab Lec"))
+  courses = in_either_order([lecture, with_fall_seats(lab(), 40)])
+  input = hundred_students(seed, courses, [all_of("Lec Lab")])
+  expect Set.of(tally(input)) == Set.of(["40 Lab Lec", late])
+  expect blame(input) == ["60 full Lab fall"]
+}
+
+test "a student who's refused a corequisite leaves the course's seat for someone else" (seed: u64) {
+  courses = [with_fall_seats(open("Lec"), 0), with_fall_seats(lab("Lec|B"), 10), open("B")]
+  var input = hundred_students(seed, courses, [all_of("Lec Lab")])
+  input.degrees.push(scenario.Degree {
+    major: "law",
+    catalog_year: 2026,
+    requirements: [all_of("B Lab")],
+  })
+
+  input.cohorts.push(scenario.Cohort {
+    ..input.cohorts[0],
+    name: "law",
+    major: "law",
+    size: 10,
+    priority: -1,
+  })
+
+  expect tally(input) == ["100 /Lab Lec", "10 B Lab"]
+  expect blame(input) == ["100 full Lec fall"]
+}
+
+test "classes move to fit a course and its corequisite" (seed: u64) {
+  courses = [on_monday("A", [9, 10]), on_monday("Lec", [10, 11]), meeting_at(lab(), [9])]
+  input = hundred_students(seed, in_either_order(courses), [all_of("A Lab")])
+  for student in simulate_scenario(input).students {
+    expect student.graduated and student.terms.size == 1
+    expect student.terms[0].classes.map(class => "{class.course} {class.section}").sorted()
+      == ["A fall 10", "Lab fall 9", "Lec fall 11"]
+  }
+}
+
+test "a lab that clashes with its lecture is taken after it" (seed: u64) {
+  courses = [on_monday("A", [9, 10]), on_monday("Lec", [9]), meeting_at(lab(), [9])]
+  input = hundred_students(seed, in_either_order(courses), [all_of("A Lab")])
+  expect tally(input) == ["100 A Lec/Lab"] and blame(input) == ["100 clash Lab Lec fall"]
+}
+
+test "a course waits for its corequisite's prerequisite" (seed: u64) {
+  physics = going_with(open("Physics"), "Calculus")
+  courses = in_either_order([physics, open("Calculus", after: "Algebra"), open("Algebra")])
+  input = hundred_students(seed, courses, [all_of("Physics")])
+  expect tally(input) == ["100 Algebra/Calculus Physics"]
+  expect blame(input) == ["100 prerequisites Algebra"]
+  expect simulate_scenario(input).students.all(it => it.extra_terms[0].lost_in_term == 0)
+
+  circle = [physics, open("Calculus", after: "Algebra"), open("Algebra", after: "Physics")]
+  expect simulate_scenario(Scenario { ..input, courses: circle }) fails load.Invalid { .. }
+}
+
+test "a course's own obstacle counts ahead of its corequisite's" (seed: u64) {
+  courses = [with_fall_seats(open("Lec"), 0), in_spring(lab())]
+  expect blame(hundred_students(seed, courses, [all_of("Lab")])) == ["100 not_offered Lab fall"]
+}
+
+test "a pair counts as full if a full section of either would have fitted" (seed: u64) {
+  var late_lab = meeting_at(lab(), [9, 10])
+  late_lab.sections[1].capacity = 40
+  courses = in_either_order([meeting_at(bound_lecture(), [9]), late_lab])
+  expect blame(hundred_students(seed, courses, [all_of("Lec Lab")])) == ["60 full Lab fall"]
+}
