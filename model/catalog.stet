@@ -46,7 +46,11 @@ pub fn Course.has_corequisites(self, will_have: fn(CourseId) -> Bool) -> Bool {
 
 // Courses that each lead to all the others by their corequisites, as a lecture and a lab do if they
 // list each other. They're in order. Only within a cluster can courses have to share a term.
-pub data Cluster { courses: List<CourseId> }
+pub data Cluster {
+  courses: List<CourseId>,
+  // Whether any of them has a group of corequisites with more than one course.
+  has_choice: Bool,
+}
 
 pub fn Catalog.share_cluster(self, a: CourseId, b: CourseId) -> Bool {
   @courses[a].cluster is not none and @courses[a].cluster == @courses[b].cluster
@@ -133,6 +137,21 @@ pub fn Catalog.major_name(self, degree: DegreeId) -> Str { @majors[@degrees[degr
 
 pub fn Catalog.sections_in(self, course: CourseId, season: Season) -> List<SectionId> {
   @courses[course].sections.filter(id => @sections[id].season == season)
+}
+
+// Whether these courses have seats in a common season, and no more credits than this in all.
+pub fn Catalog.could_share_term(self, courses: [CourseId], max_credits: Int) -> Bool {
+  if courses.size < 2 { return true }
+  if @credits_in(courses) > max_credits { return false }
+  for season in 0..@seasons.size {
+    if courses.all(id => @has_seats_in(id, season)) { return true }
+  }
+
+  false
+}
+
+fn Catalog.has_seats_in(self, course: CourseId, season: Season) -> Bool {
+  @courses[course].sections.any(id => @sections[id].season == season and @sections[id].capacity > 0)
 }
 
 // The number of seasons in which a course is offered.

@@ -3,16 +3,56 @@
 part of plan
 
 // The courses to plan along with this one. One that's already planned is preferred.
-fn Draft.corequisites_for(self, catalog: Catalog, course: CourseId) -> List<CourseId> {
-  catalog.courses[course].corequisites.filter_map(group => {
+fn Draft.corequisites_for(
+  self,
+  catalog: Catalog,
+  student: Student,
+  course: CourseId,
+) -> List<CourseId> {
+  partners = @partners_for(catalog, student, course)
+  var chosen = catalog.courses[course].corequisites.filter_map(group => {
     if group.any(id => @is_passed[id]) { return none }
     if group.first_where(id => @enrolled.has(id)) is some(id) { return id }
 
-    place = place_of(catalog, @efforts, course)
-    in_time = group.filter(id => place_of(catalog, @efforts, id) <= place)
+    in_time = group.filter(id => match partners {
+      some(ids) => ids.has(id) or @is_ahead(catalog, id, course)
+      none => place_of(catalog, @efforts, id) <= place_of(catalog, @efforts, course)
+    })
+
     planned = in_time.filter(id => @is_covered[id])
     easiest(if planned.is_empty() { in_time } else { planned }, @efforts)
   })
+
+  if partners is some(ids) {
+    for id in ids[1..] { chosen.push_unique(id) }
+  }
+
+  chosen
+}
+
+// Where a course's cluster offers a choice, not every choice may fit in one term. This is the
+// course, and others of its cluster that do. It's none if there's no choice, or none that fits.
+fn Draft.partners_for(
+  self,
+  catalog: Catalog,
+  student: Student,
+  course: CourseId,
+) -> List<CourseId>? {
+  if not catalog.clusters[try catalog.courses[course].cluster].has_choice { return none }
+  taken_together(
+    catalog,
+    course,
+    id => @is_ahead(catalog, id, course),
+    id => if @efforts[id] == @efforts[course] { Int(not @is_covered[id]) } else { none },
+    courses => catalog.could_share_term(courses, student.cohort.max_credits),
+  )
+}
+
+// Whether this corequisite can be had in time for the course, and without it.
+fn Draft.is_ahead(self, catalog: Catalog, option: CourseId, course: CourseId) -> Bool {
+  @enrolled.has(option)
+    or @efforts[option] < @efforts[course]
+    or (@efforts[option] == @efforts[course] and not catalog.share_cluster(option, course))
 }
 
 // The course, and the corequisites that are planned for it, directly or not.
@@ -54,6 +94,58 @@ fn Draft.covered_without(self, courses: [CourseId]) -> List<Bool> {
   var is_covered = copy @is_covered
   for id in courses { is_covered[id] = false }
   is_covered
+}
+
+// Whether these courses would do as well as the draft's, as far as sharing terms goes. A
+// corequisite isn't spare if the other choices would leave a course to be taken with more than
+// fits.
+fn Draft.strands_nothing(self, catalog: Catalog, student: Student, is_covered: [Bool]) -> Bool {
+  limit = student.cohort.max_credits
+  if not has_tight_cluster(catalog, limit, is_covered) { return true }
+
+  before = stranded(catalog, limit, @is_passed, @is_covered)
+  stranded(catalog, limit, @is_passed, is_covered).all(id => before.has(id))
+}
+
+// Whether the covered courses of some cluster with a choice couldn't all share a term.
+fn has_tight_cluster(catalog: Catalog, max_credits: Int, is_covered: [Bool]) -> Bool {
+  catalog.clusters.any(cluster => {
+    cluster.has_choice
+      and not catalog.could_share_term(cluster.courses.filter(id => is_covered[id]), max_credits)
+  })
+}
+
+// The planned courses that can only be reached by taking some together that couldn't share a term.
+fn stranded(
+  catalog: Catalog,
+  max_credits: Int,
+  is_passed: [Bool],
+  is_covered: [Bool],
+) -> List<CourseId> {
+  var is_taken = copy is_passed, left = covered_courses(is_covered).filter(id => not is_passed[id])
+  loop {
+    decreases left.size
+
+    ready = left.filter(id => {
+      catalog.courses[id].prerequisites.all(group => group.any(option => is_taken[option]))
+    })
+
+    next = ready.filter(id => {
+      together = taken_together(
+        catalog,
+        id,
+        it => is_taken[it],
+        it => ready.find(it),
+        courses => catalog.could_share_term(courses, max_credits),
+      )
+
+      together is not none
+    })
+
+    if next.is_empty() { return left }
+    for id in next { is_taken[id] = true }
+    left.retain(id => not is_taken[id])
+  }
 }
 
 // Which of the passed courses that are `spare` were wasted. Nobody needs a corequisite once they've

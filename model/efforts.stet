@@ -19,7 +19,7 @@ fn efforts(catalog: Catalog, student: Student, is_blocked: fn(CourseId) -> Bool)
         cluster = catalog.clusters[at]
         if id != cluster.courses[0] { continue }
         alone = cluster.courses.map(it => effort_alone(catalog, student, it, efforts, is_blocked))
-        if lower_efforts(catalog, cluster, alone, edit efforts) { is_settled = false }
+        if lower_efforts(catalog, student, cluster, alone, edit efforts) { is_settled = false }
         continue
       }
 
@@ -72,9 +72,11 @@ fn effort_to_meet(groups: [List<CourseId>], efforts: [Int]) -> Int {
 }
 
 // A cluster's courses can't wait for each other's efforts. So each gets the lowest level at which
-// it could be taken along with some of the others. Returns whether any effort went down.
+// it could be taken along with some of the others. That's impossible if they couldn't share a term.
+// Returns whether any effort went down.
 fn lower_efforts(
   catalog: Catalog,
+  student: Student,
   cluster: Cluster,
   alone: [Int],
   edit efforts: List<Int>,
@@ -90,24 +92,35 @@ fn lower_efforts(
   }
 
   var is_lower = false
+  for at, id in cluster.courses {
+    if alone[at] > 0 or efforts[id] == 0 { continue }
+    efforts[id] = 0
+    is_lower = true
+  }
+
   for level in levels.sorted() {
-    var ready = List<CourseId>()
+    if level == unknown_effort { break }
+
+    var easy = List<CourseId>()
     for at, id in cluster.courses {
-      if alone[at] <= level and efforts[id] > 0 { ready.push(id) }
+      if 0 < alone[at] <= level { easy.push(id) }
     }
 
-    // Those at level 0 have been passed, and need no corequisites.
-    if level > 0 {
-      ready = keeping_corequisites(
-        catalog,
-        ready,
-        it => effort_beside(catalog, efforts, first, it) <= level,
-      )
-    }
-
+    ready =
+      keeping_corequisites(catalog, easy, it => effort_beside(catalog, efforts, first, it) <= level)
     for id in ready {
-      if level >= efforts[id] { continue }
-      efforts[id] = level
+      if efforts[id] <= level { continue }
+      together = taken_together(
+        catalog,
+        id,
+        it => effort_beside(catalog, efforts, first, it) <= level,
+        it => ready.find(it),
+        courses => catalog.could_share_term(courses, student.cohort.max_credits),
+      )
+
+      effort = if together is none { level + impossible_effort } else { level }
+      if effort >= efforts[id] { continue }
+      efforts[id] = effort
       is_lower = true
     }
   }

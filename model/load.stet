@@ -134,7 +134,10 @@ fn clusters_of(courses: [Course]) -> List<Cluster> {
   }
 
   components = graph.strongly_connected_components(edges.map(edge => edge.0), edges)
-  components.filter(ids => ids.size > 1).map(ids => Cluster { courses: ids.sorted() })
+  components.filter(ids => ids.size > 1).map(ids => {
+    has_choice = ids.any(id => courses[id].corequisites.any(group => group.size > 1))
+    Cluster { courses: ids.sorted(), has_choice }
+  })
 }
 
 // Prerequisites that can be met by themselves may still form a circle with corequisites.

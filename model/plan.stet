@@ -9,6 +9,7 @@ import ./spare {
   covered_courses, could_graduate, has_enough_among, is_enough, is_spare, spare_courses,
 }
 import ./student { Student }
+import ./together { taken_together }
 import ./transcript { Term, Transcript, was_passed }
 
 pub data Step {
@@ -296,7 +297,7 @@ fn Draft.add_prerequisites(edit self, catalog: Catalog, student: Student) -> Lis
       @links.push(Link { course, needed: option, is_corequisite: false })
     }
 
-    for option in @corequisites_for(catalog, course) {
+    for option in @corequisites_for(catalog, student, course) {
       @add(option, @steps[course].is_elective)
       @links.push(Link { course, needed: option, is_corequisite: true })
     }
@@ -398,14 +399,20 @@ fn Draft.drop_spare_courses(
     decreases @steps.size
     invariant @is_in_step(catalog, student.transcript)
 
-    options = spare.filter(id => @steps.has(id)) + @spare_in_clusters(catalog, requirements)
+    var options = spare.filter(id => @steps.has(id)) + @spare_in_clusters(catalog, requirements)
+    if has_tight_cluster(catalog, student.cohort.max_credits, @is_covered) {
+      options.retain(id => {
+        @strands_nothing(catalog, student, @covered_without(@with_partners(catalog, id)))
+      })
+    }
+
     worst = options.max_by(id => @elective(catalog, student, id).rank()) else break
     @drop_with_partners(catalog, student, worst)
     spare = spare_courses(catalog, requirements, @is_passed, @is_covered)
   }
 
   if @steps.size < planned { @relink(catalog, student) }
-  spare
+  spare.filter(id => @is_passed[id])
 }
 
 // Works out afresh which of the planned courses each one is waiting for.

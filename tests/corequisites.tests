@@ -5,7 +5,7 @@ import ./obstacles { blame, in_spring }
 import ./spare { histories, history, hundred_students, open }
 import /curriculum { simulate_scenario }
 import /model/load
-import /model/samples { all_of, going_with }
+import /model/samples { all_of, going_with, one_of }
 import /model/scenario { Course, Scenario }
 
 pub fn lab(corequisites: Str = "Lec") -> Course { going_with(open("Lab", 1), corequisites) }
@@ -112,4 +112,44 @@ test "a pair counts as full if a full section of either would have fitted" (seed
   late_lab.sections[1].capacity = 40
   courses = in_either_order([meeting_at(bound_lecture(), [9]), late_lab])
   expect blame(hundred_students(seed, courses, [all_of("Lec Lab")])) == ["60 full Lab fall"]
+}
+
+fn in_fall(course: Course) -> Course { Course { ..course, sections: course.sections[..1] } }
+
+test "courses that can only be taken together are closed if they can't share a term" (seed: u64) {
+  no_fall_seats = with_fall_seats(lab(), 0)
+  (pair, max_credits) = each(
+    ([bound_lecture(), lab()], 3),
+    ([in_fall(bound_lecture()), in_spring(lab())], 15),
+    ([in_fall(bound_lecture()), no_fall_seats], 15),
+  )
+
+  courses = in_either_order(pair[..] + [open("A"), open("B", after: "A")])
+  input = hundred_students(seed, courses, [one_of("Lec B")], 2, u16(max_credits))
+  expect histories(input) == ["A/B"]
+}
+
+test "a lab isn't closed if its lecture can be taken first" (seed: u64) {
+  courses = [open("Lec"), lab(), open("A"), open("B", after: "A")]
+  input = hundred_students(seed, courses, [one_of("Lab B")], 2, max_credits: 3)
+  expect histories(input) == ["Lec/Lab"]
+}
+
+test "a lecture is taken with the lab that can share its term, even if the other is needed" (
+  seed: u64,
+) {
+  unfit = each(in_spring(going_with(open("P", 1), "Lec")), going_with(open("P", 2), "Lec"))
+  lecture = in_fall(going_with(open("Lec"), "P|Q"))
+  courses = in_either_order([lecture, unfit, going_with(open("Q", 1), "Lec")])
+  expect histories(hundred_students(seed, courses, [all_of("Lec")], 1, 4)) == ["Lec Q"]
+  expect histories(hundred_students(seed, courses, [all_of("Lec P")], 2, 4)) == ["Lec Q/P"]
+}
+
+test "choices that each fit by themselves have to fit together" (seed: u64) {
+  labs = [("P", 2), ("Q", 1), ("R", 2), ("S", 1)].map(((id, credits)) => {
+    going_with(open(id, u16(credits)), "Lec")
+  })
+
+  courses = in_either_order([going_with(open("Lec"), "P|Q R|S")] + labs[..])
+  expect histories(hundred_students(seed, courses, [all_of("Lec")], 1, 6)).size == 1
 }
