@@ -1,5 +1,5 @@
-// Takes detours out of a plan. A detour is a prerequisite that's planned just for an elective, or
-// for one choice of prerequisite, where another would do that needs nothing extra.
+// Takes detours out of a plan. A detour is a prerequisite or a corequisite that's planned just for
+// an elective, or for one choice of either, where another would do that needs nothing extra.
 
 part of plan
 
@@ -13,13 +13,18 @@ fn compulsory_in(catalog: Catalog, requirement: Requirement) -> List<CourseId> {
 
 // What a student has to take whatever they choose.
 type Core {
-  // The courses that a requirement can't do without, and their sole prerequisites.
+  // The courses that a requirement can't do without, and their sole prerequisites and corequisites.
   compulsory: Set<CourseId>,
   // Those, and each course on any open route to them.
   routes: Set<CourseId>,
 }
 
-fn Core.new(catalog: Catalog, requirements: [Requirement], efforts: [Int]) -> Core {
+fn Core.new(
+  catalog: Catalog,
+  requirements: [Requirement],
+  is_passed: [Bool],
+  efforts: [Int],
+) -> Core {
   var compulsory = Set<CourseId>()
   for requirement in requirements {
     compulsory.extend(
@@ -27,19 +32,35 @@ fn Core.new(catalog: Catalog, requirements: [Requirement], efforts: [Int]) -> Co
     )
   }
 
-  var routes = copy compulsory, pending = compulsory.keys()
+  var pending = compulsory.keys(), core = Core { compulsory, routes: compulsory }
   while pending.pop() is some(course) {
     for group in catalog.courses[course].prerequisites {
-      is_forced = group.size == 1 and compulsory.has(course)
-      for option in group {
-        if efforts[option] >= impossible_effort { continue }
-        if is_forced { compulsory.add(option) }
-        if routes.add(option) { pending.push(option) }
-      }
+      core.follow(course, group, efforts, edit pending)
+    }
+
+    if is_passed[course] { continue }
+    for group in catalog.courses[course].corequisites {
+      core.follow(course, group, efforts, edit pending)
     }
   }
 
-  Core { compulsory, routes }
+  core
+}
+
+// Takes in the open courses of one of this course's groups.
+fn Core.follow(
+  edit self,
+  course: CourseId,
+  group: [CourseId],
+  efforts: [Int],
+  edit pending: List<CourseId>,
+) {
+  is_forced = group.size == 1 and @compulsory.has(course)
+  for option in group {
+    if efforts[option] >= impossible_effort { continue }
+    if is_forced { @compulsory.add(option) }
+    if @routes.add(option) { pending.push(option) }
+  }
 }
 
 // Whether there's no way through the compulsory courses without one of these.
@@ -59,19 +80,20 @@ fn Draft.without_a_detour(self, catalog: Catalog, student: Student) -> Draft? {
 
   if @links.is_empty() { return none }
 
-  core = Core(catalog, requirements_of(catalog, student), @efforts)
+  core = Core(catalog, requirements_of(catalog, student), @is_passed, @efforts)
   var extras = Set<CourseId>()
-  for Link { course: choice, needed: prerequisite, .. } in @links {
-    if core.compulsory.has(prerequisite) or extras.has(prerequisite) { continue }
+  for Link { course: choice, needed, .. } in @links {
+    if core.compulsory.has(needed) or extras.has(needed) { continue }
     options = @options_beside(catalog, student, choice)
-    if not options.any(id => @could_stand_in(catalog, student, core, id)) { continue }
-    extras.add_all(@leading_to(prerequisite).difference(core.compulsory))
+    if not options.any(id => @could_stand_in(catalog, core, id)) { continue }
+    extras.add_all(@leading_to(needed).difference(core.compulsory))
   }
 
   for extra in extras {
     // Several choices may share it, and it only goes with the last of them.
     var trial = copy self
     for choice in reverse @following(extra) {
+      if choice == extra or @enrolled.has(choice) { continue }
       trial = trial.with_stand_in(catalog, student, core, choice, extra) else continue
       if not trial.steps.has(extra) { return trial }
     }
@@ -80,41 +102,53 @@ fn Draft.without_a_detour(self, catalog: Catalog, student: Student) -> Draft? {
   none
 }
 
-// The course, and the planned courses that it's waiting for, directly or not.
+// The course, and the planned courses that it depends on, directly or not.
 fn Draft.leading_to(self, last: CourseId) -> Set<CourseId> {
   var found = Set.of([last])
-  for link in @links {
-    if found.has(link.course) { found.add(link.needed) }
-  }
+  loop {
+    before = found.size
+    for link in @links {
+      if found.has(link.course) { found.add(link.needed) }
+    }
 
-  found
+    if found.size == before { return found }
+  }
 }
 
-// The planned courses that are waiting for this one, each after those that it waits for.
+// The planned courses that depend on this one, each after those that it waits for.
 fn Draft.following(self, first: CourseId) -> List<CourseId> {
   var found = Set<CourseId>()
-  for link in reverse @links {
-    if link.needed == first or found.has(link.needed) { found.add(link.course) }
-  }
+  loop {
+    before = found.size
+    for link in reverse @links {
+      if link.needed == first or found.has(link.needed) { found.add(link.course) }
+    }
 
-  found.keys()
+    if found.size == before { return found.keys() }
+  }
 }
 
-// Whether the course is open and unplanned, with prerequisites that the student has passed or must
-// take anyway.
-fn Draft.could_stand_in(
-  self,
-  catalog: Catalog,
-  student: Student,
-  core: Core,
-  id: CourseId,
-) -> Bool {
+// The links to a planned course, but for those from its own cluster, which may go with it.
+fn Draft.depending_on(self, catalog: Catalog, course: CourseId) -> List<Link> {
+  @links.filter(link => link.needed == course and not catalog.share_cluster(link.course, course))
+}
+
+// Whether the course is open and unplanned, with prerequisites and corequisites that the student
+// has passed or must take anyway. A lab may also go with the planned lecture that has a choice of
+// labs.
+fn Draft.could_stand_in(self, catalog: Catalog, core: Core, id: CourseId) -> Bool {
   if @is_covered[id] or @efforts[id] >= impossible_effort { return false }
-  catalog.courses[id].prerequisites.all(group => {
-    group.any(option => student.transcript.has_passed(option))
-      or (group.any(option => @is_covered[option])
-        and core.needs_one_of(catalog, @is_passed, group))
-  })
+  course = catalog.courses[id]
+  course.prerequisites.all(group => @meets_anyway(catalog, core, group))
+    and course.corequisites.all(group => {
+      group.any(option => @is_covered[option] and catalog.share_cluster(option, id))
+        or @meets_anyway(catalog, core, group)
+    })
+}
+
+fn Draft.meets_anyway(self, catalog: Catalog, core: Core, group: [CourseId]) -> Bool {
+  group.any(option => @is_passed[option])
+    or (group.any(option => @is_covered[option]) and core.needs_one_of(catalog, @is_passed, group))
 }
 
 // The courses that could stand in for a planned one, as a heap with the preferred one first. Any
@@ -133,11 +167,13 @@ fn Draft.stand_ins(
   )
   longest = terms + repeats
   options = @options_beside(catalog, student, choice).filter(id => {
-    @efforts[id] / course_effort <= longest and @could_stand_in(catalog, student, core, id)
+    // Nobody waits for a course that's blocked just to do without a corequisite.
+    is_a_wait = @efforts[choice] == course_effort and @efforts[id] == course_effort + waiting_effort
+    not is_a_wait and @efforts[id] / course_effort <= longest and @could_stand_in(catalog, core, id)
   })
 
   // Among prerequisites that are as easy, a student takes the first that's listed.
-  is_prerequisite = @links.any(link => link.needed == choice)
+  is_prerequisite = not @depending_on(catalog, choice).is_empty()
   ranked = List.filled_by(options.size, at => {
     elective = @elective(catalog, student, options[at])
     if is_prerequisite { Elective { ..elective, taste_rank: u64(at) } } else { elective }
@@ -146,16 +182,15 @@ fn Draft.stand_ins(
   Heap.of(ranked, is_preferred)
 }
 
-// The courses of a group of prerequisites, or else a requirement, that depends on this choice.
+// The courses of a group of prerequisites or corequisites, or else a requirement, that depends on
+// this choice.
 fn Draft.options_beside(
   self,
   catalog: Catalog,
   student: Student,
   choice: CourseId,
 ) -> List<CourseId> {
-  waiting = @links.filter(link => link.needed == choice).map(link => link.course)
-  groups =
-    waiting.flat_map(id => catalog.courses[id].prerequisites.filter(group => group.has(choice)))
+  groups = @depending_on(catalog, choice).flat_map(link => link.groups(catalog))
   if groups.first_where(group => group.all(id => id == choice or not @is_covered[id]))
       is some(group) {
     return group
@@ -167,8 +202,16 @@ fn Draft.options_beside(
     }
   }
 
-  // The group's other planned courses can only be reached through this one.
-  groups.flat_map(group => group)
+  // The group is in its own cluster, or its other planned courses can only be reached through it.
+  links = @links.filter(link => link.needed == choice)
+  links.flat_map(link => link.groups(catalog)).flat_map(group => group)
+}
+
+// The groups of the link's course that it meets.
+fn Link.groups(self, catalog: Catalog) -> List<List<CourseId>> {
+  course = catalog.courses[@course]
+  groups = if @is_corequisite { course.corequisites } else { course.prerequisites }
+  groups.filter(group => group.has(@needed))
 }
 
 // The plan with another course in place of `choice`, and a best case that's no longer. It leaves
@@ -197,12 +240,19 @@ fn Draft.with_stand_in(
 
     var trial = copy self
     trial.add(other, step.is_elective)
-    trial.drop(catalog, student, choice)
+    trial.drop_with_partners(catalog, student, choice)
     if not could_graduate(catalog, requirements, @is_passed, trial.is_covered) { continue }
+
+    if not @strands_nothing(catalog, student, trial.is_covered) { continue }
 
     // It goes first, since it may not be the only course that has become spare.
     spare = spare_courses(catalog, requirements, @is_passed, trial.is_covered)
-    if trial.steps.has(extra) and spare.has(extra) { trial.drop(catalog, student, extra) }
+    if trial.steps.has(extra)
+        and spare.has(extra)
+        and trial.strands_nothing(catalog, student, trial.covered_without([extra])) {
+      trial.drop(catalog, student, extra)
+    }
+
     _ = trial.drop_spare_courses(catalog, student, requirements)
     trial.relink(catalog, student)
 

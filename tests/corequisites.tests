@@ -153,3 +153,26 @@ test "choices that each fit by themselves have to fit together" (seed: u64) {
   courses = in_either_order([going_with(open("Lec"), "P|Q R|S")] + labs[..])
   expect histories(hundred_students(seed, courses, [all_of("Lec")], 1, 6)).size == 1
 }
+
+test "nobody takes a corequisite just for an elective, if another needs nothing extra" (seed: u64) {
+  courses = in_either_order([each(open("Lec"), bound_lecture()), lab(), open("B")])
+  expect histories(hundred_students(seed, courses, [one_of("Lab B")])) == ["B"]
+}
+
+test "nor just for one choice of corequisite" (seed: u64) {
+  back = each("", "Lab")
+  choices = [going_with(open("P"), "{back} Extra"), going_with(open("Q"), back), open("Extra")]
+  courses = in_either_order([lab("P|Q")] + choices[..])
+  expect histories(hundred_students(seed, courses, [all_of("Lab")])) == ["Lab Q"]
+}
+
+test "an elective whose corequisite is compulsory needs nothing extra" (seed: u64) {
+  courses = [open("Lec"), lab(), open("A"), going_with(open("B"), "A")]
+  input = hundred_students(seed, courses, [all_of("Lec"), one_of("Lab B")])
+  expect histories(input) == ["Lab Lec"]
+}
+
+test "a student takes a corequisite rather than wait for the elective that needs none" (seed: u64) {
+  courses = [each(open("Lec"), bound_lecture()), lab(), with_fall_seats(open("B"), 30)]
+  expect tally(hundred_students(seed, courses, [one_of("Lab B")])) == ["30 B", "70 Lab Lec"]
+}
