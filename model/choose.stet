@@ -1,5 +1,7 @@
 // One student's turn at registration.
 
+part partners
+
 import ./catalog { Catalog, CourseId, Meeting }
 import ./obstacle { Obstacle }
 import ./plan { Plan, Step }
@@ -72,9 +74,9 @@ pub fn choose_classes(catalog: Catalog, student: Student, seats: Seats) -> Choic
 }
 
 // Tries for each of the plan's courses that the student is eligible for, along with its
-// corequisites. One that has none is only worth trying again once they've given up a class. After a
-// refusal that they haven't yet `planned_around`, they stop short of the next class, which could
-// crowd out a substitute.
+// corequisites. One that was refused alone is only worth trying again once they've given up a
+// class. After a refusal that they haven't yet `planned_around`, they stop short of the next class,
+// which could crowd out a substitute.
 fn Choice.enroll(
   edit self,
   catalog: Catalog,
@@ -92,10 +94,9 @@ fn Choice.enroll(
   var enrolled = @timetable.courses(catalog)
   for step in @plan.steps {
     id = step.course
-    is_settled = @refusals.has(id) and not try_again and catalog.courses[id].corequisites.is_empty()
-    if enrolled.has(id) or is_settled or not student.transcript.is_eligible(catalog, id) {
-      continue
-    }
+    is_settled = not try_again and @was_refused_alone(catalog, id)
+    if enrolled.has(id) or is_settled { continue }
+    if not student.transcript.is_eligible(catalog, id) { continue }
 
     courses = @planned_with(catalog, student, seats, id) else continue
     credits = catalog.credits_in(courses)
@@ -119,70 +120,6 @@ fn Choice.enroll(
   }
 }
 
-// The course, and the planned corequisites that the student would take with it. Given a choice,
-// they take the most urgent that fit. Returns none if those are waiting for a prerequisite.
-fn Choice.planned_with(
-  self,
-  catalog: Catalog,
-  student: Student,
-  seats: Seats,
-  course: CourseId,
-) -> List<CourseId>? {
-  proved require student.transcript.follows_rules(catalog)
-  proved require @timetable.can_be_booked(catalog, student.transcript.terms, seats)
-
-  if catalog.courses[course].corequisites.is_empty() { return [course] }
-  @going_with(
-    catalog,
-    student,
-    course,
-    id => @plan.position_of(id),
-    courses => @has_room_for(catalog, student, seats, courses),
-  )
-    else @going_with(
-      catalog,
-      student,
-      course,
-      id => @plan.position_of(id),
-      courses => catalog.credits_in(courses) <= @room,
-    )
-    else @going_with(catalog, student, course, id => @plan.position_of(id), _ => true)
-}
-
-// The course, and corequisites that the student is eligible for and needs beside their classes.
-fn Choice.going_with(
-  self,
-  catalog: Catalog,
-  student: Student,
-  course: CourseId,
-  rank: fn(CourseId) -> Int?,
-  fit: fn([CourseId]) -> Bool,
-) -> List<CourseId>? {
-  proved require student.transcript.follows_rules(catalog)
-
-  taken_together(
-    catalog,
-    course,
-    id => student.transcript.has_passed(id) or @timetable.has(catalog, id),
-    id => if student.transcript.is_eligible(catalog, id) { rank(id) } else { none },
-    fit,
-  )
-}
-
-fn Choice.has_room_for(
-  self,
-  catalog: Catalog,
-  student: Student,
-  seats: Seats,
-  courses: [CourseId],
-) -> Bool {
-  proved require student.transcript.follows_rules(catalog)
-  proved require @timetable.can_be_booked(catalog, student.transcript.terms, seats)
-
-  catalog.credits_in(courses) <= @room
-    and @timetable.could_add(catalog, student.transcript, seats, courses)
-}
-
 // Checking every course against a timetable is slow, and so is planning again for each of them. So
 // a student only checks them all once they've given up on this many.
 const blind_tries = 16
@@ -197,26 +134,43 @@ fn Choice.plan_again(edit self, catalog: Catalog, student: Student, seats: Seats
   given_up =
     @refusals.count((id, refusal) => refusal.obstacle is not :credit_limit and not @plan.has(id))
   clashing = if given_up < blind_tries { Set() } else { @clashing_courses(catalog, student, seats) }
-  revised = Plan(catalog, student, enrolled, id => {
-    course = catalog.courses[id]
-    if course.is_corequisite and enrolled.has(id) { return false }
-    if course.credits > @room or @refusals.has(id) or clashing.has(id) { return true }
-    if course.sections.all(it => seats.left[it] == 0) { return true }
-    not course.corequisites.is_empty()
-      and @going_with(catalog, student, id, _ => 0, it => catalog.credits_in(it) <= @room) is none
-  })
+  revised = @plan_with_other_partners(catalog, student, seats, clashing)
+    else @plan_with(catalog, student, seats, enrolled, clashing)
 
   // Merely having a full load is no reason to waste a course that they've passed.
   had_setback = @refusals.any((_, refusal) => refusal.obstacle is not :credit_limit)
   if not had_setback and revised.wastes_more_than(@plan) { return }
 
-  for id, edit refusal in @refusals {
-    if @plan.has(id) and not revised.has(id) {
+  @note_replaced_partners(revised)
+  for _, edit refusal in @refusals {
+    if refusal.missed([]).any(it => @plan.has(it) and not revised.has(it)) {
       refusal.old_plan = @plan.steps.map(step => step.course)
     }
   }
 
   @plan = revised
+}
+
+// A plan that starts from these classes, and avoids the courses that can't be had this term.
+fn Choice.plan_with(
+  self,
+  catalog: Catalog,
+  student: Student,
+  seats: Seats,
+  classes: [CourseId],
+  clashing: Set<CourseId>,
+) -> Plan {
+  proved require student.transcript.follows_rules(catalog)
+  claim result.suits(catalog, student.transcript)
+
+  Plan(catalog, student, classes, id => {
+    course = catalog.courses[id]
+    if course.is_corequisite and classes.has(id) { return false }
+    if course.credits > @room or @refusals.has(id) or clashing.has(id) { return true }
+    if course.sections.all(it => seats.left[it] == 0) { return true }
+    if course.corequisites.is_empty() { return false }
+    within_limit(catalog, student, @timetable, id, _ => 0) is none
+  })
 }
 
 // The courses that the student is eligible for, but couldn't add to their timetable.
@@ -235,9 +189,7 @@ fn Choice.clashing_courses(
   for id in 0..catalog.courses.size {
     if enrolled.has(id) or not student.transcript.is_eligible(catalog, id) { continue }
     if not catalog.courses[id].corequisites.is_empty() {
-      found =
-        @going_with(catalog, student, id, _ => 0, it => @has_room_for(catalog, student, seats, it))
-      if found is none { clashing.add(id) }
+      if fitting(catalog, student, seats, @timetable, id, _ => 0) is none { clashing.add(id) }
       continue
     }
 

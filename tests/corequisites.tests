@@ -3,7 +3,7 @@
 import ./clashes { on_monday }
 import ./obstacles { blame, in_spring }
 import ./spare { histories, history, hundred_students, open }
-import /curriculum { simulate_scenario }
+import /curriculum { rank_fixes, simulate_scenario }
 import /model/load
 import /model/samples { all_of, going_with, one_of }
 import /model/scenario { Course, Scenario }
@@ -175,4 +175,53 @@ test "an elective whose corequisite is compulsory needs nothing extra" (seed: u6
 test "a student takes a corequisite rather than wait for the elective that needs none" (seed: u64) {
   courses = [each(open("Lec"), bound_lecture()), lab(), with_fall_seats(open("B"), 30)]
   expect tally(hundred_students(seed, courses, [one_of("Lab B")])) == ["30 B", "70 Lab Lec"]
+}
+
+test "when one choice of corequisite is full, students take the other" (seed: u64) {
+  courses = [lab("P|Q"), with_fall_seats(open("P"), 50), with_fall_seats(open("Q"), 50)]
+  expect tally(hundred_students(seed, courses, [all_of("Lab")])) == ["50 Lab P", "50 Lab Q"]
+}
+
+test "when both are full, the course isn't blamed" (seed: u64) {
+  courses = [lab("P|Q"), with_fall_seats(open("P"), 30), with_fall_seats(open("Q"), 30)]
+  input = hundred_students(seed, courses, [all_of("Lab")])
+  expect tally(input) == ["40 /Lab P", "30 Lab P", "30 Lab Q"]
+  expect blame(input) == ["40 full P fall"]
+}
+
+test "a choice that's open but doesn't fit with the course is replaced too" (seed: u64) {
+  // Being offered just once a year makes it the more urgent, so it's taken before the lab is tried.
+  unfit = each(on_monday("P", [9]), open("P", 4), in_fall(on_monday("P", [9])))
+  courses = in_either_order([meeting_at(lab("P|Q"), [9]), unfit, open("Q")])
+  expect histories(hundred_students(seed, courses, [all_of("Lab")], 1, 4)) == ["Lab Q"]
+}
+
+test "the replaced choice has still turned students away" (seed: u64) {
+  courses = [meeting_at(lab("P|Q"), [9]), on_monday("P", [9]), open("Q")]
+  fixes = rank_fixes(hundred_students(seed, courses, [all_of("Lab")]), 9).fixes
+  expect fixes.map(fix => "{fix.remedy.name} {fix.course}") == ["move Lab"]
+}
+
+test "every combination of choices is open to a student" (seed: u64) {
+  choices = [on_monday("P", [9]), open("Q"), on_monday("R", [9]), on_monday("S", [9])]
+  input = hundred_students(seed, [lab("P|Q R|S")] + choices[..], [all_of("Lab")])
+  expect histories(input) == ["Lab Q R"]
+}
+
+test "the replacement that needs nothing extra is taken, ahead of less urgent courses" (seed: u64) {
+  choices = [in_spring(open("P")), going_with(open("Q", 1), "Extra"), open("Extra", 1), open("R")]
+  courses = [lab("P|Q|R"), open("Next", 1, "Lab"), open("A")][..] + choices
+  expect histories(hundred_students(seed, courses, [all_of("Next A")], 2, 4)) == ["Lab R/A Next"]
+}
+
+test "nobody takes a spare corequisite to avoid waiting for one that's required" (seed: u64) {
+  courses = [lab("P|Q"), in_spring(open("P")), open("Q")]
+  expect tally(hundred_students(seed, courses, [all_of("Lab P")])) == ["100 /Lab P"]
+}
+
+// Some start with Lab, P and Z. Then Z is refused, and Q replaces it, which makes P spare.
+test "giving up a corequisite gives up the class that needed it" (seed: u64) {
+  courses = [meeting_at(lab("P|Q"), [9]), open("P"), on_monday("Q", [9]), in_spring(open("Z"))]
+  input = hundred_students(seed, courses, [all_of("Lab"), one_of("Q Z")])
+  expect tally(input) == ["100 Q/Lab"]
 }
