@@ -9,7 +9,8 @@ import ./choose { Choice, Refusal }
 import ./obstacle { Obstacle }
 import ./plan { Plan, Step }
 import ./scenario { Cohort }
-import ./spare { has_enough_among }
+import ./spare { needless_among }
+import ./together { taken_together }
 import ./transcript { Transcript }
 
 // `term` counts the student's terms from 1. It's 0 if their first plan was already too long.
@@ -65,23 +66,33 @@ pub fn Delays.note_setbacks(
   term = record.terms.size
   passed = record.terms[term - 1].passed
   enrolled = choice.timetable.courses(catalog)
+  needless = needless_failures(catalog, record, choice)
   var room = choice.room, waiting_credits = 0, could_add_waiting = false
   for step in choice.plan.steps {
     credits = Int(catalog.courses[step.course].credits)
     if enrolled.has(step.course) {
-      if passed.has(step.course) { continue }
+      if passed.has(step.course) or needless.has(step.course) { continue }
+
+      // A corequisite no longer holds up the chain of a course that was passed.
+      chain = if has_served(catalog, step.course, passed) {
+        min(step.chain, after.chain_from(step.course) else 1)
+      } else {
+        step.chain
+      }
+
       delay = Delay { term, obstacle: :failed(step.course) }
-      @setbacks.push(Setback { delay, chain: step.chain, credits })
+      @setbacks.push(Setback { delay, chain, credits })
     } else if choice.refusals.get(step.course) is some(refusal) {
       // A refusal wastes nothing if other courses filled its place.
-      wasted = if credits <= room { credits } else { 0 }
+      fits = credits <= room and catalog.credits_in(refusal.missed(enrolled)) <= choice.room
+      wasted = if fits { credits } else { 0 }
       room -= wasted
 
       // Another of the term's classes may have opened the way to the rest of its chain.
       chain = min(step.chain, after.chain_from(step.course) else step.chain)
       delay = Delay { term, obstacle: cause_of(catalog, record, choice, step, refusal) }
       @setbacks.push(Setback { delay, chain, credits: wasted })
-    } else if credits <= choice.room {
+    } else if would_have_fitted(catalog, record, choice, step.course) {
       could_add_waiting = true
       waiting_credits += credits
     }
@@ -112,8 +123,58 @@ pub fn Delays.note_setbacks(
   }
 }
 
-// A refused course could only have had the unused credits, and those of the classes that are less
-// urgent or replaced it. If that's too few, the credit limit would have kept it out anyway.
+// Whether this is a corequisite of any of the passed courses.
+fn has_served(catalog: Catalog, course: CourseId, passed: [CourseId]) -> Bool {
+  passed.any(id => catalog.courses[id].corequisites.any(group => group.has(course)))
+}
+
+// The corequisites that were failed in the record's last term, and that the rest of the plan can
+// now do without.
+fn needless_failures(catalog: Catalog, record: Transcript, choice: Choice) -> List<CourseId> {
+  term = record.terms[record.terms.size - 1]
+  failed = choice.timetable.courses(catalog).filter(id => {
+    not term.passed.has(id) and has_served(catalog, id, term.passed)
+  })
+
+  if failed.is_empty() { return [] }
+
+  var is_covered = copy record.is_passed
+  for step in choice.plan.steps { is_covered[step.course] = true }
+  needless_among(
+    catalog,
+    catalog.degrees[term.degree].requirements,
+    record.is_passed,
+    is_covered,
+    failed,
+  )
+}
+
+// Whether a course that's waiting for a prerequisite would have fitted in the term's unused
+// credits, along with the corequisites that it needed.
+fn would_have_fitted(
+  catalog: Catalog,
+  record: Transcript,
+  choice: Choice,
+  course: CourseId,
+) -> Bool {
+  if catalog.courses[course].corequisites.is_empty() {
+    return catalog.courses[course].credits <= choice.room
+  }
+
+  together = taken_together(
+    catalog,
+    course,
+    id => record.has_passed(id) or choice.timetable.has(catalog, id),
+    id => choice.plan.position_of(id),
+    courses => catalog.credits_in(courses) <= choice.room,
+  )
+
+  together is not none
+}
+
+// A refused course and its partners could only have had the unused credits, and those of the
+// classes that are less urgent or replaced them. If that's too few, the credit limit would have
+// kept them out anyway.
 fn cause_of(
   catalog: Catalog,
   record: Transcript,
@@ -122,12 +183,14 @@ fn cause_of(
   refusal: Refusal,
 ) -> Obstacle {
   enrolled = choice.timetable.courses(catalog)
+  wanted = refusal.missed([])
   urgent = choice.plan.steps
-    .filter(step => step.chain >= refused.chain and enrolled.has(step.course))
+    .filter(step => step.chain >= refused.chain)
     .map(step => step.course)
+    .filter(id => enrolled.has(id) and not wanted.has(id))
 
   limit = choice.room + catalog.credits_in(enrolled)
-  excess = catalog.credits_in(urgent) + catalog.courses[refused.course].credits - limit
+  excess = catalog.credits_in(urgent + wanted) - limit
   if excess <= 0 { return refusal.obstacle }
 
   freed = catalog.credits_in(replacements(catalog, record, choice, refusal, urgent))
@@ -151,22 +214,18 @@ fn replacements(
   var is_covered = copy was_passed
   for step in choice.plan.steps { is_covered[step.course] = true }
   for id in refusal.old_plan {
-    if id == refusal.step.course or not choice.refusals.has(id) { is_covered[id] = true }
+    if refusal.missed([]).has(id) or not choice.refusals.has(id) { is_covered[id] = true }
   }
 
-  requirements = catalog.degrees[term.degree].requirements
-  var found = List<CourseId>()
-  for id in classes.sorted_by(it => -Int(catalog.courses[it].credits)) {
-    if refusal.old_plan.has(id) { continue }
-    is_covered[id] = false
-    if has_enough_among(catalog, requirements, was_passed, is_covered) {
-      found.push(id)
-    } else {
-      is_covered[id] = true
-    }
-  }
-
-  found
+  newer = classes.filter(id => not refusal.old_plan.has(id))
+  largest_first = newer.sorted_by(id => -Int(catalog.courses[id].credits))
+  needless_among(
+    catalog,
+    catalog.degrees[term.degree].requirements,
+    was_passed,
+    is_covered,
+    largest_first,
+  )
 }
 
 // Takes the forecast at the end of a term, which is that the student needs `terms_left` more.

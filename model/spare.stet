@@ -177,6 +177,28 @@ pub fn has_enough_among(
   could_graduate(catalog, requirements, is_passed, is_taken)
 }
 
+// Leaves out each of these covered courses in turn, if the rest would still have enough among them.
+// Returns those that it left out.
+pub fn needless_among(
+  catalog: Catalog,
+  requirements: [Requirement],
+  is_passed: [Bool],
+  take is_covered: List<Bool>,
+  courses: [CourseId],
+) -> List<CourseId> {
+  var needless = List<CourseId>()
+  for id in courses {
+    is_covered[id] = false
+    if has_enough_among(catalog, requirements, is_passed, is_covered) {
+      needless.push(id)
+    } else {
+      is_covered[id] = true
+    }
+  }
+
+  needless
+}
+
 fn can_take_all_but(
   catalog: Catalog,
   is_passed: [Bool],

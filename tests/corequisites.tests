@@ -225,3 +225,43 @@ test "giving up a corequisite gives up the class that needed it" (seed: u64) {
   input = hundred_students(seed, courses, [all_of("Lab"), one_of("Q Z")])
   expect tally(input) == ["100 Q/Lab"]
 }
+
+// Lab is offered in fewer seasons, so it's tried first, while there's room.
+test "the credit limit is blamed if it would have kept a pair out together" (seed: u64) {
+  courses = [open("A"), open("B", 4), each(open("Lec"), bound_lecture()), in_spring(lab())]
+  input = hundred_students(seed, courses, [all_of("A B Lab")], 2, max_credits: 6)
+  expect blame(input).all(total => total == "100 credit_limit")
+  expect blame(input).is_empty() == courses[2].corequisites.is_empty()
+}
+
+test "a chain isn't blamed if the pair that waits for it wouldn't have fitted" (seed: u64) {
+  pairs = ["X", "Y"].flat_map(id => {
+    [going_with(open(id, after: "A"), "{id}Lab"), going_with(open("{id}Lab", 1), id)][..]
+  })
+
+  (first_credits, blamed) = each((3, "100 prerequisites A"), (4, "100 credit_limit"))
+  input = hundred_students(seed, pairs + [open("A", u16(first_credits))], [all_of("X Y")], 2, 7)
+  expect blame(input) == [blamed]
+}
+
+test "a failed corequisite isn't blamed for its course's chain once that's passed" (seed: u64) {
+  hopeless = Course { ..open("Lec"), pass_rate: 0.0 }
+  others = [
+    open("Next", after: "Lab"),
+    Course { ..open("A"), pass_rate: 0.0 },
+    open("B", after: "A"),
+  ]
+  required = each("Next B", "Lec Next B")
+  input = hundred_students(seed, [hopeless, lab()][..] + others, [all_of(required)], 2)
+  expect simulate_scenario(input).students.all(it => it.extra_terms[0].obstacle.course == "A")
+}
+
+test "a failed corequisite is blamed if its credits were needed" (seed: u64) {
+  var input = hundred_students(
+    seed,
+    [Course { ..open("Lec"), pass_rate: 0.0 }, lab(), open("A")],
+    [all_of("Lab")],
+  )
+  input.degrees[0].total_credits = 4
+  expect Set.of(blame(input).map(total => total.ends_with("failed Lec"))).keys() == [true]
+}
