@@ -83,6 +83,28 @@ func TestRankingReachesGo(t *testing.T) {
 	}})
 }
 
+func TestCorequisitesReachGo(t *testing.T) {
+	scenario, err := ParseScenario([]byte(`{
+		"seasons": ["fall", "spring"],
+		"courses": [
+			{"id": "Lec", "credits": 3, "pass_rate": 1, "corequisites": [["Lab"]],
+			 "sections": [{"id": "1", "season": "spring", "capacity": 1000}]},
+			{"id": "Lab", "credits": 1, "pass_rate": 1, "corequisites": [["Lec"]],
+			 "sections": [{"id": "1", "season": "spring", "capacity": 1000}]}],
+		"degrees": [{"major": "science", "catalog_year": 2026, "requirements": [{"courses": ["Lec", "Lab"]}]}],
+		"cohorts": [{"name": "new", "size": 100, "major": "science", "year": 2026, "season": "fall",
+		             "max_credits": 15, "planned_terms": 1, "max_terms": 8}]}`))
+	expectEqual(t, err, nil)
+	expectEqual(t, scenario.Courses[1].Corequisites, [][]string{{"Lec"}})
+
+	ranking, _ := RankFixes(scenario, 5)
+	expectEqual(t, ranking, Ranking{ExtraTerms: 100, Fixes: []Fix{{
+		Remedy: Offer, Course: "Lab", Season: "fall", With: []string{"Lec"},
+		ExtraTermsSaved: 100, MoreOnTime: 100, PeakEnrollment: 100,
+	}}})
+	expectEqual(t, ranking.Fixes[0].String(), "offer Lab in fall, with Lec")
+}
+
 func TestMajorChangeReachesGo(t *testing.T) {
 	scenario := springOnly()
 	scenario.Degrees = append(scenario.Degrees, Degree{Major: "undeclared", CatalogYear: 2020, TotalCredits: 3})
@@ -99,6 +121,7 @@ func TestMajorChangeReachesGo(t *testing.T) {
 func TestInvalidScenarios(t *testing.T) {
 	for want, spoil := range map[string]func(*Scenario){
 		"course Recital: there is no course Scales": func(s *Scenario) { s.Courses[1].Prerequisites[0][0] = "Scales" },
+		"course Recital: lists itself":              func(s *Scenario) { s.Courses[1].Corequisites = [][]string{{"Recital"}} },
 		"courses[0].pass_rate":                      func(s *Scenario) { s.Courses[0].PassRate = 85 },
 		"NaN":                                       func(s *Scenario) { s.Courses[0].PassRate = math.NaN() },
 		"cohorts[0].max_terms":                      func(s *Scenario) { s.Cohorts[0].MaxTerms = 0 },

@@ -1,6 +1,9 @@
 package curriculum
 
-import "fmt"
+import (
+	"fmt"
+	"strings"
+)
 
 // Ranking says what each of a number of scheduling decisions costs.
 type Ranking struct {
@@ -15,13 +18,16 @@ type Ranking struct {
 // Fix is one change to the schedule, and the difference that it made by itself. A difference is
 // negative if the change made things worse.
 type Fix struct {
-	Remedy          Remedy `json:"remedy"`
-	Course          string `json:"course"`
-	Season          string `json:"season"`
-	ExtraTermsSaved int    `json:"extra_terms_saved"`
-	MoreOnTime      int    `json:"more_on_time"`
-	MoreGraduated   int    `json:"more_graduated"`
-	// With the fix, the most students who took the course in that season of any one year.
+	Remedy Remedy `json:"remedy"`
+	Course string `json:"course"`
+	Season string `json:"season"`
+	// The corequisites that get the same remedy, sorted by name. Each has no alternative, and either
+	// has no section in that season (for Offer) or filled a class in it (for AddSeats).
+	With            []string `json:"with,omitempty"`
+	ExtraTermsSaved int      `json:"extra_terms_saved"`
+	MoreOnTime      int      `json:"more_on_time"`
+	MoreGraduated   int      `json:"more_graduated"`
+	// With the fix, the most students who took Course itself in that season of any one year.
 	PeakEnrollment int `json:"peak_enrollment"`
 }
 
@@ -35,6 +41,13 @@ const (
 )
 
 func (f Fix) String() string {
+	if len(f.With) > 0 {
+		return f.change() + ", with " + strings.Join(f.With, ", ")
+	}
+	return f.change()
+}
+
+func (f Fix) change() string {
 	switch f.Remedy {
 	case Offer:
 		return fmt.Sprintf("offer %s in %s", f.Course, f.Season)

@@ -265,3 +265,36 @@ test "a failed corequisite is blamed if its credits were needed" (seed: u64) {
   input.degrees[0].total_credits = 4
   expect Set.of(blame(input).map(total => total.ends_with("failed Lec"))).keys() == [true]
 }
+
+// Each fix and what it saves, as in "offer Lab fall with Lec: 100".
+fn fixes_for(input: Scenario) -> List<Text> {
+  ranking = rank_fixes(input, 9)
+  expect ranking.untried == 0
+  ranking.fixes.map(fix => {
+    others = fix.others.map(ids => " with " + ids.join(" ")) else ""
+    "{fix.remedy.name} {fix.course} {fix.season}{others}: {fix.extra_terms_saved}"
+  })
+}
+
+test "courses that go with each other are offered by one fix" (seed: u64) {
+  courses = in_either_order([in_spring(bound_lecture()), in_spring(lab())])
+  input = hundred_students(seed, courses, [all_of("Lec Lab")])
+  expect tally(input) == ["100 /Lab Lec"]
+  expect fixes_for(input) == ["offer Lab fall with Lec: 100"]
+}
+
+test "seats are added to a corequisite if it filled a class" (seed: u64) {
+  (seats, fix) = each((40, "add_seats Lab fall with Lec: 60"), (50, "add_seats Lab fall: 10"))
+  courses =
+    in_either_order([with_fall_seats(bound_lecture(), u32(seats)), with_fall_seats(lab(), 40)])
+  expect fixes_for(hundred_students(seed, courses, [all_of("Lec Lab")])) == [fix]
+}
+
+test "a fix offers just the corequisites that have no alternative and no section, in turn" {
+  needed = [going_with(open("Lec"), "Drill"), open("Drill", 1), open("P"), lab("Lec P|Q Open")]
+  courses = needed.map(course => in_spring(course)) + [open("Q"), open("Open")]
+  found = fixes_for(hundred_students(0, courses, [all_of("Lab")]))
+  expect found[0] == "offer Lab fall with Drill Lec: 100"
+  expect found[1..].sorted()
+    == ["offer Drill fall: 0", "offer Lec fall with Drill: 0", "offer P fall: 0"]
+}
