@@ -196,15 +196,26 @@ fn Draft.options_beside(
     return group
   }
 
-  for requirement in requirements_of(catalog, student) {
-    if not @shortfall(catalog, requirement, without: [choice]).is_made_up() {
-      return requirement.courses
-    }
-  }
+  if @courses_to_replace(catalog, student, [choice]) is some(listed) { return listed }
 
   // The group is in its own cluster, or its other planned courses can only be reached through it.
   links = @links.filter(link => link.needed == choice)
-  links.flat_map(link => link.groups(catalog)).flat_map(group => group)
+  others = links.flat_map(link => link.groups(catalog)).flat_map(group => group)
+  if catalog.courses[choice].cluster is none { return others }
+
+  // Or else a requirement may depend on the choice and its partners together.
+  others + (@courses_to_replace(catalog, student, @with_partners(catalog, choice)) else [])
+}
+
+// The courses of the first requirement that would be short without these.
+fn Draft.courses_to_replace(
+  self,
+  catalog: Catalog,
+  student: Student,
+  leaving: [CourseId],
+) -> List<CourseId>? {
+  requirements_of(catalog, student)
+    .first_where(it => not @shortfall(catalog, it, without: leaving).is_made_up())?.courses
 }
 
 // The groups of the link's course that it meets.

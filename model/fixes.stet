@@ -141,7 +141,8 @@ fn filled_courses(catalog: Catalog, students: [Student]) -> Set<(CourseId, Seaso
 fn Fix.with_corequisites(self, catalog: Catalog, filled: Set<(CourseId, Season)>) -> Fix {
   changed = @courses_changed(catalog, filled).keys().sorted_by(id => catalog.courses[id].name)
   course = changed.first_where(id => {
-    Fix { ..self, course: id }.courses_changed(catalog, filled).has(@course)
+    Fix { remedy: @remedy, course: id, season: @season }.courses_changed(catalog, filled)
+      .has(@course)
   }) else panic("a fix changes its own course")
 
   Fix { ..self, course, others: changed.filter(id => id != course) }

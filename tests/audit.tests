@@ -2,14 +2,32 @@
 // and the report. It shares no code with the library, so it also covers reading and reporting.
 
 import ./colleges {
-  random_college, with_busy_day, with_core, with_major_changes, with_more_choice, with_more_circles,
+  random_college, with_busy_day, with_core, with_corequisites, with_major_changes, with_more_choice,
+  with_more_circles,
 }
+import ./reach { meets }
 import ./routes { Route, courses_named, includes, plans_after, routes_to }
 import /curriculum { simulate_scenario }
 import /model/report { ClassRecord, CohortSummary, GraduationTime, StudentRecord }
 import /model/scenario { Cohort, Course, Scenario, Section }
 
 pub fn any_college(seed: u64) -> Scenario {
+  if each(false, true) { college_with_corequisites(seed) } else { plain_college(seed) }
+}
+
+pub fn college_with_corequisites(seed: u64) -> Scenario {
+  input = random_college(seed)
+  with_corequisites(
+    each(
+      input,
+      with_major_changes(with_more_choice(input)),
+      with_busy_day(with_more_choice(input), hours: 4),
+    )
+  )
+}
+
+// One that has no corequisites.
+pub fn plain_college(seed: u64) -> Scenario {
   input = random_college(seed)
   each(
     input,
@@ -80,6 +98,16 @@ test "nobody enrolls without prerequisites, in clashing classes or out of season
           other.course != class.course and not overlap(section, section_of(input, other))
         })
       }
+    }
+  }
+}
+
+test "nobody is in a class without its corequisites" (seed: u64) {
+  input = college_with_corequisites(seed)
+  for student in simulate_scenario(input).students {
+    for at, term in student.terms {
+      had = passed_in_first(student, at).union(Set.of(term.classes.map(class => class.course)))
+      expect term.classes.all(class => meets(course_named(input, class.course).corequisites, had))
     }
   }
 }
@@ -172,8 +200,10 @@ pub fn routes_for(input: Scenario, cohort: Cohort) -> Map<Text, List<Route>> {
 }
 
 // A report doesn't show a student's plan, so this asks whether any plan could account for a term.
+// The routes know nothing of corequisites, so with those it's the plans themselves that are
+// checked.
 test "in a crowd, each term's classes are part of a plan that has no spare course" (seed: u64) {
-  input = any_college(seed)
+  input = plain_college(seed)
   students = simulate_scenario(input).students
   for cohort in input.cohorts {
     routes = routes_for(input, cohort)

@@ -1,8 +1,12 @@
 // Checks that a clash only turns a student away if no choice of sections would cure it.
 
 import random
-import ./audit { any_college, course_named, overlap }
+import ./audit {
+  any_college, college_with_corequisites, course_named, credits_of, has_prerequisites, overlap,
+}
 import ./colleges { with_busy_day }
+import ./plans { names_of, passed_before }
+import ./reach { any_set }
 import /curriculum { simulate_scenario }
 import /model/campus { Turn, watch_run }
 import /model/catalog { Catalog, CourseId }
@@ -67,8 +71,10 @@ fn check_clashes(input: Scenario) {
   for turn in watch_run(offered, input).flat_map(turns => turns) {
     held = turn.choice.timetable.courses(offered)
     for id, refusal in turn.choice.refusals {
-      if refusal.obstacle is not :clash(..) or held.size >= 8 { continue }
-      expect not has_timetable(([id] + held).map(it => open_sections(input, offered, turn, it)))
+      if refusal.obstacle is not :clash(..) { continue }
+      wanted = Set.of([id] + refusal.partners + held).keys()
+      if wanted.size > 8 { continue }
+      expect not has_timetable(wanted.map(it => open_sections(input, offered, turn, it)))
     }
   }
 }
@@ -88,4 +94,50 @@ test "a student of up to eight classes is only refused if no timetable would fit
 
 test "so is one who replaces courses and gives up classes" (seed: u64) {
   check_clashes(any_college(seed))
+}
+
+// Tries every set of planned corequisites, and every choice of sections, for each course left out.
+fn check_nothing_else_fits(input: Scenario, offered: Catalog, turn: Turn) {
+  passed = Set.of(passed_before(offered, turn))
+  held = names_of(offered, turn.choice.timetable.courses(offered))
+  planned = names_of(offered, turn.choice.plan.steps.map(step => step.course))
+  left_out = input.courses.filter(course => {
+    planned.has(course.id) and not held.has(course.id) and has_prerequisites(course, passed)
+  })
+
+  for wanted in left_out {
+    others = left_out.filter(it => it.id != wanted.id)
+    expect not any_set([wanted], others, Set.of(held).union(passed), courses => {
+      fits_beside(input, offered, turn, held, courses)
+    })
+  }
+}
+
+// Whether these courses and the `held` ones make a load of up to eight classes that all have seats.
+pub fn fits_beside(
+  input: Scenario,
+  offered: Catalog,
+  turn: Turn,
+  held: [Text],
+  courses: [Course],
+) -> Bool {
+  names = held + courses.map(it => it.id)
+  sections = names.map(name => {
+    id = offered.courses.find_where(it => it.name == name) else panic("no such course")
+    open_sections(input, offered, turn, id)
+  })
+
+  credits_of(input, names) <= turn.student.cohort.max_credits
+    and names.size <= 8
+    and has_timetable(sections)
+}
+
+test "a planned course is only left out if it wouldn't fit with any planned corequisites" (
+  seed: u64,
+) {
+  input = college_with_corequisites(seed)
+  offered = load.read_catalog(input)
+  for turn in watch_run(offered, input).flat_map(turns => turns) {
+    check_nothing_else_fits(input, offered, turn)
+  }
 }

@@ -1,6 +1,7 @@
 // Makes up small, crowded colleges.
 
 import random { Rng }
+import ./reach { can_all_be_taken }
 import /model/scenario {
   Cohort, Course, Degree, MajorChange, Meeting, Requirement, Scenario, Section,
 }
@@ -166,6 +167,34 @@ pub fn with_busy_day(college: Scenario, hours: Int) -> Scenario {
         course.sections.push(Section { id: "{season} {at}", season, capacity, meetings })
       }
     }
+  }
+
+  input
+}
+
+// The same college with one more group of corequisites. Often they list their course in return.
+pub fn with_one_more_group(college: Scenario, edit rng: Rng) -> Scenario {
+  var input = copy college
+  at = rng.below(input.courses.size)
+  name = college.courses[at].id
+  others = college.courses.map(course => course.id).filter(id => id != name)
+  group = rng.sample(others, if rng.chance(0.6) { 1 } else { rng.between(2, 3) })
+  input.courses[at].corequisites.push(group)
+  if rng.chance(0.5) { return input }
+
+  for edit course in input.courses {
+    if group.has(course.id) and rng.chance(0.8) { course.corequisites.push([name]) }
+  }
+
+  input
+}
+
+// The same college, where some courses have corequisites.
+pub fn with_corequisites(college: Scenario) -> Scenario {
+  var rng = random.stream(college.seed, 7), input = copy college
+  for _ in 0..rng.between(1, college.courses.size * 2 / 3 + 1) {
+    next = with_one_more_group(input, edit rng)
+    if can_all_be_taken(next) { input = next }
   }
 
   input

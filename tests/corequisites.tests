@@ -1,8 +1,11 @@
 // Small colleges with courses that are taken together.
 
+import random
 import ./clashes { on_monday }
+import ./colleges { random_college, with_corequisites, with_one_more_group }
 import ./obstacles { blame, in_spring }
-import ./spare { histories, history, hundred_students, open }
+import ./reach { ids_of, within_reach }
+import ./spare { credits_from, histories, history, hundred_students, open }
 import /curriculum { rank_fixes, simulate_scenario }
 import /model/load
 import /model/samples { all_of, going_with, one_of }
@@ -297,4 +300,29 @@ test "a fix offers just the corequisites that have no alternative and no section
   expect found[0] == "offer Lab fall with Drill Lec: 100"
   expect found[1..].sorted()
     == ["offer Drill fall: 0", "offer Lec fall with Drill: 0", "offer P fall: 0"]
+}
+
+test "a scenario is refused just if it has a course that nobody could take, and that's named" (
+  seed: u64,
+) {
+  var rng = random.stream(seed, 0)
+  input = with_one_more_group(with_corequisites(random_college(seed)), edit rng)
+  closed = ids_of(input.courses).difference(within_reach(input, ids_of(input.courses)))
+  _ = load.read_catalog(input) catch e {
+    expect closed.has(e.place.trim_prefix("course "))
+    return
+  }
+
+  expect closed.is_empty()
+}
+
+test "one course stands in for a pair, though the requirement could spare either of them" (
+  seed: u64,
+) {
+  pair = [going_with(open("Lec", 1), "Lab"), lab()]
+  input = hundred_students(seed, pair[..] + [open("A"), open("B", 1)], [
+    all_of("A"),
+    credits_from(4, "A B Lec Lab"),
+  ])
+  expect histories(input) == ["A B"]
 }

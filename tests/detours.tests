@@ -1,8 +1,9 @@
 // Checks that nobody takes a prerequisite just for an elective, if another needs nothing extra.
 
-import ./audit { any_college, course_named, credits_of, has_prerequisites, passed_in_first }
+import ./audit { any_college, course_named, credits_of, passed_in_first }
 import ./obstacles { chain_from }
 import ./plans { is_enough, names_of, passed_before }
+import ./reach { meets, within_reach }
 import ./retired { is_open }
 import ./spare { credits_from, histories, hundred_students, open }
 import /curriculum { simulate_scenario }
@@ -115,7 +116,9 @@ test "so do failures of the compulsory course, unless both routes go through it"
   }
 }
 
-// The courses that the degree requires outright, and the prerequisites that they leave no choice
+fn groups_of(course: Course) -> List<List<Text>> { course.prerequisites + course.corequisites }
+
+// The courses that the degree requires outright, and the others that they leave no choice
 // of.
 fn must_take(input: Scenario, major: Str, year: Int, passed: Set<Text>) -> Set<Text> {
   published = input.degrees.filter(degree => degree.major == major and degree.catalog_year <= year)
@@ -125,7 +128,7 @@ fn must_take(input: Scenario, major: Str, year: Int, passed: Set<Text>) -> Set<T
   for _ in input.courses {
     groups = needed.keys()
       .filter(it => not passed.has(it))
-      .flat_map(name => { course_named(input, name).prerequisites })
+      .flat_map(name => groups_of(course_named(input, name)))
 
     needed.extend(groups.filter(group => group.size == 1).map(group => group[0]))
   }
@@ -137,6 +140,11 @@ fn must_take(input: Scenario, major: Str, year: Int, passed: Set<Text>) -> Set<T
 pub fn most_terms(input: Scenario, cohort: Cohort, planned: [Text], passed: Set<Text>) -> Int {
   chain = planned.map(name => chain_from(input, name, planned, passed)).max() else 0
   max(chain, credits_of(input, planned).ceil_div(cohort.max_credits))
+}
+
+fn fits_in_terms(input: Scenario, cohort: Cohort, passed: Set<Text>, planned: [Text]) -> Bool {
+  whole = Set.of(planned).union(passed)
+  within_reach(input, whole, passed, cohort) == whole
 }
 
 // Tries every other course in place of each planned one and its prerequisite.
@@ -153,16 +161,19 @@ fn check_no_detour(input: Scenario, offered: Catalog, turn: Turn) {
     or student.failures.any(id => student.times_failed(id) > 1)
   if is_put_off { return }
 
+  // Courses that go together may be closed too.
+  if not fits_in_terms(input, cohort, passed, planned) { return }
+
   anyway = must_take(input, major, cohort.year, passed).union(passed)
   for other in input.courses {
     if passed.has(other.id) or planned.has(other.id) { continue }
-    if not is_open(other, cohort) or not has_prerequisites(other, anyway) { continue }
+    if not is_open(other, cohort) or not meets(groups_of(other), anyway) { continue }
     for choice in planned {
-      groups =
-        course_named(input, choice).prerequisites.filter(it => not passed.has_any(Set.of(it)))
+      groups = groups_of(course_named(input, choice)).filter(it => not passed.has_any(Set.of(it)))
       for extra in planned.filter(name => groups.any(group => group == [name])) {
         rest = planned.filter(name => name != choice and name != extra) + [other.id]
-        expect not is_enough(input, major, cohort.year, passed.union(Set.of(rest)))
+        expect not is_enough(input, major, cohort.year, passed.union(Set.of(rest)), passed)
+          or not fits_in_terms(input, cohort, passed, rest)
           or most_terms(input, cohort, rest, passed) > terms
       }
     }

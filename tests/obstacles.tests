@@ -7,6 +7,7 @@ import ./audit {
 }
 import ./plans { names_of }
 import ./spare { credits_from, hundred_students, open }
+import ./reach { any_set, total_credits }
 import ./routes { Route, courses_named, includes, plans_after }
 import /curriculum { rank_fixes, simulate_scenario }
 import /model/campus { Turn, watch_run }
@@ -23,6 +24,7 @@ type Plans {
   before: List<Text>,
   after: List<Text>,
   // Those that they tried for in between, if a plan with no spare course could have had them.
+  // Where there are corequisites, it's all that they tried for.
   substitutes: List<Text>,
   // The fewest terms that they could have needed as they came to register.
   terms_left: Int,
@@ -40,14 +42,26 @@ fn cohort_of(input: Scenario, student: StudentRecord) -> Cohort {
   input.cohorts.first_where(cohort => cohort.name == student.cohort) else panic("no such cohort")
 }
 
+fn waits_for(groups: [List<Text>], course: Str, passed: Set<Text>) -> Bool {
+  groups.any(group => group.has(course) and not group.any(option => passed.has(option)))
+}
+
 // The longest chain that starts with this course, where each of the others is waiting for the last.
+// One that has the last as a corequisite adds no term.
 pub fn chain_from(input: Scenario, first: Str, others: [Text], passed: Set<Text>) -> Int {
   rest = others.filter(name => name != first)
-  waiting = rest.filter(name => course_named(input, name).prerequisites.any(group => {
-    group.has(first) and not group.any(option => passed.has(option))
-  }))
+  chains = rest.filter_map(name => {
+    course = course_named(input, name)
+    if waits_for(course.prerequisites, first, passed) {
+      1 + chain_from(input, name, rest, passed)
+    } else if waits_for(course.corequisites, first, passed) {
+      chain_from(input, name, rest, passed)
+    } else {
+      none
+    }
+  })
 
-  1 + (waiting.map(next => chain_from(input, next, rest, passed)).max() else 0)
+  chains.max() else 1
 }
 
 // Whether this obstacle kept the student's first plan from fitting in that many terms.
@@ -95,7 +109,28 @@ fn sections_in(course: Course, term: TermRecord) -> List<Section> {
 fn waiting_in(input: Scenario, case: Case, at: Int) -> List<Course> {
   passed = passed_in_first(case.student, at)
   planned = case.plans[at].after.map(name => course_named(input, name))
-  planned.filter(course => not has_prerequisites(course, passed))
+  ready = planned.filter(course => has_prerequisites(course, passed))
+  planned.filter(course => {
+    not has_prerequisites(course, passed)
+      or not any_set([course], apart_from(course, ready), passed, _ => true)
+  })
+}
+
+fn apart_from(course: Course, courses: [Course]) -> List<Course> {
+  courses.filter(it => it.id != course.id)
+}
+
+// The course, and those of the others that its corequisites lead to.
+fn going_with(course: Course, others: [Course]) -> List<Course> {
+  var found: List<Course> = [course]
+  for _ in others {
+    for other in others {
+      is_listed = found.any(it => it.corequisites.any(group => group.has(other.id)))
+      if is_listed and not found.any(it => it.id == other.id) { found.push(other) }
+    }
+  }
+
+  found
 }
 
 // Whether the student met this obstacle in their term at that position.
@@ -116,9 +151,18 @@ fn was_met(input: Scenario, written: Report, case: Case, obstacle: NamedObstacle
   })
 
   waiting = waiting_in(input, case, at)
-  would_have_fitted = waiting.any(course => course.credits <= room)
+  left = plans.after.filter(name => not taken.has(name)).map(name => course_named(input, name))
+  would_have_fitted = waiting.any(course => {
+    any_set(
+      [course],
+      apart_from(course, left),
+      Set.of(taken).union(passed),
+      it => total_credits(it) <= room,
+    )
+  })
+
   if obstacle.cause is :credit_limit {
-    return missed.any(course => course.credits > room)
+    return missed.any(course => total_credits(going_with(course, missed)) > room)
       or (waiting.size > 0 and not would_have_fitted)
   }
 
@@ -134,10 +178,17 @@ fn was_met(input: Scenario, written: Report, case: Case, obstacle: NamedObstacle
       holders.size == section.capacity
         and holders.all(holder => holder >= standing(input, case.student, at))
     })
-    :clash => was_refused and taken.any(name => {
-      others = sections_in(course_named(input, name), term)
-      obstacle.other_course == name and others.any(a => sections.any(b => overlap(a, b)))
-    })
+    :clash => {
+      other = course_named(input, obstacle.other_course else return false)
+      tried = wanted.map(name => course_named(input, name))
+      go_together = tried.any(it => {
+        found = going_with(it, tried).map(each => each.id)
+        found.has(course.id) and found.has(other.id) and missed.any(each => found.has(each.id))
+      })
+
+      ((was_refused and taken.has(other.id)) or (go_together and obstacle.season == term.season))
+        and sections_in(other, term).any(a => sections.any(b => overlap(a, b)))
+    }
     :failed => term.classes.any(class => class.course == course.id and not class.passed)
     :prerequisites => would_have_fitted
       and plans.after.has(course.id)
@@ -149,6 +200,7 @@ fn was_met(input: Scenario, written: Report, case: Case, obstacle: NamedObstacle
 fn plans_of(input: Scenario, offered: Catalog, turn: Turn, routes: [Route]) -> Plans {
   passed = names_of(offered, turn.student.transcript.terms.flat_map(term => term.passed))
   possible = plans_after(routes, courses_named(input, passed))
+  has_corequisites = input.courses.any(course => not course.corequisites.is_empty())
   steps = turn.choice.refusals.map((_, refusal) => refusal.step) + turn.choice.plan.steps
   Plans {
     chains: Map.of(steps, step => (offered.courses[step.course].name, Int(step.chain))),
@@ -159,7 +211,7 @@ fn plans_of(input: Scenario, offered: Catalog, turn: Turn, routes: [Route]) -> P
     after: names_of(offered, turn.choice.plan.steps.map(step => step.course)),
     substitutes: names_of(offered, turn.choice.refusals.keys()).filter(name => {
       course = courses_named(input, [name])
-      possible.any(plan => includes(plan, course))
+      has_corequisites or possible.any(plan => includes(plan, course))
     }),
     terms_left: turn.student.plan.terms_needed(turn.student.cohort.max_credits),
     has_longer_chain: turn.choice.plan.steps[0].chain > turn.student.plan.steps[0].chain,
@@ -220,9 +272,9 @@ test "a refused course is only blamed if it would have fitted beside those as ur
       refused = extra.obstacle.course else panic("it names a course")
       plans = case.plans[extra.lost_in_term - 1]
       taken = case.student.terms[extra.lost_in_term - 1].classes.map(class => class.course)
+      old_plan = plans.old_plans.get(refused) else []
       urgent = taken.filter(name => {
-        could_be_replacement =
-          not plans.after.has(refused) and not plans.old_plans[refused].has(name)
+        could_be_replacement = not old_plan.is_empty() and not old_plan.has(name)
         plans.chains[name] >= plans.chains[refused] and not could_be_replacement
       })
 
@@ -277,7 +329,9 @@ fn credit_setbacks(offered: Catalog, turn: Turn, next: Turn) -> List<Delay> {
   term = record.terms.size
   passed = record.terms[term - 1].passed
   var setbacks = turn.choice.timetable.courses(offered).filter_map(id => {
-    is_lost = not passed.has(id) and offered.courses[id].credits > 0
+    // A corequisite may not be needed any more, once its course is passed.
+    has_served = passed.any(it => offered.courses[it].corequisites.any(group => group.has(id)))
+    is_lost = not passed.has(id) and offered.courses[id].credits > 0 and not has_served
     if is_lost { Delay { term, obstacle: :failed(id) } } else { none }
   })
 

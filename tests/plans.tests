@@ -2,30 +2,28 @@
 
 import ./audit { any_college, finishes, has_prerequisites, with_nothing_in_the_way }
 import ./colleges { random_college, with_more_choice }
+import ./reach { any_set, within_reach }
 import ./waste { has_saved_a_term, has_wasted_more }
 import /curriculum { simulate_scenario }
 import /model/campus { Turn, watch_run }
 import /model/catalog { Catalog, CourseId }
-import /model/choose { Choice, choose_classes }
+import /model/choose { Choice, Refusal, choose_classes }
 import /model/load
-import /model/obstacle { Obstacle }
 import /model/plan { outlook }
 import /model/samples { art_student }
-import /model/scenario { Scenario }
+import /model/scenario { Cohort, Scenario }
 import /model/timetable { Seats }
 
-// Whether a student could take all of these courses, in some order, and graduate by them.
-pub fn is_enough(input: Scenario, major: Str, year: Int, courses: Set<Text>) -> Bool {
-  var passed = Set<Text>()
-  for _ in 0..courses.size {
-    next = input.courses.first_where(course => {
-      courses.has(course.id) and not passed.has(course.id) and has_prerequisites(course, passed)
-    }) else return false
-
-    passed.add(next.id)
-  }
-
-  finishes(input, major, year, passed)
+// Whether a student could take all of these courses, in some order, and graduate by them. The
+// `waived` ones need no corequisites.
+pub fn is_enough(
+  input: Scenario,
+  major: Str,
+  year: Int,
+  courses: Set<Text>,
+  waived: Set<Text> = Set(),
+) -> Bool {
+  within_reach(input, courses, waived) == courses and finishes(input, major, year, courses)
 }
 
 pub fn names_of(offered: Catalog, courses: [CourseId]) -> List<Text> {
@@ -61,10 +59,20 @@ fn check_plans(input: Scenario, offered: Catalog, turns: [Turn]) {
     major = offered.major_name(turn.student.transcript.degree)
     year = turn.student.transcript.catalog_year
     planned = names_of(offered, turn.choice.plan.steps.map(step => step.course))
-    whole = Set.of(passed_before(offered, turn) + planned)
-    expect is_enough(input, major, year, whole)
+    passed = Set.of(passed_before(offered, turn))
+    whole = Set.of(planned).union(passed)
+    expect is_enough(input, major, year, whole, passed)
 
-    spare = planned.filter(name => is_enough(input, major, year, whole.filter(it => it != name)))
+    // A course may go along with those that depend on it, unless that leaves another to be taken
+    // with more than fits in a term.
+    cohort: Cohort = turn.student.cohort
+    spare = planned.filter(name => {
+      rest = within_reach(input, whole.filter(it => it != name), passed)
+      finishes(input, major, year, rest)
+        and within_reach(input, rest, passed, cohort)
+          == within_reach(input, whole, passed, cohort).intersection(rest)
+    })
+
     expect spare == []
   }
 }
@@ -76,10 +84,12 @@ test "a plan is enough to graduate, and wouldn't be without any one of its cours
 }
 
 // Whether what turned the student away from this course is still in their way.
-fn is_in_the_way(offered: Catalog, choice: Choice, course: CourseId, obstacle: Obstacle) -> Bool {
-  match obstacle {
-    :credit_limit => offered.courses[course].credits > choice.room
-    :clash(_, other, _) => choice.timetable.courses(offered).has(other)
+fn is_in_the_way(offered: Catalog, choice: Choice, refusal: Refusal) -> Bool {
+  enrolled = choice.timetable.courses(offered)
+  wanted = [refusal.step.course] + refusal.partners
+  match refusal.obstacle {
+    :credit_limit => offered.credits_in(wanted.filter(id => not enrolled.has(id))) > choice.room
+    :clash(_, other, _) => enrolled.has(other) or wanted.has(other)
     else => true
   }
 }
@@ -94,13 +104,20 @@ fn check_timetables(input: Scenario, offered: Catalog, turns: [Turn]) {
     credits = enrolled.sum(id => Int(offered.courses[id].credits))
     expect choice.room == turn.student.cohort.max_credits - credits
     for id, refusal in choice.refusals {
-      expect not enrolled.has(id) and is_in_the_way(offered, choice, id, refusal.obstacle)
+      expect not enrolled.has(id) and is_in_the_way(offered, choice, refusal)
     }
 
     passed = Set.of(passed_before(offered, turn))
-    for course in input.courses {
+    ready = input.courses.filter(course => {
+      names_of(offered, planned).has(course.id) and has_prerequisites(course, passed)
+    })
+
+    for course in ready {
       id = planned.first_where(it => offered.courses[it].name == course.id) else continue
-      expect enrolled.has(id) or choice.refusals.has(id) or not has_prerequisites(course, passed)
+      others = ready.filter(it => it.id != course.id)
+      expect enrolled.has(id)
+        or choice.refusals.has(id)
+        or not any_set([course], others, passed, _ => true)
     }
   }
 }

@@ -1,7 +1,7 @@
 // Checks each ranked fix by making its change to the scenario, and comparing the two reports.
 
-import ./audit { is_on_time }
-import ./colleges { random_college, with_major_changes }
+import ./audit { course_named, is_on_time }
+import ./colleges { random_college, with_corequisites, with_major_changes }
 import /curriculum { rank_fixes, simulate_scenario }
 import /model/fixes { FixResult }
 import /model/report { NamedObstacle, Report }
@@ -22,18 +22,54 @@ fn new_sections(input: Scenario, sections: [Section], season: Str) -> List<Secti
 
 fn with_fix(input: Scenario, fix: FixResult) -> Scenario {
   var changed = copy input
-  edit fixed = changed.courses.first_where(it => it.id == fix.course) else panic("no such course")
-  if fix.remedy is :offer {
-    fixed.sections += new_sections(input, fixed.sections, fix.season)
-  }
+  for edit fixed in changed.courses {
+    if not changed_by(fix).has(fixed.id) { continue }
+    if fix.remedy is :offer {
+      fixed.sections += new_sections(input, fixed.sections, fix.season)
+    }
 
-  for edit class in fixed.sections {
-    if class.season != fix.season { continue }
-    if fix.remedy is :add_seats { class.capacity = everyone }
-    if fix.remedy is :move { class.meetings = [] }
+    for edit class in fixed.sections {
+      if class.season != fix.season { continue }
+      if fix.remedy is :add_seats { class.capacity = everyone }
+      if fix.remedy is :move { class.meetings = [] }
+    }
   }
 
   changed
+}
+
+fn changed_by(fix: FixResult) -> List<Text> { [fix.course] + (fix.others else []) }
+
+fn has_filled(written: Report, course: Str, class: Section) -> Bool {
+  years = written.students.flat_map(student => student.terms).filter_map(term => {
+    if term.classes.any(it => it.course == course and it.section == class.id) {
+      term.year
+    } else {
+      none
+    }
+  })
+
+  class.capacity == 0 or years.any(year => years.count(other => other == year) == class.capacity)
+}
+
+// The course, and the corequisites that the same fix for it would have to change.
+fn to_change(input: Scenario, written: Report, fix: FixResult, course: Str) -> List<Text> {
+  var found = Set.of(["{course}"])
+  for _ in input.courses {
+    groups = found.keys().flat_map(name => course_named(input, name).corequisites)
+    for group in groups.filter(it => it.size == 1) {
+      classes = course_named(input, group[0]).sections.filter(it => it.season == fix.season)
+      is_changed = match fix.remedy {
+        :offer => classes.is_empty()
+        :add_seats => classes.any(class => has_filled(written, group[0], class))
+        :move => false
+      }
+
+      if is_changed { found.add(group[0]) }
+    }
+  }
+
+  found.keys().sorted()
 }
 
 fn extra_terms(written: Report) -> Int { written.students.sum(student => student.extra_terms.size) }
@@ -67,6 +103,23 @@ fn check_figures(input: Scenario) {
 
 test "a fix's figures are what making that change to the scenario would give" (seed: u64) {
   check_figures(with_major_changes(random_college(seed)))
+}
+
+test "so they are with corequisites, and no two fixes make the same changes" (seed: u64) {
+  input = with_corequisites(with_major_changes(random_college(seed)))
+  check_figures(input)
+
+  written = simulate_scenario(input)
+  fixes = rank_fixes(input, 8).fixes
+  for fix in fixes {
+    changed = changed_by(fix).sorted()
+    expect changed_by(fix)[1..].is_sorted()
+    expect changed.first_where(name => to_change(input, written, fix, name) == changed)
+      == fix.course
+  }
+
+  expect Set.of(fixes.map(fix => (fix.remedy, fix.season, changed_by(fix).sorted()))).size
+    == fixes.size
 }
 
 test "a course that runs in two of three seasons is offered as it is in the season before" {

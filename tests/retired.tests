@@ -1,9 +1,9 @@
 // Checks that a student finds their way around courses that nobody can take.
 
 import random
-import ./audit { any_college, routes_for, with_nothing_in_the_way }
-import ./colleges { random_college, with_more_choice, with_more_circles }
-import ./routes { courses_named, includes }
+import ./audit { any_college, finishes, with_nothing_in_the_way }
+import ./colleges { random_college, with_corequisites, with_more_choice, with_more_circles }
+import ./reach { ids_of, within_reach }
 import /curriculum { simulate_scenario }
 import /model/scenario { Cohort, Course, Scenario }
 
@@ -27,15 +27,18 @@ pub fn is_open(course: Course, cohort: Cohort) -> Bool {
   course.credits <= cohort.max_credits and course.sections.any(section => section.capacity > 0)
 }
 
+// The courses that a student of this cohort has any way to take.
+fn open_to(input: Scenario, cohort: Cohort) -> Set<Text> {
+  within_reach(input, ids_of(input.courses.filter(it => is_open(it, cohort))), cohort: cohort)
+}
+
 // Each student has to graduate if, and only if, the open courses are enough for their last major.
 fn check_graduation(input: Scenario) {
   students = simulate_scenario(input).students
   for cohort in input.cohorts {
-    open = courses_named(input, input.courses.filter(it => is_open(it, cohort)).map(it => it.id))
-    routes = routes_for(input, cohort)
+    open = open_to(input, cohort)
     for student in students.filter(it => it.cohort == cohort.name) {
-      could_graduate = routes[student.major].any(route => includes(open, route.courses))
-      expect student.graduated == could_graduate
+      expect student.graduated == finishes(input, student.major, cohort.year, open)
     }
   }
 }
@@ -50,12 +53,25 @@ test "where some courses are closed, everyone who could graduate does" (seed: u6
   check_closed_courses(seed)
 }
 
+test "so do those whose courses have corequisites" (seed: u64) {
+  plain = random_college(seed)
+  check_graduation(with_closed_courses(with_corequisites(each(plain, with_more_choice(plain)))))
+}
+
 test "a closed course doesn't hide a way in through a circle" {
   check_closed_courses(each(505, 1323))
 }
 
 test "given time, so do those who also fail, clash, wait and change major" (seed: u64) {
   var input = any_college(seed)
+
+  // Courses that always clash aren't closed, and those that go together may then never be had.
+  if input.courses.any(course => not course.corequisites.is_empty()) {
+    for edit course in input.courses {
+      for edit section in course.sections { section.meetings.clear() }
+    }
+  }
+
   for edit cohort in input.cohorts {
     cohort.size = min(cohort.size, 2)
     cohort.max_terms = 300

@@ -1,10 +1,15 @@
 // Checks what happens when a student is refused a course that another would do as well as.
 
-import ./audit { credits_of, has_prerequisites, passed_in_first }
-import ./colleges { random_college }
+import random
+import ./audit { course_named, credits_of, has_prerequisites, passed_in_first }
+import ./colleges { random_college, with_busy_day }
+import ./clashes { fits_beside }
+import ./reach { any_set }
 import /curriculum { rank_fixes, simulate_scenario }
-import /model/samples { all_of, cohort, college, course, one_of, section }
-import /model/scenario { Course, Degree, Requirement, Scenario }
+import /model/campus { watch_run }
+import /model/load
+import /model/samples { all_of, cohort, college, course, going_with, one_of, section }
+import /model/scenario { Cohort, Course, Degree, Requirement, Scenario }
 
 fn check_nobody_is_late(input: Scenario) {
   written = simulate_scenario(input)
@@ -97,5 +102,37 @@ test "a course isn't blamed if its twin was taken in its place" (seed: u64) {
       taken = student.terms[extra.lost_in_term - 1].classes
       taken.all(class => original_of(class.course) != extra.obstacle.course)
     })
+  }
+}
+
+// The degree needs just the lab, which has up to three groups of choices. Some list it in return.
+fn lab_with_choices(seed: u64) -> Scenario {
+  var rng = random.stream(seed, 0), lab = course("Lab"), choices = List<Course>()
+  for group in 0..rng.between(1, 3) {
+    ids = List.filled_by(rng.between(1, 3), at => "C{group}{at}")
+    lab.corequisites.push(ids)
+    for id in ids {
+      choice = going_with(course(id), if rng.chance(0.3) { "Lab" } else { "" })
+      choices.push(Course { ..choice, credits: u16(rng.between(1, 4)) })
+    }
+  }
+
+  entering = Cohort { ..cohort(1, size: 12), max_credits: u16(rng.between(7, 14)) }
+  with_busy_day(
+    Scenario { ..college([lab] + choices[..], [all_of("Lab")], [entering]), seed },
+    hours: 4,
+  )
+}
+
+test "a student gets a course in their first term if any choice of corequisites fits" (seed: u64) {
+  input = lab_with_choices(seed)
+  offered = load.read_catalog(input)
+  for turns in watch_run(offered, input) {
+    taken = turns[0].choice.timetable.courses(offered)
+    could = any_set([course_named(input, "Lab")], input.courses[1..], Set(), courses => {
+      fits_beside(input, offered, turns[0], [], courses)
+    })
+
+    expect taken.any(id => offered.courses[id].name == "Lab") == could
   }
 }

@@ -1,9 +1,10 @@
 // Checks when a student with no setback moves to a plan that wastes a course that they've passed.
 
-import ./audit { any_college, credits_of, with_nothing_in_the_way }
+import ./audit { any_college, course_named, credits_of, finishes, with_nothing_in_the_way }
 import ./colleges { random_college, with_wide_route }
 import ./detours { most_terms }
-import ./plans { is_enough, names_of, passed_before }
+import ./plans { names_of, passed_before }
+import ./reach { meets, within_reach }
 import /model/campus { Turn, watch_run }
 import /model/catalog { Catalog }
 import /model/load
@@ -24,14 +25,23 @@ fn unneeded(input: Scenario, offered: Catalog, turn: Turn, planned: [Text]) -> S
   record = turn.student.transcript
   passed = Set.of(passed_before(offered, turn))
   whole = Set.of(planned).union(passed)
+  waived = passed_without_corequisites(input, offered, turn)
   passed.filter(name => {
-    is_enough(
-      input,
-      offered.major_name(record.degree),
-      record.catalog_year,
-      whole.filter(it => it != name),
-    )
+    rest = within_reach(input, whole.filter(it => it != name), waived)
+    is_last = rest.size == whole.size - 1 or not course_named(input, name).corequisites.is_empty()
+    is_last and finishes(input, offered.major_name(record.degree), record.catalog_year, rest)
   })
+}
+
+fn passed_without_corequisites(input: Scenario, offered: Catalog, turn: Turn) -> Set<Text> {
+  var passed = Set<Text>(), found = Set<Text>()
+  for term in turn.student.transcript.terms {
+    names = names_of(offered, term.passed)
+    passed.extend(names)
+    found.extend(names.filter(name => not meets(course_named(input, name).corequisites, passed)))
+  }
+
+  found
 }
 
 // What's left of the plan that the student registered by in their last turn.
