@@ -65,22 +65,38 @@ fn Draft.going_with(self, course: CourseId) -> Set<CourseId> {
 // The planned courses that could go along with others of their cluster. A lecture and a lab that
 // list each other are never spare one at a time.
 fn Draft.spare_in_clusters(self, catalog: Catalog, requirements: [Requirement]) -> List<CourseId> {
-  @steps.filter_map((id, _) => {
-    if catalog.courses[id].cluster is none { return none }
-    if not requirements.all(it => @shortfall(catalog, it, without: [id]).is_made_up()) {
-      return none
+  planned = @steps.keys().filter(id => catalog.courses[id].cluster is not none)
+  if planned.is_empty() { return [] }
+
+  shortfalls = requirements.map(it => @shortfall(catalog, it))
+  planned.filter(id => {
+    leaving = @with_partners(catalog, id)
+    for at, requirement in requirements {
+      listed = leaving.filter(it => requirement.lists(it))
+      short = shortfalls[at]
+      if short.courses + listed.size > 0 or short.credits + catalog.credits_in(listed) > 0 {
+        return false
+      }
     }
 
-    rest = @covered_without(@with_partners(catalog, id))
-    if could_graduate(catalog, requirements, @is_passed, rest) { id } else { none }
+    could_graduate(catalog, requirements, @is_passed, @covered_without(leaving))
   })
 }
 
 // A planned course, and those of its cluster that couldn't be taken without it.
 fn Draft.with_partners(self, catalog: Catalog, course: CourseId) -> List<CourseId> {
   cluster = catalog.courses[course].cluster else return [course]
+  planned = catalog.clusters[cluster].courses.filter(id => @steps.has(id))
+
+  // As a rule that's all of them, which takes no search to see.
+  standing = keeping_corequisites(catalog, planned.filter(id => id != course), id => {
+    @is_covered[id] and not planned.has(id)
+  })
+
+  if standing.is_empty() { return planned }
+
   taken = in_order_of_taking(catalog, @is_passed, covered_courses(@covered_without([course])))
-  catalog.clusters[cluster].courses.filter(id => @steps.has(id) and not taken.has(id))
+  planned.filter(id => not taken.has(id))
 }
 
 fn Draft.drop_with_partners(edit self, catalog: Catalog, student: Student, course: CourseId) {
@@ -111,6 +127,7 @@ fn Draft.strands_nothing(self, catalog: Catalog, student: Student, is_covered: [
 fn has_tight_cluster(catalog: Catalog, max_credits: Int, is_covered: [Bool]) -> Bool {
   catalog.clusters.any(cluster => {
     cluster.has_choice
+      and cluster.courses.any(id => is_covered[id])
       and not catalog.could_share_term(cluster.courses.filter(id => is_covered[id]), max_credits)
   })
 }

@@ -206,7 +206,8 @@ fn replacements(
   refusal: Refusal,
   classes: [CourseId],
 ) -> List<CourseId> {
-  if refusal.old_plan.is_empty() { return [] }
+  newer = classes.filter(id => not refusal.old_plan.has(id))
+  if refusal.old_plan.is_empty() or newer.is_empty() { return [] }
 
   term = record.terms[record.terms.size - 1]
   was_passed =
@@ -217,7 +218,6 @@ fn replacements(
     if refusal.missed([]).has(id) or not choice.refusals.has(id) { is_covered[id] = true }
   }
 
-  newer = classes.filter(id => not refusal.old_plan.has(id))
   largest_first = newer.sorted_by(id => -Int(catalog.courses[id].credits))
   needless_among(
     catalog,

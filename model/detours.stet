@@ -128,11 +128,6 @@ fn Draft.following(self, first: CourseId) -> List<CourseId> {
   }
 }
 
-// The links to a planned course, but for those from its own cluster, which may go with it.
-fn Draft.depending_on(self, catalog: Catalog, course: CourseId) -> List<Link> {
-  @links.filter(link => link.needed == course and not catalog.share_cluster(link.course, course))
-}
-
 // Whether the course is open and unplanned, with prerequisites and corequisites that the student
 // has passed or must take anyway. A lab may also go with the planned lecture that has a choice of
 // labs.
@@ -151,14 +146,15 @@ fn Draft.meets_anyway(self, catalog: Catalog, core: Core, group: [CourseId]) -> 
     or (group.any(option => @is_covered[option]) and core.needs_one_of(catalog, @is_passed, group))
 }
 
-// The courses that could stand in for a planned one, as a heap with the preferred one first. Any
-// whose own chain is longer than `terms` is left out.
+// The courses that could stand in for a planned one and its `extra`, as a heap with the preferred
+// one first. Any whose own chain is longer than `terms` is left out.
 fn Draft.stand_ins(
   self,
   catalog: Catalog,
   student: Student,
   core: Core,
   choice: CourseId,
+  extra: CourseId,
   terms: Int,
 ) -> Heap<Elective> {
   // An effort counts repeated failures as part of a chain, and a best case doesn't.
@@ -166,14 +162,22 @@ fn Draft.stand_ins(
     id => not student.transcript.has_passed(id) and is_put_off_by(student, id)
   )
   longest = terms + repeats
-  options = @options_beside(catalog, student, choice).filter(id => {
+  var options = @options_beside(catalog, student, choice).filter(id => {
     // Nobody waits for a course that's blocked just to do without a corequisite.
     is_a_wait = @efforts[choice] == course_effort and @efforts[id] == course_effort + waiting_effort
     not is_a_wait and @efforts[id] / course_effort <= longest and @could_stand_in(catalog, core, id)
   })
 
+  if options.is_empty() { return Heap() }
+
+  // A prerequisite that a requirement depends on isn't planned just for the choice.
+  requirements = requirements_of(catalog, student)
+  shortfalls = requirements.map(it => @shortfall(catalog, it, without: [choice, extra]))
+  options.retain(id => makes_up(catalog, requirements, shortfalls, id))
+
   // Among prerequisites that are as easy, a student takes the first that's listed.
-  is_prerequisite = not @depending_on(catalog, choice).is_empty()
+  is_prerequisite =
+    @links.any(link => link.needed == choice and not catalog.share_cluster(link.course, choice))
   ranked = List.filled_by(options.size, at => {
     elective = @elective(catalog, student, options[at])
     if is_prerequisite { Elective { ..elective, taste_rank: u64(at) } } else { elective }
@@ -182,40 +186,35 @@ fn Draft.stand_ins(
   Heap.of(ranked, is_preferred)
 }
 
-// The courses of a group of prerequisites or corequisites, or else a requirement, that depends on
-// this choice.
+// The courses of a group, or else a requirement, that depends on this choice or on the partners
+// that would go with it. Ahead of those come the choices that its own cluster has beside it.
 fn Draft.options_beside(
   self,
   catalog: Catalog,
   student: Student,
   choice: CourseId,
 ) -> List<CourseId> {
-  groups = @depending_on(catalog, choice).flat_map(link => link.groups(catalog))
-  if groups.first_where(group => group.all(id => id == choice or not @is_covered[id]))
+  in_cluster = @links
+    .filter(link => link.needed == choice and catalog.share_cluster(link.course, choice))
+    .flat_map(link => link.groups(catalog))
+    .flat_map(group => group)
+
+  leaving = @with_partners(catalog, choice)
+  links = @links.filter(link => leaving.has(link.needed) and not leaving.has(link.course))
+  groups = links.flat_map(link => link.groups(catalog))
+  if groups.first_where(group => group.all(id => leaving.has(id) or not @is_covered[id]))
       is some(group) {
-    return group
+    return in_cluster + group
   }
 
-  if @courses_to_replace(catalog, student, [choice]) is some(listed) { return listed }
+  for requirement in requirements_of(catalog, student) {
+    if not @shortfall(catalog, requirement, without: leaving).is_made_up() {
+      return in_cluster + requirement.courses
+    }
+  }
 
-  // The group is in its own cluster, or its other planned courses can only be reached through it.
-  links = @links.filter(link => link.needed == choice)
-  others = links.flat_map(link => link.groups(catalog)).flat_map(group => group)
-  if catalog.courses[choice].cluster is none { return others }
-
-  // Or else a requirement may depend on the choice and its partners together.
-  others + (@courses_to_replace(catalog, student, @with_partners(catalog, choice)) else [])
-}
-
-// The courses of the first requirement that would be short without these.
-fn Draft.courses_to_replace(
-  self,
-  catalog: Catalog,
-  student: Student,
-  leaving: [CourseId],
-) -> List<CourseId>? {
-  requirements_of(catalog, student)
-    .first_where(it => not @shortfall(catalog, it, without: leaving).is_made_up())?.courses
+  // The group's other planned courses can only be reached through this one.
+  in_cluster + groups.flat_map(group => group)
 }
 
 // The groups of the link's course that it meets.
@@ -240,20 +239,13 @@ fn Draft.with_stand_in(
 
   step = try @steps.get(choice)
   terms = @best_case(catalog, student)
-  var options = @stand_ins(catalog, student, core, choice, terms)
-  if options.is_empty() { return none }
-
-  // A prerequisite that a requirement depends on isn't planned just for the choice.
+  var options = @stand_ins(catalog, student, core, choice, extra, terms)
   requirements = requirements_of(catalog, student)
-  shortfalls = requirements.map(it => @shortfall(catalog, it, without: [choice, extra]))
   while options.pop(is_preferred) is some(Elective { course: other, .. }) {
-    if not makes_up(catalog, requirements, shortfalls, other) { continue }
-
     var trial = copy self
     trial.add(other, step.is_elective)
     trial.drop_with_partners(catalog, student, choice)
     if not could_graduate(catalog, requirements, @is_passed, trial.is_covered) { continue }
-
     if not @strands_nothing(catalog, student, trial.is_covered) { continue }
 
     // It goes first, since it may not be the only course that has become spare.
@@ -284,7 +276,7 @@ fn makes_up(
 ) -> Bool {
   for at, requirement in requirements {
     var short = copy shortfalls[at]
-    if requirement.lists(course) { short.count(catalog.courses[course]) }
+    if not short.is_made_up() and requirement.lists(course) { short.count(catalog.courses[course]) }
     if not short.is_made_up() { return false }
   }
 

@@ -81,6 +81,10 @@ fn lower_efforts(
   alone: [Int],
   edit efforts: List<Int>,
 ) -> Bool {
+  if not cluster.has_choice and not alone.has(0) {
+    return lower_as_one(catalog, student, cluster, alone, edit efforts)
+  }
+
   first = cluster.courses[0]
   var levels = copy alone
   for id in cluster.courses {
@@ -126,6 +130,32 @@ fn lower_efforts(
   }
 
   is_lower
+}
+
+// A cluster that has no choice, and no passed course, can only be taken whole.
+fn lower_as_one(
+  catalog: Catalog,
+  student: Student,
+  cluster: Cluster,
+  alone: [Int],
+  edit efforts: List<Int>,
+) -> Bool {
+  var effort = 0
+  for at, id in cluster.courses {
+    effort = max(effort, alone[at])
+    for group in catalog.courses[id].corequisites {
+      if not catalog.share_cluster(id, group[0]) { effort = max(effort, efforts[group[0]]) }
+    }
+  }
+
+  if effort >= efforts[cluster.courses[0]] { return false }
+  if not catalog.could_share_term(cluster.courses, student.cohort.max_credits) {
+    effort += impossible_effort
+  }
+
+  if effort >= efforts[cluster.courses[0]] { return false }
+  for id in cluster.courses { efforts[id] = effort }
+  true
 }
 
 // What a corequisite of this course costs, if it's left to find its own way. In the course's own
