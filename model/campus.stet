@@ -15,7 +15,7 @@ spec fn is_in_order(catalog: Catalog, student: Student) -> Bool {
   student.transcript.follows_rules(catalog)
     and entered_with_cohort(catalog, student)
     and keeps_to_credit_limit(catalog, student)
-    and takes_no_spare_course(catalog, student.transcript.terms)
+    and takes_no_spare_course(catalog, student.cohort.max_credits, student.transcript.terms)
     and has_plan(catalog, student)
     and student.transcript.terms.size <= student.cohort.max_terms
     and (not student.has_left() or is_explained(student))
@@ -37,13 +37,13 @@ spec fn keeps_to_credit_limit(catalog: Catalog, student: Student) -> Bool {
 }
 
 // Whether each term's classes were part of a plan that was just enough for the degree of the time.
-spec fn takes_no_spare_course(catalog: Catalog, terms: [Term]) -> Bool {
-  every at, term in terms { is_planned(catalog, terms[..at], term) }
+spec fn takes_no_spare_course(catalog: Catalog, max_credits: Int, terms: [Term]) -> Bool {
+  every at, term in terms { is_planned(catalog, max_credits, terms[..at], term) }
 }
 
-spec fn is_planned(catalog: Catalog, past: [Term], term: Term) -> Bool {
+spec fn is_planned(catalog: Catalog, max_credits: Int, past: [Term], term: Term) -> Bool {
   any planned: List<CourseId> {
-    is_just_enough(catalog, term.degree, past, planned)
+    is_just_enough(catalog, term.degree, max_credits, past, planned)
       and catalog.are_classes_of(term.sections, planned)
   }
 }
@@ -52,7 +52,7 @@ spec fn is_planned(catalog: Catalog, past: [Term], term: Term) -> Bool {
 spec fn has_plan(catalog: Catalog, student: Student) -> Bool {
   student.transcript.terms.is_empty()
     or student.transcript.is_graduated
-    or student.plan.suits(catalog, student.transcript)
+    or student.plan.suits(catalog, student)
 }
 
 // This doesn't use `has_left`, so that a slip there can't change what's claimed.

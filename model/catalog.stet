@@ -129,7 +129,13 @@ pub spec fn Catalog.are_classes_of(self, sections: [SectionId], courses: [Course
   every id in sections { id < @sections.size and courses.has(@sections[id].course) }
 }
 
+pub spec fn Catalog.worth(self, courses: [CourseId]) -> Int {
+  courses.sum(id => if id < @courses.size { Int(@courses[id].credits) } else { 0 })
+}
+
 pub fn Catalog.credits_in(self, courses: [CourseId]) -> Int {
+  claim result == @worth(courses)
+
   courses.sum(id => Int(@courses[id].credits))
 }
 
@@ -139,8 +145,22 @@ pub fn Catalog.sections_in(self, course: CourseId, season: Season) -> List<Secti
   @courses[course].sections.filter(id => @sections[id].season == season)
 }
 
-// Whether these courses have seats in a common season, and no more credits than this in all.
+// Whether these courses have seats in a common season, and no more credits than this in all. One
+// course needn't share with any.
+pub spec fn Catalog.fit_in_term(self, courses: [CourseId], max_credits: Int) -> Bool {
+  courses.size < 2
+    or (@worth(courses) <= max_credits and any season in 0..@seasons.size {
+      every course in courses {
+        course < @courses.size and any id in @courses[course].sections {
+          @sections[id].season == season and @sections[id].capacity > 0
+        }
+      }
+    })
+}
+
 pub fn Catalog.could_share_term(self, courses: [CourseId], max_credits: Int) -> Bool {
+  claim result == @fit_in_term(courses, max_credits)
+
   if courses.size < 2 { return true }
   if @credits_in(courses) > max_credits { return false }
   for season in 0..@seasons.size {

@@ -9,6 +9,7 @@ import ./route { keeping_corequisites }
 import ./student { Student }
 import ./timetable { Seats, Timetable }
 import ./together { taken_together }
+import ./transcript { have_corequisites, was_passed }
 
 pub data Refusal {
   step: Step,
@@ -42,13 +43,18 @@ pub spec fn Choice.keeps_to_plan(self, catalog: Catalog) -> Bool {
   catalog.are_classes_of(@timetable.sections, @plan.courses())
 }
 
+pub spec fn Choice.has_corequisites(self, catalog: Catalog, student: Student) -> Bool {
+  have_corequisites(catalog, student.transcript.terms, @timetable.sections)
+}
+
 // The student goes down their plan and takes what they can. If a course is refused, they plan
 // again, since another elective may do instead, and give up any class that this makes spare.
 pub fn choose_classes(catalog: Catalog, student: Student, seats: Seats) -> Choice {
   proved require student.transcript.follows_rules(catalog)
-  proved require student.plan.suits(catalog, student.transcript)
-  claim result.plan.suits(catalog, student.transcript) and result.keeps_to_plan(catalog)
+  proved require student.plan.suits(catalog, student)
+  claim result.plan.suits(catalog, student) and result.keeps_to_plan(catalog)
   claim result.timetable.can_be_booked(catalog, student.transcript.terms, seats)
+  claim result.has_corequisites(catalog, student)
   claim catalog.load_of(result.timetable.sections) <= student.cohort.max_credits
 
   // They start with the plan that they had, so that every change to it has a refusal behind it.
@@ -88,11 +94,15 @@ fn Choice.enroll(
   proved require student.transcript.follows_rules(catalog)
   proved require @timetable.can_be_booked(catalog, student.transcript.terms, seats)
   proved require @is_within(catalog, student.cohort.max_credits) and @keeps_to_plan(catalog)
+  proved require @has_corequisites(catalog, student)
   claim @timetable.can_be_booked(catalog, student.transcript.terms, seats)
+  claim @has_corequisites(catalog, student)
   claim @is_within(catalog, student.cohort.max_credits) and @keeps_to_plan(catalog)
 
   var enrolled = @timetable.courses(catalog)
   for step in @plan.steps {
+    invariant @has_corequisites(catalog, student) and @keeps_to_plan(catalog)
+
     id = step.course
     is_settled = not try_again and @was_refused_alone(catalog, id)
     if enrolled.has(id) or is_settled { continue }
@@ -112,6 +122,8 @@ fn Choice.enroll(
     } else if @refusals.any((course, _) => not planned_around.has(course)) {
       return
     } else {
+      proof still_complete(catalog, student, @timetable, trial, courses)
+      prove every it in trial.sections { trial.holds(catalog, catalog.sections[it].course) }
       @timetable = trial
       @room -= credits
       enrolled.extend(courses)
@@ -127,8 +139,8 @@ const blind_tries = 16
 fn Choice.plan_again(edit self, catalog: Catalog, student: Student, seats: Seats) {
   proved require student.transcript.follows_rules(catalog)
   proved require @timetable.can_be_booked(catalog, student.transcript.terms, seats)
-  proved require @plan.suits(catalog, student.transcript)
-  claim @plan.suits(catalog, student.transcript)
+  proved require @plan.suits(catalog, student)
+  claim @plan.suits(catalog, student)
 
   enrolled = @timetable.courses(catalog)
   given_up =
@@ -161,7 +173,7 @@ fn Choice.plan_with(
   clashing: Set<CourseId>,
 ) -> Plan {
   proved require student.transcript.follows_rules(catalog)
-  claim result.suits(catalog, student.transcript)
+  claim result.suits(catalog, student)
 
   Plan(catalog, student, classes, id => {
     course = catalog.courses[id]
@@ -207,8 +219,9 @@ fn Choice.clashing_courses(
 // Gives up the classes that aren't in the plan, and any that this leaves without a corequisite, and
 // forgets the refusals that they caused. Returns their courses.
 fn Choice.drop_spare_classes(edit self, catalog: Catalog, student: Student) -> List<CourseId> {
+  proved require student.transcript.follows_rules(catalog)
   claim @timetable.fits_wherever(catalog, old @timetable)
-  claim @keeps_to_plan(catalog)
+  claim @keeps_to_plan(catalog) and @has_corequisites(catalog, student)
   claim @room >= old @room
   claim catalog.load_of(@timetable.sections) + @room
     == catalog.load_of(old @timetable.sections) + old @room
@@ -217,17 +230,22 @@ fn Choice.drop_spare_classes(edit self, catalog: Catalog, student: Student) -> L
   kept = keeping_corequisites(
     catalog,
     enrolled.filter(id => @plan.has(id)),
-    id => student.transcript.has_passed(id),
+    id => student.transcript.lists_as_passed(id),
   )
   spare = enrolled.filter(id => not kept.has(id))
   held = @timetable.credits(catalog)
   for at, id in spare {
     invariant catalog.load_of(@timetable.sections) <= held
-    invariant catalog.are_classes_of(@timetable.sections, @plan.courses() + spare[at..])
+    invariant every it in @timetable.sections { it < catalog.sections.size }
+    invariant every course: CourseId {
+      @timetable.holds(catalog, course) == (enrolled.has(course) and not spare[..at].has(course))
+    }
 
     @timetable.remove(catalog, id)
   }
 
+  prove every course: CourseId { @timetable.holds(catalog, course) == kept.has(course) }
+  prove every it in @timetable.sections { kept.has(catalog.sections[it].course) }
   @room += held - @timetable.credits(catalog)
 
   @refusals.retain((_, refusal) => match refusal.obstacle {

@@ -65,6 +65,8 @@ fn Draft.going_with(self, course: CourseId) -> Set<CourseId> {
 // The planned courses that could go along with others of their cluster. A lecture and a lab that
 // list each other are never spare one at a time.
 fn Draft.spare_in_clusters(self, catalog: Catalog, requirements: [Requirement]) -> List<CourseId> {
+  claim every id in result { @steps.has(id) }
+
   planned = @steps.keys().filter(id => catalog.courses[id].cluster is not none)
   if planned.is_empty() { return [] }
 
@@ -85,6 +87,8 @@ fn Draft.spare_in_clusters(self, catalog: Catalog, requirements: [Requirement]) 
 
 // A planned course, and those of its cluster that couldn't be taken without it.
 fn Draft.with_partners(self, catalog: Catalog, course: CourseId) -> List<CourseId> {
+  claim every id in result { id == course or @steps.has(id) }
+
   cluster = catalog.courses[course].cluster else return [course]
   planned = catalog.clusters[cluster].courses.filter(id => @steps.has(id))
 
@@ -100,7 +104,7 @@ fn Draft.with_partners(self, catalog: Catalog, course: CourseId) -> List<CourseI
 }
 
 fn Draft.drop_with_partners(edit self, catalog: Catalog, student: Student, course: CourseId) {
-  proved require @is_in_step(catalog, student.transcript)
+  proved require @is_in_step(catalog, student.transcript) and @steps.has(course)
   claim @is_in_step(catalog, student.transcript)
 
   for id in @with_partners(catalog, course) { @drop(catalog, student, id) }
@@ -125,6 +129,8 @@ fn Draft.strands_nothing(self, catalog: Catalog, student: Student, is_covered: [
 
 // Whether the covered courses of some cluster with a choice couldn't all share a term.
 fn has_tight_cluster(catalog: Catalog, max_credits: Int, is_covered: [Bool]) -> Bool {
+  claim if result { is_any_cluster_tight(catalog, max_credits, is_covered) }
+
   catalog.clusters.any(cluster => {
     cluster.has_choice
       and cluster.courses.any(id => is_covered[id])

@@ -2,6 +2,22 @@
 
 part of choose
 
+// Whether these courses would have all their corequisites if they were added to the timetable.
+spec fn lack_nothing(
+  catalog: Catalog,
+  student: Student,
+  timetable: Timetable,
+  courses: [CourseId],
+) -> Bool {
+  every id in courses {
+    id < catalog.courses.size and every group in catalog.courses[id].corequisites {
+      any it in group {
+        was_passed(student.transcript.terms, it) or timetable.holds(catalog, it) or courses.has(it)
+      }
+    }
+  }
+}
+
 // The course, and the planned partners that the student would take with it. Given a choice, they
 // take the most urgent that fit. Returns none if those are waiting for a prerequisite.
 fn Choice.planned_with(
@@ -13,6 +29,10 @@ fn Choice.planned_with(
 ) -> List<CourseId>? {
   proved require student.transcript.follows_rules(catalog)
   proved require @timetable.can_be_booked(catalog, student.transcript.terms, seats)
+  proved require @plan.has(course)
+  claim if result is some(found) {
+    lack_nothing(catalog, student, @timetable, found) and every id in found { @plan.has(id) }
+  }
 
   if catalog.courses[course].corequisites.is_empty() { return [course] }
   fitting(catalog, student, seats, @timetable, course, id => @plan.position_of(id))
@@ -31,6 +51,10 @@ fn fitting(
 ) -> List<CourseId>? {
   proved require student.transcript.follows_rules(catalog)
   proved require timetable.can_be_booked(catalog, student.transcript.terms, seats)
+  claim if result is some(found) {
+    lack_nothing(catalog, student, timetable, found)
+      and every id in found { id == course or rank(id) is not none }
+  }
 
   room = student.cohort.max_credits - timetable.credits(catalog)
   with_partners(catalog, student, timetable, course, rank, courses => {
@@ -48,6 +72,10 @@ fn within_limit(
   rank: fn(CourseId) -> Int?,
 ) -> List<CourseId>? {
   proved require student.transcript.follows_rules(catalog)
+  claim if result is some(found) {
+    lack_nothing(catalog, student, timetable, found)
+      and every id in found { id == course or rank(id) is not none }
+  }
 
   room = student.cohort.max_credits - timetable.credits(catalog)
   with_partners(catalog, student, timetable, course, rank, it => catalog.credits_in(it) <= room)
@@ -63,13 +91,18 @@ fn with_partners(
   fit: fn([CourseId]) -> Bool,
 ) -> List<CourseId>? {
   proved require student.transcript.follows_rules(catalog)
+  claim if result is some(found) {
+    lack_nothing(catalog, student, timetable, found)
+      and every id in found { id == course or rank(id) is not none }
+  }
 
+  enrolled = timetable.courses(catalog)
   taken_together(
     catalog,
     course,
-    id => student.transcript.has_passed(id) or timetable.has(catalog, id),
-    id => if student.transcript.is_eligible(catalog, id) { rank(id) } else { none },
-    fit,
+    id => enrolled.has(id) or student.transcript.lists_as_passed(id),
+    rank,
+    courses => courses.all(id => student.transcript.is_eligible(catalog, id)) and fit(courses),
   )
 }
 
@@ -90,7 +123,7 @@ fn Choice.plan_with_other_partners(
 ) -> Plan? {
   proved require student.transcript.follows_rules(catalog)
   proved require @timetable.can_be_booked(catalog, student.transcript.terms, seats)
-  claim if result is some(revised) { revised.suits(catalog, student.transcript) }
+  claim if result is some(revised) { revised.suits(catalog, student) }
 
   var hoped = @timetable, found: Plan? = none
   for step in @plan.steps {
@@ -191,4 +224,22 @@ fn Choice.note_replaced_partners(edit self, revised: Plan) {
       })
     }
   }
+}
+
+// Classes keep their corequisites when courses that lack none are added.
+proof fn still_complete(
+  catalog: Catalog,
+  student: Student,
+  before: Timetable,
+  after: Timetable,
+  courses: [CourseId],
+) {
+  require have_corequisites(catalog, student.transcript.terms, before.sections)
+  require lack_nothing(catalog, student, before, courses)
+    and after.is_with(catalog, before, courses)
+  require every id in after.sections { id < catalog.sections.size }
+  claim have_corequisites(catalog, student.transcript.terms, after.sections)
+
+  prove every id in after.sections { after.holds(catalog, catalog.sections[id].course) }
+  prove every id in courses { after.holds(catalog, id) }
 }

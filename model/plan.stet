@@ -4,7 +4,7 @@ part corequisites, detours, efforts
 
 import graph
 import ./catalog { Catalog, Cluster, Course, CourseId, Requirement }
-import ./route { Route, in_order_of_taking, keeping_corequisites }
+import ./route { Route, covers, in_order_of_taking, keeping_corequisites }
 import ./spare {
   covered_courses, could_graduate, has_enough_among, is_enough, is_spare, spare_courses,
 }
@@ -36,10 +36,12 @@ pub spec fn coverage(catalog: Catalog, past: [Term], planned: [CourseId]) -> [Bo
 }
 
 // Whether a student with these terms behind them could earn the degree by the planned courses, and
-// couldn't if any one of those were left out.
+// couldn't if any one of those were left out. That second part isn't claimed where a cluster is
+// tight, since the choice of corequisite that would be left may not fit in a term.
 pub spec fn is_just_enough(
   catalog: Catalog,
   degree: Int,
+  max_credits: Int,
   past: [Term],
   planned: [CourseId],
 ) -> Bool {
@@ -48,15 +50,25 @@ pub spec fn is_just_enough(
   requirements = catalog.degrees[degree].requirements
   is_passed = coverage(catalog, past, [])
   is_covered = coverage(catalog, past, planned)
-  is_enough(catalog, requirements, is_passed, is_covered) and every course in planned {
-    not is_spare(catalog, requirements, is_passed, is_covered, course)
+  is_enough(catalog, requirements, is_passed, is_covered)
+    and (is_any_cluster_tight(catalog, max_credits, is_covered) or every course in planned {
+      not is_spare(catalog, requirements, is_passed, is_covered, course)
+    })
+}
+
+// Whether the covered courses of a cluster that has a choice couldn't all be taken in one term.
+pub spec fn is_any_cluster_tight(catalog: Catalog, max_credits: Int, is_covered: [Bool]) -> Bool {
+  any cluster in catalog.clusters {
+    cluster.has_choice
+      and not catalog.fit_in_term(cluster.courses.filter(id => covers(is_covered, id)), max_credits)
   }
 }
 
 pub spec fn Plan.courses(self) -> [CourseId] { @steps.map(step => step.course) }
 
-pub spec fn Plan.suits(self, catalog: Catalog, transcript: Transcript) -> Bool {
-  is_just_enough(catalog, transcript.degree, transcript.terms, @courses())
+pub spec fn Plan.suits(self, catalog: Catalog, student: Student) -> Bool {
+  record = student.transcript
+  is_just_enough(catalog, record.degree, student.cohort.max_credits, record.terms, @courses())
 }
 
 pub fn Plan.has(self, course: CourseId) -> Bool {
@@ -113,7 +125,7 @@ pub fn Plan.terms_of_credits(self, max_credits: Int) -> Int { @credits.ceil_div(
 // The plan that a student would make from nothing between terms, when no course is blocked.
 pub fn outlook(catalog: Catalog, student: Student) -> Plan {
   proved require student.transcript.follows_rules(catalog)
-  claim result.suits(catalog, student.transcript)
+  claim result.suits(catalog, student)
 
   Plan(catalog, student, [], _ => false)
 }
@@ -122,7 +134,7 @@ pub fn outlook(catalog: Catalog, student: Student) -> Plan {
 // They choose afresh, but without a setback they only waste a passed course to save a term.
 pub fn Plan.after_term(self, catalog: Catalog, student: Student, had_setback: Bool) -> Plan {
   proved require student.transcript.follows_rules(catalog)
-  claim result.suits(catalog, student.transcript)
+  claim result.suits(catalog, student)
 
   fresh = outlook(catalog, student)
   if had_setback or not fresh.wastes_more_than(self) { return fresh }
@@ -150,7 +162,7 @@ pub fn Plan.new(
   is_blocked: fn(CourseId) -> Bool,
 ) -> Plan {
   proved require student.transcript.follows_rules(catalog)
-  claim result.suits(catalog, student.transcript)
+  claim result.suits(catalog, student)
 
   var draft = Draft(catalog, student, is_blocked)
   draft.enrolled = enrolled
@@ -215,7 +227,8 @@ type Excess { credits: Int = 0, requirement: Size = 0 }
 // Whether `is_covered` agrees with the transcript and the steps, of which none is already passed.
 spec fn Draft.is_in_step(self, catalog: Catalog, transcript: Transcript) -> Bool {
   @is_covered.size == catalog.courses.size
-    and @is_passed == transcript.is_passed
+    and @is_passed.size == catalog.courses.size
+    and (every id, is_in in @is_passed { is_in == was_passed(transcript.terms, id) })
     and (every id, is_in in @is_covered {
       is_in == (was_passed(transcript.terms, id) or @steps.has(id))
     })
@@ -224,9 +237,9 @@ spec fn Draft.is_in_step(self, catalog: Catalog, transcript: Transcript) -> Bool
     }
 }
 
-spec fn Draft.has_none_to_spare(self, catalog: Catalog, transcript: Transcript) -> Bool {
-  degree = catalog.degrees.get(transcript.degree) else return false
-  every id, _ in @steps {
+spec fn Draft.has_none_to_spare(self, catalog: Catalog, student: Student) -> Bool {
+  degree = catalog.degrees.get(student.transcript.degree) else return false
+  is_any_cluster_tight(catalog, student.cohort.max_credits, @is_covered) or every id, _ in @steps {
     not is_spare(catalog, degree.requirements, @is_passed, @is_covered, id)
   }
 }
@@ -243,9 +256,8 @@ fn Draft.new(catalog: Catalog, student: Student, is_blocked: fn(CourseId) -> Boo
 }
 
 fn Draft.finish(self, catalog: Catalog, student: Student, wasted: [CourseId]) -> Plan {
-  proved require @is_in_step(catalog, student.transcript)
-    and @has_none_to_spare(catalog, student.transcript)
-  claim result.suits(catalog, student.transcript)
+  proved require @is_in_step(catalog, student.transcript) and @has_none_to_spare(catalog, student)
+  claim result.suits(catalog, student)
 
   // That a draft has enough courses isn't proved, so it's checked.
   if not could_graduate(catalog, requirements_of(catalog, student), @is_passed, @is_covered) {
@@ -253,6 +265,7 @@ fn Draft.finish(self, catalog: Catalog, student: Student, wasted: [CourseId]) ->
   }
 
   steps = @ranked(catalog)
+  prove coverage(catalog, student.transcript.terms, []) == @is_passed
   prove coverage(catalog, student.transcript.terms, steps.map(step => step.course)) == @is_covered
   credits = credits_of(catalog, steps) - @excess.credits
   Plan { steps, credits, wasted }
@@ -266,7 +279,8 @@ fn Draft.add(edit self, course: CourseId, is_elective: Bool) {
 }
 
 fn Draft.drop(edit self, catalog: Catalog, student: Student, course: CourseId) {
-  proved require @is_in_step(catalog, student.transcript) and @steps.has(course)
+  proved require @is_in_step(catalog, student.transcript)
+  proved require not was_passed(student.transcript.terms, course)
   claim @is_in_step(catalog, student.transcript)
 
   @is_covered[course] = false
@@ -389,9 +403,10 @@ fn Draft.drop_spare_courses(
 ) -> List<CourseId> {
   proved require @is_in_step(catalog, student.transcript)
   claim @is_in_step(catalog, student.transcript)
-  claim every id, _ in @steps {
-    not is_spare(catalog, requirements, @is_passed, @is_covered, id)
-  }
+  claim is_any_cluster_tight(catalog, student.cohort.max_credits, @is_covered)
+    or every id, _ in @steps {
+      not is_spare(catalog, requirements, @is_passed, @is_covered, id)
+    }
 
   planned = @steps.size
   var spare = spare_courses(catalog, requirements, @is_passed, @is_covered)

@@ -3,7 +3,7 @@
 part proofs/spare
 
 import ./catalog { Catalog, CourseId, Requirement }
-import ./route { Route, covers, in_order_of_taking, is_route }
+import ./route { Route, covers, in_order_of_taking, is_route, route_is_taken }
 
 // Whether there's an order in which a student could take just the covered courses.
 pub spec fn has_route(catalog: Catalog, is_passed: [Bool], is_covered: [Bool]) -> Bool {
@@ -218,6 +218,14 @@ fn can_take_all(catalog: Catalog, is_passed: [Bool], is_covered: [Bool]) -> Bool
 
   courses = covered_courses(is_covered)
   taken = in_order_of_taking(catalog, is_passed, courses)
+  prove every route: Route {
+    if is_route_through(catalog, is_passed, route, is_covered) {
+      every id, _ in route { taken.has(id) }
+    }
+  } by {
+    route_is_taken(catalog, is_passed, courses, taken, route, Int.max_value())
+  }
+
   courses.all(id => taken.has(id))
 }
 

@@ -3,7 +3,7 @@
 import ./arrange { arrangement }
 import ./catalog { Catalog, CourseId, Season, SectionId }
 import ./obstacle { Obstacle }
-import ./transcript { Term, Transcript, go_together, is_legal_schedule }
+import ./transcript { Term, Transcript, go_together, has_class_of, is_legal_schedule }
 
 // The seats that are left in each section, during one term's registration.
 pub type Seats { pub readonly season: Season, pub readonly left: List<Size> }
@@ -52,6 +52,8 @@ pub fn Timetable.courses(self, catalog: Catalog) -> List<CourseId> {
 }
 
 pub fn Timetable.has(self, catalog: Catalog, course: CourseId) -> Bool {
+  claim result == @holds(catalog, course)
+
   @sections.any(id => catalog.sections[id].course == course)
 }
 
@@ -62,9 +64,11 @@ pub fn Timetable.credits(self, catalog: Catalog) -> Int {
 }
 
 pub spec fn Timetable.holds(self, catalog: Catalog, course: Int) -> Bool {
-  any id in @sections {
-    id < catalog.sections.size and catalog.sections[id].course == course
-  }
+  has_class_of(catalog, @sections, course)
+}
+
+pub spec fn Timetable.holds_all_of(self, catalog: Catalog, other: Timetable) -> Bool {
+  every course: Int { not other.holds(catalog, course) or @holds(catalog, course) }
 }
 
 pub spec fn Timetable.can_be_booked(self, catalog: Catalog, past: [Term], seats: Seats) -> Bool {
@@ -98,6 +102,8 @@ pub fn Timetable.add(
     catalog.load_of(@sections) == catalog.load_of(old @sections) + catalog.courses[course].credits
   }
 
+  claim if result is none { @holds(catalog, course) and @holds_all_of(catalog, old self) }
+
   if @add_to_free_hours(catalog, student, seats, course) { return none }
   for section in catalog.courses[course].sections {
     if seats.left[section] == 0 { continue }
@@ -121,6 +127,20 @@ pub fn Timetable.add(
   none
 }
 
+// Whether this has the other's courses and these, in whichever sections, and no more.
+pub spec fn Timetable.is_with(
+  self,
+  catalog: Catalog,
+  other: Timetable,
+  courses: [CourseId],
+) -> Bool {
+  catalog.load_of(@sections) == catalog.load_of(other.sections) + catalog.worth(courses)
+    and every course: Int {
+      @holds(catalog, course)
+        == (other.holds(catalog, course) or any id in courses { id == course })
+    }
+}
+
 // Adds a course and the corequisites that follow it in the list, or else none of them. Then it
 // returns the first obstacle that one of them would meet by itself, or else what keeps them apart.
 pub fn Timetable.add_together(
@@ -132,6 +152,8 @@ pub fn Timetable.add_together(
 ) -> Obstacle? {
   proved require student.follows_rules(catalog) and @can_be_booked(catalog, student.terms, seats)
   claim @can_be_booked(catalog, student.terms, seats)
+
+  claim if result is none { @is_with(catalog, old self, courses) }
 
   var trial = self
   obstacle = trial.add_last_first(catalog, student, seats, courses) else {
@@ -164,8 +186,12 @@ fn Timetable.add_last_first(
 ) -> Obstacle? {
   proved require student.follows_rules(catalog) and @can_be_booked(catalog, student.terms, seats)
   claim @can_be_booked(catalog, student.terms, seats)
+  claim if result is none { @is_with(catalog, old self, courses) }
 
-  for id in reverse courses {
+  for at, id in reverse courses {
+    invariant @can_be_booked(catalog, student.terms, seats)
+    invariant @is_with(catalog, old self, courses[at..])
+
     if @add(catalog, student, seats, id) is some(obstacle) { return obstacle }
   }
 
@@ -217,6 +243,10 @@ fn Timetable.rearranged_for(
     }
   }
 
+  claim if result is some(moved) {
+    moved.holds(catalog, course) and moved.holds_all_of(catalog, self)
+  }
+
   if catalog.courses[course].sections.all(id => seats.left[id] == 0) { return none }
 
   // A class stays where it is, if it can.
@@ -230,6 +260,7 @@ fn Timetable.rearranged_for(
   for at, held in @sections {
     invariant catalog.load_of(moved.sections) == catalog.load_of(@sections[..at])
     invariant every id in moved.sections { @holds(catalog, catalog.sections[id].course) }
+    invariant every id in @sections[..at] { moved.holds(catalog, catalog.sections[id].course) }
 
     section = section_of(catalog, found, catalog.sections[held].course)
     if not moved.add_section(catalog, student, seats, section) { return none }
@@ -270,6 +301,10 @@ pub fn Timetable.remove(edit self, catalog: Catalog, course: CourseId) {
     (old @sections).has(id) and id < catalog.sections.size and catalog.sections[id].course != course
   }
 
+  claim every other: Int {
+    @holds(catalog, other) == ((old self).holds(catalog, other) and other != course)
+  }
+
   @sections.retain(id => catalog.sections[id].course != course)
 }
 
@@ -290,6 +325,8 @@ fn Timetable.add_to_free_hours(
   claim if result {
     catalog.load_of(@sections) == catalog.load_of(old @sections) + catalog.courses[course].credits
   }
+
+  claim if result { @holds(catalog, course) and @holds_all_of(catalog, old self) }
 
   for section in catalog.courses[course].sections {
     if @add_section(catalog, student, seats, section) { return true }

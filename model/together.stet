@@ -12,17 +12,34 @@ pub fn taken_together(
   rank: fn(CourseId) -> Int?,
   fit: fn([CourseId]) -> Bool,
 ) -> List<CourseId>? {
+  claim if result is some(found) {
+    is_complete(catalog, found, at_hand)
+      and every id in found { id == course or rank(id) is not none }
+  }
+
   var pending: List<List<CourseId>> = [[course]]
   while pending.pop() is some(chosen) {
+    invariant every courses in pending {
+      every id in courses { id == course or rank(id) is not none }
+    }
+
     if not fit(chosen) { continue }
 
-    groups = unmet_groups(catalog, chosen, at_hand).map(group => {
-      group.filter_map(id => rank(id).map(place => (place, id))).sorted_by(option => option.0)
-    })
-
     // The group with fewest options goes first, so that a dead end shows early.
-    tightest = groups.min_by(options => options.size) else return trimmed(catalog, chosen, at_hand)
-    for (_, id) in reverse tightest { pending.push(chosen + [id]) }
+    groups = unmet_groups(catalog, chosen, at_hand)
+    tightest = groups.min_by(group => group.count(id => rank(id) is not none))
+      else return trimmed(catalog, chosen, at_hand)
+
+    options = tightest
+      .filter(id => rank(id) is not none)
+      .sorted_by(id => rank(id) else panic("it has a rank"))
+    for id in reverse options {
+      invariant every courses in pending {
+        every it in courses { it == course or rank(it) is not none }
+      }
+
+      pending.push(chosen + [id])
+    }
   }
 
   none
@@ -34,7 +51,14 @@ fn trimmed(
   take chosen: List<CourseId>,
   at_hand: fn(CourseId) -> Bool,
 ) -> List<CourseId> {
+  proved require is_complete(catalog, chosen, at_hand)
+  claim is_complete(catalog, result, at_hand)
+  claim every id in result { (old chosen).has(id) }
+
   for at in reverse 1..chosen.size {
+    invariant is_complete(catalog, chosen, at_hand)
+    invariant every id in chosen { (old chosen).has(id) }
+
     rest = chosen[..at] + chosen[at + 1..]
     if unmet_groups(catalog, rest, at_hand).is_empty() { chosen = rest }
   }
@@ -42,14 +66,27 @@ fn trimmed(
   chosen
 }
 
+spec fn is_complete(catalog: Catalog, chosen: [CourseId], at_hand: fn(CourseId) -> Bool) -> Bool {
+  every id in chosen {
+    id < catalog.courses.size and every group in catalog.courses[id].corequisites {
+      any it in group { at_hand(it) or chosen.has(it) }
+    }
+  }
+}
+
 fn unmet_groups(
   catalog: Catalog,
   chosen: [CourseId],
   at_hand: fn(CourseId) -> Bool,
 ) -> List<List<CourseId>> {
-  chosen.flat_map(course => {
-    catalog.courses[course].corequisites.filter(group => {
-      not group.any(id => at_hand(id) or chosen.has(id))
-    })
-  })
+  claim if result.is_empty() { is_complete(catalog, chosen, at_hand) }
+
+  var unmet = List<List<CourseId>>()
+  for course in chosen {
+    for group in catalog.courses[course].corequisites {
+      if not group.any(id => at_hand(id) or chosen.has(id)) { unmet.push(group) }
+    }
+  }
+
+  unmet
 }

@@ -57,9 +57,15 @@ pub spec fn have_corequisites(catalog: Catalog, past: [Term], sections: [Section
       and catalog.sections[id].course < catalog.courses.size
       and every group in catalog.courses[catalog.sections[id].course].corequisites {
         any option in group {
-          was_passed(past, option) or are_taught_in(catalog, [option], sections)
+          was_passed(past, option) or has_class_of(catalog, sections, option)
         }
       }
+  }
+}
+
+pub spec fn has_class_of(catalog: Catalog, sections: [SectionId], course: Int) -> Bool {
+  any id in sections {
+    id < catalog.sections.size and catalog.sections[id].course == course
   }
 }
 
@@ -155,6 +161,13 @@ pub fn Transcript.start(catalog: Catalog, major: MajorId, catalog_year: Int) -> 
 }
 
 pub fn Transcript.has_passed(self, course: CourseId) -> Bool { @is_passed[course] }
+
+// The same as `has_passed`, but slower. It takes any number, so a claim can ask it of every course.
+pub fn Transcript.lists_as_passed(self, course: CourseId) -> Bool {
+  claim result == was_passed(@terms, course)
+
+  @terms.any(term => term.passed.has(course))
+}
 
 // Whether the student has this course's prerequisites, and hasn't passed it yet.
 pub fn Transcript.is_eligible(self, catalog: Catalog, course: CourseId) -> Bool {
