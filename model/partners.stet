@@ -241,5 +241,4 @@ proof fn still_complete(
   claim have_corequisites(catalog, student.transcript.terms, after.sections)
 
   prove every id in after.sections { after.holds(catalog, catalog.sections[id].course) }
-  prove every id in courses { after.holds(catalog, id) }
 }

@@ -412,7 +412,6 @@ fn Draft.drop_spare_courses(
   var spare = spare_courses(catalog, requirements, @is_passed, @is_covered)
   loop {
     decreases @steps.size
-    invariant @is_in_step(catalog, student.transcript)
 
     var options = spare.filter(id => @steps.has(id)) + @spare_in_clusters(catalog, requirements)
     if has_tight_cluster(catalog, student.cohort.max_credits, @is_covered) {

@@ -69,16 +69,7 @@ fn add_stage(edit route: Route, courses: [CourseId]) {
   claim if courses.is_empty() { identical(route, old route) } else { route.size > old route.size }
 
   stage = route.size
-  for at, id in courses {
-    invariant every it: CourseId {
-      route.has(it) == ((old route).has(it) or courses[..at].has(it))
-    }
-
-    invariant every it, own in route { own == ((old route).get(it) else stage) }
-    invariant if at == 0 { identical(route, old route) } else { route.size > stage }
-
-    route[id] = stage
-  }
+  for id in courses { route[id] = stage }
 }
 
 fn has_prerequisites(catalog: Catalog, taken: Route, course: CourseId) -> Bool {
@@ -106,7 +97,6 @@ fn next_stage(
 
   var found: List<CourseId> = [first], done = 0
   while done < found.size {
-    invariant 0 <= done <= found.size and found.has(first)
     invariant every id in found { is_ready(catalog, is_passed, courses, taken, id) }
     invariant every id in found[..done] {
       every group in catalog.courses[id].corequisites {

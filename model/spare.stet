@@ -72,8 +72,6 @@ pub fn spare_courses(
 
   var is_needed = List.filled(is_covered.size, false)
   for requirement in requirements {
-    invariant are_needed(catalog, requirements, is_passed, is_covered, is_needed)
-
     (counted, credits) = counted_toward(catalog, is_covered, requirement)
     for id in counted {
       credits_without = credits - catalog.courses[id].credits

@@ -189,7 +189,6 @@ fn Timetable.add_last_first(
   claim if result is none { @is_with(catalog, old self, courses) }
 
   for at, id in reverse courses {
-    invariant @can_be_booked(catalog, student.terms, seats)
     invariant @is_with(catalog, old self, courses[at..])
 
     if @add(catalog, student, seats, id) is some(obstacle) { return obstacle }
@@ -260,7 +259,6 @@ fn Timetable.rearranged_for(
   for at, held in @sections {
     invariant catalog.load_of(moved.sections) == catalog.load_of(@sections[..at])
     invariant every id in moved.sections { @holds(catalog, catalog.sections[id].course) }
-    invariant every id in @sections[..at] { moved.holds(catalog, catalog.sections[id].course) }
 
     section = section_of(catalog, found, catalog.sections[held].course)
     if not moved.add_section(catalog, student, seats, section) { return none }

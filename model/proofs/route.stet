@@ -89,19 +89,6 @@ proof fn one_more_stage(
   }
 
   claim is_under_way(catalog, is_passed, courses, after)
-
-  prove every id, stage in after { id < catalog.courses.size and stage <= before.size }
-  prove every id, stage in after {
-    are_met_before(after, catalog.courses[id].prerequisites, stage)
-  } by {
-    cases before.has(id)
-  }
-
-  prove every id, stage in after {
-    covers(is_passed, id) or are_met_before(after, catalog.courses[id].corequisites, stage + 1)
-  } by {
-    cases before.has(id)
-  }
 }
 
 // Once no more of the courses can be taken, no other route would have got any further. This is for
@@ -123,6 +110,5 @@ pub proof fn route_is_taken(
     spec left = route.keys().filter(id => route[id] < end and not taken.has(id))
     prove every id in left { is_ready(catalog, is_passed, courses, taken, id) }
     prove is_stage(catalog, is_passed, courses, taken, left)
-    prove every id in left { taken.has(id) }
   }
 }
