@@ -72,9 +72,15 @@ test "given time, so do those who also fail, clash, wait and change major" (seed
     }
   }
 
+  college = copy input
   for edit cohort in input.cohorts {
     cohort.size = min(cohort.size, 2)
-    cohort.max_terms = 300
+
+    // Time is no help to those who have no way to either major.
+    open = open_to(college, cohort)
+    if ["art", "law"].any(major => finishes(college, major, cohort.year, open)) {
+      cohort.max_terms = 300
+    }
   }
 
   check_graduation(input)
