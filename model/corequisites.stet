@@ -42,6 +42,7 @@ fn Draft.partners_for(
   taken_together(
     catalog,
     course,
+    student.cohort.max_credits,
     id => @is_ahead(catalog, id, course),
     id => if @efforts[id] == @efforts[course] { Int(not @is_covered[id]) } else { none },
     courses => catalog.could_share_term(courses, student.cohort.max_credits),
@@ -154,9 +155,11 @@ fn stranded(
     })
 
     next = ready.filter(id => {
+      if catalog.courses[id].has_corequisites(it => is_taken[it]) { return true }
       together = taken_together(
         catalog,
         id,
+        max_credits,
         it => is_taken[it],
         it => ready.find(it),
         courses => catalog.could_share_term(courses, max_credits),

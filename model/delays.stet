@@ -164,9 +164,10 @@ fn would_have_fitted(
   together = taken_together(
     catalog,
     course,
+    choice.room,
     id => record.has_passed(id) or choice.timetable.has(catalog, id),
     id => choice.plan.position_of(id),
-    courses => catalog.credits_in(courses) <= choice.room,
+    _ => true,
   )
 
   together is not none

@@ -117,6 +117,7 @@ fn lower_efforts(
       together = taken_together(
         catalog,
         id,
+        student.cohort.max_credits,
         it => effort_beside(catalog, efforts, first, it) <= level,
         it => ready.find(it),
         courses => catalog.could_share_term(courses, student.cohort.max_credits),

@@ -37,7 +37,15 @@ fn Choice.planned_with(
   if catalog.courses[course].corequisites.is_empty() { return [course] }
   fitting(catalog, student, seats, @timetable, course, id => @plan.position_of(id))
     else within_limit(catalog, student, @timetable, course, id => @plan.position_of(id))
-    else with_partners(catalog, student, @timetable, course, id => @plan.position_of(id), _ => true)
+    else with_partners(
+      catalog,
+      student,
+      @timetable,
+      course,
+      Int.max_value(),
+      id => @plan.position_of(id),
+      _ => true,
+    )
 }
 
 // The course, and partners that could all be added to the timetable with it.
@@ -57,9 +65,8 @@ fn fitting(
   }
 
   room = student.cohort.max_credits - timetable.credits(catalog)
-  with_partners(catalog, student, timetable, course, rank, courses => {
-    catalog.credits_in(courses) <= room
-      and timetable.could_add(catalog, student.transcript, seats, courses)
+  with_partners(catalog, student, timetable, course, room, rank, courses => {
+    timetable.could_add(catalog, student.transcript, seats, courses)
   })
 }
 
@@ -78,7 +85,7 @@ fn within_limit(
   }
 
   room = student.cohort.max_credits - timetable.credits(catalog)
-  with_partners(catalog, student, timetable, course, rank, it => catalog.credits_in(it) <= room)
+  with_partners(catalog, student, timetable, course, room, rank, _ => true)
 }
 
 // The course, and partners that the student is eligible for and needs beside these classes.
@@ -87,6 +94,7 @@ fn with_partners(
   student: Student,
   timetable: Timetable,
   course: CourseId,
+  room: Int,
   rank: fn(CourseId) -> Int?,
   fit: fn([CourseId]) -> Bool,
 ) -> List<CourseId>? {
@@ -100,6 +108,7 @@ fn with_partners(
   taken_together(
     catalog,
     course,
+    room,
     id => enrolled.has(id) or student.transcript.lists_as_passed(id),
     rank,
     courses => courses.all(id => student.transcript.is_eligible(catalog, id)) and fit(courses),

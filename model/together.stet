@@ -4,10 +4,12 @@ import ./catalog { Catalog, CourseId }
 
 // The course, and then one from each group of corequisites that it or those still need. A group
 // that has a course `at_hand` needs no other. An option with a lower `rank` is tried sooner, and
-// one with none is never tried. If some courses don't `fit` together, neither may any more.
+// one with none is never tried. They have `room` credits at most. If some courses don't `fit`
+// together, neither may any more.
 pub fn taken_together(
   catalog: Catalog,
   course: CourseId,
+  room: Int,
   at_hand: fn(CourseId) -> Bool,
   rank: fn(CourseId) -> Int?,
   fit: fn([CourseId]) -> Bool,
@@ -23,10 +25,12 @@ pub fn taken_together(
       every id in courses { id == course or rank(id) is not none }
     }
 
-    if not fit(chosen) { continue }
+    groups = unmet_groups(catalog, chosen, at_hand)
+    if catalog.credits_in(chosen) + fewest_credits(catalog, groups) > room or not fit(chosen) {
+      continue
+    }
 
     // The group with fewest options goes first, so that a dead end shows early.
-    groups = unmet_groups(catalog, chosen, at_hand)
     tightest = groups.min_by(group => group.count(id => rank(id) is not none))
       else return trimmed(catalog, chosen, at_hand)
 
@@ -43,6 +47,17 @@ pub fn taken_together(
   }
 
   none
+}
+
+// No way of meeting these groups takes fewer credits. It spares trying each way to go over a limit.
+fn fewest_credits(catalog: Catalog, groups: [List<CourseId>]) -> Int {
+  var credits = 0
+  for at, group in groups {
+    if groups[..at].any(earlier => group.any(id => earlier.has(id))) { continue }
+    credits += group.map(id => catalog.courses[id].credits).min() else panic("a group isn't empty")
+  }
+
+  credits
 }
 
 // A later choice may have met an earlier group too.

@@ -326,3 +326,14 @@ test "one course stands in for a pair, though the requirement could spare either
   ])
   expect histories(input) == ["A B"]
 }
+
+// There are 3^12 ways to choose, and each is a credit too many.
+test "a student doesn't try every way to go over their limit" {
+  groups = List.filled_by(12, at => ["a", "b", "c"].map(it => "{it}{at}"))
+  labs = groups.flat_map(group => group.map(id => going_with(open(id, 1), "Lec")))
+  lecture = going_with(open("Lec"), groups.map(group => group.join("|")).join(" "))
+  courses = [lecture, open("A"), open("B", after: "A")][..] + labs
+  var input = hundred_students(0, courses, [one_of("Lec B")], 2, max_credits: 14)
+  input.cohorts[0].size = 1
+  expect histories(input) == ["A/B"]
+}
