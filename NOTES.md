@@ -33,6 +33,7 @@ Scenarios
 Choosing courses
 - A student plans just enough to graduate, including prerequisites and corequisites that no requirement names.
 - Nobody plans a spare course: one that they could graduate without, by what they've passed and the rest of their plan, and that no other planned course depends on for a prerequisite or a corequisite. Courses that only each other depend on are spare together. A plan may go over a minimum of credits if no course could be left out.
+- A corequisite isn't spare if the other choice that's planned could only be taken with the course, and can't share a term with it.
 - Where either of two courses could go, but not both, they keep the one that they'd prefer as an elective.
 - They try first for the course that starts the longest chain. Ties go to the one that directly unlocks more, then to a required one, and then to the one that's offered in fewer seasons.
 - A corequisite adds no term to a chain, though its own prerequisites do. It's at least as urgent as the course that needs it. Otherwise students choose among corequisites, and avoid needless ones, as they do prerequisites.

@@ -1,6 +1,6 @@
 # Students Through a Curriculum
 
-A library for Go that moves invented students through prerequisites, full classes and failed courses, term by term, and shows which scheduling decisions delay graduation most.
+A library for Go that moves invented students through prerequisites, corequisites, full classes and failed courses, term by term, and shows which scheduling decisions delay graduation most.
 
 ## Try it
 It needs Stet, Go 1.24 or later, and a C compiler for cgo.
@@ -41,6 +41,18 @@ move Circuits to a free hour in spring  3                          +3       48
 move Circuits to a free hour in fall    -3                         +0       27
 and 35 not tried
 ```
+
+## A lecture with its lab
+A course's `corequisites` are in groups, like its prerequisites. A student needs one course from each group, either passed earlier or taken in the same term.
+
+```json
+{"id": "Lec", "credits": 3, "pass_rate": 0.9, "corequisites": [["Lab"]],
+ "sections": [{"id": "S1", "season": "spring", "capacity": 100}]},
+{"id": "Lab", "credits": 1, "pass_rate": 0.95, "corequisites": [["Lec"]],
+ "sections": [{"id": "S1", "season": "spring", "capacity": 100}]}
+```
+
+These two list each other, so a student gets both or neither, and one who fails just one of them can repeat it alone. If only Lab lists Lec, the lecture may also be taken first. Either way, the fix for Lab's missing season is "offer Lab in fall, with Lec", and its `With` lists the lecture.
 
 ## Call it from Go
 Build the library as above, and then point your module at the folder go/:
@@ -105,14 +117,17 @@ func main() {
 
 [go/scenario.go](go/scenario.go) describes the input, which has no place for a real student's record. [NOTES.md](NOTES.md) says how the students behave. A run of 20,000 students through 1,000 courses takes about 11 seconds and 400 MB, and each fix is one more run.
 
+Corequisites cost more. In that university, with a lab for every fifth course, a student takes about 4 times as long, or 10 times if lectures and labs list each other, and 20 if each lecture has a choice of two. The search among choices of corequisite is exact, so 40 courses that all lead to each other by such choices can take a second for each student.
+
 ## What's proved, and what's tested
 These are proved of every simulated student's record, in each run that returns:
 - Nobody enrolls in a course without having passed its prerequisites in an earlier term.
+- Nobody is in a class unless each group of its corequisites has a course that they passed earlier or are taking that term.
 - Nobody is in two classes that share a minute.
 - No class has more students than seats, or any outside its season.
 - Nobody takes more credits in a term than their cohort's limit.
 - Nobody takes a course that they've passed, and their credits count each passed course once.
-- Each term's classes are part of a plan from which no one course could be left out and still leave enough for the student's degree at the time. That the plan itself is enough is checked each time that one is made.
+- Each term's classes are part of a plan from which no one course could be left out and still leave enough for the student's degree at the time. That the plan itself is enough is checked each time that one is made. That none could be left out is only tested where courses list each other as corequisites, with a choice among them, and those that are passed or planned couldn't all share a term.
 - A student graduates in exactly the first term when they meet every requirement that's in force for their catalog year. A change of major never takes a finished degree away.
 - The run has just the students of the scenario's cohorts. Each starts in their cohort's year, season and major, and is followed until they graduate or reach their last allowed term.
 - A student has as many obstacles as extra terms.
@@ -121,12 +136,14 @@ The proofs start from the catalog that was read, and end before the report is wr
 
 These are only tested, mostly over small random colleges:
 - Reading a scenario and writing a report, with its dates and summaries. An audit that shares no code with the library checks the rules above again, from the names in the report.
-- That a student takes each planned course that they can, and graduates if there's a way around the courses that are closed to them. A search of every set of courses says whether there is.
+- That a student takes each planned course that they can, and graduates if there's a way around the courses that are closed to them. A search of every set of courses says whether there is. Courses that can only be taken together and always clash aren't closed, so they may keep a student from graduating.
+- That courses which only each other depend on are left out of a plan, and that a scenario is refused just if it has a course that nobody could take.
+- That a student takes another choice of corequisite if one fits. A search of every choice says whether one does, where the degree needs just the one course.
 - That a student of up to eight classes is only turned away for a clash if no choice of open sections would fit. A search of every choice says whether one would.
-- That a fresh plan has no prerequisite just for an elective, or a choice of prerequisite, where another needs nothing extra and takes no longer. Every other course is tried in its place.
+- That a fresh plan has no prerequisite or corequisite just for an elective, or for a choice of either, where another needs nothing extra and takes no longer. Every other course is tried in its place.
 - That a student who's refused a course takes an open one that would do as well, ahead of less urgent classes. This is tested where each course has one exact substitute.
 - That each obstacle is one that its student really met, given what they were planning, and that a refusal that cost them nothing isn't blamed ahead of a failed course. Nor is a refusal or a chain blamed where the credit limit left no room for it. Beyond that, which of several gets the blame is mostly tested by examples.
-- A fix's figures, against a run of the scenario with that change made, and that the most blamed decisions are tried first.
+- A fix's figures, against a run of the scenario with that change made, which corequisites it changes too, and that the most blamed decisions are tried first.
 - That between terms, a student with no setback wastes a passed course just when their fresh plan is shorter for it.
 - Which courses students prefer, when else they may waste one, the order of registration, and the rates of passing and changing major.
 - The Go package, and that a run repeats exactly.
