@@ -258,13 +258,18 @@ fn Choice.drop_spare_classes(edit self, catalog: Catalog, student: Student) -> L
 }
 
 // A clash names one class, but giving up any other may have left an hour for that one to move to.
+// It may also have left one for the open section of a partner that counted as full.
 fn Choice.forget_cured_clashes(edit self, catalog: Catalog, student: Student, seats: Seats) {
   proved require student.transcript.follows_rules(catalog)
   proved require @timetable.can_be_booked(catalog, student.transcript.terms, seats)
 
   enrolled = @timetable.courses(catalog)
-  @refusals.retain((_, refusal) => {
-    refusal.obstacle is not :clash(..)
-      or not @timetable.could_add(catalog, student.transcript, seats, refusal.missed(enrolled))
+  @refusals.retain((id, refusal) => match refusal.obstacle {
+    :clash(..) =>
+      not @timetable.could_add(catalog, student.transcript, seats, refusal.missed(enrolled))
+    :full(partner, _) if partner != id and @plan.has(id) => {
+      not @timetable.could_add(catalog, student.transcript, seats, [partner])
+    }
+    else => true
   })
 }

@@ -91,11 +91,19 @@ fn Draft.without_a_detour(self, catalog: Catalog, student: Student) -> Draft? {
 
   for extra in extras {
     // Several choices may share it, and it only goes with the last of them.
-    var trial = copy self
-    for choice in reverse @following(extra) {
-      if choice == extra or @enrolled.has(choice) { continue }
+    choices = @following(extra).filter(id => id != extra and not @enrolled.has(id))
+    var trial = copy self, has_changed = false
+    for choice in reverse choices {
       trial = trial.with_stand_in(catalog, student, core, choice, extra) else continue
       if not trial.steps.has(extra) { return trial }
+      has_changed = true
+    }
+
+    // A course with corequisites is as easy as its stand-in, which may be better used further down.
+    if not has_changed or not catalog.courses[extra].is_corequisite { continue }
+    for choice in choices {
+      direct = @with_stand_in(catalog, student, core, choice, extra) else continue
+      if not direct.steps.has(extra) { return direct }
     }
   }
 

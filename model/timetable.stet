@@ -168,12 +168,14 @@ pub fn Timetable.add_together(
 
   // Whichever of a cluster was tried for, one that has a full section that would fit counts as
   // full.
-  for id in courses[1..].filter(it => catalog.share_cluster(it, courses[0])) {
+  bound = courses.filter(it => it == courses[0] or catalog.share_cluster(it, courses[0]))
+  for id in bound {
     found = @obstacle_to_all(catalog, student, seats, [id] + courses.filter(it => it != id))
-    if found is some(:full(..)) and obstacle is not :full(..) { return found }
+    if found == :full(id, seats.season) { return found }
   }
 
-  obstacle
+  // Any other has a seat that the student can still take.
+  if obstacle is :full(id, _) { trial.clash_with(catalog, seats, id) } else { obstacle }
 }
 
 // Stops at the first obstacle.
@@ -374,7 +376,12 @@ fn Timetable.obstacle_to(self, catalog: Catalog, seats: Seats, course: CourseId)
     return :full(course, season)
   }
 
-  open = offered.first_where(id => seats.left[id] > 0) else return :full(course, season)
+  if offered.all(id => seats.left[id] == 0) { return :full(course, season) }
+  @clash_with(catalog, seats, course)
+}
+
+fn Timetable.clash_with(self, catalog: Catalog, seats: Seats, course: CourseId) -> Obstacle {
+  open = seats.open_sections(catalog, course)[0]
   other = @conflict(catalog, open) else panic("the student is eligible for the course")
-  :clash(course, other, season)
+  :clash(course, other, seats.season)
 }

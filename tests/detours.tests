@@ -190,3 +190,7 @@ fn check_no_detours(input: Scenario) {
 test "no fresh plan has a prerequisite that an easier choice would spare" (seed: u64) {
   check_no_detours(any_college(seed))
 }
+
+test "nor a corequisite" {
+  check_no_detours(any_college(each(2003, 9766232580823731331, 18214357060179894166)))
+}

@@ -32,9 +32,12 @@ type Plans {
   has_longer_chain: Bool,
   // The length of the chain that each course starts, if it was planned in the end or refused.
   chains: Map<Text, Int>,
-  // For each course that was replaced, the last plan that had it.
-  old_plans: Map<Text, List<Text>>,
+  refusals: List<Refused>,
 }
+
+// A course that was refused, the one that its obstacle names, and the last plan that had it if it
+// was replaced.
+type Refused { course: Text, blamed: Text, old_plan: List<Text> }
 
 type Case { cohort: Cohort, student: StudentRecord, plans: List<Plans> }
 
@@ -204,9 +207,14 @@ fn plans_of(input: Scenario, offered: Catalog, turn: Turn, routes: [Route]) -> P
   steps = turn.choice.refusals.map((_, refusal) => refusal.step) + turn.choice.plan.steps
   Plans {
     chains: Map.of(steps, step => (offered.courses[step.course].name, Int(step.chain))),
-    old_plans: Map.of_pairs(turn.choice.refusals.map((id, refusal) => {
-      (offered.courses[id].name, names_of(offered, refusal.old_plan))
-    })),
+    refusals: turn.choice.refusals.filter_map((id, refusal) => match refusal.obstacle {
+      :not_offered(named, _) | :full(named, _) | :clash(named, _, _) => Refused {
+        course: offered.courses[id].name,
+        blamed: offered.courses[named].name,
+        old_plan: names_of(offered, refusal.old_plan),
+      }
+      else => none
+    }),
     before: names_of(offered, turn.student.plan.steps.map(step => step.course)),
     after: names_of(offered, turn.choice.plan.steps.map(step => step.course)),
     substitutes: names_of(offered, turn.choice.refusals.keys()).filter(name => {
@@ -264,24 +272,36 @@ test "the credit limit is blamed when the courses that wait for a chain wouldn't
   check_extra_terms(each(41, 528, 2319))
 }
 
-test "a refused course is only blamed if it would have fitted beside those as urgent" (seed: u64) {
+fn check_room_for_refusals(seed: u64) {
   input = any_college(seed)
   for case in cases_in(input, simulate_scenario(input)) {
     for extra in case.student.extra_terms {
       if extra.obstacle.cause is not (:not_offered | :full | :clash) { continue }
-      refused = extra.obstacle.course else panic("it names a course")
       plans = case.plans[extra.lost_in_term - 1]
       taken = case.student.terms[extra.lost_in_term - 1].classes.map(class => class.course)
-      old_plan = plans.old_plans.get(refused) else []
-      urgent = taken.filter(name => {
-        could_be_replacement = not old_plan.is_empty() and not old_plan.has(name)
-        plans.chains[name] >= plans.chains[refused] and not could_be_replacement
-      })
+      expect plans.refusals.any(refused => {
+        urgent = taken.filter(name => {
+          could_be_replacement = not refused.old_plan.is_empty() and not refused.old_plan.has(name)
+          plans.chains[name] >= plans.chains[refused.course] and not could_be_replacement
+        })
 
-      expect credits_of(input, urgent + [refused]) <= case.cohort.max_credits
+        extra.obstacle.course == refused.blamed
+          and credits_of(input, urgent + [refused.course, refused.blamed])
+            <= case.cohort.max_credits
+      })
     }
   }
 }
+
+test "a refused course is only blamed if it would have fitted beside those as urgent" (seed: u64) {
+  check_room_for_refusals(seed)
+}
+
+test "so is a corequisite, though it's the course that needs it that was replaced" {
+  check_room_for_refusals(each(64, 2747))
+}
+
+test "a corequisite that the student takes isn't blamed for being full" { check_extra_terms(1102) }
 
 // Whether being refused this course, in their term at that position, cost the student anything.
 fn was_costly(input: Scenario, case: Case, name: Str, at: Int) -> Bool {
