@@ -181,7 +181,10 @@ fn Draft.stand_ins(
   // A prerequisite that a requirement depends on isn't planned just for the choice.
   requirements = requirements_of(catalog, student)
   shortfalls = requirements.map(it => @shortfall(catalog, it, without: [choice, extra]))
-  options.retain(id => makes_up(catalog, requirements, shortfalls, id))
+  options.retain(id => {
+    makes_up(catalog, requirements, shortfalls, id)
+      and catalog.courses[id].has_corequisites(it => it != extra and @is_covered[it])
+  })
 
   // Among prerequisites that are as easy, a student takes the first that's listed.
   is_prerequisite =

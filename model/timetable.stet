@@ -166,9 +166,10 @@ pub fn Timetable.add_together(
     if @obstacle_to_all(catalog, student, seats, [id]) is some(own) { return own }
   }
 
-  // Whichever of a cluster was tried for, one that has a full section that would fit counts as
-  // full.
-  bound = courses.filter(it => it == courses[0] or catalog.share_cluster(it, courses[0]))
+  // The course counts as full if it has a full section that would fit. So does a partner that can't
+  // be taken without it.
+  bound =
+    courses.filter(it => it == courses[0] or catalog.courses[it].corequisites.has([courses[0]]))
   for id in bound {
     found = @obstacle_to_all(catalog, student, seats, [id] + courses.filter(it => it != id))
     if found == :full(id, seats.season) { return found }

@@ -192,5 +192,5 @@ test "no fresh plan has a prerequisite that an easier choice would spare" (seed:
 }
 
 test "nor a corequisite" {
-  check_no_detours(any_college(each(2003, 9766232580823731331, 18214357060179894166)))
+  check_no_detours(any_college(each(2003, 2170, 9766232580823731331, 18214357060179894166)))
 }

@@ -301,7 +301,9 @@ test "so is a corequisite, though it's the course that needs it that was replace
   check_room_for_refusals(each(64, 2747))
 }
 
-test "a corequisite that the student takes isn't blamed for being full" { check_extra_terms(1102) }
+test "a corequisite that the student takes isn't blamed for being full" {
+  check_extra_terms(each(1102, 1605))
+}
 
 // Whether being refused this course, in their term at that position, cost the student anything.
 fn was_costly(input: Scenario, case: Case, name: Str, at: Int) -> Bool {
