@@ -1,8 +1,8 @@
 # Notes
 
 ## Open questions
-- Should courses that can only be taken together be closed to a student if they always clash? Today they aren't, since only credits and seasons close them. So a student who has a longer way to graduate keeps trying for them, and the clash is blamed.
-- Should a fix reach past a corequisite that needs no change? Today it doesn't. If Lab goes with Lec, which already runs in fall, then offering Lab in fall leaves Lec's own corequisites as they are.
+- Should a student keep a lecture if the lab that it needs is cancelled? Today they don't, since rule 11 forbids it. That can leave the lecture too small, and then it's cancelled for everyone.
+- Should students spread out over a course's sections, to keep each above its minimum? Today they take the first that has a seat and fits, so a later section may be cancelled though there were enough students for both.
 
 ## Rules that must always hold
 1. Nobody enrolls in a course before they have passed its prerequisites.
@@ -16,12 +16,14 @@
 9. Nobody takes more credits in a term than their cohort's limit.
 10. A student who'd have at most eight classes is never turned away for a clash that a change of sections would have cured.
 11. Nobody is in a class unless each group of its corequisites has a course that they passed earlier or are taking that term.
+12. No class runs with fewer students than its minimum.
 
 ## Other rules
 Scenarios
 - Credits are whole numbers, and a course is simply passed or failed, at the same rate on each attempt.
 - Only the scenario's cohorts take seats. To see a steady state, give several years of cohorts.
 - A course may have no sections, as a retired one has. Prerequisites that nobody could ever meet, and a requirement with too few courses or credits to meet it, are refused.
+- A section's `min_enrollment` is 0 if it's left out. One above its capacity is refused.
 - A course that a requirement lists twice counts once.
 - Names have to be UTF-8. In a Go string that isn't, each bad byte becomes U+FFFD, in the report too.
 - One course may count toward two requirements. Its credits still count once toward the degree's total.
@@ -45,8 +47,10 @@ Choosing courses
 - If an elective or one choice of prerequisite is refused, they take another that's as easy to reach, before they go on to less urgent courses. A refusal doesn't send them by a longer route unless the course can never be had.
 - A corequisite doesn't make a route longer, so they take an elective with its corequisite rather than wait for one that was refused.
 - They needn't repeat an elective that they've failed, since they choose afresh. One failure doesn't put them off it, and each further one counts as one more course in its chain.
+- In choosing courses, a cancellation counts as a failure of the cancelled course, and the two add up. It doesn't count against a course that they only lost along with it.
 - Once they've given up on 16 refused courses in a term, they look only at those that fit their timetable. The rest don't count as having turned them away.
 - They plan around a course that has no sections, no seats or too many credits for them, if there's any way to graduate without it. So they do around courses that can only be taken together, if those exceed the credit limit or have seats in no common season.
+- Courses that can only be taken together aren't closed to them for always clashing. They keep trying, even if there's a longer way to graduate, and the clash is blamed.
 - Where alternative prerequisites form a circle, they take the easiest way into it, whatever order the courses are listed in.
 - A student gets a course along with the corequisites that it still needs, or holds no seat in it. A planned corequisite that can be taken alone is still taken when the course that needs it is refused.
 - If one choice of corequisite is refused, they take another that's as easy to reach, unless it would be spare. So they wait for the refused one if they must take it anyway (rule 8).
@@ -62,6 +66,12 @@ Terms
 - A student who changes major keeps the catalog year in which they entered.
 - A student can't change to a major that has no catalog for their year.
 
+Cancelling
+- Students register without knowing what will run. Then each class with fewer students than its minimum is cancelled, for that term alone. All cohorts count together, and each section counts separately.
+- A student also loses any class that this leaves without a corequisite (rule 11), and no longer counts toward its minimum. Cancelling goes on in rounds until no class is too small.
+- A lost class isn't on their record, and nobody gets another class, or a seat that was freed, in its place.
+- It isn't a failure for a change of major. Nor is it an attempt, so it doesn't change which attempt they'll pass.
+
 Obstacles
 - A term is lost when the student's best case, which is the longer of their longest chain and their credits at a full load, slips further past their planned terms. If they catch up, the latest lost term is taken back.
 - The blame goes to a change of major in that term, or else to what held up a chain that had no term to spare, or else to the setback so far that wasted most credits. An earlier change of major wasted the credits that it added to those still needed.
@@ -70,13 +80,17 @@ Obstacles
 - A course is measured against the credit limit together with the corequisites that it still needs. Waiting for a corequisite's prerequisite is a chain.
 - If a course couldn't have been had even by itself, its own obstacle counts. Otherwise it's what kept its corequisite out, named for that course, or a clash between them. If it's a third class that leaves them no way to fit, the clash names that class.
 - A failed corequisite holds up no chain for a course that was passed, and isn't blamed at all if it's no longer needed.
+- A cancelled class is blamed as a failed one would be. So it still used its credits and its hours, and a course that it kept out was still refused.
+- A class that was lost for want of a corequisite is blamed on the cancellation that began it, even if it's then cancelled too.
 - After term 0, the credit limit is only blamed if no other setback held up a chain that had no term to spare, and each that wasted credits has been blamed already.
 - A course that was replaced is only blamed if the plan got longer, in its credits or its longest chain.
 - A course counts as full, and not as a clash, if a full section would have fitted with no class moved.
 
 Fixes
 - Any decision that turned a student away may be tried. Those blamed for most extra terms go first, and then those with most refusals.
-- Offering a course in a new season repeats its seats and times, so it adds seats to the year. A course with no sections gets one with no set time and seats for everyone.
-- A fix that offers a course also offers its corequisites that have no alternative and no section in that season, and theirs in turn. One that adds seats does likewise, for those that had a class with no seat left in that season of any year.
+- No fix undoes a cancellation. A section that a fix changes or repeats keeps its minimum, and peak enrollment counts only classes that ran.
+- Offering a course in a new season repeats its seats and times, so it adds seats to the year. A course with no sections gets one with no set time, no minimum and seats for everyone.
+- A fix that offers a course also offers its corequisites that have no alternative and no section in that season, and theirs in turn. One that adds seats does likewise, for those that had a class with no seat left when registration ended, in that season of any year.
+- A fix doesn't reach past a corequisite that needs no change. If Lab goes with Lec, which already runs in fall, then offering Lab in fall leaves Lec's own corequisites as they are.
 - A fix lists those other courses in `with`, sorted by name, which is left out if there are none. Its peak enrollment is that of its own course.
 - Fixes that make the same changes are one, under whichever of their courses sorts first.
