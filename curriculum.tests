@@ -21,6 +21,8 @@ test "a scenario with a bad number, or a field that it has no place for, is refu
   (good, bad, place) = each(
     (`"pass_rate": 1`, `"pass_rate": 85`, "courses[0].pass_rate"),
     (`"capacity": 1`, `"capacity": -1`, "courses[0].sections[0].capacity"),
+    (`"capacity": 1`, `"capacity": 1, "min_enrollment": -1`, "sections[0].min_enrollment"),
+    (`"capacity": 1`, `"capacity": 1, "min_enrollment": 0.5`, "sections[0].min_enrollment"),
     (`"max_credits": 15`, `"max_credits": 0`, "cohorts[0].max_credits"),
     (`"size": 1`, `"size": 1, "students": ["Ann"]`, "cohorts[0]"),
     (`"major": "art", "year"`, `"major": "law", "year"`, "cohort new"),

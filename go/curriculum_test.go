@@ -122,6 +122,7 @@ func TestInvalidScenarios(t *testing.T) {
 	for want, spoil := range map[string]func(*Scenario){
 		"course Recital: there is no course Scales": func(s *Scenario) { s.Courses[1].Prerequisites[0][0] = "Scales" },
 		"course Recital: lists itself":              func(s *Scenario) { s.Courses[1].Corequisites = [][]string{{"Recital"}} },
+		"Recital section F1: min_enrollment":        func(s *Scenario) { s.Courses[1].Sections[0].MinEnrollment = 101 },
 		"courses[0].pass_rate":                      func(s *Scenario) { s.Courses[0].PassRate = 85 },
 		"NaN":                                       func(s *Scenario) { s.Courses[0].PassRate = math.NaN() },
 		"cohorts[0].max_terms":                      func(s *Scenario) { s.Cohorts[0].MaxTerms = 0 },

@@ -36,6 +36,9 @@ type Section struct {
 	ID       string `json:"id"`
 	Season   string `json:"season"`
 	Capacity uint32 `json:"capacity"`
+	// The class is cancelled in a term when it has fewer students than this. It can't be more than
+	// Capacity.
+	MinEnrollment uint32 `json:"min_enrollment,omitempty"`
 	// A section without meetings, such as an online one, clashes with nothing.
 	Meetings []Meeting `json:"meetings,omitempty"`
 }

@@ -62,6 +62,7 @@ pub data Section {
   course: CourseId,
   season: Season,
   capacity: Size,
+  min_enrollment: Size = 0,
   meetings: List<Meeting>,
 }
 

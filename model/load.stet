@@ -53,11 +53,16 @@ pub fn read_catalog(input: Scenario) -> Catalog {
     _ = Names.of("{course.id} section", course.sections.map(section => section.id))
     for section in course.sections {
       section_place = "{course.id} section {section.id}"
+      if section.min_enrollment > section.capacity {
+        fail Invalid { place: section_place, reason: "min_enrollment is more than capacity" }
+      }
+
       sections.push(Section {
         name: section.id,
         course: id,
         season: seasons.find(section.season, section_place),
         capacity: section.capacity,
+        min_enrollment: section.min_enrollment,
         meetings: section.meetings.flat_map(meeting => read_meeting(meeting, section_place)),
       })
     }

@@ -59,6 +59,13 @@ test "a bad course is refused by name" {
     == "A section fall: is listed twice"
 }
 
+test "a minimum may be as large as the capacity, and no larger" {
+  (min_enrollment, answer) =
+    each((100, "accepted"), (101, "A section fall: min_enrollment is more than capacity"))
+  class = scenario.Section { ..section("fall", capacity: 100), min_enrollment: u32(min_enrollment) }
+  expect refusal_of([course("A", "", [class])]) == answer
+}
+
 test "courses come after their corequisites, unless they list each other" {
   lab = going_with(course("A"), "B")
   expect order_of([lab, course("B")]) == "B A"

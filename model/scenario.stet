@@ -29,7 +29,14 @@ pub data Course {
   sections: List<Section> = [],
 }
 
-pub data Section { id: Text, season: Text, capacity: u32, meetings: List<Meeting> = [] }
+pub data Section {
+  id: Text,
+  season: Text,
+  capacity: u32,
+  // The class is cancelled in a term when it has fewer students than this.
+  min_enrollment: u32 = 0,
+  meetings: List<Meeting> = [],
+}
 
 // The times are on a 24-hour clock, as in "13:30".
 pub data Meeting { days: List<Day>, start: Text, end: Text }
