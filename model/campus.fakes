@@ -12,10 +12,12 @@ pub fn watch_run(catalog: Catalog, input: Scenario) -> List<List<Turn>> {
   while not students.all(student => student.has_left()) {
     var seats = Seats(catalog, term % catalog.seasons.size)
     for at in registration_order(catalog, students, term) {
-      turns[at].push(next_turn(catalog, students[at], seats))
-      attend(catalog, edit students[at], edit seats, term)
+      turn = next_turn(catalog, students[at], seats)
+      seats.occupy(turn.choice.timetable.sections)
+      turns[at].push(turn)
     }
 
+    hold_term(catalog, edit students, term)
     term += 1
   }
 

@@ -1,7 +1,7 @@
 // Runs every student through every term.
 
 import ./catalog { Catalog, CourseId }
-import ./choose { choose_classes }
+import ./choose { Choice, choose_classes }
 import ./load { Invalid, Names }
 import ./luck { Luck }
 import ./obstacle { Obstacle }
@@ -165,8 +165,6 @@ spec fn is_before(student: Student, term: Int) -> Bool {
   terms.is_empty() or student.first_term + terms.size <= term
 }
 
-// A student's grades don't affect anyone else's term, so each student's whole term is played out
-// when it's their turn to register.
 fn hold_term(catalog: Catalog, edit students: List<Student>, term: Int) {
   proved require every student in students {
     is_in_order(catalog, student) and is_before(student, term)
@@ -184,20 +182,23 @@ fn hold_term(catalog: Catalog, edit students: List<Student>, term: Int) {
       or class_size(students, other, section) == class_size(old students, other, section)
   }
 
-  var seats = Seats(catalog, term % catalog.seasons.size)
-  for at in registration_order(catalog, students, term) {
-    invariant every student in students {
-      is_in_order(catalog, student) and is_before(student, term + 1)
-    }
-
-    // Each seat that a student sits in has been taken out of `seats`.
-    invariant every section, left in seats.left {
-      class_size(students, term, section) + left
-        <= seats_offered(catalog, term % catalog.seasons.size, section)
-    }
-
-    if students[at].registers_in(term) { attend(catalog, edit students[at], edit seats, term) }
+  choices = hold_registration(catalog, edit students, term)
+  for at, choice in choices {
+    if choice is some(made) { attend(catalog, edit students[at], made) }
   }
+}
+
+// Returns what each student chose, or none if they aren't on campus this term.
+fn hold_registration(catalog: Catalog, edit students: List<Student>, term: Int) -> List<Choice?> {
+  proved require every student in students { is_in_order(catalog, student) }
+
+  var seats = Seats(catalog, term % catalog.seasons.size)
+  var choices: List<Choice?> = List.filled(students.size, none)
+  for at in registration_order(catalog, students, term) {
+    choices[at] = register(catalog, edit students[at], edit seats)
+  }
+
+  choices
 }
 
 // The positions of the students who register this term: by priority, then by most credits, and then
@@ -216,18 +217,8 @@ fn registration_order(catalog: Catalog, students: [Student], term: Int) -> List<
   queue.map(place => place.3)
 }
 
-fn attend(catalog: Catalog, edit student: Student, edit seats: Seats, term: Int) {
-  proved require is_in_order(catalog, student) and student.registers_in(term)
-  claim is_in_order(catalog, student) and is_before(student, term + 1)
-  claim student.cohort == (old student).cohort
-  claim seats.left.size == (old seats).left.size
-  claim every section, left in seats.left {
-    left + Int(student.sits_in(term, section)) <= (old seats).left[section]
-  }
-
-  claim every other: Int, section: Int {
-    other == term or student.sits_in(other, section) == (old student).sits_in(other, section)
-  }
+fn register(catalog: Catalog, edit student: Student, edit seats: Seats) -> Choice {
+  proved require is_in_order(catalog, student)
 
   if student.transcript.terms.is_empty() {
     student.plan = outlook(catalog, student)
@@ -244,6 +235,14 @@ fn attend(catalog: Catalog, edit student: Student, edit seats: Seats, term: Int)
   }
 
   student.refusals.append(obstacles)
+  choice
+}
+
+// Plays out the rest of a student's term, once everyone has registered.
+fn attend(catalog: Catalog, edit student: Student, choice: Choice) {
+  proved require is_in_order(catalog, student)
+  claim is_in_order(catalog, student)
+  claim student.cohort == (old student).cohort
 
   courses = choice.timetable.courses(catalog)
   passed = courses.filter(id => student.luck.passes(catalog.courses[id], student.times_failed(id)))
