@@ -105,6 +105,23 @@ func TestCorequisitesReachGo(t *testing.T) {
 	expectEqual(t, ranking.Fixes[0].String(), "offer Lab in fall, with Lec")
 }
 
+func TestCancellationReachesGo(t *testing.T) {
+	scenario, err := ParseScenario([]byte(`{
+		"seasons": ["fall", "spring"],
+		"courses": [{"id": "A", "credits": 3, "pass_rate": 1, "sections": [
+			{"id": "F", "season": "fall", "capacity": 1000, "min_enrollment": 101},
+			{"id": "S", "season": "spring", "capacity": 1000}]}],
+		"degrees": [{"major": "art", "catalog_year": 2026, "requirements": [{"courses": ["A"]}]}],
+		"cohorts": [{"name": "new", "size": 100, "major": "art", "year": 2026, "season": "fall",
+		             "max_credits": 15, "planned_terms": 1, "max_terms": 8}]}`))
+	expectEqual(t, err, nil)
+	expectEqual(t, scenario.Courses[0].Sections[0].MinEnrollment, 101)
+
+	cancelled := Obstacle{Cause: Cancelled, Course: "A", Season: "fall"}
+	expectEqual(t, simulate(t, scenario).Obstacles, []ObstacleTotal{{Obstacle: cancelled, ExtraTerms: 100, Students: 100}})
+	expectEqual(t, cancelled.String(), "A was cancelled in fall")
+}
+
 func TestMajorChangeReachesGo(t *testing.T) {
 	scenario := springOnly()
 	scenario.Degrees = append(scenario.Degrees, Degree{Major: "undeclared", CatalogYear: 2020, TotalCredits: 3})

@@ -88,6 +88,7 @@ const (
 	NotOffered    Cause = "not_offered"   // Course has no section in Season.
 	Full          Cause = "full"          // Course had no seat that the student could use in Season.
 	Clash         Cause = "clash"         // Course met at the same time as OtherCourse in Season.
+	Cancelled     Cause = "cancelled"     // The student's class of Course had too few students in Season.
 	Failed        Cause = "failed"        // The student failed Course.
 	Prerequisites Cause = "prerequisites" // Other courses were waiting on a chain that starts with Course.
 	CreditLimit   Cause = "credit_limit"  // The courses didn't fit in the student's MaxCredits.
@@ -102,6 +103,8 @@ func (o Obstacle) String() string {
 		return fmt.Sprintf("%s is full in %s", o.Course, o.Season)
 	case Clash:
 		return fmt.Sprintf("%s clashes with %s in %s", o.Course, o.OtherCourse, o.Season)
+	case Cancelled:
+		return fmt.Sprintf("%s was cancelled in %s", o.Course, o.Season)
 	case Failed:
 		return "failed " + o.Course
 	case Prerequisites:

@@ -1,5 +1,6 @@
 // Runs every student through every term.
 
+import ./cancel { Registration, cancel_small_classes }
 import ./catalog { Catalog, CourseId }
 import ./choose { Choice, choose_classes }
 import ./load { Invalid, Names }
@@ -182,23 +183,29 @@ fn hold_term(catalog: Catalog, edit students: List<Student>, term: Int) {
       or class_size(students, other, section) == class_size(old students, other, section)
   }
 
-  choices = hold_registration(catalog, edit students, term)
-  for at, choice in choices {
-    if choice is some(made) { attend(catalog, edit students[at], made) }
+  var registrations = hold_registration(catalog, edit students, term)
+  cancel_small_classes(catalog, edit registrations)
+  for at, registration in registrations {
+    if registration is some(own) { attend(catalog, edit students[at], own) }
   }
 }
 
-// Returns what each student chose, or none if they aren't on campus this term.
-fn hold_registration(catalog: Catalog, edit students: List<Student>, term: Int) -> List<Choice?> {
+// Returns what each student registered for, or none if they aren't on campus this term.
+fn hold_registration(
+  catalog: Catalog,
+  edit students: List<Student>,
+  term: Int,
+) -> List<Registration?> {
   proved require every student in students { is_in_order(catalog, student) }
 
   var seats = Seats(catalog, term % catalog.seasons.size)
-  var choices: List<Choice?> = List.filled(students.size, none)
+  var registrations: List<Registration?> = List.filled(students.size, none)
   for at in registration_order(catalog, students, term) {
-    choices[at] = register(catalog, edit students[at], edit seats)
+    choice = register(catalog, edit students[at], edit seats)
+    registrations[at] = Registration { classes: choice.timetable, choice }
   }
 
-  choices
+  registrations
 }
 
 // The positions of the students who register this term: by priority, then by most credits, and then
@@ -239,18 +246,19 @@ fn register(catalog: Catalog, edit student: Student, edit seats: Seats) -> Choic
 }
 
 // Plays out the rest of a student's term, once everyone has registered.
-fn attend(catalog: Catalog, edit student: Student, choice: Choice) {
+fn attend(catalog: Catalog, edit student: Student, registration: Registration) {
   proved require is_in_order(catalog, student)
   claim is_in_order(catalog, student)
   claim student.cohort == (old student).cohort
 
-  courses = choice.timetable.courses(catalog)
+  choice = registration.choice
+  courses = registration.classes.courses(catalog)
   passed = courses.filter(id => student.luck.passes(catalog.courses[id], student.times_failed(id)))
   student.failures.extend(courses.filter(id => not passed.has(id)))
   degree = student.transcript.degree
   has_failed = passed.size < courses.size
   new_major = student.wanted_major(catalog, has_failed)
-  student.transcript.add_term(catalog, choice.timetable.sections, passed, new_major)
+  student.transcript.add_term(catalog, registration.classes.sections, passed, new_major)
 
   terms = student.transcript.terms.size
   has_changed_major = student.transcript.degree != degree
@@ -265,7 +273,7 @@ fn attend(catalog: Catalog, edit student: Student, choice: Choice) {
     student.delays.note_major_change(terms, major, added_credits)
   }
 
-  student.delays.note_setbacks(catalog, student.transcript, choice, old_plan, student.plan)
+  student.delays.note_setbacks(catalog, student.transcript, registration, old_plan, student.plan)
   student.delays.update(student.cohort, terms, terms_left(student))
 }
 

@@ -4,6 +4,7 @@
 // nothing else goes wrong. Each time that it slips further past their planned terms, the new extra
 // term is put down to one obstacle. If they catch up, the latest extra term is taken back.
 
+import ./cancel { Registration }
 import ./catalog { Catalog, CourseId, MajorId }
 import ./choose { Choice, Refusal }
 import ./obstacle { Obstacle }
@@ -54,15 +55,16 @@ pub fn Delays.note_major_change(edit self, term: Size, major: MajorId, added_cre
 }
 
 // Notes what went wrong in the record's last term. The student's plan was `before` as it began, and
-// is `after` now.
+// is `after` now. A class that they lost to a cancellation costs what a failed one would.
 pub fn Delays.note_setbacks(
   edit self,
   catalog: Catalog,
   record: Transcript,
-  choice: Choice,
+  registration: Registration,
   before: Plan,
   after: Plan,
 ) {
+  choice = registration.choice
   term = record.terms.size
   passed = record.terms[term - 1].passed
   enrolled = choice.timetable.courses(catalog)
@@ -80,7 +82,7 @@ pub fn Delays.note_setbacks(
         step.chain
       }
 
-      delay = Delay { term, obstacle: :failed(step.course) }
+      delay = Delay { term, obstacle: registration.lost.get(step.course) else :failed(step.course) }
       @setbacks.push(Setback { delay, chain, credits })
     } else if choice.refusals.get(step.course) is some(refusal) {
       // A refusal wastes nothing if other courses filled its place.
@@ -128,8 +130,8 @@ fn has_served(catalog: Catalog, course: CourseId, passed: [CourseId]) -> Bool {
   passed.any(id => catalog.courses[id].corequisites.any(group => group.has(course)))
 }
 
-// The corequisites that were failed in the record's last term, and that the rest of the plan can
-// now do without.
+// The corequisites that were failed or lost in the record's last term, and that the rest of the
+// plan can now do without.
 fn needless_failures(catalog: Catalog, record: Transcript, choice: Choice) -> List<CourseId> {
   term = record.terms[record.terms.size - 1]
   failed = choice.timetable.courses(catalog).filter(id => {

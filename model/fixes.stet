@@ -88,7 +88,7 @@ fn fix_for(obstacle: Obstacle) -> Fix? {
     :not_offered(course, season) => Fix { remedy: :offer, course, season }
     :full(course, season) => Fix { remedy: :add_seats, course, season }
     :clash(course, _, season) => Fix { remedy: :move, course, season }
-    :failed(_) | :prerequisites(_) | :credit_limit | :major_change(_) => none
+    :cancelled(..) | :failed(_) | :prerequisites(_) | :credit_limit | :major_change(_) => none
   }
 }
 

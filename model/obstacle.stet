@@ -5,6 +5,7 @@ pub type Obstacle =
   | not_offered(course: CourseId, season: Season)
   | full(course: CourseId, season: Season)
   | clash(course: CourseId, other: CourseId, season: Season)
+  | cancelled(course: CourseId, season: Season)
   | failed(course: CourseId)
   // The rest of the plan was waiting on a chain of prerequisites, which starts with this course.
   | prerequisites(course: CourseId)

@@ -28,7 +28,15 @@ pub data GraduationTime { terms: Size, students: Size }
 
 pub data ObstacleTotal { obstacle: NamedObstacle, extra_terms: Size, students: Size }
 
-pub type Cause = not_offered | full | clash | failed | prerequisites | credit_limit | major_change
+pub type Cause =
+  | not_offered
+  | full
+  | clash
+  | cancelled
+  | failed
+  | prerequisites
+  | credit_limit
+  | major_change
 
 pub data NamedObstacle {
   cause: Cause,
@@ -101,6 +109,9 @@ fn named(catalog: Catalog, obstacle: Obstacle) -> NamedObstacle {
       course: courses[id].name,
       season: seasons[season],
       other_course: courses[other].name,
+    }
+    :cancelled(id, season) => {
+      NamedObstacle { cause: :cancelled, course: courses[id].name, season: seasons[season] }
     }
     :failed(id) => NamedObstacle { cause: :failed, course: courses[id].name }
     :prerequisites(id) => NamedObstacle { cause: :prerequisites, course: courses[id].name }

@@ -196,7 +196,7 @@ fn was_met(input: Scenario, written: Report, case: Case, obstacle: NamedObstacle
     :prerequisites => would_have_fitted
       and plans.after.has(course.id)
       and chain_from(input, course.id, plans.after, passed) > 1
-    :credit_limit | :major_change => false
+    :cancelled | :credit_limit | :major_change => false
   }
 }
 

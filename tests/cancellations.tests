@@ -1,0 +1,84 @@
+// Small colleges with classes that draw too few students.
+
+import ./corequisites { tally }
+import ./obstacles { blame }
+import ./spare { histories, hundred_students, open }
+import /curriculum { simulate_scenario }
+import /model/report { ExtraTerm, NamedObstacle }
+import /model/samples { all_of, section }
+import /model/scenario { Cohort, Course, Degree, MajorChange, Section }
+
+// The same course, where each section in these seasons has this minimum.
+fn with_minimum(course: Course, minimum: Int, seasons: Str = "fall") -> Course {
+  var changed = copy course
+  for edit class in changed.sections {
+    if seasons.contains(class.season) { class.min_enrollment = u32(minimum) }
+  }
+
+  changed
+}
+
+fn cancelled(lost_in_term: Size, course: Str, season: Str) -> ExtraTerm {
+  ExtraTerm { lost_in_term, obstacle: NamedObstacle { cause: :cancelled, course, season } }
+}
+
+test "a class that's one student short is cancelled, and taken the next term" (seed: u64) {
+  input = hundred_students(seed, [with_minimum(open("A"), 101), open("B")], [all_of("A B")])
+  expect tally(input) == ["100 B/A"]
+  for student in simulate_scenario(input).students {
+    expect student.credits == 6 and student.extra_terms == [cancelled(1, "A", "fall")]
+  }
+}
+
+test "a class runs with just its minimum, even if that's all of its seats" (seed: u64) {
+  exact = Course { ..open("A"), sections: [section("fall", capacity: each(100, 1000))] }
+  input = hundred_students(seed, [with_minimum(exact, 100), open("B")], [all_of("A B")])
+  expect histories(input) == ["A B"]
+}
+
+test "each section counts separately, and nobody moves to another" (seed: u64) {
+  fall = section("fall", capacity: 90)
+  sections = [fall, Section { ..fall, id: "second" }, section("spring", capacity: 1000)]
+  split = Course { ..open("A"), sections }
+  input = hundred_students(seed, [with_minimum(split, 11)], [all_of("A")])
+  expect tally(input) == ["10 /A", "90 A"] and blame(input) == ["10 cancelled A fall"]
+  expect histories(hundred_students(seed, [with_minimum(split, 10)], [all_of("A")])) == ["A"]
+}
+
+test "cohorts count together, and a class is cancelled for one term alone" (seed: u64) {
+  var input = hundred_students(seed, [with_minimum(open("A"), 100)], [all_of("A")])
+  input.cohorts[0].size = 50
+  input.cohorts.push(Cohort { ..input.cohorts[0], name: "other" })
+  expect histories(input) == ["A"]
+
+  input.cohorts[1] = Cohort { ..input.cohorts[1], size: 100, year: 2027 }
+  expect tally(input) == ["50 /A", "100 A"]
+  expect simulate_scenario(input).cohorts.map(it => it.on_time) == [0, 100]
+}
+
+test "a cancellation isn't a failure for a change of major" (seed: u64) {
+  var input = hundred_students(seed, [with_minimum(open("A"), 101), open("B")], [all_of("A B")])
+  input.degrees.push(Degree { ..input.degrees[0], major: "law" })
+  input.major_changes = [
+    MajorChange { from: "art", to: "law", rate: 1.0, only_after_failing: true },
+  ]
+  expect tally(input) == ["100 B/A"]
+  expect simulate_scenario(input).students.all(student => student.major == "art")
+}
+
+test "no other course takes up the credits of a cancelled one" (seed: u64) {
+  courses = [with_minimum(open("A"), 101), open("B", after: "A"), open("C")]
+  input = hundred_students(seed, courses, [all_of("B C")], 3, max_credits: 3)
+  expect tally(input) == ["100 /A/B/C"] and blame(input) == ["100 cancelled A fall"]
+}
+
+test "a cancellation that there was time for isn't blamed" (seed: u64) {
+  input = hundred_students(seed, [with_minimum(open("A"), 101)], [all_of("A")], planned_terms: 2)
+  expect histories(input) == ["/A"]
+}
+
+test "a required course that never draws enough is blamed until their time is up" (seed: u64) {
+  input = hundred_students(seed, [with_minimum(open("A"), 101, "fall spring")], [all_of("A")])
+  expect simulate_scenario(input).cohorts[0].graduated == 0
+  expect blame(input) == ["400 cancelled A fall", "300 cancelled A spring"]
+}
