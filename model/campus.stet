@@ -184,7 +184,7 @@ fn hold_term(catalog: Catalog, edit students: List<Student>, term: Int) {
   }
 
   var registrations = hold_registration(catalog, edit students, term)
-  cancel_small_classes(catalog, edit registrations)
+  cancel_small_classes(catalog, students, edit registrations)
   for at, registration in registrations {
     if registration is some(own) { attend(catalog, edit students[at], own) }
   }

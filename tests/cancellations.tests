@@ -1,11 +1,11 @@
 // Small colleges with classes that draw too few students.
 
-import ./corequisites { tally }
+import ./corequisites { bound_lecture, lab, tally }
 import ./obstacles { blame }
 import ./spare { histories, hundred_students, open }
 import /curriculum { simulate_scenario }
 import /model/report { ExtraTerm, NamedObstacle }
-import /model/samples { all_of, section }
+import /model/samples { all_of, going_with, section }
 import /model/scenario { Cohort, Course, Degree, MajorChange, Section }
 
 // The same course, where each section in these seasons has this minimum.
@@ -81,4 +81,52 @@ test "a required course that never draws enough is blamed until their time is up
   input = hundred_students(seed, [with_minimum(open("A"), 101, "fall spring")], [all_of("A")])
   expect simulate_scenario(input).cohorts[0].graduated == 0
   expect blame(input) == ["400 cancelled A fall", "300 cancelled A spring"]
+}
+
+test "a lecture goes with its cancelled lab only if it needs it, and the lab is blamed" (
+  seed: u64,
+) {
+  (lecture, taken) = each(
+    (open("Lec"), "100 Lec/Lab"),
+    (bound_lecture(), "100 /Lab Lec"),
+    (with_minimum(bound_lecture(), 50), "100 /Lab Lec"),
+  )
+
+  courses = [lecture, with_minimum(lab(), 101)]
+  input = hundred_students(seed, each(courses[..], courses.reversed()), [all_of("Lec Lab")])
+  expect tally(input) == [taken] and blame(input) == ["100 cancelled Lab fall"]
+}
+
+test "a class stays if another of the student's classes is a corequisite for it" (seed: u64) {
+  courses = [lab("P|Q"), with_minimum(open("P"), 101), open("Q")]
+  expect tally(hundred_students(seed, courses, [all_of("Lab P Q")])) == ["100 Lab Q/P"]
+}
+
+test "so it does if they passed one earlier" (seed: u64) {
+  later = [Course { ..lab("P|Q"), prerequisites: [["Q"]] }, open("P", after: "Q")]
+  courses = [later[0], with_minimum(later[1], 101, "spring"), open("Q")]
+  expect tally(hundred_students(seed, courses, [all_of("Lab P")], 2)) == ["100 Q/Lab/P"]
+}
+
+// Everyone takes Lab and Talk. Art's 100 students take Lab with Lec, and law's 10 with Drill.
+test "those who lose a corequisite no longer count toward the minimum of its course" (seed: u64) {
+  (minimum, law_history, law_blame) =
+    each((10, "10 Drill Lab Talk", 0), (11, "10 Drill/Lab Talk", 10))
+  courses = [
+    with_minimum(open("Lec"), 101),
+    with_minimum(lab("Lec|Drill"), minimum),
+    open("Drill"),
+    going_with(open("Talk"), "Lab"),
+  ]
+
+  var input = hundred_students(seed, courses, [all_of("Lec Lab Talk")])
+  requirements: List<scenario.Requirement> = [all_of("Drill Lab Talk")]
+  input.degrees.push(Degree { major: "law", catalog_year: 2026, requirements })
+  input.cohorts.push(Cohort { ..input.cohorts[0], name: "law", major: "law", size: 10 })
+  expect tally(input) == ["100 /Lab Lec Talk", law_history]
+
+  extra_terms = simulate_scenario(input).students.flat_map(student => student.extra_terms)
+  expect extra_terms
+    == List.filled(100, cancelled(1, "Lec", "fall"))
+      + List.filled(law_blame, cancelled(1, "Lab", "fall"))
 }
