@@ -55,7 +55,7 @@ Choosing courses
 - A student gets a course along with the corequisites that it still needs, or holds no seat in it. A planned corequisite that can be taken alone is still taken when the course that needs it is refused.
 - If one choice of corequisite is refused, they take another that's as easy to reach, unless it would be spare. So they wait for the refused one if they must take it anyway (rule 8).
 - If a replacement makes one of their classes spare, they give it up, along with any that's left without its corequisite, and try again for what it kept them from. A clash with a class that they gave up isn't an obstacle, and nor is one that giving it up has cured.
-- They plan afresh each term, but keep to their old plan if the new one would make a course that they've passed unneeded, unless its best case is fewer terms. That outranks doing without a prerequisite. Otherwise they only waste one after failing a course, changing major, or finding a course full, clashing or not offered.
+- They plan afresh each term, but keep to their old plan if the new one would make a course that they've passed unneeded, unless its best case is fewer terms. That outranks doing without a prerequisite. Otherwise they only waste one after failing a course, losing one to a cancellation, changing major, or finding a course full, clashing or not offered.
 - When they compare the best cases of two plans, each course counts in full, even if only some of its credits are needed.
 - They take the first section that has a seat and fits. If none does, they move one other class to make room, and failing that as many as it takes, among the sections that have a seat.
 

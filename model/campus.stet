@@ -255,6 +255,7 @@ fn attend(catalog: Catalog, edit student: Student, registration: Registration) {
   courses = registration.classes.courses(catalog)
   passed = courses.filter(id => student.luck.passes(catalog.courses[id], student.times_failed(id)))
   student.failures.extend(courses.filter(id => not passed.has(id)))
+  student.cancellations.extend(registration.cancelled_courses())
   degree = student.transcript.degree
   has_failed = passed.size < courses.size
   new_major = student.wanted_major(catalog, has_failed)
@@ -264,7 +265,8 @@ fn attend(catalog: Catalog, edit student: Student, registration: Registration) {
   has_changed_major = student.transcript.degree != degree
   old_plan = student.plan
   if not student.transcript.is_graduated {
-    student.plan = choice.plan.after_term(catalog, student, has_failed or has_changed_major)
+    had_setback = has_failed or has_changed_major or not registration.lost.is_empty()
+    student.plan = choice.plan.after_term(catalog, student, had_setback)
   }
 
   if has_changed_major {

@@ -16,6 +16,11 @@ pub data Registration {
   lost: Map<CourseId, Obstacle> = Map(),
 }
 
+// The lost courses whose own class was cancelled, and not just that of a corequisite.
+pub fn Registration.cancelled_courses(self) -> List<CourseId> {
+  @lost.keys().filter(id => @lost[id] is :cancelled(course, _) and course == id)
+}
+
 // Each student has a registration, or none if they aren't on campus this term. Those who lose a
 // corequisite leave the class that needed it, which may then be too small itself. So it goes in
 // rounds, and the order of the students doesn't matter.

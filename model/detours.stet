@@ -165,8 +165,8 @@ fn Draft.stand_ins(
   extra: CourseId,
   terms: Int,
 ) -> Heap<Elective> {
-  // An effort counts repeated failures as part of a chain, and a best case doesn't.
-  repeats = student.failures.count(
+  // An effort counts repeated failures and cancellations as part of a chain. A best case doesn't.
+  repeats = (student.failures + student.cancellations).count(
     id => not student.transcript.has_passed(id) and is_put_off_by(student, id)
   )
   longest = terms + repeats

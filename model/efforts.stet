@@ -172,7 +172,7 @@ fn effort_beside(catalog: Catalog, efforts: [Int], course: CourseId, option: Cou
 
 // A student repeats a course once without looking for another.
 fn own_effort(student: Student, course: CourseId) -> Int {
-  max(1, student.times_failed(course)) * course_effort
+  max(1, student.times_thwarted(course)) * course_effort
 }
 
 fn easiest(group: [CourseId], efforts: [Int]) -> CourseId {

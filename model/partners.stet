@@ -179,10 +179,10 @@ fn Choice.with_other_partners(
   // Another choice has to be as easy, and one that needs nothing extra is preferred.
   course = refusal.step.course
   first_choices = refusal.partners + choices_of(catalog, course).filter(id => @plan.has(id))
-  most_failures = max(1, first_choices.map(id => student.times_failed(id)).max() else 0)
+  most_thwarted = max(1, first_choices.map(id => student.times_thwarted(id)).max() else 0)
   courses = try fitting(catalog, student, seats, timetable, course, id => {
     if @plan.position_of(id) is some(position) { return position }
-    if student.times_failed(id) > most_failures { return none }
+    if student.times_thwarted(id) > most_thwarted { return none }
     needs_nothing = catalog.courses[id].has_corequisites(it => {
       student.transcript.has_passed(it) or @plan.has(it)
     })

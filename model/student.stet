@@ -17,12 +17,19 @@ pub data Student {
   plan: Plan = Plan { steps: [], credits: 0 },
   // A course is here once for each time that they failed it.
   failures: List<CourseId> = [],
+  // And here once for each time that their class of it was cancelled.
+  cancellations: List<CourseId> = [],
   // What kept them out of a course, each time that something did.
   refusals: List<Obstacle> = [],
   delays: Delays = Delays(),
 }
 
 pub fn Student.times_failed(self, course: CourseId) -> Size { @failures.count(id => id == course) }
+
+// In choosing courses, a cancellation counts as a failure does.
+pub fn Student.times_thwarted(self, course: CourseId) -> Size {
+  @times_failed(course) + @cancellations.count(id => id == course)
+}
 
 // The major that the student would like to move to, at the end of the term that they're in.
 pub fn Student.wanted_major(self, catalog: Catalog, has_failed: Bool) -> MajorId? {

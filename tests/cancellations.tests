@@ -1,12 +1,12 @@
 // Small colleges with classes that draw too few students.
 
 import ./corequisites { bound_lecture, lab, tally }
-import ./obstacles { blame }
-import ./spare { histories, hundred_students, open }
+import ./obstacles { blame, in_spring }
+import ./spare { histories, history, hundred_students, open }
 import /curriculum { simulate_scenario }
 import /model/report { ExtraTerm, NamedObstacle }
-import /model/samples { all_of, going_with, section }
-import /model/scenario { Cohort, Course, Degree, MajorChange, Section }
+import /model/samples { all_of, going_with, one_of, section }
+import /model/scenario { Cohort, Course, Degree, MajorChange, Scenario, Section }
 
 // The same course, where each section in these seasons has this minimum.
 fn with_minimum(course: Course, minimum: Int, seasons: Str = "fall") -> Course {
@@ -129,4 +129,44 @@ test "those who lose a corequisite no longer count toward the minimum of its cou
   expect extra_terms
     == List.filled(100, cancelled(1, "Lec", "fall"))
       + List.filled(law_blame, cancelled(1, "Lab", "fall"))
+}
+
+fn never_running(course: Course) -> Course { with_minimum(course, 101, "fall spring") }
+
+test "a second cancellation puts a student off an elective" (seed: u64) {
+  input = hundred_students(seed, [never_running(open("P")), open("Q")], [one_of("P Q")])
+  students = simulate_scenario(input).students
+  expect Set.of(students.map(history)) == Set.of(["Q", "//Q"])
+  late = [cancelled(1, "P", "fall"), cancelled(2, "P", "spring")]
+  for student in students {
+    expect student.graduated and student.extra_terms == late[..student.terms.size - 1]
+  }
+}
+
+test "a cancellation and a failure add up" (seed: u64) {
+  hopeless = with_minimum(Course { ..open("P"), pass_rate: 0.0 }, 101)
+  input = hundred_students(seed, [hopeless, open("Q")], [one_of("P Q")])
+  expect Set.of(simulate_scenario(input).students.map(history)) == Set.of(["Q", "/P/Q"])
+}
+
+test "it's the cancelled lab that they're put off, and not the lecture that they lost" (seed: u64) {
+  courses = [going_with(open("Lec"), "P|Q"), never_running(open("P")), open("Q"), open("R")]
+  input = hundred_students(seed, courses, [one_of("Lec R"), one_of("P Q")], 3)
+  expect histories(input).has("//Lec Q")
+}
+
+test "nor do they go back to it when their other choice is refused" (seed: u64) {
+  courses = [lab("P|Q|R"), never_running(open("P")), in_spring(open("Q")), open("R")]
+  expect histories(hundred_students(seed, courses, [all_of("Lab")], 3)) == ["//Lab R"]
+}
+
+fn attempts(input: Scenario) -> List<Int> {
+  simulate_scenario(input).students.map(it => it.terms.sum(term => term.classes.size))
+}
+
+test "a cancellation isn't an attempt, so the same students pass at the same one" (seed: u64) {
+  risky = Course { ..open("A"), pass_rate: 0.7 }
+  var input = hundred_students(seed, [risky], [all_of("A")])
+  input.cohorts[0].max_terms = 100
+  expect attempts(Scenario { ..input, courses: [with_minimum(risky, 101)] }) == attempts(input)
 }
