@@ -186,7 +186,7 @@ fn hold_term(catalog: Catalog, edit students: List<Student>, term: Int) {
   var registrations = hold_registration(catalog, edit students, term)
   cancel_small_classes(catalog, students, edit registrations)
   for at, registration in registrations {
-    if registration is some(own) { attend(catalog, edit students[at], own) }
+    if registration is some(own) { attend(catalog, edit students[at], own, term) }
   }
 }
 
@@ -246,7 +246,7 @@ fn register(catalog: Catalog, edit student: Student, edit seats: Seats) -> Choic
 }
 
 // Plays out the rest of a student's term, once everyone has registered.
-fn attend(catalog: Catalog, edit student: Student, registration: Registration) {
+fn attend(catalog: Catalog, edit student: Student, registration: Registration, term: Int) {
   proved require is_in_order(catalog, student)
   claim is_in_order(catalog, student)
   claim student.cohort == (old student).cohort
@@ -256,6 +256,7 @@ fn attend(catalog: Catalog, edit student: Student, registration: Registration) {
   passed = courses.filter(id => student.luck.passes(catalog.courses[id], student.times_failed(id)))
   student.failures.extend(courses.filter(id => not passed.has(id)))
   student.cancellations.extend(registration.cancelled_courses())
+  student.lost_seats.extend(registration.lost_sections().map(id => (term, id)))
   degree = student.transcript.degree
   has_failed = passed.size < courses.size
   new_major = student.wanted_major(catalog, has_failed)

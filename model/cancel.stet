@@ -16,6 +16,10 @@ pub data Registration {
   lost: Map<CourseId, Obstacle> = Map(),
 }
 
+pub fn Registration.lost_sections(self) -> List<SectionId> {
+  @choice.timetable.sections.filter(id => not @classes.sections.has(id))
+}
+
 // The lost courses whose own class was cancelled, and not just that of a corequisite.
 pub fn Registration.cancelled_courses(self) -> List<CourseId> {
   @lost.keys().filter(id => @lost[id] is :cancelled(course, _) and course == id)

@@ -119,13 +119,15 @@ fn candidates_for(catalog: Catalog, students: [Student]) -> List<Fix> {
   merged.keys().sorted_by(fix => (-merged[fix].extra_terms, -merged[fix].refusals))
 }
 
-// The courses that had a class with no seat left, each with the season of that class.
+// The courses that had a class with no seat left when registration ended, each with its season.
 fn filled_courses(catalog: Catalog, students: [Student]) -> Set<(CourseId, Season)> {
   var sizes = Map<(Int, SectionId), Int>()
   for student in students {
     for at, term in student.transcript.terms {
       for id in term.sections { sizes.increment((student.first_term + at, id)) }
     }
+
+    for seat in student.lost_seats { sizes.increment(seat) }
   }
 
   var full = catalog.sections.filter(section => section.capacity == 0)

@@ -1,4 +1,4 @@
-import ./catalog { Catalog, CourseId, MajorId }
+import ./catalog { Catalog, CourseId, MajorId, SectionId }
 import ./delays { Delays }
 import ./luck { Luck }
 import ./obstacle { Obstacle }
@@ -19,6 +19,8 @@ pub data Student {
   failures: List<CourseId> = [],
   // And here once for each time that their class of it was cancelled.
   cancellations: List<CourseId> = [],
+  // The term and section of each seat that they registered for, and then lost.
+  lost_seats: List<(Int, SectionId)> = [],
   // What kept them out of a course, each time that something did.
   refusals: List<Obstacle> = [],
   delays: Delays = Delays(),

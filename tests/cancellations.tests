@@ -1,9 +1,10 @@
 // Small colleges with classes that draw too few students.
 
-import ./corequisites { bound_lecture, lab, tally }
+import ./clashes { on_monday }
+import ./corequisites { bound_lecture, fixes_for, in_fall, lab, tally, with_fall_seats }
 import ./obstacles { blame, in_spring }
 import ./spare { histories, history, hundred_students, open }
-import /curriculum { simulate_scenario }
+import /curriculum { rank_fixes, simulate_scenario }
 import /model/report { ExtraTerm, NamedObstacle }
 import /model/samples { all_of, going_with, one_of, section }
 import /model/scenario { Cohort, Course, Degree, MajorChange, Scenario, Section }
@@ -169,4 +170,45 @@ test "a cancellation isn't an attempt, so the same students pass at the same one
   var input = hundred_students(seed, [risky], [all_of("A")])
   input.cohorts[0].max_terms = 100
   expect attempts(Scenario { ..input, courses: [with_minimum(risky, 101)] }) == attempts(input)
+}
+
+test "a class that a fix offers keeps its minimum, and only counts if it runs" (seed: u64) {
+  (minimum, saved) = each((30, 0), (10, 10))
+  courses = [with_minimum(in_spring(open("A")), minimum, "spring")]
+  var input = hundred_students(seed, courses, [all_of("A")])
+  input.cohorts.push(Cohort { ..input.cohorts[0], name: "later", season: "spring" })
+  input.cohorts[0].size = 10
+  expect fixes_for(input) == ["offer A fall: {saved}"]
+
+  ranking = rank_fixes(input, 9)
+  expect ranking.extra_terms == 10 and ranking.fixes[0].peak_enrollment == saved
+}
+
+test "no fix is tried for a cancellation" {
+  expect fixes_for(hundred_students(0, [with_minimum(open("A"), 101)], [all_of("A")])) == []
+}
+
+// A is taken first, so B is refused. With the fix, B has 100 students.
+test "a class that's moved keeps its minimum" {
+  (minimum, saved) = each((101, 0), (100, 100))
+  courses = [on_monday("A", [9]), with_minimum(on_monday("B", [9]), minimum)]
+  expect fixes_for(hundred_students(0, courses, [all_of("A B")])) == ["move B fall: {saved}"]
+}
+
+// Everyone gets the first section's added seats, which are fewer than the second one's minimum.
+test "added seats may be fewer than a section's minimum" {
+  large = Section { ..section("fall", 9, capacity: 500), min_enrollment: 200 }
+  sections = [section("fall", capacity: 0), large, section("spring", capacity: 1000)]
+  courses = [in_fall(on_monday("A", [9])), Course { ..open("B"), sections }]
+  expect fixes_for(hundred_students(0, courses, [all_of("A B")])) == ["add_seats B fall: 100"]
+}
+
+// The lecture's 40 seats are all taken, until the second lab is cancelled.
+test "seats are added to a corequisite that was full when registration ended" (seed: u64) {
+  first = section("fall", capacity: 30)
+  second = Section { ..first, id: "second", min_enrollment: 15 }
+  labs = Course { ..lab(), sections: [first, second, section("spring", capacity: 1000)] }
+  input = hundred_students(seed, [with_fall_seats(bound_lecture(), 40), labs], [all_of("Lec Lab")])
+  expect tally(input) == ["70 /Lab Lec", "30 Lab Lec"]
+  expect fixes_for(input) == ["add_seats Lab fall with Lec: 70"]
 }

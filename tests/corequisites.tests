@@ -117,7 +117,7 @@ test "a pair counts as full if a full section of either would have fitted" (seed
   expect blame(hundred_students(seed, courses, [all_of("Lec Lab")])) == ["60 full Lab fall"]
 }
 
-fn in_fall(course: Course) -> Course { Course { ..course, sections: course.sections[..1] } }
+pub fn in_fall(course: Course) -> Course { Course { ..course, sections: course.sections[..1] } }
 
 test "courses that can only be taken together are closed if they can't share a term" (seed: u64) {
   no_fall_seats = with_fall_seats(lab(), 0)
@@ -270,7 +270,7 @@ test "a failed corequisite is blamed if its credits were needed" (seed: u64) {
 }
 
 // Each fix and what it saves, as in "offer Lab fall with Lec: 100".
-fn fixes_for(input: Scenario) -> List<Text> {
+pub fn fixes_for(input: Scenario) -> List<Text> {
   ranking = rank_fixes(input, 9)
   expect ranking.untried == 0
   ranking.fixes.map(fix => {
