@@ -2,8 +2,8 @@
 // and the report. It shares no code with the library, so it also covers reading and reporting.
 
 import ./colleges {
-  random_college, with_busy_day, with_core, with_corequisites, with_major_changes, with_more_choice,
-  with_more_circles,
+  random_college, with_busy_day, with_core, with_corequisites, with_major_changes, with_minimums,
+  with_more_choice, with_more_circles,
 }
 import ./reach { meets }
 import ./routes { Route, courses_named, includes, plans_after, routes_to }
@@ -12,6 +12,17 @@ import /model/report { ClassRecord, CohortSummary, GraduationTime, StudentRecord
 import /model/scenario { Cohort, Course, Scenario, Section }
 
 pub fn any_college(seed: u64) -> Scenario {
+  if each(false, true) { college_with_minimums(seed) } else { college_without_minimums(seed) }
+}
+
+pub fn college_with_minimums(seed: u64) -> Scenario {
+  input = with_major_changes(with_more_choice(random_college(seed)))
+  with_minimums(
+    if each(false, true) { with_corequisites(with_busy_day(input, hours: 8)) } else { input }
+  )
+}
+
+pub fn college_without_minimums(seed: u64) -> Scenario {
   if each(false, true) { college_with_corequisites(seed) } else { plain_college(seed) }
 }
 
@@ -47,7 +58,7 @@ pub fn course_named(input: Scenario, name: Str) -> Course {
   input.courses.first_where(course => course.id == name) else panic("no such course")
 }
 
-fn section_of(input: Scenario, class: ClassRecord) -> Section {
+pub fn section_of(input: Scenario, class: ClassRecord) -> Section {
   sections = course_named(input, class.course).sections
   sections.first_where(section => section.id == class.section) else panic("no such section")
 }
@@ -103,7 +114,8 @@ test "nobody enrolls without prerequisites, in clashing classes or out of season
 }
 
 test "nobody is in a class without its corequisites" (seed: u64) {
-  input = college_with_corequisites(seed)
+  college = college_with_corequisites(seed)
+  input = each(college, with_minimums(college))
   for student in simulate_scenario(input).students {
     for at, term in student.terms {
       had = passed_in_first(student, at).union(Set.of(term.classes.map(class => class.course)))
@@ -112,7 +124,7 @@ test "nobody is in a class without its corequisites" (seed: u64) {
   }
 }
 
-test "no class has more students than seats" (seed: u64) {
+test "no class has more students than seats, or runs with fewer than its minimum" (seed: u64) {
   input = any_college(seed)
   var sizes = Map<(Int, Text, Text), Int>()
   for student in simulate_scenario(input).students {
@@ -123,6 +135,10 @@ test "no class has more students than seats" (seed: u64) {
         expect sizes[key] <= section_of(input, class).capacity
       }
     }
+  }
+
+  for (_, course, section), size in sizes {
+    expect size >= section_of(input, ClassRecord { course, section, passed: true }).min_enrollment
   }
 }
 

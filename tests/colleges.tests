@@ -200,6 +200,20 @@ pub fn with_corequisites(college: Scenario) -> Scenario {
   input
 }
 
+// The same college, where many sections have a minimum.
+pub fn with_minimums(college: Scenario) -> Scenario {
+  var rng = random.stream(college.seed, 8), input = copy college
+  for edit course in input.courses {
+    for edit section in course.sections {
+      if rng.chance(0.5) {
+        section.min_enrollment = min(section.capacity, u32(rng.between(1, 5)))
+      }
+    }
+  }
+
+  input
+}
+
 fn pick(edit rng: Rng, names: [Text]) -> Text { names[rng.below(names.size)] }
 
 fn random_course(edit rng: Rng, id: Str, earlier: [Text], seasons: [Text]) -> Course {

@@ -157,8 +157,9 @@ fn check_no_detour(input: Scenario, offered: Catalog, turn: Turn) {
   planned = names_of(offered, steps.map(step => step.course))
   terms = max(steps[0].chain, credits_of(input, planned).ceil_div(cohort.max_credits))
 
+  thwarted = student.failures + student.cancellations
   is_put_off = planned.any(name => not is_open(course_named(input, name), cohort))
-    or student.failures.any(id => student.times_failed(id) > 1)
+    or Set.of(thwarted).size < thwarted.size
   if is_put_off { return }
 
   // Courses that go together may be closed too.

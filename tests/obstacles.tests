@@ -3,8 +3,9 @@
 
 import ./audit {
   any_college, course_named, credits_of, has_prerequisites, major_after, overlap, passed_in_first,
-  routes_for, with_nothing_in_the_way,
+  routes_for, section_of, with_nothing_in_the_way,
 }
+import ./minimums { as_registered }
 import ./plans { names_of }
 import ./spare { credits_from, hundred_students, open }
 import ./reach { any_set, total_credits }
@@ -14,7 +15,7 @@ import /model/campus { Turn, watch_run }
 import /model/catalog { Catalog }
 import /model/delays { Delay }
 import /model/load
-import /model/report { NamedObstacle, Report, StudentRecord, TermRecord }
+import /model/report { ClassRecord, NamedObstacle, Report, StudentRecord, TermRecord }
 import /model/samples { one_of }
 import /model/scenario { Cohort, Course, MajorChange, Scenario, Section }
 
@@ -39,7 +40,8 @@ type Plans {
 // was replaced.
 type Refused { course: Text, blamed: Text, old_plan: List<Text> }
 
-type Case { cohort: Cohort, student: StudentRecord, plans: List<Plans> }
+// In `student`, a class that was lost to a cancellation shows as failed. `attended` leaves it out.
+type Case { cohort: Cohort, student: StudentRecord, attended: List<TermRecord>, plans: List<Plans> }
 
 fn cohort_of(input: Scenario, student: StudentRecord) -> Cohort {
   input.cohorts.first_where(cohort => cohort.name == student.cohort) else panic("no such cohort")
@@ -90,18 +92,26 @@ fn standing(input: Scenario, student: StudentRecord, at: Int) -> (Int, Int) {
 // The standing of each student who had a seat in that class.
 fn seat_holders(
   input: Scenario,
-  written: Report,
+  cases: [Case],
   year: Int,
   course: Str,
   section: Str,
 ) -> List<(Int, Int)> {
-  written.students.filter_map(student => {
+  cases.filter_map(case => {
+    student = case.student
     at = try student.terms.find_where(term => {
       term.year == year and term.classes.any(it => it.course == course and it.section == section)
     })
 
     standing(input, student, at)
   })
+}
+
+fn has_run(cases: [Case], year: Int, class: ClassRecord) -> Bool {
+  cases.any(case => case.attended.any(term => {
+    term.year == year
+      and term.classes.any(it => it.course == class.course and it.section == class.section)
+  }))
 }
 
 fn sections_in(course: Course, term: TermRecord) -> List<Section> {
@@ -137,7 +147,7 @@ fn going_with(course: Course, others: [Course]) -> List<Course> {
 }
 
 // Whether the student met this obstacle in their term at that position.
-fn was_met(input: Scenario, written: Report, case: Case, obstacle: NamedObstacle, at: Int) -> Bool {
+fn was_met(input: Scenario, cases: [Case], case: Case, obstacle: NamedObstacle, at: Int) -> Bool {
   term = case.student.terms[at]
   if obstacle.cause is :major_change {
     major = major_after(case.student, at + 1)
@@ -177,7 +187,7 @@ fn was_met(input: Scenario, written: Report, case: Case, obstacle: NamedObstacle
   match obstacle.cause {
     :not_offered => was_refused and sections.is_empty()
     :full => was_refused and sections.any(section => {
-      holders = seat_holders(input, written, term.year, course.id, section.id)
+      holders = seat_holders(input, cases, term.year, course.id, section.id)
       holders.size == section.capacity
         and holders.all(holder => holder >= standing(input, case.student, at))
     })
@@ -192,11 +202,17 @@ fn was_met(input: Scenario, written: Report, case: Case, obstacle: NamedObstacle
       ((was_refused and taken.has(other.id)) or (go_together and obstacle.season == term.season))
         and sections_in(other, term).any(a => sections.any(b => overlap(a, b)))
     }
-    :failed => term.classes.any(class => class.course == course.id and not class.passed)
+    :cancelled => obstacle.season == term.season and term.classes.any(class => {
+      class.course == course.id
+        and section_of(input, class).min_enrollment > 0
+        and not has_run(cases, term.year, class)
+    })
+    :failed =>
+      case.attended[at].classes.any(class => class.course == course.id and not class.passed)
     :prerequisites => would_have_fitted
       and plans.after.has(course.id)
       and chain_from(input, course.id, plans.after, passed) > 1
-    :cancelled | :credit_limit | :major_change => false
+    :credit_limit | :major_change => false
   }
 }
 
@@ -231,12 +247,13 @@ fn cases_in(input: Scenario, written: Report) -> List<Case> {
   routes = Map.of(input.cohorts, cohort => (cohort.name, routes_for(input, cohort)))
   var cases = List<Case>()
   for number, turns in watch_run(offered, input) {
-    student = written.students[number]
+    attended = written.students[number].terms
+    student = as_registered(offered, written.students[number], turns)
     plans = List.filled_by(turns.size, at => {
       plans_of(input, offered, turns[at], routes[student.cohort][student.terms[at].major])
     })
 
-    cases.push(Case { cohort: cohort_of(input, student), student, plans })
+    cases.push(Case { cohort: cohort_of(input, student), student, attended, plans })
   }
 
   cases
@@ -244,15 +261,15 @@ fn cases_in(input: Scenario, written: Report) -> List<Case> {
 
 fn check_extra_terms(seed: u64) {
   input = any_college(seed)
-  written = simulate_scenario(input)
-  for case in cases_in(input, written) {
+  cases = cases_in(input, simulate_scenario(input))
+  for case in cases {
     planned_terms = case.cohort.planned_terms
     expect case.student.extra_terms.size == max(0, case.student.terms.size - planned_terms)
     for earlier, extra in case.student.extra_terms {
       if extra.lost_in_term == 0 {
         expect was_too_long(input, case, extra.obstacle, planned_terms + earlier)
       } else {
-        expect was_met(input, written, case, extra.obstacle, extra.lost_in_term - 1)
+        expect was_met(input, cases, case, extra.obstacle, extra.lost_in_term - 1)
       }
     }
   }
@@ -354,7 +371,7 @@ fn credit_setbacks(offered: Catalog, turn: Turn, next: Turn) -> List<Delay> {
     // A corequisite may not be needed any more, once its course is passed.
     has_served = passed.any(it => offered.courses[it].corequisites.any(group => group.has(id)))
     is_lost = not passed.has(id) and offered.courses[id].credits > 0 and not has_served
-    if is_lost { Delay { term, obstacle: :failed(id) } } else { none }
+    if is_lost { Delay { term, obstacle: turn.lost.get(id) else :failed(id) } } else { none }
   })
 
   left = max(0, turn.choice.plan.credits - passed.sum(id => Int(offered.courses[id].credits)))

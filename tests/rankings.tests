@@ -1,6 +1,6 @@
 // Checks each ranked fix by making its change to the scenario, and comparing the two reports.
 
-import ./audit { course_named, is_on_time }
+import ./audit { college_with_minimums, course_named, is_on_time }
 import ./colleges { random_college, with_corequisites, with_major_changes }
 import /curriculum { rank_fixes, simulate_scenario }
 import /model/fixes { FixResult }
@@ -103,6 +103,10 @@ fn check_figures(input: Scenario) {
 
 test "a fix's figures are what making that change to the scenario would give" (seed: u64) {
   check_figures(with_major_changes(random_college(seed)))
+}
+
+test "so they are where classes are cancelled" (seed: u64) {
+  check_figures(college_with_minimums(seed))
 }
 
 test "so they are with corequisites, and no two fixes make the same changes" (seed: u64) {

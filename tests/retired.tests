@@ -1,7 +1,7 @@
 // Checks that a student finds their way around courses that nobody can take.
 
 import random
-import ./audit { any_college, finishes, with_nothing_in_the_way }
+import ./audit { college_without_minimums, finishes, with_nothing_in_the_way }
 import ./colleges { random_college, with_corequisites, with_more_choice, with_more_circles }
 import ./reach { ids_of, within_reach }
 import /curriculum { simulate_scenario }
@@ -63,7 +63,7 @@ test "a closed course doesn't hide a way in through a circle" {
 }
 
 test "given time, so do those who also fail, clash, wait and change major" (seed: u64) {
-  var input = any_college(seed)
+  var input = college_without_minimums(seed)
 
   // Courses that always clash aren't closed, and those that go together may then never be had.
   if input.courses.any(course => not course.corequisites.is_empty()) {

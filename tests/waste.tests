@@ -65,6 +65,7 @@ pub fn has_saved_a_term(input: Scenario, offered: Catalog, last: Turn, turn: Tur
 fn check_change_of_plan(input: Scenario, offered: Catalog, last: Turn, turn: Turn) {
   term = turn.student.transcript.terms.last() else panic("it isn't their first turn")
   if term.passed.size < term.sections.size or term.next_degree != term.degree { return }
+  if not last.lost.is_empty() { return }
 
   expect best_case(input, offered, turn, turn.student.plan)
     <= best_case(input, offered, turn, outlook(offered, turn.student))
