@@ -1,6 +1,6 @@
 // Runs every student through every term.
 
-import ./cancel { Registration, cancel_small_classes }
+import ./cancel { Registration, are_valid, cancel_small_classes, enrollment, has_seat }
 import ./catalog { Catalog, CourseId }
 import ./choose { Choice, choose_classes }
 import ./load { Invalid, Names }
@@ -86,6 +86,13 @@ spec fn has_seats_for_all(catalog: Catalog, students: [Student], term: Int) -> B
   }
 }
 
+// Whether every class of that term has at least its minimum of students, or else none at all.
+spec fn has_no_small_class(catalog: Catalog, students: [Student], term: Int) -> Bool {
+  every id, section in catalog.sections {
+    class_size(students, term, id) == 0 or class_size(students, term, id) >= section.min_enrollment
+  }
+}
+
 // Returns the scenario's students, cohort by cohort, once they have all graduated or left.
 pub fn run(catalog: Catalog, input: Scenario) -> List<Student> {
   claim if succeeds { result.size == input.cohorts.sum(cohort => Int(cohort.size)) }
@@ -98,6 +105,10 @@ pub fn run(catalog: Catalog, input: Scenario) -> List<Student> {
 
   claim if succeeds and not result.is_empty() {
     every term: Int { has_seats_for_all(catalog, result, term) }
+  }
+
+  claim if succeeds {
+    every term: Int { has_no_small_class(catalog, result, term) }
   }
 
   var students = admit(catalog, input)
@@ -177,7 +188,7 @@ fn hold_term(catalog: Catalog, edit students: List<Student>, term: Int) {
 
   claim students.size == old students.size
   claim cohorts_of(students) == cohorts_of(old students)
-  claim has_seats_for_all(catalog, students, term)
+  claim has_seats_for_all(catalog, students, term) and has_no_small_class(catalog, students, term)
   claim every other: Int, section: Int {
     other == term
       or class_size(students, other, section) == class_size(old students, other, section)
@@ -185,7 +196,18 @@ fn hold_term(catalog: Catalog, edit students: List<Student>, term: Int) {
 
   var registrations = hold_registration(catalog, edit students, term)
   cancel_small_classes(catalog, students, edit registrations)
+  spec registered = students
   for at, registration in registrations {
+    invariant students.size == registered.size
+    invariant every i in at..students.size { identical(students[i], registered[i]) }
+    invariant every student in students {
+      is_in_order(catalog, student) and is_before(student, term + 1)
+    }
+
+    invariant every section: Int {
+      class_size(students, term, section) == enrollment(registrations[..at], section)
+    }
+
     if registration is some(own) { attend(catalog, edit students[at], own, term) }
   }
 }
@@ -196,11 +218,38 @@ fn hold_registration(
   edit students: List<Student>,
   term: Int,
 ) -> List<Registration?> {
-  proved require every student in students { is_in_order(catalog, student) }
+  proved require every student in students {
+    is_in_order(catalog, student) and is_before(student, term)
+  }
+
+  claim every student in students { is_in_order(catalog, student) and is_before(student, term) }
+  claim cohorts_of(students) == cohorts_of(old students)
+  claim every other: Int, section: Int {
+    class_size(students, other, section) == class_size(old students, other, section)
+  }
+
+  claim are_valid(catalog, students, result)
+  claim every at, it in result { it is none or students[at].registers_in(term) }
+  claim catalog.seasons.size > 0 and every section in 0..catalog.sections.size {
+    enrollment(result, section) <= seats_offered(catalog, term % catalog.seasons.size, section)
+  }
 
   var seats = Seats(catalog, term % catalog.seasons.size)
   var registrations: List<Registration?> = List.filled(students.size, none)
   for at in registration_order(catalog, students, term) {
+    invariant every student in students {
+      is_in_order(catalog, student) and is_before(student, term)
+    }
+
+    invariant are_valid(catalog, students, registrations)
+
+    // Each seat that a student has registered for has been taken out of `seats`.
+    invariant every section, left in seats.left {
+      enrollment(registrations, section) + left
+        <= seats_offered(catalog, term % catalog.seasons.size, section)
+    }
+
+    if not students[at].registers_in(term) { continue }
     choice = register(catalog, edit students[at], edit seats)
     registrations[at] = Registration { classes: choice.timetable, choice }
   }
@@ -225,7 +274,15 @@ fn registration_order(catalog: Catalog, students: [Student], term: Int) -> List<
 }
 
 fn register(catalog: Catalog, edit student: Student, edit seats: Seats) -> Choice {
-  proved require is_in_order(catalog, student)
+  proved require is_in_order(catalog, student) and not student.has_left()
+  claim is_in_order(catalog, student)
+  claim student.cohort == (old student).cohort and student.first_term == (old student).first_term
+  claim identical(student.transcript, (old student).transcript)
+  claim Registration { choice: result, classes: result.timetable }.is_valid(catalog, student)
+  claim seats.left.size == (old seats).left.size
+  claim every section, left in seats.left {
+    left + Int(result.timetable.sections.has(section)) <= (old seats).left[section]
+  }
 
   if student.transcript.terms.is_empty() {
     student.plan = outlook(catalog, student)
@@ -247,9 +304,17 @@ fn register(catalog: Catalog, edit student: Student, edit seats: Seats) -> Choic
 
 // Plays out the rest of a student's term, once everyone has registered.
 fn attend(catalog: Catalog, edit student: Student, registration: Registration, term: Int) {
-  proved require is_in_order(catalog, student)
-  claim is_in_order(catalog, student)
+  proved require is_in_order(catalog, student) and student.registers_in(term)
+  proved require registration.is_valid(catalog, student)
+  claim is_in_order(catalog, student) and is_before(student, term + 1)
   claim student.cohort == (old student).cohort
+  claim every section: Int {
+    student.sits_in(term, section) == has_seat(registration, section)
+  }
+
+  claim every other: Int, section: Int {
+    other == term or student.sits_in(other, section) == (old student).sits_in(other, section)
+  }
 
   choice = registration.choice
   courses = registration.classes.courses(catalog)

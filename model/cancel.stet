@@ -5,7 +5,7 @@ import ./choose { Choice }
 import ./obstacle { Obstacle }
 import ./student { Student }
 import ./timetable { Timetable }
-import ./transcript { Transcript }
+import ./transcript { Transcript, have_corequisites, is_legal_schedule }
 
 // What a student registered for in one term, and what became of it.
 pub data Registration {
@@ -14,6 +14,41 @@ pub data Registration {
   classes: Timetable,
   // The course of each of the others, and the cancellation that cost them it.
   lost: Map<CourseId, Obstacle> = Map(),
+}
+
+// Whether the classes follow each rule of enrollment but the one about corequisites.
+pub spec fn Registration.suits(self, catalog: Catalog, student: Student) -> Bool {
+  @choice.plan.suits(catalog, student)
+    and is_legal_schedule(catalog, student.transcript.terms, @classes.sections)
+    and catalog.are_classes_of(@classes.sections, @choice.plan.courses())
+    and catalog.load_of(@classes.sections) <= student.cohort.max_credits
+}
+
+pub spec fn Registration.is_valid(self, catalog: Catalog, student: Student) -> Bool {
+  @suits(catalog, student)
+    and have_corequisites(catalog, student.transcript.terms, @classes.sections)
+}
+
+pub spec fn are_valid(
+  catalog: Catalog,
+  students: [Student],
+  registrations: [Registration?],
+) -> Bool {
+  registrations.size == students.size and every at, registration in registrations {
+    if registration is some(own) { own.is_valid(catalog, students[at]) }
+  }
+}
+
+pub spec fn has_seat(registration: Registration?, section: Int) -> Bool {
+  registration is some(own) and any id in own.classes.sections { id == section }
+}
+
+pub spec fn enrollment(registrations: [Registration?], section: Int) -> Int {
+  registrations.count(registration => has_seat(registration, section))
+}
+
+pub spec fn is_too_small(catalog: Catalog, section: Int, size: Int) -> Bool {
+  0 <= section < catalog.sections.size and 0 < size < catalog.sections[section].min_enrollment
 }
 
 pub fn Registration.lost_sections(self) -> List<SectionId> {
@@ -33,22 +68,45 @@ pub fn cancel_small_classes(
   students: [Student],
   edit registrations: List<Registration?>,
 ) {
+  proved require every student in students { student.transcript.follows_rules(catalog) }
+  proved require are_valid(catalog, students, registrations)
+  claim are_valid(catalog, students, registrations)
+  claim every at, it in registrations { (it is none) == ((old registrations)[at] is none) }
+  claim every id: Int { not is_too_small(catalog, id, enrollment(registrations, id)) }
+  claim every id: Int {
+    enrollment(registrations, id) <= enrollment(old registrations, id)
+  }
+
+  claim identical(registrations, old registrations)
+    or any id: Int { is_too_small(catalog, id, enrollment(old registrations, id)) }
+
   loop {
     cancelled = small_classes(catalog, registrations)
     if cancelled.is_empty() { return }
     for at, student in students {
-      if edit registrations[at] is some(own) {
-        own.lose_classes(catalog, cancelled)
-        own.lose_dependents(catalog, student.transcript)
-      }
+      if edit registrations[at] is some(own) { own.lose(catalog, student, cancelled) }
     }
   }
 }
 
 // The classes that have some students, but fewer than their minimum.
 fn small_classes(catalog: Catalog, registrations: [Registration?]) -> Set<SectionId> {
+  proved require every registration in registrations {
+    if registration is some(own) {
+      every i, id in own.classes.sections {
+        every j in 0..i { own.classes.sections[j] != id }
+      }
+    }
+  }
+
+  claim every id: SectionId {
+    result.has(id) == is_too_small(catalog, id, enrollment(registrations, id))
+  }
+
   var sizes = List.filled(catalog.sections.size, 0)
-  for registration in registrations {
+  for at, registration in registrations {
+    invariant every id, size in sizes { size == enrollment(registrations[..at], id) }
+
     own = registration else continue
     for id in own.classes.sections { sizes[id] += 1 }
   }
@@ -61,22 +119,38 @@ fn small_classes(catalog: Catalog, registrations: [Registration?]) -> Set<Sectio
   small
 }
 
-fn Registration.lose_classes(edit self, catalog: Catalog, cancelled: Set<SectionId>) {
+// Takes away the cancelled classes, and then each that's left without a corequisite, for the same
+// cause as that one.
+fn Registration.lose(edit self, catalog: Catalog, student: Student, cancelled: Set<SectionId>) {
+  proved require student.transcript.follows_rules(catalog) and @suits(catalog, student)
+  claim @is_valid(catalog, student)
+  claim every id in @classes.sections { (old @classes.sections).has(id) }
+
   for id in @classes.sections.filter(it => cancelled.has(it)) {
+    invariant @suits(catalog, student)
+
     section = catalog.sections[id]
-    @classes.remove(catalog, section.course)
-    @lost[section.course] = :cancelled(section.course, section.season)
+    @lose_course(catalog, section.course, :cancelled(section.course, section.season))
+  }
+
+  while @unmet_group(catalog, student.transcript) is some((course, group)) {
+    invariant @suits(catalog, student)
+
+    cause = group.filter_map(id => @lost.get(id)).first()
+      else panic("a student registers for a class along with its corequisites")
+    @lose_course(catalog, course, cause)
   }
 }
 
-// Takes away each class that's left without a corequisite, for the same cause as that one.
-fn Registration.lose_dependents(edit self, catalog: Catalog, record: Transcript) {
-  while @unmet_group(catalog, record) is some((course, group)) {
-    cause = group.filter_map(id => @lost.get(id)).first()
-      else panic("a student registers for a class along with its corequisites")
-    @classes.remove(catalog, course)
-    @lost[course] = cause
+fn Registration.lose_course(edit self, catalog: Catalog, course: CourseId, cause: Obstacle) {
+  claim every student: Student {
+    if (old self).suits(catalog, student) { @suits(catalog, student) }
   }
+
+  claim every id in @classes.sections { (old @classes.sections).has(id) }
+
+  @classes.remove(catalog, course)
+  @lost[course] = cause
 }
 
 // A course that the student still has a class of, and a group of corequisites that it lacks.
@@ -85,6 +159,9 @@ fn Registration.unmet_group(
   catalog: Catalog,
   record: Transcript,
 ) -> (CourseId, List<CourseId>)? {
+  proved require record.follows_rules(catalog)
+  claim if result is none { have_corequisites(catalog, record.terms, @classes.sections) }
+
   for id in @classes.sections {
     course = catalog.sections[id].course
     for group in catalog.courses[course].corequisites {
