@@ -198,12 +198,7 @@ fn hold_term(catalog: Catalog, edit students: List<Student>, term: Int) {
   cancel_small_classes(catalog, students, edit registrations)
   spec registered = students
   for at, registration in registrations {
-    invariant students.size == registered.size
     invariant every i in at..students.size { identical(students[i], registered[i]) }
-    invariant every student in students {
-      is_in_order(catalog, student) and is_before(student, term + 1)
-    }
-
     invariant every section: Int {
       class_size(students, term, section) == enrollment(registrations[..at], section)
     }

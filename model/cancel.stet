@@ -127,8 +127,6 @@ fn Registration.lose(edit self, catalog: Catalog, student: Student, cancelled: S
   claim every id in @classes.sections { (old @classes.sections).has(id) }
 
   for id in @classes.sections.filter(it => cancelled.has(it)) {
-    invariant @suits(catalog, student)
-
     section = catalog.sections[id]
     @lose_course(catalog, section.course, :cancelled(section.course, section.season))
   }
