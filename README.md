@@ -1,6 +1,6 @@
 # Students Through a Curriculum
 
-A library for Go that moves invented students through prerequisites, corequisites, full classes and failed courses, term by term, and shows which scheduling decisions delay graduation most.
+A library for Go that moves invented students through prerequisites, corequisites, full or cancelled classes and failed courses, term by term, and shows which scheduling decisions delay graduation most.
 
 ## Try it
 It needs Stet, Go 1.24 or later, and a C compiler for cgo.
@@ -53,6 +53,22 @@ A course's `corequisites` are in groups, like its prerequisites. A student needs
 ```
 
 These two list each other, so a student gets both or neither, and one who fails just one of them can repeat it alone. If only Lab lists Lec, the lecture may also be taken first. Either way, the fix for Lab's missing season is "offer Lab in fall, with Lec", and its `With` lists the lecture.
+
+## A class that's too small
+A section may have a `min_enrollment`, which is 0 if it's left out, and can't be more than its capacity.
+
+```json
+{"id": "F1", "season": "fall", "capacity": 40, "min_enrollment": 10}
+```
+
+Students register without knowing what will run. Once they all have, a class with fewer students than its minimum is cancelled for that term. All cohorts count together, and each section counts separately.
+
+- Its students go without it, and get nothing in its place. It isn't on their record. They also lose any class that needed it as a corequisite, which may leave that one too small in turn.
+- They then choose courses as if they'd failed it, so a second cancellation puts them off an elective. It isn't a failure for a change of major.
+- A term that it costs them is blamed on the cause `cancelled`, which reads "Statics was cancelled in fall".
+- A section that a fix changes or repeats keeps its minimum, so a new class that wouldn't run saves nothing. Peak enrollment counts only classes that ran.
+
+Only the scenario's cohorts count toward a minimum. So the last few students to need a course may never get it, unless you add later cohorts. The sample has no minimums.
 
 ## Call it from Go
 Build the library as above, and then point your module at the folder go/:
@@ -115,7 +131,7 @@ func main() {
 - A student moves as many classes as it takes to get around a clash. That search is exact if they'd end up with at most eight classes. With more, it tries every move of one class and then up to 1,000 sections, so it may miss a timetable. Eight classes that each have many overlapping sections, and don't quite fit, can take milliseconds for each student.
 - `ParseScenario` reads a scenario from JSON, such as [the sample](go/cmd/planner/college.json).
 
-[go/scenario.go](go/scenario.go) describes the input, which has no place for a real student's record. [NOTES.md](NOTES.md) says how the students behave. A run of 20,000 students through 1,000 courses takes about 11 seconds and 400 MB, and each fix is one more run.
+[go/scenario.go](go/scenario.go) describes the input, which has no place for a real student's record. [NOTES.md](NOTES.md) says how the students behave. A run of 20,000 students through 1,000 courses takes about 10 seconds and 450 MB, and each fix is one more run.
 
 Corequisites cost more. In that university, with a lab for every fifth course, a student takes about 4 times as long, or 10 times if lectures and labs list each other, and 20 if each lecture has a choice of two. The search among choices of corequisite is exact, so 40 courses that all lead to each other by such choices can take a second for each student.
 
@@ -125,6 +141,7 @@ These are proved of every simulated student's record, in each run that returns:
 - Nobody is in a class unless each group of its corequisites has a course that they passed earlier or are taking that term.
 - Nobody is in two classes that share a minute.
 - No class has more students than seats, or any outside its season.
+- No class runs with fewer students than its minimum.
 - Nobody takes more credits in a term than their cohort's limit.
 - Nobody takes a course that they've passed, and their credits count each passed course once.
 - Each term's classes are part of a plan from which no one course could be left out and still leave enough for the student's degree at the time. That the plan itself is enough is checked each time that one is made. That none could be left out is only tested where courses list each other as corequisites, with a choice among them, and those that are passed or planned couldn't all share a term.
@@ -136,7 +153,8 @@ The proofs start from the catalog that was read, and end before the report is wr
 
 These are only tested, mostly over small random colleges:
 - Reading a scenario and writing a report, with its dates and summaries. An audit that shares no code with the library checks the rules above again, from the names in the report.
-- That a student takes each planned course that they can, and graduates if there's a way around the courses that are closed to them. A search of every set of courses says whether there is. Courses that can only be taken together and always clash aren't closed, so they may keep a student from graduating.
+- That a student only loses a class if it's too small, or they've lost its corequisite. A slow model says which classes are left. What they choose after a cancellation is mostly tested by examples.
+- That a student registers for each planned course that they can, and, where there are no minimums, graduates if there's a way around the courses that are closed to them. A search of every set of courses says whether there is. Courses that can only be taken together and always clash aren't closed, so they may keep a student from graduating.
 - That courses which only each other depend on are left out of a plan, and that a scenario is refused just if it has a course that nobody could take.
 - That a student takes another choice of corequisite if one fits. A search of every choice says whether one does, where the degree needs just the one course.
 - That a student of up to eight classes is only turned away for a clash if no choice of open sections would fit. A search of every choice says whether one would.
@@ -148,4 +166,4 @@ These are only tested, mostly over small random colleges:
 - Which courses students prefer, when else they may waste one, the order of registration, and the rates of passing and changing major.
 - The Go package, and that a run repeats exactly.
 
-These are checked at run time, and a fault in one ends the call with an error: indexes, arithmetic, that each new plan is enough to graduate, that a rearranged timetable has a section of each course, that no requirement counts a course twice, and that the catalog's courses list only their own sections.
+These are checked at run time, and a fault in one ends the call with an error: indexes, arithmetic, that each new plan is enough to graduate, that a rearranged timetable has a section of each course, that a class that's lost for want of a corequisite has a cancellation behind it, that no requirement counts a course twice, and that the catalog's courses list only their own sections.

@@ -27,7 +27,8 @@ type Fix struct {
 	ExtraTermsSaved int      `json:"extra_terms_saved"`
 	MoreOnTime      int      `json:"more_on_time"`
 	MoreGraduated   int      `json:"more_graduated"`
-	// With the fix, the most students who took Course itself in that season of any one year.
+	// With the fix, the most students who took Course itself in that season of any one year. A
+	// cancelled class doesn't count.
 	PeakEnrollment int `json:"peak_enrollment"`
 }
 

@@ -50,7 +50,7 @@ type Term struct {
 	Classes []Class `json:"classes"`
 }
 
-// Class is one attempt at a course.
+// Class is one attempt at a course. One that was lost to a cancellation isn't on the record.
 type Class struct {
 	Course  string `json:"course"`
 	Section string `json:"section"`
