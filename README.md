@@ -144,12 +144,14 @@ These are proved of every simulated student's record, in each run that returns:
 - No class runs with fewer students than its minimum.
 - Nobody takes more credits in a term than their cohort's limit.
 - Nobody takes a course that they've passed, and their credits count each passed course once.
-- Each term's classes are part of a plan from which no one course could be left out and still leave enough for the student's degree at the time. That the plan itself is enough is checked each time that one is made. That none could be left out is only tested where courses list each other as corequisites, with a choice among them, and those that are passed or planned couldn't all share a term.
+- A student only takes classes that are in their plan, and no one course could be left out of that plan and still earn their degree. The second part has a gap, which is given below.
 - A student graduates in exactly the first term when they meet every requirement that's in force for their catalog year. A change of major never takes a finished degree away.
 - The run has just the students of the scenario's cohorts. Each starts in their cohort's year, season and major, and is followed until they graduate or reach their last allowed term.
-- A student has as many obstacles as extra terms.
+- Each extra term is blamed on just one obstacle. That it's the right one is only tested.
 
-The proofs start from the catalog that was read, and end before the report is written. They'd also hold if nobody were ever given a class. The compiler sees to it that a run uses no clock, file or outside source of chance.
+The proofs cover the simulation itself, and not reading your scenario, making a fix's change or writing the report. They don't say that a student gets the classes that they could have, so they'd hold even if nobody were ever given a class. The compiler sees to it that a run uses no clock, file or outside source of chance.
+
+The gap comes up where courses list each other as corequisites and offer a choice, such as a lecture with either of two labs. Those that a student has passed or planned may add up to more than a term's credits, or have seats in no common season. For that student, it's only tested that their plan has no spare course of any kind.
 
 These are only tested, mostly over small random colleges:
 - Reading a scenario and writing a report, with its dates and summaries. An audit that shares no code with the library checks the rules above again, from the names in the report.
