@@ -37,7 +37,7 @@ pub fn tally(input: Scenario) -> List<Text> {
   Set.of(found).keys().sorted().map(taken => "{found.count(it => it == taken)} {taken}")
 }
 
-fn in_either_order(courses: [Course]) -> List<Course> { each(copy courses, courses.reversed()) }
+pub fn in_either_order(courses: [Course]) -> List<Course> { each(copy courses, courses.reversed()) }
 
 test "a lab is taken with its lecture, which isn't repeated unless it's needed" (seed: u64) {
   (pass_rate, credits) = each((1.0, 7), (0.0, 4))
