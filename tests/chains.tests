@@ -1,9 +1,17 @@
 // Checks that a chain runs through the planned choice that a student could finish soonest.
 
+import ./audit { any_college, course_named, with_nothing_in_the_way }
+import ./colleges { random_college, with_corequisites, with_long_core, with_more_circles }
 import ./corequisites { in_either_order, tally, with_fall_seats }
 import ./obstacles { blame, in_spring }
+import ./plans { names_of, passed_before }
+import ./reach { meets, soonest_terms }
 import ./spare { histories, hundred_students, open }
 import /curriculum { simulate_scenario }
+import /model/campus { Turn, watch_run }
+import /model/catalog { Catalog }
+import /model/load
+import /model/plan { Plan }
 import /model/samples { all_of, going_with }
 import /model/scenario { Course, Scenario }
 
@@ -64,4 +72,68 @@ test "a chain that doesn't exist makes no course more urgent" (seed: u64) {
   courses = in_either_order(maths[..] + others)
   input = hundred_students(seed, courses, [all_of("B C D Calc2 Stats")], 7, max_credits: 3)
   expect histories(input).all(taken => taken.starts_with("A/Calc1/"))
+}
+
+// A student's planned courses, each with the first term in which they could finish it.
+type Schedule { terms: Map<Text, Int>, passed: Set<Text> }
+
+// Whether the course is in a group that isn't met yet, and no other could meet that one sooner.
+fn Schedule.is_soonest_in(self, groups: [List<Text>], name: Str) -> Bool {
+  groups.any(group => {
+    group.has(name)
+      and not meets([group], @passed)
+      and group.filter_map(it => @terms.get(it)).min() == @terms[name]
+  })
+}
+
+// The longest chain from this course through the others, where each is a soonest choice of the
+// next.
+fn Schedule.chain_from(self, input: Scenario, first: Str, others: [Text]) -> Int {
+  rest = others.filter(name => name != first)
+  chains = rest.filter_map(name => {
+    course = course_named(input, name)
+    is_before = @is_soonest_in(course.prerequisites, first)
+    if not is_before and not @is_soonest_in(course.corequisites, first) { return none }
+    Int(is_before) + @chain_from(input, name, rest)
+  })
+
+  chains.max() else 1
+}
+
+fn check_chains(input: Scenario, offered: Catalog, turn: Turn, plan: Plan) {
+  planned = names_of(offered, plan.steps.map(step => step.course))
+  passed = Set.of(passed_before(offered, turn))
+  schedule = Schedule { terms: soonest_terms(input, turn.student.cohort, planned, passed), passed }
+
+  // There's no soonest way to a course that can never be had.
+  if schedule.terms.size < planned.size { return }
+
+  for at, step in plan.steps {
+    expect step.chain <= schedule.chain_from(input, planned[at], planned)
+  }
+
+  // A corequisite adds no term to a chain, even one that has to be taken a term ahead.
+  if planned.all(name => course_named(input, name).corequisites.is_empty()) {
+    expect schedule.terms.values().max() == Int(plan.steps[0].chain)
+  }
+}
+
+fn check_every_plan(input: Scenario) {
+  offered = load.read_catalog(input)
+  for turn in watch_run(offered, input).flat_map(turns => turns) {
+    check_chains(input, offered, turn, turn.student.plan)
+    check_chains(input, offered, turn, turn.choice.plan)
+  }
+}
+
+test "each chain of every plan runs through the choices that could be finished soonest" (
+  seed: u64,
+) {
+  check_every_plan(any_college(seed))
+}
+
+test "so it does where students plan many such choices" (seed: u64) {
+  college = with_long_core(with_more_circles(random_college(seed)))
+  input = each(college, with_corequisites(college))
+  check_every_plan(each(input, with_nothing_in_the_way(input)))
 }

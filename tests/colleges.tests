@@ -124,6 +124,18 @@ pub fn with_core(college: Scenario) -> Scenario {
   input
 }
 
+// The same college, where each degree requires about half of the courses, so that students often
+// plan several that would meet one prerequisite.
+pub fn with_long_core(college: Scenario) -> Scenario {
+  var rng = random.stream(college.seed, 9), input = copy college
+  names = college.courses.map(course => course.id)
+  for edit degree in input.degrees {
+    degree.requirements.push(Requirement { courses: rng.sample(names, names.size / 2 + 1) })
+  }
+
+  input
+}
+
 // The same college, where each degree also needs one of two new courses. One has many prerequisites
 // side by side, and the other has a chain, so either may be the quicker.
 pub fn with_wide_route(college: Scenario) -> Scenario {

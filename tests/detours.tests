@@ -3,8 +3,7 @@
 import ./audit { any_college, course_named, credits_of, passed_in_first }
 import ./obstacles { chain_from }
 import ./plans { is_enough, names_of, passed_before }
-import ./reach { meets, within_reach }
-import ./retired { is_open }
+import ./reach { is_open, meets, within_reach }
 import ./spare { credits_from, histories, hundred_students, open }
 import /curriculum { simulate_scenario }
 import /model/campus { Turn, watch_run }

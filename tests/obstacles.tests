@@ -8,7 +8,7 @@ import ./audit {
 import ./minimums { as_registered }
 import ./plans { names_of }
 import ./spare { credits_from, hundred_students, open }
-import ./reach { any_set, total_credits }
+import ./reach { any_set, soonest_terms, total_credits }
 import ./routes { Route, courses_named, includes, plans_after }
 import /curriculum { rank_fixes, simulate_scenario }
 import /model/campus { Turn, watch_run }
@@ -77,7 +77,9 @@ fn was_too_long(input: Scenario, case: Case, obstacle: NamedObstacle, terms: Int
   }
 
   first = obstacle.course else return false
+  soonest = soonest_terms(input, case.cohort, plan, Set())
   obstacle.cause is :prerequisites
+    and not plan.all(name => soonest.has(name) and soonest[name] <= terms)
     and plan.has(first)
     and course_named(input, first).prerequisites.is_empty()
     and chain_from(input, first, plan, Set()) > terms

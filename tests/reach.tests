@@ -36,6 +36,10 @@ pub fn any_set(
 
 pub fn total_credits(courses: [Course]) -> Int { courses.sum(course => Int(course.credits)) }
 
+pub fn is_open(course: Course, cohort: Cohort) -> Bool {
+  course.credits <= cohort.max_credits and course.sections.any(section => section.capacity > 0)
+}
+
 fn could_share_term(input: Scenario, cohort: Cohort, courses: [Course]) -> Bool {
   courses.size == 1
     or (total_credits(courses) <= cohort.max_credits and input.seasons.any(season => {
@@ -71,6 +75,36 @@ pub fn within_reach(
     if next.is_empty() { return taken }
     taken.add_all(ids_of(next))
   }
+}
+
+// The first term in which each of these courses could be finished, counting from 1, by a student who
+// has `passed` others and takes all that they can. It leaves out any that they could never reach.
+pub fn soonest_terms(
+  input: Scenario,
+  cohort: Cohort,
+  courses: [Text],
+  passed: Set<Text>,
+) -> Map<Text, Int> {
+  var terms = Map<Text, Int>(), taken = passed
+  for term in 1..=courses.size {
+    ready = input.courses.filter(course => {
+      courses.has(course.id)
+        and is_open(course, cohort)
+        and not taken.has(course.id)
+        and meets(course.prerequisites, taken)
+    })
+
+    next = ready.filter(course => {
+      others = ready.filter(it => it.id != course.id)
+      meets(course.corequisites, taken)
+        or any_set([course], others, taken, set => could_share_term(input, cohort, set))
+    })
+
+    for course in next { terms[course.id] = term }
+    taken.add_all(ids_of(next))
+  }
+
+  terms
 }
 
 pub fn can_all_be_taken(input: Scenario) -> Bool {

@@ -3,7 +3,7 @@
 import random
 import ./audit { college_without_minimums, finishes, with_nothing_in_the_way }
 import ./colleges { random_college, with_corequisites, with_more_choice, with_more_circles }
-import ./reach { ids_of, within_reach }
+import ./reach { ids_of, is_open, within_reach }
 import /curriculum { simulate_scenario }
 import /model/scenario { Cohort, Course, Scenario }
 
@@ -21,10 +21,6 @@ fn with_closed_courses(college: Scenario) -> Scenario {
   }
 
   input
-}
-
-pub fn is_open(course: Course, cohort: Cohort) -> Bool {
-  course.credits <= cohort.max_credits and course.sections.any(section => section.capacity > 0)
 }
 
 // The courses that a student of this cohort has any way to take.
