@@ -38,6 +38,7 @@ Choosing courses
 - A corequisite isn't spare if the other choice that's planned could only be taken with the course, and can't share a term with it.
 - Where either of two courses could go, but not both, they keep the one that they'd prefer as an elective.
 - They try first for the course that starts the longest chain. Ties go to the one that directly unlocks more, then to a required one, and then to the one that's offered in fewer seasons.
+- Where a student plans several courses that would each meet a prerequisite or a corequisite, the chain runs through the one that they could finish soonest, both in choosing courses and in blame. That's the one with the shortest chain behind it, however often they've failed it. One that's closed to them comes last, and of two with equal chains, one that can't be had this term is the later.
 - A corequisite adds no term to a chain, though its own prerequisites do. It's at least as urgent as the course that needs it. Otherwise students choose among corequisites, and avoid needless ones, as they do prerequisites.
 - Among electives they take the one with the shortest chain of prerequisites left, and then follow their own random taste. Any course may fill out a degree's total credits.
 - They don't plan a prerequisite just for an elective, or for one choice of prerequisite, if another would do whose own prerequisites they've passed or must take anyway, and their best case would be no longer by it. That other one mustn't be closed to them, or add a course that they've failed more than once to the route.

@@ -8,9 +8,18 @@ const course_effort = 2
 const impossible_effort = 1 << 32
 const unknown_effort = Int.max_value()
 
+// A route has at most one wait, at its start.
+fn has_wait(effort: Int) -> Bool { effort % course_effort == waiting_effort }
+
 // For each course, how hard it is for the student to get through it from here. That's at least as
-// hard as the easiest in each group of its corequisites.
-fn efforts(catalog: Catalog, student: Student, is_blocked: fn(CourseId) -> Bool) -> List<Int> {
+// hard as the easiest in each group of its corequisites. Each course on the way adds its `own`
+// effort, and one that has none is no way through.
+fn efforts(
+  catalog: Catalog,
+  student: Student,
+  own: fn(CourseId) -> Int?,
+  is_blocked: fn(CourseId) -> Bool,
+) -> List<Int> {
   var efforts = List.filled(catalog.courses.size, unknown_effort), first = 0
   loop {
     var is_settled = true
@@ -18,12 +27,13 @@ fn efforts(catalog: Catalog, student: Student, is_blocked: fn(CourseId) -> Bool)
       if catalog.courses[id].cluster is some(at) {
         cluster = catalog.clusters[at]
         if id != cluster.courses[0] { continue }
-        alone = cluster.courses.map(it => effort_alone(catalog, student, it, efforts, is_blocked))
+        alone =
+          cluster.courses.map(it => effort_alone(catalog, student, it, efforts, own, is_blocked))
         if lower_efforts(catalog, student, cluster, alone, edit efforts) { is_settled = false }
         continue
       }
 
-      var effort = effort_alone(catalog, student, id, efforts, is_blocked)
+      var effort = effort_alone(catalog, student, id, efforts, own, is_blocked)
       if effort > 0 {
         effort = max(effort, effort_to_meet(catalog.courses[id].corequisites, efforts))
       }
@@ -45,10 +55,12 @@ fn effort_alone(
   student: Student,
   id: CourseId,
   efforts: [Int],
+  own: fn(CourseId) -> Int?,
   is_blocked: fn(CourseId) -> Bool,
 ) -> Int {
   if student.transcript.has_passed(id) { return 0 }
 
+  effort = own(id) else return unknown_effort
   course = catalog.courses[id]
   before = effort_to_meet(course.prerequisites, efforts)
   if before == unknown_effort { return unknown_effort }
@@ -62,7 +74,7 @@ fn effort_alone(
     0
   }
 
-  before + wait + own_effort(student, id)
+  before + wait + effort
 }
 
 fn effort_to_meet(groups: [List<CourseId>], efforts: [Int]) -> Int {

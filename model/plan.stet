@@ -4,7 +4,7 @@ part corequisites, detours, efforts
 
 import graph
 import ./catalog { Catalog, Cluster, Course, CourseId, Requirement }
-import ./route { Route, covers, in_order_of_taking, keeping_corequisites }
+import ./route { covers, in_order_of_taking, keeping_corequisites }
 import ./spare {
   covered_courses, could_graduate, has_enough_among, is_enough, is_spare, spare_courses,
 }
@@ -189,6 +189,7 @@ pub fn Plan.new(
   // A course that they already have a seat in is no wait, however little room they have left.
   for id in enrolled { draft.efforts[id] = own_effort(student, id) }
   var spare = draft.drop_spare_courses(catalog, student, requirements)
+  if draft.has_late_link(catalog, student) { draft.relink(catalog, student) }
   while draft.without_a_detour(catalog, student) is some(shorter) {
     decreases draft.steps.size
 
@@ -249,7 +250,7 @@ fn Draft.new(catalog: Catalog, student: Student, is_blocked: fn(CourseId) -> Boo
   claim result.is_in_step(catalog, student.transcript) and result.steps.is_empty()
 
   Draft {
-    efforts: efforts(catalog, student, is_blocked),
+    efforts: efforts(catalog, student, id => own_effort(student, id), is_blocked),
     is_passed: student.transcript.is_passed,
     is_covered: student.transcript.is_passed,
   }
@@ -429,30 +430,62 @@ fn Draft.drop_spare_courses(
   spare.filter(id => @is_passed[id])
 }
 
+// How soon each course could be finished by way of the planned courses alone, on the scale of
+// efforts. Failures make no difference to that. Returns none if no group has two planned courses to
+// compare.
+fn Draft.finishing_times(self, catalog: Catalog, student: Student) -> List<Int>? {
+  has_choice = @steps.any((id, _) => {
+    course = catalog.courses[id]
+    course.prerequisites.any(group => @has_choice_in(group))
+      or course.corequisites.any(group => @has_choice_in(group))
+  })
+
+  if not has_choice { return none }
+  efforts(
+    catalog,
+    student,
+    id => if @is_covered[id] { course_effort } else { none },
+    id => has_wait(@efforts[id]),
+  )
+}
+
+fn Draft.has_choice_in(self, group: [CourseId]) -> Bool {
+  group.count(id => @is_covered[id]) > 1 and not group.any(id => @is_passed[id])
+}
+
+// A course is linked as soon as it's planned, and a later choice may meet the same group sooner.
+fn Draft.has_late_link(self, catalog: Catalog, student: Student) -> Bool {
+  times = @finishing_times(catalog, student) else return false
+  @links.any(link => link.groups(catalog).any(group => {
+    @has_choice_in(group) and group.any(id => times[id] < times[link.needed])
+  }))
+}
+
 // Works out afresh which of the planned courses each one is waiting for.
 fn Draft.relink(edit self, catalog: Catalog, student: Student) {
   proved require @is_in_step(catalog, student.transcript)
   claim @is_in_step(catalog, student.transcript)
 
   @links.clear()
+  times = @finishing_times(catalog, student) else @efforts
   stages = in_order_of_taking(catalog, @is_passed, covered_courses(@is_covered))
   for course in reverse stages.keys() {
     if not @steps.has(course) { continue }
     for group in catalog.courses[course].prerequisites {
-      @link(stages, course, group, is_corequisite: false)
+      @link(times, course, group, is_corequisite: false)
     }
 
     for group in catalog.courses[course].corequisites {
-      @link(stages, course, group, is_corequisite: true)
+      @link(times, course, group, is_corequisite: true)
     }
   }
 }
 
-// Links a course to the easiest of a group that comes in time, unless one has been passed.
-fn Draft.link(edit self, stages: Route, course: CourseId, group: [CourseId], is_corequisite: Bool) {
+// Links a course to the one of a group that could be finished soonest, and then to the easiest,
+// unless one has been passed.
+fn Draft.link(edit self, times: [Int], course: CourseId, group: [CourseId], is_corequisite: Bool) {
   if group.any(id => @is_passed[id]) { return }
-  end = stages[course] + Int(is_corequisite)
-  needed = group.filter(id => stages.has(id) and stages[id] < end).min_by(id => @efforts[id])
+  needed = group.filter(id => @is_covered[id]).min_by(id => (times[id], @efforts[id]))
     else panic("a plan has the prerequisites and corequisites of its courses")
   if not @steps[course].is_elective { @steps[needed].is_elective = false }
   @links.push(Link { course, needed, is_corequisite })

@@ -12,7 +12,7 @@ import /model/campus { Turn, watch_run }
 import /model/catalog { Catalog }
 import /model/load
 import /model/plan { Plan }
-import /model/samples { all_of, going_with }
+import /model/samples { all_of, going_with, one_of }
 import /model/scenario { Course, Scenario }
 
 fn calculus(seed: u64, calc1: Course, before_stats: Str) -> Scenario {
@@ -74,6 +74,14 @@ test "a chain that doesn't exist makes no course more urgent" (seed: u64) {
   expect histories(input).all(taken => taken.starts_with("A/Calc1/"))
 }
 
+// A and B are as easy, until A is refused.
+test "an open choice could be finished sooner than one that was refused" (seed: u64) {
+  retired = Course { ..open("R"), sections: [] }
+  courses = [in_spring(open("A")), open("B"), retired, open("F"), open("X", after: "A|B")]
+  input = hundred_students(seed, courses, [all_of("A F X"), one_of("B R")], 8, max_credits: 3)
+  expect histories(input).all(taken => taken.starts_with("B/"))
+}
+
 // A student's planned courses, each with the first term in which they could finish it.
 type Schedule { terms: Map<Text, Int>, passed: Set<Text> }
 
@@ -122,7 +130,9 @@ fn check_every_plan(input: Scenario) {
   offered = load.read_catalog(input)
   for turn in watch_run(offered, input).flat_map(turns => turns) {
     check_chains(input, offered, turn, turn.student.plan)
-    check_chains(input, offered, turn, turn.choice.plan)
+    if turn.choice.plan != turn.student.plan {
+      check_chains(input, offered, turn, turn.choice.plan)
+    }
   }
 }
 

@@ -1,6 +1,7 @@
 // Finds the courses that a student could take, by trying each set of them as one term's classes. It
 // shares no code with the library.
 
+import graph
 import /model/scenario { Cohort, Course, Scenario }
 
 pub fn meets(groups: [List<Text>], courses: Set<Text>) -> Bool {
@@ -77,14 +78,22 @@ pub fn within_reach(
   }
 }
 
-// The first term in which each of these courses could be finished, counting from 1, by a student who
-// has `passed` others and takes all that they can. It leaves out any that they could never reach.
+// For each course, those that its corequisites lead to, along with itself.
+fn corequisites_reached(input: Scenario) -> Map<Text, Set<Text>> {
+  listed = Map.of(input.courses, it => (it.id, it.corequisites.flat_map(group => group)))
+  Map.of(input.courses, it => (it.id, graph.reachable([it.id], name => listed[name])))
+}
+
+// The first term in which each of these courses could be finished, counting from 1, by a student
+// who has `passed` others and takes all that they can. Only courses whose corequisites lead to
+// each other have to fit in a term. It leaves out any that the student could never reach.
 pub fn soonest_terms(
   input: Scenario,
   cohort: Cohort,
   courses: [Text],
   passed: Set<Text>,
 ) -> Map<Text, Int> {
+  reached = corequisites_reached(input)
   var terms = Map<Text, Int>(), taken = passed
   for term in 1..=courses.size {
     ready = input.courses.filter(course => {
@@ -96,10 +105,15 @@ pub fn soonest_terms(
 
     next = ready.filter(course => {
       others = ready.filter(it => it.id != course.id)
-      meets(course.corequisites, taken)
-        or any_set([course], others, taken, set => could_share_term(input, cohort, set))
+      meets(course.corequisites, taken) or any_set([course], others, taken, set => {
+        set.all(one => {
+          bound = set.filter(it => reached[one.id].has(it.id) and reached[it.id].has(one.id))
+          could_share_term(input, cohort, bound)
+        })
+      })
     })
 
+    if next.is_empty() { break }
     for course in next { terms[course.id] = term }
     taken.add_all(ids_of(next))
   }
