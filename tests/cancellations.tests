@@ -10,7 +10,7 @@ import /model/samples { all_of, going_with, one_of, section }
 import /model/scenario { Cohort, Course, Degree, MajorChange, Scenario, Section }
 
 // The same course, where each section in these seasons has this minimum.
-fn with_minimum(course: Course, minimum: Int, seasons: Str = "fall") -> Course {
+pub fn with_minimum(course: Course, minimum: Int, seasons: Str = "fall") -> Course {
   var changed = copy course
   for edit class in changed.sections {
     if seasons.contains(class.season) { class.min_enrollment = u32(minimum) }
