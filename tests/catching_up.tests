@@ -1,12 +1,24 @@
 // Checks who's blamed when a student's classes would have made up a lost term, and then went wrong.
 
+import ./audit { any_college, finishes }
 import ./cancellations { with_minimum }
 import ./chains { terms_lost_in }
+import ./colleges {
+  random_college, with_corequisites, with_major_changes, with_minimums, with_more_choice,
+  with_wide_route,
+}
 import ./obstacles { blame, in_spring }
+import ./plans { names_of, passed_before }
 import ./spare { history, hundred_students, open }
 import /curriculum { simulate_scenario }
+import /model/campus { Turn, watch_run }
+import /model/catalog { Catalog }
+import /model/delays { Delay }
+import /model/load
+import /model/plan { Plan }
 import /model/samples { all_of, one_of }
 import /model/scenario { Course, Degree, MajorChange, Scenario }
+import /model/student { Student }
 
 // Those who'd like P have a credit too many in their first plan, and take Q.
 fn one_full_term(seed: u64, a: Course) -> Scenario {
@@ -64,4 +76,104 @@ test "a term that the next plan saves is lost to a failure in the same term" (se
 
   input.courses[0].pass_rate = 0.5
   expect blames_only(input, "failed Z")
+}
+
+fn is_mishap_in(delay: Delay, term: Int) -> Bool {
+  delay.term == term and delay.obstacle is :failed(_) | :cancelled(..) | :major_change(_)
+}
+
+test "if a term's classes would finish the degree, any later term is blamed on their mishap" (
+  seed: u64,
+) {
+  input = any_college(seed)
+  offered = load.read_catalog(input)
+  for turns in watch_run(offered, input) {
+    for term in 1..turns.size {
+      Turn { student, choice, .. } = turns[term - 1]
+      record = student.transcript
+      hoped = passed_before(offered, turns[term - 1])
+        + names_of(offered, choice.timetable.courses(offered))
+      major = offered.major_name(record.degree)
+      if not finishes(input, major, record.catalog_year, Set.of(hoped)) { continue }
+
+      later = turns[term].student.delays.extra_terms[max(0, term - student.cohort.planned_terms)..]
+      expect later.all(delay => is_mishap_in(delay, term))
+    }
+  }
+}
+
+// The same college, where any class that has a seat has one for everyone. So no student's classes
+// depend on another's.
+fn with_seats_for_all(college: Scenario) -> Scenario {
+  var input = copy college
+  for edit course in input.courses {
+    for edit section in course.sections {
+      if section.capacity > 0 { section.capacity = 99 }
+    }
+  }
+
+  input
+}
+
+// The same college, where nobody fails, loses a class or changes major.
+fn without_mishaps(college: Scenario) -> Scenario {
+  var input = Scenario { ..college, major_changes: [] }
+  for edit course in input.courses {
+    course.pass_rate = 1.0
+    for edit section in course.sections { section.min_enrollment = 0 }
+  }
+
+  input
+}
+
+fn turns_in(input: Scenario) -> List<List<Turn>> { watch_run(load.read_catalog(input), input) }
+
+// Whether the student failed or lost a class, or changed major, between this turn and the next.
+fn had_mishap(turn: Turn, next: Turn) -> Bool {
+  term = next.student.transcript.terms.last() else panic("they've had a term")
+  term.passed.size < turn.choice.timetable.sections.size or term.next_degree != term.degree
+}
+
+// How many extra terms the student's plan comes to, as they come to register.
+fn extra_terms_ahead(turn: Turn) -> Int {
+  Student { cohort, plan, transcript, .. } = turn.student
+  forecast = transcript.terms.size + plan.terms_needed(cohort.max_credits)
+  min(forecast, Int(cohort.max_terms)) - cohort.planned_terms
+}
+
+// Whether the `lucky` plan is what one of these comes to, once the turn's classes are passed.
+fn is_left_of(offered: Catalog, lucky: Plan, turn: Turn, plans: [Plan]) -> Bool {
+  enrolled = turn.choice.timetable.courses(offered)
+  plans.any(plan => {
+    left = plan.steps.map(step => step.course).filter(id => not enrolled.has(id))
+    Set.of(left) == Set.of(lucky.steps.map(step => step.course))
+  })
+}
+
+// Up to a student's first mishap, the two runs are the same. A plan that they'd only have thought
+// of without it doesn't count.
+fn check_first_mishaps(input: Scenario) {
+  offered = load.read_catalog(input)
+  lucky_runs = turns_in(without_mishaps(input))
+  for number, turns in turns_in(input) {
+    mishaps = List.filled_by(turns.size - 1, at => had_mishap(turns[at], turns[at + 1]))
+    at = mishaps.find(true) else continue
+    lucky = lucky_runs[number].get(at + 1)?.student else continue
+    next = turns[at + 1].student
+    is_same_major = next.transcript.degree == lucky.transcript.degree
+    plans = [turns[at].choice.plan] + if is_same_major { [next.plan][..] } else { [] }
+    if not is_left_of(offered, lucky.plan, turns[at], plans) { continue }
+
+    without = lucky.delays.extra_terms.size
+    if without < min(extra_terms_ahead(turns[at]), next.delays.extra_terms.size) {
+      expect next.delays.extra_terms[without..].all(delay => is_mishap_in(delay, at + 1))
+    }
+  }
+}
+
+test "a term that a student makes up without their mishap is blamed on it" (seed: u64) {
+  plain = random_college(seed)
+  college = each(with_more_choice(plain), with_wide_route(plain))
+  input = with_seats_for_all(each(college, with_corequisites(college)))
+  check_first_mishaps(with_minimums(with_major_changes(input)))
 }
