@@ -75,6 +75,7 @@ Cancelling
 
 Obstacles
 - A term is lost when the student's best case, which is the longer of their longest chain and their credits at a full load, slips further past their planned terms. If they catch up, the latest lost term is taken back.
+- If a student's choice of classes makes up a lost term, it's taken back before that term's failures, cancellations or change of major count. One of those is then blamed for any term that they cost. The classes make it up if passing them all would have, by the plan that the student registered with or by their next one in the same major. A shorter plan that they'd only have found by passing doesn't count.
 - The blame goes to a change of major in that term, or else to what held up a chain that had no term to spare, or else to the setback so far that wasted most credits. An earlier change of major wasted the credits that it added to those still needed.
 - A refused course counts as kept out by the credit limit if it wouldn't have fitted beside the student's classes that start a chain at least as long as its own, apart from those that replaced it. So do courses that wait for a prerequisite, if none of them would have fitted in the term's unused credits. A chain that was too long from the start is still blamed in term 0.
 - A class replaced a refused course if it came into the plan afterward, and the student could have done without it if that course alone hadn't been refused.

@@ -125,6 +125,7 @@ func main() {
 ```
 
 - `Simulate` gives graduation times, each student's record, and one obstacle for each extra term. That's the obstacle that tipped the student over, though earlier ones may have used up their spare time.
+- A term that's lost in term 0 speaks of a student's first plan, which was already too long. The degree may have a shorter one. If their choice of classes makes that term up, it's taken back, and a failure, a cancellation or a change of major that costs it again takes the blame.
 - `RankFixes` measures what a scheduling decision costs, by running the same students again with it reversed. Savings don't add up, since each fix is tried alone, and a small one may be noise, so try another `Seed`. Added seats are unlimited and draw students who want electives too, so read that saving beside its `PeakEnrollment`.
 - A student plans no course that they could do without, but doesn't search for the shortest way to graduate. So their plan may be longer than the best one.
 - A student who's refused a course nearly always finds an open substitute, but one is missed on rare occasions. That happens when replacing one course makes another class spare, and their plans go round in a circle.

@@ -337,7 +337,23 @@ fn attend(catalog: Catalog, edit student: Student, registration: Registration, t
   }
 
   student.delays.note_setbacks(catalog, student.transcript, registration, old_plan, student.plan)
-  student.delays.update(student.cohort, terms, terms_left(student))
+  hoped_left = hoped_terms_left(catalog, student, choice, has_changed_major)
+  student.delays.update(student.cohort, terms, terms_left(student), hoped_left)
+}
+
+// The terms that the student would have left had they passed all that they chose, and kept their
+// major. Either the plan that they registered by or their next one may have made up a term.
+fn hoped_terms_left(
+  catalog: Catalog,
+  student: Student,
+  choice: Choice,
+  has_changed_major: Bool,
+) -> Int {
+  chosen = choice.timetable.courses(catalog)
+  limit = student.cohort.max_credits
+  by_choice = choice.plan.terms_after(catalog, chosen, limit)
+  if has_changed_major or student.transcript.is_graduated { return by_choice }
+  min(by_choice, student.plan.terms_after(catalog, chosen, limit))
 }
 
 fn terms_left(student: Student) -> Int {

@@ -2,7 +2,8 @@
 //
 // After each term, the student's plan gives a forecast of how many terms they'll need in all, if
 // nothing else goes wrong. Each time that it slips further past their planned terms, the new extra
-// term is put down to one obstacle. If they catch up, the latest extra term is taken back.
+// term is put down to one obstacle. If they catch up, the latest extra term is taken back. So it is
+// if their classes would have caught up but for a mishap, which is then blamed in its place.
 
 import ./cancel { Registration }
 import ./catalog { Catalog, CourseId, MajorId }
@@ -232,12 +233,22 @@ fn replacements(
 }
 
 // Takes the forecast at the end of a term, which is that the student needs `terms_left` more.
-pub fn Delays.update(edit self, cohort: Cohort, term: Size, terms_left: Int) {
+// They'd have needed `hoped_left` but for the term's mishaps.
+pub fn Delays.update(edit self, cohort: Cohort, term: Size, terms_left: Int, hoped_left: Int) {
   claim @extra_terms.size == extra_term_count(cohort, term + terms_left)
 
   count = extra_term_count(cohort, term + terms_left)
+  hoped = extra_term_count(cohort, term + hoped_left)
+  if hoped < min(count, @extra_terms.size)
+      and @take_culprit(term, hoped_left + 1, delay => delay.is_mishap_in(term)) is some(mishap) {
+    @extra_terms.truncate(hoped)
+    @extra_terms.grow_to(count, mishap)
+  }
+
   if count > @extra_terms.size {
-    @extra_terms.grow_to(count, @take_culprit(term))
+    culprit = @take_culprit(term, @terms_left, _ => true)
+      else panic("a term that leaves the plan unfinished has a setback")
+    @extra_terms.grow_to(count, culprit)
   } else {
     @extra_terms.truncate(count)
   }
@@ -248,20 +259,32 @@ pub fn Delays.update(edit self, cohort: Cohort, term: Size, terms_left: Int) {
   @setbacks.retain(setback => setback.credits > 0)
 }
 
-// The culprit is what held up a chain that had no term to spare. Failing that, the student is short
-// of credits, so it's the setback that wasted most, and the latest of those. If none wasted any,
-// their courses may just not have packed into their load.
-fn Delays.take_culprit(edit self, term: Size) -> Delay {
+// A mishap is what goes wrong after registration.
+fn Delay.is_mishap_in(self, term: Size) -> Bool {
+  @term == term and @obstacle is :failed(_) | :cancelled(..) | :major_change(_)
+}
+
+// The culprit is what held up a chain that had no term to spare, of the `terms_left` as the term
+// began. Failing that, the student is short of credits, so it's the setback that wasted most, and
+// the latest of those. If none wasted any, their courses may just not have packed into their load.
+fn Delays.take_culprit(
+  edit self,
+  term: Size,
+  terms_left: Int,
+  is_suspect: fn(Delay) -> Bool,
+) -> Delay? {
   critical = @setbacks.find_where(setback => {
-    setback.delay.term == term
-      and setback.chain >= @terms_left
+    is_suspect(setback.delay)
+      and setback.delay.term == term
+      and setback.chain >= terms_left
       and setback.delay.obstacle is not :credit_limit
   })
 
   largest = @setbacks.find_max_by(setback => {
-    (setback.credits, setback.delay.term, setback.delay.obstacle is :credit_limit)
+    delay = setback.delay
+    (is_suspect(delay), setback.credits, delay.term, delay.obstacle is :credit_limit)
   })
 
-  at = critical else largest else panic("a term that leaves the plan unfinished has a setback")
-  @setbacks.remove(at).delay
+  at = try (critical else largest)
+  if is_suspect(@setbacks[at].delay) { @setbacks.remove(at).delay } else { none }
 }

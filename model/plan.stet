@@ -110,6 +110,13 @@ pub fn Plan.credits_after(self, catalog: Catalog, passed: [CourseId]) -> Int {
   max(0, @credits - passed.sum(id => Int(catalog.courses[id].credits)))
 }
 
+// The fewest terms that the rest of the plan could take, once a term's classes were `passed`.
+pub fn Plan.terms_after(self, catalog: Catalog, passed: [CourseId], max_credits: Int) -> Int {
+  planned = passed.filter(id => @has(id))
+  chain = @steps.filter(step => not planned.has(step.course)).map(step => step.chain).max() else 0
+  max(chain, @credits_after(catalog, planned).ceil_div(max_credits))
+}
+
 fn credits_of(catalog: Catalog, steps: [Step]) -> Int {
   steps.sum(step => Int(catalog.courses[step.course].credits))
 }
