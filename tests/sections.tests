@@ -1,9 +1,15 @@
 // Checks which section a student tries, once some have been cancelled on them.
 
+import random
+import ./audit { college_with_minimums, with_nothing_in_the_way }
 import ./clashes { on_monday }
+import ./colleges { random_college, with_corequisites, with_more_choice }
 import ./obstacles { blame }
 import ./spare { hundred_students, open }
 import /curriculum { simulate_scenario }
+import /model/campus { Turn, watch_run }
+import /model/catalog { Catalog, SectionId }
+import /model/load
 import /model/samples { all_of, section }
 import /model/scenario { Cohort, Course, Scenario, Section }
 
@@ -67,4 +73,55 @@ test "a class that moves to make room goes to the section cancelled least, or el
   input.degrees[0].requirements.push(all_of("Next"))
   input.cohorts.push(Cohort { ..input.cohorts[0], name: "later", season: "spring" })
   expect sections_taken(input)[0] == "/{taken}/"
+}
+
+// How often these turns ended in a cancellation of the section, or of another of its course that
+// has the same minimum.
+fn times_cancelled(offered: Catalog, turns: [Turn], id: SectionId) -> Int {
+  wanted = offered.sections[id]
+  turns.count(turn => turn.choice.timetable.sections.any(it => {
+    held = offered.sections[it]
+    (held.course, held.min_enrollment) == (wanted.course, wanted.min_enrollment)
+      and turn.lost.get(held.course) == :cancelled(held.course, held.season)
+  }))
+}
+
+test "where nothing clashes, a student takes the first open section of those cancelled least" (
+  seed: u64,
+) {
+  var input = college_with_minimums(seed)
+  for edit course in input.courses {
+    for edit class in course.sections { class.meetings.clear() }
+  }
+
+  offered = load.read_catalog(input)
+  for turns in watch_run(offered, input) {
+    for at, turn in turns {
+      for id in turn.choice.timetable.sections {
+        listed = offered.courses[offered.sections[id].course].sections
+        with_seats = listed.filter(it => turn.seats.left[it] > 0)
+        expect with_seats.min_by(it => times_cancelled(offered, turns[..at], it)) == id
+      }
+    }
+  }
+}
+
+test "nobody is stuck if each course has a section that can't be cancelled" (seed: u64) {
+  plain = with_more_choice(random_college(seed))
+  var input = with_nothing_in_the_way(each(plain, with_corequisites(plain)))
+  var rng = random.stream(seed, 10)
+  for edit course in input.courses {
+    for season in input.seasons {
+      for minimum in rng.sample([2, 5, 40], rng.below(3)) {
+        course.sections.insert(rng.below(course.sections.size + 1), needing(minimum, season))
+      }
+    }
+  }
+
+  for edit cohort in input.cohorts {
+    cohort.max_credits = 48
+    cohort.max_terms = 60
+  }
+
+  expect simulate_scenario(input).students.all(student => student.graduated)
 }
