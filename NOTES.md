@@ -58,7 +58,8 @@ Choosing courses
 - If a replacement makes one of their classes spare, they give it up, along with any that's left without its corequisite, and try again for what it kept them from. A clash with a class that they gave up isn't an obstacle, and nor is one that giving it up has cured.
 - They plan afresh each term, but keep to their old plan if the new one would make a course that they've passed unneeded, unless its best case is fewer terms. That outranks doing without a prerequisite. Otherwise they only waste one after failing a course, losing one to a cancellation, changing major, or finding a course full, clashing or not offered.
 - When they compare the best cases of two plans, each course counts in full, even if only some of its credits are needed.
-- They take the first section that has a seat and fits. If none does, they move one other class to make room, and failing that as many as it takes, among the sections that have a seat.
+- They try first the sections of a course that have been cancelled on them least often. For this count, its sections with the same minimum are one, whatever their season. Ties keep the listed order. A class that they only lost for want of a corequisite doesn't count.
+- They take the first of those that has a seat and fits, however often it was cancelled. If none does, they move one other class to make room, and failing that as many as it takes, among all the sections that have a seat.
 
 Terms
 - Students register by their cohort's priority, then by most credits earned, and then by a lottery that's drawn each term. Each registers for all of their classes at once.

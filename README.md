@@ -65,6 +65,8 @@ Students register without knowing what will run. Once they all have, a class wit
 
 - Its students go without it, and get nothing in its place. It isn't on their record. They also lose any class that needed it as a corequisite, which may leave that one too small in turn.
 - They then choose courses as if they'd failed it, so a second cancellation puts them off an elective. It isn't a failure for a change of major.
+- Next time, they try first the course's sections that have been cancelled on them least often. Sections with the same minimum count as one, whatever their season, and ties keep the listed order. They still take any section rather than none.
+- Students don't spread out or gather to save a class. Each takes the first section in their own order that has a seat and fits, so one may be cancelled though there were enough students for all.
 - A term that it costs them is blamed on the cause `cancelled`, which reads "Statics was cancelled in fall".
 - A section that a fix changes or repeats keeps its minimum, so a new class that wouldn't run saves nothing. Peak enrollment counts only classes that ran.
 

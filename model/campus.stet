@@ -315,7 +315,7 @@ fn attend(catalog: Catalog, edit student: Student, registration: Registration, t
   courses = registration.classes.courses(catalog)
   passed = courses.filter(id => student.luck.passes(catalog.courses[id], student.times_failed(id)))
   student.failures.extend(courses.filter(id => not passed.has(id)))
-  student.cancellations.extend(registration.cancelled_courses())
+  student.cancellations.extend(registration.cancellations(catalog))
   student.lost_seats.extend(registration.lost_sections().map(id => (term, id)))
   degree = student.transcript.degree
   has_failed = passed.size < courses.size

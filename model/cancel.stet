@@ -3,7 +3,7 @@
 import ./catalog { Catalog, CourseId, SectionId }
 import ./choose { Choice }
 import ./obstacle { Obstacle }
-import ./student { Student }
+import ./student { Cancellation, Student }
 import ./timetable { Timetable }
 import ./transcript { Transcript, have_corequisites, is_legal_schedule }
 
@@ -55,9 +55,11 @@ pub fn Registration.lost_sections(self) -> List<SectionId> {
   @choice.timetable.sections.filter(id => not @classes.sections.has(id))
 }
 
-// The lost courses whose own class was cancelled, and not just that of a corequisite.
-pub fn Registration.cancelled_courses(self) -> List<CourseId> {
-  @lost.keys().filter(id => @lost[id] is :cancelled(course, _) and course == id)
+// The lost classes that were cancelled themselves, and not just left without a corequisite.
+pub fn Registration.cancellations(self, catalog: Catalog) -> List<Cancellation> {
+  @lost_sections()
+    .map(id => Cancellation.of(catalog.sections[id]))
+    .filter(it => @lost[it.course] is :cancelled(course, _) and course == it.course)
 }
 
 // Each student has a registration, or none if they aren't on campus this term. Those who lose a

@@ -114,7 +114,7 @@ fn Choice.enroll(
     found: Obstacle? = if credits > @room {
       :credit_limit
     } else {
-      trial.add_together(catalog, student.transcript, seats, courses)
+      trial.add_together(catalog, student, seats, courses)
     }
 
     if found is some(obstacle) {
@@ -206,9 +206,8 @@ fn Choice.clashing_courses(
     }
 
     times = seats.open_sections(catalog, id).map(it => catalog.sections[it].meetings)
-    fits = fits_at.get_or_insert_by(times, () => {
-      @timetable.could_add(catalog, student.transcript, seats, [id])
-    })
+    fits =
+      fits_at.get_or_insert_by(times, () => { @timetable.could_add(catalog, student, seats, [id]) })
 
     if not fits { clashing.add(id) }
   }
@@ -265,10 +264,9 @@ fn Choice.forget_cured_clashes(edit self, catalog: Catalog, student: Student, se
 
   enrolled = @timetable.courses(catalog)
   @refusals.retain((id, refusal) => match refusal.obstacle {
-    :clash(..) =>
-      not @timetable.could_add(catalog, student.transcript, seats, refusal.missed(enrolled))
+    :clash(..) => not @timetable.could_add(catalog, student, seats, refusal.missed(enrolled))
     :full(partner, _) if partner != id and @plan.has(id) => {
-      not @timetable.could_add(catalog, student.transcript, seats, [partner])
+      not @timetable.could_add(catalog, student, seats, [partner])
     }
     else => true
   })

@@ -166,9 +166,9 @@ fn Draft.stand_ins(
   terms: Int,
 ) -> Heap<Elective> {
   // An effort counts repeated failures and cancellations as part of a chain. A best case doesn't.
-  repeats = (student.failures + student.cancellations).count(
-    id => not student.transcript.has_passed(id) and is_put_off_by(student, id)
-  )
+  thwarted = student.failures + student.cancellations.map(it => it.course)
+  repeats =
+    thwarted.count(id => not student.transcript.has_passed(id) and is_put_off_by(student, id))
   longest = terms + repeats
   var options = @options_beside(catalog, student, choice).filter(id => {
     // Nobody waits for a course that's blocked just to do without a corequisite.

@@ -66,7 +66,7 @@ fn fitting(
 
   room = student.cohort.max_credits - timetable.credits(catalog)
   with_partners(catalog, student, timetable, course, room, rank, courses => {
-    timetable.could_add(catalog, student.transcript, seats, courses)
+    timetable.could_add(catalog, student, seats, courses)
   })
 }
 
@@ -191,7 +191,7 @@ fn Choice.with_other_partners(
   })
 
   var next = timetable
-  if next.add_together(catalog, student.transcript, seats, courses) is none { next } else { none }
+  if next.add_together(catalog, student, seats, courses) is none { next } else { none }
 }
 
 // The course's corequisites that have an alternative.

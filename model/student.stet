@@ -1,4 +1,4 @@
-import ./catalog { Catalog, CourseId, MajorId, SectionId }
+import ./catalog { Catalog, CourseId, MajorId, Section, SectionId }
 import ./delays { Delays }
 import ./luck { Luck }
 import ./obstacle { Obstacle }
@@ -17,8 +17,8 @@ pub data Student {
   plan: Plan = Plan { steps: [], credits: 0 },
   // A course is here once for each time that they failed it.
   failures: List<CourseId> = [],
-  // And here once for each time that their class of it was cancelled.
-  cancellations: List<CourseId> = [],
+  // One for each time that a class of theirs was cancelled.
+  cancellations: List<Cancellation> = [],
   // The term and section of each seat that they registered for, and then lost.
   lost_seats: List<(Int, SectionId)> = [],
   // What kept them out of a course, each time that something did.
@@ -26,11 +26,27 @@ pub data Student {
   delays: Delays = Delays(),
 }
 
+// To a student, a course's sections that have the same minimum are as likely to be cancelled.
+pub data Cancellation { course: CourseId, min_enrollment: Size }
+
+pub fn Cancellation.of(section: Section) -> Cancellation {
+  Cancellation { course: section.course, min_enrollment: section.min_enrollment }
+}
+
+// A course's sections, with those first that have been cancelled on the student least often.
+pub fn Student.sections_to_try(self, catalog: Catalog, course: CourseId) -> List<SectionId> {
+  claim every id in result { catalog.courses[course].sections.has(id) }
+
+  catalog.courses[course].sections.sorted_by(id => {
+    @cancellations.count(it => it == Cancellation.of(catalog.sections[id]))
+  })
+}
+
 pub fn Student.times_failed(self, course: CourseId) -> Size { @failures.count(id => id == course) }
 
 // In choosing courses, a cancellation counts as a failure does.
 pub fn Student.times_thwarted(self, course: CourseId) -> Size {
-  @times_failed(course) + @cancellations.count(id => id == course)
+  @times_failed(course) + @cancellations.count(it => it.course == course)
 }
 
 // The major that the student would like to move to, at the end of the term that they're in.

@@ -3,7 +3,8 @@
 import ./arrange { arrangement }
 import ./catalog { Catalog, CourseId, Season, SectionId }
 import ./obstacle { Obstacle }
-import ./transcript { Term, Transcript, go_together, has_class_of, is_legal_schedule }
+import ./student { Student }
+import ./transcript { Term, go_together, has_class_of, is_legal_schedule }
 
 // The seats that are left in each section, during one term's registration.
 pub type Seats { pub readonly season: Season, pub readonly left: List<Size> }
@@ -87,12 +88,13 @@ pub spec fn Timetable.fits_wherever(self, catalog: Catalog, other: Timetable) ->
 pub fn Timetable.add(
   edit self,
   catalog: Catalog,
-  student: Transcript,
+  student: Student,
   seats: Seats,
   course: CourseId,
 ) -> Obstacle? {
-  proved require student.follows_rules(catalog) and @can_be_booked(catalog, student.terms, seats)
-  claim @can_be_booked(catalog, student.terms, seats)
+  proved require student.transcript.follows_rules(catalog)
+  proved require @can_be_booked(catalog, student.transcript.terms, seats)
+  claim @can_be_booked(catalog, student.transcript.terms, seats)
   claim result is none or @sections == old @sections
   claim every id in @sections {
     catalog.sections[id].course == course or (old self).holds(catalog, catalog.sections[id].course)
@@ -105,7 +107,7 @@ pub fn Timetable.add(
   claim if result is none { @holds(catalog, course) and @holds_all_of(catalog, old self) }
 
   if @add_to_free_hours(catalog, student, seats, course) { return none }
-  for section in catalog.courses[course].sections {
+  for section in student.sections_to_try(catalog, course) {
     if seats.left[section] == 0 { continue }
     other = @conflict(catalog, section) else continue
     var trial = self
@@ -146,12 +148,13 @@ pub spec fn Timetable.is_with(
 pub fn Timetable.add_together(
   edit self,
   catalog: Catalog,
-  student: Transcript,
+  student: Student,
   seats: Seats,
   courses: [CourseId],
 ) -> Obstacle? {
-  proved require student.follows_rules(catalog) and @can_be_booked(catalog, student.terms, seats)
-  claim @can_be_booked(catalog, student.terms, seats)
+  proved require student.transcript.follows_rules(catalog)
+  proved require @can_be_booked(catalog, student.transcript.terms, seats)
+  claim @can_be_booked(catalog, student.transcript.terms, seats)
 
   claim if result is none { @is_with(catalog, old self, courses) }
 
@@ -183,12 +186,13 @@ pub fn Timetable.add_together(
 fn Timetable.add_last_first(
   edit self,
   catalog: Catalog,
-  student: Transcript,
+  student: Student,
   seats: Seats,
   courses: [CourseId],
 ) -> Obstacle? {
-  proved require student.follows_rules(catalog) and @can_be_booked(catalog, student.terms, seats)
-  claim @can_be_booked(catalog, student.terms, seats)
+  proved require student.transcript.follows_rules(catalog)
+  proved require @can_be_booked(catalog, student.transcript.terms, seats)
+  claim @can_be_booked(catalog, student.transcript.terms, seats)
   claim if result is none { @is_with(catalog, old self, courses) }
 
   for at, id in reverse courses {
@@ -203,11 +207,12 @@ fn Timetable.add_last_first(
 fn Timetable.obstacle_to_all(
   self,
   catalog: Catalog,
-  student: Transcript,
+  student: Student,
   seats: Seats,
   courses: [CourseId],
 ) -> Obstacle? {
-  proved require student.follows_rules(catalog) and @can_be_booked(catalog, student.terms, seats)
+  proved require student.transcript.follows_rules(catalog)
+  proved require @can_be_booked(catalog, student.transcript.terms, seats)
 
   var trial = copy self
   trial.add_last_first(catalog, student, seats, courses)
@@ -216,11 +221,12 @@ fn Timetable.obstacle_to_all(
 pub fn Timetable.could_add(
   self,
   catalog: Catalog,
-  student: Transcript,
+  student: Student,
   seats: Seats,
   courses: [CourseId],
 ) -> Bool {
-  proved require student.follows_rules(catalog) and @can_be_booked(catalog, student.terms, seats)
+  proved require student.transcript.follows_rules(catalog)
+  proved require @can_be_booked(catalog, student.transcript.terms, seats)
 
   @obstacle_to_all(catalog, student, seats, courses) is none
 }
@@ -229,12 +235,16 @@ pub fn Timetable.could_add(
 fn Timetable.rearranged_for(
   self,
   catalog: Catalog,
-  student: Transcript,
+  student: Student,
   seats: Seats,
   course: CourseId,
 ) -> Timetable? {
-  proved require student.follows_rules(catalog) and @can_be_booked(catalog, student.terms, seats)
-  claim if result is some(moved) { moved.can_be_booked(catalog, student.terms, seats) }
+  proved require student.transcript.follows_rules(catalog)
+  proved require @can_be_booked(catalog, student.transcript.terms, seats)
+  claim if result is some(moved) {
+    moved.can_be_booked(catalog, student.transcript.terms, seats)
+  }
+
   claim if result is some(moved) {
     catalog.load_of(moved.sections) == catalog.load_of(@sections) + catalog.courses[course].credits
   }
@@ -253,7 +263,8 @@ fn Timetable.rearranged_for(
 
   // A class stays where it is, if it can.
   options = (@courses(catalog) + [course]).map(id => {
-    seats.open_sections(catalog, id).sorted_by(section => not @sections.has(section))
+    open = student.sections_to_try(catalog, id).filter(section => seats.left[section] > 0)
+    open.sorted_by(section => not @sections.has(section))
   })
 
   // The search only proposes, and each section comes in by the usual way.
@@ -312,12 +323,13 @@ pub fn Timetable.remove(edit self, catalog: Catalog, course: CourseId) {
 fn Timetable.add_to_free_hours(
   edit self,
   catalog: Catalog,
-  student: Transcript,
+  student: Student,
   seats: Seats,
   course: CourseId,
 ) -> Bool {
-  proved require student.follows_rules(catalog) and @can_be_booked(catalog, student.terms, seats)
-  claim @can_be_booked(catalog, student.terms, seats)
+  proved require student.transcript.follows_rules(catalog)
+  proved require @can_be_booked(catalog, student.transcript.terms, seats)
+  claim @can_be_booked(catalog, student.transcript.terms, seats)
   claim result or @sections == old @sections
   claim every id in @sections {
     (old @sections).has(id) or catalog.sections[id].course == course
@@ -329,7 +341,7 @@ fn Timetable.add_to_free_hours(
 
   claim if result { @holds(catalog, course) and @holds_all_of(catalog, old self) }
 
-  for section in catalog.courses[course].sections {
+  for section in student.sections_to_try(catalog, course) {
     if @add_section(catalog, student, seats, section) { return true }
   }
 
@@ -340,16 +352,17 @@ fn Timetable.add_to_free_hours(
 fn Timetable.add_section(
   edit self,
   catalog: Catalog,
-  student: Transcript,
+  student: Student,
   seats: Seats,
   section: SectionId,
 ) -> Bool {
-  proved require student.follows_rules(catalog) and @can_be_booked(catalog, student.terms, seats)
-  claim @can_be_booked(catalog, student.terms, seats)
+  proved require student.transcript.follows_rules(catalog)
+  proved require @can_be_booked(catalog, student.transcript.terms, seats)
+  claim @can_be_booked(catalog, student.transcript.terms, seats)
   claim @sections == if result { old @sections + [section] } else { old @sections }
 
   if seats.left[section] == 0 or @conflict(catalog, section) is not none { return false }
-  if not student.is_eligible(catalog, catalog.sections[section].course) { return false }
+  if not student.transcript.is_eligible(catalog, catalog.sections[section].course) { return false }
   @sections.push(section)
   true
 }

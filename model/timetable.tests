@@ -1,5 +1,5 @@
 import ./load
-import ./samples { all_of, college, course, section }
+import ./samples { all_of, art_student, college, course, section }
 import ./scenario
 
 const fall = 0
@@ -7,7 +7,7 @@ const fall = 0
 // Adds each course in turn in the fall, and returns the sections and the obstacles.
 fn register(courses: [scenario.Course]) -> (List<Text>, List<Obstacle>) {
   offered = load.read_catalog(college(courses, [all_of("A")]))
-  student = Transcript.start(offered, 0, 2026) else panic("art has a catalog")
+  student = art_student(offered)
   seats = Seats(offered, fall)
   var timetable = Timetable(), obstacles = List<Obstacle>()
   for id in 0..courses.size {

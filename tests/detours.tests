@@ -156,7 +156,7 @@ fn check_no_detour(input: Scenario, offered: Catalog, turn: Turn) {
   planned = names_of(offered, steps.map(step => step.course))
   terms = max(steps[0].chain, credits_of(input, planned).ceil_div(cohort.max_credits))
 
-  thwarted = student.failures + student.cancellations
+  thwarted = student.failures + student.cancellations.map(it => it.course)
   is_put_off = planned.any(name => not is_open(course_named(input, name), cohort))
     or Set.of(thwarted).size < thwarted.size
   if is_put_off { return }
