@@ -145,8 +145,10 @@ fn extra_terms_ahead(turn: Turn) -> Int {
 fn is_left_of(offered: Catalog, lucky: Plan, turn: Turn, plans: [Plan]) -> Bool {
   enrolled = turn.choice.timetable.courses(offered)
   plans.any(plan => {
-    left = plan.steps.map(step => step.course).filter(id => not enrolled.has(id))
-    Set.of(left) == Set.of(lucky.steps.map(step => step.course))
+    planned = plan.steps.map(step => step.course)
+    earned = offered.credits_in(planned.filter(id => enrolled.has(id)))
+    Set.of(planned).difference(Set.of(enrolled)) == Set.of(lucky.steps.map(step => step.course))
+      and plan.credits - earned == lucky.credits
   })
 }
 
