@@ -1,0 +1,31 @@
+// Checks that a course that nobody could use changes no answer.
+
+import json
+import ./corequisites { in_fall }
+import ./obstacles { in_spring }
+import ./spare { hundred_students, open }
+import /curriculum { rank_fixes, simulate_scenario }
+import /model/samples { names, one_of }
+import /model/scenario { Course, Requirement, Scenario }
+
+const sample: [u8] = embed "../go/cmd/planner/college.json"
+
+fn retired(credits: u16) -> Course { Course { id: "PE", credits, pass_rate: 1.0 } }
+
+fn check_same_answers(input: Scenario, courses: List<Course>) {
+  other = Scenario { ..input, courses }
+  expect simulate_scenario(other) == simulate_scenario(input)
+  expect rank_fixes(other, 3) == rank_fixes(input, 3)
+}
+
+test "a retired course that nothing names changes nobody's classes" (seed: u64) {
+  courses = [in_fall(open("A")), open("B"), in_fall(open("C")), in_spring(open("D", 4))]
+  two = Requirement { courses: names("A B D"), min_courses: 2 }
+  input = hundred_students(seed, courses, [one_of("C D"), two], 2, max_credits: 4)
+  check_same_answers(input, each(courses[..] + [retired(1)], [retired(1)] + courses[..]))
+}
+
+test "nor does one with no credits, where degrees have a total" {
+  input = json.decode_strict<Scenario>(sample)
+  check_same_answers(input, input.courses + [retired(0)])
+}
