@@ -1,11 +1,13 @@
 // Checks that a course that nobody could use changes no answer.
 
 import json
+import random
+import ./audit { any_college }
 import ./corequisites { in_fall }
 import ./obstacles { in_spring }
 import ./spare { hundred_students, open }
 import /curriculum { rank_fixes, simulate_scenario }
-import /model/samples { names, one_of }
+import /model/samples { names, one_of, section }
 import /model/scenario { Course, Requirement, Scenario }
 
 const sample: [u8] = embed "../go/cmd/planner/college.json"
@@ -28,4 +30,30 @@ test "a retired course that nothing names changes nobody's classes" (seed: u64) 
 test "nor does one with no credits, where degrees have a total" {
   input = json.decode_strict<Scenario>(sample)
   check_same_answers(input, input.courses + [retired(0)])
+}
+
+// Such a course may have sections, and may itself name others, even another of no use.
+test "nor does any course of no use, anywhere in the list" (seed: u64) {
+  var input = any_college(seed), rng = random.stream(seed, 11)
+  has_totals = rng.chance(0.5)
+  for edit degree in input.degrees {
+    if not has_totals { degree.total_credits = 0 }
+  }
+
+  var courses = copy input.courses
+  for number in 0..rng.between(1, 2) {
+    ids = courses.map(it => it.id)
+    unused = Course {
+      id: "unused {number}",
+      credits: u16(if has_totals { 0 } else { rng.below(3) }),
+      pass_rate: 1.0,
+      prerequisites: List.filled_by(rng.below(2), _ => rng.sample(ids, rng.between(1, 2))),
+      corequisites: List.filled_by(rng.below(2), _ => rng.sample(ids, rng.between(1, 2))),
+      sections: rng.sample(input.seasons, rng.below(2)).map(season => section(season)),
+    }
+
+    courses.insert(rng.below(courses.size + 1), unused)
+  }
+
+  check_same_answers(input, courses)
 }
