@@ -17,12 +17,14 @@
 10. A student who'd have at most eight classes is never turned away for a clash that a change of sections would have cured.
 11. Nobody is in a class unless each group of its corequisites has a course that they passed earlier or are taking that term.
 12. No class runs with fewer students than its minimum.
+13. A course that nobody could use changes no report or ranking.
 
 ## Other rules
 Scenarios
 - Credits are whole numbers, and a course is simply passed or failed, at the same rate on each attempt.
 - Only the scenario's cohorts take seats. To see a steady state, give several years of cohorts.
 - A course may have no sections, as a retired one has. Prerequisites that nobody could ever meet, and a requirement with too few courses or credits to meet it, are refused.
+- A course is of no use if no requirement, prerequisite or corequisite names it, and either it has no credits or no degree has a total of credits. Being named only by courses of no use doesn't make it useful. It's still refused if it makes no sense.
 - A section's `min_enrollment` is 0 if it's left out. One above its capacity is refused.
 - A course that a requirement lists twice counts once.
 - Names have to be UTF-8. In a Go string that isn't, each bad byte becomes U+FFFD, in the report too.
@@ -49,6 +51,7 @@ Choosing courses
 - A corequisite doesn't make a route longer, so they take an elective with its corequisite rather than wait for one that was refused.
 - They needn't repeat an elective that they've failed, since they choose afresh. One failure doesn't put them off it, and each further one counts as one more course in its chain.
 - In choosing courses, a cancellation counts as a failure of the cancelled course, and the two add up. It doesn't count against a course that they only lost along with it.
+- They only plan again during registration while they have room for the smallest course that's of use to any degree. So a small course of another major may change what they take.
 - Once they've given up on 16 refused courses in a term, they look only at those that fit their timetable. The rest don't count as having turned them away.
 - They plan around a course that has no sections, no seats or too many credits for them, if there's any way to graduate without it. So they do around courses that can only be taken together, if those exceed the credit limit or have seats in no common season.
 - Courses that can only be taken together aren't closed to them for always clashing. They keep trying, even if there's a longer way to graduate, and the clash is blamed.

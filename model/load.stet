@@ -40,8 +40,29 @@ pub fn Names.find(self, name: Str, place: Str) -> Size {
   @positions.get(name) else fail Invalid { place, reason: "there is no {@kind} {name}" }
 }
 
-// In the result, each course comes after enough other courses to meet its prerequisites.
+// Every course is checked, but one of no use is left out, so that it can't change a run.
 pub fn read_catalog(input: Scenario) -> Catalog {
+  whole = read_whole_catalog(input)
+  useful = useful_courses(input)
+  if useful.size == input.courses.size { return whole }
+
+  read_whole_catalog(Scenario { ..input, courses: input.courses.filter(it => useful.has(it.id)) })
+}
+
+// The courses that count toward some degree, and the prerequisites and corequisites that they lead
+// to. The scenario's names have been checked.
+fn useful_courses(input: Scenario) -> Set<Text> {
+  var counted = input.degrees.flat_map(degree => degree.requirements.flat_map(it => it.courses))
+  if input.degrees.any(degree => degree.total_credits > 0) {
+    counted += input.courses.filter(course => course.credits > 0).map(course => course.id)
+  }
+
+  groups = Map.of(input.courses, course => (course.id, course.prerequisites + course.corequisites))
+  graph.reachable(counted, name => groups[name].flat_map(group => group))
+}
+
+// In the result, each course comes after enough other courses to meet its prerequisites.
+fn read_whole_catalog(input: Scenario) -> Catalog {
   seasons = Names.of("season", input.seasons)
   ordered = prerequisites_first(input.courses)
   course_names = Names.of("course", ordered.map(course => course.id))

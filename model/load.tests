@@ -8,7 +8,8 @@ fn refusal(input: Scenario) -> Text {
 fn refusal_of(courses: [scenario.Course]) -> Text { refusal(college(courses, [all_of("A")])) }
 
 fn order_of(courses: [scenario.Course]) -> Text {
-  read_catalog(college(courses, [all_of("A")])).courses.map(each => each.name).join(" ")
+  required = all_of(courses.map(each => each.id).join(" "))
+  read_catalog(college(courses, [required])).courses.map(each => each.name).join(" ")
 }
 
 test parse_time {
@@ -26,6 +27,17 @@ test parse_time {
 test "courses come after their prerequisites" {
   expect order_of([course("C", "A|B"), course("B", "A"), course("A")]) == "A B C"
   expect order_of([course("B", "A|C"), course("C", "A|B"), course("A")]) == "A B C"
+}
+
+test "a course of no use is left out, but is still checked" {
+  free = scenario.Course { ..course("Free"), credits: 0 }
+  others = [course("B"), course("C"), course("D"), course("E", "D"), free]
+  var input = college(others[..] + [going_with(course("A", "B"), "C")], [all_of("A")])
+  expect read_catalog(input).courses.map(each => each.name).join(" ") == "B C A"
+
+  input.degrees[0].total_credits = 1
+  expect read_catalog(input).courses.map(each => each.name).join(" ") == "B C D E A"
+  expect refusal_of([course("A"), course("B", "Z")]) == "course B: there is no course Z"
 }
 
 test "a meeting is kept as minutes of the week" {

@@ -6,7 +6,7 @@ const fall = 0
 
 // Adds each course in turn in the fall, and returns the sections and the obstacles.
 fn register(courses: [scenario.Course]) -> (List<Text>, List<Obstacle>) {
-  offered = load.read_catalog(college(courses, [all_of("A")]))
+  offered = load.read_catalog(college(courses, [all_of(courses.map(it => it.id).join(" "))]))
   student = art_student(offered)
   seats = Seats(offered, fall)
   var timetable = Timetable(), obstacles = List<Obstacle>()
