@@ -184,6 +184,34 @@ test "a class that a fix offers keeps its minimum, and only counts if it runs" (
   expect ranking.extra_terms == 10 and ranking.fixes[0].peak_enrollment == saved
 }
 
+// Offering P in fall has students give up on it sooner, or try for it in place of Q.
+test "a fix whose class never runs changes nothing, for better or worse" (seed: u64) {
+  p = with_minimum(in_spring(open("P")), 101, "spring")
+  input = each(
+    hundred_students(seed, [p, open("Q", after: "Z"), open("Z")], [one_of("P Q")], 2),
+    hundred_students(seed, [p, open("Q")], [one_of("P Q")], max_credits: 3),
+  )
+
+  expect fixes_for(input) == ["offer P fall: 0"]
+  ranking = rank_fixes(input, 9)
+  fix = ranking.fixes[0]
+  expect (fix.more_on_time, fix.more_graduated, fix.peak_enrollment) == (0, 0, 0)
+  expect input.courses.size == 2 or ranking.extra_terms == 400
+}
+
+test "a fix still saves terms if it's only its corequisite that runs" (seed: u64) {
+  spring_only = [with_minimum(in_spring(lab()), 30, "spring"), in_spring(open("Lec"))]
+  courses = spring_only[..] + [open("Next", after: "Lec")]
+  var input = hundred_students(seed, courses, [all_of("Lab Next")], planned_terms: 2)
+  input.cohorts.push(Cohort { ..input.cohorts[0], name: "later", season: "spring" })
+  input.cohorts[0].size = 10
+
+  ranking = rank_fixes(input, 9)
+  fix = ranking.fixes.first_where(it => it.course == "Lab") else panic("Lab has a fix")
+  expect fixes_for(input).has("offer Lab fall with Lec: 10")
+  expect ranking.extra_terms == 10 and fix.peak_enrollment == 0
+}
+
 test "no fix is tried for a cancellation" {
   expect fixes_for(hundred_students(0, [with_minimum(open("A"), 101)], [all_of("A")])) == []
 }
