@@ -87,6 +87,13 @@ fn peak_enrollment(written: Report, fix: FixResult) -> Int {
   years.map(year => years.count(other => other == year)).max() else 0
 }
 
+// Whether anyone has a class on their record that the fix offers, moves or adds seats to.
+fn has_run(written: Report, fix: FixResult) -> Bool {
+  written.students.flat_map(student => student.terms).any(term => {
+    term.season == fix.season and term.classes.any(class => changed_by(fix).has(class.course))
+  })
+}
+
 fn check_figures(input: Scenario) {
   before = simulate_scenario(input)
   ranking = rank_fixes(input, 4)
@@ -94,14 +101,21 @@ fn check_figures(input: Scenario) {
   expect ranking.fixes.map(fix => -fix.extra_terms_saved).is_sorted()
   for fix in ranking.fixes {
     after = simulate_scenario(with_fix(input, fix))
+    expect fix.peak_enrollment == peak_enrollment(after, fix)
+    if not has_run(after, fix) {
+      expect (fix.extra_terms_saved, fix.more_on_time, fix.more_graduated) == (0, 0, 0)
+      continue
+    }
+
     expect fix.extra_terms_saved == extra_terms(before) - extra_terms(after)
     expect fix.more_on_time == on_time(after) - on_time(before)
     expect fix.more_graduated == graduated(after) - graduated(before)
-    expect fix.peak_enrollment == peak_enrollment(after, fix)
   }
 }
 
-test "a fix's figures are what making that change to the scenario would give" (seed: u64) {
+test "a fix's figures are what making that change would give, or 0 if its classes never run" (
+  seed: u64,
+) {
   check_figures(with_major_changes(random_college(seed)))
 }
 
