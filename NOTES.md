@@ -95,6 +95,7 @@ Obstacles
 Fixes
 - Any decision that turned a student away may be tried. Those blamed for most extra terms go first, and then those with most refusals.
 - No fix undoes a cancellation. A section that a fix changes or repeats keeps its minimum, and peak enrollment counts only classes that ran.
+- If none of the classes that a fix offers, moves or adds seats to ever runs, its saving and its changes in those on time and graduated are all 0. It's still listed, and ranked by those figures. Those classes are all of its course's in that season, and those of the corequisites that it also changes. A class that nobody registers for doesn't run.
 - Offering a course in a new season repeats its seats and times, so it adds seats to the year. A course with no sections gets one with no set time, no minimum and seats for everyone.
 - A fix that offers a course also offers its corequisites that have no alternative and no section in that season, and theirs in turn. One that adds seats does likewise, for those that had a class with no seat left when registration ended, in that season of any year.
 - A fix doesn't reach past a corequisite that needs no change. If Lab goes with Lec, which already runs in fall, then offering Lab in fall leaves Lec's own corequisites as they are.

@@ -68,7 +68,7 @@ Students register without knowing what will run. Once they all have, a class wit
 - Next time, they try first the course's sections that have been cancelled on them least often. Sections with the same minimum count as one, whatever their season, and ties keep the listed order. They still take any section rather than none.
 - Students don't spread out or gather to save a class. Each takes the first section in their own order that has a seat and fits, so one may be cancelled though there were enough students for all.
 - A term that it costs them is blamed on the cause `cancelled`, which reads "Statics was cancelled in fall".
-- A section that a fix changes or repeats keeps its minimum, so a new class that wouldn't run saves nothing. Peak enrollment counts only classes that ran.
+- A section that a fix changes or repeats keeps its minimum. If none of the classes that a fix changes ever runs, counting those in its `With`, it saves nothing and costs nothing. Peak enrollment counts only classes that ran.
 
 Only the scenario's cohorts count toward a minimum. So the last few students to need a course may never get it, unless you add later cohorts. The sample has no minimums.
 

@@ -16,7 +16,8 @@ type Ranking struct {
 }
 
 // Fix is one change to the schedule, and the difference that it made by itself. A difference is
-// negative if the change made things worse.
+// negative if the change made things worse. They're all 0 if none of the classes that it changes,
+// in Course or With, ever ran.
 type Fix struct {
 	Remedy Remedy `json:"remedy"`
 	Course string `json:"course"`

@@ -29,7 +29,8 @@ pub data Ranking {
 
 pub Ranking is Json
 
-// Each difference is from the schedule as it is, and is negative if the fix made things worse.
+// Each difference is from the schedule as it is, and is negative if the fix made things worse. It's
+// 0 if none of the classes that the fix changes ever ran.
 pub data FixResult {
   remedy: Remedy,
   course: Text,
@@ -55,7 +56,10 @@ pub fn rank(catalog: Catalog, input: Scenario, count: Size) -> Ranking {
   var fixes = candidates.first_items(count).map(fix => {
     fixed = fix.applied_to(catalog, everyone)
     rerun = campus.run(fixed, input)
-    after = Outcome.of(rerun)
+    peaks = ([fix.course] + fix.others).map(id => peak_enrollment(fixed, rerun, id, fix.season))
+
+    // Classes that never run may still move students' plans, but that's no saving to count on.
+    after = if peaks.any(peak => peak > 0) { Outcome.of(rerun) } else { before }
     others = fix.others.map(id => catalog.courses[id].name)
     FixResult {
       remedy: fix.remedy,
@@ -65,7 +69,7 @@ pub fn rank(catalog: Catalog, input: Scenario, count: Size) -> Ranking {
       extra_terms_saved: before.extra_terms - after.extra_terms,
       more_on_time: after.on_time - before.on_time,
       more_graduated: after.graduated - before.graduated,
-      peak_enrollment: fix.peak_enrollment(fixed, rerun),
+      peak_enrollment: peaks[0],
     }
   })
 
@@ -196,8 +200,8 @@ fn new_sections(
   [Section { name: "new", course, season, capacity: everyone, meetings: [] }]
 }
 
-fn Fix.peak_enrollment(self, fixed: Catalog, students: [Student]) -> Int {
-  sections = fixed.sections_in(@course, @season)
+fn peak_enrollment(fixed: Catalog, students: [Student], course: CourseId, season: Season) -> Int {
+  sections = fixed.sections_in(course, season)
   var enrollments = Map<Int, Int>(), peak = 0
   for student in students {
     for at, term in student.transcript.terms {
