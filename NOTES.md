@@ -1,8 +1,7 @@
 # Notes
 
 ## Open questions
-- Should a student keep a lecture if the lab that it needs is cancelled? Today they don't, since rule 11 forbids it. That can leave the lecture too small, and then it's cancelled for everyone.
-- Should students spread out over a course's sections, to keep each above its minimum? Today they take the first that has a seat and fits, so a later section may be cancelled though there were enough students for both.
+None.
 
 ## Rules that must always hold
 1. Nobody enrolls in a course before they have passed its prerequisites.
@@ -39,7 +38,7 @@ Choosing courses
 - Nobody plans a spare course: one that they could graduate without, by what they've passed and the rest of their plan, and that no other planned course depends on for a prerequisite or a corequisite. Courses that only each other depend on are spare together. A plan may go over a minimum of credits if no course could be left out.
 - A corequisite isn't spare if the other choice that's planned could only be taken with the course, and can't share a term with it.
 - Where either of two courses could go, but not both, they keep the one that they'd prefer as an elective.
-- They try first for the course that starts the longest chain. Ties go to the one that directly unlocks more, then to a required one, and then to the one that's offered in fewer seasons.
+- They try first for the course that starts the longest chain. Ties go to the one that directly unlocks more, then to a required one, and then to the one that's offered in fewer seasons. The order of the course list may settle the rest. They don't pack their terms, so that order can make a student late.
 - Where a student plans several courses that would each meet a prerequisite or a corequisite, the chain runs through the one that they could finish soonest, both in choosing courses and in blame. That's the one with the shortest chain behind it, however often they've failed it. One that's closed to them comes last, and of two with equal chains, one that can't be had this term is the later.
 - A corequisite adds no term to a chain, though its own prerequisites do. It's at least as urgent as the course that needs it. Otherwise students choose among corequisites, and avoid needless ones, as they do prerequisites.
 - Among electives they take the one with the shortest chain of prerequisites left, and then follow their own random taste. Any course may fill out a degree's total credits.
@@ -67,20 +66,22 @@ Choosing courses
 Terms
 - Students register by their cohort's priority, then by most credits earned, and then by a lottery that's drawn each term. Each registers for all of their classes at once.
 - A term in which a student gets no classes still counts. Nobody takes leave, or drops out before `max_terms`.
-- A student who leaves without graduating has extra terms only up to `max_terms`.
+- A student who leaves without graduating has extra terms only up to `max_terms`. If that equals `planned_terms`, they have none, and so no obstacle.
 - A student who changes major keeps the catalog year in which they entered.
 - A student can't change to a major that has no catalog for their year.
 
 Cancelling
 - Students register without knowing what will run. Then each class with fewer students than its minimum is cancelled, for that term alone. All cohorts count together, and each section counts separately.
-- A student also loses any class that this leaves without a corequisite (rule 11), and no longer counts toward its minimum. Cancelling goes on in rounds until no class is too small.
+- A student also loses any class that this leaves without a corequisite (rule 11), and no longer counts toward its minimum. So a cancelled lab can leave its lecture too small, and then that's cancelled for everyone. Cancelling goes on in rounds until no class is too small.
+- Students don't spread out over a course's sections, or gather in one section or elective, to save a class. So two groups that are put off their electives at the same moments may keep trading places.
 - A lost class isn't on their record, and nobody gets another class, or a seat that was freed, in its place.
 - It isn't a failure for a change of major. Nor is it an attempt, so it doesn't change which attempt they'll pass.
 
 Obstacles
 - A term is lost when the student's best case, which is the longer of their longest chain and their credits at a full load, slips further past their planned terms. If they catch up, the latest lost term is taken back.
 - If a student's choice of classes makes up a lost term, it's taken back before that term's failures, cancellations or change of major count. One of those is then blamed for any term that they cost. The classes make it up if passing them all would have, by the plan that the student registered with or by their next one in the same major. A shorter plan that they'd only have found by passing doesn't count.
-- The blame goes to a change of major in that term, or else to what held up a chain that had no term to spare, or else to the setback so far that wasted most credits. An earlier change of major wasted the credits that it added to those still needed.
+- The blame goes to a change of major in that term, even one that adds nothing, or else to what held up a chain that had no term to spare, or else to the setback so far that wasted most credits. An earlier change of major wasted the credits that it added to those still needed.
+- A lost term keeps its obstacle after a change of major, even one that only the old major had.
 - A refused course counts as kept out by the credit limit if it wouldn't have fitted beside the student's classes that start a chain at least as long as its own, apart from those that replaced it. So do courses that wait for a prerequisite, if none of them would have fitted in the term's unused credits. A chain that was too long from the start is still blamed in term 0.
 - A class replaced a refused course if it came into the plan afterward, and the student could have done without it if that course alone hadn't been refused.
 - A course is measured against the credit limit together with the corequisites that it still needs. Waiting for a corequisite's prerequisite is a chain.

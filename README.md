@@ -131,7 +131,7 @@ func main() {
 - `RankFixes` measures what a scheduling decision costs, by running the same students again with it reversed. Savings don't add up, since each fix is tried alone, and a small one may be noise, so try another `Seed`. Added seats are unlimited and draw students who want electives too, so read that saving beside its `PeakEnrollment`.
 - A student plans no course that they could do without, but doesn't search for the shortest way to graduate. So their plan may be longer than the best one.
 - A student who's refused a course nearly always finds an open substitute, but one is missed on rare occasions. That happens when replacing one course makes another class spare, and their plans go round in a circle.
-- A student moves as many classes as it takes to get around a clash. That search is exact if they'd end up with at most eight classes. With more, it tries every move of one class and then up to 1,000 sections, so it may miss a timetable. Eight classes that each have many overlapping sections, and don't quite fit, can take milliseconds for each student.
+- A student moves as many classes as it takes to get around a clash. That search is exact if they'd end up with at most eight classes. With more, it tries every move of one class and then up to 1,000 sections, so it may miss a timetable. Eight classes that each have many overlapping sections, and don't quite fit, can take milliseconds for each student, or over a second if it's their later meetings that don't fit, as with a lab that's listed after its lecture.
 - `ParseScenario` reads a scenario from JSON, such as [the sample](go/cmd/planner/college.json).
 
 [go/scenario.go](go/scenario.go) describes the input, which has no place for a real student's record. [NOTES.md](NOTES.md) says how the students behave. A run of 20,000 students through 1,000 courses takes about 10 seconds and 450 MB, and each fix is one more run.
@@ -165,8 +165,12 @@ These are only tested, mostly over small random colleges:
 - That a student of up to eight classes is only turned away for a clash if no choice of open sections would fit. A search of every choice says whether one would.
 - That a fresh plan has no prerequisite or corequisite just for an elective, or for a choice of either, where another needs nothing extra and takes no longer. Every other course is tried in its place.
 - That a student who's refused a course takes an open one that would do as well, ahead of less urgent classes. This is tested where each course has one exact substitute.
+- That a student tries first the sections that were cancelled on them least often, where nothing clashes, and isn't stuck while each course has a section that can't be cancelled. Which section a class moves to is tested by examples.
+- That a chain runs through the planned choices that could be finished soonest. A slow model takes each plan term by term, unless it has a course that's closed to the student.
+- That a term which a student's classes would have made up is blamed on what went wrong with them, against a run of the same students where nothing does.
+- That adding a course of no use, as NOTES.md defines it, changes no report or ranking.
 - That each obstacle is one that its student really met, given what they were planning, and that a refusal that cost them nothing isn't blamed ahead of a failed course. Nor is a refusal or a chain blamed where the credit limit left no room for it. Beyond that, which of several gets the blame is mostly tested by examples.
-- A fix's figures, against a run of the scenario with that change made, which corequisites it changes too, and that the most blamed decisions are tried first.
+- A fix's figures, against a run of the scenario with that change made, that they're 0 if its classes never run, which corequisites it changes too, and that the most blamed decisions are tried first.
 - That between terms, a student with no setback wastes a passed course just when their fresh plan is shorter for it.
 - Which courses students prefer, when else they may waste one, the order of registration, and the rates of passing and changing major.
 - The Go package, and that a run repeats exactly.

@@ -1,4 +1,5 @@
 # Reviews
+Each review describes the program at its commit. Of the bugs below, only the slow search for a timetable (the second review's bug 4) is still open. The owner has settled the questions, and NOTES.md has the rules.
 
 ## 2027-01-09, at f7a3cc8 (minimum enrollment)
 One bug was found. The cases below use the defaults under "Cases" in TICKET.md, and seed 0.
