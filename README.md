@@ -165,7 +165,7 @@ These are only tested, mostly over small random colleges:
 - That a student of up to eight classes is only turned away for a clash if no choice of open sections would fit. A search of every choice says whether one would.
 - That a fresh plan has no prerequisite or corequisite just for an elective, or for a choice of either, where another needs nothing extra and takes no longer. Every other course is tried in its place.
 - That a student who's refused a course takes an open one that would do as well, ahead of less urgent classes. This is tested where each course has one exact substitute.
-- That a student tries first the sections that were cancelled on them least often, where nothing clashes, and isn't stuck while each course has a section that can't be cancelled. Which section a class moves to is tested by examples.
+- That, where nothing clashes, a student tries first the sections that were cancelled on them least often, and isn't stuck while each course has a section that can't be cancelled. Which section a class moves to is tested by examples.
 - That a chain runs through the planned choices that could be finished soonest. A slow model takes each plan term by term, unless it has a course that's closed to the student.
 - That a term which a student's classes would have made up is blamed on what went wrong with them, against a run of the same students where nothing does.
 - That adding a course of no use, as NOTES.md defines it, changes no report or ranking.
