@@ -1,13 +1,17 @@
 import ./load
 import ./samples { all_of, art_student, college, course, section }
 import ./scenario
+import ./student { Cancellation }
 
 const fall = 0
 
 // Adds each course in turn in the fall, and returns the sections and the obstacles.
-fn register(courses: [scenario.Course]) -> (List<Text>, List<Obstacle>) {
+fn register(
+  courses: [scenario.Course],
+  cancellations: List<Cancellation> = [],
+) -> (List<Text>, List<Obstacle>) {
   offered = load.read_catalog(college(courses, [all_of(courses.map(it => it.id).join(" "))]))
-  student = art_student(offered)
+  student = Student { ..art_student(offered), cancellations }
   seats = Seats(offered, fall)
   var timetable = Timetable(), obstacles = List<Obstacle>()
   for id in 0..courses.size {
@@ -44,6 +48,14 @@ test "every class moves if that's what it takes, and one that isn't in the way s
 test "one class moves in preference to two" {
   courses = [at("A", [9, 10]), at("B", [10, 11]), at("C", [13, 14]), at("D", [9, 13])]
   expect register(courses) == (["A fall 9", "B fall 10", "C fall 14", "D fall 13"], [])
+}
+
+test "when several classes move, each goes to a section that was cancelled least" {
+  var courses: List<scenario.Course> = [at("A", [9, 10]), at("B", [10, 11, 12]), at("C", [9])]
+  courses[1].sections[1].min_enrollment = 20
+  expect register(courses).0 == ["A fall 10", "B fall 11", "C fall 9"]
+  expect register(courses, [Cancellation { course: 1, min_enrollment: 20 }]).0
+    == ["A fall 10", "B fall 12", "C fall 9"]
 }
 
 test "a clash names the course that's in the way, and changes nothing" {
