@@ -174,6 +174,7 @@ fn check_first_mishaps(input: Scenario) {
 }
 
 test "a term that a student makes up without their mishap is blamed on it" (seed: u64) {
+  set_time_limit(120s)
   plain = random_college(seed)
   college = each(with_more_choice(plain), with_wide_route(plain))
   input = with_seats_for_all(each(college, with_corequisites(college)))

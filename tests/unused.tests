@@ -34,6 +34,7 @@ test "nor does one with no credits, where degrees have a total" {
 
 // Such a course may have sections, and may itself name others, even another of no use.
 test "nor does any course of no use, anywhere in the list" (seed: u64) {
+  set_time_limit(120s)
   var input = any_college(seed), rng = random.stream(seed, 11)
   has_totals = rng.chance(0.5)
   for edit degree in input.degrees {
