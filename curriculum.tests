@@ -1,5 +1,5 @@
 import ./model/report { GraduationTime }
-import ./model/samples { all_of, cohort, college, course, section }
+import ./tests/helpers/samples { all_of, cohort, college, course, section }
 
 const one_student = """
   \{"seasons": ["fall", "spring"],

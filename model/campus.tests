@@ -1,4 +1,4 @@
-import ./samples { all_of, cohort, college, course, section }
+import /tests/helpers/samples { all_of, cohort, college, course, section }
 
 // Each student's courses, with a slash after each term, and a star if they didn't graduate.
 fn histories(input: Scenario) -> List<Text> {

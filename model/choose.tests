@@ -1,6 +1,6 @@
 import ./load
-import ./samples { all_of, art_student, college, course, one_of, section }
 import ./scenario
+import /tests/helpers/samples { all_of, art_student, college, course, one_of, section }
 
 const fall = 0
 

@@ -1,7 +1,7 @@
 import ./campus
 import ./load
-import ./samples { all_of, cohort, college, course, one_of, section }
 import ./scenario { Course, Degree, MajorChange, Scenario }
+import /tests/helpers/samples { all_of, cohort, college, course, one_of, section }
 
 const fall = 0
 const spring = 1

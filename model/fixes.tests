@@ -1,5 +1,5 @@
 import ./load
-import ./samples { all_of, cohort, college, course, section }
+import /tests/helpers/samples { all_of, cohort, college, course, section }
 
 fn rank_for(
   courses: [scenario.Course],

@@ -1,4 +1,4 @@
-import ./samples { all_of, college, course, going_with, one_of, section }
+import /tests/helpers/samples { all_of, college, course, going_with, one_of, section }
 
 fn refusal(input: Scenario) -> Text {
   _ = read_catalog(input) catch e { return "{e}" }

@@ -1,7 +1,7 @@
 import ./load
-import ./samples { all_of, art_student, college, course, section }
 import ./scenario
 import ./student { Cancellation }
+import /tests/helpers/samples { all_of, art_student, college, course, section }
 
 const fall = 0
 

@@ -1,12 +1,12 @@
 // Checks reports against the rules in NOTES.md as a registrar would, from the names in the scenario
 // and the report. It shares no code with the library, so it also covers reading and reporting.
 
-import ./colleges {
+import ./helpers/colleges {
   random_college, with_busy_day, with_core, with_corequisites, with_major_changes, with_minimums,
   with_more_choice, with_more_circles,
 }
-import ./reach { meets }
-import ./routes { Route, courses_named, includes, plans_after, routes_to }
+import ./helpers/reach { meets }
+import ./helpers/routes { Route, courses_named, includes, plans_after, routes_to }
 import /curriculum { simulate_scenario }
 import /model/report { ClassRecord, CohortSummary, GraduationTime, StudentRecord }
 import /model/scenario { Cohort, Course, Scenario, Section }

@@ -1,23 +1,13 @@
 // Small colleges with classes that draw too few students.
 
-import ./clashes { on_monday }
-import ./corequisites { bound_lecture, fixes_for, in_fall, lab, tally, with_fall_seats }
-import ./obstacles { blame, in_spring }
-import ./spare { histories, history, hundred_students, open }
+import ./helpers/outcomes { blame, fixes_for, histories, history, tally }
+import ./helpers/samples {
+  all_of, bound_lecture, going_with, hundred_students, in_fall, in_spring, lab, on_monday, one_of,
+  open, section, with_fall_seats, with_minimum,
+}
 import /curriculum { rank_fixes, simulate_scenario }
 import /model/report { ExtraTerm, NamedObstacle }
-import /model/samples { all_of, going_with, one_of, section }
 import /model/scenario { Cohort, Course, Degree, MajorChange, Scenario, Section }
-
-// The same course, where each section in these seasons has this minimum.
-pub fn with_minimum(course: Course, minimum: Int, seasons: Str = "fall") -> Course {
-  var changed = copy course
-  for edit class in changed.sections {
-    if seasons.contains(class.season) { class.min_enrollment = u32(minimum) }
-  }
-
-  changed
-}
 
 fn cancelled(lost_in_term: Size, course: Str, season: Str) -> ExtraTerm {
   ExtraTerm { lost_in_term, obstacle: NamedObstacle { cause: :cancelled, course, season } }

@@ -1,22 +1,19 @@
 // Checks who's blamed when a student's classes would have made up a lost term, and then went wrong.
 
 import ./audit { any_college, finishes }
-import ./cancellations { with_minimum }
-import ./chains { terms_lost_in }
-import ./colleges {
+import ./helpers/colleges {
   random_college, with_corequisites, with_major_changes, with_minimums, with_more_choice,
   with_wide_route,
 }
-import ./obstacles { blame, in_spring }
+import ./helpers/outcomes { blame, history, terms_lost_in }
+import ./helpers/samples { all_of, hundred_students, in_spring, one_of, open, with_minimum }
 import ./plans { names_of, passed_before }
-import ./spare { history, hundred_students, open }
 import /curriculum { simulate_scenario }
 import /model/campus { Turn, watch_run }
 import /model/catalog { Catalog }
 import /model/delays { Delay }
 import /model/load
 import /model/plan { Plan }
-import /model/samples { all_of, one_of }
 import /model/scenario { Course, Degree, MajorChange, Scenario }
 import /model/student { Student }
 

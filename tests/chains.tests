@@ -1,18 +1,18 @@
 // Checks that a chain runs through the planned choice that a student could finish soonest.
 
 import ./audit { any_college, course_named, with_nothing_in_the_way }
-import ./colleges { random_college, with_corequisites, with_long_core, with_more_circles }
-import ./corequisites { in_either_order, tally, with_fall_seats }
-import ./obstacles { blame, in_spring }
+import ./helpers/colleges { random_college, with_corequisites, with_long_core, with_more_circles }
+import ./helpers/outcomes { blame, histories, tally, terms_lost_in }
+import ./helpers/reach { meets, soonest_terms }
+import ./helpers/samples {
+  all_of, going_with, hundred_students, in_either_order, in_spring, one_of, open, with_fall_seats,
+}
 import ./plans { names_of, passed_before }
-import ./reach { meets, soonest_terms }
-import ./spare { histories, hundred_students, open }
 import /curriculum { simulate_scenario }
 import /model/campus { Turn, watch_run }
 import /model/catalog { Catalog }
 import /model/load
 import /model/plan { Plan }
-import /model/samples { all_of, going_with, one_of }
 import /model/scenario { Course, Scenario }
 
 fn calculus(seed: u64, calc1: Course, before_stats: Str) -> Scenario {
@@ -21,12 +21,6 @@ fn calculus(seed: u64, calc1: Course, before_stats: Str) -> Scenario {
 }
 
 fn either_calculus() -> Text { each("Calc1|Calc2", "Calc2|Calc1") }
-
-// The different terms in which students lost one.
-pub fn terms_lost_in(input: Scenario) -> List<Size> {
-  extra_terms = simulate_scenario(input).students.flat_map(student => student.extra_terms)
-  Set.of(extra_terms.map(extra => extra.lost_in_term)).keys().sorted()
-}
 
 test "a missing season isn't blamed on a chain through the later choice" (seed: u64) {
   input = calculus(seed, in_spring(open("Calc1")), either_calculus())

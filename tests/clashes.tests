@@ -4,28 +4,15 @@ import random
 import ./audit {
   any_college, college_with_corequisites, course_named, credits_of, has_prerequisites, overlap,
 }
-import ./colleges { with_busy_day }
+import ./helpers/colleges { with_busy_day }
+import ./helpers/reach { any_set }
+import ./helpers/samples { all_of, cohort, college, course, on_monday }
 import ./plans { names_of, passed_before }
-import ./reach { any_set }
 import /curriculum { simulate_scenario }
 import /model/campus { Turn, watch_run }
 import /model/catalog { Catalog, CourseId }
 import /model/load
-import /model/samples { all_of, cohort, college, course }
-import /model/scenario { Cohort, Course, Meeting, Scenario, Section }
-
-// A course with a section of 50 minutes at each of these hours on Monday, in each season.
-pub fn on_monday(id: Str, hours: [Int]) -> Course {
-  var sections = List<Section>()
-  for season in ["fall", "spring"] {
-    for hour in hours {
-      meeting = Meeting { days: [:mon], start: "{hour}:00", end: "{hour}:50" }
-      sections.push(Section { id: "{season} {hour}", season, capacity: 1000, meetings: [meeting] })
-    }
-  }
-
-  course(id, "", sections)
-}
+import /model/scenario { Cohort, Course, Scenario, Section }
 
 fn three_in_a_morning(seed: u64) -> Scenario {
   courses = [on_monday("A", [9, 10]), on_monday("B", [10, 11]), on_monday("C", [9])]

@@ -1,43 +1,20 @@
 // Small colleges with courses that are taken together.
 
 import random
-import ./clashes { on_monday }
-import ./colleges { random_college, with_corequisites, with_one_more_group }
-import ./obstacles { blame, in_spring }
-import ./reach { ids_of, within_reach }
-import ./spare { credits_from, histories, history, hundred_students, open }
+import ./helpers/colleges { random_college, with_corequisites, with_one_more_group }
+import ./helpers/outcomes { blame, fixes_for, histories, tally }
+import ./helpers/reach { ids_of, within_reach }
+import ./helpers/samples {
+  all_of, bound_lecture, credits_from, going_with, hundred_students, in_either_order, in_fall,
+  in_spring, lab, on_monday, one_of, open, with_fall_seats,
+}
 import /curriculum { rank_fixes, simulate_scenario }
 import /model/load
-import /model/samples { all_of, going_with, one_of }
 import /model/scenario { Course, Scenario }
-
-pub fn lab(corequisites: Str = "Lec") -> Course { going_with(open("Lab", 1), corequisites) }
-
-// A lecture that can't be taken without its lab.
-pub fn bound_lecture() -> Course { going_with(open("Lec"), "Lab") }
-
-pub fn with_fall_seats(course: Course, seats: u32) -> Course {
-  var changed = copy course
-  for edit class in changed.sections {
-    if class.season == "fall" { class.capacity = seats }
-  }
-
-  changed
-}
 
 fn meeting_at(course: Course, hours: [Int]) -> Course {
   Course { ..course, sections: on_monday(course.id, hours).sections }
 }
-
-// How many students have each history, as in "60 Lec/Lab". They all have to graduate.
-pub fn tally(input: Scenario) -> List<Text> {
-  students = simulate_scenario(input).students
-  expect students.all(student => student.graduated)
-  found = students.map(history)
-  Set.of(found).keys().sorted().map(taken => "{found.count(it => it == taken)} {taken}")
-}
-
-pub fn in_either_order(courses: [Course]) -> List<Course> { each(copy courses, courses.reversed()) }
 
 test "a lab is taken with its lecture, which isn't repeated unless it's needed" (seed: u64) {
   (pass_rate, credits) = each((1.0, 7), (0.0, 4))
@@ -116,8 +93,6 @@ test "a pair counts as full if a full section of either would have fitted" (seed
   courses = in_either_order([meeting_at(bound_lecture(), [9]), late_lab])
   expect blame(hundred_students(seed, courses, [all_of("Lec Lab")])) == ["60 full Lab fall"]
 }
-
-pub fn in_fall(course: Course) -> Course { Course { ..course, sections: course.sections[..1] } }
 
 test "courses that can only be taken together are closed if they can't share a term" (seed: u64) {
   no_fall_seats = with_fall_seats(lab(), 0)
@@ -267,16 +242,6 @@ test "a failed corequisite is blamed if its credits were needed" (seed: u64) {
   )
   input.degrees[0].total_credits = 4
   expect Set.of(blame(input).map(total => total.ends_with("failed Lec"))).keys() == [true]
-}
-
-// Each fix and what it saves, as in "offer Lab fall with Lec: 100".
-pub fn fixes_for(input: Scenario) -> List<Text> {
-  ranking = rank_fixes(input, 9)
-  expect ranking.untried == 0
-  ranking.fixes.map(fix => {
-    others = fix.others.map(ids => " with " + ids.join(" ")) else ""
-    "{fix.remedy.name} {fix.course} {fix.season}{others}: {fix.extra_terms_saved}"
-  })
 }
 
 test "courses that go with each other are offered by one fix" (seed: u64) {

@@ -1,16 +1,16 @@
 // Checks that nobody takes a prerequisite just for an elective, if another needs nothing extra.
 
 import ./audit { any_college, course_named, credits_of, passed_in_first }
+import ./helpers/outcomes { histories }
+import ./helpers/reach { is_open, meets, within_reach }
+import ./helpers/samples { all_of, credits_from, hundred_students, names, one_of, open }
 import ./obstacles { chain_from }
 import ./plans { is_enough, names_of, passed_before }
-import ./reach { is_open, meets, within_reach }
-import ./spare { credits_from, histories, hundred_students, open }
 import /curriculum { simulate_scenario }
 import /model/campus { Turn, watch_run }
 import /model/catalog { Catalog }
 import /model/load
 import /model/plan { outlook }
-import /model/samples { all_of, names, one_of }
 import /model/scenario { Cohort, Course, Requirement, Scenario }
 
 test "an elective whose prerequisite is compulsory is preferred" (seed: u64) {

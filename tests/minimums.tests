@@ -1,7 +1,7 @@
 // Checks which classes are cancelled in random colleges, against a slow model that goes by names.
 
 import ./audit { college_with_minimums, course_named, passed_in_first, section_of }
-import ./reach { meets }
+import ./helpers/reach { meets }
 import /curriculum { simulate_scenario }
 import /model/campus { Turn, watch_run }
 import /model/catalog { Catalog }

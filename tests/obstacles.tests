@@ -5,18 +5,18 @@ import ./audit {
   any_college, course_named, credits_of, has_prerequisites, major_after, overlap, passed_in_first,
   routes_for, section_of, with_nothing_in_the_way,
 }
+import ./helpers/outcomes { blame }
+import ./helpers/reach { any_set, soonest_terms, total_credits }
+import ./helpers/routes { Route, courses_named, includes, plans_after }
+import ./helpers/samples { credits_from, hundred_students, in_spring, one_of, open }
 import ./minimums { as_registered }
 import ./plans { names_of }
-import ./spare { credits_from, hundred_students, open }
-import ./reach { any_set, soonest_terms, total_credits }
-import ./routes { Route, courses_named, includes, plans_after }
 import /curriculum { rank_fixes, simulate_scenario }
 import /model/campus { Turn, watch_run }
 import /model/catalog { Catalog }
 import /model/delays { Delay }
 import /model/load
 import /model/report { ClassRecord, NamedObstacle, Report, StudentRecord, TermRecord }
-import /model/samples { one_of }
 import /model/scenario { Cohort, Course, MajorChange, Scenario, Section }
 
 // The courses that a student meant to take, in one term.
@@ -401,17 +401,6 @@ test "the credit limit is only blamed once each setback that cost credits has be
       expect unblamed == [] or not blamed.has(Delay { term, obstacle: :credit_limit })
     }
   }
-}
-
-pub fn in_spring(course: Course) -> Course { Course { ..course, sections: course.sections[1..] } }
-
-// How many extra terms each obstacle is blamed for, as in "60 full Lab fall".
-pub fn blame(input: Scenario) -> List<Text> {
-  simulate_scenario(input).obstacles.map(total => {
-    NamedObstacle { cause, course, other_course, season, .. } = total.obstacle
-    words = [course, other_course, season].filter_map(word => word)
-    "{total.extra_terms} {cause.name} {words.join(" ")}".trim()
-  })
 }
 
 test "a refused course isn't measured against the classes that replaced it" (seed: u64) {

@@ -1,8 +1,9 @@
 // Checks the plans that students make in random colleges, by trying to do without each course.
 
 import ./audit { any_college, finishes, has_prerequisites, with_nothing_in_the_way }
-import ./colleges { random_college, with_more_choice }
-import ./reach { any_set, within_reach }
+import ./helpers/colleges { random_college, with_more_choice }
+import ./helpers/reach { any_set, within_reach }
+import ./helpers/samples { art_student }
 import ./waste { has_saved_a_term, has_wasted_more }
 import /curriculum { simulate_scenario }
 import /model/campus { Turn, watch_run }
@@ -10,7 +11,6 @@ import /model/catalog { Catalog, CourseId }
 import /model/choose { Choice, Refusal, choose_classes }
 import /model/load
 import /model/plan { outlook }
-import /model/samples { art_student }
 import /model/scenario { Cohort, Scenario }
 import /model/timetable { Seats }
 

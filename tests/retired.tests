@@ -2,10 +2,10 @@
 
 import random
 import ./audit { college_without_minimums, finishes, with_nothing_in_the_way }
-import ./colleges { random_college, with_corequisites, with_more_choice, with_more_circles }
-import ./reach { ids_of, is_open, within_reach }
+import ./helpers/colleges { random_college, with_corequisites, with_more_choice, with_more_circles }
+import ./helpers/reach { ids_of, is_open, within_reach }
 import /curriculum { simulate_scenario }
-import /model/scenario { Cohort, Course, Scenario }
+import /model/scenario { Cohort, Scenario }
 
 // The same college, where some courses have no sections, no seats or too many credits. Nothing else
 // is in anyone's way.

@@ -2,15 +2,13 @@
 
 import random
 import ./audit { college_with_minimums, with_nothing_in_the_way }
-import ./clashes { on_monday }
-import ./colleges { random_college, with_corequisites, with_more_choice }
-import ./obstacles { blame }
-import ./spare { hundred_students, open }
+import ./helpers/colleges { random_college, with_corequisites, with_more_choice }
+import ./helpers/outcomes { blame }
+import ./helpers/samples { all_of, hundred_students, on_monday, open, section }
 import /curriculum { simulate_scenario }
 import /model/campus { Turn, watch_run }
 import /model/catalog { Catalog, SectionId }
 import /model/load
-import /model/samples { all_of, section }
 import /model/scenario { Cohort, Course, Scenario, Section }
 
 // A section with a seat for everyone, whose name ends with its minimum.

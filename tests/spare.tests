@@ -1,42 +1,11 @@
 // Small colleges in which it's easy to take a course for nothing.
 
+import ./helpers/outcomes { histories, history }
+import ./helpers/samples {
+  all_of, cohort, course, credits_from, hundred_students, names, one_of, open, section,
+}
 import /curriculum { rank_fixes, simulate_scenario }
-import /model/report { StudentRecord }
-import /model/samples { all_of, cohort, college, course, names, one_of, section }
-import /model/scenario { Cohort, Course, Degree, Requirement, Scenario }
-
-// A course with a seat for everyone.
-pub fn open(id: Str, credits: u16 = 3, after: Str = "") -> Course {
-  sections = [section("fall", capacity: 1000), section("spring", capacity: 1000)]
-  Course { ..course(id, after, sections), credits }
-}
-
-pub fn credits_from(min_credits: u32, courses: Str) -> Requirement {
-  Requirement { courses: names(courses), min_credits }
-}
-
-pub fn hundred_students(
-  seed: u64,
-  courses: [Course],
-  requirements: [Requirement],
-  planned_terms: u16 = 1,
-  max_credits: u16 = 15,
-) -> Scenario {
-  entering = Cohort { ..cohort(planned_terms, size: 100), max_credits }
-  Scenario { ..college(courses, requirements, [entering]), seed }
-}
-
-// A student's courses, with a slash between terms.
-pub fn history(student: StudentRecord) -> Text {
-  student.terms.map(term => term.classes.map(class => class.course).sorted().join(" ")).join("/")
-}
-
-// The different histories that the students have. They all have to graduate on time.
-pub fn histories(input: Scenario) -> List<Text> {
-  students = simulate_scenario(input).students
-  expect students.count(student => not student.graduated or student.extra_terms.size > 0) == 0
-  Set.of(students.map(history)).keys().sorted()
-}
+import /model/scenario { Cohort, Course, Degree, Scenario }
 
 fn certificate(seed: u64) -> Scenario {
   core = [open("Core1"), open("Core2", after: "Core1")]

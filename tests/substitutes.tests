@@ -2,13 +2,13 @@
 
 import random
 import ./audit { course_named, credits_of, has_prerequisites, passed_in_first }
-import ./colleges { random_college, with_busy_day }
 import ./clashes { fits_beside }
-import ./reach { any_set }
+import ./helpers/colleges { random_college, with_busy_day }
+import ./helpers/reach { any_set }
+import ./helpers/samples { all_of, cohort, college, course, going_with, one_of, section }
 import /curriculum { rank_fixes, simulate_scenario }
 import /model/campus { watch_run }
 import /model/load
-import /model/samples { all_of, cohort, college, course, going_with, one_of, section }
 import /model/scenario { Cohort, Course, Degree, Requirement, Scenario }
 
 fn check_nobody_is_late(input: Scenario) {

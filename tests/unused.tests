@@ -3,11 +3,8 @@
 import json
 import random
 import ./audit { any_college }
-import ./corequisites { in_fall }
-import ./obstacles { in_spring }
-import ./spare { hundred_students, open }
+import ./helpers/samples { hundred_students, in_fall, in_spring, names, one_of, open, section }
 import /curriculum { rank_fixes, simulate_scenario }
-import /model/samples { names, one_of, section }
 import /model/scenario { Course, Requirement, Scenario }
 
 const sample: [u8] = embed "../go/cmd/planner/college.json"

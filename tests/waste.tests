@@ -1,10 +1,10 @@
 // Checks when a student with no setback moves to a plan that wastes a course that they've passed.
 
 import ./audit { any_college, course_named, credits_of, finishes, with_nothing_in_the_way }
-import ./colleges { random_college, with_wide_route }
 import ./detours { most_terms }
+import ./helpers/colleges { random_college, with_wide_route }
+import ./helpers/reach { meets, within_reach }
 import ./plans { names_of, passed_before }
-import ./reach { meets, within_reach }
 import /model/campus { Turn, watch_run }
 import /model/catalog { Catalog }
 import /model/load

@@ -1,7 +1,7 @@
 // Finds every way to graduate from a small college, by trying each set of its courses. It shares no
 // code with the library's planner.
 
-import /model/samples { college, course, names, one_of }
+import ./samples { college, course, names, one_of }
 import /model/scenario { Scenario }
 
 // A set of courses, with a bit for each position in the scenario's list.
