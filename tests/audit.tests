@@ -2,99 +2,17 @@
 // and the report. It shares no code with the library, so it also covers reading and reporting.
 
 import ./helpers/colleges {
-  random_college, with_busy_day, with_core, with_corequisites, with_major_changes, with_minimums,
-  with_more_choice, with_more_circles,
+  any_college, college_with_corequisites, plain_college, random_college, with_minimums,
+  with_nothing_in_the_way,
 }
 import ./helpers/reach { meets }
-import ./helpers/routes { Route, courses_named, includes, plans_after, routes_to }
+import ./helpers/records {
+  course_named, credits_of, finishes, has_prerequisites, is_on_time, major_after, overlap,
+  passed_in_first, section_of,
+}
+import ./helpers/routes { courses_named, includes, plans_after, routes_for }
 import /curriculum { simulate_scenario }
-import /model/report { ClassRecord, CohortSummary, GraduationTime, StudentRecord }
-import /model/scenario { Cohort, Course, Scenario, Section }
-
-pub fn any_college(seed: u64) -> Scenario {
-  if each(false, true) { college_with_minimums(seed) } else { college_without_minimums(seed) }
-}
-
-pub fn college_with_minimums(seed: u64) -> Scenario {
-  input = with_major_changes(with_more_choice(random_college(seed)))
-  with_minimums(
-    if each(false, true) { with_corequisites(with_busy_day(input, hours: 8)) } else { input }
-  )
-}
-
-pub fn college_without_minimums(seed: u64) -> Scenario {
-  if each(false, true) { college_with_corequisites(seed) } else { plain_college(seed) }
-}
-
-pub fn college_with_corequisites(seed: u64) -> Scenario {
-  input = random_college(seed)
-  with_corequisites(
-    each(
-      input,
-      with_major_changes(with_more_choice(input)),
-      with_busy_day(with_more_choice(input), hours: 4),
-    )
-  )
-}
-
-// One that has no corequisites.
-pub fn plain_college(seed: u64) -> Scenario {
-  input = random_college(seed)
-  each(
-    input,
-    with_major_changes(input),
-    with_major_changes(with_more_choice(input)),
-    with_major_changes(with_more_circles(input)),
-    with_busy_day(with_more_choice(input), hours: 4),
-    with_core(input),
-  )
-}
-
-pub fn major_after(student: StudentRecord, terms: Int) -> Text {
-  if terms < student.terms.size { student.terms[terms].major } else { student.major }
-}
-
-pub fn course_named(input: Scenario, name: Str) -> Course {
-  input.courses.first_where(course => course.id == name) else panic("no such course")
-}
-
-pub fn section_of(input: Scenario, class: ClassRecord) -> Section {
-  sections = course_named(input, class.course).sections
-  sections.first_where(section => section.id == class.section) else panic("no such section")
-}
-
-// The times all have two-digit hours, so they can be compared as text.
-pub fn overlap(a: Section, b: Section) -> Bool {
-  a.meetings.any(x => b.meetings.any(y => {
-    x.days.any(day => y.days.has(day)) and not (x.end <= y.start or y.end <= x.start)
-  }))
-}
-
-pub fn passed_in_first(student: StudentRecord, terms: Int) -> Set<Text> {
-  classes = student.terms[..terms].flat_map(term => term.classes)
-  Set.of(classes.filter(class => class.passed).map(class => class.course))
-}
-
-pub fn credits_of(input: Scenario, names: [Text]) -> Int {
-  input.courses.filter(course => names.has(course.id)).sum(course => Int(course.credits))
-}
-
-pub fn has_prerequisites(course: Course, passed: Set<Text>) -> Bool {
-  course.prerequisites.all(group => group.any(name => passed.has(name)))
-}
-
-pub fn finishes(input: Scenario, major: Str, year: Int, passed: Set<Text>) -> Bool {
-  published = input.degrees.filter(degree => degree.major == major and degree.catalog_year <= year)
-  degree = published.max_by(it => it.catalog_year) else panic("the major has no catalog")
-  credits_of(input, passed.keys()) >= degree.total_credits and degree.requirements.all(needed => {
-    done = needed.courses.filter(name => passed.has(name))
-    if needed.min_courses == 0 and needed.min_credits == 0 {
-      done == needed.courses
-    } else {
-      done.size >= needed.min_courses and credits_of(input, done) >= needed.min_credits
-    }
-  })
-}
+import /model/report { ClassRecord, CohortSummary, GraduationTime }
 
 test "nobody enrolls without prerequisites, in clashing classes or out of season" (seed: u64) {
   input = any_college(seed)
@@ -182,10 +100,6 @@ test "a student's terms follow each other through the seasons and the years" (se
   }
 }
 
-pub fn is_on_time(student: StudentRecord) -> Bool {
-  student.graduated and student.extra_terms.is_empty()
-}
-
 test "each cohort's summary agrees with its students' records" (seed: u64) {
   input = any_college(seed)
   written = simulate_scenario(input)
@@ -207,12 +121,6 @@ test "each cohort's summary agrees with its students' records" (seed: u64) {
       graduation_times: times.filter(time => time.students > 0),
     }
   }
-}
-
-// The routes to each major, for the students of one cohort.
-pub fn routes_for(input: Scenario, cohort: Cohort) -> Map<Text, List<Route>> {
-  majors = Set.of(input.degrees.map(degree => degree.major)).keys()
-  Map.of(majors, major => (major, routes_to(input, major, cohort.year)))
 }
 
 // A report doesn't show a student's plan, so this asks whether any plan could account for a term.
@@ -243,22 +151,6 @@ test "the obstacles' totals add up, and come in order" (seed: u64) {
       written.students.map(it => it.extra_terms.count(extra => extra.obstacle == total.obstacle))
     expect total.extra_terms == counts.sum() and total.students == counts.count(count => count > 0)
   }
-}
-
-// The same college, where every course is always open and nobody fails.
-pub fn with_nothing_in_the_way(college: Scenario) -> Scenario {
-  var input = copy college
-  for edit course in input.courses {
-    course.pass_rate = 1.0
-    course.sections = input.seasons.map(season => Section { id: season, season, capacity: 99 })
-  }
-
-  for edit cohort in input.cohorts {
-    cohort.max_credits = max(cohort.max_credits, 4)
-    cohort.max_terms = 12
-  }
-
-  input
 }
 
 test "with nothing in their way, students take a class every term and graduate" (seed: u64) {

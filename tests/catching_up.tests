@@ -1,13 +1,13 @@
 // Checks who's blamed when a student's classes would have made up a lost term, and then went wrong.
 
-import ./audit { any_college, finishes }
 import ./helpers/colleges {
-  random_college, with_corequisites, with_major_changes, with_minimums, with_more_choice,
-  with_wide_route,
+  any_college, random_college, with_corequisites, with_major_changes, with_minimums,
+  with_more_choice, with_wide_route,
 }
 import ./helpers/outcomes { blame, history, terms_lost_in }
+import ./helpers/records { finishes }
 import ./helpers/samples { all_of, hundred_students, in_spring, one_of, open, with_minimum }
-import ./plans { names_of, passed_before }
+import ./helpers/turns { names_of, passed_before }
 import /curriculum { simulate_scenario }
 import /model/campus { Turn, watch_run }
 import /model/catalog { Catalog }

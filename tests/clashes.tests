@@ -1,18 +1,16 @@
 // Checks that a clash only turns a student away if no choice of sections would cure it.
 
 import random
-import ./audit {
-  any_college, college_with_corequisites, course_named, credits_of, has_prerequisites, overlap,
-}
-import ./helpers/colleges { with_busy_day }
+import ./helpers/colleges { any_college, college_with_corequisites, with_busy_day }
 import ./helpers/reach { any_set }
+import ./helpers/records { has_prerequisites }
 import ./helpers/samples { all_of, cohort, college, course, on_monday }
-import ./plans { names_of, passed_before }
+import ./helpers/turns { fits_beside, has_timetable, names_of, open_sections, passed_before }
 import /curriculum { simulate_scenario }
 import /model/campus { Turn, watch_run }
-import /model/catalog { Catalog, CourseId }
+import /model/catalog { Catalog }
 import /model/load
-import /model/scenario { Cohort, Course, Scenario, Section }
+import /model/scenario { Cohort, Scenario }
 
 fn three_in_a_morning(seed: u64) -> Scenario {
   courses = [on_monday("A", [9, 10]), on_monday("B", [10, 11]), on_monday("C", [9])]
@@ -37,20 +35,6 @@ test "a class doesn't move to a section that has no seats" (seed: u64) {
     expect student.graduated and student.terms.size == 2
     expect student.extra_terms.map(extra => extra.obstacle.cause) == [:clash]
   }
-}
-
-// Whether each course has a section that overlaps none of the others, by trying every choice.
-fn has_timetable(courses: [List<Section>], chosen: [Section] = []) -> Bool {
-  next = courses.first() else return true
-  next.any(section => {
-    not chosen.any(it => overlap(it, section)) and has_timetable(courses[1..], chosen + [section])
-  })
-}
-
-fn open_sections(input: Scenario, offered: Catalog, turn: Turn, id: CourseId) -> List<Section> {
-  course = offered.courses[id]
-  open = course.sections.filter(it => turn.seats.left[it] > 0).map(it => offered.sections[it].name)
-  course_named(input, course.name).sections.filter(section => open.has(section.id))
 }
 
 fn check_clashes(input: Scenario) {
@@ -98,25 +82,6 @@ fn check_nothing_else_fits(input: Scenario, offered: Catalog, turn: Turn) {
       fits_beside(input, offered, turn, held, courses)
     })
   }
-}
-
-// Whether these courses and the `held` ones make a load of up to eight classes that all have seats.
-pub fn fits_beside(
-  input: Scenario,
-  offered: Catalog,
-  turn: Turn,
-  held: [Text],
-  courses: [Course],
-) -> Bool {
-  names = held + courses.map(it => it.id)
-  sections = names.map(name => {
-    id = offered.courses.find_where(it => it.name == name) else panic("no such course")
-    open_sections(input, offered, turn, id)
-  })
-
-  credits_of(input, names) <= turn.student.cohort.max_credits
-    and names.size <= 8
-    and has_timetable(sections)
 }
 
 test "a planned course is only left out if it wouldn't fit with any planned corequisites" (

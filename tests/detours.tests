@@ -1,11 +1,12 @@
 // Checks that nobody takes a prerequisite just for an elective, if another needs nothing extra.
 
-import ./audit { any_college, course_named, credits_of, passed_in_first }
+import ./helpers/chains { most_terms }
+import ./helpers/colleges { any_college }
 import ./helpers/outcomes { histories }
-import ./helpers/reach { is_open, meets, within_reach }
+import ./helpers/reach { is_enough, is_open, meets, within_reach }
+import ./helpers/records { course_named, credits_of, passed_in_first }
 import ./helpers/samples { all_of, credits_from, hundred_students, names, one_of, open }
-import ./obstacles { chain_from }
-import ./plans { is_enough, names_of, passed_before }
+import ./helpers/turns { names_of, passed_before }
 import /curriculum { simulate_scenario }
 import /model/campus { Turn, watch_run }
 import /model/catalog { Catalog }
@@ -133,12 +134,6 @@ fn must_take(input: Scenario, major: Str, year: Int, passed: Set<Text>) -> Set<T
   }
 
   needed
-}
-
-// No way of linking these courses to their prerequisites gives a longer best case than this.
-pub fn most_terms(input: Scenario, cohort: Cohort, planned: [Text], passed: Set<Text>) -> Int {
-  chain = planned.map(name => chain_from(input, name, planned, passed)).max() else 0
-  max(chain, credits_of(input, planned).ceil_div(cohort.max_credits))
 }
 
 fn fits_in_terms(input: Scenario, cohort: Cohort, passed: Set<Text>, planned: [Text]) -> Bool {

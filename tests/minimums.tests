@@ -1,27 +1,14 @@
 // Checks which classes are cancelled in random colleges, against a slow model that goes by names.
 
-import ./audit { college_with_minimums, course_named, passed_in_first, section_of }
+import ./helpers/colleges { college_with_minimums }
 import ./helpers/reach { meets }
+import ./helpers/records { course_named, passed_in_first, section_of }
+import ./helpers/turns { as_registered }
 import /curriculum { simulate_scenario }
-import /model/campus { Turn, watch_run }
-import /model/catalog { Catalog }
+import /model/campus { watch_run }
 import /model/load
 import /model/report { ClassRecord, StudentRecord }
 import /model/scenario { Scenario }
-
-// The record with every class that the student registered for. One that they lost isn't passed.
-pub fn as_registered(offered: Catalog, student: StudentRecord, turns: [Turn]) -> StudentRecord {
-  var registered = student
-  for at, edit term in registered.terms {
-    term.classes = turns[at].choice.timetable.sections.map(id => {
-      course = offered.courses[offered.sections[id].course].name
-      passed = student.terms[at].classes.any(class => class.course == course and class.passed)
-      ClassRecord { course, section: offered.sections[id].name, passed }
-    })
-  }
-
-  registered
-}
 
 // One student's place in one class. `at` is the position of the term among theirs.
 type Seat { student: Size, at: Size, year: Int, class: ClassRecord }

@@ -1,16 +1,16 @@
 // Checks that each extra term's obstacle is one that its student really met. The evidence is the
 // scenario, the report and the courses that the student was planning at the time.
 
-import ./audit {
-  any_college, course_named, credits_of, has_prerequisites, major_after, overlap, passed_in_first,
-  routes_for, section_of, with_nothing_in_the_way,
-}
+import ./helpers/chains { chain_from }
+import ./helpers/colleges { any_college, with_nothing_in_the_way }
 import ./helpers/outcomes { blame }
 import ./helpers/reach { any_set, soonest_terms, total_credits }
-import ./helpers/routes { Route, courses_named, includes, plans_after }
+import ./helpers/records {
+  course_named, credits_of, has_prerequisites, major_after, overlap, passed_in_first, section_of,
+}
+import ./helpers/routes { Route, courses_named, includes, plans_after, routes_for }
 import ./helpers/samples { credits_from, hundred_students, in_spring, one_of, open }
-import ./minimums { as_registered }
-import ./plans { names_of }
+import ./helpers/turns { as_registered, names_of }
 import /curriculum { rank_fixes, simulate_scenario }
 import /model/campus { Turn, watch_run }
 import /model/catalog { Catalog }
@@ -45,28 +45,6 @@ type Case { cohort: Cohort, student: StudentRecord, attended: List<TermRecord>, 
 
 fn cohort_of(input: Scenario, student: StudentRecord) -> Cohort {
   input.cohorts.first_where(cohort => cohort.name == student.cohort) else panic("no such cohort")
-}
-
-fn waits_for(groups: [List<Text>], course: Str, passed: Set<Text>) -> Bool {
-  groups.any(group => group.has(course) and not group.any(option => passed.has(option)))
-}
-
-// The longest chain that starts with this course, where each of the others is waiting for the last.
-// One that has the last as a corequisite adds no term.
-pub fn chain_from(input: Scenario, first: Str, others: [Text], passed: Set<Text>) -> Int {
-  rest = others.filter(name => name != first)
-  chains = rest.filter_map(name => {
-    course = course_named(input, name)
-    if waits_for(course.prerequisites, first, passed) {
-      1 + chain_from(input, name, rest, passed)
-    } else if waits_for(course.corequisites, first, passed) {
-      chain_from(input, name, rest, passed)
-    } else {
-      none
-    }
-  })
-
-  chains.max() else 1
 }
 
 // Whether this obstacle kept the student's first plan from fitting in that many terms.

@@ -1,38 +1,17 @@
 // Checks the plans that students make in random colleges, by trying to do without each course.
 
-import ./audit { any_college, finishes, has_prerequisites, with_nothing_in_the_way }
-import ./helpers/colleges { random_college, with_more_choice }
-import ./helpers/reach { any_set, within_reach }
+import ./helpers/colleges { any_college, random_college, with_more_choice }
+import ./helpers/reach { any_set, is_enough, within_reach }
+import ./helpers/records { finishes, has_prerequisites }
 import ./helpers/samples { art_student }
-import ./waste { has_saved_a_term, has_wasted_more }
-import /curriculum { simulate_scenario }
+import ./helpers/turns { names_of, passed_before }
 import /model/campus { Turn, watch_run }
-import /model/catalog { Catalog, CourseId }
+import /model/catalog { Catalog }
 import /model/choose { Choice, Refusal, choose_classes }
 import /model/load
 import /model/plan { outlook }
 import /model/scenario { Cohort, Scenario }
 import /model/timetable { Seats }
-
-// Whether a student could take all of these courses, in some order, and graduate by them. The
-// `waived` ones need no corequisites.
-pub fn is_enough(
-  input: Scenario,
-  major: Str,
-  year: Int,
-  courses: Set<Text>,
-  waived: Set<Text> = Set(),
-) -> Bool {
-  within_reach(input, courses, waived) == courses and finishes(input, major, year, courses)
-}
-
-pub fn names_of(offered: Catalog, courses: [CourseId]) -> List<Text> {
-  courses.map(id => offered.courses[id].name)
-}
-
-pub fn passed_before(offered: Catalog, turn: Turn) -> List<Text> {
-  names_of(offered, turn.student.transcript.terms.flat_map(term => term.passed))
-}
 
 // The turns of an art student who has the college to themselves.
 fn turns_alone(input: Scenario, offered: Catalog, number: Size) -> List<Turn> {
@@ -146,44 +125,3 @@ test "plans and timetables are as sound for those who compete for seats and chan
     check_timetables(input, offered, turns)
   }
 }
-
-fn wasted_to_save_a_term(input: Scenario, offered: Catalog, turns: [Turn]) -> Bool {
-  for at in 1..turns.size {
-    if has_wasted_more(input, offered, turns[at - 1], turns[at])
-        and has_saved_a_term(input, offered, turns[at - 1], turns[at]) {
-      return true
-    }
-  }
-
-  false
-}
-
-fn check_records(seed: u64) {
-  input =
-    with_nothing_in_the_way(each(random_college(seed), with_more_choice(random_college(seed))))
-  offered = load.read_catalog(input)
-  turns = watch_run(offered, input)
-  for number, student in simulate_scenario(input).students {
-    expect student.graduated
-    if wasted_to_save_a_term(input, offered, turns[number]) { continue }
-
-    taken = Set.of(student.terms.flat_map(term => term.classes.map(class => class.course)))
-    unneeded = taken.keys().filter(name => {
-      is_enough(input, student.major, student.catalog_year, taken.filter(it => it != name))
-    })
-
-    expect unneeded == []
-  }
-}
-
-test "with nothing in their way, nobody graduates with a needless course, unless they saved a term" (
-  seed: u64,
-) {
-  check_records(seed)
-}
-
-test "planning afresh doesn't waste a passed course" { check_records(12) }
-
-test "a full load is no reason to waste a passed course" { check_records(9980720328602858585) }
-
-test "a shorter plan is a reason to waste one" { check_records(361551100772796669) }

@@ -1,9 +1,12 @@
 // Checks that a student finds their way around courses that nobody can take.
 
 import random
-import ./audit { college_without_minimums, finishes, with_nothing_in_the_way }
-import ./helpers/colleges { random_college, with_corequisites, with_more_choice, with_more_circles }
+import ./helpers/colleges {
+  college_without_minimums, random_college, with_corequisites, with_more_choice, with_more_circles,
+  with_nothing_in_the_way,
+}
 import ./helpers/reach { ids_of, is_open, within_reach }
+import ./helpers/records { finishes }
 import /curriculum { simulate_scenario }
 import /model/scenario { Cohort, Scenario }
 

@@ -1,11 +1,11 @@
 // Checks what happens when a student is refused a course that another would do as well as.
 
 import random
-import ./audit { course_named, credits_of, has_prerequisites, passed_in_first }
-import ./clashes { fits_beside }
 import ./helpers/colleges { random_college, with_busy_day }
 import ./helpers/reach { any_set }
+import ./helpers/records { course_named, credits_of, has_prerequisites, passed_in_first }
 import ./helpers/samples { all_of, cohort, college, course, going_with, one_of, section }
+import ./helpers/turns { fits_beside }
 import /curriculum { rank_fixes, simulate_scenario }
 import /model/campus { watch_run }
 import /model/load

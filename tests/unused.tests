@@ -2,7 +2,7 @@
 
 import json
 import random
-import ./audit { any_college }
+import ./helpers/colleges { any_college }
 import ./helpers/samples { hundred_students, in_fall, in_spring, names, one_of, open, section }
 import /curriculum { rank_fixes, simulate_scenario }
 import /model/scenario { Course, Requirement, Scenario }

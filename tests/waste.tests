@@ -1,10 +1,13 @@
 // Checks when a student with no setback moves to a plan that wastes a course that they've passed.
 
-import ./audit { any_college, course_named, credits_of, finishes, with_nothing_in_the_way }
-import ./detours { most_terms }
-import ./helpers/colleges { random_college, with_wide_route }
-import ./helpers/reach { meets, within_reach }
-import ./plans { names_of, passed_before }
+import ./helpers/chains { most_terms }
+import ./helpers/colleges {
+  any_college, random_college, with_more_choice, with_nothing_in_the_way, with_wide_route,
+}
+import ./helpers/reach { is_enough, meets, within_reach }
+import ./helpers/records { course_named, credits_of, finishes }
+import ./helpers/turns { names_of, passed_before }
+import /curriculum { simulate_scenario }
 import /model/campus { Turn, watch_run }
 import /model/catalog { Catalog }
 import /model/load
@@ -51,12 +54,12 @@ fn left_of_plan(offered: Catalog, last: Turn, turn: Turn) -> List<Text> {
 }
 
 // Whether they came to this turn with a plan that wastes a course that their last one didn't.
-pub fn has_wasted_more(input: Scenario, offered: Catalog, last: Turn, turn: Turn) -> Bool {
+fn has_wasted_more(input: Scenario, offered: Catalog, last: Turn, turn: Turn) -> Bool {
   wasted = unneeded(input, offered, turn, planned_in(offered, turn.student.plan))
   not unneeded(input, offered, turn, left_of_plan(offered, last, turn)).has_all(wasted)
 }
 
-pub fn has_saved_a_term(input: Scenario, offered: Catalog, last: Turn, turn: Turn) -> Bool {
+fn has_saved_a_term(input: Scenario, offered: Catalog, last: Turn, turn: Turn) -> Bool {
   passed = Set.of(passed_before(offered, turn))
   best_case(input, offered, turn, turn.student.plan)
     < most_terms(input, turn.student.cohort, left_of_plan(offered, last, turn), passed)
@@ -87,3 +90,44 @@ test "between terms, a passed course is wasted if and only if that saves a term"
     }
   }
 }
+
+fn wasted_to_save_a_term(input: Scenario, offered: Catalog, turns: [Turn]) -> Bool {
+  for at in 1..turns.size {
+    if has_wasted_more(input, offered, turns[at - 1], turns[at])
+        and has_saved_a_term(input, offered, turns[at - 1], turns[at]) {
+      return true
+    }
+  }
+
+  false
+}
+
+fn check_records(seed: u64) {
+  input =
+    with_nothing_in_the_way(each(random_college(seed), with_more_choice(random_college(seed))))
+  offered = load.read_catalog(input)
+  turns = watch_run(offered, input)
+  for number, student in simulate_scenario(input).students {
+    expect student.graduated
+    if wasted_to_save_a_term(input, offered, turns[number]) { continue }
+
+    taken = Set.of(student.terms.flat_map(term => term.classes.map(class => class.course)))
+    unneeded = taken.keys().filter(name => {
+      is_enough(input, student.major, student.catalog_year, taken.filter(it => it != name))
+    })
+
+    expect unneeded == []
+  }
+}
+
+test "with nothing in their way, nobody graduates with a needless course, unless they saved a term" (
+  seed: u64,
+) {
+  check_records(seed)
+}
+
+test "planning afresh doesn't waste a passed course" { check_records(12) }
+
+test "a full load is no reason to waste a passed course" { check_records(9980720328602858585) }
+
+test "a shorter plan is a reason to waste one" { check_records(361551100772796669) }

@@ -271,3 +271,59 @@ fn random_degree(edit rng: Rng, major: Str, catalog_year: u16, courses: [Course]
 
   degree
 }
+
+// The same college, where every course is always open and nobody fails.
+pub fn with_nothing_in_the_way(college: Scenario) -> Scenario {
+  var input = copy college
+  for edit course in input.courses {
+    course.pass_rate = 1.0
+    course.sections = input.seasons.map(season => Section { id: season, season, capacity: 99 })
+  }
+
+  for edit cohort in input.cohorts {
+    cohort.max_credits = max(cohort.max_credits, 4)
+    cohort.max_terms = 12
+  }
+
+  input
+}
+
+// The test runs once with each kind of college below.
+pub fn any_college(seed: u64) -> Scenario {
+  if each(false, true) { college_with_minimums(seed) } else { college_without_minimums(seed) }
+}
+
+pub fn college_with_minimums(seed: u64) -> Scenario {
+  input = with_major_changes(with_more_choice(random_college(seed)))
+  with_minimums(
+    if each(false, true) { with_corequisites(with_busy_day(input, hours: 8)) } else { input }
+  )
+}
+
+pub fn college_without_minimums(seed: u64) -> Scenario {
+  if each(false, true) { college_with_corequisites(seed) } else { plain_college(seed) }
+}
+
+pub fn college_with_corequisites(seed: u64) -> Scenario {
+  input = random_college(seed)
+  with_corequisites(
+    each(
+      input,
+      with_major_changes(with_more_choice(input)),
+      with_busy_day(with_more_choice(input), hours: 4),
+    )
+  )
+}
+
+// One that has no corequisites.
+pub fn plain_college(seed: u64) -> Scenario {
+  input = random_college(seed)
+  each(
+    input,
+    with_major_changes(input),
+    with_major_changes(with_more_choice(input)),
+    with_major_changes(with_more_circles(input)),
+    with_busy_day(with_more_choice(input), hours: 4),
+    with_core(input),
+  )
+}

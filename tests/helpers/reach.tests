@@ -2,6 +2,7 @@
 // shares no code with the library.
 
 import graph
+import ./records { finishes }
 import /model/scenario { Cohort, Course, Scenario }
 
 pub fn meets(groups: [List<Text>], courses: Set<Text>) -> Bool {
@@ -123,4 +124,16 @@ pub fn soonest_terms(
 
 pub fn can_all_be_taken(input: Scenario) -> Bool {
   within_reach(input, ids_of(input.courses)).size == input.courses.size
+}
+
+// Whether a student could take all of these courses, in some order, and graduate by them. The
+// `waived` ones need no corequisites.
+pub fn is_enough(
+  input: Scenario,
+  major: Str,
+  year: Int,
+  courses: Set<Text>,
+  waived: Set<Text> = Set(),
+) -> Bool {
+  within_reach(input, courses, waived) == courses and finishes(input, major, year, courses)
 }

@@ -2,7 +2,7 @@
 // code with the library's planner.
 
 import ./samples { college, course, names, one_of }
-import /model/scenario { Scenario }
+import /model/scenario { Cohort, Scenario }
 
 // A set of courses, with a bit for each position in the scenario's list.
 pub type Courses = Int
@@ -102,4 +102,10 @@ test "the plans are the ways to graduate that have no spare course" {
 
   plans = plans_after(routes_to(input, "art", 2026), courses_named(input, names(passed)))
   expect plans.map(plan => names_in(input, plan).join(" ")).join("/") == expected
+}
+
+// The routes to each major, for the students of one cohort.
+pub fn routes_for(input: Scenario, cohort: Cohort) -> Map<Text, List<Route>> {
+  majors = Set.of(input.degrees.map(degree => degree.major)).keys()
+  Map.of(majors, major => (major, routes_to(input, major, cohort.year)))
 }
