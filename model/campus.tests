@@ -1,7 +1,7 @@
 import /tests/helpers/samples { all_of, cohort, college, course, section }
 
 // Each student's courses, with a slash after each term, and a star if they didn't graduate.
-fn histories(input: Scenario) -> List<Text> {
+fn courses_by_term(input: Scenario) -> List<Text> {
   offered = load.read_catalog(input)
   run(offered, input).map(each => {
     terms = each.transcript.terms.map(term => {
@@ -22,11 +22,11 @@ test "a student follows a chain, and waits for its seasons" {
     course("B", "A", [section("spring")]),
     course("C"),
   ]
-  expect histories(college(courses, [all_of("B C")], [cohort(4)])) == ["C/A//B/"]
+  expect courses_by_term(college(courses, [all_of("B C")], [cohort(4)])) == ["C/A//B/"]
 }
 
 test "students who share one seat take turns" {
-  found = histories(college([one_seat("A")], [all_of("A")], [cohort(4, size: 3)]))
+  found = courses_by_term(college([one_seat("A")], [all_of("A")], [cohort(4, size: 3)]))
   expect found.sorted() == ["//A/", "/A/", "A/"]
 }
 
@@ -34,7 +34,7 @@ test "a higher priority registers first" {
   honors = scenario.Cohort { ..cohort(4), name: "honors", priority: 1 }
   var input = college([one_seat("A")], [all_of("A")], [cohort(4), honors])
   input.seed = u64(each(0..8))
-  expect histories(input) == ["/A/", "A/"]
+  expect courses_by_term(input) == ["/A/", "A/"]
 }
 
 test "then the student with more credits" {
@@ -42,12 +42,12 @@ test "then the student with more credits" {
   courses = [course("A"), course("B", "", [section("spring", capacity: 1)])]
   var input = college(courses, [all_of("A B")], [later, cohort(4)])
   input.seed = u64(each(0..8))
-  expect histories(input) == ["A//B/", "A/B/"]
+  expect courses_by_term(input) == ["A//B/", "A/B/"]
 }
 
 test "a student who never passes repeats the course until their time is up" {
   hopeless = scenario.Course { ..course("A"), pass_rate: 0.0 }
-  expect histories(college([hopeless], [all_of("A")], [cohort(4)])) == ["A/A/A/A/A/A/A/A/*"]
+  expect courses_by_term(college([hopeless], [all_of("A")], [cohort(4)])) == ["A/A/A/A/A/A/A/A/*"]
 }
 
 test "where two courses can lead to each other, a student goes in by the way that's open" {
@@ -59,13 +59,13 @@ test "where two courses can lead to each other, a student goes in by the way tha
 
   var courses: List<scenario.Course> = [closed, course("B"), course("X", "A|Y"), course("Y", "B|X")]
   if each(false, true) { courses.reverse() }
-  expect histories(college(courses, [all_of("X")], [cohort(4)])) == ["B/Y/X/"]
+  expect courses_by_term(college(courses, [all_of("X")], [cohort(4)])) == ["B/Y/X/"]
 }
 
 test "a student who keeps failing one way into a circle tries the other" {
   hopeless = scenario.Course { ..course("A"), pass_rate: 0.0 }
   courses = [hopeless, course("B"), course("X", "A|Y"), course("Y", "B|X")]
-  expect histories(college(courses, [all_of("X")], [cohort(4)])) == ["A/A/A/B/Y/X/"]
+  expect courses_by_term(college(courses, [all_of("X")], [cohort(4)])) == ["A/A/A/B/Y/X/"]
 }
 
 test "cohorts on campus together follow their own catalogs" {
@@ -78,7 +78,7 @@ test "cohorts on campus together follow their own catalogs" {
     requirements: [all_of("D")],
   })
 
-  expect histories(input) == ["A/B/C/", "D/"]
+  expect courses_by_term(input) == ["A/B/C/", "D/"]
 }
 
 // Art needs A, B and C in turn. Law needs D.
@@ -98,33 +98,33 @@ fn with_change(change: scenario.MajorChange, law_since: u16 = 2026) -> Scenario 
 const to_law = scenario.MajorChange { from: "art", to: "law", rate: 1.0 }
 
 test "a student who changes major follows the new one, if it's in their catalog" {
-  expect histories(with_change(to_law)) == ["A/D/"]
-  expect histories(with_change(to_law, law_since: 2027)) == ["A/B/C/"]
+  expect courses_by_term(with_change(to_law)) == ["A/D/"]
+  expect courses_by_term(with_change(to_law, law_since: 2027)) == ["A/B/C/"]
 }
 
 test "a change may need a failed course, or be only for the first terms" {
   var input = with_change(scenario.MajorChange { ..to_law, only_after_failing: true })
-  expect histories(input) == ["A/B/C/"]
+  expect courses_by_term(input) == ["A/B/C/"]
   input.courses[1].pass_rate = 0.0
   input.major_changes[0].within_terms = 2
-  expect histories(input) == ["A/B/D/"]
+  expect courses_by_term(input) == ["A/B/D/"]
   input.major_changes[0].within_terms = 1
-  expect histories(input) == ["A/B/B/B/B/B/B/B/*"]
+  expect courses_by_term(input) == ["A/B/B/B/B/B/B/B/*"]
 }
 
 test "a change is made about as often as its rate says" {
   var input = with_change(scenario.MajorChange { ..to_law, rate: 0.25, within_terms: 1 })
   input.cohorts[0].size = 80
-  expect 10 <= histories(input).count(history => history == "A/D/") <= 30
+  expect 10 <= courses_by_term(input).count(history => history == "A/D/") <= 30
 }
 
 test "a change needs two majors" {
   to = each("art", "music")
-  expect histories(with_change(scenario.MajorChange { ..to_law, to })) fails Invalid { .. }
+  expect courses_by_term(with_change(scenario.MajorChange { ..to_law, to })) fails Invalid { .. }
 }
 
 test "a scenario may have no students" {
-  expect histories(college([course("A")], [all_of("A")], [cohort(4, size: 0)])).is_empty()
+  expect courses_by_term(college([course("A")], [all_of("A")], [cohort(4, size: 0)])).is_empty()
 }
 
 test "a bad cohort is refused" {
@@ -135,7 +135,7 @@ test "a bad cohort is refused" {
     (cohort(9), "max_terms is less than planned_terms"),
   )
 
-  _ = histories(college([course("A")], [all_of("A")], [bad])) catch e {
+  _ = courses_by_term(college([course("A")], [all_of("A")], [bad])) catch e {
     expect "{e}" == "cohort new: {reason}"
     return
   }

@@ -1,15 +1,15 @@
-fn meeting_at(times: [(Int, Int)]) -> Section {
+fn section_at(times: [(Int, Int)]) -> Section {
   meetings = times.map(((start, end)) => Meeting { start, end })
   Section { name: "1", course: 0, season: 0, capacity: 1, meetings }
 }
 
 test "classes clash only if they share a minute" {
-  class = meeting_at([(540, 600), (3420, 3480)])
+  class = section_at([(540, 600), (3420, 3480)])
   expect class.clashes_with(class)
-  expect class.clashes_with(meeting_at([(100, 200), (3479, 3500)]))
-  expect class.clashes_with(meeting_at([(550, 560)]))
-  expect not class.clashes_with(meeting_at([(480, 540), (600, 660)]))
-  expect not class.clashes_with(meeting_at([]))
+  expect class.clashes_with(section_at([(100, 200), (3479, 3500)]))
+  expect class.clashes_with(section_at([(550, 560)]))
+  expect not class.clashes_with(section_at([(480, 540), (600, 660)]))
+  expect not class.clashes_with(section_at([]))
 }
 
 test "a degree is in force until a later catalog of its major replaces it" {

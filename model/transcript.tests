@@ -9,12 +9,12 @@ const art = 0
 const law = 1
 const music = 2
 
-fn all_of(courses: [CourseId]) -> Requirement {
+fn requiring(courses: [CourseId]) -> Requirement {
   Requirement { courses, min_courses: courses.size, min_credits: 0 }
 }
 
 // Each course has one section, with the same id.
-fn college() -> Catalog {
+fn four_courses() -> Catalog {
   prerequisites: List<List<List<CourseId>>> = [[], [], [], [[drawing], [logic, ethics]]]
   six_credits = Requirement { courses: [drawing, logic, ethics], min_courses: 0, min_credits: 6 }
   Catalog {
@@ -33,57 +33,57 @@ fn college() -> Catalog {
       Section { name: "1", course, season: 0, capacity: 9, meetings: [] }
     }),
     degrees: [
-      Degree { major: art, year: 2026, requirements: [all_of([drawing]), six_credits] },
-      Degree { major: art, year: 2028, requirements: [all_of([thesis])] },
-      Degree { major: law, year: 2026, requirements: [all_of([logic])] },
-      Degree { major: music, year: 2030, requirements: [all_of([ethics])] },
+      Degree { major: art, year: 2026, requirements: [requiring([drawing]), six_credits] },
+      Degree { major: art, year: 2028, requirements: [requiring([thesis])] },
+      Degree { major: law, year: 2026, requirements: [requiring([logic])] },
+      Degree { major: music, year: 2030, requirements: [requiring([ethics])] },
     ],
   }
 }
 
-fn art_student(year: Int) -> Transcript {
-  Transcript.start(college(), art, year) else panic("art has a catalog")
+fn art_transcript(year: Int) -> Transcript {
+  Transcript.start(four_courses(), art, year) else panic("art has a catalog")
 }
 
 test "a course needs one course from each group of prerequisites" {
-  var student = art_student(2028)
-  student.add_term(college(), [drawing, logic], [drawing], none)
-  expect not student.is_eligible(college(), thesis)
-  student.add_term(college(), [ethics], [ethics], none)
-  expect student.is_eligible(college(), thesis)
+  var student = art_transcript(2028)
+  student.add_term(four_courses(), [drawing, logic], [drawing], none)
+  expect not student.is_eligible(four_courses(), thesis)
+  student.add_term(four_courses(), [ethics], [ethics], none)
+  expect student.is_eligible(four_courses(), thesis)
 }
 
 test "a failed course can be repeated, and earns its credits once" {
-  var student = art_student(2026)
-  student.add_term(college(), [drawing], [], none)
-  expect student.is_eligible(college(), drawing) and student.credits(college()) == 0
-  student.add_term(college(), [drawing], [drawing], none)
-  expect not student.is_eligible(college(), drawing) and student.credits(college()) == 3
+  var student = art_transcript(2026)
+  student.add_term(four_courses(), [drawing], [], none)
+  expect student.is_eligible(four_courses(), drawing) and student.credits(four_courses()) == 0
+  student.add_term(four_courses(), [drawing], [drawing], none)
+  expect not student.is_eligible(four_courses(), drawing) and student.credits(four_courses()) == 3
   expect not student.is_graduated
 }
 
 test "students are held to their own catalog year" {
   year = each(2027, 2028)
-  var student = art_student(year)
-  student.add_term(college(), [drawing, logic], [drawing, logic], none)
+  var student = art_transcript(year)
+  student.add_term(four_courses(), [drawing, logic], [drawing, logic], none)
   expect student.is_graduated == (year == 2027)
-  expect Transcript.start(college(), art, 2025) is none
+  expect Transcript.start(four_courses(), art, 2025) is none
 }
 
 test "a student who has finished doesn't change major" {
-  var student = art_student(2026)
-  student.add_term(college(), [drawing, ethics], [drawing, ethics], law)
+  var student = art_transcript(2026)
+  student.add_term(four_courses(), [drawing, ethics], [drawing, ethics], law)
   expect student.is_graduated and student.degree == 0
 }
 
 test "a student who has already met the new major's requirements graduates at once" {
-  var student = art_student(2026)
-  student.add_term(college(), [logic], [logic], law)
+  var student = art_transcript(2026)
+  student.add_term(four_courses(), [logic], [logic], law)
   expect student.is_graduated and student.degree == 2
 }
 
 test "a major that's newer than the student's catalog is closed to them" {
-  var student = art_student(2026)
-  student.add_term(college(), [ethics], [ethics], music)
+  var student = art_transcript(2026)
+  student.add_term(four_courses(), [ethics], [ethics], music)
   expect not student.is_graduated and student.degree == 0
 }

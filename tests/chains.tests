@@ -93,13 +93,13 @@ fn Schedule.is_soonest_in(self, groups: [List<Text>], name: Str) -> Bool {
 
 // The longest chain from this course through the others, where each is a soonest choice of the
 // next.
-fn Schedule.chain_from(self, input: Scenario, first: Str, others: [Text]) -> Int {
+fn Schedule.soonest_chain_from(self, input: Scenario, first: Str, others: [Text]) -> Int {
   rest = others.filter(name => name != first)
   chains = rest.filter_map(name => {
     course = course_named(input, name)
     is_before = @is_soonest_in(course.prerequisites, first)
     if not is_before and not @is_soonest_in(course.corequisites, first) { return none }
-    Int(is_before) + @chain_from(input, name, rest)
+    Int(is_before) + @soonest_chain_from(input, name, rest)
   })
 
   chains.max() else 1
@@ -114,7 +114,7 @@ fn check_chains(input: Scenario, offered: Catalog, turn: Turn, plan: Plan) {
   if schedule.terms.size < planned.size { return }
 
   for at, step in plan.steps {
-    expect step.chain <= schedule.chain_from(input, planned[at], planned)
+    expect step.chain <= schedule.soonest_chain_from(input, planned[at], planned)
   }
 
   // A corequisite adds no term to a chain, even one that has to be taken a term ahead.

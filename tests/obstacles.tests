@@ -1,7 +1,7 @@
 // Checks that each extra term's obstacle is one that its student really met. The evidence is the
 // scenario, the report and the courses that the student was planning at the time.
 
-import ./helpers/chains { chain_from }
+import ./helpers/chains { longest_chain_from }
 import ./helpers/colleges { any_college, with_nothing_in_the_way }
 import ./helpers/outcomes { blame }
 import ./helpers/reach { any_set, soonest_terms, total_credits }
@@ -60,7 +60,7 @@ fn was_too_long(input: Scenario, case: Case, obstacle: NamedObstacle, terms: Int
     and not plan.all(name => soonest.has(name) and soonest[name] <= terms)
     and plan.has(first)
     and course_named(input, first).prerequisites.is_empty()
-    and chain_from(input, first, plan, Set()) > terms
+    and longest_chain_from(input, first, plan, Set()) > terms
 }
 
 // A student's place in the order of registration for their term at that position, but for the
@@ -114,7 +114,7 @@ fn apart_from(course: Course, courses: [Course]) -> List<Course> {
 }
 
 // The course, and those of the others that its corequisites lead to.
-fn going_with(course: Course, others: [Course]) -> List<Course> {
+fn along_with_corequisites(course: Course, others: [Course]) -> List<Course> {
   var found: List<Course> = [course]
   for _ in others {
     for other in others {
@@ -155,7 +155,7 @@ fn was_met(input: Scenario, cases: [Case], case: Case, obstacle: NamedObstacle, 
   })
 
   if obstacle.cause is :credit_limit {
-    return missed.any(course => total_credits(going_with(course, missed)) > room)
+    return missed.any(course => total_credits(along_with_corequisites(course, missed)) > room)
       or (waiting.size > 0 and not would_have_fitted)
   }
 
@@ -175,7 +175,7 @@ fn was_met(input: Scenario, cases: [Case], case: Case, obstacle: NamedObstacle, 
       other = course_named(input, obstacle.other_course else return false)
       tried = wanted.map(name => course_named(input, name))
       go_together = tried.any(it => {
-        found = going_with(it, tried).map(each => each.id)
+        found = along_with_corequisites(it, tried).map(each => each.id)
         found.has(course.id) and found.has(other.id) and missed.any(each => found.has(each.id))
       })
 
@@ -191,7 +191,7 @@ fn was_met(input: Scenario, cases: [Case], case: Case, obstacle: NamedObstacle, 
       case.attended[at].classes.any(class => class.course == course.id and not class.passed)
     :prerequisites => would_have_fitted
       and plans.after.has(course.id)
-      and chain_from(input, course.id, plans.after, passed) > 1
+      and longest_chain_from(input, course.id, plans.after, passed) > 1
     :credit_limit | :major_change => false
   }
 }
@@ -317,7 +317,7 @@ fn was_costly(input: Scenario, case: Case, name: Str, at: Int) -> Bool {
   next = case.plans[at + 1].before
   planned = if next.has(name) { next } else { plans.after }
   passed = passed_in_first(case.student, if next.has(name) { at + 1 } else { at })
-  chain_from(input, name, planned, passed) >= plans.terms_left
+  longest_chain_from(input, name, planned, passed) >= plans.terms_left
 }
 
 fn check_blame_for_failures(seed: u64) {

@@ -90,7 +90,7 @@ fn peak_enrollment(written: Report, fix: FixResult) -> Int {
 }
 
 // Whether anyone has a class on their record that the fix offers, moves or adds seats to.
-fn has_run(written: Report, fix: FixResult) -> Bool {
+fn has_any_class_run(written: Report, fix: FixResult) -> Bool {
   written.students.flat_map(student => student.terms).any(term => {
     term.season == fix.season and term.classes.any(class => changed_by(fix).has(class.course))
   })
@@ -104,7 +104,7 @@ fn check_figures(input: Scenario) {
   for fix in ranking.fixes {
     after = simulate_scenario(with_fix(input, fix))
     expect fix.peak_enrollment == peak_enrollment(after, fix)
-    if not has_run(after, fix) {
+    if not has_any_class_run(after, fix) {
       expect (fix.extra_terms_saved, fix.more_on_time, fix.more_graduated) == (0, 0, 0)
       continue
     }

@@ -67,18 +67,18 @@ fn college_with_twins(seed: u64) -> Scenario {
   input
 }
 
-// The number of courses in the longest chain that starts with this one.
-fn chain_from(input: Scenario, name: Str) -> Int {
+// The number of courses in the longest chain that starts with this one, and goes on by originals.
+fn chain_without_twins(input: Scenario, name: Str) -> Int {
   next = input.courses.filter(it => {
     it.id == original_of(it.id) and it.prerequisites.any(group => group.has(name))
   })
 
-  1 + (next.map(it => chain_from(input, it.id)).max() else 0)
+  1 + (next.map(it => chain_without_twins(input, it.id)).max() else 0)
 }
 
 test "where a twin is open, a student waits only for classes that are as urgent" (seed: u64) {
   input = college_with_twins(seed)
-  chains = Map.of(input.courses, it => (it.id, chain_from(input, it.id)))
+  chains = Map.of(input.courses, it => (it.id, chain_without_twins(input, it.id)))
   for student in simulate_scenario(input).students {
     cohort = input.cohorts.first_where(it => it.name == student.cohort) else panic("no such cohort")
     for at, term in student.terms {

@@ -1,6 +1,7 @@
 // Runs a scenario, and sums up its report or its ranking in a few words that a test can compare.
 
 import /curriculum { rank_fixes, simulate_scenario }
+import /model/fixes { Ranking }
 import /model/report { NamedObstacle, StudentRecord }
 import /model/scenario { Scenario }
 
@@ -40,11 +41,16 @@ pub fn terms_lost_in(input: Scenario) -> List<Size> {
 }
 
 // Each fix and what it saves, as in "offer Lab fall with Lec: 100".
-pub fn fixes_for(input: Scenario) -> List<Text> {
-  ranking = rank_fixes(input, 9)
-  expect ranking.untried == 0
+pub fn fixes_in(ranking: Ranking) -> List<Text> {
   ranking.fixes.map(fix => {
     others = fix.others.map(ids => " with " + ids.join(" ")) else ""
     "{fix.remedy.name} {fix.course} {fix.season}{others}: {fix.extra_terms_saved}"
   })
+}
+
+// The same for all of a scenario's fixes. None may be left untried.
+pub fn fixes_for(input: Scenario) -> List<Text> {
+  ranking = rank_fixes(input, 9)
+  expect ranking.untried == 0
+  fixes_in(ranking)
 }

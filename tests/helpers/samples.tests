@@ -36,16 +36,9 @@ pub fn open(id: Str, credits: u16 = 3, after: Str = "") -> Course {
   Course { ..course(id, after, sections), credits }
 }
 
-// A course with a section of 50 minutes at each of these hours on Monday, in each season.
+// A course with a section for everyone at each of these hours on Monday, in fall and then spring.
 pub fn on_monday(id: Str, hours: [Int]) -> Course {
-  var sections = List<Section>()
-  for season in ["fall", "spring"] {
-    for hour in hours {
-      meeting = Meeting { days: [:mon], start: "{hour}:00", end: "{hour}:50" }
-      sections.push(Section { id: "{season} {hour}", season, capacity: 1000, meetings: [meeting] })
-    }
-  }
-
+  sections = ["fall", "spring"].flat_map(season => hours.map(hour => section(season, hour, 1000)))
   course(id, "", sections)
 }
 
