@@ -37,7 +37,7 @@ test "a higher priority registers first" {
   expect courses_by_term(input) == ["/A/", "A/"]
 }
 
-test "then the student with more credits" {
+test "at the same priority, the student with more credits registers first" {
   later = scenario.Cohort { ..cohort(4), name: "later", season: "spring" }
   courses = [course("A"), course("B", "", [section("spring", capacity: 1)])]
   var input = college(courses, [all_of("A B")], [later, cohort(4)])
@@ -102,7 +102,7 @@ test "a student who changes major follows the new one, if it's in their catalog"
   expect courses_by_term(with_change(to_law, law_since: 2027)) == ["A/B/C/"]
 }
 
-test "a change may need a failed course, or be only for the first terms" {
+test "a change of major may need a failed course, or be only for the first terms" {
   var input = with_change(scenario.MajorChange { ..to_law, only_after_failing: true })
   expect courses_by_term(input) == ["A/B/C/"]
   input.courses[1].pass_rate = 0.0
@@ -112,13 +112,13 @@ test "a change may need a failed course, or be only for the first terms" {
   expect courses_by_term(input) == ["A/B/B/B/B/B/B/B/*"]
 }
 
-test "a change is made about as often as its rate says" {
+test "a change of major is made about as often as its rate says" {
   var input = with_change(scenario.MajorChange { ..to_law, rate: 0.25, within_terms: 1 })
   input.cohorts[0].size = 80
   expect 10 <= courses_by_term(input).count(history => history == "A/D/") <= 30
 }
 
-test "a change needs two majors" {
+test "a change of major needs two different majors that exist" {
   to = each("art", "music")
   expect courses_by_term(with_change(scenario.MajorChange { ..to_law, to })) fails Invalid { .. }
 }

@@ -40,7 +40,7 @@ test "a full class is blamed for each term that it keeps a student out" {
     == [[], [(1, :full(0, fall))], [(1, :full(0, fall)), (2, :full(0, spring))]]
 }
 
-test "a clash is blamed" {
+test "a clash that costs a term is blamed for it" {
   at_nine = [section("fall", 9), section("spring", 9)]
   courses = [course("A", "", at_nine), course("B", "", at_nine)]
   expect delays_of(courses, "A B", 1) == [[(1, :clash(1, 0, fall))]]

@@ -38,7 +38,7 @@ test "a new offering has the seats of the old one" {
   expect ranking.fixes.any(fix => fix.remedy is :offer and fix.peak_enrollment == 3)
 }
 
-test "a course that's never offered can be" {
+test "a fix can offer a course that has no sections" {
   best = rank_for([course("A", "", [])], "A", 1).fixes[0]
   expect best.season == "fall" and best.more_graduated == 10 and best.extra_terms_saved == 70
 }

@@ -29,7 +29,7 @@ test "between equal chains, the course that unlocks more comes first" {
   expect plan_for(courses, [all_of("A B C D E")]) == "B A C D E"
 }
 
-test "then a required course, and then one that's seldom offered" {
+test "of courses that unlock as much, a required one comes first, and then one seldom offered" {
   courses = [course("A", "", [section("fall")]), course("B"), course("C", "", [section("fall")])]
   expect plan_for(courses, [one_of("A"), all_of("B C")]) == "A C B"
   expect plan_for(courses + [course("D", "A")], [one_of("A D"), all_of("B C")]) == "C B A"

@@ -93,7 +93,7 @@ test "a class stays if another of the student's classes is a corequisite for it"
   expect tally(hundred_students(seed, courses, [all_of("Lab P Q")])) == ["100 Lab Q/P"]
 }
 
-test "so it does if they passed one earlier" (seed: u64) {
+test "a class stays if the student passed another choice of its corequisite earlier" (seed: u64) {
   later = [Course { ..lab("P|Q"), prerequisites: [["Q"]] }, open("P", after: "Q")]
   courses = [later[0], with_minimum(later[1], 101, "spring"), open("Q")]
   expect tally(hundred_students(seed, courses, [all_of("Lab P")], 2)) == ["100 Q/Lab/P"]
@@ -140,13 +140,17 @@ test "a cancellation and a failure add up" (seed: u64) {
   expect Set.of(simulate_scenario(input).students.map(history)) == Set.of(["Q", "/P/Q"])
 }
 
-test "it's the cancelled lab that they're put off, and not the lecture that they lost" (seed: u64) {
+test "a student is put off the cancelled lab, and not the lecture that they lost with it" (
+  seed: u64,
+) {
   courses = [going_with(open("Lec"), "P|Q"), never_running(open("P")), open("Q"), open("R")]
   input = hundred_students(seed, courses, [one_of("Lec R"), one_of("P Q")], 3)
   expect histories(input).has("//Lec Q")
 }
 
-test "nor do they go back to it when their other choice is refused" (seed: u64) {
+test "a student who's put off a corequisite doesn't go back to it when another is refused" (
+  seed: u64,
+) {
   courses = [lab("P|Q|R"), never_running(open("P")), in_spring(open("Q")), open("R")]
   expect histories(hundred_students(seed, courses, [all_of("Lab")], 3)) == ["//Lab R"]
 }

@@ -36,13 +36,13 @@ test "a failure isn't blamed on a first plan that the student gave up" (seed: u6
   expect blames_only(input, "failed A")
 }
 
-test "nor is a cancellation" (seed: u64) {
+test "a cancellation isn't blamed on a first plan that the student gave up" (seed: u64) {
   input = one_full_term(seed, with_minimum(open("A"), 101))
   expect blame(input) == ["100 cancelled A fall"] and terms_lost_in(input) == [1]
 }
 
 // Everyone takes Next in their second term, in either major. Law needs one more after that.
-test "nor a change of major" (seed: u64) {
+test "a change of major isn't blamed on a first plan that the student gave up" (seed: u64) {
   var input = one_full_term(seed, open("A"))
   input.courses += [open("Next", 15, "A"), open("Torts", after: "Next")]
   input.degrees[0].requirements.push(all_of("Next"))
@@ -56,7 +56,9 @@ test "nor a change of major" (seed: u64) {
 
 // Those who'd like P plan three terms, until it's refused. S has to wait for spring, and there's
 // room for it then, unless Z is failed and has to be taken again before Y.
-test "the failure is blamed, though a refusal that cost no term wasted more credits" (seed: u64) {
+test "a failure that costs a made-up term is blamed, though a refusal wasted more credits" (
+  seed: u64,
+) {
   core = [risky(open("Z", 1)), open("Y", 2, "Z"), in_spring(open("S", 4))]
   electives = [in_spring(open("P", 6)), open("Q", 1)]
   input =

@@ -31,18 +31,18 @@ test "a missing season isn't blamed on a chain through the later choice" (seed: 
   expect blame(input) == ["100 not_offered Calc1 fall"] and terms_lost_in(input) == [1]
 }
 
-test "nor is a full class" (seed: u64) {
+test "a full class isn't blamed on a chain through the later choice" (seed: u64) {
   input = calculus(seed, with_fall_seats(open("Calc1"), 60), either_calculus())
   expect simulate_scenario(input).cohorts[0].on_time == 60
   expect blame(input) == ["40 full Calc1 fall"]
 }
 
-test "nor a failure" (seed: u64) {
+test "a failure isn't blamed on a chain through the later choice" (seed: u64) {
   found = blame(calculus(seed, Course { ..open("Calc1"), pass_rate: 0.5 }, either_calculus()))
   expect found.size == 1 and found[0].ends_with(" failed Calc1")
 }
 
-test "nor a course that's never offered" (seed: u64) {
+test "a course that's never offered isn't blamed on a chain through the later choice" (seed: u64) {
   input = calculus(seed, Course { ..open("Calc1"), sections: [] }, either_calculus())
   expect blame(input) == ["300 not_offered Calc1 fall", "300 not_offered Calc1 spring"]
 }
@@ -139,7 +139,7 @@ test "each chain of every plan runs through the choices that could be finished s
   check_every_plan(any_college(seed))
 }
 
-test "so it does where students plan many such choices" (seed: u64) {
+test "chains run through the soonest choices where students plan many that would do" (seed: u64) {
   college = with_long_core(with_more_circles(random_college(seed)))
   input = each(college, with_corequisites(college))
   check_every_plan(each(input, with_nothing_in_the_way(input)))

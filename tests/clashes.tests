@@ -63,7 +63,9 @@ test "a student of up to eight classes is only refused if no timetable would fit
   check_clashes(one_busy_term(seed))
 }
 
-test "so is one who replaces courses and gives up classes" (seed: u64) {
+test "a student who replaces courses is only refused for a clash if no timetable would fit" (
+  seed: u64,
+) {
   check_clashes(any_college(seed))
 }
 

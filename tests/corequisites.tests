@@ -123,7 +123,7 @@ test "a lecture is taken with the lab that can share its term, even if the other
   expect histories(hundred_students(seed, courses, [all_of("Lec P")], 2, 4)) == ["Lec Q/P"]
 }
 
-test "choices that each fit by themselves have to fit together" (seed: u64) {
+test "choices of corequisite that each fit by themselves have to fit together" (seed: u64) {
   labs = [("P", 2), ("Q", 1), ("R", 2), ("S", 1)].map(((id, credits)) => {
     going_with(open(id, u16(credits)), "Lec")
   })
@@ -137,7 +137,9 @@ test "nobody takes a corequisite just for an elective, if another needs nothing 
   expect histories(hundred_students(seed, courses, [one_of("Lab B")])) == ["B"]
 }
 
-test "nor just for one choice of corequisite" (seed: u64) {
+test "nobody takes an extra course for one choice of corequisite, if another needs none" (
+  seed: u64,
+) {
   back = each("", "Lab")
   choices = [going_with(open("P"), "{back} Extra"), going_with(open("Q"), back), open("Extra")]
   courses = in_either_order([lab("P|Q")] + choices[..])
@@ -160,27 +162,29 @@ test "when one choice of corequisite is full, students take the other" (seed: u6
   expect tally(hundred_students(seed, courses, [all_of("Lab")])) == ["50 Lab P", "50 Lab Q"]
 }
 
-test "when both are full, the course isn't blamed" (seed: u64) {
+test "when both choices of corequisite are full, the course that needs them isn't blamed" (
+  seed: u64,
+) {
   courses = [lab("P|Q"), with_fall_seats(open("P"), 30), with_fall_seats(open("Q"), 30)]
   input = hundred_students(seed, courses, [all_of("Lab")])
   expect tally(input) == ["40 /Lab P", "30 Lab P", "30 Lab Q"]
   expect blame(input) == ["40 full P fall"]
 }
 
-test "a choice that's open but doesn't fit with the course is replaced too" (seed: u64) {
+test "a choice of corequisite that's open but doesn't fit with its course is replaced" (seed: u64) {
   // Being offered just once a year makes it the more urgent, so it's taken before the lab is tried.
   unfit = each(on_monday("P", [9]), open("P", 4), in_fall(on_monday("P", [9])))
   courses = in_either_order([meeting_at(lab("P|Q"), [9]), unfit, open("Q")])
   expect histories(hundred_students(seed, courses, [all_of("Lab")], 1, 4)) == ["Lab Q"]
 }
 
-test "the replaced choice has still turned students away" (seed: u64) {
+test "a choice of corequisite that was replaced has still turned students away" (seed: u64) {
   courses = [meeting_at(lab("P|Q"), [9]), on_monday("P", [9]), open("Q")]
   fixes = rank_fixes(hundred_students(seed, courses, [all_of("Lab")]), 9).fixes
   expect fixes.map(fix => "{fix.remedy.name} {fix.course}") == ["move Lab"]
 }
 
-test "every combination of choices is open to a student" (seed: u64) {
+test "every combination of choices of corequisite is open to a student" (seed: u64) {
   choices = [on_monday("P", [9]), open("Q"), on_monday("R", [9]), on_monday("S", [9])]
   input = hundred_students(seed, [lab("P|Q R|S")] + choices[..], [all_of("Lab")])
   expect histories(input) == ["Lab Q R"]

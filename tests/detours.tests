@@ -21,14 +21,16 @@ test "an elective whose prerequisite is compulsory is preferred" (seed: u64) {
   expect histories(input) == ["A R/P S"]
 }
 
-test "so is such a choice of prerequisite" (seed: u64) {
+test "a choice of prerequisite whose own prerequisite is compulsory is preferred" (seed: u64) {
   core = [open("A1"), open("A2", after: "A1"), open("X", after: "Q|P")]
   courses = core[..] + [open("P", after: "A2"), open("B"), open("Q", after: "B")]
   input = hundred_students(seed, courses, [all_of("A2 X")], 4, max_credits: 3)
   expect histories(input) == ["A1/A2/P/X"]
 }
 
-test "but not if it would need another term" (seed: u64) {
+test "an elective whose prerequisite is compulsory isn't preferred if it needs another term" (
+  seed: u64,
+) {
   core = [open("A1"), open("A2", after: "A1"), open("A3", after: "A2")]
   courses = core[..] + [open("P", after: "A3"), open("B"), open("Q", after: "B")]
   input = hundred_students(seed, courses, [all_of("A3"), one_of("P Q")], 3, max_credits: 6)
@@ -65,7 +67,7 @@ test "students follow their taste if each elective needs a course that they coul
   expect courses_taken("A C X:A|C P:A B Q:B", [all_of("X"), one_of("P Q")], 9).has("A B Q X")
 }
 
-test "or if the prerequisite counts toward a requirement" {
+test "students follow their taste if an elective's prerequisite counts toward a requirement" {
   requirements = [all_of("A"), one_of("P Q"), one_of("B Y Z")]
   expect courses_taken("A P:A B Q:B Y Z", requirements).has("A B Q")
 }
@@ -101,7 +103,7 @@ test "a closed course or repeated failures put a student off the route that need
   expect passed_by_graduates(input) == ["A B Q"]
 }
 
-test "so do failures of the compulsory course, unless both routes go through it" {
+test "failing a compulsory course puts a student off a route through it, if another avoids it" {
   (needs, takes_b) = each(("B", true), ("A B", false))
   courses = [
     Course { ..open("A"), pass_rate: 0.0 },
@@ -186,6 +188,6 @@ test "no fresh plan has a prerequisite that an easier choice would spare" (seed:
   check_no_detours(any_college(seed))
 }
 
-test "nor a corequisite" {
+test "no fresh plan has a corequisite that an easier choice would spare" {
   check_no_detours(any_college(each(2003, 2170, 9766232580823731331, 18214357060179894166)))
 }

@@ -294,7 +294,7 @@ test "a refused course is only blamed if it would have fitted beside those as ur
   check_room_for_refusals(seed)
 }
 
-test "so is a corequisite, though it's the course that needs it that was replaced" {
+test "a refused corequisite is only blamed if it would have fitted, though its course was replaced" {
   check_room_for_refusals(each(64, 2747))
 }
 
@@ -338,7 +338,7 @@ test "a refusal that cost nothing doesn't take the blame for a failed course" (s
   check_blame_for_failures(seed)
 }
 
-test "nor does it where prerequisites form a circle" {
+test "a refusal that cost nothing isn't blamed for a failure where prerequisites form a circle" {
   check_blame_for_failures(15903685687468072942)
 }
 
@@ -394,7 +394,7 @@ test "a refused course isn't measured against the classes that replaced it" (see
 }
 
 // Those who try for P and Y end up with Q and Z. P wouldn't have fitted beside Z, nor Y beside Q.
-test "it's still measured against a class that replaced another course" (seed: u64) {
+test "a refused course is measured against a class that replaced another course" (seed: u64) {
   first = [in_spring(open("P", 4)), open("Q"), open("R")]
   second = [in_spring(open("Y", 4)), open("Z")]
   requirements = [credits_from(4, "P Q R"), one_of("Y Z")]

@@ -115,9 +115,7 @@ test "a student enrolls in just those of their plan's courses that nothing keeps
 
 test "a class that a replacement made spare isn't kept" { check_timetables_alone(245761) }
 
-test "plans and timetables are as sound for those who compete for seats and change major" (
-  seed: u64,
-) {
+test "plans and timetables are sound for those who compete for seats and change major" (seed: u64) {
   input = any_college(seed)
   offered = load.read_catalog(input)
   for turns in watch_run(offered, input) {

@@ -121,11 +121,15 @@ test "a fix's figures are what making that change would give, or 0 if its classe
   check_figures(with_major_changes(random_college(seed)))
 }
 
-test "so they are where classes are cancelled" (seed: u64) {
+test "a fix's figures are what making that change would give where classes are cancelled" (
+  seed: u64,
+) {
   check_figures(college_with_minimums(seed))
 }
 
-test "so they are with corequisites, and no two fixes make the same changes" (seed: u64) {
+test "with corequisites, a fix's figures are right, and no two fixes make the same changes" (
+  seed: u64,
+) {
   input = with_corequisites(with_major_changes(random_college(seed)))
   check_figures(input)
 

@@ -52,7 +52,9 @@ test "where some courses are closed, everyone who could graduate does" (seed: u6
   check_closed_courses(seed)
 }
 
-test "so do those whose courses have corequisites" (seed: u64) {
+test "where courses have corequisites and some are closed, everyone who could graduate does" (
+  seed: u64,
+) {
   plain = random_college(seed)
   check_graduation(with_closed_courses(with_corequisites(each(plain, with_more_choice(plain)))))
 }
@@ -61,7 +63,9 @@ test "a closed course doesn't hide a way in through a circle" {
   check_closed_courses(each(505, 1323))
 }
 
-test "given time, so do those who also fail, clash, wait and change major" (seed: u64) {
+test "given time, all who could graduate do, though they fail, clash, wait and change major" (
+  seed: u64,
+) {
   var input = college_without_minimums(seed)
 
   // Courses that always clash aren't closed, and those that go together may then never be had.

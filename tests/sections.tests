@@ -54,7 +54,7 @@ test "sections with the same minimum count as one, so the first is tried again" 
   expect sections_taken(input) == ["//fall min 20", "fall min 20"]
 }
 
-test "they take a section that was cancelled on them rather than none" (seed: u64) {
+test "students take a section that was cancelled on them rather than none" (seed: u64) {
   full = Section { ..needing(0, "fall"), capacity: 0 }
   var input = fifteen_students(seed, [needing(20, "fall"), full])
   input.cohorts.push(Cohort { ..input.cohorts[0], name: "later", year: 2027 })

@@ -24,13 +24,13 @@ test "a retired course that nothing names changes nobody's classes" (seed: u64) 
   check_same_answers(input, each(courses[..] + [retired(1)], [retired(1)] + courses[..]))
 }
 
-test "nor does one with no credits, where degrees have a total" {
+test "a course with no credits that nothing names changes no answer, where degrees have a total" {
   input = json.decode_strict<Scenario>(sample)
   check_same_answers(input, input.courses + [retired(0)])
 }
 
 // Such a course may have sections, and may itself name others, even another of no use.
-test "nor does any course of no use, anywhere in the list" (seed: u64) {
+test "a course of no use changes no answer, wherever it is in the list" (seed: u64) {
   set_time_limit(120s)
   var input = any_college(seed), rng = random.stream(seed, 11)
   has_totals = rng.chance(0.5)

@@ -130,4 +130,4 @@ test "planning afresh doesn't waste a passed course" { check_records(12) }
 
 test "a full load is no reason to waste a passed course" { check_records(9980720328602858585) }
 
-test "a shorter plan is a reason to waste one" { check_records(361551100772796669) }
+test "a shorter plan is a reason to waste a passed course" { check_records(361551100772796669) }
