@@ -1,6 +1,7 @@
 // Works out which courses a student still means to take, and which of them matter most.
 
-part corequisites, detours, efforts
+part plan/corequisites, plan/detours, plan/draft, plan/dropping, plan/efforts, plan/electives
+part plan/links, plan/ranking
 
 import graph
 import ./catalog { Catalog, Cluster, Course, CourseId, Requirement }
@@ -211,58 +212,6 @@ fn requirements_of(catalog: Catalog, student: Student) -> [Requirement] {
   catalog.degrees[student.transcript.degree].requirements
 }
 
-type Draft {
-  efforts: List<Int>,
-  is_passed: List<Bool>,
-  // For each course, whether it's passed or planned.
-  is_covered: List<Bool>,
-  steps: Map<CourseId, Step> = Map(),
-  // Planned courses whose prerequisites haven't been planned yet.
-  pending: List<CourseId> = [],
-  links: List<Link> = [],
-  // The student's classes this term, which have their corequisites.
-  enrolled: List<CourseId> = [],
-  excess: Excess = Excess {},
-}
-
-// A planned course, and the planned prerequisite or corequisite that it has `needed`.
-type Link { course: CourseId, needed: CourseId, is_corequisite: Bool }
-
-// How far the latest electives that were planned for their credits went past what was needed, and
-// the position of the requirement that they were for.
-type Excess { credits: Int = 0, requirement: Size = 0 }
-
-// Whether `is_covered` agrees with the transcript and the steps, of which none is already passed.
-spec fn Draft.is_in_step(self, catalog: Catalog, transcript: Transcript) -> Bool {
-  @is_covered.size == catalog.courses.size
-    and @is_passed.size == catalog.courses.size
-    and (every id, is_in in @is_passed { is_in == was_passed(transcript.terms, id) })
-    and (every id, is_in in @is_covered {
-      is_in == (was_passed(transcript.terms, id) or @steps.has(id))
-    })
-    and every id, step in @steps {
-      step.course == id and id < catalog.courses.size and not was_passed(transcript.terms, id)
-    }
-}
-
-spec fn Draft.has_none_to_spare(self, catalog: Catalog, student: Student) -> Bool {
-  degree = catalog.degrees.get(student.transcript.degree) else return false
-  is_any_cluster_tight(catalog, student.cohort.max_credits, @is_covered) or every id, _ in @steps {
-    not is_spare(catalog, degree.requirements, @is_passed, @is_covered, id)
-  }
-}
-
-fn Draft.new(catalog: Catalog, student: Student, is_blocked: fn(CourseId) -> Bool) -> Draft {
-  proved require student.transcript.follows_rules(catalog)
-  claim result.is_in_step(catalog, student.transcript) and result.steps.is_empty()
-
-  Draft {
-    efforts: efforts(catalog, student, id => own_effort(student, id), is_blocked),
-    is_passed: student.transcript.is_passed,
-    is_covered: student.transcript.is_passed,
-  }
-}
-
 fn Draft.finish(self, catalog: Catalog, student: Student, wasted: [CourseId]) -> Plan {
   proved require @is_in_step(catalog, student.transcript) and @has_none_to_spare(catalog, student)
   claim result.suits(catalog, student)
@@ -277,278 +226,4 @@ fn Draft.finish(self, catalog: Catalog, student: Student, wasted: [CourseId]) ->
   prove coverage(catalog, student.transcript.terms, steps.map(step => step.course)) == @is_covered
   credits = credits_of(catalog, steps) - @excess.credits
   Plan { steps, credits, wasted }
-}
-
-fn Draft.add(edit self, course: CourseId, is_elective: Bool) {
-  if @is_covered[course] { return }
-  @is_covered[course] = true
-  @steps[course] = Step { course, is_elective }
-  @pending.push(course)
-}
-
-fn Draft.drop(edit self, catalog: Catalog, student: Student, course: CourseId) {
-  proved require @is_in_step(catalog, student.transcript)
-  proved require not was_passed(student.transcript.terms, course)
-  claim @is_in_step(catalog, student.transcript)
-
-  @is_covered[course] = false
-  @steps.retain((id, _) => id != course)
-  if requirements_of(catalog, student)[@excess.requirement].lists(course) {
-    @excess.credits = max(0, @excess.credits - catalog.courses[course].credits)
-  }
-}
-
-// Returns the courses that were pending, along with the prerequisites and corequisites that it
-// planned for them.
-fn Draft.add_prerequisites(edit self, catalog: Catalog, student: Student) -> List<CourseId> {
-  proved require @is_in_step(catalog, student.transcript)
-  claim @is_in_step(catalog, student.transcript)
-
-  var finished = List<CourseId>()
-  while @pending.pop() is some(course) {
-    finished.push(course)
-    for group in catalog.courses[course].prerequisites {
-      if group.any(option => student.transcript.has_passed(option)) { continue }
-      planned = group.filter(option => {
-        @is_covered[option]
-          and place_of(catalog, @efforts, option) < place_of(catalog, @efforts, course)
-      })
-
-      option = easiest(if planned.is_empty() { group } else { planned }, @efforts)
-      @add(option, @steps[course].is_elective)
-      @links.push(Link { course, needed: option, is_corequisite: false })
-    }
-
-    for option in @corequisites_for(catalog, student, course) {
-      @add(option, @steps[course].is_elective)
-      @links.push(Link { course, needed: option, is_corequisite: true })
-    }
-  }
-
-  finished
-}
-
-type Elective { effort: Int, taste_rank: u64, course: CourseId }
-
-// A student prefers the elective with the lower rank.
-fn Elective.rank(self) -> (Int, u64) { (@effort, @taste_rank) }
-
-fn is_preferred(a: Elective, b: Elective) -> Bool { a.rank() < b.rank() }
-
-fn Draft.elective(self, catalog: Catalog, student: Student, course: CourseId) -> Elective {
-  taste_rank = student.luck.taste_rank(catalog.courses[course])
-  Elective { effort: @efforts[course], taste_rank, course }
-}
-
-// Plans the easiest of a requirement's courses until it would be met. If they were planned just for
-// their credits, it returns how many more those are than were needed.
-fn Draft.add_electives(
-  edit self,
-  catalog: Catalog,
-  student: Student,
-  requirement: Requirement,
-) -> Int? {
-  proved require @is_in_step(catalog, student.transcript)
-  claim @is_in_step(catalog, student.transcript)
-
-  var short = @shortfall(catalog, requirement)
-  if short.is_made_up() { return none }
-  is_for_credits = short.courses <= 0
-
-  options = requirement.courses.filter_map(course => {
-    if @is_covered[course] { none } else { @elective(catalog, student, course) }
-  })
-
-  var electives = Heap.of(options, is_preferred)
-  while not short.is_made_up() {
-    decreases electives.size
-
-    best = electives.pop(is_preferred) else panic("a requirement has enough courses to meet it")
-    if short.courses <= 0 and catalog.courses[best.course].credits == 0 { continue }
-
-    // The elective's prerequisites may count toward the requirement too.
-    @add(best.course, is_elective: true)
-    for id in @add_prerequisites(catalog, student) {
-      if requirement.lists(id) { short.count(catalog.courses[id]) }
-    }
-  }
-
-  if is_for_credits { -short.credits } else { none }
-}
-
-// What a requirement would still lack after the plan so far.
-type Shortfall { courses: Int, credits: Int }
-
-fn Draft.shortfall(
-  self,
-  catalog: Catalog,
-  requirement: Requirement,
-  without: [CourseId] = [],
-) -> Shortfall {
-  var short = Shortfall { courses: requirement.min_courses, credits: requirement.min_credits }
-  for id in requirement.courses {
-    if @is_covered[id] and not without.has(id) { short.count(catalog.courses[id]) }
-  }
-
-  short
-}
-
-fn Shortfall.count(edit self, course: Course) {
-  @courses -= 1
-  @credits -= course.credits
-}
-
-fn Shortfall.is_made_up(self) -> Bool { @courses <= 0 and @credits <= 0 }
-
-// A later choice can make an earlier one needless. Spare courses go one at a time, the least
-// preferred first, since dropping one may make another needed, or leave its prerequisites spare.
-// Returns the spare courses that are left, which are ones that the student has already passed.
-fn Draft.drop_spare_courses(
-  edit self,
-  catalog: Catalog,
-  student: Student,
-  requirements: [Requirement],
-) -> List<CourseId> {
-  proved require @is_in_step(catalog, student.transcript)
-  claim @is_in_step(catalog, student.transcript)
-  claim is_any_cluster_tight(catalog, student.cohort.max_credits, @is_covered)
-    or every id, _ in @steps {
-      not is_spare(catalog, requirements, @is_passed, @is_covered, id)
-    }
-
-  planned = @steps.size
-  var spare = spare_courses(catalog, requirements, @is_passed, @is_covered)
-  loop {
-    decreases @steps.size
-
-    var options = spare.filter(id => @steps.has(id)) + @spare_in_clusters(catalog, requirements)
-    if has_tight_cluster(catalog, student.cohort.max_credits, @is_covered) {
-      options.retain(id => {
-        @strands_nothing(catalog, student, @covered_without(@with_partners(catalog, id)))
-      })
-    }
-
-    worst = options.max_by(id => @elective(catalog, student, id).rank()) else break
-    @drop_with_partners(catalog, student, worst)
-    spare = spare_courses(catalog, requirements, @is_passed, @is_covered)
-  }
-
-  if @steps.size < planned { @relink(catalog, student) }
-  spare.filter(id => @is_passed[id])
-}
-
-// How soon each course could be finished by way of the planned courses alone, on the scale of
-// efforts. Failures make no difference to that. Returns none if no group has two planned courses to
-// compare.
-fn Draft.finishing_times(self, catalog: Catalog, student: Student) -> List<Int>? {
-  has_choice = @steps.any((id, _) => {
-    course = catalog.courses[id]
-    course.prerequisites.any(group => @has_choice_in(group))
-      or course.corequisites.any(group => @has_choice_in(group))
-  })
-
-  if not has_choice { return none }
-  efforts(
-    catalog,
-    student,
-    id => if @is_covered[id] { course_effort } else { none },
-    id => has_wait(@efforts[id]),
-  )
-}
-
-fn Draft.has_choice_in(self, group: [CourseId]) -> Bool {
-  group.count(id => @is_covered[id]) > 1 and not group.any(id => @is_passed[id])
-}
-
-// A course is linked as soon as it's planned, and a later choice may meet the same group sooner.
-fn Draft.has_late_link(self, catalog: Catalog, student: Student) -> Bool {
-  times = @finishing_times(catalog, student) else return false
-  @links.any(link => link.groups(catalog).any(group => {
-    @has_choice_in(group) and group.any(id => times[id] < times[link.needed])
-  }))
-}
-
-// Works out afresh which of the planned courses each one is waiting for.
-fn Draft.relink(edit self, catalog: Catalog, student: Student) {
-  proved require @is_in_step(catalog, student.transcript)
-  claim @is_in_step(catalog, student.transcript)
-
-  @links.clear()
-  times = @finishing_times(catalog, student) else @efforts
-  stages = in_order_of_taking(catalog, @is_passed, covered_courses(@is_covered))
-  for course in reverse stages.keys() {
-    if not @steps.has(course) { continue }
-    for group in catalog.courses[course].prerequisites {
-      @link(times, course, group, is_corequisite: false)
-    }
-
-    for group in catalog.courses[course].corequisites {
-      @link(times, course, group, is_corequisite: true)
-    }
-  }
-}
-
-// Links a course to the one of a group that could be finished soonest, and then to the easiest,
-// unless one has been passed.
-fn Draft.link(edit self, times: [Int], course: CourseId, group: [CourseId], is_corequisite: Bool) {
-  if group.any(id => @is_passed[id]) { return }
-  needed = group.filter(id => @is_covered[id]).min_by(id => (times[id], @efforts[id]))
-    else panic("a plan has the prerequisites and corequisites of its courses")
-  if not @steps[course].is_elective { @steps[needed].is_elective = false }
-  @links.push(Link { course, needed, is_corequisite })
-}
-
-// The steps, with their chains and what they unlock. A corequisite adds no term to a chain.
-fn Draft.linked_steps(self) -> List<Step> {
-  proved require every id, step in @steps { step.course == id }
-  claim every step in result { @steps.has(step.course) }
-  claim every id, _ in @steps {
-    any step in result { step.course == id }
-  }
-
-  var steps = copy @steps
-  for link in @links {
-    if not link.is_corequisite { steps[link.needed].unlocks += 1 }
-  }
-
-  // The links of later courses are first, so one pass settles all but a cluster.
-  var is_settled = false
-  while not is_settled {
-    is_settled = true
-    for link in @links {
-      chain = steps[link.course].chain + Int(not link.is_corequisite)
-      edit step = steps[link.needed]
-      if chain <= step.chain { continue }
-      step.chain = chain
-      is_settled = false
-    }
-  }
-
-  steps.values()
-}
-
-fn Draft.ranked(self, catalog: Catalog) -> List<Step> {
-  proved require every id, step in @steps { step.course == id }
-  claim every step in result { @steps.has(step.course) }
-  claim every id, _ in @steps {
-    any step in result { step.course == id }
-  }
-
-  // Among equals, a course that's offered in fewer seasons can't wait as well.
-  var steps = @linked_steps()
-  steps.sort_by(step => {
-    (-step.chain, -step.unlocks, step.is_elective, catalog.season_count(step.course))
-  })
-
-  // A corequisite that would come later moves up to just after the course that needs it.
-  if @links.any(link => link.is_corequisite) {
-    var places = Map<CourseId, Int>()
-    for at, step in steps {
-      for id in @going_with(step.course) { _ = places.get_or_insert(id, at) }
-    }
-
-    steps.sort_by(step => places[step.course])
-  }
-
-  steps
 }

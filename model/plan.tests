@@ -1,6 +1,8 @@
 import ./load
 import ./scenario
-import /tests/helpers/samples { all_of, art_student, college, course, going_with, names, one_of, section }
+import /tests/helpers/samples {
+  all_of, art_student, college, course, going_with, names, one_of, section,
+}
 
 fn plan_for(
   courses: [scenario.Course],

@@ -1,9 +1,15 @@
 // Checks reports against the rules in NOTES.md as a registrar would, from the names in the scenario
 // and the report. It shares no code with the library, so it also covers reading and reporting.
 
-import ./helpers/colleges { any_college, college_with_corequisites, plain_college, random_college, with_minimums, with_nothing_in_the_way }
+import ./helpers/colleges {
+  any_college, college_with_corequisites, plain_college, random_college, with_minimums,
+  with_nothing_in_the_way,
+}
 import ./helpers/reach { meets }
-import ./helpers/records { course_named, credits_of, finishes, has_prerequisites, is_on_time, major_after, overlap, passed_in_first, section_of }
+import ./helpers/records {
+  course_named, credits_of, finishes, has_prerequisites, is_on_time, major_after, overlap,
+  passed_in_first, section_of,
+}
 import ./helpers/routes { courses_named, includes, plans_after, routes_for }
 import /curriculum { simulate_scenario }
 import /model/report { ClassRecord, CohortSummary, GraduationTime }

@@ -1,7 +1,10 @@
 // Small colleges with classes that draw too few students.
 
 import ./helpers/outcomes { blame, fixes_for, histories, history, tally }
-import ./helpers/samples { all_of, bound_lecture, going_with, hundred_students, in_fall, in_spring, lab, on_monday, one_of, open, section, with_fall_seats, with_minimum }
+import ./helpers/samples {
+  all_of, bound_lecture, going_with, hundred_students, in_fall, in_spring, lab, on_monday, one_of,
+  open, section, with_fall_seats, with_minimum,
+}
 import /curriculum { rank_fixes, simulate_scenario }
 import /model/report { ExtraTerm, NamedObstacle }
 import /model/scenario { Cohort, Course, Degree, MajorChange, Scenario, Section }

@@ -1,6 +1,9 @@
 // Checks who's blamed when a student's classes would have made up a lost term, and then went wrong.
 
-import ./helpers/colleges { any_college, random_college, with_corequisites, with_major_changes, with_minimums, with_more_choice, with_wide_route }
+import ./helpers/colleges {
+  any_college, random_college, with_corequisites, with_major_changes, with_minimums,
+  with_more_choice, with_wide_route,
+}
 import ./helpers/outcomes { blame, history, terms_lost_in }
 import ./helpers/records { finishes }
 import ./helpers/samples { all_of, hundred_students, in_spring, one_of, open, with_minimum }

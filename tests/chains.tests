@@ -1,10 +1,15 @@
 // Checks that a chain runs through the planned choice that a student could finish soonest.
 
-import ./helpers/colleges { any_college, random_college, with_corequisites, with_long_core, with_more_circles, with_nothing_in_the_way }
+import ./helpers/colleges {
+  any_college, random_college, with_corequisites, with_long_core, with_more_circles,
+  with_nothing_in_the_way,
+}
 import ./helpers/outcomes { blame, histories, tally, terms_lost_in }
 import ./helpers/reach { meets, soonest_terms }
 import ./helpers/records { course_named }
-import ./helpers/samples { all_of, going_with, hundred_students, in_either_order, in_spring, one_of, open, with_fall_seats }
+import ./helpers/samples {
+  all_of, going_with, hundred_students, in_either_order, in_spring, one_of, open, with_fall_seats,
+}
 import ./helpers/turns { names_of, passed_before }
 import /curriculum { simulate_scenario }
 import /model/campus { Turn, watch_run }

@@ -4,7 +4,10 @@ import random
 import ./helpers/colleges { random_college, with_corequisites, with_one_more_group }
 import ./helpers/outcomes { blame, fixes_for, histories, tally }
 import ./helpers/reach { ids_of, within_reach }
-import ./helpers/samples { all_of, bound_lecture, credits_from, going_with, hundred_students, in_either_order, in_fall, in_spring, lab, on_monday, one_of, open, with_fall_seats }
+import ./helpers/samples {
+  all_of, bound_lecture, credits_from, going_with, hundred_students, in_either_order, in_fall,
+  in_spring, lab, on_monday, one_of, open, with_fall_seats,
+}
 import /curriculum { rank_fixes, simulate_scenario }
 import /model/load
 import /model/scenario { Course, Scenario }

@@ -5,7 +5,9 @@ import ./helpers/chains { longest_chain_from }
 import ./helpers/colleges { any_college, with_nothing_in_the_way }
 import ./helpers/outcomes { blame }
 import ./helpers/reach { any_set, soonest_terms, total_credits }
-import ./helpers/records { course_named, credits_of, has_prerequisites, major_after, overlap, passed_in_first, section_of }
+import ./helpers/records {
+  course_named, credits_of, has_prerequisites, major_after, overlap, passed_in_first, section_of,
+}
 import ./helpers/routes { Route, courses_named, includes, plans_after, routes_for }
 import ./helpers/samples { credits_from, hundred_students, in_spring, one_of, open }
 import ./helpers/turns { as_registered, names_of }

@@ -1,6 +1,8 @@
 // Checks each ranked fix by making its change to the scenario, and comparing the two reports.
 
-import ./helpers/colleges { college_with_minimums, random_college, with_corequisites, with_major_changes }
+import ./helpers/colleges {
+  college_with_minimums, random_college, with_corequisites, with_major_changes,
+}
 import ./helpers/records { course_named, is_on_time }
 import ./helpers/samples { all_of, cohort, college, course, section }
 import /curriculum { rank_fixes, simulate_scenario }

@@ -1,7 +1,10 @@
 // Checks that a student finds their way around courses that nobody can take.
 
 import random
-import ./helpers/colleges { college_without_minimums, random_college, with_corequisites, with_more_choice, with_more_circles, with_nothing_in_the_way }
+import ./helpers/colleges {
+  college_without_minimums, random_college, with_corequisites, with_more_choice, with_more_circles,
+  with_nothing_in_the_way,
+}
 import ./helpers/reach { ids_of, is_open, within_reach }
 import ./helpers/records { finishes }
 import /curriculum { simulate_scenario }

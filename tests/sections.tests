@@ -1,7 +1,10 @@
 // Checks which section a student tries, once some have been cancelled on them.
 
 import random
-import ./helpers/colleges { college_with_minimums, random_college, with_corequisites, with_more_choice, with_nothing_in_the_way }
+import ./helpers/colleges {
+  college_with_minimums, random_college, with_corequisites, with_more_choice,
+  with_nothing_in_the_way,
+}
 import ./helpers/outcomes { blame }
 import ./helpers/samples { all_of, hundred_students, on_monday, open, section }
 import /curriculum { simulate_scenario }

@@ -1,7 +1,9 @@
 // Small colleges in which it's easy to take a course for nothing.
 
 import ./helpers/outcomes { histories, history }
-import ./helpers/samples { all_of, cohort, course, credits_from, hundred_students, names, one_of, open, section }
+import ./helpers/samples {
+  all_of, cohort, course, credits_from, hundred_students, names, one_of, open, section,
+}
 import /curriculum { rank_fixes, simulate_scenario }
 import /model/scenario { Cohort, Course, Degree, Scenario }
 

@@ -1,7 +1,9 @@
 // Checks when a student with no setback moves to a plan that wastes a course that they've passed.
 
 import ./helpers/chains { most_terms }
-import ./helpers/colleges { any_college, random_college, with_more_choice, with_nothing_in_the_way, with_wide_route }
+import ./helpers/colleges {
+  any_college, random_college, with_more_choice, with_nothing_in_the_way, with_wide_route,
+}
 import ./helpers/reach { is_enough, meets, within_reach }
 import ./helpers/records { course_named, credits_of, finishes }
 import ./helpers/turns { names_of, passed_before }

@@ -2,7 +2,9 @@
 
 import random { Rng }
 import ./reach { can_all_be_taken }
-import /model/scenario { Cohort, Course, Degree, MajorChange, Meeting, Requirement, Scenario, Section }
+import /model/scenario {
+  Cohort, Course, Degree, MajorChange, Meeting, Requirement, Scenario, Section,
+}
 
 pub fn random_college(seed: u64) -> Scenario {
   var rng = random.new(seed)

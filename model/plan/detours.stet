@@ -110,32 +110,6 @@ fn Draft.without_a_detour(self, catalog: Catalog, student: Student) -> Draft? {
   none
 }
 
-// The course, and the planned courses that it depends on, directly or not.
-fn Draft.leading_to(self, last: CourseId) -> Set<CourseId> {
-  var found = Set.of([last])
-  loop {
-    before = found.size
-    for link in @links {
-      if found.has(link.course) { found.add(link.needed) }
-    }
-
-    if found.size == before { return found }
-  }
-}
-
-// The planned courses that depend on this one, each after those that it waits for.
-fn Draft.following(self, first: CourseId) -> List<CourseId> {
-  var found = Set<CourseId>()
-  loop {
-    before = found.size
-    for link in reverse @links {
-      if link.needed == first or found.has(link.needed) { found.add(link.course) }
-    }
-
-    if found.size == before { return found.keys() }
-  }
-}
-
 // Whether the course is open and unplanned, with prerequisites and corequisites that the student
 // has passed or must take anyway. A lab may also go with the planned lecture that has a choice of
 // labs.
@@ -226,13 +200,6 @@ fn Draft.options_beside(
 
   // The group's other planned courses can only be reached through this one.
   in_cluster + groups.flat_map(group => group)
-}
-
-// The groups of the link's course that it meets.
-fn Link.groups(self, catalog: Catalog) -> List<List<CourseId>> {
-  course = catalog.courses[@course]
-  groups = if @is_corequisite { course.corequisites } else { course.prerequisites }
-  groups.filter(group => group.has(@needed))
 }
 
 // The plan with another course in place of `choice`, and a best case that's no longer. It leaves

@@ -56,13 +56,6 @@ fn Draft.is_ahead(self, catalog: Catalog, option: CourseId, course: CourseId) ->
     or (@efforts[option] == @efforts[course] and not catalog.share_cluster(option, course))
 }
 
-// The course, and the corequisites that are planned for it, directly or not.
-fn Draft.going_with(self, course: CourseId) -> Set<CourseId> {
-  graph.reachable([course], id => {
-    @links.filter(link => link.is_corequisite and link.course == id).map(link => link.needed)
-  })
-}
-
 // The planned courses that could go along with others of their cluster. A lecture and a lab that
 // list each other are never spare one at a time.
 fn Draft.spare_in_clusters(self, catalog: Catalog, requirements: [Requirement]) -> List<CourseId> {
