@@ -332,7 +332,8 @@ fn attend(catalog: Catalog, edit student: Student, registration: Registration, t
 
   if has_changed_major {
     major = catalog.degrees[student.transcript.degree].major
-    added_credits = student.plan.credits - choice.plan.credits_after(catalog, passed)
+    added_credits = student.plan.needed_credits
+      - choice.plan.length_by_needed_credits_after(catalog, passed).credits
     student.delays.note_major_change(terms, major, added_credits)
   }
 
@@ -351,14 +352,14 @@ fn hoped_terms_left(
 ) -> Int {
   chosen = choice.timetable.courses(catalog)
   limit = student.cohort.max_credits
-  by_choice = choice.plan.terms_after(catalog, chosen, limit)
+  by_choice = choice.plan.length_by_needed_credits_after(catalog, chosen).fewest_terms(limit)
   if has_changed_major or student.transcript.is_graduated { return by_choice }
-  min(by_choice, student.plan.terms_after(catalog, chosen, limit))
+  min(by_choice, student.plan.length_by_needed_credits_after(catalog, chosen).fewest_terms(limit))
 }
 
 fn terms_left(student: Student) -> Int {
   claim result >= 0 and (result == 0 or not student.transcript.is_graduated)
 
   if student.transcript.is_graduated { return 0 }
-  student.plan.terms_needed(student.cohort.max_credits)
+  student.plan.length_by_needed_credits().fewest_terms(student.cohort.max_credits)
 }

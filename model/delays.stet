@@ -9,7 +9,7 @@ import ./cancel { Registration }
 import ./catalog { Catalog, CourseId, MajorId }
 import ./choose { Choice, Refusal }
 import ./obstacle { Obstacle }
-import ./plan { Plan, Step }
+import ./plan { Plan, Step, length_by_full_credits }
 import ./scenario { Cohort }
 import ./spare { needless_among }
 import ./together { taken_together }
@@ -40,8 +40,9 @@ pub fn Delays.new() -> Delays { Delays {} }
 
 // Takes the forecast before the student's first term.
 pub fn Delays.start(edit self, cohort: Cohort, plan: Plan) {
-  @terms_left = plan.terms_needed(cohort.max_credits)
-  for_credits = extra_term_count(cohort, plan.terms_of_credits(cohort.max_credits))
+  length = plan.length_by_needed_credits()
+  @terms_left = length.fewest_terms(cohort.max_credits)
+  for_credits = extra_term_count(cohort, length.terms_for_credits(cohort.max_credits))
   @extra_terms.grow_to(for_credits, Delay { term: 0, obstacle: :credit_limit })
 
   chain = Delay { term: 0, obstacle: :prerequisites(plan.steps[0].course) }
@@ -102,7 +103,8 @@ pub fn Delays.note_setbacks(
   }
 
   // An elective that was replaced is to blame if its replacement takes longer.
-  if choice.plan.is_longer_than(catalog, before) {
+  length = length_by_full_credits(catalog, choice.plan.steps)
+  if length.exceeds(length_by_full_credits(catalog, before.steps)) {
     for id, refusal in choice.refusals {
       if choice.plan.has(id) { continue }
       delay = Delay { term, obstacle: cause_of(catalog, record, choice, refusal.step, refusal) }

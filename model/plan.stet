@@ -1,7 +1,7 @@
 // Works out which courses a student still means to take, and which of them matter most.
 
 part plan/corequisites, plan/detours, plan/draft, plan/dropping, plan/efforts, plan/electives
-part plan/links, plan/ranking
+part plan/length, plan/links, plan/ranking
 
 import graph
 import ./catalog { Catalog, Cluster, Course, CourseId, Requirement }
@@ -26,7 +26,7 @@ pub data Step {
 pub data Plan {
   steps: List<Step>,
   // The credits that are still needed. The last elective may be worth more than is needed of it.
-  credits: Int,
+  needed_credits: Int,
   // The courses that the student has passed, but could graduate without by this plan.
   wasted: List<CourseId> = [],
 }
@@ -88,47 +88,10 @@ pub fn Plan.wastes_more_than(self, current: Plan) -> Bool {
   @wasted.any(id => not current.wasted.has(id))
 }
 
-// The fewest terms that the plan could take, if each course were passed at the first chance.
-pub fn Plan.terms_needed(self, max_credits: Int) -> Int {
-  max(@longest_chain(), @terms_of_credits(max_credits))
-}
-
-fn Plan.longest_chain(self) -> Size { @steps.first()?.chain else 0 }
-
 // Returns none if the course isn't planned.
 pub fn Plan.chain_from(self, course: CourseId) -> Size? {
   @steps.first_where(step => step.course == course)?.chain
 }
-
-// Each course counts in full here, since all of its credits have to fit in a term.
-pub fn Plan.is_longer_than(self, catalog: Catalog, other: Plan) -> Bool {
-  @longest_chain() > other.longest_chain()
-    or credits_of(catalog, @steps) > credits_of(catalog, other.steps)
-}
-
-// The credits that would still be needed once these of the plan's courses were passed.
-pub fn Plan.credits_after(self, catalog: Catalog, passed: [CourseId]) -> Int {
-  max(0, @credits - passed.sum(id => Int(catalog.courses[id].credits)))
-}
-
-// The fewest terms that the rest of the plan could take, once a term's classes were `passed`.
-pub fn Plan.terms_after(self, catalog: Catalog, passed: [CourseId], max_credits: Int) -> Int {
-  planned = passed.filter(id => @has(id))
-  chain = @steps.filter(step => not planned.has(step.course)).map(step => step.chain).max() else 0
-  max(chain, @credits_after(catalog, planned).ceil_div(max_credits))
-}
-
-fn credits_of(catalog: Catalog, steps: [Step]) -> Int {
-  steps.sum(step => Int(catalog.courses[step.course].credits))
-}
-
-// The fewest terms that just these courses could take. As in `is_longer_than`, each counts in full.
-fn best_case(catalog: Catalog, steps: [Step], max_credits: Int) -> Int {
-  chain = steps.map(step => step.chain).max() else 0
-  max(chain, credits_of(catalog, steps).ceil_div(max_credits))
-}
-
-pub fn Plan.terms_of_credits(self, max_credits: Int) -> Int { @credits.ceil_div(max_credits) }
 
 // The plan that a student would make from nothing between terms, when no course is blocked.
 pub fn outlook(catalog: Catalog, student: Student) -> Plan {
@@ -154,11 +117,9 @@ pub fn Plan.after_term(self, catalog: Catalog, student: Student, had_setback: Bo
 
   kept = draft.finish(catalog, student, @wasted)
   limit = student.cohort.max_credits
-  if best_case(catalog, fresh.steps, limit) < best_case(catalog, kept.steps, limit) {
-    fresh
-  } else {
-    kept
-  }
+  fresh_terms = length_by_full_credits(catalog, fresh.steps).fewest_terms(limit)
+  kept_terms = length_by_full_credits(catalog, kept.steps).fewest_terms(limit)
+  if fresh_terms < kept_terms { fresh } else { kept }
 }
 
 // The plan includes the `enrolled` courses, unless it could do without them. Where there's a
@@ -224,6 +185,5 @@ fn Draft.finish(self, catalog: Catalog, student: Student, wasted: [CourseId]) ->
   steps = @ranked(catalog)
   prove coverage(catalog, student.transcript.terms, []) == @is_passed
   prove coverage(catalog, student.transcript.terms, steps.map(step => step.course)) == @is_covered
-  credits = credits_of(catalog, steps) - @excess.credits
-  Plan { steps, credits, wasted }
+  Plan { steps, needed_credits: full_credits_of_steps(catalog, steps) - @excess.credits, wasted }
 }

@@ -117,7 +117,7 @@ test "the credits that are still needed don't change when a spare course is drop
   courses = [worth(1, "A"), worth(4, "B"), worth(4, "C")]
   six = scenario.Requirement { courses: ["A", "B", "C"], min_credits: 6 }
   offered = load.read_catalog(college(courses, [six]))
-  expect Plan(offered, art_student(offered, each(0..8)), [], _ => false).credits == 6
+  expect Plan(offered, art_student(offered, each(0..8)), [], _ => false).needed_credits == 6
 }
 
 test "a corequisite that no requirement names is planned, and its prerequisites are in the chain" {
@@ -155,4 +155,13 @@ test "courses that only need each other are spare together" {
 test "a course doesn't wait for one that goes with it" {
   courses = [going_with(course("A"), "X"), course("B"), course("X", "A|B")]
   expect plan_for(courses, [all_of("A X")]) == "B A X"
+}
+
+test "a forecast counts the credits that are needed, and a comparison counts courses in full" {
+  six = scenario.Requirement { courses: ["A", "B"], min_credits: 6 }
+  offered = load.read_catalog(college([worth(4, "A"), worth(4, "B")], [six]))
+  plan = art_student(offered).plan
+  expect plan.length_by_needed_credits() == Length { chain: 1, credits: 6 }
+  expect plan.length_by_needed_credits_after(offered, [0]) == Length { chain: 1, credits: 2 }
+  expect length_by_full_credits(offered, plan.steps) == Length { chain: 1, credits: 8 }
 }

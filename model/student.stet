@@ -14,7 +14,7 @@ pub data Student {
   transcript: Transcript,
   luck: Luck,
   // What they'll start their next registration with. They make the first as they enter.
-  plan: Plan = Plan { steps: [], credits: 0 },
+  plan: Plan = Plan { steps: [], needed_credits: 0 },
   // A course is here once for each time that they failed it.
   failures: List<CourseId> = [],
   // One for each time that a class of theirs was cancelled.

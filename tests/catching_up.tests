@@ -136,7 +136,8 @@ fn had_mishap(turn: Turn, next: Turn) -> Bool {
 // How many extra terms the student's plan comes to, as they come to register.
 fn extra_terms_ahead(turn: Turn) -> Int {
   Student { cohort, plan, transcript, .. } = turn.student
-  forecast = transcript.terms.size + plan.terms_needed(cohort.max_credits)
+  forecast =
+    transcript.terms.size + plan.length_by_needed_credits().fewest_terms(cohort.max_credits)
   min(forecast, Int(cohort.max_terms)) - cohort.planned_terms
 }
 
@@ -147,7 +148,7 @@ fn is_left_of(offered: Catalog, lucky: Plan, turn: Turn, plans: [Plan]) -> Bool 
     planned = plan.steps.map(step => step.course)
     earned = offered.credits_in(planned.filter(id => enrolled.has(id)))
     Set.of(planned).difference(Set.of(enrolled)) == Set.of(lucky.steps.map(step => step.course))
-      and plan.credits - earned == lucky.credits
+      and plan.needed_credits - earned == lucky.needed_credits
   })
 }
 

@@ -217,7 +217,8 @@ fn plans_of(input: Scenario, offered: Catalog, turn: Turn, routes: [Route]) -> P
       course = courses_named(input, [name])
       has_corequisites or possible.any(plan => includes(plan, course))
     }),
-    terms_left: turn.student.plan.terms_needed(turn.student.cohort.max_credits),
+    terms_left: turn.student.plan.length_by_needed_credits()
+      .fewest_terms(turn.student.cohort.max_credits),
     has_longer_chain: turn.choice.plan.steps[0].chain > turn.student.plan.steps[0].chain,
   }
 }
@@ -354,8 +355,9 @@ fn credit_setbacks(offered: Catalog, turn: Turn, next: Turn) -> List<Delay> {
     if is_lost { Delay { term, obstacle: turn.lost.get(id) else :failed(id) } } else { none }
   })
 
-  left = max(0, turn.choice.plan.credits - passed.sum(id => Int(offered.courses[id].credits)))
-  if record.degree != turn.student.transcript.degree and next.student.plan.credits > left {
+  left =
+    max(0, turn.choice.plan.needed_credits - passed.sum(id => Int(offered.courses[id].credits)))
+  if record.degree != turn.student.transcript.degree and next.student.plan.needed_credits > left {
     setbacks.push(Delay { term, obstacle: :major_change(offered.degrees[record.degree].major) })
   }
 

@@ -216,7 +216,8 @@ fn Draft.with_stand_in(
   claim if result is some(changed) { changed.is_in_step(catalog, student.transcript) }
 
   step = try @steps.get(choice)
-  terms = @best_case(catalog, student)
+  limit = student.cohort.max_credits
+  terms = length_by_full_credits(catalog, @linked_steps()).fewest_terms(limit)
   var options = @stand_ins(catalog, student, core, choice, extra, terms)
   requirements = requirements_of(catalog, student)
   while options.pop(is_preferred) is some(Elective { course: other, .. }) {
@@ -238,8 +239,10 @@ fn Draft.with_stand_in(
     trial.relink(catalog, student)
 
     new_route = trial.leading_to(other).difference(@leading_to(choice))
-    is_put_off = new_route.any(id => is_put_off_by(student, id))
-    if not is_put_off and trial.best_case(catalog, student) <= terms { return trial }
+    if new_route.any(id => is_put_off_by(student, id)) { continue }
+
+    length = length_by_full_credits(catalog, trial.linked_steps())
+    if length.fewest_terms(limit) <= terms { return trial }
   }
 
   none
@@ -263,10 +266,4 @@ fn makes_up(
 
 fn is_put_off_by(student: Student, course: CourseId) -> Bool {
   own_effort(student, course) > course_effort
-}
-
-fn Draft.best_case(self, catalog: Catalog, student: Student) -> Int {
-  proved require @is_in_step(catalog, student.transcript)
-
-  best_case(catalog, @linked_steps(), student.cohort.max_credits)
 }
