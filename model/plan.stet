@@ -5,6 +5,7 @@ part plan/length, plan/links, plan/ranking
 
 import graph
 import ./catalog { Catalog, Cluster, Course, CourseId, Requirement }
+import ./effort { Effort, no_effort, unknown_effort }
 import ./route { covers, in_order_of_taking, keeping_corequisites }
 import ./spare {
   covered_courses, could_graduate, has_enough_among, is_enough, is_spare, spare_courses,
@@ -156,7 +157,7 @@ pub fn Plan.new(
   draft.links.reverse()
 
   // A course that they already have a seat in is no wait, however little room they have left.
-  for id in enrolled { draft.efforts[id] = own_effort(student, id) }
+  for id in enrolled { draft.efforts[id] = Effort.of_chain(weight_of(student, id)) }
   var spare = draft.drop_spare_courses(catalog, student, requirements)
   if draft.has_late_link(catalog, student) { draft.relink(catalog, student) }
   while draft.without_a_detour(catalog, student) is some(shorter) {

@@ -23,13 +23,11 @@ fn Core.new(
   catalog: Catalog,
   requirements: [Requirement],
   is_passed: [Bool],
-  efforts: [Int],
+  efforts: [Effort],
 ) -> Core {
   var compulsory = Set<CourseId>()
   for requirement in requirements {
-    compulsory.extend(
-      compulsory_in(catalog, requirement).filter(id => efforts[id] < impossible_effort)
-    )
+    compulsory.extend(compulsory_in(catalog, requirement).filter(id => efforts[id].is_possible()))
   }
 
   var pending = compulsory.keys(), core = Core { compulsory, routes: compulsory }
@@ -52,12 +50,12 @@ fn Core.follow(
   edit self,
   course: CourseId,
   group: [CourseId],
-  efforts: [Int],
+  efforts: [Effort],
   edit pending: List<CourseId>,
 ) {
   is_forced = group.size == 1 and @compulsory.has(course)
   for option in group {
-    if efforts[option] >= impossible_effort { continue }
+    if not efforts[option].is_possible() { continue }
     if is_forced { @compulsory.add(option) }
     if @routes.add(option) { pending.push(option) }
   }
@@ -114,7 +112,7 @@ fn Draft.without_a_detour(self, catalog: Catalog, student: Student) -> Draft? {
 // has passed or must take anyway. A lab may also go with the planned lecture that has a choice of
 // labs.
 fn Draft.could_stand_in(self, catalog: Catalog, core: Core, id: CourseId) -> Bool {
-  if @is_covered[id] or @efforts[id] >= impossible_effort { return false }
+  if @is_covered[id] or not @efforts[id].is_possible() { return false }
   course = catalog.courses[id]
   course.prerequisites.all(group => @meets_anyway(catalog, core, group))
     and course.corequisites.all(group => {
@@ -144,10 +142,13 @@ fn Draft.stand_ins(
   repeats =
     thwarted.count(id => not student.transcript.has_passed(id) and is_put_off_by(student, id))
   longest = terms + repeats
+  open_now = Effort.of_chain(1)
   var options = @options_beside(catalog, student, choice).filter(id => {
     // Nobody waits for a course that's blocked just to do without a corequisite.
-    is_a_wait = @efforts[choice] == course_effort and @efforts[id] == course_effort + waiting_effort
-    not is_a_wait and @efforts[id] / course_effort <= longest and @could_stand_in(catalog, core, id)
+    if @efforts[choice] == open_now and @efforts[id] == open_now.plus_wait() { return false }
+
+    chain = @efforts[id].chain() else return false
+    chain <= longest and @could_stand_in(catalog, core, id)
   })
 
   if options.is_empty() { return Heap() }
@@ -262,8 +263,4 @@ fn makes_up(
   }
 
   true
-}
-
-fn is_put_off_by(student: Student, course: CourseId) -> Bool {
-  own_effort(student, course) > course_effort
 }

@@ -3,7 +3,7 @@
 part of plan
 
 type Draft {
-  efforts: List<Int>,
+  efforts: List<Effort>,
   is_passed: List<Bool>,
   // For each course, whether it's passed or planned.
   is_covered: List<Bool>,
@@ -41,7 +41,7 @@ fn Draft.new(catalog: Catalog, student: Student, is_blocked: fn(CourseId) -> Boo
   claim result.is_in_step(catalog, student.transcript) and result.steps.is_empty()
 
   Draft {
-    efforts: efforts(catalog, student, id => own_effort(student, id), is_blocked),
+    efforts: efforts(catalog, student, id => weight_of(student, id), is_blocked),
     is_passed: student.transcript.is_passed,
     is_covered: student.transcript.is_passed,
   }

@@ -2,24 +2,15 @@
 
 part of plan
 
-// A term's wait is less effort than one more course, so nobody takes a longer route to avoid it.
-const waiting_effort = 1
-const course_effort = 2
-const impossible_effort = 1 << 32
-const unknown_effort = Int.max_value()
-
-// A route has at most one wait, at its start.
-fn has_wait(effort: Int) -> Bool { effort % course_effort == waiting_effort }
-
 // For each course, how hard it is for the student to get through it from here. That's at least as
-// hard as the easiest in each group of its corequisites. Each course on the way adds its `own`
-// effort, and one that has none is no way through.
+// hard as the easiest in each group of its corequisites. Each course on the way adds its `weight`
+// to the chain, and one that has none is no way through.
 fn efforts(
   catalog: Catalog,
   student: Student,
-  own: fn(CourseId) -> Int?,
+  weight: fn(CourseId) -> Int?,
   is_blocked: fn(CourseId) -> Bool,
-) -> List<Int> {
+) -> List<Effort> {
   var efforts = List.filled(catalog.courses.size, unknown_effort), first = 0
   loop {
     var is_settled = true
@@ -28,13 +19,13 @@ fn efforts(
         cluster = catalog.clusters[at]
         if id != cluster.courses[0] { continue }
         alone =
-          cluster.courses.map(it => effort_alone(catalog, student, it, efforts, own, is_blocked))
+          cluster.courses.map(it => effort_alone(catalog, student, it, efforts, weight, is_blocked))
         if lower_efforts(catalog, student, cluster, alone, edit efforts) { is_settled = false }
         continue
       }
 
-      var effort = effort_alone(catalog, student, id, efforts, own, is_blocked)
-      if effort > 0 {
+      var effort = effort_alone(catalog, student, id, efforts, weight, is_blocked)
+      if effort != no_effort {
         effort = max(effort, effort_to_meet(catalog.courses[id].corequisites, efforts))
       }
 
@@ -54,31 +45,30 @@ fn effort_alone(
   catalog: Catalog,
   student: Student,
   id: CourseId,
-  efforts: [Int],
-  own: fn(CourseId) -> Int?,
+  efforts: [Effort],
+  weight: fn(CourseId) -> Int?,
   is_blocked: fn(CourseId) -> Bool,
-) -> Int {
-  if student.transcript.has_passed(id) { return 0 }
+) -> Effort {
+  if student.transcript.has_passed(id) { return no_effort }
 
-  effort = own(id) else return unknown_effort
+  courses = weight(id) else return unknown_effort
   course = catalog.courses[id]
   before = effort_to_meet(course.prerequisites, efforts)
   if before == unknown_effort { return unknown_effort }
 
   has_seats = course.sections.any(section => catalog.sections[section].capacity > 0)
-  wait = if not has_seats or course.credits > student.cohort.max_credits {
-    impossible_effort
-  } else if before == 0 and is_blocked(id) {
-    waiting_effort
+  effort = before.plus_courses(courses)
+  if not has_seats or course.credits > student.cohort.max_credits {
+    effort.made_impossible()
+  } else if before == no_effort and is_blocked(id) {
+    effort.plus_wait()
   } else {
-    0
+    effort
   }
-
-  before + wait + effort
 }
 
-fn effort_to_meet(groups: [List<CourseId>], efforts: [Int]) -> Int {
-  var effort = 0
+fn effort_to_meet(groups: [List<CourseId>], efforts: [Effort]) -> Effort {
+  var effort = no_effort
   for group in groups { effort = max(effort, efforts[easiest(group, efforts)]) }
   effort
 }
@@ -90,10 +80,10 @@ fn lower_efforts(
   catalog: Catalog,
   student: Student,
   cluster: Cluster,
-  alone: [Int],
-  edit efforts: List<Int>,
+  alone: [Effort],
+  edit efforts: List<Effort>,
 ) -> Bool {
-  if not cluster.has_choice and not alone.has(0) {
+  if not cluster.has_choice and not alone.has(no_effort) {
     return lower_as_one(catalog, student, cluster, alone, edit efforts)
   }
 
@@ -109,8 +99,8 @@ fn lower_efforts(
 
   var is_lower = false
   for at, id in cluster.courses {
-    if alone[at] > 0 or efforts[id] == 0 { continue }
-    efforts[id] = 0
+    if alone[at] != no_effort or efforts[id] == no_effort { continue }
+    efforts[id] = no_effort
     is_lower = true
   }
 
@@ -119,7 +109,7 @@ fn lower_efforts(
 
     var easy = List<CourseId>()
     for at, id in cluster.courses {
-      if 0 < alone[at] <= level { easy.push(id) }
+      if no_effort < alone[at] <= level { easy.push(id) }
     }
 
     ready =
@@ -135,7 +125,7 @@ fn lower_efforts(
         courses => catalog.could_share_term(courses, student.cohort.max_credits),
       )
 
-      effort = if together is none { level + impossible_effort } else { level }
+      effort = if together is none { level.made_impossible() } else { level }
       if effort >= efforts[id] { continue }
       efforts[id] = effort
       is_lower = true
@@ -150,10 +140,10 @@ fn lower_as_one(
   catalog: Catalog,
   student: Student,
   cluster: Cluster,
-  alone: [Int],
-  edit efforts: List<Int>,
+  alone: [Effort],
+  edit efforts: List<Effort>,
 ) -> Bool {
-  var effort = 0
+  var effort = no_effort
   for at, id in cluster.courses {
     effort = max(effort, alone[at])
     for group in catalog.courses[id].corequisites {
@@ -163,7 +153,7 @@ fn lower_as_one(
 
   if effort >= efforts[cluster.courses[0]] { return false }
   if not catalog.could_share_term(cluster.courses, student.cohort.max_credits) {
-    effort += impossible_effort
+    effort = effort.made_impossible()
   }
 
   if effort >= efforts[cluster.courses[0]] { return false }
@@ -173,29 +163,35 @@ fn lower_as_one(
 
 // What a corequisite of this course costs, if it's left to find its own way. In the course's own
 // cluster, that means taking it a term ahead.
-fn effort_beside(catalog: Catalog, efforts: [Int], course: CourseId, option: CourseId) -> Int {
+fn effort_beside(
+  catalog: Catalog,
+  efforts: [Effort],
+  course: CourseId,
+  option: CourseId,
+) -> Effort {
   effort = efforts[option]
   if effort < unknown_effort and catalog.share_cluster(course, option) {
-    effort + course_effort
+    effort.plus_courses(1)
   } else {
     effort
   }
 }
 
-// A student repeats a course once without looking for another.
-fn own_effort(student: Student, course: CourseId) -> Int {
-  max(1, student.times_thwarted(course)) * course_effort
-}
+// How many courses this one counts as in a chain. A student repeats it once without looking for
+// another.
+fn weight_of(student: Student, course: CourseId) -> Int { max(1, student.times_thwarted(course)) }
 
-fn easiest(group: [CourseId], efforts: [Int]) -> CourseId {
+fn is_put_off_by(student: Student, course: CourseId) -> Bool { weight_of(student, course) > 1 }
+
+fn easiest(group: [CourseId], efforts: [Effort]) -> CourseId {
   group.min_by(option => efforts[option]) else panic("a group of courses isn't empty")
 }
 
 // A course only waits for one with an earlier place, and only goes with one whose place is no
 // later. So a plan has no circle but of corequisites. The easiest of a group always has such a
 // place.
-fn place_of(catalog: Catalog, efforts: [Int], course: CourseId) -> (Int, Int) {
-  if course < catalog.circles_start { return (0, course) }
+fn place_of(catalog: Catalog, efforts: [Effort], course: CourseId) -> (Effort, Int) {
+  if course < catalog.circles_start { return (no_effort, course) }
   has_corequisites = not catalog.courses[course].corequisites.is_empty()
   (efforts[course], if has_corequisites { catalog.courses.size } else { course })
 }

@@ -2,10 +2,10 @@
 
 part of plan
 
-type Elective { effort: Int, taste_rank: u64, course: CourseId }
+type Elective { effort: Effort, taste_rank: u64, course: CourseId }
 
 // A student prefers the elective with the lower rank.
-fn Elective.rank(self) -> (Int, u64) { (@effort, @taste_rank) }
+fn Elective.rank(self) -> (Effort, u64) { (@effort, @taste_rank) }
 
 fn is_preferred(a: Elective, b: Elective) -> Bool { a.rank() < b.rank() }
 

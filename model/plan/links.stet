@@ -8,7 +8,7 @@ type Link { course: CourseId, needed: CourseId, is_corequisite: Bool }
 // How soon each course could be finished by way of the planned courses alone, on the scale of
 // efforts. Failures make no difference to that. Returns none if no group has two planned courses to
 // compare.
-fn Draft.finishing_times(self, catalog: Catalog, student: Student) -> List<Int>? {
+fn Draft.finishing_times(self, catalog: Catalog, student: Student) -> List<Effort>? {
   has_choice = @steps.any((id, _) => {
     course = catalog.courses[id]
     course.prerequisites.any(group => @has_choice_in(group))
@@ -19,8 +19,8 @@ fn Draft.finishing_times(self, catalog: Catalog, student: Student) -> List<Int>?
   efforts(
     catalog,
     student,
-    id => if @is_covered[id] { course_effort } else { none },
-    id => has_wait(@efforts[id]),
+    id => if @is_covered[id] { 1 } else { none },
+    id => @efforts[id].has_wait(),
   )
 }
 
@@ -58,7 +58,13 @@ fn Draft.relink(edit self, catalog: Catalog, student: Student) {
 
 // Links a course to the one of a group that could be finished soonest, and then to the easiest,
 // unless one has been passed.
-fn Draft.link(edit self, times: [Int], course: CourseId, group: [CourseId], is_corequisite: Bool) {
+fn Draft.link(
+  edit self,
+  times: [Effort],
+  course: CourseId,
+  group: [CourseId],
+  is_corequisite: Bool,
+) {
   if group.any(id => @is_passed[id]) { return }
   needed = group.filter(id => @is_covered[id]).min_by(id => (times[id], @efforts[id]))
     else panic("a plan has the prerequisites and corequisites of its courses")
