@@ -1,4 +1,7 @@
 // Works out which courses a student still means to take, and which of them matter most.
+//
+// A plan is made in three stages. A Draft gathers courses. A LinkedDraft has none to spare, and
+// knows which is waiting for which. Once its detours are out, it's ranked, and that's the Plan.
 
 part plan/corequisites, plan/detours, plan/draft, plan/dropping, plan/efforts, plan/electives
 part plan/length, plan/links, plan/ranking
@@ -113,10 +116,8 @@ pub fn Plan.after_term(self, catalog: Catalog, student: Student, had_setback: Bo
 
   var draft = Draft(catalog, student, _ => false)
   for step in @steps { draft.add(step.course, step.is_elective) }
-  _ = draft.drop_spare_courses(catalog, student, requirements_of(catalog, student))
-  draft.relink(catalog, student)
+  kept = LinkedDraft(catalog, student, draft, first_links: none).finish(catalog, student, @wasted)
 
-  kept = draft.finish(catalog, student, @wasted)
   limit = student.cohort.max_credits
   fresh_terms = length_by_full_credits(catalog, fresh.steps).fewest_terms(limit)
   kept_terms = length_by_full_credits(catalog, kept.steps).fewest_terms(limit)
@@ -135,56 +136,42 @@ pub fn Plan.new(
   claim result.suits(catalog, student)
 
   var draft = Draft(catalog, student, is_blocked)
-  draft.enrolled = enrolled
+  first_links = draft.fill(catalog, student, enrolled)
+  var linked = LinkedDraft(catalog, student, draft, first_links)
+  while linked.without_a_detour(catalog, student) is some(shorter) {
+    decreases linked.draft.steps.size
 
-  // What's compulsory goes in first, so that it can count toward the choices.
-  requirements = requirements_of(catalog, student)
-  for requirement in requirements {
-    if requirement.min_courses < requirement.courses.size { continue }
-    for id in requirement.courses { draft.add(id, is_elective: false) }
+    linked = shorter
   }
 
-  for id in enrolled { draft.add(id, is_elective: true) }
-  _ = draft.add_prerequisites(catalog, student)
-  for at, requirement in requirements {
-    if draft.add_electives(catalog, student, requirement) is some(credits) {
-      draft.excess = Excess { credits, requirement: at }
-    }
-  }
-
-  // So far, each course has been planned after prerequisites that have an earlier place.
-  draft.links.sort_by(link => place_of(catalog, draft.efforts, link.course))
-  draft.links.reverse()
-
-  // A course that they already have a seat in is no wait, however little room they have left.
-  for id in enrolled { draft.efforts[id] = Effort.of_chain(weight_of(student, id)) }
-  var spare = draft.drop_spare_courses(catalog, student, requirements)
-  if draft.has_late_link(catalog, student) { draft.relink(catalog, student) }
-  while draft.without_a_detour(catalog, student) is some(shorter) {
-    decreases draft.steps.size
-
-    draft = shorter
-    spare = draft.drop_spare_courses(catalog, student, requirements)
-  }
-
-  draft.finish(catalog, student, draft.wasted_among(catalog, student, spare))
+  linked.finish(catalog, student, linked.draft.wasted_among(catalog, student, linked.spare))
 }
 
 fn requirements_of(catalog: Catalog, student: Student) -> [Requirement] {
   catalog.degrees[student.transcript.degree].requirements
 }
 
-fn Draft.finish(self, catalog: Catalog, student: Student, wasted: [CourseId]) -> Plan {
-  proved require @is_in_step(catalog, student.transcript) and @has_none_to_spare(catalog, student)
+fn LinkedDraft.finish(self, catalog: Catalog, student: Student, wasted: [CourseId]) -> Plan {
+  proved require @is_trim(catalog, student)
   claim result.suits(catalog, student)
 
   // That a draft has enough courses isn't proved, so it's checked.
-  if not could_graduate(catalog, requirements_of(catalog, student), @is_passed, @is_covered) {
+  if not could_graduate(
+    catalog,
+    requirements_of(catalog, student),
+    @draft.is_passed,
+    @draft.is_covered,
+  ) {
     panic("a plan is enough to graduate")
   }
 
   steps = @ranked(catalog)
-  prove coverage(catalog, student.transcript.terms, []) == @is_passed
-  prove coverage(catalog, student.transcript.terms, steps.map(step => step.course)) == @is_covered
-  Plan { steps, needed_credits: full_credits_of_steps(catalog, steps) - @excess.credits, wasted }
+  prove coverage(catalog, student.transcript.terms, []) == @draft.is_passed
+  prove coverage(catalog, student.transcript.terms, steps.map(step => step.course))
+    == @draft.is_covered
+  Plan {
+    steps,
+    needed_credits: full_credits_of_steps(catalog, steps) - @draft.excess.credits,
+    wasted,
+  }
 }

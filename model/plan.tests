@@ -165,3 +165,22 @@ test "a forecast counts the credits that are needed, and a comparison counts cou
   expect plan.length_by_needed_credits_after(offered, [0]) == Length { chain: 1, credits: 2 }
   expect length_by_full_credits(offered, plan.steps) == Length { chain: 1, credits: 8 }
 }
+
+// Y is planned as an elective, and then turns out to be the soonest way to X. If P is dropped for
+// Q, G's late link to N gives `mark_required` a second pass, which reaches Z.
+test "in a circle, what a required course needs at two removes may count as required" {
+  core = [course("A1"), course("A2", "A1"), course("A3", "A2"), course("G", "N N|M")]
+  late = [course("M"), course("N", "", [])]
+  circle = [course("Z", "", [section("fall")]), course("X", "A3|Y"), course("Y", "Z|X")]
+  others = [course("Closed", "", []), course("P"), course("Q"), course("R", "Q"), course("S", "Q")]
+  requirements = [
+    all_of("A3 G M X"),
+    one_of("Z Closed"),
+    one_of("Y Closed"),
+    one_of("P Q"),
+    one_of("R S"),
+  ]
+  courses = core[..] + late + circle + others
+  expect plan_for(courses, requirements, blocked: "Q").starts_with("Z A1 ")
+  expect plan_for(courses, requirements[..3]).starts_with("A1 Z ")
+}

@@ -72,28 +72,28 @@ fn Core.needs_one_of(self, catalog: Catalog, is_passed: [Bool], group: [CourseId
 }
 
 // The same plan without one of its detours, if it has any that can go at no cost to its best case.
-fn Draft.without_a_detour(self, catalog: Catalog, student: Student) -> Draft? {
-  proved require @is_in_step(catalog, student.transcript)
-  claim if result is some(shorter) { shorter.is_in_step(catalog, student.transcript) }
+fn LinkedDraft.without_a_detour(self, catalog: Catalog, student: Student) -> LinkedDraft? {
+  proved require @draft.is_in_step(catalog, student.transcript)
+  claim if result is some(shorter) { shorter.is_trim(catalog, student) }
 
   if @links.is_empty() { return none }
 
-  core = Core(catalog, requirements_of(catalog, student), @is_passed, @efforts)
+  core = Core(catalog, requirements_of(catalog, student), @draft.is_passed, @draft.efforts)
   var extras = Set<CourseId>()
   for Link { course: choice, needed, .. } in @links {
     if core.compulsory.has(needed) or extras.has(needed) { continue }
     options = @options_beside(catalog, student, choice)
-    if not options.any(id => @could_stand_in(catalog, core, id)) { continue }
+    if not options.any(id => @draft.could_stand_in(catalog, core, id)) { continue }
     extras.add_all(@leading_to(needed).difference(core.compulsory))
   }
 
   for extra in extras {
     // Several choices may share it, and it only goes with the last of them.
-    choices = @following(extra).filter(id => id != extra and not @enrolled.has(id))
+    choices = @following(extra).filter(id => id != extra and not @draft.enrolled.has(id))
     var trial = copy self, has_changed = false
     for choice in reverse choices {
       trial = trial.with_stand_in(catalog, student, core, choice, extra) else continue
-      if not trial.steps.has(extra) { return trial }
+      if not trial.draft.steps.has(extra) { return trial }
       has_changed = true
     }
 
@@ -101,7 +101,7 @@ fn Draft.without_a_detour(self, catalog: Catalog, student: Student) -> Draft? {
     if not has_changed or not catalog.courses[extra].is_corequisite { continue }
     for choice in choices {
       direct = @with_stand_in(catalog, student, core, choice, extra) else continue
-      if not direct.steps.has(extra) { return direct }
+      if not direct.draft.steps.has(extra) { return direct }
     }
   }
 
@@ -128,7 +128,7 @@ fn Draft.meets_anyway(self, catalog: Catalog, core: Core, group: [CourseId]) -> 
 
 // The courses that could stand in for a planned one and its `extra`, as a heap with the preferred
 // one first. Any whose own chain is longer than `terms` is left out.
-fn Draft.stand_ins(
+fn LinkedDraft.stand_ins(
   self,
   catalog: Catalog,
   student: Student,
@@ -145,27 +145,29 @@ fn Draft.stand_ins(
   open_now = Effort.of_chain(1)
   var options = @options_beside(catalog, student, choice).filter(id => {
     // Nobody waits for a course that's blocked just to do without a corequisite.
-    if @efforts[choice] == open_now and @efforts[id] == open_now.plus_wait() { return false }
+    if @draft.efforts[choice] == open_now and @draft.efforts[id] == open_now.plus_wait() {
+      return false
+    }
 
-    chain = @efforts[id].chain() else return false
-    chain <= longest and @could_stand_in(catalog, core, id)
+    chain = @draft.efforts[id].chain() else return false
+    chain <= longest and @draft.could_stand_in(catalog, core, id)
   })
 
   if options.is_empty() { return Heap() }
 
   // A prerequisite that a requirement depends on isn't planned just for the choice.
   requirements = requirements_of(catalog, student)
-  shortfalls = requirements.map(it => @shortfall(catalog, it, without: [choice, extra]))
+  shortfalls = requirements.map(it => @draft.shortfall(catalog, it, without: [choice, extra]))
   options.retain(id => {
     makes_up(catalog, requirements, shortfalls, id)
-      and catalog.courses[id].has_corequisites(it => it != extra and @is_covered[it])
+      and catalog.courses[id].has_corequisites(it => it != extra and @draft.is_covered[it])
   })
 
   // Among prerequisites that are as easy, a student takes the first that's listed.
   is_prerequisite =
     @links.any(link => link.needed == choice and not catalog.share_cluster(link.course, choice))
   ranked = List.filled_by(options.size, at => {
-    elective = @elective(catalog, student, options[at])
+    elective = @draft.elective(catalog, student, options[at])
     if is_prerequisite { Elective { ..elective, taste_rank: u64(at) } } else { elective }
   })
 
@@ -174,7 +176,7 @@ fn Draft.stand_ins(
 
 // The courses of a group, or else a requirement, that depends on this choice or on the partners
 // that would go with it. Ahead of those come the choices that its own cluster has beside it.
-fn Draft.options_beside(
+fn LinkedDraft.options_beside(
   self,
   catalog: Catalog,
   student: Student,
@@ -185,16 +187,16 @@ fn Draft.options_beside(
     .flat_map(link => link.groups(catalog))
     .flat_map(group => group)
 
-  leaving = @with_partners(catalog, choice)
+  leaving = @draft.with_partners(catalog, choice)
   links = @links.filter(link => leaving.has(link.needed) and not leaving.has(link.course))
   groups = links.flat_map(link => link.groups(catalog))
-  if groups.first_where(group => group.all(id => leaving.has(id) or not @is_covered[id]))
+  if groups.first_where(group => group.all(id => leaving.has(id) or not @draft.is_covered[id]))
       is some(group) {
     return in_cluster + group
   }
 
   for requirement in requirements_of(catalog, student) {
-    if not @shortfall(catalog, requirement, without: leaving).is_made_up() {
+    if not @draft.shortfall(catalog, requirement, without: leaving).is_made_up() {
       return in_cluster + requirement.courses
     }
   }
@@ -205,45 +207,43 @@ fn Draft.options_beside(
 
 // The plan with another course in place of `choice`, and a best case that's no longer. It leaves
 // out the `extra` prerequisite too, unless some other course is still waiting for that.
-fn Draft.with_stand_in(
+fn LinkedDraft.with_stand_in(
   self,
   catalog: Catalog,
   student: Student,
   core: Core,
   choice: CourseId,
   extra: CourseId,
-) -> Draft? {
-  proved require @is_in_step(catalog, student.transcript)
-  claim if result is some(changed) { changed.is_in_step(catalog, student.transcript) }
+) -> LinkedDraft? {
+  proved require @draft.is_in_step(catalog, student.transcript)
+  claim if result is some(changed) { changed.is_trim(catalog, student) }
 
-  step = try @steps.get(choice)
+  step = try @draft.steps.get(choice)
   limit = student.cohort.max_credits
-  terms = length_by_full_credits(catalog, @linked_steps()).fewest_terms(limit)
+  terms = length_by_full_credits(catalog, @steps_with_chains()).fewest_terms(limit)
   var options = @stand_ins(catalog, student, core, choice, extra, terms)
   requirements = requirements_of(catalog, student)
   while options.pop(is_preferred) is some(Elective { course: other, .. }) {
-    var trial = copy self
+    var trial = copy @draft
     trial.add(other, step.is_elective)
     trial.drop_with_partners(catalog, student, choice)
-    if not could_graduate(catalog, requirements, @is_passed, trial.is_covered) { continue }
-    if not @strands_nothing(catalog, student, trial.is_covered) { continue }
+    if not could_graduate(catalog, requirements, @draft.is_passed, trial.is_covered) { continue }
+    if not @draft.strands_nothing(catalog, student, trial.is_covered) { continue }
 
     // It goes first, since it may not be the only course that has become spare.
-    spare = spare_courses(catalog, requirements, @is_passed, trial.is_covered)
+    spare = spare_courses(catalog, requirements, @draft.is_passed, trial.is_covered)
     if trial.steps.has(extra)
         and spare.has(extra)
         and trial.strands_nothing(catalog, student, trial.covered_without([extra])) {
       trial.drop(catalog, student, extra)
     }
 
-    _ = trial.drop_spare_courses(catalog, student, requirements)
-    trial.relink(catalog, student)
-
-    new_route = trial.leading_to(other).difference(@leading_to(choice))
+    linked = LinkedDraft(catalog, student, trial, first_links: none)
+    new_route = linked.leading_to(other).difference(@leading_to(choice))
     if new_route.any(id => is_put_off_by(student, id)) { continue }
 
-    length = length_by_full_credits(catalog, trial.linked_steps())
-    if length.fewest_terms(limit) <= terms { return trial }
+    length = length_by_full_credits(catalog, linked.steps_with_chains())
+    if length.fewest_terms(limit) <= terms { return linked }
   }
 
   none

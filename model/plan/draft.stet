@@ -10,7 +10,6 @@ type Draft {
   steps: Map<CourseId, Step> = Map(),
   // Planned courses whose prerequisites haven't been planned yet.
   pending: List<CourseId> = [],
-  links: List<Link> = [],
   // The student's classes this term, which have their corequisites.
   enrolled: List<CourseId> = [],
   excess: Excess = Excess {},
@@ -66,9 +65,48 @@ fn Draft.drop(edit self, catalog: Catalog, student: Student, course: CourseId) {
   }
 }
 
+// Adds the `enrolled` courses to an empty draft, and enough others to graduate. Returns the first
+// links, which are from each course to those that it was planned to follow or go with.
+fn Draft.fill(edit self, catalog: Catalog, student: Student, enrolled: [CourseId]) -> List<Link> {
+  proved require @is_in_step(catalog, student.transcript)
+  claim @is_in_step(catalog, student.transcript)
+
+  @enrolled = enrolled
+
+  // What's compulsory goes in first, so that it can count toward the choices.
+  requirements = requirements_of(catalog, student)
+  for requirement in requirements {
+    if requirement.min_courses < requirement.courses.size { continue }
+    for id in requirement.courses { @add(id, is_elective: false) }
+  }
+
+  for id in enrolled { @add(id, is_elective: true) }
+
+  var first_links = List<Link>()
+  _ = @add_prerequisites(catalog, student, edit first_links)
+  for at, requirement in requirements {
+    if @add_electives(catalog, student, requirement, edit first_links) is some(credits) {
+      @excess = Excess { credits, requirement: at }
+    }
+  }
+
+  // Each course was planned after prerequisites that have an earlier place.
+  first_links.sort_by(link => place_of(catalog, @efforts, link.course))
+  first_links.reverse()
+
+  // A course that they already have a seat in is no wait, however little room they have left.
+  for id in enrolled { @efforts[id] = Effort.of_chain(weight_of(student, id)) }
+  first_links
+}
+
 // Returns the courses that were pending, along with the prerequisites and corequisites that it
 // planned for them.
-fn Draft.add_prerequisites(edit self, catalog: Catalog, student: Student) -> List<CourseId> {
+fn Draft.add_prerequisites(
+  edit self,
+  catalog: Catalog,
+  student: Student,
+  edit first_links: List<Link>,
+) -> List<CourseId> {
   proved require @is_in_step(catalog, student.transcript)
   claim @is_in_step(catalog, student.transcript)
 
@@ -84,12 +122,12 @@ fn Draft.add_prerequisites(edit self, catalog: Catalog, student: Student) -> Lis
 
       option = easiest(if planned.is_empty() { group } else { planned }, @efforts)
       @add(option, @steps[course].is_elective)
-      @links.push(Link { course, needed: option, is_corequisite: false })
+      first_links.push(Link { course, needed: option, is_corequisite: false })
     }
 
     for option in @corequisites_for(catalog, student, course) {
       @add(option, @steps[course].is_elective)
-      @links.push(Link { course, needed: option, is_corequisite: true })
+      first_links.push(Link { course, needed: option, is_corequisite: true })
     }
   }
 

@@ -18,7 +18,6 @@ fn Draft.drop_spare_courses(
       not is_spare(catalog, requirements, @is_passed, @is_covered, id)
     }
 
-  planned = @steps.size
   var spare = spare_courses(catalog, requirements, @is_passed, @is_covered)
   loop {
     decreases @steps.size
@@ -35,6 +34,5 @@ fn Draft.drop_spare_courses(
     spare = spare_courses(catalog, requirements, @is_passed, @is_covered)
   }
 
-  if @steps.size < planned { @relink(catalog, student) }
   spare.filter(id => @is_passed[id])
 }

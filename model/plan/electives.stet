@@ -25,6 +25,7 @@ fn Draft.add_electives(
   catalog: Catalog,
   student: Student,
   requirement: Requirement,
+  edit first_links: List<Link>,
 ) -> Int? {
   proved require @is_in_step(catalog, student.transcript)
   claim @is_in_step(catalog, student.transcript)
@@ -46,7 +47,7 @@ fn Draft.add_electives(
 
     // The elective's prerequisites may count toward the requirement too.
     @add(best.course, is_elective: true)
-    for id in @add_prerequisites(catalog, student) {
+    for id in @add_prerequisites(catalog, student, edit first_links) {
       if requirement.lists(id) { short.count(catalog.courses[id]) }
     }
   }

@@ -3,14 +3,14 @@
 part of plan
 
 // The steps, with their chains and what they unlock. A corequisite adds no term to a chain.
-fn Draft.linked_steps(self) -> List<Step> {
-  proved require every id, step in @steps { step.course == id }
-  claim every step in result { @steps.has(step.course) }
-  claim every id, _ in @steps {
+fn LinkedDraft.steps_with_chains(self) -> List<Step> {
+  proved require every id, step in @draft.steps { step.course == id }
+  claim every step in result { @draft.steps.has(step.course) }
+  claim every id, _ in @draft.steps {
     any step in result { step.course == id }
   }
 
-  var steps = copy @steps
+  var steps = copy @draft.steps
   for link in @links {
     if not link.is_corequisite { steps[link.needed].unlocks += 1 }
   }
@@ -31,15 +31,15 @@ fn Draft.linked_steps(self) -> List<Step> {
   steps.values()
 }
 
-fn Draft.ranked(self, catalog: Catalog) -> List<Step> {
-  proved require every id, step in @steps { step.course == id }
-  claim every step in result { @steps.has(step.course) }
-  claim every id, _ in @steps {
+fn LinkedDraft.ranked(self, catalog: Catalog) -> List<Step> {
+  proved require every id, step in @draft.steps { step.course == id }
+  claim every step in result { @draft.steps.has(step.course) }
+  claim every id, _ in @draft.steps {
     any step in result { step.course == id }
   }
 
   // Among equals, a course that's offered in fewer seasons can't wait as well.
-  var steps = @linked_steps()
+  var steps = @steps_with_chains()
   steps.sort_by(step => {
     (-step.chain, -step.unlocks, step.is_elective, catalog.season_count(step.course))
   })
