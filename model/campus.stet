@@ -3,6 +3,7 @@
 import ./cancel { Registration, are_valid, cancel_small_classes, enrollment, has_seat }
 import ./catalog { Catalog, CourseId }
 import ./choose { Choice, choose_classes }
+import ./delays { TermOutcome }
 import ./load { Invalid, Names }
 import ./luck { Luck }
 import ./obstacle { Obstacle }
@@ -322,44 +323,13 @@ fn attend(catalog: Catalog, edit student: Student, registration: Registration, t
   new_major = student.wanted_major(catalog, has_failed)
   student.transcript.add_term(catalog, registration.classes.sections, passed, new_major)
 
-  terms = student.transcript.terms.size
-  has_changed_major = student.transcript.degree != degree
   old_plan = student.plan
   if not student.transcript.is_graduated {
+    has_changed_major = student.transcript.degree != degree
     had_setback = has_failed or has_changed_major or not registration.lost.is_empty()
     student.plan = choice.plan.after_term(catalog, student, had_setback)
   }
 
-  if has_changed_major {
-    major = catalog.degrees[student.transcript.degree].major
-    added_credits = student.plan.needed_credits
-      - choice.plan.length_by_needed_credits_after(catalog, passed).credits
-    student.delays.note_major_change(terms, major, added_credits)
-  }
-
-  student.delays.note_setbacks(catalog, student.transcript, registration, old_plan, student.plan)
-  hoped_left = hoped_terms_left(catalog, student, choice, has_changed_major)
-  student.delays.update(student.cohort, terms, terms_left(student), hoped_left)
-}
-
-// The terms that the student would have left had they passed all that they chose, and kept their
-// major. Either the plan that they registered by or their next one may have made up a term.
-fn hoped_terms_left(
-  catalog: Catalog,
-  student: Student,
-  choice: Choice,
-  has_changed_major: Bool,
-) -> Int {
-  chosen = choice.timetable.courses(catalog)
-  limit = student.cohort.max_credits
-  by_choice = choice.plan.length_by_needed_credits_after(catalog, chosen).fewest_terms(limit)
-  if has_changed_major or student.transcript.is_graduated { return by_choice }
-  min(by_choice, student.plan.length_by_needed_credits_after(catalog, chosen).fewest_terms(limit))
-}
-
-fn terms_left(student: Student) -> Int {
-  claim result >= 0 and (result == 0 or not student.transcript.is_graduated)
-
-  if student.transcript.is_graduated { return 0 }
-  student.plan.length_by_needed_credits().fewest_terms(student.cohort.max_credits)
+  outcome = TermOutcome.of(catalog, student, registration, old_plan)
+  student.delays.update(student.cohort, outcome)
 }
