@@ -34,7 +34,7 @@ spec fn entered_with_cohort(catalog: Catalog, student: Student) -> Bool {
 
 spec fn keeps_to_credit_limit(catalog: Catalog, student: Student) -> Bool {
   every term in student.transcript.terms {
-    catalog.load_of(term.sections) <= student.cohort.max_credits
+    catalog.section_credit_sum(term.sections) <= student.cohort.max_credits
   }
 }
 
@@ -294,7 +294,7 @@ fn register(catalog: Catalog, edit student: Student, edit seats: Seats) -> Choic
     if refusal.obstacle is not :credit_limit { obstacles.push_unique(refusal.obstacle) }
   }
 
-  student.refusals.append(obstacles)
+  student.turned_away_by.append(obstacles)
   choice
 }
 

@@ -21,7 +21,7 @@ pub spec fn Registration.suits(self, catalog: Catalog, student: Student) -> Bool
   @choice.plan.suits(catalog, student)
     and is_legal_schedule(catalog, student.transcript.terms, @classes.sections)
     and catalog.are_classes_of(@classes.sections, @choice.plan.courses())
-    and catalog.load_of(@classes.sections) <= student.cohort.max_credits
+    and catalog.section_credit_sum(@classes.sections) <= student.cohort.max_credits
 }
 
 pub spec fn Registration.is_valid(self, catalog: Catalog, student: Student) -> Bool {

@@ -114,15 +114,15 @@ pub fn Section.clashes_with(self, other: Section) -> Bool {
 }
 
 // The credits of one class's course.
-pub spec fn Catalog.credits_of(self, section: Int) -> Int {
+pub spec fn Catalog.section_credits(self, section: Int) -> Int {
   class = @sections.get(section) else return 0
   course = @courses.get(class.course) else return 0
   Int(course.credits)
 }
 
 // The credits that these classes add up to.
-pub spec fn Catalog.load_of(self, sections: [SectionId]) -> Int {
-  sections.sum(section => @credits_of(section))
+pub spec fn Catalog.section_credit_sum(self, sections: [SectionId]) -> Int {
+  sections.sum(section => @section_credits(section))
 }
 
 // Whether each of these sections is a class of one of these courses.
@@ -130,12 +130,13 @@ pub spec fn Catalog.are_classes_of(self, sections: [SectionId], courses: [Course
   every id in sections { id < @sections.size and courses.has(@sections[id].course) }
 }
 
-pub spec fn Catalog.worth(self, courses: [CourseId]) -> Int {
+// The credits that these courses add up to. Claims use this, and code uses `credits_of_courses`.
+pub spec fn Catalog.course_credit_sum(self, courses: [CourseId]) -> Int {
   courses.sum(id => if id < @courses.size { Int(@courses[id].credits) } else { 0 })
 }
 
-pub fn Catalog.credits_in(self, courses: [CourseId]) -> Int {
-  claim result == @worth(courses)
+pub fn Catalog.credits_of_courses(self, courses: [CourseId]) -> Int {
+  claim result == @course_credit_sum(courses)
 
   courses.sum(id => Int(@courses[id].credits))
 }
@@ -150,7 +151,7 @@ pub fn Catalog.sections_in(self, course: CourseId, season: Season) -> List<Secti
 // course needn't share with any.
 pub spec fn Catalog.fit_in_term(self, courses: [CourseId], max_credits: Int) -> Bool {
   courses.size < 2
-    or (@worth(courses) <= max_credits and any season in 0..@seasons.size {
+    or (@course_credit_sum(courses) <= max_credits and any season in 0..@seasons.size {
       every course in courses {
         course < @courses.size and any id in @courses[course].sections {
           @sections[id].season == season and @sections[id].capacity > 0
@@ -163,7 +164,7 @@ pub fn Catalog.could_share_term(self, courses: [CourseId], max_credits: Int) -> 
   claim result == @fit_in_term(courses, max_credits)
 
   if courses.size < 2 { return true }
-  if @credits_in(courses) > max_credits { return false }
+  if @credits_of_courses(courses) > max_credits { return false }
   for season in 0..@seasons.size {
     if courses.all(id => @has_seats_in(id, season)) { return true }
   }

@@ -1,14 +1,14 @@
 // One student's turn at registration.
 
-part partners
+part registering_corequisites
 
 import ./catalog { Catalog, CourseId, Meeting }
+import ./corequisite_search { taken_together }
 import ./obstacle { Obstacle }
 import ./plan { Plan, Step }
 import ./route { keeping_corequisites }
 import ./student { Student }
 import ./timetable { Seats, Timetable }
-import ./together { taken_together }
 import ./transcript { have_corequisites, was_passed }
 
 pub data Refusal {
@@ -36,7 +36,7 @@ pub data Choice {
 
 // Whether `room` is what the student's classes leave of their limit, which they haven't gone over.
 spec fn Choice.is_within(self, catalog: Catalog, max_credits: Int) -> Bool {
-  0 <= @room and catalog.load_of(@timetable.sections) + @room == max_credits
+  0 <= @room and catalog.section_credit_sum(@timetable.sections) + @room == max_credits
 }
 
 pub spec fn Choice.keeps_to_plan(self, catalog: Catalog) -> Bool {
@@ -55,7 +55,7 @@ pub fn choose_classes(catalog: Catalog, student: Student, seats: Seats) -> Choic
   claim result.plan.suits(catalog, student) and result.keeps_to_plan(catalog)
   claim result.timetable.can_be_booked(catalog, student.transcript.terms, seats)
   claim result.has_corequisites(catalog, student)
-  claim catalog.load_of(result.timetable.sections) <= student.cohort.max_credits
+  claim catalog.section_credit_sum(result.timetable.sections) <= student.cohort.max_credits
 
   // They start with the plan that they had, so that every change to it has a refusal behind it.
   room = Int(student.cohort.max_credits)
@@ -109,7 +109,7 @@ fn Choice.enroll(
     if not student.transcript.is_eligible(catalog, id) { continue }
 
     courses = @planned_with(catalog, student, seats, id) else continue
-    credits = catalog.credits_in(courses)
+    credits = catalog.credits_of_courses(courses)
     var trial = @timetable
     found: Obstacle? = if credits > @room {
       :credit_limit
@@ -222,8 +222,8 @@ fn Choice.drop_spare_classes(edit self, catalog: Catalog, student: Student) -> L
   claim @timetable.fits_wherever(catalog, old @timetable)
   claim @keeps_to_plan(catalog) and @has_corequisites(catalog, student)
   claim @room >= old @room
-  claim catalog.load_of(@timetable.sections) + @room
-    == catalog.load_of(old @timetable.sections) + old @room
+  claim catalog.section_credit_sum(@timetable.sections) + @room
+    == catalog.section_credit_sum(old @timetable.sections) + old @room
 
   enrolled = @timetable.courses(catalog)
   kept = keeping_corequisites(
@@ -234,7 +234,7 @@ fn Choice.drop_spare_classes(edit self, catalog: Catalog, student: Student) -> L
   spare = enrolled.filter(id => not kept.has(id))
   held = @timetable.credits(catalog)
   for at, id in spare {
-    invariant catalog.load_of(@timetable.sections) <= held
+    invariant catalog.section_credit_sum(@timetable.sections) <= held
     invariant every it in @timetable.sections { it < catalog.sections.size }
     invariant every course: CourseId {
       @timetable.holds(catalog, course) == (enrolled.has(course) and not spare[..at].has(course))
@@ -248,7 +248,7 @@ fn Choice.drop_spare_classes(edit self, catalog: Catalog, student: Student) -> L
   @room += held - @timetable.credits(catalog)
 
   @refusals.retain((_, refusal) => match refusal.obstacle {
-    :credit_limit => catalog.credits_in(refusal.missed(kept)) > @room
+    :credit_limit => catalog.credits_of_courses(refusal.missed(kept)) > @room
     :clash(_, other, _) => not spare.has(other)
     else => true
   })

@@ -103,7 +103,7 @@ type Evidence { extra_terms: Int = 0, refusals: Int = 0 }
 fn candidates_for(catalog: Catalog, students: [Student]) -> List<Fix> {
   var evidence = Map<Fix, Evidence>()
   for student in students {
-    for obstacle in student.refusals {
+    for obstacle in student.turned_away_by {
       evidence.get_or_insert(fix_for(obstacle) else continue, Evidence {}).refusals += 1
     }
 

@@ -3,18 +3,19 @@
 // A plan is made in three stages. A Draft gathers courses. A LinkedDraft has none to spare, and
 // knows which is waiting for which. Once its detours are out, it's ranked, and that's the Plan.
 
-part plan/corequisites, plan/detours, plan/draft, plan/dropping, plan/efforts, plan/electives
-part plan/length, plan/links, plan/ranking
+part plan/draft, plan/efforts, plan/electives, plan/adding_corequisites
+part plan/dropping, plan/dropping_corequisites
+part plan/links, plan/detours, plan/ranking, plan/length
 
 import graph
 import ./catalog { Catalog, Cluster, Course, CourseId, Requirement }
+import ./corequisite_search { taken_together }
 import ./effort { Effort, no_effort, unknown_effort }
 import ./route { covers, in_order_of_taking, keeping_corequisites }
 import ./spare {
   covered_courses, could_graduate, has_enough_among, is_enough, is_spare, spare_courses,
 }
 import ./student { Student }
-import ./together { taken_together }
 import ./transcript { Term, Transcript, was_passed }
 
 pub data Step {

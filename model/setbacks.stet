@@ -3,11 +3,11 @@
 import ./cancel { Registration }
 import ./catalog { Catalog, CourseId }
 import ./choose { Choice, Refusal }
+import ./corequisite_search { taken_together }
 import ./obstacle { Obstacle }
 import ./plan { Plan, Step, length_by_full_credits }
 import ./spare { needless_among }
 import ./student { Student }
-import ./together { taken_together }
 import ./transcript { Term, Transcript }
 
 // `term` counts the student's terms from 1. `wasted_credits` is how many more it left for later
@@ -103,7 +103,7 @@ fn Review.unpassed_class(self, step: Step, obstacle: Obstacle) -> Setback {
 // that more urgent refusals wasted. It wastes none if other courses filled its place.
 fn Review.refused_course(self, step: Step, refusal: Refusal, room: Int) -> Setback {
   credits = Int(@catalog.courses[step.course].credits)
-  fits = credits <= room and @catalog.credits_in(refusal.missed(@enrolled)) <= @choice.room
+  fits = credits <= room and @catalog.credits_of_courses(refusal.missed(@enrolled)) <= @choice.room
 
   // Another of the term's classes may have opened the way to the rest of its chain.
   chain = min(step.chain, @next_plan.chain_from(step.course) else step.chain)
@@ -186,11 +186,11 @@ fn Review.cause_of(self, refused: Step, refusal: Refusal) -> Obstacle {
     .map(step => step.course)
     .filter(id => @enrolled.has(id) and not wanted.has(id))
 
-  limit = @choice.room + @catalog.credits_in(@enrolled)
-  excess = @catalog.credits_in(urgent + wanted) - limit
+  limit = @choice.room + @catalog.credits_of_courses(@enrolled)
+  excess = @catalog.credits_of_courses(urgent + wanted) - limit
   if excess <= 0 { return refusal.obstacle }
 
-  freed = @catalog.credits_in(@replacements(refusal, urgent))
+  freed = @catalog.credits_of_courses(@replacements(refusal, urgent))
   if excess <= freed { refusal.obstacle } else { :credit_limit }
 }
 

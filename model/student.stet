@@ -21,8 +21,8 @@ pub data Student {
   cancellations: List<Cancellation> = [],
   // The term and section of each seat that they registered for, and then lost.
   lost_seats: List<(Int, SectionId)> = [],
-  // What kept them out of a course, each time that something did.
-  refusals: List<Obstacle> = [],
+  // Each missing season, full class or clash that kept them out of a course, once for each term.
+  turned_away_by: List<Obstacle> = [],
   delays: Delays = Delays(),
 }
 
@@ -44,9 +44,14 @@ pub fn Student.sections_to_try(self, catalog: Catalog, course: CourseId) -> List
 
 pub fn Student.times_failed(self, course: CourseId) -> Size { @failures.count(id => id == course) }
 
-// In choosing courses, a cancellation counts as a failure does.
+// How often the courses that count have thwarted the student. In choosing courses, a cancellation
+// counts as a failure does.
+pub fn Student.times_thwarted_by(self, counts: fn(CourseId) -> Bool) -> Size {
+  @failures.count(id => counts(id)) + @cancellations.count(it => counts(it.course))
+}
+
 pub fn Student.times_thwarted(self, course: CourseId) -> Size {
-  @times_failed(course) + @cancellations.count(it => it.course == course)
+  @times_thwarted_by(id => id == course)
 }
 
 // The major that the student would like to move to, at the end of the term that they're in.

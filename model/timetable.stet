@@ -59,7 +59,7 @@ pub fn Timetable.has(self, catalog: Catalog, course: CourseId) -> Bool {
 }
 
 pub fn Timetable.credits(self, catalog: Catalog) -> Int {
-  claim result == catalog.load_of(@sections)
+  claim result == catalog.section_credit_sum(@sections)
 
   @sections.sum(id => Int(catalog.courses[catalog.sections[id].course].credits))
 }
@@ -101,7 +101,8 @@ pub fn Timetable.add(
   }
 
   claim if result is none {
-    catalog.load_of(@sections) == catalog.load_of(old @sections) + catalog.courses[course].credits
+    catalog.section_credit_sum(@sections)
+      == catalog.section_credit_sum(old @sections) + catalog.courses[course].credits
   }
 
   claim if result is none { @holds(catalog, course) and @holds_all_of(catalog, old self) }
@@ -112,8 +113,8 @@ pub fn Timetable.add(
     other = @conflict(catalog, section) else continue
     var trial = self
     trial.remove(catalog, other)
-    prove catalog.load_of(trial.sections)
-        == catalog.load_of(@sections) - catalog.courses[other].credits by {
+    prove catalog.section_credit_sum(trial.sections)
+        == catalog.section_credit_sum(@sections) - catalog.courses[other].credits by {
       load_without(catalog, @sections, other)
     }
 
@@ -136,7 +137,8 @@ pub spec fn Timetable.is_with(
   other: Timetable,
   courses: [CourseId],
 ) -> Bool {
-  catalog.load_of(@sections) == catalog.load_of(other.sections) + catalog.worth(courses)
+  catalog.section_credit_sum(@sections)
+      == catalog.section_credit_sum(other.sections) + catalog.course_credit_sum(courses)
     and every course: Int {
       @holds(catalog, course)
         == (other.holds(catalog, course) or any id in courses { id == course })
@@ -246,7 +248,8 @@ fn Timetable.rearranged_for(
   }
 
   claim if result is some(moved) {
-    catalog.load_of(moved.sections) == catalog.load_of(@sections) + catalog.courses[course].credits
+    catalog.section_credit_sum(moved.sections)
+      == catalog.section_credit_sum(@sections) + catalog.courses[course].credits
   }
 
   claim if result is some(moved) {
@@ -271,7 +274,8 @@ fn Timetable.rearranged_for(
   found = try arrangement(catalog, options)
   var moved = Timetable()
   for at, held in @sections {
-    invariant catalog.load_of(moved.sections) == catalog.load_of(@sections[..at])
+    invariant catalog.section_credit_sum(moved.sections)
+      == catalog.section_credit_sum(@sections[..at])
     invariant every id in moved.sections { @holds(catalog, catalog.sections[id].course) }
 
     section = section_of(catalog, found, catalog.sections[held].course)
@@ -300,15 +304,16 @@ proof fn load_without(catalog: Catalog, sections: [SectionId], course: CourseId)
   }
 
   spec is_held = any id in sections { catalog.sections[id].course == course }
-  claim catalog.load_of(sections.filter(id => catalog.sections[id].course != course))
-    == catalog.load_of(sections) - if is_held { Int(catalog.courses[course].credits) } else { 0 }
+  claim catalog.section_credit_sum(sections.filter(id => catalog.sections[id].course != course))
+    == catalog.section_credit_sum(sections)
+      - if is_held { Int(catalog.courses[course].credits) } else { 0 }
 
   if sections.size > 0 { load_without(catalog, sections[..sections.size - 1], course) }
 }
 
 pub fn Timetable.remove(edit self, catalog: Catalog, course: CourseId) {
   claim @fits_wherever(catalog, old self)
-  claim catalog.load_of(@sections) <= catalog.load_of(old @sections)
+  claim catalog.section_credit_sum(@sections) <= catalog.section_credit_sum(old @sections)
   claim every id in @sections {
     (old @sections).has(id) and id < catalog.sections.size and catalog.sections[id].course != course
   }
@@ -336,7 +341,8 @@ fn Timetable.add_to_free_hours(
   }
 
   claim if result {
-    catalog.load_of(@sections) == catalog.load_of(old @sections) + catalog.courses[course].credits
+    catalog.section_credit_sum(@sections)
+      == catalog.section_credit_sum(old @sections) + catalog.courses[course].credits
   }
 
   claim if result { @holds(catalog, course) and @holds_all_of(catalog, old self) }

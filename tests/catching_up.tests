@@ -146,7 +146,7 @@ fn is_left_of(offered: Catalog, lucky: Plan, turn: Turn, plans: [Plan]) -> Bool 
   enrolled = turn.choice.timetable.courses(offered)
   plans.any(plan => {
     planned = plan.steps.map(step => step.course)
-    earned = offered.credits_in(planned.filter(id => enrolled.has(id)))
+    earned = offered.credits_of_courses(planned.filter(id => enrolled.has(id)))
     Set.of(planned).difference(Set.of(enrolled)) == Set.of(lucky.steps.map(step => step.course))
       and plan.needed_credits - earned == lucky.needed_credits
   })

@@ -67,7 +67,8 @@ fn is_in_the_way(offered: Catalog, choice: Choice, refusal: Refusal) -> Bool {
   enrolled = choice.timetable.courses(offered)
   wanted = [refusal.step.course] + refusal.partners
   match refusal.obstacle {
-    :credit_limit => offered.credits_in(wanted.filter(id => not enrolled.has(id))) > choice.room
+    :credit_limit =>
+      offered.credits_of_courses(wanted.filter(id => not enrolled.has(id))) > choice.room
     :clash(_, other, _) => enrolled.has(other) or wanted.has(other)
     else => true
   }

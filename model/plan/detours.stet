@@ -7,7 +7,7 @@ part of plan
 fn compulsory_in(catalog: Catalog, requirement: Requirement) -> List<CourseId> {
   if requirement.min_courses == requirement.courses.size { return requirement.courses }
 
-  credits = requirement.courses.sum(id => Int(catalog.courses[id].credits))
+  credits = catalog.credits_of_courses(requirement.courses)
   requirement.courses.filter(id => credits - catalog.courses[id].credits < requirement.min_credits)
 }
 
@@ -138,9 +138,9 @@ fn LinkedDraft.stand_ins(
   terms: Int,
 ) -> Heap<Elective> {
   // An effort counts repeated failures and cancellations as part of a chain. A best case doesn't.
-  thwarted = student.failures + student.cancellations.map(it => it.course)
-  repeats =
-    thwarted.count(id => not student.transcript.has_passed(id) and is_put_off_by(student, id))
+  repeats = student.times_thwarted_by(
+    id => not student.transcript.has_passed(id) and is_put_off_by(student, id)
+  )
   longest = terms + repeats
   open_now = Effort.of_chain(1)
   var options = @options_beside(catalog, student, choice).filter(id => {
@@ -174,8 +174,9 @@ fn LinkedDraft.stand_ins(
   Heap.of(ranked, is_preferred)
 }
 
-// The courses of a group, or else a requirement, that depends on this choice or on the partners
-// that would go with it. Ahead of those come the choices that its own cluster has beside it.
+// The courses of a group, or else a requirement, that depends on this choice or on the courses
+// that would be dropped with it. Ahead of those come the choices that its own cluster has beside
+// it.
 fn LinkedDraft.options_beside(
   self,
   catalog: Catalog,
@@ -187,7 +188,7 @@ fn LinkedDraft.options_beside(
     .flat_map(link => link.groups(catalog))
     .flat_map(group => group)
 
-  leaving = @draft.with_partners(catalog, choice)
+  leaving = @draft.courses_to_drop(catalog, choice)
   links = @links.filter(link => leaving.has(link.needed) and not leaving.has(link.course))
   groups = links.flat_map(link => link.groups(catalog))
   if groups.first_where(group => group.all(id => leaving.has(id) or not @draft.is_covered[id]))
@@ -226,7 +227,7 @@ fn LinkedDraft.with_stand_in(
   while options.pop(is_preferred) is some(Elective { course: other, .. }) {
     var trial = copy @draft
     trial.add(other, step.is_elective)
-    trial.drop_with_partners(catalog, student, choice)
+    trial.drop_with_dependents(catalog, student, choice)
     if not could_graduate(catalog, requirements, @draft.is_passed, trial.is_covered) { continue }
     if not @draft.strands_nothing(catalog, student, trial.is_covered) { continue }
 

@@ -25,12 +25,12 @@ fn Draft.drop_spare_courses(
     var options = spare.filter(id => @steps.has(id)) + @spare_in_clusters(catalog, requirements)
     if has_tight_cluster(catalog, student.cohort.max_credits, @is_covered) {
       options.retain(id => {
-        @strands_nothing(catalog, student, @covered_without(@with_partners(catalog, id)))
+        @strands_nothing(catalog, student, @covered_without(@courses_to_drop(catalog, id)))
       })
     }
 
     worst = options.max_by(id => @elective(catalog, student, id).rank()) else break
-    @drop_with_partners(catalog, student, worst)
+    @drop_with_dependents(catalog, student, worst)
     spare = spare_courses(catalog, requirements, @is_passed, @is_covered)
   }
 

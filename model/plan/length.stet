@@ -26,7 +26,7 @@ pub fn Plan.length_by_needed_credits(self) -> Length {
 
 // What would be left of the plan once these courses were passed, without planning again.
 pub fn Plan.length_by_needed_credits_after(self, catalog: Catalog, passed: [CourseId]) -> Length {
-  earned = catalog.credits_in(passed.filter(id => @has(id)))
+  earned = catalog.credits_of_courses(passed.filter(id => @has(id)))
   Length {
     chain: longest_chain(@steps.filter(step => not passed.has(step.course))),
     credits: max(0, @needed_credits - earned),

@@ -154,7 +154,7 @@ fn LinkedDraft.following(self, first: CourseId) -> List<CourseId> {
 }
 
 // The course, and the corequisites that are planned for it, directly or not.
-fn LinkedDraft.going_with(self, course: CourseId) -> Set<CourseId> {
+fn LinkedDraft.with_linked_corequisites(self, course: CourseId) -> Set<CourseId> {
   graph.reachable([course], id => {
     @links.filter(link => link.is_corequisite and link.course == id).map(link => link.needed)
   })

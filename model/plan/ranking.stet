@@ -48,7 +48,7 @@ fn LinkedDraft.ranked(self, catalog: Catalog) -> List<Step> {
   if @links.any(link => link.is_corequisite) {
     var places = Map<CourseId, Int>()
     for at, step in steps {
-      for id in @going_with(step.course) { _ = places.get_or_insert(id, at) }
+      for id in @with_linked_corequisites(step.course) { _ = places.get_or_insert(id, at) }
     }
 
     steps.sort_by(step => places[step.course])

@@ -37,7 +37,7 @@ fn Choice.planned_with(
   if catalog.courses[course].corequisites.is_empty() { return [course] }
   fitting(catalog, student, seats, @timetable, course, id => @plan.position_of(id))
     else within_limit(catalog, student, @timetable, course, id => @plan.position_of(id))
-    else with_partners(
+    else courses_to_register(
       catalog,
       student,
       @timetable,
@@ -65,7 +65,7 @@ fn fitting(
   }
 
   room = student.cohort.max_credits - timetable.credits(catalog)
-  with_partners(catalog, student, timetable, course, room, rank, courses => {
+  courses_to_register(catalog, student, timetable, course, room, rank, courses => {
     timetable.could_add(catalog, student, seats, courses)
   })
 }
@@ -85,11 +85,11 @@ fn within_limit(
   }
 
   room = student.cohort.max_credits - timetable.credits(catalog)
-  with_partners(catalog, student, timetable, course, room, rank, _ => true)
+  courses_to_register(catalog, student, timetable, course, room, rank, _ => true)
 }
 
 // The course, and partners that the student is eligible for and needs beside these classes.
-fn with_partners(
+fn courses_to_register(
   catalog: Catalog,
   student: Student,
   timetable: Timetable,

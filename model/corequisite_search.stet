@@ -26,7 +26,8 @@ pub fn taken_together(
     }
 
     groups = unmet_groups(catalog, chosen, at_hand)
-    if catalog.credits_in(chosen) + fewest_credits(catalog, groups) > room or not fit(chosen) {
+    if catalog.credits_of_courses(chosen) + fewest_credits(catalog, groups) > room
+        or not fit(chosen) {
       continue
     }
 

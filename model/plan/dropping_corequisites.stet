@@ -1,60 +1,7 @@
-// What corequisites add to the making of a plan.
+// What corequisites add to the dropping of spare courses. Some can only go together, and some have
+// to stay so that the rest can share a term.
 
 part of plan
-
-// The courses to plan along with this one. One that's already planned is preferred.
-fn Draft.corequisites_for(
-  self,
-  catalog: Catalog,
-  student: Student,
-  course: CourseId,
-) -> List<CourseId> {
-  partners = @partners_for(catalog, student, course)
-  var chosen = catalog.courses[course].corequisites.filter_map(group => {
-    if group.any(id => @is_passed[id]) { return none }
-    if group.first_where(id => @enrolled.has(id)) is some(id) { return id }
-
-    in_time = group.filter(id => match partners {
-      some(ids) => ids.has(id) or @is_ahead(catalog, id, course)
-      none => place_of(catalog, @efforts, id) <= place_of(catalog, @efforts, course)
-    })
-
-    planned = in_time.filter(id => @is_covered[id])
-    easiest(if planned.is_empty() { in_time } else { planned }, @efforts)
-  })
-
-  if partners is some(ids) {
-    for id in ids[1..] { chosen.push_unique(id) }
-  }
-
-  chosen
-}
-
-// Where a course's cluster offers a choice, not every choice may fit in one term. This is the
-// course, and others of its cluster that do. It's none if there's no choice, or none that fits.
-fn Draft.partners_for(
-  self,
-  catalog: Catalog,
-  student: Student,
-  course: CourseId,
-) -> List<CourseId>? {
-  if not catalog.clusters[try catalog.courses[course].cluster].has_choice { return none }
-  taken_together(
-    catalog,
-    course,
-    student.cohort.max_credits,
-    id => @is_ahead(catalog, id, course),
-    id => if @efforts[id] == @efforts[course] { Int(not @is_covered[id]) } else { none },
-    courses => catalog.could_share_term(courses, student.cohort.max_credits),
-  )
-}
-
-// Whether this corequisite can be had in time for the course, and without it.
-fn Draft.is_ahead(self, catalog: Catalog, option: CourseId, course: CourseId) -> Bool {
-  @enrolled.has(option)
-    or @efforts[option] < @efforts[course]
-    or (@efforts[option] == @efforts[course] and not catalog.share_cluster(option, course))
-}
 
 // The planned courses that could go along with others of their cluster. A lecture and a lab that
 // list each other are never spare one at a time.
@@ -66,11 +13,11 @@ fn Draft.spare_in_clusters(self, catalog: Catalog, requirements: [Requirement]) 
 
   shortfalls = requirements.map(it => @shortfall(catalog, it))
   planned.filter(id => {
-    leaving = @with_partners(catalog, id)
+    leaving = @courses_to_drop(catalog, id)
     for at, requirement in requirements {
       listed = leaving.filter(it => requirement.lists(it))
       short = shortfalls[at]
-      if short.courses + listed.size > 0 or short.credits + catalog.credits_in(listed) > 0 {
+      if short.courses + listed.size > 0 or short.credits + catalog.credits_of_courses(listed) > 0 {
         return false
       }
     }
@@ -80,7 +27,7 @@ fn Draft.spare_in_clusters(self, catalog: Catalog, requirements: [Requirement]) 
 }
 
 // A planned course, and those of its cluster that couldn't be taken without it.
-fn Draft.with_partners(self, catalog: Catalog, course: CourseId) -> List<CourseId> {
+fn Draft.courses_to_drop(self, catalog: Catalog, course: CourseId) -> List<CourseId> {
   claim every id in result { id == course or @steps.has(id) }
 
   cluster = catalog.courses[course].cluster else return [course]
@@ -97,11 +44,11 @@ fn Draft.with_partners(self, catalog: Catalog, course: CourseId) -> List<CourseI
   planned.filter(id => not taken.has(id))
 }
 
-fn Draft.drop_with_partners(edit self, catalog: Catalog, student: Student, course: CourseId) {
+fn Draft.drop_with_dependents(edit self, catalog: Catalog, student: Student, course: CourseId) {
   proved require @is_in_step(catalog, student.transcript) and @steps.has(course)
   claim @is_in_step(catalog, student.transcript)
 
-  for id in @with_partners(catalog, course) { @drop(catalog, student, id) }
+  for id in @courses_to_drop(catalog, course) { @drop(catalog, student, id) }
 }
 
 fn Draft.covered_without(self, courses: [CourseId]) -> List<Bool> {
