@@ -67,9 +67,7 @@ pub fn choose_classes(catalog: Catalog, student: Student, seats: Seats) -> Choic
     choice.enroll(catalog, student, seats, ever_refused, try_again: not ever_dropped.is_empty())
     for id, _ in choice.refusals { ever_refused.add(id) }
     if ever_refused.size + ever_dropped.size == changes { return choice }
-
-    // Even a full load has room for a course that has no credits.
-    if catalog.courses.all(course => course.credits > choice.room) { return choice }
+    if not choice.has_room_to_plan_again(catalog) { return choice }
 
     changes = ever_refused.size + ever_dropped.size
     choice.plan_again(catalog, student, seats)
@@ -77,6 +75,14 @@ pub fn choose_classes(catalog: Catalog, student: Student, seats: Seats) -> Choic
     if not dropped.is_empty() { choice.forget_cured_clashes(catalog, student, seats) }
     ever_dropped.extend(dropped)
   }
+}
+
+// A student only plans again while they have room for the catalog's smallest course, which even a
+// full load has for one with no credits. This is a rule and not a shortcut, since a new plan could
+// have them give up one class for another. So a small course of another major can change what they
+// take.
+fn Choice.has_room_to_plan_again(self, catalog: Catalog) -> Bool {
+  catalog.courses.any(course => course.credits <= @room)
 }
 
 // Tries for each of the plan's courses that the student is eligible for, along with its
@@ -91,8 +97,7 @@ fn Choice.enroll(
   planned_around: Set<CourseId>,
   try_again: Bool,
 ) {
-  proved require student.transcript.follows_rules(catalog)
-  proved require @timetable.can_be_booked(catalog, student.transcript.terms, seats)
+  proved require @timetable.is_sound_for(catalog, student, seats)
   proved require @is_within(catalog, student.cohort.max_credits) and @keeps_to_plan(catalog)
   proved require @has_corequisites(catalog, student)
   claim @timetable.can_be_booked(catalog, student.transcript.terms, seats)
@@ -137,8 +142,7 @@ fn Choice.enroll(
 const blind_tries = 16
 
 fn Choice.plan_again(edit self, catalog: Catalog, student: Student, seats: Seats) {
-  proved require student.transcript.follows_rules(catalog)
-  proved require @timetable.can_be_booked(catalog, student.transcript.terms, seats)
+  proved require @timetable.is_sound_for(catalog, student, seats)
   proved require @plan.suits(catalog, student)
   claim @plan.suits(catalog, student)
 
@@ -192,8 +196,7 @@ fn Choice.clashing_courses(
   student: Student,
   seats: Seats,
 ) -> Set<CourseId> {
-  proved require student.transcript.follows_rules(catalog)
-  proved require @timetable.can_be_booked(catalog, student.transcript.terms, seats)
+  proved require @timetable.is_sound_for(catalog, student, seats)
 
   // In a large catalog, many courses are open at just the same times.
   var fits_at = Map<List<List<Meeting>>, Bool>(), clashing = Set<CourseId>()
@@ -259,8 +262,7 @@ fn Choice.drop_spare_classes(edit self, catalog: Catalog, student: Student) -> L
 // A clash names one class, but giving up any other may have left an hour for that one to move to.
 // It may also have left one for the open section of a partner that counted as full.
 fn Choice.forget_cured_clashes(edit self, catalog: Catalog, student: Student, seats: Seats) {
-  proved require student.transcript.follows_rules(catalog)
-  proved require @timetable.can_be_booked(catalog, student.transcript.terms, seats)
+  proved require @timetable.is_sound_for(catalog, student, seats)
 
   enrolled = @timetable.courses(catalog)
   @refusals.retain((id, refusal) => match refusal.obstacle {

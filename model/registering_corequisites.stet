@@ -27,8 +27,7 @@ fn Choice.planned_with(
   seats: Seats,
   course: CourseId,
 ) -> List<CourseId>? {
-  proved require student.transcript.follows_rules(catalog)
-  proved require @timetable.can_be_booked(catalog, student.transcript.terms, seats)
+  proved require @timetable.is_sound_for(catalog, student, seats)
   proved require @plan.has(course)
   claim if result is some(found) {
     lack_nothing(catalog, student, @timetable, found) and every id in found { @plan.has(id) }
@@ -57,8 +56,7 @@ fn fitting(
   course: CourseId,
   rank: fn(CourseId) -> Int?,
 ) -> List<CourseId>? {
-  proved require student.transcript.follows_rules(catalog)
-  proved require timetable.can_be_booked(catalog, student.transcript.terms, seats)
+  proved require timetable.is_sound_for(catalog, student, seats)
   claim if result is some(found) {
     lack_nothing(catalog, student, timetable, found)
       and every id in found { id == course or rank(id) is not none }
@@ -130,8 +128,7 @@ fn Choice.plan_with_other_partners(
   seats: Seats,
   clashing: Set<CourseId>,
 ) -> Plan? {
-  proved require student.transcript.follows_rules(catalog)
-  proved require @timetable.can_be_booked(catalog, student.transcript.terms, seats)
+  proved require @timetable.is_sound_for(catalog, student, seats)
   claim if result is some(revised) { revised.suits(catalog, student) }
 
   var hoped = @timetable, found: Plan? = none
@@ -172,8 +169,7 @@ fn Choice.with_other_partners(
   timetable: Timetable,
   refusal: Refusal,
 ) -> Timetable? {
-  proved require student.transcript.follows_rules(catalog)
-  proved require timetable.can_be_booked(catalog, student.transcript.terms, seats)
+  proved require timetable.is_sound_for(catalog, student, seats)
   claim if result is some(next) { next.can_be_booked(catalog, student.transcript.terms, seats) }
 
   // Another choice has to be as easy, and one that needs nothing extra is preferred.

@@ -76,6 +76,13 @@ pub spec fn Timetable.can_be_booked(self, catalog: Catalog, past: [Term], seats:
   is_legal_schedule(catalog, past, @sections) and seats.are_free(@sections)
 }
 
+// What adding a class starts from. Each new class is checked against the student's record and their
+// other classes, and that only keeps the rules if both of those already do.
+pub spec fn Timetable.is_sound_for(self, catalog: Catalog, student: Student, seats: Seats) -> Bool {
+  student.transcript.follows_rules(catalog)
+    and @can_be_booked(catalog, student.transcript.terms, seats)
+}
+
 // Whether this could be booked for any student and seats that the other could.
 pub spec fn Timetable.fits_wherever(self, catalog: Catalog, other: Timetable) -> Bool {
   every past: List<Term>, seats: Seats {
@@ -92,8 +99,7 @@ pub fn Timetable.add(
   seats: Seats,
   course: CourseId,
 ) -> Obstacle? {
-  proved require student.transcript.follows_rules(catalog)
-  proved require @can_be_booked(catalog, student.transcript.terms, seats)
+  proved require @is_sound_for(catalog, student, seats)
   claim @can_be_booked(catalog, student.transcript.terms, seats)
   claim result is none or @sections == old @sections
   claim every id in @sections {
@@ -154,8 +160,7 @@ pub fn Timetable.add_together(
   seats: Seats,
   courses: [CourseId],
 ) -> Obstacle? {
-  proved require student.transcript.follows_rules(catalog)
-  proved require @can_be_booked(catalog, student.transcript.terms, seats)
+  proved require @is_sound_for(catalog, student, seats)
   claim @can_be_booked(catalog, student.transcript.terms, seats)
 
   claim if result is none { @is_with(catalog, old self, courses) }
@@ -184,7 +189,10 @@ pub fn Timetable.add_together(
   if obstacle is :full(id, _) { trial.clash_with(catalog, seats, id) } else { obstacle }
 }
 
-// Stops at the first obstacle.
+// Stops at the first obstacle. Where the courses don't fit together, the obstacle names the one
+// that was added later, and that's the one that a fix would change. So the first in the list, which
+// is the one that's being asked about, goes in last. A lab that needs its lecture then "clashes
+// with" it.
 fn Timetable.add_last_first(
   edit self,
   catalog: Catalog,
@@ -192,8 +200,7 @@ fn Timetable.add_last_first(
   seats: Seats,
   courses: [CourseId],
 ) -> Obstacle? {
-  proved require student.transcript.follows_rules(catalog)
-  proved require @can_be_booked(catalog, student.transcript.terms, seats)
+  proved require @is_sound_for(catalog, student, seats)
   claim @can_be_booked(catalog, student.transcript.terms, seats)
   claim if result is none { @is_with(catalog, old self, courses) }
 
@@ -213,8 +220,7 @@ fn Timetable.obstacle_to_all(
   seats: Seats,
   courses: [CourseId],
 ) -> Obstacle? {
-  proved require student.transcript.follows_rules(catalog)
-  proved require @can_be_booked(catalog, student.transcript.terms, seats)
+  proved require @is_sound_for(catalog, student, seats)
 
   var trial = copy self
   trial.add_last_first(catalog, student, seats, courses)
@@ -227,8 +233,7 @@ pub fn Timetable.could_add(
   seats: Seats,
   courses: [CourseId],
 ) -> Bool {
-  proved require student.transcript.follows_rules(catalog)
-  proved require @can_be_booked(catalog, student.transcript.terms, seats)
+  proved require @is_sound_for(catalog, student, seats)
 
   @obstacle_to_all(catalog, student, seats, courses) is none
 }
@@ -241,8 +246,7 @@ fn Timetable.rearranged_for(
   seats: Seats,
   course: CourseId,
 ) -> Timetable? {
-  proved require student.transcript.follows_rules(catalog)
-  proved require @can_be_booked(catalog, student.transcript.terms, seats)
+  proved require @is_sound_for(catalog, student, seats)
   claim if result is some(moved) {
     moved.can_be_booked(catalog, student.transcript.terms, seats)
   }
@@ -332,8 +336,7 @@ fn Timetable.add_to_free_hours(
   seats: Seats,
   course: CourseId,
 ) -> Bool {
-  proved require student.transcript.follows_rules(catalog)
-  proved require @can_be_booked(catalog, student.transcript.terms, seats)
+  proved require @is_sound_for(catalog, student, seats)
   claim @can_be_booked(catalog, student.transcript.terms, seats)
   claim result or @sections == old @sections
   claim every id in @sections {
@@ -362,8 +365,7 @@ fn Timetable.add_section(
   seats: Seats,
   section: SectionId,
 ) -> Bool {
-  proved require student.transcript.follows_rules(catalog)
-  proved require @can_be_booked(catalog, student.transcript.terms, seats)
+  proved require @is_sound_for(catalog, student, seats)
   claim @can_be_booked(catalog, student.transcript.terms, seats)
   claim @sections == if result { old @sections + [section] } else { old @sections }
 
