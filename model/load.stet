@@ -61,68 +61,19 @@ fn useful_courses(input: Scenario) -> Set<Text> {
   graph.reachable(counted, name => groups[name].flat_map(group => group))
 }
 
-// In the result, each course comes after enough other courses to meet its prerequisites.
+// The order of these steps decides which fault is reported, if a scenario has several.
 fn read_whole_catalog(input: Scenario) -> Catalog {
   seasons = Names.of("season", input.seasons)
-  ordered = prerequisites_first(input.courses)
-  course_names = Names.of("course", ordered.map(course => course.id))
+  var sections = List<Section>()
+  var courses = read_courses(input.courses, seasons, edit sections)
+  mark_corequisites(edit courses)
+  clusters = form_clusters(edit courses)
 
-  var courses = List<Course>(), sections = List<Section>()
-  for id, course in ordered {
-    place = "course {course.id}"
-    first = sections.size
-    _ = Names.of("{course.id} section", course.sections.map(section => section.id))
-    for section in course.sections {
-      section_place = "{course.id} section {section.id}"
-      if section.min_enrollment > section.capacity {
-        fail Invalid { place: section_place, reason: "min_enrollment is more than capacity" }
-      }
-
-      sections.push(Section {
-        name: section.id,
-        course: id,
-        season: seasons.find(section.season, section_place),
-        capacity: section.capacity,
-        min_enrollment: section.min_enrollment,
-        meetings: section.meetings.flat_map(meeting => read_meeting(meeting, section_place)),
-      })
-    }
-
-    courses.push(Course {
-      name: course.id,
-      credits: course.credits,
-      prerequisites: course.prerequisites.map(group => {
-        group.map(name => course_names.find(name, place))
-      }),
-      corequisites: read_corequisites(course, course_names),
-      pass_rate: course.pass_rate,
-      sections: List.filled_by(course.sections.size, at => first + at),
-    })
-  }
-
-  _ = Names.of("degree", input.degrees.map(degree => "{degree.major} {degree.catalog_year}"))
   majors = Set.of(input.degrees.map(degree => degree.major)).keys()
   major_names = Names.of("major", majors)
-  degrees = input.degrees.map(degree => {
-    place = "degree {degree.major} {degree.catalog_year}"
-    Degree {
-      major: major_names.find(degree.major, place),
-      year: degree.catalog_year,
-      requirements: read_requirements(degree, courses, course_names, place),
-    }
-  })
-
+  degrees = read_degrees(input.degrees, courses, major_names)
   major_changes = input.major_changes.map(change => read_major_change(change, major_names))
   circles_start = first_in_circle(courses) else courses.size
-  for id in courses.flat_map(course => course.corequisites.flat_map(group => group)) {
-    courses[id].is_corequisite = true
-  }
-
-  clusters = clusters_of(courses)
-  for at, cluster in clusters {
-    for id in cluster.courses { courses[id].cluster = at }
-  }
-
   offered = Catalog {
     seasons: input.seasons,
     majors,
@@ -138,7 +89,56 @@ fn read_whole_catalog(input: Scenario) -> Catalog {
   offered
 }
 
-fn read_corequisites(course: scenario.Course, names: Names) -> List<List<CourseId>> {
+// In the result, each course comes after enough others to meet its prerequisites. Their classes are
+// added to `sections`.
+fn read_courses(
+  listed: [scenario.Course],
+  seasons: Names,
+  edit sections: List<Section>,
+) -> List<Course> {
+  names = Names.of("course", listed.map(course => course.id))
+  prerequisites = listed.map(course => read_prerequisites(course, names))
+  corequisites = listed.map(course => read_corequisites(course, names))
+
+  order = prerequisites_first(listed, prerequisites, corequisites)
+  var ids: List<CourseId> = List.filled(listed.size, 0)
+  for id, at in order { ids[at] = id }
+
+  var courses = List<Course>()
+  for id, at in order {
+    course = listed[at]
+    first = sections.size
+    sections.append(read_sections(course, id, seasons))
+    courses.push(Course {
+      name: course.id,
+      credits: course.credits,
+      prerequisites: renumbered(prerequisites[at], ids),
+      corequisites: renumbered(corequisites[at], ids),
+      pass_rate: course.pass_rate,
+      sections: List.filled_by(course.sections.size, number => first + number),
+    })
+  }
+
+  courses
+}
+
+// Courses by their positions in the scenario's list. A student needs one of each group.
+type Groups = List<List<Size>>
+
+fn renumbered(groups: Groups, ids: [CourseId]) -> List<List<CourseId>> {
+  groups.map(group => group.map(at => ids[at]))
+}
+
+fn read_prerequisites(course: scenario.Course, names: Names) -> Groups {
+  place = "course {course.id}"
+  if course.prerequisites.any(group => group.is_empty()) {
+    fail Invalid { place, reason: "has an empty group of prerequisites" }
+  }
+
+  course.prerequisites.map(group => group.map(name => names.find(name, place)))
+}
+
+fn read_corequisites(course: scenario.Course, names: Names) -> Groups {
   place = "course {course.id}"
   course.corequisites.map(group => {
     if group.is_empty() {
@@ -153,17 +153,62 @@ fn read_corequisites(course: scenario.Course, names: Names) -> List<List<CourseI
   })
 }
 
-fn clusters_of(courses: [Course]) -> List<Cluster> {
+// Puts each course after all that it names as prerequisites or corequisites. Where those form a
+// circle, as when either of two courses can lead to the other, one of them goes first. Returns
+// their positions in the list.
+fn prerequisites_first(
+  courses: [scenario.Course],
+  prerequisites: [Groups],
+  corequisites: [Groups],
+) -> List<Size> {
+  named =
+    List.filled_by(courses.size, at => (prerequisites[at] + corequisites[at]).flat_map(ids => ids))
+
+  var ordered = List<Size>(), is_placed = List.filled(courses.size, false)
+  var waiting = List.filled_by(courses.size, at => at)
+  while waiting.first() is some(first) {
+    decreases waiting.size
+
+    next = waiting.find_where(at => named[at].all(id => is_placed[id]))
+      else waiting.find_where(at => prerequisites[at].all(group => group.all(id => is_placed[id])))
+      else waiting.find_where(at => prerequisites[at].all(group => group.any(id => is_placed[id])))
+      else fail Invalid {
+        place: "course {courses[first].id}",
+        reason: "can never be taken, since its prerequisites lead to a circle",
+      }
+
+    at = waiting.remove(next)
+    is_placed[at] = true
+    ordered.push(at)
+  }
+
+  ordered
+}
+
+fn mark_corequisites(edit courses: List<Course>) {
+  for id in courses.flat_map(course => course.corequisites.flat_map(group => group)) {
+    courses[id].is_corequisite = true
+  }
+}
+
+// Finds the clusters, and tells each of their courses which it's in.
+fn form_clusters(edit courses: List<Course>) -> List<Cluster> {
   var edges = List<(CourseId, CourseId)>()
   for id, course in courses {
     for option in course.corequisites.flat_map(group => group) { edges.push((id, option)) }
   }
 
   components = graph.strongly_connected_components(edges.map(edge => edge.0), edges)
-  components.filter(ids => ids.size > 1).map(ids => {
+  clusters = components.filter(ids => ids.size > 1).map(ids => {
     has_choice = ids.any(id => courses[id].corequisites.any(group => group.size > 1))
     Cluster { courses: ids.sorted(), has_choice }
   })
+
+  for at, cluster in clusters {
+    for id in cluster.courses { courses[id].cluster = at }
+  }
+
+  clusters
 }
 
 // Prerequisites that can be met by themselves may still form a circle with corequisites.
@@ -189,53 +234,23 @@ fn first_in_circle(courses: [Course]) -> CourseId? {
   none
 }
 
-fn read_major_change(change: scenario.MajorChange, majors: Names) -> MajorChange {
-  place = "change from {change.from} to {change.to}"
-  if change.from == change.to { fail Invalid { place, reason: "the majors are the same" } }
-  MajorChange {
-    from: majors.find(change.from, place),
-    to: majors.find(change.to, place),
-    rate: change.rate,
-    only_after_failing: change.only_after_failing,
-    within_terms: change.within_terms.map(terms => Int(terms)),
-  }
-}
-
-// Puts each course after all that it names as prerequisites or corequisites. Where those form a
-// circle, as when either of two courses can lead to the other, one of them goes first.
-fn prerequisites_first(courses: [scenario.Course]) -> List<scenario.Course> {
-  names = Names.of("course", courses.map(course => course.id))
-  groups = courses.map(course => {
-    place = "course {course.id}"
-    if course.prerequisites.any(group => group.is_empty()) {
-      fail Invalid { place, reason: "has an empty group of prerequisites" }
+fn read_sections(course: scenario.Course, id: CourseId, seasons: Names) -> List<Section> {
+  _ = Names.of("{course.id} section", course.sections.map(section => section.id))
+  course.sections.map(section => {
+    place = "{course.id} section {section.id}"
+    if section.min_enrollment > section.capacity {
+      fail Invalid { place, reason: "min_enrollment is more than capacity" }
     }
 
-    course.prerequisites.map(group => group.map(name => names.find(name, place)))
+    Section {
+      name: section.id,
+      course: id,
+      season: seasons.find(section.season, place),
+      capacity: section.capacity,
+      min_enrollment: section.min_enrollment,
+      meetings: section.meetings.flat_map(meeting => read_meeting(meeting, place)),
+    }
   })
-
-  corequisites = courses.map(course => read_corequisites(course, names))
-  named = List.filled_by(courses.size, at => (groups[at] + corequisites[at]).flat_map(ids => ids))
-
-  var ordered = List<scenario.Course>(), is_placed = List.filled(courses.size, false)
-  var waiting = List.filled_by(courses.size, at => at)
-  while waiting.first() is some(first) {
-    decreases waiting.size
-
-    next = waiting.find_where(at => named[at].all(id => is_placed[id]))
-      else waiting.find_where(at => groups[at].all(group => group.all(id => is_placed[id])))
-      else waiting.find_where(at => groups[at].all(group => group.any(id => is_placed[id])))
-      else fail Invalid {
-        place: "course {courses[first].id}",
-        reason: "can never be taken, since its prerequisites lead to a circle",
-      }
-
-    at = waiting.remove(next)
-    is_placed[at] = true
-    ordered.push(courses[at])
-  }
-
-  ordered
 }
 
 const minutes_per_day = 24 * 60
@@ -268,6 +283,19 @@ fn parse_time(text: Str) -> Int? {
   minutes = Int(try after.to_u64())
   total = hours * 60 + minutes
   if minutes < 60 and total <= minutes_per_day { total } else { none }
+}
+
+fn read_degrees(degrees: [scenario.Degree], courses: [Course], majors: Names) -> List<Degree> {
+  _ = Names.of("degree", degrees.map(degree => "{degree.major} {degree.catalog_year}"))
+  course_names = Names.of("course", courses.map(course => course.name))
+  degrees.map(degree => {
+    place = "degree {degree.major} {degree.catalog_year}"
+    Degree {
+      major: majors.find(degree.major, place),
+      year: degree.catalog_year,
+      requirements: read_requirements(degree, courses, course_names, place),
+    }
+  })
 }
 
 // The degree's total becomes one more requirement, which any course counts toward.
@@ -319,4 +347,16 @@ fn read_requirement(
   needs_all = input.min_courses == 0 and input.min_credits == 0
   min_courses: Size = if needs_all { ids.size } else { input.min_courses }
   Requirement { courses: ids, min_courses, min_credits: input.min_credits }
+}
+
+fn read_major_change(change: scenario.MajorChange, majors: Names) -> MajorChange {
+  place = "change from {change.from} to {change.to}"
+  if change.from == change.to { fail Invalid { place, reason: "the majors are the same" } }
+  MajorChange {
+    from: majors.find(change.from, place),
+    to: majors.find(change.to, place),
+    rate: change.rate,
+    only_after_failing: change.only_after_failing,
+    within_terms: change.within_terms.map(terms => Int(terms)),
+  }
 }
