@@ -20,9 +20,9 @@ pub const no_effort = Effort { packed: 0 }
 // to.
 pub const unknown_effort = Effort { packed: Int.max_value() }
 
-pub fn Effort.of_chain(courses: Int) -> Effort { no_effort.plus_courses(courses) }
+pub fn Effort.of_chain(courses: Size) -> Effort { no_effort.plus_courses(courses) }
 
-pub fn Effort.plus_courses(self, courses: Int) -> Effort {
+pub fn Effort.plus_courses(self, courses: Size) -> Effort {
   Effort { packed: @packed + courses * per_course }
 }
 

@@ -8,7 +8,7 @@ part of plan
 fn efforts(
   catalog: Catalog,
   student: Student,
-  weight: fn(CourseId) -> Int?,
+  weight: fn(CourseId) -> Size?,
   is_blocked: fn(CourseId) -> Bool,
 ) -> List<Effort> {
   var efforts = List.filled(catalog.courses.size, unknown_effort), first = 0
@@ -46,7 +46,7 @@ fn effort_alone(
   student: Student,
   id: CourseId,
   efforts: [Effort],
-  weight: fn(CourseId) -> Int?,
+  weight: fn(CourseId) -> Size?,
   is_blocked: fn(CourseId) -> Bool,
 ) -> Effort {
   if student.transcript.has_passed(id) { return no_effort }
@@ -179,7 +179,7 @@ fn effort_beside(
 
 // How many courses this one counts as in a chain. A student repeats it once without looking for
 // another.
-fn weight_of(student: Student, course: CourseId) -> Int { max(1, student.times_thwarted(course)) }
+fn weight_of(student: Student, course: CourseId) -> Size { max(1, student.times_thwarted(course)) }
 
 fn is_put_off_by(student: Student, course: CourseId) -> Bool { weight_of(student, course) > 1 }
 
